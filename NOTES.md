@@ -1,0 +1,34 @@
+# Notes
+
+## Open questions
+The brief leaves these open. Each has the answer that the app gives today.
+- **Is a section confirmed for pumps that no change has touched?** Not until an engineer has cleared it against the original design. Otherwise a writer could confirm their own section by taking a part off its list.
+- **Do verdicts outlast a revision?** No, since nobody has read the new words, and a rewrite for new pumps can be wrong for old ones. Even a mended typo makes a section unchecked. A new section number alone doesn't.
+- **Does clearing a later change mend an earlier objection?** No. A section stays wrong from the first pump that an objection covers, so one text has to be true of old and new pumps alike.
+- **What if engineers disagree?** The latest verdict stands, and whoever overturns an objection has to say why.
+- **What is a serial number?** A whole number from 1 up, in the order that pumps are built. There's one run of them, and one manual.
+
+## Rules that always hold
+Who may do what:
+- A visitor sees nothing. People get in only by an admin's invitation.
+- Everyone who is signed in sees the whole manual, its changes and its verdicts. A reader can do no more.
+- Only writers and admins add, revise and retire sections.
+- Only engineers log and withdraw changes, and give verdicts. An admin can't.
+- An engineer-writer does both jobs. Everyone but a reader can add a part or correct one.
+- Only admins give roles, and see other people's email addresses.
+
+What the board promises:
+- A section is confirmed for a pump only when every change to its parts, up to that pump's number, has been cleared.
+- Nobody gives a verdict on a section that they wrote any revision of, whatever their role is now.
+- A verdict is refused if the section was revised after the engineer opened it.
+- Nobody writes, logs or vouches in someone else's name.
+- Revisions and verdicts are never altered or removed. A change is never altered, and can only be withdrawn.
+
+## Other rules
+- A section is wrong for a pump if any verdict that stands, up to that number, asks for a rewrite. If it's neither wrong nor confirmed, it's unchecked.
+- Asking for a rewrite takes a note that says what's wrong.
+- A check-in is saved whole or not at all. It's stopped once if another engineer has checked in on that section meanwhile.
+- A change that was logged by mistake is withdrawn, with a reason, and then doesn't count. Nobody can withdraw a change to a part that one of their own sections describes.
+- Any writer may revise any section, and so becomes one of its writers.
+- A retired section is off the board, and takes no revisions or verdicts until it's restored. It keeps its number.
+- No two sections share a number, and no two parts share a part number, whatever its case.
