@@ -1,0 +1,48 @@
+// The pump's parts, which tie design changes to the sections that describe them.
+import calls { Edit }
+import fields
+import extra/text_order
+import server/backend { Tx, User }
+import ./records { Part }
+import ./state { permit, State }
+
+pub data PartDetails { code: records.PartCode, name: records.PartName }
+pub data ListedPart { key id: Text, code: records.PartCode, name: records.PartName }
+
+pub ListedPart is fields.Fields
+
+export query list(user: User, db: State) -> List<ListedPart> {
+  var parts =
+    db.all_parts(user).map(((id, part)) => ListedPart { id, code: part.code, name: part.name })
+  text_order.sort_by(edit parts, part => part.name)
+  parts
+}
+
+export mutation add(user: User, edit db: State, edit tx: Tx, details: PartDetails) -> Text {
+  permit(tx, :list_parts)
+  id = tx.new_id()
+  save(user, edit db, id, details)
+  id
+}
+
+export mutation correct(
+  user: User,
+  edit db: State,
+  edit tx: Tx,
+  id: Text,
+  change: Edit<PartDetails>,
+) -> PartDetails {
+  permit(tx, :list_parts)
+  Part { code, name } = db.part(user, id)
+  details = change.over(PartDetails { code, name })
+  save(user, edit db, id, details)
+  details
+}
+
+fn save(user: User, edit db: State, id: Str, details: PartDetails) {
+  if db.part_id_with_code(user, details.code) is some(holder) and holder != id {
+    fail calls.invalid("Another part has that number.", field: "code")
+  }
+
+  db.put_part(id, Part { code: details.code, name: details.name })
+}
