@@ -30,3 +30,17 @@ pub fn State.part(self, _user: User, id: Str) -> Part {
 pub fn State.part_id_with_code(self, _user: User, code: Str) -> Text? {
   @parts.find(it => it.code, unicode.name_key(code))?.0
 }
+
+// ## Sections
+
+pub fn State.section(self, _user: User, id: Str) -> Section {
+  @sections.get(id) else fail calls.not_found("There's no such section.")
+}
+
+pub fn State.section_id_with_number(self, _user: User, number: Str) -> Text? {
+  @sections.find(it => it.number, unicode.name_key(number))?.0
+}
+
+pub fn State.revision(self, _user: User, section_id: Str, number: Int) -> Revision {
+  @revisions.get((section_id, number)) else fail calls.not_found("There's no such revision.")
+}

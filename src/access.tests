@@ -3,6 +3,7 @@ import server/access_test { Customer }
 import server/scenarios { TestClient, anonymous }
 import server/two_worlds
 import ./account { signed_in }
+import ./helpers
 import ./main { play }
 import ./parts { PartDetails }
 import ./people { invited }
@@ -30,7 +31,10 @@ test "only admins can tell what a member's email address is" with scenarios {
 }
 
 // What a reader may use comes after `except`, so that a route that's added later is refused too.
-const not_for_readers = "/_calls/parts/* except /_calls/parts/list"
+const not_for_readers = """
+  /_calls/parts/* /_calls/sections/*
+  except /_calls/parts/list /_calls/sections/details
+  """
 
 // This is called for each of two groups of users, on one server.
 fn set_up_users(name: Str) -> Customer {
@@ -53,4 +57,6 @@ fn do_some_work(worker: TestClient, name: Str) {
   details = PartDetails { code: name, name }
   part_id = worker.send(Server.parts.add(details))
   _ = worker.send(Server.parts.correct(part_id, Edit.of(details, details)))
+  section_id = helpers.add_section(worker, name, name, [copy part_id])
+  helpers.reword(worker, section_id, name)
 }

@@ -12,3 +12,27 @@ pub type PartName = Text
   where not it.is_blank() and it.char_count() <= 80, "Name the part, in up to 80 characters."
 
 pub data Part { code: PartCode, name: PartName }
+
+// ## Sections
+
+pub type SectionNumber = Text
+  where not it.is_blank() and it.char_count() <= 12,
+    "Enter a number such as 4.2, of up to 12 characters."
+
+pub type Title = Text
+  where not it.is_blank() and it.char_count() <= 120, "Enter a title of up to 120 characters."
+
+pub type SectionText = Text
+  where not it.is_blank() and it.char_count() <= 20_000,
+    "Enter the text, in up to 20,000 characters."
+
+pub type PartIds = List<Text> where 1 <= it.size <= 500, "Choose at least one part, and up to 500."
+pub type Note = Text where it.char_count() <= 1_000, "Keep this to 1,000 characters."
+
+// `revision` is the number of the latest one. `writer_ids` has everyone who wrote any of them.
+pub data Section { number: SectionNumber, revision: Int, writer_ids: List<Text> }
+
+// This is what an engineer vouches for, so changing any of it makes a new revision.
+pub data Wording { title: Title, part_ids: PartIds, text: SectionText }
+
+pub data Revision { wording: Wording, note: Note, writer_id: Text, at: Moment }

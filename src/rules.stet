@@ -11,3 +11,27 @@ fn names_are_own(before: State, after: State, tx: Tx) -> Bool {
 fn parts_are_kept(before: State, after: State, tx: Tx) -> Bool {
   after.parts.all_changes(before.parts, (_, _, part) => part is not none and may(tx, :list_parts))
 }
+
+// Going back to an earlier revision would revive its verdicts, and dropping a writer would let them
+// clear their own words.
+fn sections_move_on(before: State, after: State, tx: Tx) -> Bool {
+  after.sections.all_changes(before.sections, (_, old_section, new_section) => {
+    section = new_section else return false
+    earlier = old_section else return may(tx, :write)
+    may(tx, :write)
+      and section.revision >= earlier.revision
+      and earlier.writer_ids.all(id => section.writer_ids.has(id))
+  })
+}
+
+// A new revision has to become the section's latest, and its writer one of the section's writers.
+fn revisions_are_signed(before: State, after: State, tx: Tx) -> Bool {
+  after.revisions.all_changes(before.revisions, (key, old_revision, revision) => {
+    section = after.sections.get(key.0) else return false
+    old_revision is none
+      and may(tx, :write)
+      and revision?.writer_id == tx.user_id
+      and section.revision == key.1
+      and section.writer_ids.has(tx.user_id)
+  })
+}

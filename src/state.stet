@@ -10,12 +10,16 @@ import server/members
 import server/saved_state { Tx }
 import server/store
 import ../share/roles { Duty, Role }
-import ./records { Part, UserName }
+import ./records { Note, Part, Revision, Section, SectionNumber, UserName, Wording }
 
 pub type State {
   // By user id. Show these to others, and not email addresses.
   pub names: store.Table<Text, UserName> = store.Table(),
-  parts: store.Table<Text, Part, store.InMemory, PartIndexes> = store.Table(),  // by id
+  parts: store.Table<Text, Part, store.InMemory, PartIndexes> = store.Table(),           // by id
+  sections: store.Table<Text, Section, store.InMemory, SectionIndexes> = store.Table(),  // by id
+
+  // By the section's id and the revision's number, which counts from 1.
+  revisions: store.Table<(Text, Int), Revision> = store.Table(),
 }
 
 pub State is store.Tables
@@ -24,6 +28,14 @@ pub data PartIndexes { code: store.Index<Text> }
 
 pub PartIndexes is store.Indexes<Text, Part> {
   fn add_keys(edit self, _id: Text, part: Part) { @code.add_unique(unicode.name_key(part.code)) }
+}
+
+pub data SectionIndexes { number: store.Index<Text> }
+
+pub SectionIndexes is store.Indexes<Text, Section> {
+  fn add_keys(edit self, _id: Text, section: Section) {
+    @number.add_unique(unicode.name_key(section.number))
+  }
 }
 
 pub const database = saved_state.Database<State>.new()
@@ -46,7 +58,7 @@ pub State is saved_state.Stored {
   // also has the prover show that no mutation ever breaks one.
   fn rules(before: State, after: State, edit tx: Tx) {
     // A new table won't compile until it's listed here, as a reminder to give it rules.
-    State { names: _, parts: _ } = after
+    State { names: _, parts: _, sections: _, revisions: _ } = after
 
     tx.guard_rule("only an admin sets someone else's name", names_are_own(before, after, tx))
 
@@ -55,9 +67,36 @@ pub State is saved_state.Stored {
       parts_are_kept(before, after, tx),
     )
     proved require kept_parts
+
+    kept_sections = tx.keeps_rule(
+      "only writers change a section, and it keeps its past",
+      sections_move_on(before, after, tx),
+    )
+    proved require kept_sections
+
+    kept_revisions = tx.keeps_rule(
+      "a revision is its writer's own, and is never altered",
+      revisions_are_signed(before, after, tx),
+    )
+    proved require kept_revisions
   }
 }
 
 // ## Saving rows
 
 pub fn State.put_part(edit self, id: Str, take part: Part) { @parts.put(id, part) }
+pub fn State.put_section(edit self, id: Str, take section: Section) { @sections.put(id, section) }
+
+pub fn State.add_section(edit self, tx: Tx, id: Str, number: SectionNumber, take wording: Wording) {
+  @sections.insert(id, Section { number, revision: 1, writer_ids: [tx.user_id] })
+  @revisions.insert((id, 1), Revision { wording, note: "", writer_id: tx.user_id, at: tx.now })
+}
+
+pub fn State.add_revision(edit self, tx: Tx, id: Str, take wording: Wording, note: Note) {
+  var section = @sections.get(id) else panic("the caller has found this section")
+  section.revision += 1
+  if not section.writer_ids.has(tx.user_id) { section.writer_ids.push(tx.user_id) }
+  revision = Revision { wording, note, writer_id: tx.user_id, at: tx.now }
+  @revisions.insert((id, section.revision), revision)
+  @sections.put(id, section)
+}

@@ -3,15 +3,24 @@
 
 const seal = Part { code: "MS-200", name: "Seal" }
 
+const wording = Wording { title: "Seals", part_ids: ["seal"], text: "Tighten it." }
+
+// Wren has written two revisions of the section "s".
 fn sample_state() -> State {
   var sample = State {}
   sample.parts.insert("seal", seal)
+  sample.add_section(tx_of("wren"), "s", "4.2", wording)
+  sample.add_revision(tx_of("wren"), "s", wording, "")
   sample
+}
+
+fn tx_of(user_id: Str, role: Role = :reader) -> Tx {
+  saved_state.fake_tx(user_id, Moment.epoch(), role.rank)
 }
 
 fn is_allowed(user_id: Str, role: Role, make_edit: fn(edit State)) -> Bool {
   before = sample_state()
-  var after = copy before, tx = saved_state.fake_tx(user_id, Moment.epoch(), role.rank)
+  var after = copy before, tx = tx_of(user_id, role)
   make_edit(edit after)
   saved_state.run_rules(before, after, edit tx)
   tx.broken_rule is none
@@ -35,4 +44,29 @@ test "a reader can't change a part, and nobody removes one" {
   }))
 
   expect not is_allowed("ann", :admin, db => db.parts.remove("seal"))
+}
+
+fn edit_section(edit db: State, make_edit: fn(edit Section)) {
+  _ = db.sections.update("s", make_edit)
+}
+
+test "only writers change a section, and it keeps its past" {
+  expect is_allowed("will", :writer, db => edit_section(edit db, it => { it.number = "5" }))
+  expect not is_allowed("eli", :engineer, db => edit_section(edit db, it => { it.number = "5" }))
+  expect not is_allowed("wren", :writer, db => edit_section(edit db, it => { it.revision = 1 }))
+  expect not is_allowed("wren", :writer, db => edit_section(edit db, it => it.writer_ids.clear()))
+  expect not is_allowed("wren", :admin, db => db.sections.remove("s"))
+}
+
+test "a revision is its writer's own, and is never altered" {
+  by_will = Revision { wording, note: "", writer_id: "will", at: Moment.epoch() }
+  by_wren = Revision { ..by_will, writer_id: "wren", note: "Altered" }
+  expect is_allowed("will", :writer, db => db.add_revision(tx_of("will"), "s", wording, ""))
+  expect not is_allowed("wren", :writer, db => db.add_revision(tx_of("will"), "s", wording, ""))
+  expect not is_allowed("wren", :writer, db => db.revisions.put(("s", each(2, 3)), by_wren))
+  expect not is_allowed("wren", :writer, db => db.revisions.remove(("s", 1)))
+  expect not is_allowed("will", :writer, db => {
+    db.revisions.put(("s", 3), by_will)
+    edit_section(edit db, it => { it.revision = 3 })
+  })
 }

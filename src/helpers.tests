@@ -1,0 +1,45 @@
+// A small pump works for scenes to start from, and the calls that its people make.
+import calls { Edit }
+import server/scenarios { TestClient }
+import ./parts { PartDetails }
+import ./people { invited }
+import ./sections { SectionDetails }
+
+// Wren is a writer, and Eli is an engineer. Wren has written one section, which describes the seal
+// but not the impeller. The texts are ids.
+pub data Works {
+  wren: TestClient,
+  wren_id: Text,
+  eli: TestClient,
+  seal: Text,
+  impeller: Text,
+  section: Text,
+}
+
+pub fn open_works() -> Works {
+  ((wren, wren_id), (eli, _)) = (invited("Wren", :writer), invited("Eli", :engineer))
+  seal = wren.send(Server.parts.add(PartDetails { code: "MS-200", name: "Seal" }))
+  impeller = wren.send(Server.parts.add(PartDetails { code: "IM-110", name: "Impeller" }))
+  section = add_section(wren, "4.2", "Replacing the seal", [copy seal])
+  Works { wren, wren_id, eli, seal, impeller, section }
+}
+
+pub fn add_section(writer: TestClient, number: Str, title: Str, take part_ids: List<Text>) -> Text {
+  writer.send(Server.sections.add(SectionDetails {
+    number,
+    title,
+    part_ids,
+    text: "Tighten to 20 Nm.",
+  }))
+}
+
+pub fn revise(writer: TestClient, id: Str, make_edit: fn(edit SectionDetails)) {
+  seen = writer.send(Server.sections.details(id))
+  var typed = copy seen
+  make_edit(edit typed)
+  _ = writer.send(Server.sections.revise(id, Edit.of(seen, typed), ""))
+}
+
+pub fn reword(writer: TestClient, id: Str, text: Str) {
+  revise(writer, id, typed => { typed.text = text })
+}

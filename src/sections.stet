@@ -1,0 +1,68 @@
+// What writers do: add the manual's sections, and revise them.
+import calls { Edit }
+import server/backend { Tx, User }
+import ./records { Note, Section, Wording }
+import ./state { permit, State }
+
+pub data SectionDetails {
+  number: records.SectionNumber,
+  title: records.Title,
+  part_ids: records.PartIds,
+  text: records.SectionText,
+}
+
+export query details(user: User, db: State, id: Text) -> SectionDetails { details_of(user, db, id) }
+
+fn details_of(user: User, db: State, id: Str) -> SectionDetails {
+  section = db.section(user, id)
+  Wording { title, part_ids, text } = db.revision(user, id, section.revision).wording
+  SectionDetails { number: section.number, title, part_ids, text }
+}
+
+export mutation add(user: User, edit db: State, edit tx: Tx, typed: SectionDetails) -> Text {
+  permit(tx, :write)
+  id = tx.new_id()
+  check_number_is_free(user, db, id, typed.number)
+  db.add_section(tx, id, typed.number, checked_wording(user, db, typed))
+  id
+}
+
+export mutation revise(
+  user: User,
+  edit db: State,
+  edit tx: Tx,
+  id: Text,
+  change: Edit<SectionDetails>,
+  note: Note,
+) -> SectionDetails {
+  permit(tx, :write)
+  section = db.section(user, id)
+  typed = change.over(details_of(user, db, id))
+  check_number_is_free(user, db, id, typed.number)
+  wording = checked_wording(user, db, typed)
+  db.put_section(id, Section { ..section, number: typed.number })
+
+  // A revision sets every verdict aside, so saving the same words again mustn't make one.
+  if wording != db.revision(user, id, section.revision).wording {
+    db.add_revision(tx, id, wording, note)
+  }
+
+  details_of(user, db, id)
+}
+
+fn check_number_is_free(user: User, db: State, id: Str, number: Str) {
+  if db.section_id_with_number(user, number) is some(holder) and holder != id {
+    fail calls.invalid("Another section has that number.", field: "number")
+  }
+}
+
+// The parts are sorted, so that choosing the same ones in another order isn't a revision.
+fn checked_wording(user: User, db: State, typed: SectionDetails) -> Wording {
+  var chosen = List<Text>()
+  for part_id in typed.part_ids.sorted() {
+    _ = db.part(user, part_id)
+    if not chosen.has(part_id) { chosen.push(part_id) }
+  }
+
+  Wording { title: typed.title, part_ids: chosen, text: typed.text }
+}
