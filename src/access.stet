@@ -44,3 +44,28 @@ pub fn State.section_id_with_number(self, _user: User, number: Str) -> Text? {
 pub fn State.revision(self, _user: User, section_id: Str, number: Int) -> Revision {
   @revisions.get((section_id, number)) else fail calls.not_found("There's no such revision.")
 }
+
+// ## Design changes
+
+pub fn State.change(self, _user: User, number: Int) -> Change {
+  @changes.get(number) else fail calls.not_found("There's no such change.")
+}
+
+// Returns why this engineer may not withdraw the change, or none if they may. Withdrawing can leave
+// a section confirmed, so it would be a way to clear one's own.
+pub fn State.withdrawal_refusal(self, engineer_id: Str, change: Change) -> Text? {
+  if change.withdrawal is not none { return "This change has already been withdrawn." }
+  if @writes_about(engineer_id, change.part_id) {
+    return "You wrote a section about this part, so another engineer has to withdraw the change."
+  }
+
+  none
+}
+
+fn State.writes_about(self, user_id: Str, part_id: Str) -> Bool {
+  @sections.all().to_list().any(((id, section)) => {
+    section.writer_ids.has(user_id)
+      and @revisions.get((id, section.revision)) is some(latest)
+      and latest.wording.part_ids.has(part_id)
+  })
+}

@@ -7,6 +7,7 @@ import ./helpers
 import ./main { play }
 import ./parts { PartDetails }
 import ./people { invited }
+import ./changes
 
 // Everyone works on the same manual, so every route is shared. This fails if one lets in a visitor,
 // someone who has left, or a role that it isn't for. It finds each export by itself.
@@ -32,7 +33,7 @@ test "only admins can tell what a member's email address is" with scenarios {
 
 // What a reader may use comes after `except`, so that a route that's added later is refused too.
 const not_for_readers = """
-  /_calls/parts/* /_calls/sections/*
+  /_calls/parts/* /_calls/sections/* /_calls/changes/*
   except /_calls/parts/list /_calls/sections/details
   """
 
@@ -59,4 +60,6 @@ fn do_some_work(worker: TestClient, name: Str) {
   _ = worker.send(Server.parts.correct(part_id, Edit.of(details, details)))
   section_id = helpers.add_section(worker, name, name, [copy part_id])
   helpers.reword(worker, section_id, name)
+  spare_id = worker.send(Server.parts.add(PartDetails { code: "spare-{name}", name }))
+  worker.send(Server.changes.withdraw(helpers.log_change(worker, spare_id, 100), name))
 }

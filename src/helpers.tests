@@ -1,6 +1,8 @@
 // A small pump works for scenes to start from, and the calls that its people make.
 import calls { Edit }
 import server/scenarios { TestClient }
+import ../share/bands { Serial }
+import ./changes { NewChange }
 import ./parts { PartDetails }
 import ./people { invited }
 import ./sections { SectionDetails }
@@ -42,4 +44,13 @@ pub fn revise(writer: TestClient, id: Str, make_edit: fn(edit SectionDetails)) {
 
 pub fn reword(writer: TestClient, id: Str, text: Str) {
   revise(writer, id, typed => { typed.text = text })
+}
+
+pub fn log_change(
+  engineer: TestClient,
+  part_id: Str,
+  first_serial: Serial,
+  summary: Str = "New material",
+) -> Int {
+  engineer.send(Server.changes.log(NewChange { part_id, first_serial, summary }))
 }

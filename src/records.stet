@@ -1,4 +1,5 @@
 // The rows that the server saves. A form shows the message that follows each `where`.
+import ../share/bands { Serial }
 
 pub type UserName = Text
   where not it.is_blank() and it.char_count() <= 100, "Enter a name of up to 100 characters."
@@ -36,3 +37,23 @@ pub data Section { number: SectionNumber, revision: Int, writer_ids: List<Text> 
 pub data Wording { title: Title, part_ids: PartIds, text: SectionText }
 
 pub data Revision { wording: Wording, note: Note, writer_id: Text, at: Moment }
+
+// ## Design changes
+
+pub type Summary = Text
+  where not it.is_blank() and it.char_count() <= 300, "Say what changed, in up to 300 characters."
+
+pub type Reason = Text
+  where not it.is_blank() and it.char_count() <= 300, "Say why, in up to 300 characters."
+
+// A change is built into every pump from `first_serial` on.
+pub data Change {
+  part_id: Text,
+  first_serial: Serial,
+  summary: Summary,
+  engineer_id: Text,
+  at: Moment,
+  withdrawal: Withdrawal? = none,
+}
+
+pub data Withdrawal { reason: Reason, engineer_id: Text, at: Moment }

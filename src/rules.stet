@@ -35,3 +35,14 @@ fn revisions_are_signed(before: State, after: State, tx: Tx) -> Bool {
       and section.writer_ids.has(tx.user_id)
   })
 }
+
+fn changes_are_signed(before: State, after: State, tx: Tx) -> Bool {
+  after.changes.all_changes(before.changes, (_, old_change, new_change) => {
+    change = new_change else return false
+    if not may(tx, :vouch) { return false }
+    logged = old_change else return change.engineer_id == tx.user_id and change.withdrawal is none
+    logged == Change { ..change, withdrawal: none }
+      and change.withdrawal?.engineer_id == tx.user_id
+      and not before.writes_about(tx.user_id, change.part_id)
+  })
+}

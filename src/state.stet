@@ -10,7 +10,7 @@ import server/members
 import server/saved_state { Tx }
 import server/store
 import ../share/roles { Duty, Role }
-import ./records { Note, Part, Revision, Section, SectionNumber, UserName, Wording }
+import ./records { Change, Note, Part, Revision, Section, SectionNumber, UserName, Wording }
 
 pub type State {
   // By user id. Show these to others, and not email addresses.
@@ -20,6 +20,7 @@ pub type State {
 
   // By the section's id and the revision's number, which counts from 1.
   revisions: store.Table<(Text, Int), Revision> = store.Table(),
+  changes: store.Table<Int, Change> = store.Table(),  // by number, counting from 1
 }
 
 pub State is store.Tables
@@ -58,7 +59,7 @@ pub State is saved_state.Stored {
   // also has the prover show that no mutation ever breaks one.
   fn rules(before: State, after: State, edit tx: Tx) {
     // A new table won't compile until it's listed here, as a reminder to give it rules.
-    State { names: _, parts: _, sections: _, revisions: _ } = after
+    State { names: _, parts: _, sections: _, revisions: _, changes: _ } = after
 
     tx.guard_rule("only an admin sets someone else's name", names_are_own(before, after, tx))
 
@@ -79,6 +80,12 @@ pub State is saved_state.Stored {
       revisions_are_signed(before, after, tx),
     )
     proved require kept_revisions
+
+    kept_changes = tx.keeps_rule(
+      "an engineer logs a change, and it can then only be withdrawn",
+      changes_are_signed(before, after, tx),
+    )
+    proved require kept_changes
   }
 }
 
@@ -99,4 +106,14 @@ pub fn State.add_revision(edit self, tx: Tx, id: Str, take wording: Wording, not
   revision = Revision { wording, note, writer_id: tx.user_id, at: tx.now }
   @revisions.insert((id, section.revision), revision)
   @sections.put(id, section)
+}
+
+pub fn State.add_change(edit self, take change: Change) -> Int {
+  number = @changes.size() + 1
+  @changes.insert(number, change)
+  number
+}
+
+pub fn State.put_change(edit self, number: Int, take change: Change) {
+  @changes.put(number, change)
 }

@@ -5,12 +5,21 @@ const seal = Part { code: "MS-200", name: "Seal" }
 
 const wording = Wording { title: "Seals", part_ids: ["seal"], text: "Tighten it." }
 
-// Wren has written two revisions of the section "s".
+const logged = Change {
+  part_id: "seal",
+  first_serial: 100,
+  summary: "Harder",
+  engineer_id: "eli",
+  at: Moment.epoch(),
+}
+
+// Wren has written two revisions of the section "s", and Eli has logged a change to its part.
 fn sample_state() -> State {
   var sample = State {}
   sample.parts.insert("seal", seal)
   sample.add_section(tx_of("wren"), "s", "4.2", wording)
   sample.add_revision(tx_of("wren"), "s", wording, "")
+  _ = sample.add_change(logged)
   sample
 }
 
@@ -69,4 +78,24 @@ test "a revision is its writer's own, and is never altered" {
     db.revisions.put(("s", 3), by_will)
     edit_section(edit db, it => { it.revision = 3 })
   })
+}
+
+fn withdrawn_by(engineer_id: Str) -> Change {
+  Change {
+    ..logged,
+    withdrawal: records.Withdrawal { reason: "A typo", engineer_id, at: Moment.epoch() },
+  }
+}
+
+test "an engineer logs a change, and it can then only be withdrawn" {
+  expect is_allowed("eli", :engineer, db => db.changes.put(2, logged))
+  expect not is_allowed("eli", each(Role.writer, Role.admin), db => db.changes.put(2, logged))
+  expect not is_allowed("eva", :engineer, db => db.changes.put(2, logged))
+  expect not is_allowed("eli", :engineer, db => db.changes.remove(1))
+
+  expect is_allowed("eva", :engineer, db => db.changes.put(1, withdrawn_by("eva")))
+  expect not is_allowed("eva", :engineer, db => db.changes.put(1, withdrawn_by("eli")))
+  expect not is_allowed("wren", :engineer, db => db.changes.put(1, withdrawn_by("wren")))
+  moved = Change { ..withdrawn_by("eli"), first_serial: 200 }
+  expect not is_allowed("eli", :engineer, db => db.changes.put(1, moved))
 }
