@@ -1,5 +1,6 @@
 // The rows that the server saves. A form shows the message that follows each `where`.
 import ../share/bands { Serial }
+import ../share/findings { Finding, Subject }
 
 pub type UserName = Text
   where not it.is_blank() and it.char_count() <= 100, "Enter a name of up to 100 characters."
@@ -57,3 +58,8 @@ pub data Change {
 }
 
 pub data Withdrawal { reason: Reason, engineer_id: Text, at: Moment }
+
+// ## Verdicts
+
+pub data Verdict { subject: Subject, finding: Finding, note: Note, engineer_id: Text, at: Moment }
+  where finding is :still_right or not note.is_blank()
