@@ -33,6 +33,10 @@ pub fn State.part_id_with_code(self, _user: User, code: Str) -> Text? {
 
 // ## Sections
 
+pub fn State.all_sections(self, _user: User) -> List<(Text, Section)> { @sections.all().to_list() }
+
+pub fn is_writer_of(user_id: Str, section: Section) -> Bool { section.writer_ids.has(user_id) }
+
 pub fn State.section(self, _user: User, id: Str) -> Section {
   @sections.get(id) else fail calls.not_found("There's no such section.")
 }
@@ -46,6 +50,8 @@ pub fn State.revision(self, _user: User, section_id: Str, number: Int) -> Revisi
 }
 
 // ## Design changes
+
+pub fn State.all_changes(self, _user: User) -> List<(Int, Change)> { @changes.all().to_list() }
 
 pub fn State.change(self, _user: User, number: Int) -> Change {
   @changes.get(number) else fail calls.not_found("There's no such change.")
@@ -64,8 +70,24 @@ pub fn State.withdrawal_refusal(self, engineer_id: Str, change: Change) -> Text?
 
 fn State.writes_about(self, user_id: Str, part_id: Str) -> Bool {
   @sections.all().to_list().any(((id, section)) => {
-    section.writer_ids.has(user_id)
+    is_writer_of(user_id, section)
       and @revisions.get((id, section.revision)) is some(latest)
       and latest.wording.part_ids.has(part_id)
   })
+}
+
+// ## Verdicts
+
+// Gives the oldest first.
+pub fn State.verdicts_on(self, _user: User, section_id: Str, revision: Int) -> List<Verdict> {
+  @verdicts.all().under((section_id, revision)).values()
+}
+
+// Returns why this engineer may not give a verdict on the section, or none if they may.
+pub fn verdict_refusal(engineer_id: Str, section: Section) -> Text? {
+  if is_writer_of(engineer_id, section) {
+    return "You wrote this section, so another engineer has to check it."
+  }
+
+  none
 }

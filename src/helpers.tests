@@ -1,11 +1,14 @@
 // A small pump works for scenes to start from, and the calls that its people make.
-import calls { Edit }
+import calls { Edit, Seen }
 import server/scenarios { TestClient }
 import ../share/bands { Serial }
+import ../share/findings { Subject }
 import ./changes { NewChange }
 import ./parts { PartDetails }
 import ./people { invited }
 import ./sections { SectionDetails }
+import ./standing { Standing }
+import ./verdicts { Answer }
 
 // Wren is a writer, and Eli is an engineer. Wren has written one section, which describes the seal
 // but not the impeller. The texts are ids.
@@ -53,4 +56,26 @@ pub fn log_change(
   summary: Str = "New material",
 ) -> Int {
   engineer.send(Server.changes.log(NewChange { part_id, first_serial, summary }))
+}
+
+pub fn still_right(subject: Subject) -> Answer {
+  Answer { subject, finding: :still_right, note: "" }
+}
+
+pub fn needs_rewrite(subject: Subject, note: Str) -> Answer {
+  Answer { subject, finding: :needs_rewrite, note }
+}
+
+// Checks in on the section as it is now.
+pub fn vouch(engineer: TestClient, id: Str, take answers: List<Answer>) {
+  seen = standing_of(engineer, id)
+  engineer.send(Server.verdicts.check_in(id, seen.revision, Seen.of(seen.verdict_count), answers))
+}
+
+fn standing_of(person: TestClient, id: Str) -> Standing {
+  person.send(Server.standing.all()).first_where(it => it.id == id) else panic("it isn't listed")
+}
+
+pub fn band_of(works: Works) -> Text {
+  standing_of(works.eli, works.section).band.all_stretches().map(run => run.describe()).join(", ")
 }

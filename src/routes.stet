@@ -8,7 +8,9 @@ import ./parts
 import ./people
 import ./reset
 import ./sections
+import ./standing
 import ./state { database }
+import ./verdicts
 
 // To keep one user from filling the server, add `calls_per_tenant` (`stet doc OVERLOAD`).
 pub fn config() -> http.Config {
@@ -25,6 +27,8 @@ pub fn add(edit router: backend.Router) {
   people.add_routes(edit router)
   reset.add_routes(edit router)
   sections.add_routes(edit router)
+  standing.add_routes(edit router)
+  verdicts.add_routes(edit router)
   backend.add_sign_out(edit router, database)
   router.background(() => account_mail.send_codes(database))
   router.background(() => account_mail.send_links(database))

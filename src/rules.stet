@@ -26,12 +26,12 @@ fn sections_move_on(before: State, after: State, tx: Tx) -> Bool {
 
 // A new revision has to become the section's latest, and its writer one of the section's writers.
 fn revisions_are_signed(before: State, after: State, tx: Tx) -> Bool {
-  after.revisions.all_changes(before.revisions, (key, old_revision, revision) => {
-    section = after.sections.get(key.0) else return false
+  after.revisions.all_changes(before.revisions, ((section_id, number), old_revision, revision) => {
+    section = after.sections.get(section_id) else return false
     old_revision is none
       and may(tx, :write)
       and revision?.writer_id == tx.user_id
-      and section.revision == key.1
+      and section.revision == number
       and section.writer_ids.has(tx.user_id)
   })
 }
@@ -44,5 +44,23 @@ fn changes_are_signed(before: State, after: State, tx: Tx) -> Bool {
     logged == Change { ..change, withdrawal: none }
       and change.withdrawal?.engineer_id == tx.user_id
       and not before.writes_about(tx.user_id, change.part_id)
+  })
+}
+
+fn verdicts_are_signed(before: State, after: State, tx: Tx) -> Bool {
+  after.verdicts.all_changes(before.verdicts, (_, old_verdict, verdict) => {
+    old_verdict is none and may(tx, :vouch) and verdict?.engineer_id == tx.user_id
+  })
+}
+
+fn verdicts_are_independent(before: State, after: State, tx: Tx) -> Bool {
+  after.verdicts.all_changes(before.verdicts, ((section_id, _, _), _, _) => {
+    after.sections.get(section_id) is some(section) and not section.writer_ids.has(tx.user_id)
+  })
+}
+
+fn verdicts_are_fresh(before: State, after: State) -> Bool {
+  after.verdicts.all_changes(before.verdicts, ((section_id, revision, _), _, _) => {
+    after.sections.get(section_id)?.revision == revision
   })
 }

@@ -10,7 +10,9 @@ import server/members
 import server/saved_state { Tx }
 import server/store
 import ../share/roles { Duty, Role }
-import ./records { Change, Note, Part, Revision, Section, SectionNumber, UserName, Wording }
+import ./records {
+  Change, Note, Part, Revision, Section, SectionNumber, UserName, Verdict, Wording,
+}
 
 pub type State {
   // By user id. Show these to others, and not email addresses.
@@ -21,6 +23,9 @@ pub type State {
   // By the section's id and the revision's number, which counts from 1.
   revisions: store.Table<(Text, Int), Revision> = store.Table(),
   changes: store.Table<Int, Change> = store.Table(),  // by number, counting from 1
+
+  // By the section's id, the revision's number, and the order in which they were given.
+  verdicts: store.Table<(Text, Int, Int), Verdict> = store.Table(),
 }
 
 pub State is store.Tables
@@ -59,7 +64,7 @@ pub State is saved_state.Stored {
   // also has the prover show that no mutation ever breaks one.
   fn rules(before: State, after: State, edit tx: Tx) {
     // A new table won't compile until it's listed here, as a reminder to give it rules.
-    State { names: _, parts: _, sections: _, revisions: _, changes: _ } = after
+    State { names: _, parts: _, sections: _, revisions: _, changes: _, verdicts: _ } = after
 
     tx.guard_rule("only an admin sets someone else's name", names_are_own(before, after, tx))
 
@@ -86,7 +91,29 @@ pub State is saved_state.Stored {
       changes_are_signed(before, after, tx),
     )
     proved require kept_changes
+
+    kept_verdicts = tx.keeps_rule(
+      "a verdict is an engineer's own, and is never altered",
+      verdicts_are_signed(before, after, tx),
+    )
+    proved require kept_verdicts
+
+    kept_apart = tx.keeps_rule(
+      "nobody gives a verdict on their own section",
+      verdicts_are_independent(before, after, tx),
+    )
+    proved require kept_apart
+
+    kept_fresh = tx.keeps_rule(
+      "a verdict is only given on a section's latest revision",
+      verdicts_are_fresh(before, after),
+    )
+    proved require kept_fresh
   }
+}
+
+pub spec fn State.latest_revision(self, section_id: Str) -> Int? {
+  @sections.row(section_id)?.revision
 }
 
 // ## Saving rows
@@ -116,4 +143,19 @@ pub fn State.add_change(edit self, take change: Change) -> Int {
 
 pub fn State.put_change(edit self, number: Int, take change: Change) {
   @changes.put(number, change)
+}
+
+pub fn State.add_verdicts(edit self, section_id: Str, revision: Int, given: [Verdict]) {
+  for verdict in given {
+    invariant every key: (Text, Int, Int) {
+      @verdicts.row(key) == (old @verdicts).row(key)
+        or ((old @verdicts).row(key) is none
+          and key.0 == section_id
+          and key.1 == revision
+          and @verdicts.row(key) is some(added)
+          and given.has(added))
+    }
+
+    @verdicts.insert((section_id, revision, @verdicts.size()), verdict)
+  }
 }

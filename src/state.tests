@@ -13,13 +13,14 @@ const logged = Change {
   at: Moment.epoch(),
 }
 
-// Wren has written two revisions of the section "s", and Eli has logged a change to its part.
+// Wren has written two revisions of the section "s". Eli has logged a change, and given a verdict.
 fn sample_state() -> State {
   var sample = State {}
   sample.parts.insert("seal", seal)
   sample.add_section(tx_of("wren"), "s", "4.2", wording)
   sample.add_revision(tx_of("wren"), "s", wording, "")
   _ = sample.add_change(logged)
+  sample.add_verdicts("s", 2, [verdict_by("eli")])
   sample
 }
 
@@ -98,4 +99,30 @@ test "an engineer logs a change, and it can then only be withdrawn" {
   expect not is_allowed("wren", :engineer, db => db.changes.put(1, withdrawn_by("wren")))
   moved = Change { ..withdrawn_by("eli"), first_serial: 200 }
   expect not is_allowed("eli", :engineer, db => db.changes.put(1, moved))
+}
+
+fn verdict_by(engineer_id: Str, note: Str = "") -> Verdict {
+  Verdict { subject: :original, finding: :still_right, note, engineer_id, at: Moment.epoch() }
+}
+
+test "a verdict is an engineer's own, and is never altered" {
+  expect is_allowed("eva", :engineer, db => db.add_verdicts("s", 2, [verdict_by("eva")]))
+  expect not is_allowed("eva", :admin, db => db.add_verdicts("s", 2, [verdict_by("eva")]))
+  expect not is_allowed("eva", :engineer, db => db.add_verdicts("s", 2, [verdict_by("eli")]))
+  expect not is_allowed(
+    "eli",
+    :engineer,
+    db => db.verdicts.put(("s", 2, 0), verdict_by("eli", note: "No")),
+  )
+  expect not is_allowed("eli", :engineer, db => db.verdicts.remove(("s", 2, 0)))
+}
+
+test "nobody gives a verdict on their own section" {
+  expect not is_allowed("wren", :engineer, db => db.add_verdicts("s", 2, [verdict_by("wren")]))
+}
+
+test "a verdict is only given on a section's latest revision" {
+  expect not is_allowed("eva", :engineer, db => db.add_verdicts("s", each(1, 3), [
+    verdict_by("eva"),
+  ]))
 }

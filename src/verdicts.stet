@@ -1,0 +1,62 @@
+// Checking in: an engineer's verdicts on one revision of a section.
+import calls { Seen }
+import server/backend { Tx, User }
+import ../share/findings { Finding, Subject }
+import ./records { Verdict }
+import ./state { permit, State }
+import ./vouching { Checkpoint }
+
+pub data Answer { subject: Subject, finding: Finding, note: records.Note }
+
+// `opened` is the number of the revision that the engineer read. Verdicts are only ever added, so
+// `verdict_count` tells whether they've seen all of their colleagues'.
+export mutation check_in(
+  user: User,
+  edit db: State,
+  edit tx: Tx,
+  id: Text,
+  opened: Int,
+  verdict_count: Seen<Int>,
+  answers: List<Answer>,
+) {
+  claim if succeeds { (old db).latest_revision(id) == opened }
+
+  permit(tx, :vouch)
+  section = db.section(user, id)
+  if state.verdict_refusal(tx.user_id, section) is some(why) { fail calls.forbidden(why) }
+  if section.revision != opened {
+    fail calls.invalid(
+      "This section was revised after you opened it, so nothing was saved. Read the new revision first."
+    )
+  }
+
+  given = db.verdicts_on(user, id, opened)
+  verdict_count.check_unchanged(
+    given.size,
+    message: "Another engineer has just checked in on this section. Read their verdicts, and then check in again.",
+  )
+
+  part_ids = db.revision(user, id, opened).wording.part_ids
+  check_answers(answers, vouching.checkpoints(part_ids, db.all_changes(user), given))
+  db.add_verdicts(id, opened, answers.map(answer => sign(answer, tx)))
+}
+
+fn sign(answer: Answer, tx: Tx) -> Verdict {
+  Answer { subject, finding, note } = answer
+  Verdict { subject, finding, note, engineer_id: tx.user_id, at: tx.now }
+}
+
+fn check_answers(answers: [Answer], points: [Checkpoint]) {
+  if answers.is_empty() { fail calls.invalid("Give at least one verdict.") }
+  var answered = List<Subject>()
+  for answer in answers {
+    label = answer.subject.label()
+    point = points.first_where(it => it.subject == answer.subject)
+      else fail calls.invalid("{label} has been withdrawn, or isn't about this section's parts.")
+    if answered.has(answer.subject) { fail calls.invalid("{label}: give just one verdict.") }
+    answered.push(answer.subject)
+    if answer.note.is_blank() and answer.finding.needs_note(point.status()) {
+      fail calls.invalid("{label}: add a note that says why.")
+    }
+  }
+}
