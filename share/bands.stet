@@ -76,10 +76,12 @@ fn no_later_than(first: Serial?, limit: Int) -> Int {
   if first is some(serial) and serial < limit { serial } else { limit }
 }
 
-pub fn Band.all_stretches(self) -> List<Stretch> { @stretches(1, last_serial) }
+// The band in words, as in "Confirmed up to 2399 · Unchecked from 2400".
+pub fn Band.describe(self) -> Text {
+  @stretches(1, last_serial).map(run => run.describe()).join(" · ")
+}
 
-// The run's pumps in words, as in "Confirmed up to 2399".
-pub fn Stretch.describe(self) -> Text {
+fn Stretch.describe(self) -> Text {
   pumps = match (@first == 1, @last == last_serial) {
     (true, true) => "for every pump"
     (false, true) => "from {@first}"

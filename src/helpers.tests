@@ -76,6 +76,25 @@ fn standing_of(person: TestClient, id: Str) -> Standing {
   person.send(Server.standing.all()).first_where(it => it.id == id) else panic("it isn't listed")
 }
 
-pub fn band_of(works: Works) -> Text {
-  standing_of(works.eli, works.section).band.all_stretches().map(run => run.describe()).join(", ")
+pub fn band_of(works: Works) -> Text { standing_of(works.eli, works.section).band.describe() }
+
+// The seal changes at 501 (DC-1) and 201 (DC-2), and the impeller at 801 (DC-3).
+// - Will's section 1 is about the seal, and has no verdicts.
+// - Wren's 4.2 is confirmed up to 200, unchecked from 201, and wrong from 501.
+// - Wren's 4.10 is about both parts, and is cleared for all but DC-3.
+pub fn busy_works() -> Works {
+  works = open_works()
+  _ = add_section(invited("Will", :writer).0, "1", "Safety", [copy works.seal])
+  clearances = add_section(works.wren, "4.10", "Clearances", [copy works.seal, copy works.impeller])
+  _ = log_change(works.eli, works.seal, 501, summary: "Cartridge type")
+  _ = log_change(works.eli, works.seal, 201, summary: "Viton rings")
+  _ = log_change(works.eli, works.impeller, 801, summary: "Six vanes")
+  vouch(works.eli, works.section, [
+    still_right(:original),
+    needs_rewrite(:change(1), "It has no spring now."),
+  ])
+  vouch(works.eli, clearances, [
+    still_right(:original), still_right(:change(1)), still_right(:change(2)),
+  ])
+  works
 }

@@ -18,7 +18,7 @@ test "a section is confirmed as far as it's cleared, and a late change puts it i
     expect band_of(works) == "Confirmed for every pump"
 
     late = log_change(works.eli, works.seal, 200)
-    expect band_of(works) == "Confirmed up to 199, Unchecked from 200"
+    expect band_of(works) == "Confirmed up to 199 · Unchecked from 200"
     works.eli.send(Server.changes.withdraw(late, "It was another part."))
     expect band_of(works) == "Confirmed for every pump"
   })

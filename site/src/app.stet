@@ -2,8 +2,9 @@
 // import that file here.
 import calls { CallError }
 import site
-import ./layout { Layout, Shell }
+import ./layout { Layout }
 import ./account_screen
+import ./board_screen
 import ./parts_screen
 import ./people_screen
 import ./reset_screens
@@ -25,5 +26,3 @@ view ErrorPage(error: CallError) at else in Layout {
     </main>
   }
 }
-
-view Home() at "/" in Shell { <a href="/parts">"Start by listing the parts"</a> }

@@ -1,0 +1,33 @@
+/* Each status has a pattern and a lightness of its own, so that color isn't needed to tell them apart. */
+.is-confirmed { --ink: light-dark(#17694a, #b5f0d4); --fill: light-dark(#5dbb92, #3a9a72) }
+.is-wrong { --ink: light-dark(#7d1a14, #ffd0cb); --fill: repeating-linear-gradient(90deg, #cf4438 0 7px, #c03a2f 7px 9px) }
+.is-unchecked {
+  --ink: light-dark(#8a5a00, #f3c968);
+  --fill: repeating-linear-gradient(135deg, light-dark(#fbe7b2, #4a3a14) 0 5px, light-dark(#f0c55e, #8d6d1f) 5px 8px);
+}
+
+.band { position: relative; display: flex; width: 100%; height: 1.5rem; direction: ltr; cursor: crosshair }
+.run { background: var(--fill); min-width: 2px }
+.run, .pin, .pump-line { print-color-adjust: exact }
+.run:first-child { border-top-left-radius: 4px; border-bottom-left-radius: 4px }
+.run:not(:has(+ .run)) { border-top-right-radius: 4px; border-bottom-right-radius: 4px }
+
+.pin { width: .75rem; height: .75rem; border: 2px solid var(--ink); border-radius: 50%; background: var(--ink) }
+.pin.is-unchecked { background: var(--background) }
+.pin.is-wrong { border-radius: 1px; rotate: 45deg }
+.band .pin { position: absolute; top: 50%; translate: -50% -50%; outline: 2px solid var(--background) }
+.pump-line { position: absolute; inset-block: -1.2rem; width: 2px; translate: -50%; background: var(--foreground); pointer-events: none }
+
+.ruler { position: relative; height: 1.5rem; direction: ltr; font-size: .75rem; font-weight: 400; font-variant-numeric: tabular-nums; color: var(--muted-foreground) }
+.ruler > * { position: absolute; top: 0; translate: -50%; line-height: 1.1rem }
+.ruler > span::after { content: ""; position: absolute; left: 50%; top: 100%; height: .3rem; border-left: 1px solid }
+.ruler > b { padding: .1rem .9rem; border-radius: 4px; background: var(--foreground); color: var(--background) }
+
+.legend { display: flex; flex-wrap: wrap; gap: .4rem 1.25rem; padding: 0; list-style: none; font-size: .8rem; color: var(--muted-foreground) }
+.legend li { display: flex; align-items: center; gap: .45rem; margin: 0 }
+.legend .run { width: 1.6rem; height: .8rem }
+
+@media (max-width: 640px) {
+  .pump-line { inset-block: -.25rem }
+  .ruler > span:nth-child(odd) { display: none }
+}

@@ -1,0 +1,80 @@
+// How a section's band, and a status, are drawn.
+import icons { Icon }
+import ../../share/bands { Serial, Status }
+import ../../src/standing { Standing }
+import ./axis { Axis }
+
+pub fn axis_for(sections: [Standing]) -> Axis {
+  changes = sections.flat_map(section => section.checks.filter(it => it.subject is not :original))
+  Axis.around(changes.map(it => it.first_serial))
+}
+
+pub view Ruler(axis: Axis, pump: Serial? = none) {
+  <div class="ruler">
+    for tick in axis.ticks() key tick { <span style.left="{axis.offset(tick)}%">"{tick}"</span> }
+    if pump is some(serial) and axis.has(serial) {
+      <b style.left="{middle_of(axis, serial)}%">"{serial}"</b>
+    }
+  </div>
+}
+
+fn middle_of(axis: Axis, serial: Serial) -> F64 { axis.offset(serial) + axis.width_of(1) / 2.0 }
+
+// The band has a pin at each change, and a line at the pump that's been looked up.
+pub view BandBar(section: Standing, axis: Axis, pump: Serial? = none, on.pick: Serial) {
+  <div
+    class="band"
+    role="img"
+    aria-label="{section.title}: {section.band.describe()}"
+    on.click={if event.width > 0.0 { on.pick(axis.serial_at(event.x / event.width)) }}
+  >
+    for run in section.band.stretches(axis.low, axis.high) {
+      <span
+        class="run is-{run.status.name}"
+        style.width="{axis.width_of(run.last - run.first + 1)}%"
+        data-tip={section.band.describe()}
+      ></span>
+    }
+    for check in section.checks if check.subject is not :original and axis.has(check.first_serial) {
+      <span
+        class="pin is-{check.status.name}"
+        style.left="{axis.offset(check.first_serial)}%"
+        data-tip="{check.label}, from {check.first_serial}. {check.summary}"
+      ></span>
+    }
+    if pump is some(serial) and axis.has(serial) {
+      <span class="pump-line" style.left="{middle_of(axis, serial)}%"></span>
+    }
+  </div>
+}
+
+pub view Legend() {
+  <ul class="legend" aria-label="Key">
+    for status in Status.all.reversed() key status {
+      <li><span class="run is-{status.name}"></span>{status.label}</li>
+    }
+    <li><span class="pin is-unchecked"></span>"A change with no verdict"</li>
+    <li><span class="pin is-confirmed"></span>"Cleared"</li>
+    <li><span class="pin is-wrong"></span>"Needs a rewrite"</li>
+  </ul>
+}
+
+pub view StatusIcon(status: Status) {
+  match status {
+    :confirmed => <Icon name={icons.circle_check}/>
+    :unchecked => <Icon name={icons.circle_dashed}/>
+    :wrong => <Icon name={icons.octagon_x}/>
+  }
+}
+
+pub table tone_of(status: Status) -> Literal {
+  :confirmed => "success"
+  :unchecked => "warning"
+  :wrong     => "danger"
+}
+
+pub view StatusBadge(status: Status, label: Str? = none) {
+  <span class="badge {tone_of(status)}">
+    <StatusIcon status={status}/>{label else status.label}
+  </span>
+}

@@ -1,0 +1,77 @@
+import test_tabs { BrowserTab, css }
+import server/scenarios
+import ./helpers { busy_works, log_change }
+import ./main { play }
+import ./people { invited }
+
+with scenarios
+
+fn statuses(tab: BrowserTab) -> List<Text> { tab.texts(css("tbody .badge")) }
+
+test "an empty board says how to begin" with test_tabs {
+  play(() => {
+    expect invited("Rae").0.open_tab("/").is_visible("The manual has no sections yet")
+  })
+}
+
+test "the board lists the sections in order, with their status for the pump that's entered"
+    with test_tabs {
+  play(() => {
+    tab = busy_works().wren.open_tab("/")
+    expect tab.texts(css("tbody a")) == ["1 Safety", "4.2 Replacing the seal", "4.10 Clearances"]
+    expect statuses(tab) == ["Unchecked", "Wrong", "Unchecked"]
+    expect tab.texts(css(".tally dd")) == ["0 of 3", "2 of 3", "1 of 3"]
+
+    for (serial, seal, clearances) in [
+      ("200", "Confirmed", "Confirmed"), ("201", "Unchecked", "Confirmed"),
+      ("500", "Unchecked", "Confirmed"), ("801", "Wrong", "Unchecked"),
+      ("501", "Wrong", "Confirmed"),
+    ] {
+      tab.type("Pump serial number", serial)
+      tab.click("Look up")
+      expect statuses(tab) == ["Unchecked", seal, clearances]
+    }
+
+    tab.visit("/?pump=200")
+    expect tab.texts(css(".tally dt")) == ["Confirmed", "Unchecked", "Wrong"]
+    expect tab.texts(css(".tally dd")) == ["2 of 3", "1 of 3", "0 of 3"]
+    tab.type("Pump serial number", "0")
+    tab.click("Look up")
+    expect tab.has_text(css("form"), "Enter a serial number") and tab.is_visible("For pump 200")
+  })
+}
+
+// Reads the percentage in the style of something that's drawn in section 4.2's band.
+fn drawn(tab: BrowserTab, selector: Str) -> Text {
+  style = tab.attribute(css(".band[aria-label^=Replacing] {selector}"), "style") else ""
+  Text(style.cut('%').0.cut(':').1?.trim() else "")
+}
+
+test "a band is drawn to scale, with a pin at each change and a line at the pump" with test_tabs {
+  play(() => {
+    tab = busy_works().wren.open_tab("/?pump=451")
+    expect tab.texts(css(".ruler span")) == ["200", "400", "600", "800"]
+    tab.type("First serial shown", "1")
+    tab.type("Last serial shown", "1000")
+    expect [".run.is-confirmed", ".run.is-unchecked", ".run.is-wrong"].map(it => drawn(tab, it))
+      == ["20", "30", "50"]
+    expect [".pin.is-unchecked", ".pin.is-wrong", ".pump-line"].map(it => drawn(tab, it))
+      == ["20", "50", "45.05"]
+
+    tab.type("First serial shown", "401")
+    tab.type("Last serial shown", "800")
+    expect [".run.is-unchecked", ".run.is-wrong", ".pin"].map(it => drawn(tab, it))
+      == ["25", "75", "25"]
+  })
+}
+
+test "the board follows an engineer's work, and can be searched by part" with test_tabs {
+  play(() => {
+    works = busy_works()
+    tab = works.wren.open_tab("/?pump=100")
+    tab.type("Find a section or a part", "impeller")
+    expect scenarios.becomes_true(2s, () => statuses(tab) == ["Confirmed"])
+    _ = log_change(works.eli, works.impeller, 100)
+    expect scenarios.becomes_true(15s, () => statuses(tab) == ["Unchecked"])
+  })
+}
