@@ -31,10 +31,11 @@ fieldset[name=code] { display: contents }
 .tally { display: grid; grid-template-columns: repeat(3, 1fr); gap: .5rem }
 .tally dt { display: flex; align-items: center; gap: .35rem; font-weight: 500 }
 .tally dd { margin: 0; font-size: 1.9rem; font-weight: 650; line-height: 1.2 }
-.tally small { font-size: .85rem; font-weight: 400; color: var(--muted-foreground) }
+.tally small { display: inline; font-size: .85rem; font-weight: 400; color: var(--muted-foreground) }
 
 /* The board. */
 .zoom input { width: 6.5rem }
+.board td.band-cell::before { display: none }
 
 @media (min-width: 641px) {
   .board .band-cell { width: 60%; padding-inline: 1.5rem; overflow: visible }
@@ -44,3 +45,28 @@ fieldset[name=code] { display: contents }
 @media (max-width: 800px) {
   .lookup { grid-template-columns: minmax(0, 1fr) }
 }
+
+/* One section. */
+.one-band h2 { margin-bottom: .9rem; font-size: 1rem }
+.one-band { padding-inline: 2rem }
+.side-by-side { display: grid; grid-template-columns: repeat(auto-fit, minmax(min(100%, 24rem), 1fr)); gap: 2rem; align-items: start; margin-top: .75rem }
+
+.checks { display: grid; margin: 0; padding: 0; list-style: none }
+.checks > li { display: grid; gap: .5rem; margin: 0; padding-block: .8rem; border-top: 1px solid var(--border) }
+.check-heading { display: flex; align-items: start; justify-content: space-between; gap: 1rem }
+.check-heading > .badge { flex: none }
+.verdict { padding-inline-start: .7rem; border-inline-start: 3px solid var(--border); overflow-wrap: anywhere }
+.verdict p { white-space: pre-line }
+.verdict.objection { border-color: var(--destructive) }
+
+.manual-page { display: grid; gap: .7rem; padding: 1.5rem 1.75rem; overflow-wrap: anywhere }
+.manual-page > :is(h3, p) { font-family: Charter, Georgia, serif; white-space: pre-wrap }
+.manual-page > h3 { font-size: 1.25rem }
+.manual-page > p { font-size: 1rem; line-height: 1.55 }
+.manual-page > footer { margin-top: .5rem; padding-top: .9rem; border-top: 1px solid var(--border) }
+
+.history { padding: 0; list-style: none }
+.history > li { position: relative; display: grid; gap: .5rem; margin: 0 .4rem; padding-inline-start: 1.25rem; padding-bottom: 1.5rem; border-inline-start: 2px solid var(--border) }
+.history > li::before { content: ""; position: absolute; top: .3rem; inset-inline-start: -6px; width: 10px; height: 10px; border-radius: 50%; background: var(--primary) }
+.past-verdict { display: flex; flex-wrap: wrap; gap: 0 2rem; max-width: none; overflow-wrap: anywhere }
+.past-verdict > span { flex: 1 1 16rem }

@@ -34,9 +34,8 @@ pub view Shell(children: view()) in Layout {
     <header>
       <a class="brand" href="/"><Icon name={icons.book_check}/>"True for Which Machines"</a>
       <nav>
-        <a href="/parts" aria-current={if is_under("parts") { "page" }}>
-          <Icon name={icons.cog}/>"Parts"
-        </a>
+        <NavLink href="/" under={["", "sections"]}><Icon name={icons.chart_gantt}/>"Board"</NavLink>
+        <NavLink href="/parts" under={["parts"]}><Icon name={icons.cog}/>"Parts"</NavLink>
       </nav>
       <div class="row"><AccountMenu me={@me}/></div>
     </header>
@@ -47,13 +46,20 @@ pub view Shell(children: view()) in Layout {
 // Goes around the small forms that a visitor may use.
 pub view Lobby(children: view()) in Layout { <main class="flow narrow">children()</main> }
 
-fn is_under(segment: Str) -> Bool { (router.segments().first() else "") == segment }
+// The link is marked while the address begins with one of the segments in `under`.
+view NavLink(under: List<Text>, children: view(), ...a) {
+  <a aria-current={if under.has(router.segments().first() else "") { "page" }} ...>
+    children()
+  </a>
+}
 
 view AccountMenu(me: Me) {
   <menus.Menu aria-label="Your menu" class="ghost">
     view label() {
       <Avatar name={me.name}/>
-      <span class="wide-only">{me.name} <small class="muted">" · {me.role.label}"</small></span>
+      <span class="wide-only">
+        <span class="two-lines">{me.name} <small>{me.role.label}</small></span>
+      </span>
     }
     <menus.MenuLink href="/account">"Your account"</menus.MenuLink>
     if me.duties.has(:manage_people) { <menus.MenuLink href="/people">"People"</menus.MenuLink> }

@@ -1,0 +1,42 @@
+// How a step in the design, and an engineer's verdict on it, are shown.
+import widgets/relative_time { RelativeTime }
+import ../../share/bands { Status }
+import ../../src/standing { Check, SignedVerdict }
+import ./band_views { StatusBadge }
+
+table verdict_label(status: Status) -> Str {
+  :confirmed => "Cleared"
+  :unchecked => "No verdict"
+  :wrong     => "Rewrite needed"
+}
+
+pub view CheckBadge(status: Status) {
+  <StatusBadge status={status} label={verdict_label(status)}/>
+}
+
+pub view CheckHeading(check: Check) {
+  <div class="check-heading">
+    <div class="two-lines">
+      match check.subject {
+        :original => {
+          <strong>{check.label}</strong>
+          <small>{check.summary}</small>
+        }
+        :change(_) => {
+          <strong>{check.summary}</strong>
+          <small>"{check.label} · from serial {check.first_serial}"</small>
+        }
+      }
+    </div>
+    <CheckBadge status={check.status}/>
+  </div>
+}
+
+pub view VerdictNote(verdict: SignedVerdict, remark: Str = "") {
+  <div class="verdict" class.objection={verdict.finding is :needs_rewrite}>
+    if not verdict.note.is_blank() { <p>{verdict.note}</p> }
+    <small class="muted">
+      "{verdict.engineer}, " <RelativeTime at={verdict.at} is_past={true}/>{remark}
+    </small>
+  </div>
+}

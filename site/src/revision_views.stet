@@ -1,0 +1,68 @@
+// How a revision is shown: as a page of the manual, beside the one before it, and in the history.
+import locale
+import extra/diff_view
+import extra/prose_diff { Paragraph }
+import ../../src/history { SignedRevision }
+
+pub view ManualPage(revision: SignedRevision) {
+  <article class="card manual-page">
+    <h3>{revision.title}</h3>
+    for i, line in revision.text.lines() key i {
+      if not line.is_blank() { <p>{line}</p> }
+    }
+    <footer class="row">
+      <span class="muted">"Describes"</span>
+      for i, name in revision.part_names key i { <span class="badge">{name}</span> }
+    </footer>
+  </article>
+}
+
+// The title and the parts are compared too, since they're also vouched for.
+fn paragraphs(revision: SignedRevision) -> List<Paragraph> {
+  prose_diff.from_text("{revision.title}\nParts: {revision.part_names.join(", ")}\n{revision.text}")
+}
+
+pub view Differences(before: SignedRevision, after: SignedRevision) {
+  <div class="card differences">
+    <diff_view.Prose before={paragraphs(before)} after={paragraphs(after)} whole_text={true}/>
+  </div>
+}
+
+pub view RevisionEntry(revision: SignedRevision, previous: SignedRevision?) {
+  var is_comparing = false
+
+  <li>
+    <div class="row">
+      <div class="two-lines">
+        <strong>
+          "Revision {revision.number}" if not revision.note.is_blank() { ": {revision.note}" }
+        </strong>
+        <small>"{revision.writer}, {locale.date_time(revision.at)}"</small>
+      </div>
+      if previous is some(earlier) {
+        <button
+          class="small end"
+          aria-expanded={@is_comparing}
+          on.click={@is_comparing = not @is_comparing}
+        >
+          "Compare with revision {earlier.number}"
+        </button>
+      }
+    </div>
+    if @is_comparing and previous is some(earlier) {
+      <Differences before={earlier} after={revision}/>
+    }
+    for i, verdict in revision.verdicts.reversed() key i {
+      <p class="past-verdict">
+        <span>
+          <b class={if verdict.finding is :still_right { "success" } else { "danger" }}>
+            {verdict.finding.label}
+          </b>
+          " · {verdict.subject.label()} · {verdict.engineer}"
+          if not verdict.note.is_blank() { ": “{verdict.note}”" }
+        </span>
+        <small class="muted">{locale.date_time(verdict.at)}</small>
+      </p>
+    }
+  </li>
+}

@@ -1,0 +1,54 @@
+// One section: its band, its text, what it has been checked against, and its past.
+import router
+import ../../src/history
+import ./band_views { BandBar, Ruler, axis_for }
+import ./check_views { CheckHeading, VerdictNote }
+import ./layout { Shell }
+import ./revision_views { ManualPage, RevisionEntry }
+
+view SectionScreen(id: Text) at "/sections/{id}" in Shell {
+  live past = await Server.history.of_section(id)
+  live section = @past.standing
+  live axis = axis_for([@section])
+
+  <title>"{@section.number} {@section.title}"</title>
+  <header>
+    <hgroup>
+      <h1>"{@section.number} {@section.title}"</h1>
+      <p>"Revision {@section.revision} · Written by {@past.writers.join(", ")}"</p>
+    </hgroup>
+  </header>
+  <div class="card one-band">
+    <h2>{@section.band.describe()}</h2>
+    <Ruler axis={@axis}/>
+    <BandBar section={@section} axis={@axis} on.pick={router.push("/?pump={value}")}/>
+  </div>
+  <div class="side-by-side">
+    <section class="stack">
+      <h2>"Checks"</h2>
+      <ul class="checks">
+        for check in @section.checks {
+          <li>
+            <CheckHeading check={check}/>
+            if check.verdict is some(verdict) { <VerdictNote verdict={verdict}/> }
+          </li>
+        }
+      </ul>
+    </section>
+    <section class="stack">
+      <h2>"Text"</h2>
+      if @past.revisions.last() is some(latest) { <ManualPage revision={latest}/> }
+    </section>
+  </div>
+  <section>
+    <h2>"History"</h2>
+    <ol class="history">
+      for revision in @past.revisions.reversed() {
+        <RevisionEntry
+          revision={revision}
+          previous={@past.revisions.first_where(it => it.number == revision.number - 1)}
+        />
+      }
+    </ol>
+  </section>
+}

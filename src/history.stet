@@ -1,0 +1,42 @@
+// All that's known about one section: how it stands, and each revision with its verdicts.
+import server/backend { User }
+import ./records { Revision }
+import ./standing { SignedVerdict, Standing }
+import ./state { State }
+
+// `revisions` has the oldest first.
+pub data SectionHistory { standing: Standing, writers: List<Text>, revisions: List<SignedRevision> }
+
+pub data SignedRevision {
+  key number: Int,
+  title: Text,
+  part_names: List<Text>,
+  text: Text,
+  note: Text,
+  writer: Text,
+  at: Moment,
+  verdicts: List<SignedVerdict>,
+}
+
+export query of_section(user: User, db: State, id: Text) -> SectionHistory {
+  section = db.section(user, id)
+  SectionHistory {
+    standing: standing.of(user, db, id),
+    writers: section.writer_ids.map(writer_id => db.name_of(user, writer_id)),
+    revisions: List.filled_by(section.revision, index => signed_revision(user, db, id, index + 1)),
+  }
+}
+
+fn signed_revision(user: User, db: State, id: Str, number: Int) -> SignedRevision {
+  Revision { wording, note, writer_id, at } = db.revision(user, id, number)
+  SignedRevision {
+    number,
+    title: wording.title,
+    part_names: wording.part_ids.map(part_id => db.part(user, part_id).name),
+    text: wording.text,
+    note,
+    writer: db.name_of(user, writer_id),
+    at,
+    verdicts: db.verdicts_on(user, id, number).map(verdict => standing.signed(user, db, verdict)),
+  }
+}

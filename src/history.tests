@@ -1,0 +1,39 @@
+import test_tabs { css }
+import server/scenarios
+import ./helpers { busy_works, reword }
+import ./main { play }
+import ./people { invited }
+
+with scenarios
+
+test "a section lists its checks by serial number, with what the engineer said" with test_tabs {
+  play(() => {
+    tab = busy_works().wren.open_tab("/")
+    tab.click("4.2 Replacing the seal")
+    expect tab.is_visible("Confirmed up to 200 · Unchecked from 201 to 500 · Wrong from 501")
+    expect tab.texts(css(".check-heading small"))[1..]
+      == ["DC-2 · from serial 201", "DC-1 · from serial 501"]
+    expect tab.texts(css(".checks .badge")) == ["Cleared", "No verdict", "Rewrite needed"]
+    expect tab.texts(css(".objection p")) == ["It has no spring now."]
+    tab.visit("/sections/made-up")
+    expect tab.is_visible("There's no such section.")
+  })
+}
+
+test "the history keeps each revision with its own verdicts, and shows what changed"
+    with test_tabs {
+  play(() => {
+    works = busy_works()
+    reword(invited("Wyn", :writer).0, works.section, "Tighten to 25 Nm.")
+    tab = works.eli.open_tab("/sections/{works.section}")
+    expect tab.is_visible("Revision 2 · Written by Wren, Wyn")
+    expect tab.texts(css(".manual-page p")) == ["Tighten to 25 Nm."]
+    expect tab.count(css(".history > li:first-child .past-verdict")) == 0
+    expect tab.texts(css(".past-verdict > span")) == [
+      "Needs a rewrite · DC-1 · Eli: “It has no spring now.”",
+      "Still right · Original design · Eli",
+    ]
+    tab.click("Compare with revision 1")
+    expect tab.has_text(css("del"), "20") and tab.has_text(css("ins"), "25")
+  })
+}
