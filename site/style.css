@@ -70,3 +70,12 @@ fieldset[name=code] { display: contents }
 .history > li::before { content: ""; position: absolute; top: .3rem; inset-inline-start: -6px; width: 10px; height: 10px; border-radius: 50%; background: var(--primary) }
 .past-verdict { display: flex; flex-wrap: wrap; gap: 0 2rem; max-width: none; overflow-wrap: anywhere }
 .past-verdict > span { flex: 1 1 16rem }
+
+/* The section editor. */
+.editor { max-width: 46rem }
+.editor textarea { min-height: 12rem }
+.number-and-title { display: grid; grid-template-columns: 7rem minmax(0, 1fr); gap: 1rem }
+.part-picker { display: grid; gap: .35rem }
+.with-aside { display: flex; flex-wrap: wrap-reverse; align-items: start; gap: 2rem }
+.with-aside > form { flex: 2 1 30rem; min-width: 0 }
+.with-aside > aside { flex: 1 1 18rem }

@@ -4,10 +4,12 @@ import server/backend { Tx, User }
 import ./records { Note, Section, Wording }
 import ./state { permit, State }
 
+pub type PartIds = records.PartIds
+
 pub data SectionDetails {
   number: records.SectionNumber,
   title: records.Title,
-  part_ids: records.PartIds,
+  part_ids: PartIds,
   text: records.SectionText,
 }
 

@@ -1,3 +1,4 @@
+import test_tabs { css }
 import server/scenarios
 import ./helpers { add_section, open_works, reword }
 import ./main { play }
@@ -39,5 +40,54 @@ test "a revision from a screen that's out of date doesn't overwrite another writ
     expect works.wren.send(Server.sections.revise(works.section, late, "")) fails e
       and e.code == "changed_elsewhere"
     expect works.wren.send(Server.sections.details(works.section)).text == "Tighten to 25 Nm."
+  })
+}
+
+// ## Through the page
+
+test "a writer adds a section, with one listed part and one new one" with test_tabs {
+  play(() => {
+    tab = open_works().wren.open_tab("/")
+    tab.click("Add a section")
+    tab.type("Number", "3")
+    tab.type("Title", "Priming")
+    tab.type("Text", "Fill the casing.")
+    tab.click("Add the section")
+    expect tab.has_text(css("form"), "Choose at least one part")
+
+    tab.type("Parts that it describes", "im-1")
+    tab.click("Impeller (IM-110)")
+    tab.click("List a new part")
+    tab.type("Part number", "VC-100")
+    tab.type("Part name", "Casing")
+    tab.click("Save")
+    tab.click("Add the section")
+    expect tab.is_visible("3 Priming") and tab.is_visible("Unchecked for every pump")
+    expect tab.texts(css(".manual-page .badge")) == ["Impeller", "Casing"]
+  })
+}
+
+test "a writer rewrites a section beside the objection to it, which leaves it unchecked"
+    with test_tabs {
+  play(() => {
+    works = helpers.busy_works()
+    expect not works.eli.open_tab("/sections/{works.section}").is_visible("Revise")
+    tab = works.wren.open_tab("/sections/{works.section}")
+    tab.click("Revise")
+    expect tab.texts(css("aside strong")) == ["Seal: Cartridge type"]
+    tab.type("Text", "Pull the cartridge.")
+    tab.type("What you changed, for the engineers (optional)", "No spring")
+    tab.click("Save the section")
+    expect tab.is_visible("Revision 2: No spring") and tab.is_visible("Unchecked for every pump")
+  })
+}
+
+test "a section can't be left with no parts" with test_tabs {
+  play(() => {
+    works = open_works()
+    tab = works.wren.open_tab("/sections/{works.section}/revise")
+    tab.click(css(".chip-remove"))
+    tab.click("Save the section")
+    expect tab.has_text(css("form"), "Choose at least one part")
   })
 }

@@ -6,8 +6,10 @@ import ../../src/standing { Standing }
 import ./band_views { StatusIcon, tone_of }
 import ./board_table { BoardTable }
 import ./layout { Shell }
+import ../../src/account
 
 view BoardScreen(pump: Serial? = none) at "/" in Shell {
+  live me = await Server.account.me()
   live sections = await Server.standing.all()
 
   <title>"Manual health"</title>
@@ -16,6 +18,9 @@ view BoardScreen(pump: Serial? = none) at "/" in Shell {
       <h1>"Manual health"</h1>
       <p>"How far engineers have vouched for each section, by serial number."</p>
     </hgroup>
+    if @me.duties.has(:write) {
+      <a class="button" href="/new-section"><Icon name={icons.plus}/>"Add a section"</a>
+    }
   </header>
   if @sections.is_empty() {
     <div class="empty">

@@ -14,6 +14,17 @@ pub view CheckBadge(status: Status) {
   <StatusBadge status={status} label={verdict_label(status)}/>
 }
 
+pub view CheckList(checks: List<Check>) {
+  <ul class="checks">
+    for check in checks {
+      <li>
+        <CheckHeading check={check}/>
+        if check.verdict is some(verdict) { <VerdictNote verdict={verdict}/> }
+      </li>
+    }
+  </ul>
+}
+
 pub view CheckHeading(check: Check) {
   <div class="check-heading">
     <div class="two-lines">

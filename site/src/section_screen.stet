@@ -1,12 +1,15 @@
 // One section: its band, its text, what it has been checked against, and its past.
+import icons { Icon }
 import router
 import ../../src/history
 import ./band_views { BandBar, Ruler, axis_for }
-import ./check_views { CheckHeading, VerdictNote }
+import ./check_views { CheckList }
 import ./layout { Shell }
 import ./revision_views { ManualPage, RevisionEntry }
+import ../../src/account
 
 view SectionScreen(id: Text) at "/sections/{id}" in Shell {
+  live me = await Server.account.me()
   live past = await Server.history.of_section(id)
   live section = @past.standing
   live axis = axis_for([@section])
@@ -17,6 +20,9 @@ view SectionScreen(id: Text) at "/sections/{id}" in Shell {
       <h1>"{@section.number} {@section.title}"</h1>
       <p>"Revision {@section.revision} · Written by {@past.writers.join(", ")}"</p>
     </hgroup>
+    if @me.duties.has(:write) {
+      <a class="button" href="/sections/{id}/revise"><Icon name={icons.pencil}/>"Revise"</a>
+    }
   </header>
   <div class="card one-band">
     <h2>{@section.band.describe()}</h2>
@@ -26,14 +32,7 @@ view SectionScreen(id: Text) at "/sections/{id}" in Shell {
   <div class="side-by-side">
     <section class="stack">
       <h2>"Checks"</h2>
-      <ul class="checks">
-        for check in @section.checks {
-          <li>
-            <CheckHeading check={check}/>
-            if check.verdict is some(verdict) { <VerdictNote verdict={verdict}/> }
-          </li>
-        }
-      </ul>
+      <CheckList checks={@section.checks}/>
     </section>
     <section class="stack">
       <h2>"Text"</h2>

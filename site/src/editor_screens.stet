@@ -1,0 +1,126 @@
+// Where a writer adds a section, or revises one.
+import drafts
+import editing { Draft }
+import router
+import ../../src/parts { ListedPart }
+import ../../src/sections { SectionDetails }
+import ./check_views { CheckList }
+import ./layout { Field, Shell }
+import ./part_dialogs { NewPartDialog }
+import ./part_picker { PartPicker }
+import ../../src/history
+
+view NewSectionScreen() at "/new-section" in Shell {
+  live parts = await Server.parts.list()
+  var draft = Draft<SectionDetails>.blank()
+  var is_adding_part = false
+
+  <title>"New section"</title>
+  <header>
+    <hgroup>
+      <h1>"New section"</h1><p>"It will be unchecked until an engineer vouches for it."</p>
+    </hgroup>
+  </header>
+  <form
+    class="card editor"
+    edits={edit @draft}
+    key={1}
+    on.submit={
+      id = await Server.sections.add(form)
+      router.push("/sections/{id}")
+    }
+  >
+    <SectionFields draft={edit @draft} parts={@parts} on.new_part={@is_adding_part = true}/>
+    <drafts.Autosave name="new section"/>
+    <footer>
+      <button
+        type="button"
+        on.click={
+          form.reset()
+          router.push("/")
+        }
+      >
+        "Cancel"
+      </button>
+      <button class="primary">"Add the section"</button>
+    </footer>
+  </form>
+  if @is_adding_part {
+    <NewPartDialog
+      on.add={@draft.part_ids.push(Draft.of(value))}
+      on.close={@is_adding_part = false}
+    />
+  }
+}
+
+view ReviseScreen(id: Text) at "/sections/{id}/revise" in Shell {
+  live parts = await Server.parts.list()
+  live details = await Server.sections.details(id)
+  live past = await Server.history.of_section(id)
+  live objections = @past.standing.checks.filter(check => check.status is :wrong)
+  var draft = Draft.of(@details)
+  var is_adding_part = false
+
+  <title>"Revise section {@details.number}"</title>
+  <h1>"Revise section {@details.number}"</h1>
+  <div class="with-aside">
+    <form
+      class="card editor"
+      edits={edit @draft}
+      key={id}
+      on.submit={
+        await Server.sections.revise(id, form)
+        router.push("/sections/{id}")
+      }
+    >
+      <SectionFields draft={edit @draft} parts={@parts} on.new_part={@is_adding_part = true}/>
+      <Field label="What you changed, for the engineers (optional)" name="note"/>
+      <p class="alert warning">
+        "Changing the title, the parts or the text makes this section unchecked for every pump, until an engineer has read it again."
+      </p>
+      <drafts.Autosave name="revision"/>
+      <footer>
+        <button
+          type="button"
+          on.click={
+            form.reset()
+            router.push("/sections/{id}")
+          }
+        >
+          "Cancel"
+        </button>
+        <button class="primary">"Save the section"</button>
+      </footer>
+    </form>
+    if not @objections.is_empty() {
+      <aside class="stack">
+        <h2>"What engineers asked for"</h2>
+        <CheckList checks={@objections}/>
+      </aside>
+    }
+  </div>
+  if @is_adding_part {
+    <NewPartDialog
+      on.add={@draft.part_ids.push(Draft.of(value))}
+      on.close={@is_adding_part = false}
+    />
+  }
+}
+
+view SectionFields(edit draft: Draft<SectionDetails>, parts: List<ListedPart>, on.new_part) {
+  <div class="number-and-title">
+    <Field label="Number" value={edit @draft.number} placeholder="4.2" required/>
+    <Field label="Title" value={edit @draft.title} required/>
+  </div>
+  <PartPicker part_ids={edit @draft.part_ids} parts={parts} on.new_part={on.new_part()}/>
+  <div>
+    <label>
+      "Text"
+      <textarea
+        value={edit @draft.text}
+        placeholder="The section's wording, or which version of which document has it"
+        required
+      ></textarea>
+    </label>
+  </div>
+}
