@@ -79,3 +79,12 @@ fieldset[name=code] { display: contents }
 .with-aside { display: flex; flex-wrap: wrap-reverse; align-items: start; gap: 2rem }
 .with-aside > form { flex: 2 1 30rem; min-width: 0 }
 .with-aside > aside { flex: 1 1 18rem }
+
+/* Checking in. The text stays in view beside a long list of changes. */
+.checks textarea { min-height: 2.4rem }
+.finding-still_right[aria-pressed=true] { background: #17694a; color: white }
+.finding-needs_rewrite[aria-pressed=true] { background: #b3261e; color: white }
+
+@media (min-width: 900px) {
+  .reading { position: sticky; top: 4.5rem }
+}

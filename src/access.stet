@@ -6,6 +6,11 @@ pub fn duties(user: User) -> List<Duty> {
   Duty.all.filter(duty => roles.with_rank(user.role).may(duty))
 }
 
+// Returns why the user's role rules out `duty`, or none if it doesn't.
+pub fn duty_refusal(user: User, duty: Duty) -> Text? {
+  if duties(user).has(duty) { none } else { Text(refusal(duty)) }
+}
+
 pub fn permit(tx: Tx, duty: Duty) {
   if not may(tx, duty) { fail calls.forbidden(refusal(duty)) }
 }

@@ -4,8 +4,14 @@ import ./records { Revision }
 import ./standing { SignedVerdict, Standing }
 import ./state { State }
 
-// `revisions` has the oldest first.
-pub data SectionHistory { standing: Standing, writers: List<Text>, revisions: List<SignedRevision> }
+// `revisions` has the oldest first. `verdict_refusal` says why the user can't check in, if they
+// can't.
+pub data SectionHistory {
+  standing: Standing,
+  writers: List<Text>,
+  revisions: List<SignedRevision>,
+  verdict_refusal: Text?,
+}
 
 pub data SignedRevision {
   key number: Int,
@@ -24,6 +30,7 @@ export query of_section(user: User, db: State, id: Text) -> SectionHistory {
     standing: standing.of(user, db, id),
     writers: section.writer_ids.map(writer_id => db.name_of(user, writer_id)),
     revisions: List.filled_by(section.revision, index => signed_revision(user, db, id, index + 1)),
+    verdict_refusal: state.duty_refusal(user, :vouch) else state.verdict_refusal(user.id, section),
   }
 }
 

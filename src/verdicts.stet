@@ -6,7 +6,8 @@ import ./records { Verdict }
 import ./state { permit, State }
 import ./vouching { Checkpoint }
 
-pub data Answer { subject: Subject, finding: Finding, note: records.Note }
+pub type Note = records.Note
+pub data Answer { subject: Subject, finding: Finding, note: Note }
 
 // `opened` is the number of the revision that the engineer read. Verdicts are only ever added, so
 // `verdict_count` tells whether they've seen all of their colleagues'.

@@ -1,4 +1,6 @@
-import server/scenarios
+import tasks
+import test_tabs { BrowserTab, css }
+import server/scenarios { TestClient, becomes_true, kill, start, wait }
 import ./account { signed_in }
 import ./changes
 import ./helpers {
@@ -6,6 +8,7 @@ import ./helpers {
 }
 import ./main { play }
 import ./people { invited }
+import ./standing
 
 with scenarios
 
@@ -115,5 +118,136 @@ test "a check-in with one bad verdict saves none of them" {
 
     expect vouch(works.eli, works.section, []) fails e and e.message == "Give at least one verdict."
     expect band_of(works) == "Unchecked for every pump"
+  })
+}
+
+// ## Through the page
+
+fn open_check_in(engineer: TestClient, id: Str) -> BrowserTab {
+  tab = engineer.open_tab("/sections/{id}")
+  tab.click("Check in")
+  tab
+}
+
+test "an engineer objects to one change, skips another and clears the rest" with test_tabs {
+  play(() => {
+    works = open_works()
+    for serial in [300, 200, 100] { _ = log_change(works.eli, works.seal, serial) }
+    tab = open_check_in(works.eli, works.section)
+    tab.click("DC-1: Needs a rewrite")
+    tab.type("Note on DC-1", "It's 25 Nm now.")
+    tab.click("Mark the rest still right")
+    tab.click("DC-2: Still right")
+    tab.click("Save 3 verdicts")
+    expect tab.is_visible("Confirmed up to 199 · Unchecked from 200 to 299 · Wrong from 300")
+    expect tab.is_visible("It's 25 Nm now.")
+
+    // An objection isn't one of "the rest".
+    tab.click("Check in")
+    tab.click("Mark the rest still right")
+    tab.click("Save 1 verdict")
+    expect tab.is_visible("Confirmed up to 299 · Wrong from 300")
+  })
+}
+
+test "a section's writer isn't offered a check-in, and is told why if they go there"
+    with test_tabs {
+  play(() => {
+    works = open_works()
+    (both, _) = invited("Bo", :engineer_writer)
+    reword(both, works.section, "Tighten to 25 Nm.")
+    for (person, why) in [(both, "You wrote this section"), (invited("Rae").0, "Only engineers")] {
+      tab = person.open_tab("/sections/{works.section}")
+      expect not tab.is_visible("Check in")
+      tab.visit("/sections/{works.section}/check?revision=2")
+      expect tab.has_text(css(".alert"), why) and not tab.is_visible("Your verdicts")
+    }
+  })
+}
+
+test "a revision doesn't slip under an open check-in, which has to be answered again"
+    with test_tabs {
+  play(() => {
+    works = open_works()
+    vouch(works.eli, works.section, [needs_rewrite(:original, "It's 25 Nm.")])
+    tab = open_check_in(works.eli, works.section)
+    tab.click("Original design: Still right")
+    tab.type("Note on Original design", "I tried it.")
+    reword(works.wren, works.section, "Tighten to 25 Nm.")
+    expect becomes_true(15s, () => tab.is_disabled("Save 1 verdict"))
+    expect tab.is_visible("Tighten to 20 Nm.")
+
+    tab.click("Read revision 2")
+    expect tab.is_visible("Tighten to 25 Nm.") and tab.is_disabled("Save 0 verdicts")
+    expect tab.has_text(css(".objection"), "of an earlier revision")
+    tab.click("Changes since revision 1")
+    expect tab.has_text(css("ins"), "25")
+    tab.click("Original design: Still right")
+    expect tab.value("Note on Original design") == "I tried it."
+    tab.click("Save 1 verdict")
+    expect band_of(works) == "Confirmed for every pump"
+  })
+}
+
+test "a verdict that a revision overtakes on its way is refused, and says so" with test_tabs {
+  play(() => {
+    works = open_works()
+    tab = open_check_in(works.eli, works.section)
+    tab.click("Original design: Still right")
+    tab.set_network(:late_request(2s))
+    tab.click("Save 1 verdict")
+    reword(works.wren, works.section, "Tighten to 200 Nm.")
+    expect becomes_true(15s, () => tab.has_text(css("body"), "so nothing was saved"))
+    expect band_of(works) == "Unchecked for every pump"
+  })
+}
+
+test "a verdict is saved once, whatever the network does" with test_tabs {
+  play(() => {
+    works = open_works()
+    tab = open_check_in(works.eli, works.section)
+    tab.click("Original design: Still right")
+    tab.set_network(each(:lost_request(1), :lost_reply(1), :repeat(5s)))
+    tab.click("Save 1 verdict")
+    wait(45s)
+    expect tab.count(css(".past-verdict")) == 1
+  })
+}
+
+// ## At the same moment
+
+test "of two engineers who check in at once, one is asked to read the other's verdict" {
+  play(() => {
+    works = open_works()
+    engineers = [copy works.eli, invited("Eva", :engineer).0]
+    answers = [still_right(:original), needs_rewrite(:original, "It's 25 Nm.")]
+    simulate(only: [], () => {
+      saved = tasks.map_index(2, i => {
+        call = Server.verdicts.check_in(works.section, 1, Seen.of(0), [copy answers[i]])
+        engineers[i].post_call(call).status() < 300
+      })
+
+      expect saved[0] != saved[1]
+      expect band_of(works)
+        == if saved[0] { "Confirmed for every pump" } else { "Wrong for every pump" }
+    })
+  })
+}
+
+test "a check-in is saved whole and once, even if the server crashes or its disk fails" {
+  play(() => {
+    works = open_works()
+    change = log_change(works.eli, works.seal, 100)
+    call = Server.verdicts.check_in(works.section, 1, Seen.of(0), [
+      still_right(:original),
+      needs_rewrite(:change(change), "No."),
+    ])
+    same_call = works.eli.with_header("idempotency-key", "check-in")
+    _ = simulate(() => same_call.post_call(call))
+    same_call.send(call)
+    kill()
+    start([])
+    expect band_of(works) == "Confirmed up to 99 · Wrong from 100"
+    expect works.eli.send(Server.standing.all())[0].verdict_count == 2
   })
 }

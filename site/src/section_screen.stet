@@ -23,6 +23,11 @@ view SectionScreen(id: Text) at "/sections/{id}" in Shell {
     if @me.duties.has(:write) {
       <a class="button" href="/sections/{id}/revise"><Icon name={icons.pencil}/>"Revise"</a>
     }
+    if @past.verdict_refusal is none {
+      <a class="button primary" href="/sections/{id}/check?revision={@section.revision}">
+        <Icon name={icons.clipboard_check}/>"Check in"
+      </a>
+    }
   </header>
   <div class="card one-band">
     <h2>{@section.band.describe()}</h2>
