@@ -88,3 +88,5 @@ fieldset[name=code] { display: contents }
 @media (min-width: 900px) {
   .reading { position: sticky; top: 4.5rem }
 }
+
+.change-summary { max-width: none; font-size: 1.1rem; white-space: pre-line; overflow-wrap: anywhere }

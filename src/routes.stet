@@ -3,6 +3,7 @@ import server/backend
 import server/http
 import ./account
 import ./account_mail
+import ./change_log
 import ./changes
 import ./history
 import ./parts
@@ -23,6 +24,7 @@ pub fn config() -> http.Config {
 // A file's add_routes serves its queries and mutations.
 pub fn add(edit router: backend.Router) {
   account.add_routes(edit router)
+  change_log.add_routes(edit router)
   changes.add_routes(edit router)
   history.add_routes(edit router)
   parts.add_routes(edit router)

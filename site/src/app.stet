@@ -5,6 +5,8 @@ import site
 import ./layout { Layout }
 import ./account_screen
 import ./board_screen
+import ./change_screen
+import ./changes_screen
 import ./check_in_screen
 import ./editor_screens
 import ./parts_screen

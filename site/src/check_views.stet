@@ -33,9 +33,11 @@ pub view CheckHeading(check: Check) {
           <strong>{check.label}</strong>
           <small>{check.summary}</small>
         }
-        :change(_) => {
+        :change(number) => {
           <strong>{check.summary}</strong>
-          <small>"{check.label} · from serial {check.first_serial}"</small>
+          <small>
+            <a href="/changes/{number}">{check.label}</a>" · from serial {check.first_serial}"
+          </small>
         }
       }
     </div>

@@ -1,0 +1,88 @@
+// One design change, and the sections that it involves.
+import locale
+import widgets/dialog
+import ../../src/account
+import ../../src/change_log { Involved, LoggedChange }
+import ../../src/changes
+import ./check_views { CheckBadge }
+import ./layout { Field, Shell }
+
+view ChangeScreen(number: Int) at "/changes/{number}" in Shell {
+  live me = await Server.account.me()
+  live details = await Server.change_log.one(number)
+  live change = @details.change
+  live is_engineer = @me.duties.has(:vouch)
+  var is_withdrawing = false
+
+  <title>"{@change.code}: {@change.part}"</title>
+  <header>
+    <hgroup>
+      <h1>"{@change.part}, from serial {@change.first_serial}"</h1>
+      <p>"{@change.code} · Logged by {@change.engineer}, {locale.date_time(@change.at)}"</p>
+    </hgroup>
+    if @details.withdrawal_refusal is none {
+      <button on.click={@is_withdrawing = true}>"Withdraw"</button>
+    }
+  </header>
+  <p class="card change-summary">{@change.summary}</p>
+  if @details.withdrawal is some(withdrawal) {
+    <p class="alert">
+      "{withdrawal.engineer} withdrew this on {locale.date_time(withdrawal.at)}, so it no longer counts: “{withdrawal.reason}”"
+    </p>
+  } else {
+    <section>
+      <h2>"Sections involved"</h2>
+      if @change.sections.is_empty() {
+        <p class="empty">"No section of the manual describes this part."</p>
+      }
+      <ul class="list">
+        for section in @change.sections {
+          <InvolvedRow section={section} may_check={@is_engineer and not section.is_mine}/>
+        }
+      </ul>
+      if @is_engineer and @details.withdrawal_refusal is some(why) {
+        <p class="muted">"Logged by mistake? {why}"</p>
+      }
+    </section>
+  }
+  if @is_withdrawing {
+    <WithdrawDialog change={@change} on.close={@is_withdrawing = false}/>
+  }
+}
+
+view InvolvedRow(section: Involved, may_check: Bool) {
+  <li>
+    <div class="two-lines"><a href="/sections/{section.id}">{section.heading}</a></div>
+    <CheckBadge status={section.status}/>
+    if may_check {
+      <a
+        class="button small"
+        aria-label="Check in on {section.heading}"
+        href="/sections/{section.id}/check?revision={section.revision}"
+      >
+        "Check in"
+      </a>
+    }
+  </li>
+}
+
+view WithdrawDialog(change: LoggedChange, on.close) {
+  <dialog.Dialog aria-label="Withdraw {change.code}?" on.close={on.close()}>
+    <form
+      on.submit={
+        await Server.changes.withdraw(change.number, form)
+        on.close()
+      }
+    >
+      <h2>"Withdraw {change.code}?"</h2>
+      <p>
+        "It stays in the log, but neither it nor any verdict on it will count, and that can't be undone. If only its details are wrong, log the right change first."
+      </p>
+      <Field label="Reason" name="reason" required autofocus/>
+      <footer>
+        <button type="button" on.click={on.close()}>"Cancel"</button>
+        <button class="danger">"Withdraw the change"</button>
+      </footer>
+    </form>
+  </dialog.Dialog>
+}

@@ -1,0 +1,105 @@
+// The log of design changes, and how far the manual has caught up with each.
+import fields
+import server/backend { User }
+import ../share/bands { Serial, Status }
+import ../share/findings { change_code }
+import ./records { Change }
+import ./standing
+import ./state { State }
+
+pub data LoggedChange {
+  key number: Int,
+  code: Text,
+  part_id: Text,
+  part: Text,
+  first_serial: Serial,
+  summary: Text,
+  engineer: Text,
+  at: Moment,
+  progress: Progress,
+  sections: List<Involved>,
+}
+
+pub LoggedChange is fields.Fields
+
+// A section that describes the change's part. `status` is for this change alone.
+pub data Involved { key id: Text, heading: Text, revision: Int, status: Status, is_mine: Bool }
+
+pub type Progress = needs_rewrite | waiting | not_described | cleared | withdrawn
+
+pub data ChangeDetails {
+  change: LoggedChange,
+  withdrawal: SignedWithdrawal?,
+  withdrawal_refusal: Text?,
+}
+
+pub data SignedWithdrawal { reason: Text, engineer: Text, at: Moment }
+
+// Gives the newest first.
+export query list(user: User, db: State) -> List<LoggedChange> {
+  involved = involved_by_change(user, db)
+  db.all_changes(user)
+    .reversed()
+    .map(((number, change)) => describe(user, db, involved, number, change))
+}
+
+export query one(user: User, db: State, number: Int) -> ChangeDetails {
+  change = db.change(user, number)
+  ChangeDetails {
+    change: describe(user, db, involved_by_change(user, db), number, change),
+    withdrawal: change.withdrawal.map(it => SignedWithdrawal {
+      reason: it.reason,
+      engineer: db.name_of(user, it.engineer_id),
+      at: it.at,
+    }),
+    withdrawal_refusal: state.duty_refusal(user, :vouch)
+      else db.withdrawal_refusal(user.id, change),
+  }
+}
+
+fn involved_by_change(user: User, db: State) -> Map<Int, List<Involved>> {
+  var involved = Map<Int, List<Involved>>()
+  for section in standing.all(user, db) {
+    for check in section.checks {
+      :change(number) = check.subject else continue
+      involved.get_or_insert(number, []).push(Involved {
+        id: section.id,
+        heading: "{section.number} {section.title}",
+        revision: section.revision,
+        status: check.status,
+        is_mine: section.is_mine,
+      })
+    }
+  }
+
+  involved
+}
+
+fn describe(
+  user: User,
+  db: State,
+  involved: Map<Int, List<Involved>>,
+  number: Int,
+  change: Change,
+) -> LoggedChange {
+  sections = involved.get(number) else []
+  LoggedChange {
+    number,
+    code: change_code(number),
+    part_id: change.part_id,
+    part: db.part(user, change.part_id).name,
+    first_serial: change.first_serial,
+    summary: change.summary,
+    engineer: db.name_of(user, change.engineer_id),
+    at: change.at,
+    progress: progress_of(change, sections),
+    sections,
+  }
+}
+
+fn progress_of(change: Change, sections: [Involved]) -> Progress {
+  if change.withdrawal is not none { return :withdrawn }
+  if sections.is_empty() { return :not_described }
+  if sections.any(it => it.status is :wrong) { return :needs_rewrite }
+  if sections.any(it => it.status is :unchecked) { :waiting } else { :cleared }
+}

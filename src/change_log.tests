@@ -1,0 +1,59 @@
+import test_tabs { css }
+import server/scenarios
+import ./helpers { busy_works, log_change, open_works, still_right, vouch }
+import ./main { play }
+
+with scenarios
+
+test "the log has the newest change first, and counts the sections cleared for each"
+    with test_tabs {
+  play(() => {
+    tab = busy_works().wren.open_tab("/changes")
+    expect tab.texts(css("tbody a")) == ["Six vanes", "Viton rings", "Cartridge type"]
+    expect tab.texts(css("tbody td:nth-child(3)")) == ["801", "201", "501"]
+    expect tab.texts(css("tbody td:nth-child(4)")) == ["0 of 1", "1 of 3", "1 of 3"]
+    expect tab.texts(css("tbody .badge"))
+      == ["Waiting for checks", "Waiting for checks", "Rewrite needed"]
+    expect not tab.is_visible("Log a change")
+
+    tab.click("Cartridge type")
+    expect tab.texts(css(".list a")) == ["1 Safety", "4.2 Replacing the seal", "4.10 Clearances"]
+    expect tab.texts(css(".list .badge")) == ["No verdict", "Rewrite needed", "Cleared"]
+    expect not tab.is_visible("Withdraw")
+  })
+}
+
+test "a change that no section describes isn't called cleared" with test_tabs {
+  play(() => {
+    works = open_works()
+    _ = log_change(works.eli, works.impeller, 100)
+    vouch(works.eli, works.section, [still_right(:change(log_change(works.eli, works.seal, 100)))])
+    expect works.eli.open_tab("/changes").texts(css("tbody .badge"))
+      == ["Cleared", "Not in the manual"]
+  })
+}
+
+test "an engineer logs a change, is shown its sections, and withdraws it" with test_tabs {
+  play(() => {
+    tab = open_works().eli.open_tab("/changes")
+    expect tab.is_visible("No changes have been logged yet.")
+    tab.click("Log a change")
+    tab.type("Part that changed", "seal")
+    tab.click("Seal (MS-200)")
+    tab.type("First serial number affected", "-4")
+    tab.type("What changed", "Viton rings")
+    tab.click("Log the change")
+    expect tab.has_text(css("dialog"), "Enter a serial number")
+    tab.type("First serial number affected", "2400")
+    tab.click("Log the change")
+    expect tab.is_visible("Seal, from serial 2400")
+      and tab.is_visible("Check in on 4.2 Replacing the seal")
+
+    tab.click("Withdraw")
+    tab.type("Reason", "It was never built.")
+    tab.click("Withdraw the change")
+    expect tab.has_text(css(".alert"), "It was never built.")
+    tab.click("Changes")
+    expect tab.texts(css("tbody .badge")) == ["Withdrawn"]
+  })
+}
