@@ -75,3 +75,26 @@ test "the board follows an engineer's work, and can be searched by part" with te
     expect scenarios.becomes_true(15s, () => statuses(tab) == ["Unchecked"])
   })
 }
+
+fn reported(tab: BrowserTab, status: Str, selector: Str) -> List<Text> {
+  tab.texts(css(".report[aria-label={status}] {selector}"))
+}
+
+test "a pump's report groups the sections, and blames only changes that the pump has"
+    with test_tabs {
+  play(() => {
+    tab = busy_works().wren.open_tab("/?pump=501")
+    tab.click("See why")
+    expect reported(tab, "Wrong", ".two-lines > a") == ["4.2 Replacing the seal"]
+    expect reported(tab, "Wrong", "strong") == ["Seal: Viton rings", "Seal: Cartridge type"]
+    expect reported(tab, "Unchecked", ".two-lines > a") == ["1 Safety"]
+    expect reported(tab, "Confirmed", ".two-lines > a") == ["4.10 Clearances"]
+
+    tab.type("Pump serial number", "500")
+    tab.click("Look up")
+    expect reported(tab, "Wrong", "a").is_empty()
+    expect reported(tab, "Unchecked", "strong")
+      == ["Original design", "Seal: Viton rings", "Seal: Viton rings"]
+    expect tab.texts(css(".tally dd")) == ["1 of 3", "2 of 3", "0 of 3"]
+  })
+}

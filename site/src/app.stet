@@ -11,6 +11,7 @@ import ./check_in_screen
 import ./editor_screens
 import ./parts_screen
 import ./people_screen
+import ./pump_screen
 import ./reset_screens
 import ./section_screen
 import ./sign_in { SignInForm }

@@ -1,11 +1,11 @@
 // The board: a band for each section, and how they all stand for one pump.
 import icons { Icon }
 import router
-import ../../share/bands { Serial, Status, last_serial }
+import ../../share/bands { Serial, last_serial }
 import ../../src/standing { Standing }
-import ./band_views { StatusIcon, tone_of }
 import ./board_table { BoardTable }
 import ./layout { Shell }
+import ./pump_views { PumpForm, Tally }
 import ../../src/account
 
 view BoardScreen(pump: Serial? = none) at "/" in Shell {
@@ -37,6 +37,7 @@ view BoardScreen(pump: Serial? = none) at "/" in Shell {
         <div class="row">
           if pump is some(serial) {
             <h2>"For pump {serial}"</h2>
+            <a href="/pumps/{serial}">"See why"</a>
             <a href="/" class="end">"Back to the newest pumps"</a>
           } else {
             <h2>"For the newest pumps, with every change"</h2>
@@ -47,44 +48,4 @@ view BoardScreen(pump: Serial? = none) at "/" in Shell {
     </div>
     <BoardTable sections={@sections} pump={pump} on.pick={router.replace("/?pump={value}")}/>
   }
-}
-
-pub view PumpForm(pump: Serial?, on.look_up: Serial) {
-  fn look_up(serial: Serial) { on.look_up(serial) }
-
-  <form
-    class="nameplate"
-    role="search"
-    key={pump else 0}
-    data-never-store=""
-    on.submit={look_up(form)}
-  >
-    <div>
-      <label>
-        "Pump serial number"
-        <input
-          name="serial"
-          inputmode="numeric"
-          autocomplete="off"
-          required
-          value={pump.map(it => "{it}") else ""}
-        />
-      </label>
-    </div>
-    <button class="primary"><Icon name={icons.search}/>"Look up"</button>
-  </form>
-}
-
-pub view Tally(sections: List<Standing>, serial: Serial) {
-  <dl class="tally">
-    for status in Status.all.reversed() key status {
-      <div>
-        <dt class={tone_of(status)}><StatusIcon status={status}/>{status.label}</dt>
-        <dd>
-          "{sections.count(it => it.band.at(serial) == status)}"
-          <small>" of {sections.size}"</small>
-        </dd>
-      </div>
-    }
-  </dl>
 }

@@ -35,7 +35,9 @@ pub view Shell(children: view()) in Layout {
     <header>
       <a class="brand" href="/"><Icon name={icons.book_check}/>"True for Which Machines"</a>
       <nav>
-        <NavLink href="/" under={["", "sections"]}><Icon name={icons.chart_gantt}/>"Board"</NavLink>
+        <NavLink href="/" under={["", "sections", "pumps"]}>
+          <Icon name={icons.chart_gantt}/>"Board"
+        </NavLink>
         <NavLink href="/changes" under={["changes"]}><Icon name={icons.wrench}/>"Changes"</NavLink>
         <NavLink href="/parts" under={["parts"]}><Icon name={icons.cog}/>"Parts"</NavLink>
       </nav>

@@ -1,0 +1,60 @@
+// A report on the manual for one pump, with the reason for each doubt. It's fit to print.
+import icons { Icon }
+import locale
+import router
+import ../../share/bands { Serial, Status }
+import ../../src/standing { Standing }
+import ./band_views { StatusIcon, tone_of }
+import ./check_views { CheckList }
+import ./layout { Shell }
+import ./pump_views { PumpForm, Tally }
+
+view PumpScreen(serial: Serial) at "/pumps/{serial}" in Shell {
+  live sections = await Server.standing.all()
+  var opened_at = Clock.now()
+
+  <title>"Pump {serial}"</title>
+  <header>
+    <hgroup>
+      <h1>"The manual for pump {serial}"</h1><p>"Looked up {locale.date_time(@opened_at)}"</p>
+    </hgroup>
+    <button class="screen-only" on.click={Window.print()}>
+      <Icon name={icons.printer}/>"Print"
+    </button>
+  </header>
+  <div class="card lookup">
+    <PumpForm pump={serial} on.look_up={router.push("/pumps/{value}")}/>
+    <Tally sections={@sections} serial={serial}/>
+  </div>
+  for status in Status.all key status {
+    group = @sections.filter(section => section.band.at(serial) == status)
+    if group.is_empty() { continue }
+    <section class="report" aria-label={status.label}>
+      <h2 class="row {tone_of(status)}"><StatusIcon status={status}/>{heading_for(status)}</h2>
+      for section in group { <ReportEntry section={section} serial={serial}/> }
+    </section>
+  }
+}
+
+table heading_for(status: Status) -> Str {
+  :wrong     => "Wrong: don't follow these on this pump"
+  :unchecked => "Unchecked: these may be out of date"
+  :confirmed => "Confirmed: engineers have vouched for these"
+}
+
+view ReportEntry(section: Standing, serial: Serial) {
+  live doubts =
+    section.checks.filter(it => it.first_serial <= serial and it.status is not :confirmed)
+
+  <div class="report-entry">
+    <div class="two-lines">
+      <a href="/sections/{section.id}">"{section.number} {section.title}"</a>
+      <small>"Revision {section.revision}"</small>
+    </div>
+    if @doubts.is_empty() {
+      <p class="muted">{section.band.describe()}</p>
+    } else {
+      <CheckList checks={@doubts}/>
+    }
+  </div>
+}
