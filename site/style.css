@@ -91,9 +91,11 @@ fieldset[name=code] { display: contents }
 
 .change-summary { max-width: none; font-size: 1.1rem; white-space: pre-line; overflow-wrap: anywhere }
 
-/* A pump's report. */
+/* A pump's report, and the list of things to do. */
 .report { gap: .6rem }
 .report-entry { display: grid; grid-template-columns: minmax(0, 1fr) minmax(0, 2fr); gap: .5rem 2rem; padding: .8rem 1rem; border: 1px solid var(--border); border-radius: var(--radius); background: var(--card); break-inside: avoid }
+.report-entry > .two-lines { align-content: start }
+.report-entry .button { margin-top: .6rem }
 .report-entry li:first-child { padding-top: 0; border-top: 0 }
 .report-entry li:last-child { padding-bottom: 0 }
 

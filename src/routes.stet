@@ -12,6 +12,7 @@ import ./reset
 import ./sections
 import ./standing
 import ./state { database }
+import ./to_do
 import ./verdicts
 
 // To keep one user from filling the server, add `calls_per_tenant` (`stet doc OVERLOAD`).
@@ -32,6 +33,7 @@ pub fn add(edit router: backend.Router) {
   reset.add_routes(edit router)
   sections.add_routes(edit router)
   standing.add_routes(edit router)
+  to_do.add_routes(edit router)
   verdicts.add_routes(edit router)
   backend.add_sign_out(edit router, database)
   router.background(() => account_mail.send_codes(database))

@@ -15,6 +15,7 @@ import ./pump_screen
 import ./reset_screens
 import ./section_screen
 import ./sign_in { SignInForm }
+import ./to_do_screen
 
 // The page's settings, which an ordinary app leaves as they are.
 const config = site.Config {}

@@ -8,6 +8,7 @@ import widgets/menus
 import widgets/toasts
 import widgets/tooltips
 import ../../src/account { Me }
+import ../../src/to_do
 import ./sign_in { SignInAgain }
 
 // Goes around every screen, including the sign-in form.
@@ -28,6 +29,7 @@ pub view Layout(children: view()) {
 // Goes around the screens that need an account.
 pub view Shell(children: view()) in Layout {
   live me = await Server.account.me()
+  live waiting = await Server.to_do.count()
 
   task live { await Server.follow_changes() }
 
@@ -37,6 +39,10 @@ pub view Shell(children: view()) in Layout {
       <nav>
         <NavLink href="/" under={["", "sections", "pumps"]}>
           <Icon name={icons.chart_gantt}/>"Board"
+        </NavLink>
+        <NavLink href="/to-do" under={["to-do"]}>
+          <Icon name={icons.list_checks}/>"To do"
+          if @waiting > 0 { <span class="badge primary">"{@waiting}"</span> }
         </NavLink>
         <NavLink href="/changes" under={["changes"]}><Icon name={icons.wrench}/>"Changes"</NavLink>
         <NavLink href="/parts" under={["parts"]}><Icon name={icons.cog}/>"Parts"</NavLink>

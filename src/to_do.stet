@@ -1,0 +1,39 @@
+// What's waiting for each person.
+import server/backend { User }
+import ../share/bands { Status }
+import ./standing { Standing }
+import ./state { State }
+
+pub type Job = check | rewrite | await_check | lend_a_hand
+
+// Each section has only the checks that put it in this pile.
+pub data Pile { key job: Job, sections: List<Standing> }
+
+// Leaves out the piles that are empty.
+export query piles(user: User, db: State) -> List<Pile> {
+  (sections, duties) = (standing.all(user, db), state.duties(user))
+  var found = List<Pile>()
+  if duties.has(:vouch) {
+    found.push(pile(:check, sections, :unchecked, is_mine: false))
+  }
+
+  if duties.has(:write) {
+    found.push(pile(:rewrite, sections, :wrong, is_mine: true))
+    found.push(pile(:await_check, sections, :unchecked, is_mine: true))
+    found.push(pile(:lend_a_hand, sections, :wrong, is_mine: false))
+  }
+
+  found.filter(it => not it.sections.is_empty())
+}
+
+// Counts the sections that are waiting for this person, and not for someone else.
+export query count(user: User, db: State) -> Int {
+  piles(user, db).filter(it => it.job is :check | :rewrite).sum(it => it.sections.size)
+}
+
+fn pile(job: Job, all: [Standing], status: Status, is_mine: Bool) -> Pile {
+  var sections = all.filter(section => section.is_mine == is_mine)
+  for edit section in sections { section.checks.retain(check => check.status == status) }
+  sections.retain(section => not section.checks.is_empty())
+  Pile { job, sections }
+}

@@ -1,0 +1,48 @@
+import test_tabs { BrowserTab, css }
+import server/scenarios
+import ./account { signed_in }
+import ./helpers { busy_works }
+import ./main { play }
+import ./people { invited }
+
+with scenarios
+
+fn listed(tab: BrowserTab, job: Job) -> List<Text> {
+  tab.texts(css(".job-{job.name} .two-lines > a"))
+}
+
+test "an engineer works through the sections that lack verdicts" with test_tabs {
+  play(() => {
+    tab = busy_works().eli.open_tab("/to-do")
+    expect listed(tab, :check) == ["1 Safety", "4.2 Replacing the seal", "4.10 Clearances"]
+    expect tab.texts(css("nav .badge")) == ["3"] and tab.count(css(".checks li")) == 5
+
+    tab.click("Check in on 4.10")
+    tab.click("DC-3: Still right")
+    tab.click("Save 1 verdict")
+    expect tab.texts(css("nav .badge")) == ["2"]
+  })
+}
+
+test "a writer's count has only their own sections to rewrite" with test_tabs {
+  play(() => {
+    wren = busy_works().wren.open_tab("/to-do")
+    expect listed(wren, :rewrite) == ["4.2 Replacing the seal"] and listed(wren, :check).is_empty()
+    expect listed(wren, :await_check) == ["4.2 Replacing the seal", "4.10 Clearances"]
+    expect wren.texts(css("nav .badge")) == ["1"]
+
+    will = signed_in("Will").open_tab("/to-do")
+    expect listed(will, :lend_a_hand) == ["4.2 Replacing the seal"]
+      and will.count(css("nav .badge")) == 0
+    expect invited("Rae").0.open_tab("/to-do").is_visible("Nothing is waiting for you.")
+  })
+}
+
+test "someone who does both jobs isn't asked to check their own sections" with test_tabs {
+  play(() => {
+    works = busy_works()
+    signed_in("admin").send(Server.people.set_role(works.wren_id, :engineer_writer))
+    tab = works.wren.open_tab("/to-do")
+    expect listed(tab, :check) == ["1 Safety"] and tab.texts(css("nav .badge")) == ["2"]
+  })
+}
