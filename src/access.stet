@@ -90,6 +90,7 @@ pub fn State.verdicts_on(self, _user: User, section_id: Str, revision: Int) -> L
 
 // Returns why this engineer may not give a verdict on the section, or none if they may.
 pub fn verdict_refusal(engineer_id: Str, section: Section) -> Text? {
+  if section.is_retired { return "This section has been retired." }
   if is_writer_of(engineer_id, section) {
     return "You wrote this section, so another engineer has to check it."
   }

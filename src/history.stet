@@ -8,6 +8,7 @@ import ./state { State }
 // can't.
 pub data SectionHistory {
   standing: Standing,
+  is_retired: Bool,
   writers: List<Text>,
   revisions: List<SignedRevision>,
   verdict_refusal: Text?,
@@ -28,6 +29,7 @@ export query of_section(user: User, db: State, id: Text) -> SectionHistory {
   section = db.section(user, id)
   SectionHistory {
     standing: standing.of(user, db, id),
+    is_retired: section.is_retired,
     writers: section.writer_ids.map(writer_id => db.name_of(user, writer_id)),
     revisions: List.filled_by(section.revision, index => signed_revision(user, db, id, index + 1)),
     verdict_refusal: state.duty_refusal(user, :vouch) else state.verdict_refusal(user.id, section),

@@ -32,7 +32,12 @@ pub type PartIds = List<Text> where 1 <= it.size <= 500, "Choose at least one pa
 pub type Note = Text where it.char_count() <= 1_000, "Keep this to 1,000 characters."
 
 // `revision` is the number of the latest one. `writer_ids` has everyone who wrote any of them.
-pub data Section { number: SectionNumber, revision: Int, writer_ids: List<Text> }
+pub data Section {
+  number: SectionNumber,
+  revision: Int,
+  writer_ids: List<Text>,
+  is_retired: Bool = false,
+}
 
 // This is what an engineer vouches for, so changing any of it makes a new revision.
 pub data Wording { title: Title, part_ids: PartIds, text: SectionText }

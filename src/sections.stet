@@ -1,5 +1,5 @@
 // What writers do: add the manual's sections, and revise them.
-import calls { Edit }
+import calls { Edit, Seen }
 import server/backend { Tx, User }
 import ./records { Note, Section, Wording }
 import ./state { permit, State }
@@ -39,6 +39,10 @@ export mutation revise(
 ) -> SectionDetails {
   permit(tx, :write)
   section = db.section(user, id)
+  if section.is_retired {
+    fail calls.invalid("This section has been retired. Restore it first.")
+  }
+
   typed = change.over(details_of(user, db, id))
   check_number_is_free(user, db, id, typed.number)
   wording = checked_wording(user, db, typed)
@@ -50,6 +54,20 @@ export mutation revise(
   }
 
   details_of(user, db, id)
+}
+
+export mutation set_retired(
+  user: User,
+  edit db: State,
+  edit tx: Tx,
+  id: Text,
+  revision: Seen<Int>,
+  is_retired: Bool,
+) {
+  permit(tx, :write)
+  section = db.section(user, id)
+  revision.check_unchanged(section.revision)
+  db.put_section(id, Section { ..section, is_retired })
 }
 
 fn check_number_is_free(user: User, db: State, id: Str, number: Str) {

@@ -3,6 +3,7 @@ import server/scenarios
 import ./helpers { add_section, open_works, reword }
 import ./main { play }
 import ./people { invited }
+import ./verdicts
 
 with scenarios
 
@@ -40,6 +41,22 @@ test "a revision from a screen that's out of date doesn't overwrite another writ
     expect works.wren.send(Server.sections.revise(works.section, late, "")) fails e
       and e.code == "changed_elsewhere"
     expect works.wren.send(Server.sections.details(works.section)).text == "Tighten to 25 Nm."
+  })
+}
+
+test "only a writer who has seen a section retires it, and then it takes no more work" {
+  play(() => {
+    works = open_works()
+    reword(works.wren, works.section, "Tighten to 25 Nm.")
+    expect works.wren.send(Server.sections.set_retired(works.section, Seen.of(1), true)) fails e
+      and e.code == "changed_elsewhere"
+    retiring = Server.sections.set_retired(works.section, Seen.of(2), true)
+    expect works.eli.send(retiring) fails e and e.kind is :forbidden
+    works.wren.send(retiring)
+
+    late = Server.verdicts.check_in(works.section, 2, Seen.of(0), [helpers.still_right(:original)])
+    expect works.eli.send(late) fails e and e.message == "This section has been retired."
+    expect reword(works.wren, works.section, "Hit it.") fails e and e.message.contains("retired")
   })
 }
 
@@ -89,5 +106,24 @@ test "a section can't be left with no parts" with test_tabs {
     tab.click(css(".chip-remove"))
     tab.click("Save the section")
     expect tab.has_text(css("form"), "Choose at least one part")
+  })
+}
+
+test "a retired section leaves the board, and comes back with the changes that it missed"
+    with test_tabs {
+  play(() => {
+    works = open_works()
+    helpers.vouch(works.eli, works.section, [helpers.still_right(:original)])
+    tab = works.wren.open_tab("/sections/{works.section}")
+    tab.click("Retire")
+    tab.click("Retire it")
+    _ = helpers.log_change(works.eli, works.seal, 100)
+    tab.click("Board")
+    expect tab.count(css(".band")) == 0
+    tab.click("1 retired section")
+    tab.click("4.2 Replacing the seal")
+    expect not tab.is_visible("Revise")
+    tab.click("Restore")
+    expect tab.is_visible("Confirmed up to 99 · Unchecked from 100")
   })
 }

@@ -39,11 +39,15 @@ pub data SignedVerdict {
   at: Moment,
 }
 
+export query all(user: User, db: State) -> List<Standing> { listed(user, db, is_retired: false) }
+export query retired(user: User, db: State) -> List<Standing> { listed(user, db, is_retired: true) }
+
 // Gives the sections in the manual's order, where 4.9 comes before 4.10.
-export query all(user: User, db: State) -> List<Standing> {
+fn listed(user: User, db: State, is_retired: Bool) -> List<Standing> {
   changes = db.all_changes(user)
-  var standings =
-    db.all_sections(user).map(((id, section)) => work_out(user, db, changes, id, section))
+  var standings = db.all_sections(user)
+    .filter(((_, section)) => section.is_retired == is_retired)
+    .map(((id, section)) => work_out(user, db, changes, id, section))
   text_order.sort_by(edit standings, it => it.number)
   standings
 }

@@ -11,6 +11,7 @@ import ../../src/account
 view BoardScreen(pump: Serial? = none) at "/" in Shell {
   live me = await Server.account.me()
   live sections = await Server.standing.all()
+  live retired = await Server.standing.retired()
 
   <title>"Manual health"</title>
   <header>
@@ -47,5 +48,15 @@ view BoardScreen(pump: Serial? = none) at "/" in Shell {
       </div>
     </div>
     <BoardTable sections={@sections} pump={pump} on.pick={router.replace("/?pump={value}")}/>
+  }
+  if not @retired.is_empty() {
+    <details>
+      <summary>{@retired.size.with_noun("retired section", "retired sections")}</summary>
+      <ul class="list">
+        for section in @retired {
+          <li><a href="/sections/{section.id}">"{section.number} {section.title}"</a></li>
+        }
+      </ul>
+    </details>
   }
 }

@@ -1,7 +1,11 @@
 // One section: its band, its text, what it has been checked against, and its past.
+import calls
 import icons { Icon }
 import router
+import widgets/dialog
 import ../../src/history
+import ../../src/sections
+import ../../src/standing { Standing }
 import ./band_views { BandBar, Ruler, axis_for }
 import ./check_views { CheckList }
 import ./layout { Shell }
@@ -21,7 +25,7 @@ view SectionScreen(id: Text) at "/sections/{id}" in Shell {
       <p>"Revision {@section.revision} · Written by {@past.writers.join(", ")}"</p>
     </hgroup>
     if @me.duties.has(:write) {
-      <a class="button" href="/sections/{id}/revise"><Icon name={icons.pencil}/>"Revise"</a>
+      <WriterButtons section={@section} is_retired={@past.is_retired}/>
     }
     if @past.verdict_refusal is none {
       <a class="button primary" href="/sections/{id}/check?revision={@section.revision}">
@@ -29,6 +33,11 @@ view SectionScreen(id: Text) at "/sections/{id}" in Shell {
       </a>
     }
   </header>
+  if @past.is_retired {
+    <p class="alert warning">
+      "This section has been retired, and is no longer part of the manual."
+    </p>
+  }
   <div class="card one-band">
     <h2>{@section.band.describe()}</h2>
     <Ruler axis={@axis}/>
@@ -55,4 +64,28 @@ view SectionScreen(id: Text) at "/sections/{id}" in Shell {
       }
     </ol>
   </section>
+}
+
+view WriterButtons(section: Standing, is_retired: Bool) {
+  live decision = calls.deciding_on(section.revision)
+
+  fn retire() {
+    detail = "It leaves the board, but keeps its history, and can be restored."
+    if await dialog.confirm(
+      "Retire section {section.number}?",
+      detail: detail,
+      accept: "Retire it",
+    ) {
+      await Server.sections.set_retired(section.id, @decision.seen, true)
+    }
+  }
+
+  if is_retired {
+    <button on.click={await Server.sections.set_retired(section.id, @decision.seen, false)}>
+      "Restore"
+    </button>
+  } else {
+    <button class="ghost" on.click={await retire()}>"Retire"</button>
+    <a class="button" href="/sections/{section.id}/revise"><Icon name={icons.pencil}/>"Revise"</a>
+  }
 }
