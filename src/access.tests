@@ -34,7 +34,7 @@ test "only admins can tell what a member's email address is" with scenarios {
 // What a reader may use comes after `except`, so that a route that's added later is refused too.
 const not_for_readers = """
   /_calls/parts/* /_calls/sections/* /_calls/changes/* /_calls/verdicts/*
-  except /_calls/parts/list /_calls/sections/details
+  except /_calls/parts/list /_calls/parts/with_uses /_calls/sections/details
   """
 
 // This is called for each of two groups of users, on one server.

@@ -4,18 +4,34 @@ import fields
 import extra/text_order
 import server/backend { Tx, User }
 import ./records { Part }
+import ./standing
 import ./state { permit, State }
 
 pub data PartDetails { code: records.PartCode, name: records.PartName }
 pub data ListedPart { key id: Text, code: records.PartCode, name: records.PartName }
 
-pub ListedPart is fields.Fields
+// `sections` has the numbers of those that describe the part, as in "3.1, 4.2".
+pub data PartUse { part: ListedPart, sections: Text, change_count: Int }
+
+pub PartUse is fields.Fields
 
 export query list(user: User, db: State) -> List<ListedPart> {
   var parts =
     db.all_parts(user).map(((id, part)) => ListedPart { id, code: part.code, name: part.name })
   text_order.sort_by(edit parts, part => part.name)
   parts
+}
+
+export query with_uses(user: User, db: State) -> List<PartUse> {
+  (sections, changes) = (standing.all(user, db), db.all_changes(user))
+  list(user, db).map(part => {
+    describing = sections.filter(section => section.parts.any(it => it.id == part.id))
+    PartUse {
+      part,
+      sections: describing.map(section => section.number).join(", "),
+      change_count: changes.count(((_, it)) => it.part_id == part.id and it.withdrawal is none),
+    }
+  })
 }
 
 export mutation add(user: User, edit db: State, edit tx: Tx, details: PartDetails) -> Text {

@@ -1,5 +1,7 @@
 import test_tabs { css }
 import server/scenarios
+import ./changes
+import ./helpers { busy_works }
 import ./main { play }
 import ./people { invited }
 
@@ -34,5 +36,17 @@ test "a reader isn't offered a change to the parts, and the server refuses one" 
     expect not tab.is_visible("Add a part") and not tab.is_visible("Correct Seal")
     expect rae.send(Server.parts.add(seal)) fails e and e.kind is :forbidden
     expect rae.send(Server.parts.correct(id, Edit.of(seal, seal))) fails e and e.kind is :forbidden
+  })
+}
+
+test "each part has its sections, and counts the changes that haven't been withdrawn"
+    with test_tabs {
+  play(() => {
+    works = busy_works()
+    _ = works.eli.send(Server.parts.add(PartDetails { code: "MO-550", name: "Motor" }))
+    works.eli.send(Server.changes.withdraw(3, "It was never built."))
+    tab = works.wren.open_tab("/parts")
+    expect tab.texts(css("tbody td:nth-child(3)")) == ["4.10", "Not in the manual", "1, 4.2, 4.10"]
+    expect tab.texts(css("tbody td:nth-child(4)")) == ["0", "0", "2"]
   })
 }

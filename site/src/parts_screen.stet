@@ -1,21 +1,23 @@
 // The list of parts.
 import icons { Icon }
 import extra/data_table
-import ../../src/parts { ListedPart }
+import ../../src/parts
 import ./layout { Shell }
 import ./part_dialogs { CorrectPartDialog, NewPartDialog }
 import ../../src/account
 
 view PartsScreen() at "/parts" in Shell {
   live me = await Server.account.me()
-  live parts = await Server.parts.list()
+  live parts = await Server.parts.with_uses()
   live may_edit = @me.duties.has(:list_parts)
   live columns = [
-    data_table.column("name", "Part"),
-    data_table.column("code", "Number"),
+    data_table.column("part.name", "Part"),
+    data_table.column("part.code", "Number"),
+    data_table.column("sections", "Described in", cell_class: "wrap"),
+    data_table.column("change_count", "Changes"),
     data_table.actions_column("Actions"),
   ]
-  live table = data_table.table(@parts, part => part.id, @columns)
+  live table = data_table.table(@parts, row => row.part.id, @columns)
   var is_adding = false
   var correcting_id: Text? = none
 
@@ -32,9 +34,13 @@ view PartsScreen() at "/parts" in Shell {
     }
   </header>
   <data_table.DataTable table={@table} label="Parts" empty="No parts have been listed yet.">
-    view cell(part, field) {
+    view cell(row, field) {
+      part = row.part
       match field {
-        "name" => <strong>{part.name}</strong>
+        "part.name" => <strong>{part.name}</strong>
+        "sections" if row.sections.is_empty() => <span class="badge primary">
+          "Not in the manual"
+        </span>
         "actions" => if @may_edit {
           <button
             class="ghost icon small"
@@ -44,12 +50,12 @@ view PartsScreen() at "/parts" in Shell {
             <Icon name={icons.pencil}/>
           </button>
         }
-        else => "{@table.cell_text(part, field)}"
+        else => "{@table.cell_text(row, field)}"
       }
     }
   </data_table.DataTable>
   if @is_adding { <NewPartDialog on.close={@is_adding = false}/> }
-  if @parts.first_where(part => part.id == @correcting_id) is some(part) {
-    <CorrectPartDialog part={part} on.close={@correcting_id = none}/>
+  if @parts.first_where(row => row.part.id == @correcting_id) is some(row) {
+    <CorrectPartDialog part={row.part} on.close={@correcting_id = none}/>
   }
 }
