@@ -4,6 +4,14 @@
 @palette { color: #1d4f91; gray: cool }
 
 .short-form { max-width: 28rem }
+p.alert { max-width: none }
+.shell nav .badge { background: var(--primary); color: var(--primary-foreground); border-radius: 1rem }
+
+/* Signing in. */
+.welcome { display: grid; grid-template-columns: repeat(auto-fit, minmax(min(100%, 20rem), 1fr)); align-content: center; align-items: center; gap: 2rem 4rem; max-width: 58rem; min-height: 100dvh; margin: auto; padding: 1.5rem }
+.welcome h1 { font-size: 2.2rem; line-height: 1.1 }
+.welcome h1 + p { font-size: 1.1rem; color: var(--muted-foreground) }
+.welcome > div > svg { width: 3rem; height: 3rem; color: var(--primary-text) }
 
 .sign-in { width: 100%; max-width: 24rem; margin-inline: auto }
 .signed-out { visibility: hidden }
@@ -49,26 +57,26 @@ fieldset[name=code] { display: contents }
 /* One section. */
 .one-band h2 { margin-bottom: .9rem; font-size: 1rem }
 .one-band { padding-inline: 2rem }
-.side-by-side { display: grid; grid-template-columns: repeat(auto-fit, minmax(min(100%, 24rem), 1fr)); gap: 2rem; align-items: start; margin-top: .75rem }
+.side-by-side { display: grid; grid-template-columns: repeat(auto-fit, minmax(min(100%, 24rem), 1fr)); gap: 2rem; align-items: start; margin-top: 1.75rem }
 
 .checks { display: grid; margin: 0; padding: 0; list-style: none }
 .checks > li { display: grid; gap: .5rem; margin: 0; padding-block: .8rem; border-top: 1px solid var(--border) }
 .check-heading { display: flex; align-items: start; justify-content: space-between; gap: 1rem }
 .check-heading > .badge { flex: none }
 .verdict { padding-inline-start: .7rem; border-inline-start: 3px solid var(--border); overflow-wrap: anywhere }
-.verdict p { white-space: pre-line }
+.verdict p { margin: 0; white-space: pre-line }
 .verdict.objection { border-color: var(--destructive) }
 
 .manual-page { display: grid; gap: .7rem; padding: 1.5rem 1.75rem; overflow-wrap: anywhere }
-.manual-page > :is(h3, p) { font-family: Charter, Georgia, serif; white-space: pre-wrap }
+.manual-page > :is(h3, p) { margin: 0; font-family: Charter, Georgia, serif; white-space: pre-wrap }
 .manual-page > h3 { font-size: 1.25rem }
 .manual-page > p { font-size: 1rem; line-height: 1.55 }
-.manual-page > footer { margin-top: .5rem; padding-top: .9rem; border-top: 1px solid var(--border) }
+.manual-page > footer { justify-content: start; margin-top: .5rem; padding-top: .9rem; border-top: 1px solid var(--border) }
 
 .history { padding: 0; list-style: none }
 .history > li { position: relative; display: grid; gap: .5rem; margin: 0 .4rem; padding-inline-start: 1.25rem; padding-bottom: 1.5rem; border-inline-start: 2px solid var(--border) }
 .history > li::before { content: ""; position: absolute; top: .3rem; inset-inline-start: -6px; width: 10px; height: 10px; border-radius: 50%; background: var(--primary) }
-.past-verdict { display: flex; flex-wrap: wrap; gap: 0 2rem; max-width: none; overflow-wrap: anywhere }
+.past-verdict { margin: 0; display: flex; flex-wrap: wrap; gap: 0 2rem; max-width: none; overflow-wrap: anywhere }
 .past-verdict > span { flex: 1 1 16rem }
 
 /* The section editor. */
@@ -76,7 +84,8 @@ fieldset[name=code] { display: contents }
 .editor textarea { min-height: 12rem }
 .number-and-title { display: grid; grid-template-columns: 7rem minmax(0, 1fr); gap: 1rem }
 .part-picker { display: grid; gap: .35rem }
-.with-aside { display: flex; flex-wrap: wrap-reverse; align-items: start; gap: 2rem }
+#part { width: 100% }
+.with-aside { display: flex; flex-wrap: wrap-reverse; align-items: flex-end; gap: 2rem }
 .with-aside > form { flex: 2 1 30rem; min-width: 0 }
 .with-aside > aside { flex: 1 1 18rem }
 
@@ -92,7 +101,6 @@ fieldset[name=code] { display: contents }
 .change-summary { max-width: none; font-size: 1.1rem; white-space: pre-line; overflow-wrap: anywhere }
 
 /* A pump's report, and the list of things to do. */
-.report { gap: .6rem }
 .report-entry { display: grid; grid-template-columns: minmax(0, 1fr) minmax(0, 2fr); gap: .5rem 2rem; padding: .8rem 1rem; border: 1px solid var(--border); border-radius: var(--radius); background: var(--card); break-inside: avoid }
 .report-entry > .two-lines { align-content: start }
 .report-entry .button { margin-top: .6rem }

@@ -23,6 +23,9 @@
 .ruler > span::after { content: ""; position: absolute; left: 50%; top: 100%; height: .3rem; border-left: 1px solid }
 .ruler > b { padding: .1rem .9rem; border-radius: 4px; background: var(--foreground); color: var(--background) }
 
+.example { display: grid; grid-template-columns: 5fr 3fr 2fr; gap: 3px; font-size: .8rem; color: var(--muted-foreground) }
+.example .run { height: 1.5rem; margin-bottom: .3rem }
+
 .legend { display: flex; flex-wrap: wrap; gap: .4rem 1.25rem; padding: 0; list-style: none; font-size: .8rem; color: var(--muted-foreground) }
 .legend li { display: flex; align-items: center; gap: .45rem; margin: 0 }
 .legend .run { width: 1.6rem; height: .8rem }

@@ -48,6 +48,14 @@ pub view BandBar(section: Standing, axis: Axis, pump: Serial? = none, on.pick: S
   </div>
 }
 
+pub view ExampleBand() {
+  <div class="example" aria-hidden="true">
+    for status in Status.all.reversed() key status {
+      <div><div class="run is-{status.name}"></div>{status.label}</div>
+    }
+  </div>
+}
+
 pub view Legend() {
   <ul class="legend" aria-label="Key">
     for status in Status.all.reversed() key status {

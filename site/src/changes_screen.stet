@@ -94,6 +94,7 @@ view LogDialog(parts: List<ListedPart>, on.close) {
         <combobox.SearchableSelect
           id="part"
           name="part_id"
+          placeholder="Type its name or number"
           required
           options={part_options(parts, @typed)}
           no_options="No part matches. List it under Parts first."

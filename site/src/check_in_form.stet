@@ -94,7 +94,7 @@ view AnswerRow(
     if check.verdict is some(verdict) {
       <VerdictNote verdict={verdict}/>
     } else if earlier is some(verdict) {
-      <VerdictNote verdict={verdict} remark=", of an earlier revision: {verdict.finding.label}"/>
+      <VerdictNote verdict={verdict} remark=" · “{verdict.finding.label}” on an earlier revision"/>
     }
     <div class="row findings">
       for finding in Finding.all key finding {

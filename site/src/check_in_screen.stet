@@ -70,7 +70,7 @@ view Reading(opened: SignedRevision, last_checked: SignedRevision?) {
       >
         view label(compares) {
           if compares {
-            "Changes since revision {checked.number}"
+            "Edits since revision {checked.number}"
           } else {
             "Revision {opened.number}"
           }

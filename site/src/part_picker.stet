@@ -30,6 +30,7 @@ pub view PartPicker(edit part_ids: Draft<PartIds>, parts: List<ListedPart>, on.n
     </div>
     <combobox.MultiSelect
       id="parts"
+      placeholder="Find a part"
       form-part={edit @part_ids}
       chosen={@chosen}
       options={part_options(parts, @typed)}
