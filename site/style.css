@@ -45,12 +45,12 @@ fieldset[name=code] { display: contents }
 .zoom input { width: 6.5rem }
 .board td.band-cell::before { display: none }
 
-@media (min-width: 641px) {
+@media (min-width: 768px) {
   .board .band-cell { width: 60%; padding-inline: 1.5rem; overflow: visible }
   .board th:first-child { width: 30% }
 }
 
-@media (max-width: 800px) {
+@media (max-width: 767px) {
   .lookup { grid-template-columns: minmax(0, 1fr) }
 }
 
@@ -107,7 +107,7 @@ fieldset[name=code] { display: contents }
 .report-entry li:first-child { padding-top: 0; border-top: 0 }
 .report-entry li:last-child { padding-bottom: 0 }
 
-@media (max-width: 640px) {
+@media (max-width: 767px) {
   .report-entry { grid-template-columns: minmax(0, 1fr) }
 }
 

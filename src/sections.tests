@@ -127,3 +127,13 @@ test "a retired section leaves the board, and comes back with the changes that i
     expect tab.is_visible("Confirmed up to 99 · Unchecked from 100")
   })
 }
+
+test "an engineer who follows a link to the editor is told before they type" with test_tabs {
+  play(() => {
+    works = open_works()
+    tab = works.eli.open_tab("/")
+    expect not tab.is_visible("Add a section")
+    tab.visit(each("/new-section", "/sections/{works.section}/revise"))
+    expect tab.has_text(css(".alert"), "Only writers") and tab.count(css("form")) == 0
+  })
+}

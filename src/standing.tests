@@ -43,7 +43,7 @@ test "the board lists the sections in order, with their status for the pump that
 
 // Reads the percentage in the style of something that's drawn in section 4.2's band.
 fn drawn(tab: BrowserTab, selector: Str) -> Text {
-  style = tab.attribute(css(".band[aria-label^=Replacing] {selector}"), "style") else ""
+  style = tab.attribute(css("tbody tr:nth-child(2) .band {selector}"), "style") else ""
   Text(style.cut('%').0.cut(':').1?.trim() else "")
 }
 

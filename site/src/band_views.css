@@ -9,7 +9,7 @@
 .band { position: relative; display: flex; width: 100%; height: 1.5rem; direction: ltr; cursor: crosshair }
 .run { background: var(--fill); min-width: 2px }
 .run, .pin, .pump-line { print-color-adjust: exact }
-.run:first-child { border-top-left-radius: 4px; border-bottom-left-radius: 4px }
+.run:not(.run + .run) { border-top-left-radius: 4px; border-bottom-left-radius: 4px }
 .run:not(:has(+ .run)) { border-top-right-radius: 4px; border-bottom-right-radius: 4px }
 
 .pin { width: .75rem; height: .75rem; border: 2px solid var(--ink); border-radius: 50%; background: var(--ink) }
@@ -30,7 +30,7 @@
 .legend li { display: flex; align-items: center; gap: .45rem; margin: 0 }
 .legend .run { width: 1.6rem; height: .8rem }
 
-@media (max-width: 640px) {
+@media (max-width: 767px) {
   .pump-line { inset-block: -.25rem }
   .ruler > span:nth-child(odd) { display: none }
 }

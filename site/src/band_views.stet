@@ -20,14 +20,15 @@ pub view Ruler(axis: Axis, pump: Serial? = none) {
 
 fn middle_of(axis: Axis, serial: Serial) -> F64 { axis.offset(serial) + axis.width_of(1) / 2.0 }
 
-// The band has a pin at each change, and a line at the pump that's been looked up.
+// The band has a pin at each change, and a line at the pump that's been looked up. A click on it is
+// a shortcut for typing that pump's number.
 pub view BandBar(section: Standing, axis: Axis, pump: Serial? = none, on.pick: Serial) {
   <div
     class="band"
-    role="img"
-    aria-label="{section.title}: {section.band.describe()}"
+    role="presentation"
     on.click={if event.width > 0.0 { on.pick(axis.serial_at(event.x / event.width)) }}
   >
+    <span class="sr-only">{section.band.describe()}</span>
     for run in section.band.stretches(axis.low, axis.high) {
       <span
         class="run is-{run.status.name}"

@@ -75,7 +75,7 @@ pub view BoardTable(sections: List<Standing>, pump: Serial?, on.pick: Serial) {
         </div>
         "band" => {
           <BandBar section={section} axis={@axis} pump={pump} on.pick={on.pick(value)}/>
-          <small class="narrow-only muted">{section.band.describe()}</small>
+          <small class="narrow-only muted" aria-hidden="true">{section.band.describe()}</small>
         }
         else => <StatusBadge status={row.status}/>
       }

@@ -82,6 +82,7 @@ view LogDialog(parts: List<ListedPart>, on.close) {
   var typed = ""
 
   <dialog.Dialog aria-label="New design change" on.close={on.close()}>
+    // allow(unchecked-edit): This only adds a change, and its fields start blank.
     <form
       on.submit={
         number = await Server.changes.log(form)

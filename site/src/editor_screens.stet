@@ -9,8 +9,10 @@ import ./layout { Field, Shell }
 import ./part_dialogs { NewPartDialog }
 import ./part_picker { PartPicker }
 import ../../src/history
+import ../../src/account
 
 view NewSectionScreen() at "/new-section" in Shell {
+  live me = await Server.account.me()
   live parts = await Server.parts.list()
   var draft = Draft<SectionDetails>.blank()
   var is_adding_part = false
@@ -21,6 +23,10 @@ view NewSectionScreen() at "/new-section" in Shell {
       <h1>"New section"</h1><p>"It will be unchecked until an engineer vouches for it."</p>
     </hgroup>
   </header>
+  if not @me.duties.has(:write) {
+    <WritersOnly/>
+    return
+  }
   <form
     class="card editor"
     edits={edit @draft}
@@ -54,6 +60,7 @@ view NewSectionScreen() at "/new-section" in Shell {
 }
 
 view ReviseScreen(id: Text) at "/sections/{id}/revise" in Shell {
+  live me = await Server.account.me()
   live parts = await Server.parts.list()
   live details = await Server.sections.details(id)
   live past = await Server.history.of_section(id)
@@ -63,6 +70,10 @@ view ReviseScreen(id: Text) at "/sections/{id}/revise" in Shell {
 
   <title>"Revise section {@details.number}"</title>
   <h1>"Revise section {@details.number}"</h1>
+  if not @me.duties.has(:write) {
+    <WritersOnly/>
+    return
+  }
   <div class="with-aside">
     <form
       class="card editor"
@@ -105,6 +116,10 @@ view ReviseScreen(id: Text) at "/sections/{id}/revise" in Shell {
       on.close={@is_adding_part = false}
     />
   }
+}
+
+view WritersOnly() {
+  <p class="alert warning">"Only writers can change the manual's sections."</p>
 }
 
 view SectionFields(edit draft: Draft<SectionDetails>, parts: List<ListedPart>, on.new_part) {

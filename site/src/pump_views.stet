@@ -7,6 +7,7 @@ import ./band_views { StatusIcon, tone_of }
 pub view PumpForm(pump: Serial?, on.look_up: Serial) {
   fn look_up(serial: Serial) { on.look_up(serial) }
 
+  // allow(unchecked-edit): Looking a pump up saves nothing.
   <form
     class="nameplate"
     role="search"
