@@ -42,11 +42,10 @@ fn set_up_users(name: Str) -> Customer {
   (admin, (worker, _)) = (signed_in("admin"), invited(name, :engineer_writer))
   ((reader, _), (signed_out, _)) = (invited("reader-{name}"), invited("old-{name}"))
   expect signed_out.post("/_calls/sign_out", "").status() == 204
-  (engineer, _) = invited("engineer-{name}", :engineer)
   (leaver, leaver_id) = invited("left-{name}", :engineer_writer)
-  do_some_work(worker, engineer, name)
+  do_some_work(worker, admin, name)
   Customer {
-    people: [worker, engineer, copy reader],
+    people: [worker, copy reader],
     staff: [copy admin],
     staff_only: ["/_calls/people/*"],
     refused: [(signed_out, "/_calls/account/me"), (reader, not_for_readers)],
@@ -55,13 +54,19 @@ fn set_up_users(name: Str) -> Customer {
 }
 
 // The access test copies these calls, since it can't make up ones that work.
-fn do_some_work(worker: TestClient, engineer: TestClient, name: Str) {
+fn do_some_work(worker: TestClient, admin: TestClient, name: Str) {
   details = PartDetails { code: name, name }
   part_id = worker.send(Server.parts.add(details))
   _ = worker.send(Server.parts.correct(part_id, Edit.of(details, details)))
-  section_id = helpers.add_section(worker, name, name, [copy part_id])
-  helpers.reword(worker, section_id, name)
-  helpers.vouch(engineer, section_id, [helpers.still_right(:original)])
   spare_id = worker.send(Server.parts.add(PartDetails { code: "spare-{name}", name }))
   worker.send(Server.changes.withdraw(helpers.log_change(worker, spare_id, 100), name))
+  change = helpers.log_change(worker, part_id, 100)
+  helpers.reword(worker, helpers.add_section(worker, name, name, [copy part_id, spare_id]), name)
+
+  // Nobody can vouch for their own section, so this one is the admin's.
+  section_id = helpers.add_section(admin, "2-{name}", name, [part_id])
+  helpers.vouch(worker, section_id, [
+    helpers.still_right(:original),
+    helpers.needs_rewrite(:change(change), name),
+  ])
 }

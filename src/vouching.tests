@@ -1,3 +1,10 @@
+import server/scenarios
+import ./changes
+import ./helpers { Works }
+import ./main { play }
+import ./standing
+import ./verdicts { Answer }
+
 fn change_to(part_id: Str, first_serial: Serial) -> Change {
   Change { part_id, first_serial, summary: "New", engineer_id: "eli", at: Moment.epoch() }
 }
@@ -29,4 +36,79 @@ test "the latest verdict stands" {
     == "Wrong for every pump"
   expect described([(:original, :needs_rewrite), (:original, :still_right)])
     == "Confirmed up to 99 · Unchecked from 100"
+}
+
+// ## The whole server, beside a plain model
+// The proofs take the rows that `band` is given on trust. This checks that they're the right ones.
+
+type Pump = Int where 1 <= it <= 5
+
+type Step =
+  | log(to_seal: Bool, first_serial: Pump)
+  | withdraw(choice: u8)
+  | revise(has_impeller: Bool)
+  | give(choice: u8, finding: Finding)
+  | clear_all
+
+// The model has a line for the original design, and one for each change that still counts.
+data Line { subject: Subject, is_impeller: Bool, first_serial: Int, finding: Finding? = none }
+data Model { lines: List<Line>, has_impeller: Bool = false }
+
+fn Model.status(self, pump: Int) -> Status {
+  built_in = @lines.filter(it => it.first_serial <= pump and (@has_impeller or not it.is_impeller))
+  if built_in.any(it => it.finding == :needs_rewrite) { return :wrong }
+  if built_in.all(it => it.finding == :still_right) { :confirmed } else { :unchecked }
+}
+
+fn Model.give(edit self, works: Works, index: Int, finding: Finding) {
+  answer = Answer { subject: @lines[index].subject, finding, note: "Why" }
+  is_involved = @has_impeller or not @lines[index].is_impeller
+  expect is_involved != (helpers.vouch(works.eli, works.section, [answer]) fails _)
+  if is_involved { @lines[index].finding = finding }
+}
+
+fn Model.follow(edit self, works: Works, step: Step) {
+  match step {
+    :log(to_seal, first_serial) => {
+      number = helpers.log_change(
+        works.eli,
+        if to_seal { works.seal } else { works.impeller },
+        first_serial,
+      )
+      @lines.push(Line { subject: :change(number), is_impeller: not to_seal, first_serial })
+    }
+    :withdraw(choice) => {
+      index = Int(choice) % @lines.size
+      :change(number) = @lines[index].subject else return
+      works.eli.send(Server.changes.withdraw(number, "Why"))
+      _ = @lines.remove(index)
+    }
+    :revise(has_impeller) => {
+      helpers.revise(works.wren, works.section, typed => {
+        typed.text = "{typed.text}!"
+        typed.part_ids = [copy works.seal]
+        if has_impeller { typed.part_ids = [copy works.seal, copy works.impeller] }
+      })
+
+      @has_impeller = has_impeller
+      for edit line in @lines { line.finding = none }
+    }
+    :give(choice, finding) => @give(works, Int(choice) % @lines.size, finding)
+    :clear_all => {
+      for index in 0..@lines.size { @give(works, index, :still_right) }
+    }
+  }
+}
+
+test "the board agrees with the model after every step" (steps: List<Step>) with scenarios {
+  set_time_limit(5m)
+  play(() => {
+    works = helpers.open_works()
+    var model = Model { lines: [Line { subject: :original, is_impeller: false, first_serial: 1 }] }
+    for step in steps {
+      model.follow(works, step)
+      shown = works.wren.send(Server.standing.all())[0].band
+      for pump in 1..=6 { expect shown.at(pump) == model.status(pump) }
+    }
+  })
 }
