@@ -65,6 +65,26 @@ test "a band is drawn to scale, with a pin at each change and a line at the pump
   })
 }
 
+test "the ruler stretches to a pump that's far beyond the last change" with test_tabs {
+  play(() => {
+    tab = busy_works().wren.open_tab("/?pump=90000")
+    expect tab.texts(css(".ruler b")) == ["90000"] and tab.count(css(".pump-line")) == 3
+  })
+}
+
+test "a click on a band looks up the pump that's there" with test_tabs {
+  play(() => {
+    tab = busy_works().wren.open_tab("/")
+    tab.type("First serial shown", "301")
+    tab.type("Last serial shown", "310")
+    band = css("tbody tr:nth-child(2) .band")
+    tab.point_at(band, 0.75 * tab.bounding_box(band).width, 5.0)
+    tab.pointer_down()
+    tab.pointer_up()
+    expect tab.is_visible("For pump 308")
+  })
+}
+
 test "the board follows an engineer's work, and can be searched by part" with test_tabs {
   play(() => {
     works = busy_works()

@@ -52,6 +52,16 @@ test "a revision sets the verdicts aside, but a new number or the same words aga
   })
 }
 
+test "a part that a revision adds brings its changes with it" {
+  play(() => {
+    works = open_works()
+    _ = log_change(works.eli, works.impeller, 50)
+    revise(works.wren, works.section, typed => { typed.part_ids = [copy works.impeller] })
+    vouch(works.eli, works.section, [still_right(:original)])
+    expect band_of(works) == "Confirmed up to 49 · Unchecked from 50"
+  })
+}
+
 test "only an engineer gives a verdict" {
   play(() => {
     works = open_works()
@@ -199,6 +209,21 @@ test "a verdict that a revision overtakes on its way is refused, and says so" wi
     reword(works.wren, works.section, "Tighten to 200 Nm.")
     expect becomes_true(15s, () => tab.has_text(css("body"), "so nothing was saved"))
     expect band_of(works) == "Unchecked for every pump"
+  })
+}
+
+test "every link to a check-in opens the latest revision, and its writer gets none" with test_tabs {
+  play(() => {
+    works = open_works()
+    (both, _) = invited("Bo", :engineer_writer)
+    _ = log_change(works.eli, works.seal, 100)
+    reword(both, works.section, "Tighten to 25 Nm.")
+    address: Text = each("/to-do", "/changes/1", "/sections/{works.section}")
+    link = css("a", text: "Check in")
+    expect both.open_tab(address).count(link) == 0
+    tab = works.eli.open_tab(address)
+    tab.click(link)
+    expect tab.texts(css(".manual-page p")) == ["Tighten to 25 Nm."]
   })
 }
 

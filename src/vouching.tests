@@ -100,7 +100,7 @@ fn Model.follow(edit self, works: Works, step: Step) {
   }
 }
 
-test "the board agrees with the model after every step" (steps: List<Step>) with scenarios {
+test "the board agrees with the model after every step" (steps: [Step; 30]) with scenarios {
   set_time_limit(5m)
   play(() => {
     works = helpers.open_works()
