@@ -31,4 +31,5 @@ What the board promises:
 - A change that was logged by mistake is withdrawn, with a reason, and then doesn't count. Nobody can withdraw a change to a part that one of their own sections describes.
 - Any writer may revise any section, and so becomes one of its writers.
 - A retired section is off the board, and takes no revisions or verdicts until it's restored. It keeps its number.
+- Until a pump is entered, the board shows how the manual stands for the newest pumps, which have every change.
 - No two sections share a number, and no two parts share a part number, whatever its case.

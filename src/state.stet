@@ -147,6 +147,7 @@ pub fn State.put_change(edit self, number: Int, take change: Change) {
 
 pub fn State.add_verdicts(edit self, section_id: Str, revision: Int, given: [Verdict]) {
   for verdict in given {
+    // The only rows that have changed are new ones, which hold these verdicts on this revision.
     invariant every key: (Text, Int, Int) {
       @verdicts.row(key) == (old @verdicts).row(key)
         or ((old @verdicts).row(key) is none
