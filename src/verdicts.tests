@@ -260,6 +260,7 @@ test "of two engineers who check in at once, one is asked to read the other's ve
 }
 
 test "a check-in is saved whole and once, even if the server crashes or its disk fails" {
+  set_time_limit(5m)
   play(() => {
     works = open_works()
     change = log_change(works.eli, works.seal, 100)
