@@ -28,7 +28,7 @@ What the board promises:
 - A section is wrong for a pump if any verdict that stands, up to that number, asks for a rewrite. If it's neither wrong nor confirmed, it's unchecked.
 - Asking for a rewrite takes a note that says what's wrong.
 - A check-in is saved whole or not at all. It's stopped once if another engineer has checked in on that section meanwhile.
-- A change that was logged by mistake is withdrawn, with a reason, and then doesn't count. Nobody can withdraw a change to a part that one of their own sections describes.
+- A change that was logged by mistake is withdrawn, with a reason, and then doesn't count. Nobody can withdraw a change to a part that one of their own sections describes or ever did, even if it's retired.
 - Any writer may revise any section, and so becomes one of its writers.
 - A retired section is off the board, and takes no revisions or verdicts until it's restored. It keeps its number.
 - Until a pump is entered, the board shows how the manual stands for the newest pumps, which have every change.

@@ -73,12 +73,39 @@ pub fn State.withdrawal_refusal(self, engineer_id: Str, change: Change) -> Text?
   none
 }
 
+// Old revisions and retired sections count, since their writer can bring either back at will.
 fn State.writes_about(self, user_id: Str, part_id: Str) -> Bool {
+  // The rule and the mutation both call this, so only this claim would notice a mistake in it.
+  claim result == any key: (Text, Int) {
+    @revisions.row(key) is some(revision)
+      and revision.wording.part_ids.has(part_id)
+      and @sections.row(key.0) is some(section)
+      and section.writer_ids.has(user_id)
+  }
+
   @sections.all().to_list().any(((id, section)) => {
-    is_writer_of(user_id, section)
-      and @revisions.get((id, section.revision)) is some(latest)
-      and latest.wording.part_ids.has(part_id)
+    is_writer_of(user_id, section) and @has_described(id, part_id)
   })
+}
+
+fn State.has_described(self, section_id: Str, part_id: Str) -> Bool {
+  claim result == any key: (Text, Int) {
+    key.0 == section_id and @revisions.row(key) is some(it) and it.wording.part_ids.has(part_id)
+  }
+
+  for row in @revisions.all().under(section_id) {
+    invariant every key: (Text, Int) {
+      if key.0 == section_id
+          and @revisions.row(key) is some(it)
+          and it.wording.part_ids.has(part_id) {
+        _rest.rows_left().has(key)
+      }
+    }
+
+    if row.read(it => it.wording.part_ids.has(part_id)) { return true }
+  }
+
+  false
 }
 
 // ## Verdicts

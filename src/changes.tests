@@ -1,9 +1,13 @@
+import calls { Seen }
 import tasks
-import server/scenarios
+import server/scenarios { TestClient }
 import ./account { signed_in }
-import ./helpers { log_change, open_works, reword }
+import ./helpers {
+  add_section, band_of, log_change, needs_rewrite, open_works, revise, reword, still_right, vouch,
+}
 import ./main { play }
 import ./people { invited }
+import ./sections
 
 with scenarios
 
@@ -33,6 +37,43 @@ test "a change is withdrawn once, and not by someone whose section it puts in do
     works.eli.send(withdrawing)
     expect works.eli.send(withdrawing) fails e
       and e.message == "This change has already been withdrawn."
+  })
+}
+
+fn is_kept_from_withdrawing(writer: TestClient, number: Int) -> Bool {
+  writer.send(Server.changes.withdraw(number, "A typo")) fails e
+    and e.message.contains("another engineer has to withdraw")
+}
+
+test "a writer can't shed an objection by taking its part off, withdrawing, and putting it back" {
+  play(() => {
+    works = open_works()
+    (both, _) = invited("Bo", :engineer_writer)
+    two_parts: List<Text> = [copy works.seal, copy works.impeller]
+    revise(both, works.section, typed => { typed.part_ids = two_parts })
+    change = log_change(works.eli, works.impeller, 300)
+    vouch(works.eli, works.section, [still_right(:original), needs_rewrite(:change(change), "No.")])
+
+    revise(both, works.section, typed => { typed.part_ids = [copy works.seal] })
+    expect is_kept_from_withdrawing(both, change)
+    revise(both, works.section, typed => { typed.part_ids = two_parts })
+    vouch(works.eli, works.section, [still_right(:original)])
+    expect band_of(works) == "Confirmed up to 299 · Unchecked from 300"
+  })
+}
+
+test "any one of a writer's sections keeps them from withdrawing, even while it's retired" {
+  play(() => {
+    works = open_works()
+    (both, _) = invited("Bo", :engineer_writer)
+    about_impeller = each(0..3)
+    for n in 0..3 {
+      part_id = if n == about_impeller { works.impeller } else { works.seal }
+      id = add_section(both, "{n}", "Clearances", [copy part_id])
+      both.send(Server.sections.set_retired(id, Seen.of(1), n == 1))
+    }
+
+    expect is_kept_from_withdrawing(both, log_change(works.eli, works.impeller, 300))
   })
 }
 
