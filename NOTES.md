@@ -6,6 +6,7 @@ The brief leaves these open. Each has the answer that the app gives today.
 - **Do verdicts outlast a revision?** No, since nobody has read the new words, and a rewrite for new pumps can be wrong for old ones. Even a mended typo makes a section unchecked. A new section number alone doesn't.
 - **Does clearing a later change mend an earlier objection?** No. A section stays wrong from the first pump that an objection covers, so one text has to be true of old and new pumps alike.
 - **What if engineers disagree?** The latest verdict stands, and whoever overturns an objection has to say why.
+- **Does a withdrawal count for a section that its engineer writes later?** No, or they could clear their own section by withdrawing first and writing afterward. Another engineer has to clear that section for the change, even if it was an honest typo.
 - **What is a serial number?** A whole number from 1 up, in the order that pumps are built. There's one run of them, and one manual.
 
 ## Rules that always hold
@@ -28,7 +29,7 @@ What the board promises:
 - A section is wrong for a pump if any verdict that stands, up to that number, asks for a rewrite. If it's neither wrong nor confirmed, it's unchecked.
 - Asking for a rewrite takes a note that says what's wrong.
 - A check-in is saved whole or not at all. It's stopped once if another engineer has checked in on that section meanwhile.
-- A change that was logged by mistake is withdrawn, with a reason, and then doesn't count. Nobody can withdraw a change to a part that one of their own sections describes or ever did, even if it's retired.
+- A change that was logged by mistake is withdrawn, with a reason, and then doesn't count, except for the sections of whoever withdrew it. Nobody can withdraw a change to a part that one of their own sections describes or ever did, even if it's retired.
 - Any writer may revise any section, and so becomes one of its writers.
 - A retired section is off the board, and takes no revisions or verdicts until it's restored. It keeps its number.
 - Until a pump is entered, the board shows how the manual stands for the newest pumps, which have every change.

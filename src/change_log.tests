@@ -1,7 +1,9 @@
 import test_tabs { css }
 import server/scenarios
-import ./helpers { busy_works, log_change, open_works, still_right, vouch }
+import ./changes
+import ./helpers { busy_works, log_change, open_works, reword, still_right, vouch }
 import ./main { play }
+import ./people { invited }
 
 with scenarios
 
@@ -55,5 +57,23 @@ test "an engineer logs a change, is shown its sections, and withdraws it" with t
     expect tab.has_text(css(".alert"), "It was never built.")
     tab.click("Changes")
     expect tab.texts(css("tbody .badge")) == ["Withdrawn"]
+  })
+}
+
+test "the screens say why a withdrawn change still counts for its engineer's section"
+    with test_tabs {
+  play(() => {
+    works = open_works()
+    (both, _) = invited("Bo", :engineer_writer)
+    both.send(Server.changes.withdraw(log_change(both, works.seal, 100), "A typo"))
+    tab = works.eli.open_tab("/changes/1")
+    expect tab.has_text(css(".alert"), "no longer counts")
+      and not tab.is_visible("Sections involved")
+
+    reword(both, works.section, "Tighten to 25 Nm.")
+    tab.reload()
+    expect tab.has_text(css(".alert"), "only counts for their own sections")
+    tab.click("Check in on 4.2 Replacing the seal")
+    expect tab.is_visible("Seal: New material (withdrawn by Bo, who wrote this section)")
   })
 }

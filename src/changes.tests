@@ -77,6 +77,23 @@ test "any one of a writer's sections keeps them from withdrawing, even while it'
   })
 }
 
+test "a withdrawal doesn't clear a section that its engineer goes on to write" {
+  play(() => {
+    works = open_works()
+    (both, _) = invited("Bo", :engineer_writer)
+    change = log_change(works.eli, works.seal, 300)
+    vouch(works.eli, works.section, [still_right(:original), needs_rewrite(:change(change), "No.")])
+    both.send(Server.changes.withdraw(change, "A typo"))
+    expect band_of(works) == "Confirmed for every pump"
+
+    revise(both, works.section, typed => { typed.title = "Seals" })
+    vouch(works.eli, works.section, [still_right(:original)])
+    expect band_of(works) == "Confirmed up to 299 · Unchecked from 300"
+    vouch(works.eli, works.section, [still_right(:change(change))])
+    expect band_of(works) == "Confirmed for every pump"
+  })
+}
+
 test "changes that are logged at the same moment each get a number of their own" {
   play(() => {
     works = open_works()

@@ -65,7 +65,7 @@ fn work_out(
 ) -> Standing {
   wording = db.revision(user, id, section.revision).wording
   verdicts = db.verdicts_on(user, id, section.revision)
-  points = vouching.checkpoints(wording.part_ids, changes, verdicts)
+  points = vouching.checkpoints(wording.part_ids, section.writer_ids, changes, verdicts)
     .sorted_by(point => (point.subject is not :original, point.first_serial))
 
   Standing {
@@ -79,7 +79,7 @@ fn work_out(
       name: db.part(user, part_id).name,
     }),
     is_mine: state.is_writer_of(user.id, section),
-    band: vouching.band(wording.part_ids, changes, verdicts),
+    band: vouching.band(wording.part_ids, section.writer_ids, changes, verdicts),
     checks: points.map(point => describe(user, db, point)),
   }
 }
@@ -98,7 +98,9 @@ fn describe(user: User, db: State, point: Checkpoint) -> Check {
 fn summary_of(user: User, db: State, subject: Subject) -> Text {
   :change(number) = subject else return "The parts as they were first built"
   change = db.change(user, number)
-  "{db.part(user, change.part_id).name}: {change.summary}"
+  summary = "{db.part(user, change.part_id).name}: {change.summary}"
+  withdrawal = change.withdrawal else return summary
+  "{summary} (withdrawn by {db.name_of(user, withdrawal.engineer_id)}, who wrote this section)"
 }
 
 pub fn signed(user: User, db: State, verdict: Verdict) -> SignedVerdict {

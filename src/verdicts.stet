@@ -38,7 +38,8 @@ export mutation check_in(
   )
 
   part_ids = db.revision(user, id, opened).wording.part_ids
-  check_answers(answers, vouching.checkpoints(part_ids, db.all_changes(user), given))
+  points = vouching.checkpoints(part_ids, section.writer_ids, db.all_changes(user), given)
+  check_answers(answers, points)
   db.add_verdicts(id, opened, answers.map(answer => sign(answer, tx)))
 }
 

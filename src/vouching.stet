@@ -18,14 +18,22 @@ pub fn Checkpoint.status(self) -> Status {
 // `changes` has every change with its number. `verdicts` has those on one revision, oldest first.
 pub fn checkpoints(
   part_ids: [Text],
+  writer_ids: [Text],
   changes: [(Int, Change)],
   verdicts: [Verdict],
 ) -> List<Checkpoint> {
   var points = changes
-    .filter(((_, change)) => change.withdrawal is none and part_ids.has(change.part_id))
+    .filter(((_, change)) => part_ids.has(change.part_id) and still_counts(change, writer_ids))
     .map(((number, change)) => checkpoint(:change(number), change.first_serial, verdicts))
   points.push(checkpoint(:original, 1, verdicts))
   points
+}
+
+// Nobody's withdrawal counts for their own section. Otherwise they could clear one by withdrawing a
+// change first, and writing about its part afterward.
+fn still_counts(change: Change, writer_ids: [Text]) -> Bool {
+  withdrawal = change.withdrawal else return true
+  writer_ids.has(withdrawal.engineer_id)
 }
 
 fn checkpoint(subject: Subject, first_serial: Serial, verdicts: [Verdict]) -> Checkpoint {
@@ -36,13 +44,18 @@ fn checkpoint(subject: Subject, first_serial: Serial, verdicts: [Verdict]) -> Ch
   Checkpoint { subject, first_serial, verdict: verdicts.last_where(it => it.subject == subject) }
 }
 
-pub fn band(part_ids: [Text], changes: [(Int, Change)], verdicts: [Verdict]) -> Band {
+pub fn band(
+  part_ids: [Text],
+  writer_ids: [Text],
+  changes: [(Int, Change)],
+  verdicts: [Verdict],
+) -> Band {
   // A section is confirmed for a pump just when the original design, and every change to its parts
   // up to that pump, has been cleared.
   claim every serial: Serial {
     (result.at(serial) is :confirmed)
       == (last_word_is(:still_right, :original, verdicts) and every entry in changes {
-        if bears_on(entry.1, part_ids, serial) {
+        if bears_on(entry.1, part_ids, writer_ids, serial) {
           last_word_is(:still_right, :change(entry.0), verdicts)
         }
       })
@@ -52,17 +65,19 @@ pub fn band(part_ids: [Text], changes: [(Int, Change)], verdicts: [Verdict]) -> 
   claim every serial: Serial {
     (result.at(serial) is :wrong)
       == (last_word_is(:needs_rewrite, :original, verdicts) or any entry in changes {
-        bears_on(entry.1, part_ids, serial)
+        bears_on(entry.1, part_ids, writer_ids, serial)
           and last_word_is(:needs_rewrite, :change(entry.0), verdicts)
       })
   }
 
-  points = checkpoints(part_ids, changes, verdicts)
+  points = checkpoints(part_ids, writer_ids, changes, verdicts)
   Band(points.map(point => Mark { first_serial: point.first_serial, status: point.status() }))
 }
 
-spec fn bears_on(change: Change, part_ids: [Text], serial: Serial) -> Bool {
-  part_ids.has(change.part_id) and change.first_serial <= serial and change.withdrawal is none
+spec fn bears_on(change: Change, part_ids: [Text], writer_ids: [Text], serial: Serial) -> Bool {
+  part_ids.has(change.part_id)
+    and change.first_serial <= serial
+    and not (change.withdrawal is some(withdrawal) and not writer_ids.has(withdrawal.engineer_id))
 }
 
 spec fn last_word_is(finding: Finding, subject: Subject, verdicts: [Verdict]) -> Bool {
@@ -78,11 +93,12 @@ spec fn last_word_is(finding: Finding, subject: Subject, verdicts: [Verdict]) ->
 // Nobody is told to trust words that no engineer has vouched for, whichever parts the writer lists.
 pub proof fn never_confirmed_unread(
   part_ids: [Text],
+  writer_ids: [Text],
   changes: [(Int, Change)],
   verdicts: [Verdict],
   serial: Serial,
 ) {
-  claim if band(part_ids, changes, verdicts).at(serial) is :confirmed {
+  claim if band(part_ids, writer_ids, changes, verdicts).at(serial) is :confirmed {
     any verdict in verdicts { verdict.finding is :still_right }
   }
 }

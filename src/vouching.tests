@@ -20,7 +20,7 @@ fn described(given: [(Subject, Finding)]) -> Text {
     at: Moment.epoch(),
   })
 
-  band(["seal", "shaft"], changes, verdicts).describe()
+  band(["seal", "shaft"], ["wren"], changes, verdicts).describe()
 }
 
 test "a section is confirmed only as far as its changes are cleared without a gap" {

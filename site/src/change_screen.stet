@@ -26,10 +26,16 @@ view ChangeScreen(number: Int) at "/changes/{number}" in Shell {
   </header>
   <p class="card change-summary">{@change.summary}</p>
   if @details.withdrawal is some(withdrawal) {
+    effect = if @change.sections.is_empty() {
+      "no longer counts"
+    } else {
+      "only counts for their own sections"
+    }
     <p class="alert">
-      "{withdrawal.engineer} withdrew this on {locale.date_time(withdrawal.at)}, so it no longer counts: “{withdrawal.reason}”"
+      "{withdrawal.engineer} withdrew this on {locale.date_time(withdrawal.at)}, so it {effect}: “{withdrawal.reason}”"
     </p>
-  } else {
+  }
+  if @details.withdrawal is none or not @change.sections.is_empty() {
     <section>
       <h2>"Sections involved"</h2>
       if @change.sections.is_empty() {
@@ -40,7 +46,7 @@ view ChangeScreen(number: Int) at "/changes/{number}" in Shell {
           <InvolvedRow section={section} may_check={@is_engineer and not section.is_mine}/>
         }
       </ul>
-      if @is_engineer and @details.withdrawal_refusal is some(why) {
+      if @is_engineer and @details.withdrawal is none and @details.withdrawal_refusal is some(why) {
         <p class="muted">"Logged by mistake? {why}"</p>
       }
     </section>
