@@ -64,3 +64,29 @@ fn verdicts_are_fresh(before: State, after: State) -> Bool {
     after.sections.get(section_id)?.revision == revision
   })
 }
+
+// A verdict on a change that's yet to be logged would clear it unseen.
+fn verdicts_have_subjects(before: State, after: State) -> Bool {
+  after.verdicts.all_changes(before.verdicts, ((section_id, revision_number, _), _, verdict) => {
+    some(:change(number)) = verdict?.subject else return true
+    change = before.changes.get(number) else return false
+    section = before.sections.get(section_id) else return false
+    revision = before.revisions.get((section_id, revision_number)) else return false
+    if change.withdrawal is some(it) and not section.writer_ids.has(it.engineer_id) { return false }
+    revision.wording.part_ids.has(change.part_id)
+  })
+}
+
+// The verdict with the highest key is the one that stands, so one with a low key would be ignored.
+fn verdicts_are_in_order(before: State, after: State) -> Bool {
+  after.verdicts.all_changes(before.verdicts, ((_, _, order), _, _) => {
+    before.verdicts.size() <= order < after.verdicts.size()
+  })
+}
+
+fn retired_sections_rest(before: State, after: State) -> Bool {
+  after.revisions.all_changes(before.revisions, (key, _, _) => not before.is_retired(key.0))
+    and after.verdicts.all_changes(before.verdicts, (key, _, _) => not before.is_retired(key.0))
+}
+
+fn State.is_retired(self, section_id: Str) -> Bool { @sections.get(section_id)?.is_retired == true }

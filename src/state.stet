@@ -109,6 +109,24 @@ pub State is saved_state.Stored {
       verdicts_are_fresh(before, after),
     )
     proved require kept_fresh
+
+    kept_subjects = tx.keeps_rule(
+      "a verdict on a change comes after it, and is for a revision that it bears on",
+      verdicts_have_subjects(before, after),
+    )
+    proved require kept_subjects
+
+    kept_order = tx.keeps_rule(
+      "a verdict is saved after all the earlier ones",
+      verdicts_are_in_order(before, after),
+    )
+    proved require kept_order
+
+    kept_retired = tx.keeps_rule(
+      "a retired section takes no revisions or verdicts",
+      retired_sections_rest(before, after),
+    )
+    proved require kept_retired
   }
 }
 
@@ -147,12 +165,15 @@ pub fn State.put_change(edit self, number: Int, take change: Change) {
 
 pub fn State.add_verdicts(edit self, section_id: Str, revision: Int, given: [Verdict]) {
   for verdict in given {
+    invariant @verdicts.size() >= (old @verdicts).size()
+
     // The only rows that have changed are new ones, which hold these verdicts on this revision.
     invariant every key: (Text, Int, Int) {
       @verdicts.row(key) == (old @verdicts).row(key)
         or ((old @verdicts).row(key) is none
           and key.0 == section_id
           and key.1 == revision
+          and (old @verdicts).size() <= key.2 < @verdicts.size()
           and @verdicts.row(key) is some(added)
           and given.has(added))
     }

@@ -28,12 +28,16 @@ fn tx_of(user_id: Str, role: Role = :reader) -> Tx {
   saved_state.fake_tx(user_id, Moment.epoch(), role.rank)
 }
 
-fn is_allowed(user_id: Str, role: Role, make_edit: fn(edit State)) -> Bool {
-  before = sample_state()
+// Returns the first rule that the edit breaks.
+fn rule_broken(before: State, user_id: Str, role: Role, make_edit: fn(edit State)) -> Text? {
   var after = copy before, tx = tx_of(user_id, role)
   make_edit(edit after)
   saved_state.run_rules(before, after, edit tx)
-  tx.broken_rule is none
+  tx.broken_rule.map(name => "{name}")
+}
+
+fn is_allowed(user_id: Str, role: Role, make_edit: fn(edit State)) -> Bool {
+  rule_broken(sample_state(), user_id, role, make_edit) is none
 }
 
 test "only an admin sets someone else's name" {
@@ -125,4 +129,76 @@ test "a verdict is only given on a section's latest revision" {
   expect not is_allowed("eva", :engineer, db => db.add_verdicts("s", each(1, 3), [
     verdict_by("eva"),
   ]))
+}
+
+fn rule_broken_by_clearing(before: State, change: Int) -> Text? {
+  latest = before.sections.get("s")?.revision else panic("the sample has this section")
+  verdict = Verdict { ..verdict_by("eva"), subject: :change(change) }
+  rule_broken(before, "eva", :engineer, db => db.add_verdicts("s", latest, [copy verdict]))
+}
+
+const subject_rule = "a verdict on a change comes after it, and is for a revision that it bears on"
+
+test "a verdict can't be saved ahead of its change, or along with it" {
+  expect rule_broken_by_clearing(sample_state(), 1) is none
+  expect rule_broken_by_clearing(sample_state(), 2) == subject_rule
+  both_at_once = rule_broken(sample_state(), "eli", :engineer, db => {
+    number = db.add_change(logged)
+    db.add_verdicts("s", 2, [Verdict { ..verdict_by("eli"), subject: :change(number) }])
+  })
+
+  expect both_at_once == subject_rule
+}
+
+test "a verdict isn't about a part that only an earlier revision described" {
+  var sample = sample_state()
+  sample.parts.insert("shaft", Part { code: "SH-1", name: "Shaft" })
+  sample.add_revision(tx_of("wren"), "s", Wording { ..wording, part_ids: ["shaft"] }, "")
+  expect rule_broken_by_clearing(sample, 1) == subject_rule
+}
+
+test "a withdrawn change takes no verdicts, unless the section's own writer withdrew it" {
+  var sample = sample_state()
+  sample.changes.put(1, withdrawn_by("eli"))
+  expect rule_broken_by_clearing(sample, 1) == subject_rule
+  sample.changes.put(1, withdrawn_by("wren"))
+  expect rule_broken_by_clearing(sample, 1) is none
+}
+
+test "a verdict is saved after all the earlier ones, and before any that are to come" {
+  expect is_allowed("eva", :engineer, db => db.verdicts.put(("s", 2, 1), verdict_by("eva")))
+  key = ("s", 2, each(-1, 2))
+  expect rule_broken(
+    sample_state(),
+    "eva",
+    :engineer,
+    db => db.verdicts.put(key, verdict_by("eva")),
+  ) == "a verdict is saved after all the earlier ones"
+}
+
+test "a retired section takes no revisions or verdicts, but can be restored" {
+  var sample = sample_state()
+  edit_section(edit sample, it => { it.is_retired = true })
+  rule = "a retired section takes no revisions or verdicts"
+  expect rule_broken_by_clearing(sample, 1) == rule
+  expect rule_broken(
+    sample,
+    "wren",
+    :writer,
+    db => db.add_revision(tx_of("wren"), "s", wording, ""),
+  ) == rule
+  restoring = rule_broken(sample, "wren", :writer, db => edit_section(edit db, it => {
+    it.is_retired = false
+  }))
+
+  expect restoring is none
+}
+
+test "the rule on withdrawals counts a writer's old revisions, and their retired sections" {
+  var sample = sample_state()
+  sample.parts.insert("shaft", Part { code: "SH-1", name: "Shaft" })
+  sample.add_revision(tx_of("wren"), "s", Wording { ..wording, part_ids: ["shaft"] }, "")
+  edit_section(edit sample, it => { it.is_retired = each(false, true) })
+  expect rule_broken(sample, "wren", :engineer, db => db.changes.put(1, withdrawn_by("wren")))
+    == "an engineer logs a change, and it can then only be withdrawn"
 }

@@ -49,6 +49,12 @@ fn sign(answer: Answer, tx: Tx) -> Verdict {
 }
 
 fn check_answers(answers: [Answer], points: [Checkpoint]) {
+  claim if succeeds {
+    every answer in answers {
+      any point in points { point.subject == answer.subject }
+    }
+  }
+
   if answers.is_empty() { fail calls.invalid("Give at least one verdict.") }
   var answered = List<Subject>()
   for answer in answers {

@@ -22,6 +22,15 @@ pub fn checkpoints(
   changes: [(Int, Change)],
   verdicts: [Verdict],
 ) -> List<Checkpoint> {
+  // Each is for the original design, or for a change that counts.
+  claim every point in result {
+    if point.subject is :change(number) {
+      any entry in changes {
+        entry.0 == number and bears_on(entry.1, part_ids, writer_ids, point.first_serial)
+      }
+    }
+  }
+
   var points = changes
     .filter(((_, change)) => part_ids.has(change.part_id) and still_counts(change, writer_ids))
     .map(((number, change)) => checkpoint(:change(number), change.first_serial, verdicts))
