@@ -26,6 +26,7 @@ What the board promises:
 - A retired section takes no revisions or verdicts until it's restored.
 - Nobody writes, logs or vouches in someone else's name.
 - Revisions and verdicts are never altered or removed. A change is never altered, and can only be withdrawn.
+- A section's latest revision exists, and so does every part that a revision or a change names. Revisions and changes count up from 1, with no gaps.
 
 ## Other rules
 - A section is wrong for a pump if any verdict that stands, up to that number, asks for a rewrite. If it's neither wrong nor confirmed, it's unchecked.

@@ -1,6 +1,7 @@
 // What the server saves. The manual's tables are private to this module, so other code reads them
 // through access.stet, and every change to them has to pass `State.rules`.
 part access
+part invariants
 part rules
 
 import calls
@@ -127,6 +128,32 @@ pub State is saved_state.Stored {
       retired_sections_rest(before, after),
     )
     proved require kept_retired
+  }
+
+  // These are tested and proved in the same way. A release also tests them on the rows that it
+  // starts with.
+  fn invariants(before: State, after: State, edit checks: saved_state.Checks) {
+    kept_latest =
+      checks.keeps_rule("a section's latest revision exists", latest_revisions_exist(before, after))
+    proved require kept_latest
+
+    kept_numbers = checks.keeps_rule(
+      "a section's revisions count up from 1, with no gaps",
+      revisions_have_no_gaps(before, after),
+    )
+    proved require kept_numbers
+
+    kept_log = checks.keeps_rule(
+      "the changes count up from 1, with no gaps",
+      changes_have_no_gaps(before, after),
+    )
+    proved require kept_log
+
+    kept_named_parts = checks.keeps_rule(
+      "every part that a revision or a change names exists",
+      named_parts_exist(before, after),
+    )
+    proved require kept_named_parts
   }
 }
 

@@ -202,3 +202,38 @@ test "the rule on withdrawals counts a writer's old revisions, and their retired
   expect rule_broken(sample, "wren", :engineer, db => db.changes.put(1, withdrawn_by("wren")))
     == "an engineer logs a change, and it can then only be withdrawn"
 }
+
+// ## Invariants
+
+test "a section's revision number names a revision that exists" {
+  rule = "a section's latest revision exists"
+  skipping = rule_broken(sample_state(), "wren", :writer, db => edit_section(edit db, it => {
+    it.revision = 3
+  }))
+
+  expect skipping == rule
+  bare = Section { number: "5", revision: 1, writer_ids: ["wren"] }
+  expect rule_broken(sample_state(), "wren", :writer, db => db.sections.put("t", bare)) == rule
+}
+
+test "neither a revision nor a change skips a number" {
+  skipping = rule_broken(sample_state(), "wren", :writer, db => {
+    edit_section(edit db, it => { it.revision = 3 })
+    db.add_revision(tx_of("wren"), "s", wording, "")
+  })
+
+  expect skipping == "a section's revisions count up from 1, with no gaps"
+  expect rule_broken(sample_state(), "eli", :engineer, db => db.changes.put(each(0, 3), logged))
+    == "the changes count up from 1, with no gaps"
+}
+
+test "every part that a revision or a change names exists" {
+  rule = "every part that a revision or a change names exists"
+  change = Change { ..logged, part_id: "made-up" }
+  expect rule_broken(sample_state(), "eli", :engineer, db => db.changes.put(2, change)) == rule
+  revising = rule_broken(sample_state(), "wren", :writer, db => {
+    db.add_revision(tx_of("wren"), "s", Wording { ..wording, part_ids: ["seal", "made-up"] }, "")
+  })
+
+  expect revising == rule
+}

@@ -1,0 +1,32 @@
+// The tests behind `State.invariants`. One row that names a missing one would fail the whole board.
+// They needn't look at removals, since `State.rules` allows none.
+part of state
+
+fn latest_revisions_exist(before: State, after: State) -> Bool {
+  after.sections.all_changes(before.sections, (id, old_section, new_section) => {
+    section = new_section else return true
+    old_section?.revision == section.revision or after.revisions.has((id, section.revision))
+  })
+}
+
+fn revisions_have_no_gaps(before: State, after: State) -> Bool {
+  after.revisions.all_changes(before.revisions, ((section_id, number), _, _) => {
+    number == 1 or after.revisions.has((section_id, number - 1))
+  })
+}
+
+// The next change's number comes from the size of the log, so after a gap it would be taken.
+fn changes_have_no_gaps(before: State, after: State) -> Bool {
+  after.changes.all_changes(before.changes, (number, old_change, _) => {
+    old_change is not none or 1 <= number <= after.changes.size()
+  })
+}
+
+fn named_parts_exist(before: State, after: State) -> Bool {
+  after.changes.all_new_values(before.changes, change => change.part_id, id => after.parts.has(id))
+    and after.revisions.all_new_values(
+      before.revisions,
+      revision => revision.wording.part_ids,
+      ids => ids.all(id => after.parts.has(id)),
+    )
+}
