@@ -112,7 +112,33 @@ fn State.has_described(self, section_id: Str, part_id: Str) -> Bool {
 
 // Gives the oldest first.
 pub fn State.verdicts_on(self, _user: User, section_id: Str, revision: Int) -> List<Verdict> {
-  @verdicts.all().under((section_id, revision)).values()
+  claim every subject: Subject {
+    every finding: Finding {
+      vouching.last_word_is(finding, subject, result)
+        == @verdict_stands(section_id, revision, subject, finding)
+    }
+  }
+
+  rows = @verdicts.all().under((section_id, revision)).to_list()
+  prove every row in rows {
+    row.0.0 == section_id and row.0.1 == revision and @verdicts.row(row.0) == row.1
+  }
+
+  prove every order: Int {
+    if @verdicts.row((section_id, revision, order)) is not none {
+      any row in rows { row.0.2 == order }
+    }
+  }
+
+  prove every i in 0..rows.size {
+    every j in i + 1..rows.size { rows[i].0 < rows[j].0 }
+  }
+
+  prove every i in 0..rows.size {
+    every j in i + 1..rows.size { rows[i].0.2 < rows[j].0.2 }
+  }
+
+  rows.map(row => row.1)
 }
 
 // Returns why this engineer may not give a verdict on the section, or none if they may.

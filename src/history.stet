@@ -26,6 +26,8 @@ pub data SignedRevision {
 }
 
 export query of_section(user: User, db: State, id: Text) -> SectionHistory {
+  claim if succeeds { result.standing.id == id and result.standing.is_true_to(db) }
+
   section = db.section(user, id)
   SectionHistory {
     standing: standing.of(user, db, id),

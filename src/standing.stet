@@ -39,20 +39,63 @@ pub data SignedVerdict {
   at: Moment,
 }
 
-export query all(user: User, db: State) -> List<Standing> { listed(user, db, is_retired: false) }
+// The band, and the checks that are listed beside it, say just what the saved rows do.
+pub spec fn Standing.is_true_to(self, db: State) -> Bool {
+  has_right_band = every serial: Serial { @band.at(serial) == db.status_for(@id, serial) }
+  has_right_statuses = every check in @checks {
+    check.status == db.status_against(@id, check.subject)
+  }
+
+  has_right_checks = every serial: Serial {
+    every subject: Subject {
+      db.has_to_clear(@id, subject, serial)
+        == any check in @checks { check.subject == subject and check.first_serial <= serial }
+    }
+  }
+
+  has_right_band
+    and has_right_statuses
+    and has_right_checks
+    and db.latest_revision(@id) == @revision
+}
+
+export query all(user: User, db: State) -> List<Standing> {
+  claim if succeeds {
+    every standing in result { standing.is_true_to(db) }
+  }
+
+  // Each section that isn't retired is on the board, once.
+  claim if succeeds {
+    is_permutation(result.map(it => it.id), db.section_ids(is_retired: false))
+  }
+
+  listed(user, db, is_retired: false)
+}
+
 export query retired(user: User, db: State) -> List<Standing> { listed(user, db, is_retired: true) }
 
 // Gives the sections in the manual's order, where 4.9 comes before 4.10.
 fn listed(user: User, db: State, is_retired: Bool) -> List<Standing> {
+  claim if succeeds {
+    every standing in result { standing.is_true_to(db) }
+  }
+
+  claim if succeeds {
+    is_permutation(result.map(it => it.id), db.section_ids(is_retired))
+  }
+
   changes = db.all_changes(user)
   var standings = db.all_sections(user)
     .filter(((_, section)) => section.is_retired == is_retired)
     .map(((id, section)) => work_out(user, db, changes, id, section))
-  text_order.sort_by(edit standings, it => it.number)
+  prove standings.map(it => it.id) == db.section_ids(is_retired)
+  standings.sort_by(it => text_order.sort_key(it.number))
   standings
 }
 
 pub fn of(user: User, db: State, id: Str) -> Standing {
+  claim if succeeds { result.id == id and result.is_true_to(db) }
+
   work_out(user, db, db.all_changes(user), id, db.section(user, id))
 }
 
@@ -63,10 +106,28 @@ fn work_out(
   id: Str,
   section: Section,
 ) -> Standing {
+  proved require db.saved_section(id) == section and changes == db.saved_changes()
+  claim if succeeds { result.id == id and result.is_true_to(db) }
+
   wording = db.revision(user, id, section.revision).wording
   verdicts = db.verdicts_on(user, id, section.revision)
   points = vouching.checkpoints(wording.part_ids, section.writer_ids, changes, verdicts)
     .sorted_by(point => (point.subject is not :original, point.first_serial))
+  prove every point in points { point.status() == db.status_against(id, point.subject) }
+  prove every serial: Serial {
+    every subject: Subject {
+      db.has_to_clear(id, subject, serial)
+        == any point in points { point.subject == subject and point.first_serial <= serial }
+    }
+  }
+
+  checks = points.map(point => describe(user, db, point))
+  prove checks.size == points.size
+  prove every i in 0..points.size {
+    checks[i].subject == points[i].subject
+      and checks[i].first_serial == points[i].first_serial
+      and checks[i].status == points[i].status()
+  }
 
   Standing {
     id,
@@ -80,11 +141,17 @@ fn work_out(
     }),
     is_mine: state.is_writer_of(user.id, section),
     band: vouching.band(wording.part_ids, section.writer_ids, changes, verdicts),
-    checks: points.map(point => describe(user, db, point)),
+    checks,
   }
 }
 
 fn describe(user: User, db: State, point: Checkpoint) -> Check {
+  claim if succeeds {
+    result.subject == point.subject
+      and result.first_serial == point.first_serial
+      and result.status == point.status()
+  }
+
   Check {
     label: point.subject.label(),
     subject: point.subject,

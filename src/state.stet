@@ -2,6 +2,7 @@
 // through access.stet, and every change to them has to pass `State.rules`.
 part access
 part invariants
+part promise
 part rules
 
 import calls
@@ -10,10 +11,13 @@ import server/backend { User }
 import server/members
 import server/saved_state { Tx }
 import server/store
+import ../share/bands { Serial, Status }
+import ../share/findings { Finding, Subject }
 import ../share/roles { Duty, Role }
 import ./records {
   Change, Note, Part, Revision, Section, SectionNumber, UserName, Verdict, Wording,
 }
+import ./vouching
 
 pub type State {
   // By user id. Show these to others, and not email addresses.

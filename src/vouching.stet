@@ -22,13 +22,19 @@ pub fn checkpoints(
   changes: [(Int, Change)],
   verdicts: [Verdict],
 ) -> List<Checkpoint> {
-  // Each is for the original design, or for a change that counts.
-  claim every point in result {
-    if point.subject is :change(number) {
-      any entry in changes {
-        entry.0 == number and bears_on(entry.1, part_ids, writer_ids, point.first_serial)
-      }
+  // There's one for the original design, one for each change that counts, and no others.
+  claim every serial: Serial {
+    every subject: Subject {
+      (any point in result { point.subject == subject and point.first_serial <= serial })
+        == (subject is :original or any entry in changes {
+          subject == :change(entry.0) and bears_on(entry.1, part_ids, writer_ids, serial)
+        })
     }
+  }
+
+  claim every point in result {
+    (point.status() is :confirmed) == last_word_is(:still_right, point.subject, verdicts)
+      and (point.status() is :wrong) == last_word_is(:needs_rewrite, point.subject, verdicts)
   }
 
   var points = changes
@@ -89,7 +95,7 @@ spec fn bears_on(change: Change, part_ids: [Text], writer_ids: [Text], serial: S
     and not (change.withdrawal is some(withdrawal) and not writer_ids.has(withdrawal.engineer_id))
 }
 
-spec fn last_word_is(finding: Finding, subject: Subject, verdicts: [Verdict]) -> Bool {
+pub spec fn last_word_is(finding: Finding, subject: Subject, verdicts: [Verdict]) -> Bool {
   any i in 0..verdicts.size {
     verdicts[i].subject == subject
       and verdicts[i].finding == finding

@@ -1,0 +1,83 @@
+// What the board promises, said of the saved rows alone. The queries' claims are written in these
+// words, so none of this may call the code that it judges.
+part of state
+
+// How a section stands for one pump.
+pub spec fn State.status_for(self, id: Text, serial: Serial) -> Status {
+  is_objected_to = any subject: Subject {
+    @has_to_clear(id, subject, serial) and @status_against(id, subject) is :wrong
+  }
+
+  is_cleared = every subject: Subject {
+    if @has_to_clear(id, subject, serial) { @status_against(id, subject) is :confirmed }
+  }
+
+  if is_objected_to { :wrong } else if is_cleared { :confirmed } else { :unchecked }
+}
+
+// Whether the section has to be cleared for `subject` before it's confirmed for this pump.
+pub spec fn State.has_to_clear(self, id: Text, subject: Subject, serial: Serial) -> Bool {
+  :change(number) = subject else return true
+  change = @changes.row(number) else return false
+  section = @sections.row(id) else return false
+  latest = @revisions.row((id, section.revision)) else return false
+  if change.withdrawal is some(it) and not section.writer_ids.has(it.engineer_id) { return false }
+  latest.wording.part_ids.has(change.part_id) and change.first_serial <= serial
+}
+
+// How the section's latest revision stands against one step in the design.
+pub spec fn State.status_against(self, id: Text, subject: Subject) -> Status {
+  section = @sections.row(id) else return :unchecked
+  if @verdict_stands(id, section.revision, subject, :needs_rewrite) { return :wrong }
+  if @verdict_stands(id, section.revision, subject, :still_right) { :confirmed } else { :unchecked }
+}
+
+pub spec fn State.section_ids(self, is_retired: Bool) -> List<Text> {
+  @sections.entries().filter(entry => entry.1.is_retired == is_retired).map(entry => entry.0)
+}
+
+pub spec fn State.saved_section(self, id: Text) -> Section? { @sections.row(id) }
+pub spec fn State.saved_changes(self) -> List<(Int, Change)> { @changes.entries() }
+
+// Whether the last verdict on `subject`, for that revision, has this finding.
+pub spec fn State.verdict_stands(
+  self,
+  id: Text,
+  revision: Int,
+  subject: Subject,
+  finding: Finding,
+) -> Bool {
+  any order: Int {
+    @verdicts.row((id, revision, order)) is some(verdict)
+      and verdict.subject == subject
+      and verdict.finding == finding
+      and every later: Int {
+        if later > order { @verdicts.row((id, revision, later))?.subject != subject }
+      }
+  }
+}
+
+// ## The harm that must never happen
+
+// Nobody is told to trust a section on a pump whose part has changed, unless a verdict on those
+// very words has cleared that change, or someone who didn't write them has withdrawn it.
+pub proof fn no_change_slips_by(db: State, id: Text, number: Int, serial: Serial) {
+  claim if db.status_for(id, serial) is :confirmed
+      and db.sections.row(id) is some(section)
+      and db.revisions.row((id, section.revision)) is some(latest)
+      and db.changes.row(number) is some(change)
+      and latest.wording.part_ids.has(change.part_id)
+      and change.first_serial <= serial {
+    (change.withdrawal is some(it) and not section.writer_ids.has(it.engineer_id))
+      or any order: Int {
+        db.verdicts.row((id, section.revision, order)) is some(verdict)
+          and verdict.subject == :change(number)
+          and verdict.finding is :still_right
+      }
+  }
+
+  prove if db.status_for(id, serial) is :confirmed
+      and db.has_to_clear(id, :change(number), serial) {
+    db.status_against(id, :change(number)) is :confirmed
+  }
+}
