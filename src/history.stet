@@ -1,7 +1,8 @@
 // All that's known about one section: how it stands, and each revision with its verdicts.
 import server/backend { User }
+import ../share/checks { SignedVerdict }
 import ./records { Revision }
-import ./standing { SignedVerdict, Standing }
+import ./standing { Standing }
 import ./state { State }
 
 // `revisions` has the oldest first. `verdict_refusal` says why the user can't check in, if they

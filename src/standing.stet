@@ -2,6 +2,7 @@
 import extra/text_order
 import server/backend { User }
 import ../share/bands { Band, Serial, Status }
+import ../share/checks { Check, SignedVerdict, doubts_for }
 import ../share/findings { Finding, Subject }
 import ./records { Change, Section, Verdict }
 import ./state { State }
@@ -20,24 +21,6 @@ pub data Standing {
 }
 
 pub data NamedPart { key id: Text, name: Text }
-
-// One step in the design, and how a section stands against it.
-pub data Check {
-  key label: Text,
-  subject: Subject,
-  first_serial: Serial,
-  summary: Text,
-  status: Status,
-  verdict: SignedVerdict?,
-}
-
-pub data SignedVerdict {
-  subject: Subject,
-  finding: Finding,
-  note: Text,
-  engineer: Text,
-  at: Moment,
-}
 
 // The band, and the checks that are listed beside it, say just what the saved rows do.
 pub spec fn Standing.is_true_to(self, db: State) -> Bool {
@@ -121,12 +104,12 @@ fn work_out(
     }
   }
 
-  checks = points.map(point => describe(user, db, point))
-  prove checks.size == points.size
+  described = points.map(point => describe(user, db, point))
+  prove described.size == points.size
   prove every i in 0..points.size {
-    checks[i].subject == points[i].subject
-      and checks[i].first_serial == points[i].first_serial
-      and checks[i].status == points[i].status()
+    described[i].subject == points[i].subject
+      and described[i].first_serial == points[i].first_serial
+      and described[i].status == points[i].status()
   }
 
   Standing {
@@ -141,7 +124,7 @@ fn work_out(
     }),
     is_mine: state.is_writer_of(user.id, section),
     band: vouching.band(wording.part_ids, section.writer_ids, changes, verdicts),
-    checks,
+    checks: described,
   }
 }
 
@@ -173,4 +156,20 @@ fn summary_of(user: User, db: State, subject: Subject) -> Text {
 pub fn signed(user: User, db: State, verdict: Verdict) -> SignedVerdict {
   Verdict { subject, finding, note, engineer_id, at } = verdict
   SignedVerdict { subject, finding, note, engineer: db.name_of(user, engineer_id), at }
+}
+
+// A report groups the sections by their bands, and explains them by their checks. The two agree.
+pub proof fn reasons_fit_the_band(standing: Standing, db: State, serial: Serial) {
+  require standing.is_true_to(db)
+
+  spec doubts = doubts_for(serial, standing.checks)
+  claim doubts.is_empty() == (standing.band.at(serial) is :confirmed)
+  claim doubts.any(it => it.status is :wrong) == (standing.band.at(serial) is :wrong)
+
+  // It blames just those steps that are built into this pump, and haven't been cleared.
+  claim every subject: Subject {
+    doubts.any(it => it.subject == subject)
+      == (db.has_to_clear(standing.id, subject, serial)
+        and db.status_against(standing.id, subject) is not :confirmed)
+  }
 }

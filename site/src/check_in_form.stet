@@ -2,8 +2,9 @@
 import calls
 import router
 import widgets/toasts
+import ../../share/checks { Check, SignedVerdict }
 import ../../share/findings { Finding }
-import ../../src/standing { Check, SignedVerdict, Standing }
+import ../../src/standing { Standing }
 import ../../src/verdicts { Answer, Note }
 import ./check_views { CheckHeading, VerdictNote }
 

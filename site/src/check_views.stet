@@ -1,7 +1,7 @@
 // How a step in the design, and an engineer's verdict on it, are shown.
 import widgets/relative_time { RelativeTime }
 import ../../share/bands { Status }
-import ../../src/standing { Check, SignedVerdict }
+import ../../share/checks { Check, SignedVerdict }
 import ./band_views { StatusBadge }
 
 table verdict_label(status: Status) -> Str {

@@ -3,6 +3,7 @@ import icons { Icon }
 import locale
 import router
 import ../../share/bands { Serial, Status }
+import ../../share/checks { doubts_for }
 import ../../src/standing { Standing }
 import ./band_views { StatusIcon, tone_of }
 import ./check_views { CheckList }
@@ -43,8 +44,7 @@ table heading_for(status: Status) -> Str {
 }
 
 view ReportEntry(section: Standing, serial: Serial) {
-  live doubts =
-    section.checks.filter(it => it.first_serial <= serial and it.status is not :confirmed)
+  live doubts = doubts_for(serial, section.checks)
 
   <div class="report-entry">
     <div class="two-lines">

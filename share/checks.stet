@@ -1,0 +1,27 @@
+// The reasons behind a band: each step in the design, and the verdict that stands on it.
+import ./bands { Serial, Status }
+import ./findings { Finding, Subject }
+
+// One step in the design, and how a section stands against it.
+pub data Check {
+  key label: Text,
+  subject: Subject,
+  first_serial: Serial,
+  summary: Text,
+  status: Status,
+  verdict: SignedVerdict?,
+}
+
+pub data SignedVerdict {
+  subject: Subject,
+  finding: Finding,
+  note: Text,
+  engineer: Text,
+  at: Moment,
+}
+
+// The reasons that a pump's report gives. `standing.reasons_fit_the_band` says what's proved of
+// them.
+pub fn doubts_for(serial: Serial, all: [Check]) -> List<Check> {
+  all.filter(check => check.first_serial <= serial and check.status is not :confirmed)
+}
