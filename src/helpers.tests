@@ -4,6 +4,7 @@ import server/scenarios { TestClient }
 import ../share/bands { Serial }
 import ../share/findings { Subject }
 import ./changes { NewChange }
+import ./history
 import ./parts { PartDetails }
 import ./people { invited }
 import ./sections { SectionDetails }
@@ -68,7 +69,7 @@ pub fn needs_rewrite(subject: Subject, note: Str) -> Answer {
 
 // Checks in on the section as it is now.
 pub fn vouch(engineer: TestClient, id: Str, take answers: List<Answer>) {
-  seen = standing_of(engineer, id)
+  seen = engineer.send(Server.history.of_section(id)).standing
   engineer.send(Server.verdicts.check_in(id, seen.revision, Seen.of(seen.verdict_count), answers))
 }
 

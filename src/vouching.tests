@@ -38,8 +38,9 @@ test "the latest verdict stands" {
     == "Confirmed up to 99 · Unchecked from 100"
 }
 
-// ## The whole server, beside a plain model
-// The proofs take the rows that `band` is given on trust. This checks that they're the right ones.
+// ## One section, beside a plain model
+// Every step here is about the same section. model.tests has several, and people whose roles
+// change.
 
 type Pump = Int where 1 <= it <= 5
 

@@ -1,0 +1,257 @@
+// The whole server beside a plain model of NOTES.md, over random histories with several people and
+// sections. The proofs would pass a server that refused everything, or saved something other than
+// what it was sent, but this wouldn't.
+import calls { Seen }
+import server/scenarios { TestClient }
+import ../share/bands { Status }
+import ../share/findings { Finding, Subject }
+import ../share/roles { Role }
+import ./account { signed_in }
+import ./changes
+import ./helpers
+import ./main { play }
+import ./parts { PartDetails }
+import ./people { invited }
+import ./sections
+import ./standing
+import ./verdicts { Answer }
+
+// There are few of each thing, so that steps often meet.
+type Person = Int where 0 <= it < 4
+type PartIndex = Int where 0 <= it < 3
+type SectionIndex = Int where 0 <= it < 3
+type Pump = Int where 1 <= it <= 4
+
+type Step =
+  | set_role(person: Person, role: Role)
+  | revise(section: SectionIndex, part: PartIndex, other_part: PartIndex, is_reworded: Bool)
+  | set_retired(section: SectionIndex, is_retired: Bool)
+  | log(part: PartIndex, first_serial: Pump)
+  | withdraw(change: u8)
+  | give(section: SectionIndex, change: u8, finding: Finding, has_note: Bool)
+  | object(section: SectionIndex, line: u8)
+  | clear_the_rest(section: SectionIndex)
+
+// `choice` picks who takes the step, from among those who may.
+data Turn { step: Step, choice: u8 }
+
+// ## The model
+// It calls the original design change 0.
+
+data PlainChange { part: Int, first_serial: Int, withdrawn_by: Int? = none }
+
+data PlainSection {
+  parts: List<Int>,
+  parts_ever: List<Int>,
+  writers: List<Int>,
+  revision: Int = 1,
+  is_retired: Bool = false,
+  findings: Map<Int, Finding> = Map(),
+}
+
+data Model { roles: List<Role>, sections: List<PlainSection>, changes: List<PlainChange> = [] }
+
+// One change that a section has to be cleared for.
+data Line { change: Int, first_serial: Int, status: Status }
+data PlainAnswer { change: Int, finding: Finding, has_note: Bool }
+
+fn Model.lines(self, index: Int) -> List<Line> {
+  section = @sections[index]
+  var found: List<(Int, Int)> = [(1, 0)]
+  for i, change in @changes {
+    is_withdrawn = change.withdrawn_by is some(who) and not section.writers.has(who)
+    if section.parts.has(change.part) and not is_withdrawn {
+      found.push((change.first_serial, i + 1))
+    }
+  }
+
+  found.sorted().map(((first_serial, change)) => {
+    status: Status = match section.findings.get(change) {
+      none => :unchecked
+      some(:still_right) => :confirmed
+      some(:needs_rewrite) => :wrong
+    }
+
+    Line { change, first_serial, status }
+  })
+}
+
+fn Model.status(self, index: Int, pump: Int) -> Status {
+  built_in = @lines(index).filter(it => it.first_serial <= pump)
+  if built_in.any(it => it.status is :wrong) { return :wrong }
+  if built_in.all(it => it.status is :confirmed) { :confirmed } else { :unchecked }
+}
+
+fn Model.listed(self, is_retired: Bool = false) -> List<Int> {
+  [0, 1, 2].filter(index => @sections[index].is_retired == is_retired)
+}
+
+fn Model.is_writer(self, who: Int) -> Bool { @roles[who] is :writer | :engineer_writer | :admin }
+fn Model.is_engineer(self, who: Int) -> Bool { @roles[who] is :engineer | :engineer_writer }
+
+// This may pick the original design, or the next change to be logged.
+fn Model.pick_change(self, choice: u8) -> Int { Int(choice) % (@changes.size + 2) }
+
+fn Model.answers(self, step: Step) -> List<PlainAnswer> {
+  match step {
+    :give(_, choice, finding, has_note) => [
+      PlainAnswer { change: @pick_change(choice), finding, has_note },
+    ]
+    :object(index, choice) => {
+      lines = @lines(index)
+      change = lines[Int(choice) % lines.size].change
+      [PlainAnswer { change, finding: :needs_rewrite, has_note: true }]
+    }
+    :clear_the_rest(index) => @lines(index)
+      .filter(it => it.status is :unchecked)
+      .map(it => PlainAnswer { change: it.change, finding: :still_right, has_note: false })
+    else => []
+  }
+}
+
+// Returns none if `who` has to be refused.
+fn Model.after(self, who: Int, step: Step) -> Model? {
+  var next = copy self
+  match step {
+    :set_role(person, role) => next.roles[person] = role
+    :revise(index, part, other_part, is_reworded) => {
+      edit section = next.sections[index]
+      if not @is_writer(who) or section.is_retired { return none }
+      chosen = [0, 1, 2].filter(it => it == part or it == other_part)
+      if is_reworded or chosen != section.parts {
+        section.revision += 1
+        section.findings = Map()
+        section.writers.push(who)
+        section.parts_ever.extend(chosen)
+        section.parts = chosen
+      }
+    }
+    :set_retired(index, is_retired) => {
+      if not @is_writer(who) { return none }
+      next.sections[index].is_retired = is_retired
+    }
+    :log(part, first_serial) => {
+      if not @is_engineer(who) { return none }
+      next.changes.push(PlainChange { part, first_serial })
+    }
+    :withdraw(choice) => {
+      at = @pick_change(choice) - 1
+      change = try @changes.get(at)
+      if not @is_engineer(who) or change.withdrawn_by is not none { return none }
+      if @sections.any(it => it.writers.has(who) and it.parts_ever.has(change.part)) { return none }
+      next.changes[at].withdrawn_by = who
+    }
+    :give(index, _, _, _) | :object(index, _) | :clear_the_rest(index) => {
+      section = @sections[index]
+      if not @is_engineer(who) or section.is_retired or section.writers.has(who) { return none }
+      if @answers(step).is_empty() { return none }
+      lines = @lines(index)
+      for answer in @answers(step) {
+        line = try lines.first_where(it => it.change == answer.change)
+        needs_note = answer.finding is :needs_rewrite or line.status is :wrong
+        if needs_note and not answer.has_note { return none }
+        next.sections[index].findings[answer.change] = answer.finding
+      }
+    }
+  }
+
+  next
+}
+
+// ## The server
+
+data Firm {
+  admin: TestClient,
+  staff: List<(TestClient, Text)>,
+  part_ids: List<Text>,
+  section_ids: List<Text>,
+}
+
+// Person n has written section n, about part n. The last person has written nothing.
+fn open_firm() -> (Firm, Model) {
+  first_roles: List<Role> = [:writer, :engineer_writer, :engineer_writer, :engineer]
+  admin = signed_in("admin")
+  staff = [0, 1, 2, 3].map(n => invited("person{n}", first_roles[n]))
+  part_ids =
+    [0, 1, 2].map(n => admin.send(Server.parts.add(PartDetails { code: "{n}", name: "Part {n}" })))
+  section_ids =
+    [0, 1, 2].map(n => helpers.add_section(staff[n].0, "{n}", "Section", [copy part_ids[n]]))
+  written = [0, 1, 2].map(n => PlainSection { parts: [n], parts_ever: [n], writers: [n] })
+  (Firm { admin, staff, part_ids, section_ids }, Model { roles: first_roles, sections: written })
+}
+
+fn subject_of(change: Int) -> Subject {
+  if change == 0 { :original } else { :change(change) }
+}
+
+fn Firm.send(self, model: Model, who: Int, step: Step) {
+  caller = @staff[who].0
+  match step {
+    :set_role(person, role) => @admin.send(Server.people.set_role(@staff[person].1, role))
+    :revise(index, part, other_part, is_reworded) => {
+      helpers.revise(caller, @section_ids[index], typed => {
+        typed.part_ids = [copy @part_ids[part], copy @part_ids[other_part]]
+        if is_reworded { typed.text = "{typed.text}!" }
+      })
+    }
+    :set_retired(index, is_retired) => {
+      seen = Seen.of(model.sections[index].revision)
+      caller.send(Server.sections.set_retired(@section_ids[index], seen, is_retired))
+    }
+    :log(part, first_serial) => _ = helpers.log_change(caller, @part_ids[part], first_serial)
+    :withdraw(choice) => caller.send(Server.changes.withdraw(model.pick_change(choice), "Why"))
+    :give(index, _, _, _) | :object(index, _) | :clear_the_rest(index) => {
+      answers = model.answers(step).map(it => Answer {
+        subject: subject_of(it.change),
+        finding: it.finding,
+        note: if it.has_note { "Why" } else { "" },
+      })
+
+      helpers.vouch(caller, @section_ids[index], answers)
+    }
+  }
+}
+
+// Everyone who has to be refused tries the step first. One who may then takes it.
+fn Firm.play_turn(self, edit model: Model, turn: Turn) {
+  var allowed = List<(Int, Model)>()
+  for who in 0..@staff.size {
+    if model.after(who, turn.step) is some(next) {
+      allowed.push((who, next))
+    } else {
+      expect @send(model, who, turn.step) fails e and e.kind is :forbidden | :invalid | :not_found
+    }
+  }
+
+  if allowed.is_empty() { return }
+  (who, next) = allowed[Int(turn.choice) % allowed.size]
+  @send(model, who, turn.step)
+  model = copy next
+}
+
+fn Firm.compare_board(self, model: Model) {
+  (board, retired) = (@admin.send(Server.standing.all()), @admin.send(Server.standing.retired()))
+  expect board.map(it => it.id) == model.listed().map(n => @section_ids[n])
+  expect retired.map(it => it.id) == model.listed(is_retired: true).map(n => @section_ids[n])
+  for shown in board + retired {
+    index = @section_ids.find(shown.id) else panic("it was listed above")
+    expect shown.revision == model.sections[index].revision
+    for pump in 1..=5 { expect shown.band.at(pump) == model.status(index, pump) }
+    expect shown.checks.map(it => (it.subject, Int(it.first_serial), it.status))
+      == model.lines(index).map(it => (subject_of(it.change), it.first_serial, it.status))
+  }
+}
+
+test "the server accepts and refuses what the model does, and has the same board" (
+  turns: [Turn; 60],
+) with scenarios {
+  set_time_limit(5m)
+  play(() => {
+    (firm, first) = open_firm()
+    var model = copy first
+    for turn in turns {
+      firm.play_turn(edit model, turn)
+      firm.compare_board(model)
+    }
+  })
+}
