@@ -2,6 +2,7 @@
 // sections. The proofs would pass a server that refused everything, or saved something other than
 // what it was sent, but this wouldn't.
 import calls { Seen }
+import test_tabs { BrowserTab, css }
 import server/scenarios { TestClient }
 import ../share/bands { Status }
 import ../share/findings { Finding, Subject }
@@ -253,5 +254,105 @@ test "the server accepts and refuses what the model does, and has the same board
       firm.play_turn(edit model, turn)
       firm.compare_board(model)
     }
+  })
+}
+
+// ## The screens
+
+fn headings(indexes: [Int]) -> List<Text> { indexes.map(n => "{n} Section") }
+
+fn Model.with_status(self, status: Status, pump: Int) -> List<Int> {
+  @listed().filter(n => @status(n, pump) == status)
+}
+
+fn compare_tally(tab: BrowserTab, model: Model, pump: Int) {
+  counts = [Status.confirmed, :unchecked, :wrong].map(it => model.with_status(it, pump).size)
+  expect tab.texts(css(".tally dt")) == ["Confirmed", "Unchecked", "Wrong"]
+  expect tab.texts(css(".tally dd")) == counts.map(count => "{count} of {model.listed().size}")
+}
+
+fn compare_board_screen(tab: BrowserTab, model: Model, pump: Int) {
+  expect tab.texts(css("tbody a")) == headings(model.listed())
+  expect tab.texts(css("tbody .badge"))
+    == model.listed().map(n => Text(model.status(n, pump).label))
+  if not model.listed().is_empty() { compare_tally(tab, model, pump) }
+}
+
+fn compare_report(tab: BrowserTab, model: Model, pump: Int) {
+  compare_tally(tab, model, pump)
+  for status in Status.all {
+    (group, indexes) = (".report[aria-label={status.label}]", model.with_status(status, pump))
+    expect tab.texts(css("{group} .two-lines > a")) == headings(indexes)
+    doubts = indexes
+      .flat_map(n => model.lines(n))
+      .filter(it => it.first_serial <= pump and it.status is :wrong | :unchecked)
+    expect tab.texts(css("{group} .checks .badge"))
+      == doubts.map(it => Text(if it.status is :wrong { "Rewrite needed" } else { "No verdict" }))
+    expect tab.texts(css("{group} .check-heading small")) == doubts.map(it => {
+      if it.change == 0 { return Text("The parts as they were first built") }
+      "DC-{it.change} · from serial {it.first_serial}"
+    })
+  }
+}
+
+fn compare_to_do(tab: BrowserTab, model: Model, who: Int) {
+  piles: List<(Text, Bool, Bool, Status)> = [
+    ("check", model.is_engineer(who), false, :unchecked),
+    ("rewrite", model.is_writer(who), true, :wrong),
+    ("await_check", model.is_writer(who), true, :unchecked),
+    ("lend_a_hand", model.is_writer(who), false, :wrong),
+  ]
+
+  for (job, is_their_job, is_theirs, status) in piles {
+    waiting = model.listed().filter(n => {
+      is_their_job
+        and model.sections[n].writers.has(who) == is_theirs
+        and model.lines(n).any(it => it.status == status)
+    })
+
+    expect tab.texts(css(".job-{job} .two-lines > a")) == headings(waiting)
+  }
+}
+
+fn compare_change_log(tab: BrowserTab, model: Model) {
+  lines = model.listed().flat_map(n => model.lines(n))
+  var counts = List<Text>()
+  for change in reverse 1..=model.changes.size {
+    involved = lines.filter(it => it.change == change)
+    cleared = involved.count(it => it.status is :confirmed)
+    counts.push(if involved.is_empty() { "" } else { "{cleared} of {involved.size}" })
+  }
+
+  var shown = tab.texts(css("tbody td:nth-child(4)"))
+  while tab.is_visible("Next page") and not tab.is_disabled("Next page") {
+    tab.click("Next page")
+    shown.extend(tab.texts(css("tbody td:nth-child(4)")))
+  }
+
+  expect shown == counts
+}
+
+test "the screens show the model's statuses, counts and reasons" (
+  turns: [Turn; 40],
+  who: Person,
+  pump: Pump,
+) with scenarios, test_tabs {
+  set_time_limit(5m)
+  play(() => {
+    (firm, first) = open_firm()
+    var model = copy first
+    for turn in turns { firm.play_turn(edit model, turn) }
+
+    // Every change starts before pump 5, so that stands for the newest pumps.
+    tab = firm.staff[who].0.open_tab("/")
+    compare_board_screen(tab, model, 5)
+    tab.visit("/?pump={pump}")
+    compare_board_screen(tab, model, pump)
+    tab.visit("/pumps/{pump}")
+    compare_report(tab, model, pump)
+    tab.visit("/to-do")
+    compare_to_do(tab, model, who)
+    tab.visit("/changes")
+    compare_change_log(tab, model)
   })
 }
