@@ -19,6 +19,7 @@ pub table with_rank(rank: Int) -> Role {
 }
 
 claim every role: Role { with_rank(role.rank) == role }
+claim every rank: Int { with_rank(rank) is :reader or with_rank(rank).rank == rank }
 
 pub type Duty = list_parts | write | vouch | manage_people
 
@@ -31,4 +32,12 @@ pub table Role.may(self, duty: Duty) -> Bool {
   _                                     | _              => false
 }
 
+// The rules and the mutations both ask `may`, so only these would notice a mistake in it.
+claim every role: Role { role.may(:list_parts) == (role is not :reader) }
+
+claim every role: Role {
+  role.may(:write) == (role is :writer | :engineer_writer | :admin)
+}
+
+claim every role: Role { role.may(:manage_people) == (role is :admin) }
 claim every role: Role { role.may(:vouch) == (role is :engineer | :engineer_writer) }

@@ -2,7 +2,11 @@
 // mutation made it.
 part of state
 
-fn may(tx: Tx, duty: Duty) -> Bool { roles.with_rank(tx.role).may(duty) }
+fn may(tx: Tx, duty: Duty) -> Bool {
+  claim result == any role: Role { role.rank == tx.role and role.may(duty) }
+
+  roles.with_rank(tx.role).may(duty)
+}
 
 fn names_are_own(before: State, after: State, tx: Tx) -> Bool {
   may(tx, :manage_people) or after.names.all_changes(before.names, (id, _, _) => id == tx.user_id)
