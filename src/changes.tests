@@ -102,3 +102,21 @@ test "changes that are logged at the same moment each get a number of their own"
     expect numbers.sorted() == [1, 2, 3]
   })
 }
+
+test "withdrawing a change while becoming a section's writer doesn't clear it, whichever comes first" {
+  play(() => {
+    works = open_works()
+    (both, _) = invited("Bo", :engineer_writer)
+    withdrawing = Server.changes.withdraw(log_change(works.eli, works.seal, 300), "A typo")
+    revising = Server.sections.revise(works.section, helpers.rewording(works), "")
+    simulate(only: [], () => {
+      _ = tasks.map_index(2, i => {
+        reply = if i == 0 { both.post_call(withdrawing) } else { both.post_call(revising) }
+        reply.status()
+      })
+
+      vouch(works.eli, works.section, [still_right(:original)])
+      expect band_of(works) == "Confirmed up to 299 · Unchecked from 300"
+    })
+  })
+}

@@ -50,6 +50,12 @@ pub fn reword(writer: TestClient, id: Str, text: Str) {
   revise(writer, id, typed => { typed.text = text })
 }
 
+// An edit to Wren's section that's ready to send, for a race.
+pub fn rewording(works: Works) -> Edit<SectionDetails> {
+  seen = works.wren.send(Server.sections.details(works.section))
+  Edit.of(seen, SectionDetails { ..seen, text: "Tighten to 200 Nm." })
+}
+
 pub fn log_change(
   engineer: TestClient,
   part_id: Str,

@@ -6,8 +6,10 @@ import ./changes
 import ./helpers {
   band_of, log_change, needs_rewrite, open_works, revise, reword, still_right, vouch,
 }
+import ./history
 import ./main { play }
 import ./people { invited }
+import ./sections
 import ./standing
 
 with scenarios
@@ -255,6 +257,24 @@ test "of two engineers who check in at once, one is asked to read the other's ve
       expect saved[0] != saved[1]
       expect band_of(works)
         == if saved[0] { "Confirmed for every pump" } else { "Wrong for every pump" }
+    })
+  })
+}
+
+test "a check-in that races a revision lands on the words that were read, or not at all" {
+  play(() => {
+    works = open_works()
+    checking = Server.verdicts.check_in(works.section, 1, Seen.of(0), [still_right(:original)])
+    revising = Server.sections.revise(works.section, helpers.rewording(works), "")
+    simulate(only: [], () => {
+      saved = tasks.map_index(2, i => {
+        reply = if i == 0 { works.eli.post_call(checking) } else { works.wren.post_call(revising) }
+        reply.status() < 300
+      })
+
+      past = works.eli.send(Server.history.of_section(works.section))
+      expect past.revisions.map(it => it.verdicts.size) == [if saved[0] { 1 } else { 0 }, 0]
+      expect band_of(works) == "Unchecked for every pump"
     })
   })
 }
