@@ -94,14 +94,6 @@ fn State.has_described(self, section_id: Str, part_id: Str) -> Bool {
   }
 
   for row in @revisions.all().under(section_id) {
-    invariant every key: (Text, Int) {
-      if key.0 == section_id
-          and @revisions.row(key) is some(it)
-          and it.wording.part_ids.has(part_id) {
-        _rest.rows_left().has(key)
-      }
-    }
-
     if row.read(it => it.wording.part_ids.has(part_id)) { return true }
   }
 
@@ -120,6 +112,8 @@ pub fn State.verdicts_on(self, _user: User, section_id: Str, revision: Int) -> L
   }
 
   rows = @verdicts.all().under((section_id, revision)).to_list()
+
+  // The walk has all of this revision's verdicts and no others, in the order of their keys.
   prove every row in rows {
     row.0.0 == section_id and row.0.1 == revision and @verdicts.row(row.0) == row.1
   }

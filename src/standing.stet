@@ -96,6 +96,8 @@ fn work_out(
   verdicts = db.verdicts_on(user, id, section.revision)
   points = vouching.checkpoints(wording.part_ids, section.writer_ids, changes, verdicts)
     .sorted_by(point => (point.subject is not :original, point.first_serial))
+
+  // The points say what the saved rows do.
   prove every point in points { point.status() == db.status_against(id, point.subject) }
   prove every serial: Serial {
     every subject: Subject {
@@ -105,6 +107,8 @@ fn work_out(
   }
 
   described = points.map(point => describe(user, db, point))
+
+  // Describing them changes none of that.
   prove described.size == points.size
   prove every i in 0..points.size {
     described[i].subject == points[i].subject
