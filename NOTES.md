@@ -21,6 +21,7 @@ Who may do what:
 What the board promises:
 - A section is confirmed for a pump only when every change to its parts, up to that pump's number, has been cleared.
 - Nobody gives a verdict on a section that they wrote any revision of, whatever their role is now.
+- Nobody withdraws a change to a part that one of their own sections describes or ever did, even a retired one.
 - A verdict is refused if the section was revised after the engineer opened it.
 - A verdict is about the original design, or a change that was already logged and counts for that revision's parts.
 - A retired section takes no revisions or verdicts until it's restored.
@@ -32,7 +33,7 @@ What the board promises:
 - A section is wrong for a pump if any verdict that stands, up to that number, asks for a rewrite. If it's neither wrong nor confirmed, it's unchecked.
 - Asking for a rewrite takes a note that says what's wrong.
 - A check-in is saved whole or not at all. It's stopped once if another engineer has checked in on that section meanwhile.
-- A change that was logged by mistake is withdrawn, with a reason, and then doesn't count, except for the sections of whoever withdrew it. Nobody can withdraw a change to a part that one of their own sections describes or ever did, even if it's retired.
+- A change that was logged by mistake is withdrawn, with a reason, and then doesn't count, except for the sections of whoever withdrew it.
 - Any writer may revise any section, and so becomes one of its writers.
 - A retired section is off the board, but keeps its number.
 - Until a pump is entered, the board shows how the manual stands for the newest pumps, which have every change.
