@@ -214,6 +214,18 @@ test "a verdict that a revision overtakes on its way is refused, and says so" wi
   })
 }
 
+test "a link to a revision that's yet to be written takes no verdicts for it" with test_tabs {
+  play(() => {
+    works = open_works()
+    tab = works.eli.open_tab("/sections/{works.section}/check?revision=2")
+    expect not tab.is_visible("Original design: Still right")
+    expect tab.has_text(css(".alert"), "There's no revision 2")
+    reword(works.wren, works.section, "Hit it.")
+    expect becomes_true(15s, () => tab.is_visible("Hit it."))
+    expect tab.is_disabled("Save 0 verdicts")
+  })
+}
+
 test "every link to a check-in opens the latest revision, and its writer gets none" with test_tabs {
   play(() => {
     works = open_works()
