@@ -226,6 +226,43 @@ test "a link to a revision that's yet to be written takes no verdicts for it" wi
   })
 }
 
+type LinkedRevision = Int where 0 <= it <= 3
+type Move = open(LinkedRevision) | choose | revise | read_the_latest | reload
+
+test "however a check-in is reached, a verdict is saved on the words that it was chosen beside" (
+  first: LinkedRevision,
+  moves: [Move; 6],
+) with test_tabs {
+  set_time_limit(5m)
+  play(() => {
+    works = open_works()
+    tab = works.eli.open_tab("/sections/{works.section}/check?revision={first}")
+    (choice, link) = ("Original design: Still right", css("a", text: "Read revision"))
+    var chosen_beside = List<Text>()
+    for i, move in moves {
+      match move {
+        :open(revision) => tab.visit("/sections/{works.section}/check?revision={revision}")
+        :choose => if tab.is_visible(choice) and tab.attribute(choice, "aria-pressed") != "true" {
+          tab.click(choice)
+          chosen_beside = tab.texts(css(".manual-page p"))
+        }
+        :revise => reword(works.wren, works.section, "Wording {i}")
+        :read_the_latest => if tab.count(link) == 1 { tab.click(link) }
+        :reload => tab.reload()
+      }
+
+      wait(2s)
+    }
+
+    if tab.is_visible("Save 1 verdict") and tab.is_enabled("Save 1 verdict") {
+      tab.click("Save 1 verdict")
+      revisions = works.eli.send(Server.history.of_section(works.section)).revisions
+      vouched_for = revisions.filter(it => not it.verdicts.is_empty()).map(it => it.text)
+      expect vouched_for == chosen_beside
+    }
+  })
+}
+
 test "every link to a check-in opens the latest revision, and its writer gets none" with test_tabs {
   play(() => {
     works = open_works()
