@@ -31,21 +31,27 @@ view CheckInScreen(id: Text, revision: Int = 1) at "/sections/{id}/check" in She
   if @section.revision != revision {
     <p class="alert warning" role="alert">
       <span>
-        "This section was revised after you opened it, so you can't vouch for these words. "
+        if 1 <= revision < @section.revision {
+          "This section was revised after you opened it, so you can't vouch for these words. "
+        } else {
+          "There's no revision {revision} of this section. "
+        }
         <a href="/sections/{id}/check?revision={@section.revision}">
           "Read revision {@section.revision}"
         </a>
       </span>
     </p>
   }
+
+  // Verdicts that were chosen with no words to read would land on the next ones to be written.
+  opened = @past.revisions.first_where(it => it.number == revision) else return
+
   <div class="side-by-side">
-    if @past.revisions.first_where(it => it.number == revision) is some(opened) {
-      <Reading
-        key={revision}
-        opened={opened}
-        last_checked={@earlier.last_where(it => not it.verdicts.is_empty())}
-      />
-    }
+    <Reading
+      key={revision}
+      opened={opened}
+      last_checked={@earlier.last_where(it => not it.verdicts.is_empty())}
+    />
     <CheckInForm
       key={revision}
       notes={edit @notes}
