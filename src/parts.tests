@@ -50,3 +50,26 @@ test "each part has its sections, and counts the changes that haven't been withd
     expect tab.texts(css("tbody td:nth-child(4)")) == ["0", "0", "2"]
   })
 }
+
+// Only the number is unique. The list of parts has that in a column of its own.
+test "wherever a screen names a part, it gives the part's number too" with test_tabs {
+  play(() => {
+    works = busy_works()
+    (engineer, _) = invited("Bo", :engineer_writer)
+    section = "/sections/{works.section}"
+    address: Text = each(
+      "/",
+      "/pumps/900",
+      "/to-do",
+      "/changes",
+      "/changes/1",
+      section,
+      "{section}/check",
+      "{section}/revise",
+    )
+
+    after_each_name = engineer.open_tab(address).screen().split_text("Seal").list()[1..]
+    expect not after_each_name.is_empty()
+    expect after_each_name.all(it => it.starts_with(" (MS-200)"))
+  })
+}
