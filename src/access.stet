@@ -32,6 +32,11 @@ pub fn State.part(self, _user: User, id: Str) -> Part {
   @parts.get(id) else fail calls.not_found("There's no such part.")
 }
 
+pub fn State.label_of_part(self, user: User, id: Str) -> Text {
+  part = @part(user, id)
+  part_label(part.name, part.code)
+}
+
 pub fn State.part_id_with_code(self, _user: User, code: Str) -> Text? {
   @parts.find(it => it.code, unicode.name_key(code))?.0
 }

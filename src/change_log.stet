@@ -87,7 +87,7 @@ fn describe(
     number,
     code: change_code(number),
     part_id: change.part_id,
-    part: db.part(user, change.part_id).name,
+    part: db.label_of_part(user, change.part_id),
     first_serial: change.first_serial,
     summary: change.summary,
     engineer: db.name_of(user, change.engineer_id),

@@ -48,7 +48,7 @@ test "an engineer logs a change, is shown its sections, and withdraws it" with t
     expect tab.has_text(css("dialog"), "Enter a serial number")
     tab.type("First serial number affected", "2400")
     tab.click("Log the change")
-    expect tab.is_visible("Seal, from serial 2400")
+    expect tab.is_visible("Seal (MS-200), from serial 2400")
       and tab.is_visible("Check in on 4.2 Replacing the seal")
 
     tab.click("Withdraw")
@@ -74,6 +74,6 @@ test "the screens say why a withdrawn change still counts for its engineer's sec
     tab.reload()
     expect tab.has_text(css(".alert"), "only counts for their own sections")
     tab.click("Check in on 4.2 Replacing the seal")
-    expect tab.is_visible("Seal: New material (withdrawn by Bo, who wrote this section)")
+    expect tab.is_visible("Seal (MS-200): New material (withdrawn by Bo, who wrote this section)")
   })
 }

@@ -18,7 +18,7 @@ pub data SectionHistory {
 pub data SignedRevision {
   key number: Int,
   title: Text,
-  part_names: List<Text>,
+  part_labels: List<Text>,
   text: Text,
   note: Text,
   writer: Text,
@@ -44,7 +44,7 @@ fn signed_revision(user: User, db: State, id: Str, number: Int) -> SignedRevisio
   SignedRevision {
     number,
     title: wording.title,
-    part_names: wording.part_ids.map(part_id => db.part(user, part_id).name),
+    part_labels: wording.part_ids.map(part_id => db.label_of_part(user, part_id)),
     text: wording.text,
     note,
     writer: db.name_of(user, writer_id),

@@ -19,7 +19,7 @@ test "a writer lists parts, is told of a number that's taken, and corrects a nam
 
     expect tab.is_visible("Another part has that number.")
     tab.click("Cancel")
-    tab.click("Correct Impeler")
+    tab.click("Correct Impeler (IM-110)")
     tab.type("Part name", "Impeller")
     tab.click("Save")
     expect tab.texts(css("tbody strong")) == ["Impeller", "Seal"]
@@ -33,7 +33,7 @@ test "a reader isn't offered a change to the parts, and the server refuses one" 
     (rae, _) = invited("Rae")
     tab = rae.open_tab("/parts")
     expect tab.is_visible("Seal")
-    expect not tab.is_visible("Add a part") and not tab.is_visible("Correct Seal")
+    expect not tab.is_visible("Add a part") and not tab.is_visible("Correct Seal (MS-200)")
     expect rae.send(Server.parts.add(seal)) fails e and e.kind is :forbidden
     expect rae.send(Server.parts.correct(id, Edit.of(seal, seal))) fails e and e.kind is :forbidden
   })

@@ -80,7 +80,7 @@ test "a writer adds a section, with one listed part and one new one" with test_t
     tab.click("Save")
     tab.click("Add the section")
     expect tab.is_visible("3 Priming") and tab.is_visible("Unchecked for every pump")
-    expect tab.texts(css(".manual-page .badge")) == ["Impeller", "Casing"]
+    expect tab.texts(css(".manual-page .badge")) == ["Impeller (IM-110)", "Casing (VC-100)"]
   })
 }
 
@@ -91,7 +91,7 @@ test "a writer rewrites a section beside the objection to it, which leaves it un
     expect not works.eli.open_tab("/sections/{works.section}").is_visible("Revise")
     tab = works.wren.open_tab("/sections/{works.section}")
     tab.click("Revise")
-    expect tab.texts(css("aside strong")) == ["Seal: Cartridge type"]
+    expect tab.texts(css("aside strong")) == ["Seal (MS-200): Cartridge type"]
     tab.type("Text", "Pull the cartridge.")
     tab.type("What you changed, for the engineers (optional)", "No spring")
     tab.click("Save the section")

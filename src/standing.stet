@@ -20,7 +20,7 @@ pub data Standing {
   checks: List<Check>,  // These are in the order that they reached the pumps.
 }
 
-pub data NamedPart { key id: Text, name: Text }
+pub data NamedPart { key id: Text, label: Text }
 
 // The band, and the checks that are listed beside it, say just what the saved rows do.
 pub spec fn Standing.is_true_to(self, db: State) -> Bool {
@@ -124,7 +124,7 @@ fn work_out(
     verdict_count: verdicts.size,
     parts: wording.part_ids.map(part_id => NamedPart {
       id: part_id,
-      name: db.part(user, part_id).name,
+      label: db.label_of_part(user, part_id),
     }),
     is_mine: state.is_writer_of(user.id, section),
     band: vouching.band(wording.part_ids, section.writer_ids, changes, verdicts),
@@ -152,7 +152,7 @@ fn describe(user: User, db: State, point: Checkpoint) -> Check {
 fn summary_of(user: User, db: State, subject: Subject) -> Text {
   :change(number) = subject else return "The parts as they were first built"
   change = db.change(user, number)
-  summary = "{db.part(user, change.part_id).name}: {change.summary}"
+  summary = "{db.label_of_part(user, change.part_id)}: {change.summary}"
   withdrawal = change.withdrawal else return summary
   "{summary} (withdrawn by {db.name_of(user, withdrawal.engineer_id)}, who wrote this section)"
 }

@@ -106,7 +106,8 @@ test "a pump's report groups the sections, and blames only changes that the pump
     tab = busy_works().wren.open_tab("/?pump=501")
     tab.click("See why")
     expect reported(tab, "Wrong", ".two-lines > a") == ["4.2 Replacing the seal"]
-    expect reported(tab, "Wrong", "strong") == ["Seal: Viton rings", "Seal: Cartridge type"]
+    expect reported(tab, "Wrong", "strong")
+      == ["Seal (MS-200): Viton rings", "Seal (MS-200): Cartridge type"]
     expect reported(tab, "Unchecked", ".two-lines > a") == ["1 Safety"]
     expect reported(tab, "Confirmed", ".two-lines > a") == ["4.10 Clearances"]
 
@@ -114,7 +115,7 @@ test "a pump's report groups the sections, and blames only changes that the pump
     tab.click("Look up")
     expect reported(tab, "Wrong", "a").is_empty()
     expect reported(tab, "Unchecked", "strong")
-      == ["Original design", "Seal: Viton rings", "Seal: Viton rings"]
+      == ["Original design", "Seal (MS-200): Viton rings", "Seal (MS-200): Viton rings"]
     expect tab.texts(css(".tally dd")) == ["1 of 3", "2 of 3", "0 of 3"]
   })
 }

@@ -13,6 +13,7 @@ import server/saved_state { Tx }
 import server/store
 import ../share/bands { Serial, Status }
 import ../share/findings { Finding, Subject }
+import ../share/part_labels { part_label }
 import ../share/roles { Duty, Role }
 import ./records {
   Change, Note, Part, Revision, Section, SectionNumber, UserName, Verdict, Wording,

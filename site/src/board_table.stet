@@ -17,7 +17,7 @@ fn rows_for(sections: [Standing], serial: Serial) -> List<BoardRow> {
       id: section.id,
       position,
       heading: "{section.number} {section.title}",
-      parts: section.parts.map(part => part.name).join(", "),
+      parts: section.parts.map(part => part.label).join(", "),
       status: section.band.at(serial),
     }
   })

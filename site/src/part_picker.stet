@@ -2,11 +2,12 @@
 import editing { Draft }
 import text_search
 import widgets/combobox { Option }
+import ../../share/part_labels { part_label }
 import ../../src/parts { ListedPart }
 import ../../src/sections { PartIds }
 
 fn option_for(part: ListedPart) -> Option {
-  Option { value: part.id, label: "{part.name} ({part.code})" }
+  Option { value: part.id, label: part_label(part.name, part.code) }
 }
 
 pub fn part_options(parts: [ListedPart], typed: Str) -> List<Option> {

@@ -1,6 +1,7 @@
 // The list of parts.
 import icons { Icon }
 import extra/data_table
+import ../../share/part_labels { part_label }
 import ../../src/parts
 import ./layout { Shell }
 import ./part_dialogs { CorrectPartDialog, NewPartDialog }
@@ -44,7 +45,7 @@ view PartsScreen() at "/parts" in Shell {
         "actions" => if @may_edit {
           <button
             class="ghost icon small"
-            aria-label="Correct {part.name}"
+            aria-label="Correct {part_label(part.name, part.code)}"
             on.click={@correcting_id = part.id}
           >
             <Icon name={icons.pencil}/>

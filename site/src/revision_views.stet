@@ -12,14 +12,16 @@ pub view ManualPage(revision: SignedRevision) {
     }
     <footer class="row">
       <span class="muted">"Describes"</span>
-      for i, name in revision.part_names key i { <span class="badge">{name}</span> }
+      for i, label in revision.part_labels key i { <span class="badge">{label}</span> }
     </footer>
   </article>
 }
 
 // The title and the parts are compared too, since they're also vouched for.
 fn paragraphs(revision: SignedRevision) -> List<Paragraph> {
-  prose_diff.from_text("{revision.title}\nParts: {revision.part_names.join(", ")}\n{revision.text}")
+  prose_diff.from_text(
+    "{revision.title}\nParts: {revision.part_labels.join(", ")}\n{revision.text}"
+  )
 }
 
 pub view Differences(before: SignedRevision, after: SignedRevision) {
