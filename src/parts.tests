@@ -1,7 +1,7 @@
 import test_tabs { css }
-import server/scenarios
+import server/scenarios { TestClient }
 import ./changes
-import ./helpers { busy_works }
+import ./helpers { busy_works, open_works, still_right, vouch }
 import ./main { play }
 import ./people { invited }
 
@@ -48,6 +48,21 @@ test "each part has its sections, and counts the changes that haven't been withd
     tab = works.wren.open_tab("/parts")
     expect tab.texts(css("tbody td:nth-child(3)")) == ["4.10", "Not in the manual", "1, 4.2, 4.10"]
     expect tab.texts(css("tbody td:nth-child(4)")) == ["0", "0", "2"]
+  })
+}
+
+fn renumber(person: TestClient, id: Str, from: PartDetails, code: Str) {
+  _ = person.send(Server.parts.correct(id, Edit.of(from, PartDetails { ..from, code })))
+}
+
+test "a writer can't keep their section confirmed by freeing its part's number for a new part" {
+  play(() => {
+    works = open_works()
+    vouch(works.eli, works.section, [still_right(:original)])
+    seal = PartDetails { code: "MS-200", name: "Seal" }
+    expect renumber(works.wren, works.seal, seal, "MS-200-old") fails e and e.field == "code"
+    expect works.wren.send(Server.parts.add(seal)) fails e
+      and e.message == "Another part has that number."
   })
 }
 
