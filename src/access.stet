@@ -41,6 +41,24 @@ pub fn State.part_id_with_code(self, _user: User, code: Str) -> Text? {
   @parts.find(it => it.code, unicode.name_key(code))?.0
 }
 
+fn State.is_part_in_use(self, part_id: Str) -> Bool {
+  claim result
+    == ((any number: Int { @changes.row(number) is some(it) and it.part_id == part_id })
+      or any key: (Text, Int) {
+        @revisions.row(key) is some(it) and it.wording.part_ids.has(part_id)
+      })
+
+  for row in @changes.all() {
+    if row.read(it => it.part_id == part_id) { return true }
+  }
+
+  for row in @revisions.all() {
+    if row.read(it => it.wording.part_ids.has(part_id)) { return true }
+  }
+
+  false
+}
+
 // ## Sections
 
 pub fn State.all_sections(self, _user: User) -> List<(Text, Section)> { @sections.all().to_list() }

@@ -16,6 +16,15 @@ fn parts_are_kept(before: State, after: State, tx: Tx) -> Bool {
   after.parts.all_changes(before.parts, (_, _, part) => part is not none and may(tx, :list_parts))
 }
 
+// Engineers know a part by its number. If that could pass to another part, so would their changes,
+// and the sections about the first would stay confirmed.
+fn used_parts_keep_numbers(before: State, after: State) -> Bool {
+  after.parts.all_changes(before.parts, (id, old_part, new_part) => {
+    (some(earlier), some(part)) = (old_part, new_part) else return true
+    unicode.name_key(earlier.code) == unicode.name_key(part.code) or not before.is_part_in_use(id)
+  })
+}
+
 // Going back to an earlier revision would revive its verdicts, and dropping a writer would let them
 // clear their own words.
 fn sections_move_on(before: State, after: State, tx: Tx) -> Bool {

@@ -80,6 +80,12 @@ pub State is saved_state.Stored {
     )
     proved require kept_parts
 
+    kept_part_numbers = tx.keeps_rule(
+      "a part keeps its number once a revision or a change names it",
+      used_parts_keep_numbers(before, after),
+    )
+    proved require kept_part_numbers
+
     kept_sections = tx.keeps_rule(
       "only writers change a section, and it keeps its past",
       sections_move_on(before, after, tx),

@@ -60,6 +60,26 @@ test "a reader can't change a part, and nobody removes one" {
   expect not is_allowed("ann", :admin, db => db.parts.remove("seal"))
 }
 
+fn rule_broken_by_renumbering(before: State, id: Str, code: Str) -> Text? {
+  rule_broken(before, "eva", :engineer, db => db.parts.put(id, Part { ..seal, code }))
+}
+
+test "a part keeps its number once any revision or change names it, even an old or withdrawn one" {
+  var sample = sample_state()
+  sample.parts.insert("shaft", Part { code: "SH-1", name: "Shaft" })
+  expect rule_broken_by_renumbering(sample, "shaft", "SH-2") is none
+  if each(true, false) {
+    sample.changes.put(2, Change { ..withdrawn_by("eli"), part_id: "shaft" })
+  } else {
+    sample.add_revision(tx_of("wren"), "s", Wording { ..wording, part_ids: ["shaft"] }, "")
+    sample.add_revision(tx_of("wren"), "s", wording, "")
+  }
+
+  expect rule_broken_by_renumbering(sample, "shaft", "SH-2")
+    == "a part keeps its number once a revision or a change names it"
+  expect rule_broken_by_renumbering(sample, "shaft", "sh-1") is none
+}
+
 fn edit_section(edit db: State, make_edit: fn(edit Section)) {
   _ = db.sections.update("s", make_edit)
 }
