@@ -7,6 +7,7 @@ The brief leaves these open. Each has the answer that the app gives today.
 - **Does clearing a later change mend an earlier objection?** No. A section stays wrong from the first pump that an objection covers, so one text has to be true of old and new pumps alike.
 - **What if engineers disagree?** The latest verdict stands, and whoever overturns an objection has to say why.
 - **Does a withdrawal count for a section that its engineer writes later?** No, or they could clear their own section by withdrawing first and writing afterward. Another engineer has to clear that section for the change, even if it was an honest typo.
+- **Can a part's number be corrected?** Only until a section or a change names the part. Otherwise a writer could give the number to a new part, and its changes would miss their section. A typo that's found later takes a new part, with its sections revised and its changes logged again. A name can be corrected at any time, by anyone but a reader and with no record, so engineers should go by the number.
 - **What is a serial number?** A whole number from 1 up, in the order that pumps are built. There's one run of them, and one manual.
 
 ## Rules that always hold
@@ -27,6 +28,7 @@ What the board promises:
 - A retired section takes no revisions or verdicts until it's restored.
 - Nobody writes, logs or vouches in someone else's name.
 - Revisions and verdicts are never altered or removed. A change is never altered, and can only be withdrawn.
+- A part keeps its number, apart from its case, once a revision or a change names it.
 - A section's latest revision exists, and so does every part that a revision or a change names. Revisions and changes count up from 1, with no gaps.
 
 ## Other rules
@@ -38,3 +40,4 @@ What the board promises:
 - A retired section is off the board, but keeps its number.
 - Until a pump is entered, the board shows how the manual stands for the newest pumps, which have every change.
 - No two sections share a number, and no two parts share a part number, whatever its case.
+- Parts may share a name, so a part is always shown with its number.

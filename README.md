@@ -21,7 +21,7 @@ Before you commit, run `stet prove --thorough` and `stet test --thorough --scrip
 | A check-in is refused unless the revision that it names is the latest | That the page names the revision that it showed, and that a check-in is stopped if a colleague's came first |
 | A verdict is about the original design, or a change that's already logged and counts for that revision. It's saved after all the earlier ones. A retired section takes no revisions or verdicts | That what's saved is what was sent, and that any edit to a title, parts or text makes a revision |
 | Only engineers and engineer-writers log changes, withdraw them and give verdicts. Only writers, engineer-writers and admins change sections. Each does so in their own name. A reader can't change a part | That visitors see nothing, and that only admins give roles or see email addresses |
-| Revisions and verdicts are never altered or removed, and a change can only be withdrawn. A section's latest revision exists, and so does each part that a revision or a change names. Revisions and changes skip no numbers | That good calls are accepted, and that a check-in is saved once despite races, lost replies and crashes |
+| Revisions and verdicts are never altered or removed, and a change can only be withdrawn. A part keeps its number once a revision or a change names it. A section's latest revision exists, and so does each part that a revision or a change names. Revisions and changes skip no numbers | That good calls are accepted, and that a check-in is saved once despite races, lost replies and crashes |
 
 The proofs take Stet's store and sign-in on trust, and stop at what a query returns. Those about saving cover every mutation, including any that's added later, and the same rules are checked on every save. Of the rows that an earlier release saved, a start checks only that no revision or part is missing, and no number is skipped.
 

@@ -41,6 +41,11 @@ pub fn State.part_id_with_code(self, _user: User, code: Str) -> Text? {
   @parts.find(it => it.code, unicode.name_key(code))?.0
 }
 
+pub fn State.may_number_part(self, id: Str, code: Str) -> Bool {
+  part = @parts.get(id) else return true
+  unicode.name_key(part.code) == unicode.name_key(code) or not @is_part_in_use(id)
+}
+
 fn State.is_part_in_use(self, part_id: Str) -> Bool {
   claim result
     == ((any number: Int { @changes.row(number) is some(it) and it.part_id == part_id })

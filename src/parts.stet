@@ -60,5 +60,12 @@ fn save(user: User, edit db: State, id: Str, details: PartDetails) {
     fail calls.invalid("Another part has that number.", field: "code")
   }
 
+  if not db.may_number_part(id, details.code) {
+    fail calls.invalid(
+      "A section or a change already names this part, so its number has to stay. Add a new part instead.",
+      field: "code",
+    )
+  }
+
   db.put_part(id, Part { code: details.code, name: details.name })
 }

@@ -66,6 +66,24 @@ test "a writer can't keep their section confirmed by freeing its part's number f
   })
 }
 
+test "a part in use can be renamed, and one that isn't can be renumbered too" with test_tabs {
+  play(() => {
+    tab = open_works().wren.open_tab("/parts")
+    tab.click("Correct Impeller (IM-110)")
+    tab.type("Part number", "IM-111")
+    tab.click("Save")
+    tab.click("Correct Seal (MS-200)")
+    tab.type("Part name", "Shaft seal")
+    tab.type("Part number", "MS-201")
+    tab.click("Save")
+    expect tab.has_text(css("dialog"), "its number has to stay")
+    tab.type("Part number", "ms-200")
+    tab.click("Save")
+    expect tab.texts(css("tbody strong")) == ["Impeller", "Shaft seal"]
+    expect tab.texts(css("tbody td:nth-child(2)")) == ["IM-111", "ms-200"]
+  })
+}
+
 // Only the number is unique. The list of parts has that in a column of its own.
 test "wherever a screen names a part, it gives the part's number too" with test_tabs {
   play(() => {

@@ -37,7 +37,9 @@ pub view CorrectPartDialog(part: ListedPart, on.close) {
       }
     >
       <h2>"Correct a part"</h2>
-      <p class="muted">"This only mends how it's listed. A new design is logged as a change."</p>
+      <p class="muted">
+        "This only mends how it's listed. A new design is logged as a change. The number is fixed once a section or a change names the part."
+      </p>
       <PartFields draft={edit @draft} on.cancel={on.close()}/>
     </form>
   </dialog.Dialog>
