@@ -201,6 +201,23 @@ test "a revision doesn't slip under an open check-in, which has to be answered a
   })
 }
 
+test "taking a part off a section doesn't hide the objection to it from the next engineer"
+    with test_tabs {
+  play(() => {
+    works = open_works()
+    revise(works.wren, works.section, typed => { typed.part_ids.push(works.impeller) })
+    change = log_change(works.eli, works.impeller, 300)
+    vouch(works.eli, works.section, [
+      still_right(:original),
+      needs_rewrite(:change(change), "That torque cracks the new impeller."),
+    ])
+
+    revise(works.wren, works.section, typed => { typed.part_ids = [copy works.seal] })
+    tab = open_check_in(invited("Eva", :engineer).0, works.section)
+    expect tab.texts(css(".objection p")) == ["That torque cracks the new impeller."]
+  })
+}
+
 test "a verdict that a revision overtakes on its way is refused, and says so" with test_tabs {
   play(() => {
     works = open_works()
