@@ -48,6 +48,7 @@ data PlainSection {
   revision: Int = 1,
   is_retired: Bool = false,
   findings: Map<Int, Finding> = Map(),
+  last_words: Map<Int, Finding> = Map(),  // on any revision
 }
 
 data Model { roles: List<Role>, sections: List<PlainSection>, changes: List<PlainChange> = [] }
@@ -152,6 +153,7 @@ fn Model.after(self, who: Int, step: Step) -> Model? {
         needs_note = answer.finding is :needs_rewrite or line.status is :wrong
         if needs_note and not answer.has_note { return none }
         next.sections[index].findings[answer.change] = answer.finding
+        next.sections[index].last_words[answer.change] = answer.finding
       }
     }
   }
@@ -332,6 +334,16 @@ fn compare_change_log(tab: BrowserTab, model: Model) {
   expect shown == counts
 }
 
+// Whatever has been revised or withdrawn since, an engineer is shown each unanswered objection.
+fn compare_check_ins(tab: BrowserTab, firm: Firm, model: Model, who: Int) {
+  for index in model.listed() {
+    section = model.sections[index]
+    if not model.is_engineer(who) or section.writers.has(who) { continue }
+    tab.visit("/sections/{firm.section_ids[index]}/check?revision={section.revision}")
+    expect tab.count(css(".objection")) == section.last_words.count((_, it) => it is :needs_rewrite)
+  }
+}
+
 test "the screens show the model's statuses, counts and reasons" (
   turns: [Turn; 40],
   who: Person,
@@ -354,5 +366,6 @@ test "the screens show the model's statuses, counts and reasons" (
     compare_to_do(tab, model, who)
     tab.visit("/changes")
     compare_change_log(tab, model)
+    compare_check_ins(tab, firm, model, who)
   })
 }
