@@ -35,6 +35,7 @@ What the board promises:
 - A section is wrong for a pump if any verdict that stands, up to that number, asks for a rewrite. If it's neither wrong nor confirmed, it's unchecked.
 - Asking for a rewrite takes a note that says what's wrong.
 - A check-in is saved whole or not at all. It's stopped once if another engineer has checked in on that section meanwhile.
+- The check-in screen shows each objection that nobody has answered, even if its part has left the section's list or its change was withdrawn.
 - A change that was logged by mistake is withdrawn, with a reason, and then doesn't count, except for the sections of whoever withdrew it.
 - Any writer may revise any section, and so becomes one of its writers.
 - A retired section is off the board, but keeps its number.
