@@ -99,6 +99,22 @@ test "a writer rewrites a section beside the objection to it, which leaves it un
   })
 }
 
+test "a note with no revision to go on is refused, and stays in its field" with test_tabs {
+  play(() => {
+    works = open_works()
+    tab = works.wren.open_tab("/sections/{works.section}/revise")
+    note = "What you changed, for the engineers (optional)"
+    tab.type("Number", "5")
+    tab.type(note, "20 Nm is right: see drawing 12.")
+    tab.click("Save the section")
+    expect tab.has_text(css("body"), "A note is only saved with")
+    expect tab.value(note) == "20 Nm is right: see drawing 12."
+    tab.type(note, "")
+    tab.click("Save the section")
+    expect tab.is_visible("5 Replacing the seal")
+  })
+}
+
 test "a section can't be left with no parts" with test_tabs {
   play(() => {
     works = open_works()
