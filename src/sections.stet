@@ -37,6 +37,9 @@ export mutation revise(
   change: Edit<SectionDetails>,
   note: Note,
 ) -> SectionDetails {
+  // What a writer tells the engineers is never accepted and then dropped.
+  claim if succeeds and not note.is_blank() { db.latest_note(id) == note }
+
   permit(tx, :write)
   section = db.section(user, id)
   if section.is_retired {

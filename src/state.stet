@@ -172,6 +172,10 @@ pub spec fn State.latest_revision(self, section_id: Str) -> Int? {
   @sections.row(section_id)?.revision
 }
 
+pub spec fn State.latest_note(self, section_id: Text) -> Note? {
+  @revisions.row((section_id, try @latest_revision(section_id)))?.note
+}
+
 // ## Saving rows
 
 pub fn State.put_part(edit self, id: Str, take part: Part) { @parts.put(id, part) }
