@@ -38,6 +38,7 @@ What the board promises:
 - The check-in screen shows each objection that nobody has answered, even if its part has left the section's list or its change was withdrawn.
 - A change that was logged by mistake is withdrawn, with a reason, and then doesn't count, except for the sections of whoever withdrew it.
 - Any writer may revise any section, and so becomes one of its writers.
+- A writer's note goes with a revision. It's refused if the title, parts and text are unchanged.
 - A retired section is off the board, but keeps its number.
 - Until a pump is entered, the board shows how the manual stands for the newest pumps, which have every change.
 - No two sections share a number, and no two parts share a part number, whatever its case.

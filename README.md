@@ -19,7 +19,7 @@ Before you commit, run `stet prove --thorough` and `stet test --thorough --scrip
 | The runs that a band is cut into give each pump its right status, and leave none out | Where those runs are drawn, and how they're worded |
 | Nobody gives a verdict on a section that they wrote a revision of. Nobody withdraws a change to a part that one of their sections has ever listed, even a retired one | That an objection is only overturned with a note |
 | A check-in is refused unless the revision that it names is the latest | That the page names the revision that it showed, and that a check-in is stopped if a colleague's came first |
-| A verdict is about the original design, or a change that's already logged and counts for that revision. It's saved after all the earlier ones. A retired section takes no revisions or verdicts | That what's saved is what was sent, and that any edit to a title, parts or text makes a revision |
+| A verdict is about the original design, or a change that's already logged and counts for that revision. It's saved after all the earlier ones. A retired section takes no revisions or verdicts. A writer's note that's accepted is on the latest revision | That the rest of what's saved is what was sent, and that any edit to a title, parts or text makes a revision |
 | Only engineers and engineer-writers log changes, withdraw them and give verdicts. Only writers, engineer-writers and admins change sections. Each does so in their own name. A reader can't change a part | That visitors see nothing, and that only admins give roles or see email addresses |
 | Revisions and verdicts are never altered or removed, and a change can only be withdrawn. A part keeps its number once a revision or a change names it. A section's latest revision exists, and so does each part that a revision or a change names. Revisions and changes skip no numbers | That good calls are accepted, and that a check-in is saved once despite races, lost replies and crashes |
 
