@@ -119,3 +119,15 @@ test "a pump's report groups the sections, and blames only changes that the pump
     expect tab.texts(css(".tally dd")) == ["1 of 3", "2 of 3", "0 of 3"]
   })
 }
+
+test "a report that's left open isn't dated before the news that it shows" with test_tabs {
+  play(() => {
+    works = busy_works()
+    tab = works.wren.open_tab("/pumps/200")
+    expect tab.has_text(css("hgroup"), "9:00")
+    scenarios.wait(1h)
+    _ = log_change(works.eli, works.seal, 100)
+    expect scenarios.becomes_true(15s, () => tab.texts(css(".tally dd"))[0] == "0 of 3")
+    expect tab.has_text(css("hgroup"), "10:00")
+  })
+}
