@@ -1,8 +1,11 @@
+import calls { Seen }
 import test_tabs { BrowserTab, css }
 import server/scenarios
-import ./helpers { busy_works, log_change }
+import ./changes
+import ./helpers { busy_works, log_change, needs_rewrite, reword, vouch }
 import ./main { play }
 import ./people { invited }
+import ./sections
 
 with scenarios
 
@@ -126,8 +129,16 @@ test "a report that's left open isn't dated before the news that it shows" with 
     tab = works.wren.open_tab("/pumps/200")
     expect tab.has_text(css("hgroup"), "9:00")
     scenarios.wait(1h)
-    _ = log_change(works.eli, works.seal, 100)
-    expect scenarios.becomes_true(15s, () => tab.texts(css(".tally dd"))[0] == "0 of 3")
+    earlier = tab.texts(css(".report"))
+    match each(0..5) {
+      0 => _ = log_change(works.eli, works.seal, 100)
+      1 => vouch(works.eli, works.section, [needs_rewrite(:original, "It's 25 Nm.")])
+      2 => reword(works.wren, works.section, "Tighten to 25 Nm.")
+      3 => works.eli.send(Server.changes.withdraw(2, "A typo"))
+      else => works.wren.send(Server.sections.set_retired(works.section, Seen.of(1), true))
+    }
+
+    expect scenarios.becomes_true(15s, () => tab.texts(css(".report")) != earlier)
     expect tab.has_text(css("hgroup"), "10:00")
   })
 }
