@@ -12,12 +12,19 @@ import ./pump_views { PumpForm, Tally }
 
 view PumpScreen(serial: Serial) at "/pumps/{serial}" in Shell {
   live sections = await Server.standing.all()
-  var opened_at = Clock.now()
+  var fetched_at = Clock.now()
+
+  // The report follows other people's work, so its time has to as well.
+  task keep_the_time {
+    restart on @sections
+
+    @fetched_at = Clock.now()
+  }
 
   <title>"Pump {serial}"</title>
   <header>
     <hgroup>
-      <h1>"The manual for pump {serial}"</h1><p>"Looked up {locale.date_time(@opened_at)}"</p>
+      <h1>"The manual for pump {serial}"</h1><p>"Looked up {locale.date_time(@fetched_at)}"</p>
     </hgroup>
     <button class="screen-only" on.click={Window.print()}>
       <Icon name={icons.printer}/>"Print"
