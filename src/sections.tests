@@ -2,7 +2,9 @@ import test_tabs { css }
 import server/scenarios
 import ./helpers { add_section, open_works, reword }
 import ./main { play }
+import ./parts { PartDetails }
 import ./people { invited }
+import ./standing
 import ./verdicts
 
 with scenarios
@@ -17,6 +19,20 @@ test "a section's number has to be free, and its parts have to exist" {
     other = add_section(works.wren, "42", "Priming", [copy works.seal])
     expect helpers.revise(works.wren, other, typed => { typed.number = "4.2 " }) fails e
       and e.message == "Another section has that number."
+  })
+}
+
+test "a stray space doesn't put a section or a part out of order" {
+  play(() => {
+    works = open_works()
+    _ = add_section(works.wren, " 9", "Storage", [copy works.seal])
+    other = add_section(works.wren, "1", "Disposal", [copy works.seal])
+    helpers.revise(works.wren, other, typed => { typed.number = "\u{a0}10 " })
+    expect works.wren.send(Server.standing.all()).map(it => it.number) == ["4.2", "9", "10"]
+
+    _ = works.wren.send(Server.parts.add(PartDetails { code: " VC-1", name: " Volute" }))
+    expect works.wren.send(Server.parts.list()).map(it => "{it.name}/{it.code}")
+      == ["Impeller/IM-110", "Seal/MS-200", "Volute/VC-1"]
   })
 }
 
