@@ -1,6 +1,7 @@
 // The pump's parts, which tie design changes to the sections that describe them.
 import calls { Edit }
 import fields
+import unicode
 import extra/text_order
 import server/backend { Tx, User }
 import ./records { Part }
@@ -37,7 +38,7 @@ export query with_uses(user: User, db: State) -> List<PartUse> {
 export mutation add(user: User, edit db: State, edit tx: Tx, details: PartDetails) -> Text {
   permit(tx, :list_parts)
   id = tx.new_id()
-  save(user, edit db, id, details)
+  save(user, edit db, id, trimmed(details))
   id
 }
 
@@ -50,9 +51,13 @@ export mutation correct(
 ) -> PartDetails {
   permit(tx, :list_parts)
   Part { code, name } = db.part(user, id)
-  details = change.over(PartDetails { code, name })
+  details = trimmed(change.over(PartDetails { code, name }))
   save(user, edit db, id, details)
   details
+}
+
+fn trimmed(typed: PartDetails) -> PartDetails {
+  PartDetails { code: unicode.trim(typed.code), name: unicode.trim(typed.name) }
 }
 
 fn save(user: User, edit db: State, id: Str, details: PartDetails) {

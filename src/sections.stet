@@ -1,5 +1,6 @@
 // What writers do: add the manual's sections, and revise them.
 import calls { Edit, Seen }
+import unicode
 import server/backend { Tx, User }
 import ./records { Note, Section, Wording }
 import ./state { permit, State }
@@ -24,8 +25,7 @@ fn details_of(user: User, db: State, id: Str) -> SectionDetails {
 export mutation add(user: User, edit db: State, edit tx: Tx, typed: SectionDetails) -> Text {
   permit(tx, :write)
   id = tx.new_id()
-  check_number_is_free(user, db, id, typed.number)
-  db.add_section(tx, id, typed.number, checked_wording(user, db, typed))
+  db.add_section(tx, id, checked_number(user, db, id, typed), checked_wording(user, db, typed))
   id
 }
 
@@ -47,9 +47,9 @@ export mutation revise(
   }
 
   typed = change.over(details_of(user, db, id))
-  check_number_is_free(user, db, id, typed.number)
+  number = checked_number(user, db, id, typed)
   wording = checked_wording(user, db, typed)
-  db.put_section(id, Section { ..section, number: typed.number })
+  db.put_section(id, Section { ..section, number })
 
   // A revision sets every verdict aside, so saving the same words again mustn't make one.
   if wording != db.revision(user, id, section.revision).wording {
@@ -78,10 +78,12 @@ export mutation set_retired(
   db.put_section(id, Section { ..section, is_retired })
 }
 
-fn check_number_is_free(user: User, db: State, id: Str, number: Str) {
-  if db.section_id_with_number(user, number) is some(holder) and holder != id {
+fn checked_number(user: User, db: State, id: Str, typed: SectionDetails) -> records.SectionNumber {
+  if db.section_id_with_number(user, typed.number) is some(holder) and holder != id {
     fail calls.invalid("Another section has that number.", field: "number")
   }
+
+  unicode.trim(typed.number)
 }
 
 // The parts are sorted, so that choosing the same ones in another order isn't a revision.
