@@ -46,3 +46,12 @@ test "someone who does both jobs isn't asked to check their own sections" with t
     expect listed(tab, :check) == ["1 Safety"] and tab.texts(css("nav .badge")) == ["2"]
   })
 }
+
+test "an admin can manage people even if the to-do count never comes" with test_tabs {
+  play(() => {
+    tab = signed_in("admin").open_tab("/forgot-password")
+    tab.set_network(:lost_request(1_000), only: "to_do/count")
+    tab.visit("/people")
+    expect scenarios.becomes_true(1m, () => tab.is_visible("Invite someone"))
+  })
+}
