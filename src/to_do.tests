@@ -47,11 +47,22 @@ test "someone who does both jobs isn't asked to check their own sections" with t
   })
 }
 
-test "an admin can manage people even if the to-do count never comes" with test_tabs {
+test "a screen that doesn't need the whole board opens even if the to-do count never comes"
+    with test_tabs {
   play(() => {
+    section = "/sections/{helpers.open_works().section}"
+    choices: List<(Text, Text)> = [
+      ("/people", "Invite someone"),
+      ("/account", "Change password"),
+      ("/new-section", "Add the section"),
+      (copy section, "Retire"),
+      ("{section}/revise", "Save the section"),
+    ]
+
+    (address, button) = choices[each(0..5)]
     tab = signed_in("admin").open_tab("/forgot-password")
     tab.set_network(:lost_request(1_000), only: "to_do/count")
-    tab.visit("/people")
-    expect scenarios.becomes_true(1m, () => tab.is_visible("Invite someone"))
+    tab.visit(address)
+    expect scenarios.becomes_true(1m, () => tab.is_visible(button))
   })
 }
