@@ -29,7 +29,9 @@ pub view Layout(children: view()) {
 // Goes around the screens that need an account.
 pub view Shell(children: view()) in Layout {
   live me = await Server.account.me()
-  live waiting = await Server.to_do.count()
+
+  // This works out the whole board, so no screen waits for it, or fails with it.
+  live waiting = Server.to_do.count()
 
   task live { await Server.follow_changes() }
 
@@ -42,7 +44,7 @@ pub view Shell(children: view()) in Layout {
         </NavLink>
         <NavLink href="/to-do" under={["to-do"]}>
           <Icon name={icons.list_checks}/>"To do"
-          if @waiting > 0 { <span class="badge primary">"{@waiting}"</span> }
+          if @waiting is some(count) and count > 0 { <span class="badge primary">"{count}"</span> }
         </NavLink>
         <NavLink href="/changes" under={["changes"]}><Icon name={icons.wrench}/>"Changes"</NavLink>
         <NavLink href="/parts" under={["parts"]}><Icon name={icons.cog}/>"Parts"</NavLink>
