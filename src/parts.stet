@@ -24,14 +24,18 @@ export query list(user: User, db: State) -> List<ListedPart> {
 }
 
 export query with_uses(user: User, db: State) -> List<PartUse> {
-  (sections, changes) = (standing.all(user, db), db.all_changes(user))
-  list(user, db).map(part => {
-    describing = sections.filter(section => section.parts.any(it => it.id == part.id))
-    PartUse {
-      part,
-      sections: describing.map(section => section.number).join(", "),
-      change_count: changes.count(((_, it)) => it.part_id == part.id and it.withdrawal is none),
+  var numbers_by_part = Map<Text, List<Text>>()
+  for section in standing.all(user, db) {
+    for part in section.parts {
+      numbers_by_part.get_or_insert(part.id, []).push(section.number)
     }
+  }
+
+  changes = db.all_changes(user)
+  list(user, db).map(part => PartUse {
+    part,
+    sections: numbers_by_part.get(part.id)?.join(", ") else "",
+    change_count: changes.count(((_, it)) => it.part_id == part.id and it.withdrawal is none),
   })
 }
 
