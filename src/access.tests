@@ -37,19 +37,29 @@ const not_for_readers = """
   except /_calls/parts/list /_calls/parts/with_uses /_calls/sections/details
   """
 
+// `Customer.leavers` would let them use whatever is shared, which here is everything.
+const not_for_leavers = """
+  /_calls/*
+  except /_calls/account/join /_calls/account/sign_in /_calls/reset/* /_calls/live /_calls/sign_out
+  """
+
 // This is called for each of two groups of users, on one server.
 fn set_up_users(name: Str) -> Customer {
   (admin, (worker, _)) = (signed_in("admin"), invited(name, :engineer_writer))
   ((reader, _), (signed_out, _)) = (invited("reader-{name}"), invited("old-{name}"))
   expect signed_out.post("/_calls/sign_out", "").status() == 204
   (leaver, leaver_id) = invited("left-{name}", :engineer_writer)
+  admin.send(Server.people.set_disabled(leaver_id, true))
   do_some_work(worker, admin, name)
   Customer {
     people: [worker, copy reader],
     staff: [copy admin],
     staff_only: ["/_calls/people/*"],
-    refused: [(signed_out, "/_calls/account/me"), (reader, not_for_readers)],
-    leavers: [(leaver, admin.new_call(Server.people.set_disabled(leaver_id, true)))],
+    refused: [
+      (signed_out, "/_calls/account/me"),
+      (reader, not_for_readers),
+      (leaver, not_for_leavers),
+    ],
   }
 }
 
