@@ -218,6 +218,22 @@ test "taking a part off a section doesn't hide the objection to it from the next
   })
 }
 
+test "a colleague's verdict that arrives on an open check-in stops it once" with test_tabs {
+  play(() => {
+    works = open_works()
+    tab = open_check_in(works.eli, works.section)
+    tab.click("Original design: Still right")
+    tab.type("Note on Original design", "I tried it.")
+    vouch(invited("Eva", :engineer).0, works.section, [needs_rewrite(:original, "It's 25 Nm.")])
+    wait(15s)
+    expect tab.is_visible("It's 25 Nm.")
+    tab.click("Save 1 verdict")
+    expect band_of(works) == "Wrong for every pump"
+    tab.click("Save 1 verdict")
+    expect band_of(works) == "Confirmed for every pump"
+  })
+}
+
 test "a verdict that a revision overtakes on its way is refused, and says so" with test_tabs {
   play(() => {
     works = open_works()
