@@ -3,7 +3,13 @@
 ## Open questions
 The brief leaves these open. Each has the answer that the app gives today.
 - **Is a section confirmed for pumps that no change has touched?** Not until an engineer has cleared it against the original design. Otherwise a writer could confirm their own section by taking a part off its list.
-- **Do verdicts outlast a revision?** No, since nobody has read the new words, and a rewrite for new pumps can be wrong for old ones. Even a mended typo makes a section unchecked. A new section number alone doesn't.
+- **Do verdicts outlast a revision?** No, since nobody has read the new words, and a rewrite for new pumps can be wrong for old ones. Even a mended typo makes a section unchecked.
+- **Should an objection outlast a revision?** It doesn't, so a writer alone can turn "Wrong" into "Unchecked" by adding a space, or by taking the part off the list. The next engineer is shown the objection, but can clear the section without a note. The alternative is that it stays wrong until an engineer clears the new words.
+- **Is a new section number a revision?** No. The verdicts stay, an open check-in is still accepted, and the history doesn't show it. If a section's text only points to a document, then swapping two numbers moves "Confirmed" to words that nobody read. The alternative is to check each renumbered section again.
+- **May a writer retire a section that's wrong?** Yes, alone, and the history doesn't show who did. It then leaves every pump's report, though printed manuals may still have it. The alternative is for reports to list retired sections too.
+- **May one engineer withdraw a change that another has objected over?** Yes, with a reason, even if the objection came after they opened the dialog. The section can go straight from wrong to confirmed. The alternative is that each objection has to be overturned first.
+- **Are admins trusted?** They have to be. An admin can invite a second address of their own as an engineer, under a real engineer's name, and clear their own section in that name. Only the People screen shows it. The alternative is for a second admin to approve each engineer.
+- **How large can the manual get?** Nothing limits it, but the board stops loading at about 300,000 checks, where a check is one section against one change. Any writer or engineer can add that many. Retiring sections doesn't bring the board back, since it works those out too. The alternatives are a limit, or a board that loads a page at a time.
 - **Does clearing a later change mend an earlier objection?** No. A section stays wrong from the first pump that an objection covers, so one text has to be true of old and new pumps alike.
 - **What if engineers disagree?** The latest verdict stands, and whoever overturns an objection has to say why.
 - **Does a withdrawal count for a section that its engineer writes later?** No, or they could clear their own section by withdrawing first and writing afterward. Another engineer has to clear that section for the change, even if it was an honest typo.
@@ -26,7 +32,7 @@ What the board promises:
 - A verdict is refused if the section was revised after the engineer opened it.
 - A verdict is about the original design, or a change that was already logged and counts for that revision's parts.
 - A retired section takes no revisions or verdicts until it's restored.
-- Nobody writes, logs or vouches in someone else's name.
+- Nobody writes, logs or vouches under someone else's account.
 - Revisions and verdicts are never altered or removed. A change is never altered, and can only be withdrawn.
 - A part keeps its number, apart from its case, once a revision or a change names it.
 - A section's latest revision exists, and so does every part that a revision or a change names. Revisions and changes count up from 1, with no gaps.
