@@ -2,19 +2,10 @@
 
 ## Open questions
 The brief leaves these open. Each has the answer that the app gives today.
-- **Is a section confirmed for pumps that no change has touched?** Not until an engineer has cleared it against the original design. Otherwise a writer could confirm their own section by taking a part off its list.
-- **Do verdicts outlast a revision?** No, since nobody has read the new words, and a rewrite for new pumps can be wrong for old ones. Even a mended typo makes a section unchecked.
 - **Should an objection outlast a revision?** It doesn't, so a writer alone can turn "Wrong" into "Unchecked" by adding a space, or by taking the part off the list. The next engineer is shown the objection, but can clear the section without a note. The alternative is that it stays wrong until an engineer clears the new words.
 - **Is a new section number a revision?** No. The verdicts stay, an open check-in is still accepted, and the history doesn't show it. If a section's text only points to a document, then swapping two numbers moves "Confirmed" to words that nobody read. The alternative is to check each renumbered section again.
 - **May a writer retire a section that's wrong?** Yes, alone, and the history doesn't show who did. It then leaves every pump's report, though printed manuals may still have it. The alternative is for reports to list retired sections too.
 - **May one engineer withdraw a change that another has objected over?** Yes, with a reason, even if the objection came after they opened the dialog. The section can go straight from wrong to confirmed. The alternative is that each objection has to be overturned first.
-- **Are admins trusted?** They have to be. An admin can invite a second address of their own as an engineer, under a real engineer's name, and clear their own section in that name. Only the People screen shows it. The alternative is for a second admin to approve each engineer.
-- **How large can the manual get?** Nothing limits it, but the board stops loading at about 300,000 checks, where a check is one section against one change. Any writer or engineer can add that many. Retiring sections doesn't bring the board back, since it works those out too. The alternatives are a limit, or a board that loads a page at a time.
-- **Does clearing a later change mend an earlier objection?** No. A section stays wrong from the first pump that an objection covers, so one text has to be true of old and new pumps alike.
-- **What if engineers disagree?** The latest verdict stands, and whoever overturns an objection has to say why.
-- **Does a withdrawal count for a section that its engineer writes later?** No, or they could clear their own section by withdrawing first and writing afterward. Another engineer has to clear that section for the change, even if it was an honest typo.
-- **Can a part's number be corrected?** Only until a section or a change names the part. Otherwise a writer could give the number to a new part, and its changes would miss their section. A typo that's found later takes a new part, with its sections revised and its changes logged again. A name can be corrected at any time, by anyone but a reader and with no record, so engineers should go by the number.
-- **What is a serial number?** A whole number from 1 up, in the order that pumps are built. There's one run of them, and one manual.
 
 ## Rules that always hold
 Who may do what:
@@ -38,6 +29,19 @@ What the board promises:
 - A section's latest revision exists, and so does every part that a revision or a change names. Revisions and changes count up from 1, with no gaps.
 
 ## Other rules
+The owner has decided these:
+- A section isn't confirmed for any pump until an engineer has cleared it against the original design. Otherwise a writer could confirm their own section by taking a part off its list.
+- A clearance ends with its revision, even if that only mends a typo, since nobody has read the new words.
+- One text has to be true of old and new pumps alike, for now. So clearing a later change doesn't mend an earlier objection.
+- If engineers disagree, the latest verdict stands, and whoever overturns an objection has to say why.
+- A withdrawal doesn't count for a section that its engineer writes later. Another engineer has to clear that section for the change, even if it was an honest typo.
+- Admins are trusted. One could invite a second address of their own as an engineer, under any name, and only the People screen would show it.
+- A part's number can be corrected only until a section or a change names the part. A typo that's found later takes a new part, with its sections revised and its changes logged again.
+- A part's name may be corrected at any time, with no record, so engineers should go by the number.
+- The manual's size has no limit, beyond the one that README.md reports.
+- A serial number is a whole number from 1 up, in the order that pumps are built. There's one run of them, and one manual.
+
+And the rest:
 - A section is wrong for a pump if any verdict that stands, up to that number, asks for a rewrite. If it's neither wrong nor confirmed, it's unchecked.
 - Asking for a rewrite takes a note that says what's wrong.
 - A check-in is saved whole or not at all. It's stopped once if another engineer has checked in on that section meanwhile.
