@@ -50,6 +50,10 @@ pub fn reword(writer: TestClient, id: Str, text: Str) {
   revise(writer, id, typed => { typed.text = text })
 }
 
+pub fn describe_only(works: Works, part_id: Str) {
+  revise(works.wren, works.section, typed => { typed.part_ids = [Text(part_id)] })
+}
+
 // An edit to Wren's section that's ready to send, for a race.
 pub fn rewording(works: Works) -> Edit<SectionDetails> {
   seen = works.wren.send(Server.sections.details(works.section))
@@ -104,4 +108,16 @@ pub fn busy_works() -> Works {
     still_right(:original), still_right(:change(1)), still_right(:change(2)),
   ])
   works
+}
+
+// The seal changes at 5000 (DC-1). Eli has cleared Wren's section for the original design, and
+// objected over DC-1. This also returns Eva, who is another engineer.
+pub fn objected_works() -> (Works, TestClient) {
+  works = open_works()
+  change = log_change(works.eli, works.seal, 5000)
+  vouch(works.eli, works.section, [
+    still_right(:original),
+    needs_rewrite(:change(change), "It has no spring now."),
+  ])
+  (works, invited("Eva", :engineer).0)
 }
