@@ -31,6 +31,7 @@ type Step =
   | withdraw(change: u8)
   | give(section: SectionIndex, change: u8, finding: Finding, has_note: Bool)
   | object(section: SectionIndex, line: u8)
+  | overturn(section: SectionIndex, objection: u8, has_note: Bool)
   | clear_the_rest(section: SectionIndex)
 
 // `choice` picks who takes the step, from among those who may.
@@ -47,8 +48,8 @@ data PlainSection {
   writers: List<Int>,
   revision: Int = 1,
   is_retired: Bool = false,
-  findings: Map<Int, Finding> = Map(),
-  last_words: Map<Int, Finding> = Map(),  // on any revision
+  cleared: Set<Int> = Set(),
+  objections: Map<Int, Int> = Map(),  // from the change to the revision that was objected to
 }
 
 data Model { roles: List<Role>, sections: List<PlainSection>, changes: List<PlainChange> = [] }
@@ -62,18 +63,15 @@ fn Model.lines(self, index: Int) -> List<Line> {
   var found: List<(Int, Int)> = [(1, 0)]
   for i, change in @changes {
     is_withdrawn = change.withdrawn_by is some(who) and not section.writers.has(who)
-    if section.parts.has(change.part) and not is_withdrawn {
+    if (section.parts.has(change.part) and not is_withdrawn) or section.objections.has(i + 1) {
       found.push((change.first_serial, i + 1))
     }
   }
 
   found.sorted().map(((first_serial, change)) => {
-    status: Status = match section.findings.get(change) {
-      none => :unchecked
-      some(:still_right) => :confirmed
-      some(:needs_rewrite) => :wrong
-    }
-
+    var status = Status.unchecked
+    if section.cleared.has(change) { status = :confirmed }
+    if section.objections.has(change) { status = :wrong }
     Line { change, first_serial, status }
   })
 }
@@ -104,6 +102,12 @@ fn Model.answers(self, step: Step) -> List<PlainAnswer> {
       change = lines[Int(choice) % lines.size].change
       [PlainAnswer { change, finding: :needs_rewrite, has_note: true }]
     }
+    :overturn(index, choice, has_note) => {
+      objections = @lines(index).filter(it => it.status is :wrong)
+      if objections.is_empty() { return [] }
+      change = objections[Int(choice) % objections.size].change
+      [PlainAnswer { change, finding: :still_right, has_note }]
+    }
     :clear_the_rest(index) => @lines(index)
       .filter(it => it.status is :unchecked)
       .map(it => PlainAnswer { change: it.change, finding: :still_right, has_note: false })
@@ -122,7 +126,7 @@ fn Model.after(self, who: Int, step: Step) -> Model? {
       chosen = [0, 1, 2].filter(it => it == part or it == other_part)
       if is_reworded or chosen != section.parts {
         section.revision += 1
-        section.findings = Map()
+        section.cleared = Set()
         section.writers.push(who)
         section.parts_ever.extend(chosen)
         section.parts = chosen
@@ -143,7 +147,7 @@ fn Model.after(self, who: Int, step: Step) -> Model? {
       if @sections.any(it => it.writers.has(who) and it.parts_ever.has(change.part)) { return none }
       next.changes[at].withdrawn_by = who
     }
-    :give(index, _, _, _) | :object(index, _) | :clear_the_rest(index) => {
+    :give(index, _, _, _) | :object(index, _) | :overturn(index, _, _) | :clear_the_rest(index) => {
       section = @sections[index]
       if not @is_engineer(who) or section.is_retired or section.writers.has(who) { return none }
       if @answers(step).is_empty() { return none }
@@ -152,8 +156,12 @@ fn Model.after(self, who: Int, step: Step) -> Model? {
         line = try lines.first_where(it => it.change == answer.change)
         needs_note = answer.finding is :needs_rewrite or line.status is :wrong
         if needs_note and not answer.has_note { return none }
-        next.sections[index].findings[answer.change] = answer.finding
-        next.sections[index].last_words[answer.change] = answer.finding
+        if answer.finding is :needs_rewrite {
+          next.sections[index].objections[answer.change] = section.revision
+        } else {
+          _ = next.sections[index].objections.swap_remove(answer.change)
+          _ = next.sections[index].cleared.add(answer.change)
+        }
       }
     }
   }
@@ -203,7 +211,7 @@ fn Firm.send(self, model: Model, who: Int, step: Step) {
     }
     :log(part, first_serial) => _ = helpers.log_change(caller, @part_ids[part], first_serial)
     :withdraw(choice) => caller.send(Server.changes.withdraw(model.pick_change(choice), "Why"))
-    :give(index, _, _, _) | :object(index, _) | :clear_the_rest(index) => {
+    :give(index, _, _, _) | :object(index, _) | :overturn(index, _, _) | :clear_the_rest(index) => {
       answers = model.answers(step).map(it => Answer {
         subject: subject_of(it.change),
         finding: it.finding,
@@ -334,13 +342,13 @@ fn compare_change_log(tab: BrowserTab, model: Model) {
   expect shown == counts
 }
 
-// Whatever has been revised or withdrawn since, an engineer is shown each unanswered objection.
+// Whatever has been revised or withdrawn since, each objection that stands has a row to answer.
 fn compare_check_ins(tab: BrowserTab, firm: Firm, model: Model, who: Int) {
   for index in model.listed() {
     section = model.sections[index]
     if not model.is_engineer(who) or section.writers.has(who) { continue }
     tab.visit("/sections/{firm.section_ids[index]}/check?revision={section.revision}")
-    expect tab.count(css(".objection")) == section.last_words.count((_, it) => it is :needs_rewrite)
+    expect tab.count(css("form .objection")) == section.objections.size
   }
 }
 

@@ -81,3 +81,21 @@ pub proof fn no_change_slips_by(db: State, id: Text, number: Int, serial: Serial
     db.status_against(id, :change(number)) is :confirmed
   }
 }
+
+// Whatever a save does within the rules, a section that's wrong for a pump stays so, unless that
+// save has a clearance by an engineer who didn't write the section.
+pub proof fn wrong_until_answered(before: State, after: State, tx: Tx, id: Text, serial: Serial) {
+  require changes_are_signed(before, after, tx)
+  require verdicts_are_signed(before, after, tx) and verdicts_are_independent(before, after, tx)
+
+  claim if before.status_for(id, serial) is :wrong and after.status_for(id, serial) is not :wrong {
+    may(tx, :vouch) and any key: (Text, Int, Int) {
+      key.0 == id
+        and before.verdicts.row(key) is none
+        and after.verdicts.row(key) is some(verdict)
+        and verdict.finding is :still_right
+        and after.sections.row(id) is some(section)
+        and not section.writer_ids.has(verdict.engineer_id)
+    }
+  }
+}

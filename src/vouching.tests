@@ -51,19 +51,31 @@ type Step =
   | give(choice: u8, finding: Finding)
   | clear_all
 
-// The model has a line for the original design, and one for each change that still counts.
-data Line { subject: Subject, is_impeller: Bool, first_serial: Int, finding: Finding? = none }
+// The model has a line for the original design, and one for each change.
+data Line {
+  subject: Subject,
+  is_impeller: Bool,
+  first_serial: Int,
+  finding: Finding? = none,
+  is_withdrawn: Bool = false,
+}
+
 data Model { lines: List<Line>, has_impeller: Bool = false }
 
+fn Model.involves(self, line: Line) -> Bool {
+  line.finding == :needs_rewrite
+    or (not line.is_withdrawn and (@has_impeller or not line.is_impeller))
+}
+
 fn Model.status(self, pump: Int) -> Status {
-  built_in = @lines.filter(it => it.first_serial <= pump and (@has_impeller or not it.is_impeller))
+  built_in = @lines.filter(it => it.first_serial <= pump and @involves(it))
   if built_in.any(it => it.finding == :needs_rewrite) { return :wrong }
   if built_in.all(it => it.finding == :still_right) { :confirmed } else { :unchecked }
 }
 
 fn Model.give(edit self, works: Works, index: Int, finding: Finding) {
   answer = Answer { subject: @lines[index].subject, finding, note: "Why" }
-  is_involved = @has_impeller or not @lines[index].is_impeller
+  is_involved = @involves(@lines[index])
   expect is_involved != (helpers.vouch(works.eli, works.section, [answer]) fails _)
   if is_involved { @lines[index].finding = finding }
 }
@@ -81,8 +93,9 @@ fn Model.follow(edit self, works: Works, step: Step) {
     :withdraw(choice) => {
       index = Int(choice) % @lines.size
       :change(number) = @lines[index].subject else return
+      if @lines[index].is_withdrawn { return }
       works.eli.send(Server.changes.withdraw(number, "Why"))
-      _ = @lines.remove(index)
+      @lines[index].is_withdrawn = true
     }
     :revise(has_impeller) => {
       helpers.revise(works.wren, works.section, typed => {
@@ -92,7 +105,9 @@ fn Model.follow(edit self, works: Works, step: Step) {
       })
 
       @has_impeller = has_impeller
-      for edit line in @lines { line.finding = none }
+      for edit line in @lines {
+        if line.finding == :still_right { line.finding = none }
+      }
     }
     :give(choice, finding) => @give(works, Int(choice) % @lines.size, finding)
     :clear_all => {
