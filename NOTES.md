@@ -2,10 +2,8 @@
 
 ## Open questions
 The brief leaves these open. Each has the answer that the app gives today.
-- **Should an objection outlast a revision?** It doesn't, so a writer alone can turn "Wrong" into "Unchecked" by adding a space, or by taking the part off the list. The next engineer is shown the objection, but can clear the section without a note. The alternative is that it stays wrong until an engineer clears the new words.
 - **Is a new section number a revision?** No. The verdicts stay, an open check-in is still accepted, and the history doesn't show it. If a section's text only points to a document, then swapping two numbers moves "Confirmed" to words that nobody read. The alternative is to check each renumbered section again.
 - **May a writer retire a section that's wrong?** Yes, alone, and the history doesn't show who did. It then leaves every pump's report, though printed manuals may still have it. The alternative is for reports to list retired sections too.
-- **May one engineer withdraw a change that another has objected over?** Yes, with a reason, even if the objection came after they opened the dialog. The section can go straight from wrong to confirmed. The alternative is that each objection has to be overturned first.
 
 ## Rules that always hold
 Who may do what:
@@ -17,11 +15,12 @@ Who may do what:
 - Only admins give roles, and see other people's email addresses.
 
 What the board promises:
-- A section is confirmed for a pump only when every change to its parts, up to that pump's number, has been cleared.
+- Once a section is wrong for a pump, only a later verdict, by an engineer who didn't write it, changes that.
+- A section is confirmed for a pump only when its latest revision has been cleared for the original design and every change that counts up to that pump, and no objection stands for that pump.
 - Nobody gives a verdict on a section that they wrote any revision of, whatever their role is now.
 - Nobody withdraws a change to a part that one of their own sections describes or ever did, even a retired one.
 - A verdict is refused if the section was revised after the engineer opened it.
-- A verdict is about the original design, or a change that was already logged and counts for that revision's parts.
+- A verdict is about the original design, or a change that was already logged, and that counts for that revision's parts or has an objection standing over it.
 - A retired section takes no revisions or verdicts until it's restored.
 - Nobody writes, logs or vouches under someone else's account.
 - Revisions and verdicts are never altered or removed. A change is never altered, and can only be withdrawn.
@@ -42,10 +41,12 @@ The owner has decided these:
 - A serial number is a whole number from 1 up, in the order that pumps are built. There's one run of them, and one manual.
 
 And the rest:
-- A section is wrong for a pump if any verdict that stands, up to that number, asks for a rewrite. If it's neither wrong nor confirmed, it's unchecked.
-- Asking for a rewrite takes a note that says what's wrong.
+- An objection, which is a verdict that asks for a rewrite, stands until a later verdict on the same section and the same change, or original design. It outlasts revisions, its part leaving the list, and its change being withdrawn.
+- While it stands, the section is wrong from that change's first serial, or for every pump if it's to the original design. If a section is neither wrong nor confirmed, it's unchecked.
+- An objection takes a note that says what's wrong, and clearing one takes a note too.
+- Wherever an objection is shown as a reason, it says if the section has been revised since, or the change withdrawn.
 - A check-in is saved whole or not at all. It's stopped once if another engineer has checked in on that section meanwhile.
-- The check-in screen shows each objection that nobody has answered, even if its part has left the section's list or its change was withdrawn.
+- Every standing objection has a row at check-in, and is answered on the latest revision. Once it's cleared, a change that no longer counts leaves the section's checks.
 - A change that was logged by mistake is withdrawn, with a reason, and then doesn't count, except for the sections of whoever withdrew it.
 - Any writer may revise any section, and so becomes one of its writers.
 - A writer's note goes with a revision. It's refused if the title, parts and text are unchanged.

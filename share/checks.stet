@@ -10,7 +10,11 @@ pub data Check {
   summary: Text,
   status: Status,
   verdict: SignedVerdict?,
+  objection: Objection?,  // if that verdict asks for a rewrite
 }
+
+// What has happened around an objection that still stands.
+pub data Objection { is_revised_since: Bool, is_change_withdrawn: Bool }
 
 pub data SignedVerdict {
   subject: Subject,

@@ -132,35 +132,32 @@ fn State.has_described(self, section_id: Str, part_id: Str) -> Bool {
 
 // Gives the oldest first.
 pub fn State.verdicts_on(self, _user: User, section_id: Str, revision: Int) -> List<Verdict> {
+  @verdicts.all().under((section_id, revision)).values()
+}
+
+pub fn State.verdict_count(self, _user: User, section_id: Str, revision: Int) -> Int {
+  @verdicts.count_under((section_id, revision))
+}
+
+// Gives the section's last verdict on each subject, whichever revision it's on.
+pub fn State.last_words(self, _user: User, section_id: Str) -> Map<Subject, LastWord> {
   claim every subject: Subject {
-    every finding: Finding {
-      vouching.last_word_is(finding, subject, result)
-        == @verdict_stands(section_id, revision, subject, finding)
+    every revision: Int {
+      every finding: Finding {
+        @is_last_word(section_id, revision, subject, finding)
+          == (result.get(subject) is some(last)
+            and last.revision == revision
+            and last.verdict.finding == finding)
+      }
     }
   }
 
-  rows = @verdicts.all().under((section_id, revision)).to_list()
-
-  // The walk has all of this revision's verdicts and no others, in the order of their keys.
-  prove every row in rows {
-    row.0.0 == section_id and row.0.1 == revision and @verdicts.row(row.0) == row.1
+  var found = Map<Subject, LastWord>()
+  for (key, verdict) in @verdicts.all().under(section_id).to_list() {
+    found[verdict.subject] = LastWord { verdict, revision: key.1 }
   }
 
-  prove every order: Int {
-    if @verdicts.row((section_id, revision, order)) is not none {
-      any row in rows { row.0.2 == order }
-    }
-  }
-
-  prove every i in 0..rows.size {
-    every j in i + 1..rows.size { rows[i].0 < rows[j].0 }
-  }
-
-  prove every i in 0..rows.size {
-    every j in i + 1..rows.size { rows[i].0.2 < rows[j].0.2 }
-  }
-
-  rows.map(row => row.1)
+  found
 }
 
 // Returns why this engineer may not give a verdict on the section, or none if they may.

@@ -58,7 +58,7 @@ test "a writer can't shed an objection by taking its part off, withdrawing, and 
     expect is_kept_from_withdrawing(both, change)
     revise(both, works.section, typed => { typed.part_ids = two_parts })
     vouch(works.eli, works.section, [still_right(:original)])
-    expect band_of(works) == "Confirmed up to 299 · Unchecked from 300"
+    expect band_of(works) == "Confirmed up to 299 · Wrong from 300"
   })
 }
 
@@ -84,6 +84,7 @@ test "a withdrawal doesn't clear a section that its engineer goes on to write" {
     change = log_change(works.eli, works.seal, 300)
     vouch(works.eli, works.section, [still_right(:original), needs_rewrite(:change(change), "No.")])
     both.send(Server.changes.withdraw(change, "A typo"))
+    vouch(works.eli, works.section, [helpers.overturned(:change(change))])
     expect band_of(works) == "Confirmed for every pump"
 
     revise(both, works.section, typed => { typed.title = "Seals" })

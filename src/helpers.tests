@@ -73,6 +73,10 @@ pub fn still_right(subject: Subject) -> Answer {
   Answer { subject, finding: :still_right, note: "" }
 }
 
+pub fn overturned(subject: Subject) -> Answer {
+  Answer { subject, finding: :still_right, note: "I tried it." }
+}
+
 pub fn needs_rewrite(subject: Subject, note: Str) -> Answer {
   Answer { subject, finding: :needs_rewrite, note }
 }

@@ -55,7 +55,14 @@ data PlainSection {
 data Model { roles: List<Role>, sections: List<PlainSection>, changes: List<PlainChange> = [] }
 
 // One change that a section has to be cleared for.
-data Line { change: Int, first_serial: Int, status: Status }
+data Line {
+  change: Int,
+  first_serial: Int,
+  status: Status,
+  is_revised_since: Bool,
+  is_withdrawn: Bool,
+}
+
 data PlainAnswer { change: Int, finding: Finding, has_note: Bool }
 
 fn Model.lines(self, index: Int) -> List<Line> {
@@ -72,7 +79,13 @@ fn Model.lines(self, index: Int) -> List<Line> {
     var status = Status.unchecked
     if section.cleared.has(change) { status = :confirmed }
     if section.objections.has(change) { status = :wrong }
-    Line { change, first_serial, status }
+    Line {
+      change,
+      first_serial,
+      status,
+      is_revised_since: section.objections.get(change) is some(it) and it < section.revision,
+      is_withdrawn: change > 0 and @changes[change - 1].withdrawn_by is not none,
+    }
   })
 }
 
@@ -298,6 +311,9 @@ fn compare_report(tab: BrowserTab, model: Model, pump: Int) {
       .filter(it => it.first_serial <= pump and it.status is :wrong | :unchecked)
     expect tab.texts(css("{group} .checks .badge"))
       == doubts.map(it => Text(if it.status is :wrong { "Rewrite needed" } else { "No verdict" }))
+    expect tab.texts(css("{group} .objection small"))
+        .map(it => { (it.contains("revised since"), it.contains("was withdrawn")) })
+      == doubts.filter(it => it.status is :wrong).map(it => (it.is_revised_since, it.is_withdrawn))
     expect tab.texts(css("{group} .check-heading small")) == doubts.map(it => {
       if it.change == 0 { return Text("The parts as they were first built") }
       "DC-{it.change} · from serial {it.first_serial}"

@@ -19,17 +19,23 @@ pub spec fn State.status_for(self, id: Text, serial: Serial) -> Status {
 pub spec fn State.has_to_clear(self, id: Text, subject: Subject, serial: Serial) -> Bool {
   :change(number) = subject else return true
   change = @changes.row(number) else return false
+  if change.first_serial > serial { return false }
+  if @objection_stands(id, subject) { return true }
   section = @sections.row(id) else return false
   latest = @revisions.row((id, section.revision)) else return false
   if change.withdrawal is some(it) and not section.writer_ids.has(it.engineer_id) { return false }
-  latest.wording.part_ids.has(change.part_id) and change.first_serial <= serial
+  latest.wording.part_ids.has(change.part_id)
 }
 
-// How the section's latest revision stands against one step in the design.
+// How the section stands against one step in the design.
 pub spec fn State.status_against(self, id: Text, subject: Subject) -> Status {
+  if @objection_stands(id, subject) { return :wrong }
   section = @sections.row(id) else return :unchecked
-  if @verdict_stands(id, section.revision, subject, :needs_rewrite) { return :wrong }
-  if @verdict_stands(id, section.revision, subject, :still_right) { :confirmed } else { :unchecked }
+  if @is_last_word(id, section.revision, subject, :still_right) { :confirmed } else { :unchecked }
+}
+
+pub spec fn State.objection_stands(self, id: Text, subject: Subject) -> Bool {
+  any revision: Int { @is_last_word(id, revision, subject, :needs_rewrite) }
 }
 
 pub spec fn State.section_ids(self, is_retired: Bool) -> List<Text> {
@@ -39,8 +45,8 @@ pub spec fn State.section_ids(self, is_retired: Bool) -> List<Text> {
 pub spec fn State.saved_section(self, id: Text) -> Section? { @sections.row(id) }
 pub spec fn State.saved_changes(self) -> List<(Int, Change)> { @changes.entries() }
 
-// Whether the last verdict on `subject`, for that revision, has this finding.
-pub spec fn State.verdict_stands(
+// Whether the section's last verdict on `subject` is on this revision, and has this finding.
+pub spec fn State.is_last_word(
   self,
   id: Text,
   revision: Int,
@@ -51,8 +57,10 @@ pub spec fn State.verdict_stands(
     @verdicts.row((id, revision, order)) is some(verdict)
       and verdict.subject == subject
       and verdict.finding == finding
-      and every later: Int {
-        if later > order { @verdicts.row((id, revision, later))?.subject != subject }
+      and every later: (Text, Int, Int) {
+        if later.0 == id and later > (id, revision, order) {
+          @verdicts.row(later)?.subject != subject
+        }
       }
   }
 }

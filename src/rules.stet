@@ -85,9 +85,20 @@ fn verdicts_have_subjects(before: State, after: State) -> Bool {
     change = before.changes.get(number) else return false
     section = before.sections.get(section_id) else return false
     revision = before.revisions.get((section_id, revision_number)) else return false
-    if change.withdrawal is some(it) and not section.writer_ids.has(it.engineer_id) { return false }
-    revision.wording.part_ids.has(change.part_id)
+    is_withdrawn = change.withdrawal is some(it) and not section.writer_ids.has(it.engineer_id)
+    (revision.wording.part_ids.has(change.part_id) and not is_withdrawn)
+      or before.has_objection(section_id, :change(number))
   })
+}
+
+fn State.has_objection(self, section_id: Str, subject: Subject) -> Bool {
+  claim result == @objection_stands(section_id, subject)
+
+  for row in @verdicts.all().under(section_id).reversed() {
+    if row.read(it => it.subject == subject) { return row.read(it => it.finding is :needs_rewrite) }
+  }
+
+  false
 }
 
 // The verdict with the highest key is the one that stands, so one with a low key would be ignored.

@@ -100,7 +100,7 @@ test "a writer adds a section, with one listed part and one new one" with test_t
   })
 }
 
-test "a writer rewrites a section beside the objection to it, which leaves it unchecked"
+test "a writer rewrites a section beside the objection to it, which stands until it's answered"
     with test_tabs {
   play(() => {
     works = helpers.busy_works()
@@ -111,7 +111,8 @@ test "a writer rewrites a section beside the objection to it, which leaves it un
     tab.type("Text", "Pull the cartridge.")
     tab.type("What you changed, for the engineers (optional)", "No spring")
     tab.click("Save the section")
-    expect tab.is_visible("Revision 2: No spring") and tab.is_visible("Unchecked for every pump")
+    expect tab.is_visible("Revision 2: No spring")
+    expect tab.is_visible("Unchecked up to 500 · Wrong from 501")
   })
 }
 

@@ -2,7 +2,7 @@
 import extra/text_order
 import server/backend { User }
 import ../share/bands { Band, Serial, Status }
-import ../share/checks { Check, SignedVerdict, doubts_for }
+import ../share/checks { Check, Objection, SignedVerdict, doubts_for }
 import ../share/findings { Finding, Subject }
 import ./records { Change, Section, Verdict }
 import ./state { State }
@@ -93,8 +93,8 @@ fn work_out(
   claim if succeeds { result.id == id and result.is_true_to(db) }
 
   wording = db.revision(user, id, section.revision).wording
-  verdicts = db.verdicts_on(user, id, section.revision)
-  points = vouching.checkpoints(wording.part_ids, section.writer_ids, changes, verdicts)
+  last_words = db.last_words(user, id)
+  points = vouching.checkpoints(section, wording.part_ids, changes, last_words)
     .sorted_by(point => (point.subject is not :original, point.first_serial))
 
   // The points say what the saved rows do.
@@ -106,7 +106,7 @@ fn work_out(
     }
   }
 
-  described = points.map(point => describe(user, db, point))
+  described = points.map(point => describe(user, db, section, point))
 
   // Describing them changes none of that.
   prove described.size == points.size
@@ -121,18 +121,18 @@ fn work_out(
     number: section.number,
     title: wording.title,
     revision: section.revision,
-    verdict_count: verdicts.size,
+    verdict_count: db.verdict_count(user, id, section.revision),
     parts: wording.part_ids.map(part_id => NamedPart {
       id: part_id,
       label: db.label_of_part(user, part_id),
     }),
     is_mine: state.is_writer_of(user.id, section),
-    band: vouching.band(wording.part_ids, section.writer_ids, changes, verdicts),
+    band: vouching.band(section, wording.part_ids, changes, last_words),
     checks: described,
   }
 }
 
-fn describe(user: User, db: State, point: Checkpoint) -> Check {
+fn describe(user: User, db: State, section: Section, point: Checkpoint) -> Check {
   claim if succeeds {
     result.subject == point.subject
       and result.first_serial == point.first_serial
@@ -143,17 +143,29 @@ fn describe(user: User, db: State, point: Checkpoint) -> Check {
     label: point.subject.label(),
     subject: point.subject,
     first_serial: point.first_serial,
-    summary: summary_of(user, db, point.subject),
+    summary: summary_of(user, db, section, point.subject),
     status: point.status(),
-    verdict: point.verdict.map(verdict => signed(user, db, verdict)),
+    verdict: point.last_word.map(it => signed(user, db, it.verdict)),
+    objection: objection_at(user, db, section, point),
   }
 }
 
-fn summary_of(user: User, db: State, subject: Subject) -> Text {
+fn objection_at(user: User, db: State, section: Section, point: Checkpoint) -> Objection? {
+  last = try point.last_word
+  if last.verdict.finding is :still_right { return none }
+  Objection {
+    is_revised_since: last.revision != section.revision,
+    is_change_withdrawn: point.subject is :change(number)
+      and db.change(user, number).withdrawal is not none,
+  }
+}
+
+fn summary_of(user: User, db: State, section: Section, subject: Subject) -> Text {
   :change(number) = subject else return "The parts as they were first built"
   change = db.change(user, number)
   summary = "{db.label_of_part(user, change.part_id)}: {change.summary}"
   withdrawal = change.withdrawal else return summary
+  if not state.is_writer_of(withdrawal.engineer_id, section) { return summary }
   "{summary} (withdrawn by {db.name_of(user, withdrawal.engineer_id)}, who wrote this section)"
 }
 

@@ -18,7 +18,7 @@ import ../share/roles { Duty, Role }
 import ./records {
   Change, Note, Part, Revision, Section, SectionNumber, UserName, Verdict, Wording,
 }
-import ./vouching
+import ./vouching { LastWord }
 
 pub type State {
   // By user id. Show these to others, and not email addresses.
@@ -123,7 +123,7 @@ pub State is saved_state.Stored {
     proved require kept_fresh
 
     kept_subjects = tx.keeps_rule(
-      "a verdict on a change comes after it, and is for a revision that it bears on",
+      "a verdict is on a logged change that counts, or that an objection stands over",
       verdicts_have_subjects(before, after),
     )
     proved require kept_subjects

@@ -157,7 +157,7 @@ fn rule_broken_by_clearing(before: State, change: Int) -> Text? {
   rule_broken(before, "eva", :engineer, db => db.add_verdicts("s", latest, [copy verdict]))
 }
 
-const subject_rule = "a verdict on a change comes after it, and is for a revision that it bears on"
+const subject_rule = "a verdict is on a logged change that counts, or that an objection stands over"
 
 test "a verdict can't be saved ahead of its change, or along with it" {
   expect rule_broken_by_clearing(sample_state(), 1) is none
@@ -177,12 +177,29 @@ test "a verdict isn't about a part that only an earlier revision described" {
   expect rule_broken_by_clearing(sample, 1) == subject_rule
 }
 
-test "a withdrawn change takes no verdicts, unless the section's own writer withdrew it" {
+test "a withdrawn change with no objection takes no verdicts, unless the section's own writer withdrew it" {
   var sample = sample_state()
   sample.changes.put(1, withdrawn_by("eli"))
   expect rule_broken_by_clearing(sample, 1) == subject_rule
   sample.changes.put(1, withdrawn_by("wren"))
   expect rule_broken_by_clearing(sample, 1) is none
+}
+
+test "a change that no longer counts takes a verdict only while an objection stands over it" {
+  var sample = sample_state()
+  cleared = Verdict { ..verdict_by("eli", note: "Why"), subject: :change(1) }
+  sample.add_verdicts("s", 2, [Verdict { ..cleared, finding: :needs_rewrite }, verdict_by("eli")])
+  sample.parts.insert("shaft", Part { code: "SH-1", name: "Shaft" })
+  sample.add_revision(
+    tx_of("wren"),
+    "s",
+    Wording { ..wording, part_ids: [each("seal", "shaft")] },
+    "",
+  )
+  sample.changes.put(1, withdrawn_by("eli"))
+  expect rule_broken_by_clearing(sample, 1) is none
+  sample.add_verdicts("s", 3, [cleared])
+  expect rule_broken_by_clearing(sample, 1) == subject_rule
 }
 
 test "a verdict is saved after all the earlier ones, and before any that are to come" {

@@ -22,6 +22,13 @@ export mutation check_in(
 ) {
   claim if succeeds { (old db).latest_revision(id) == opened }
 
+  // Nobody answers an objection without saying why, however long ago it was made.
+  claim if succeeds {
+    every answer in answers {
+      if (old db).objection_stands(id, answer.subject) { not answer.note.is_blank() }
+    }
+  }
+
   permit(tx, :vouch)
   section = db.section(user, id)
   if state.verdict_refusal(tx.user_id, section) is some(why) { fail calls.forbidden(why) }
@@ -31,14 +38,13 @@ export mutation check_in(
     )
   }
 
-  given = db.verdicts_on(user, id, opened)
   verdict_count.check_unchanged(
-    given.size,
+    db.verdict_count(user, id, opened),
     message: "Another engineer has just checked in on this section. Read their verdicts, and then check in again.",
   )
 
   part_ids = db.revision(user, id, opened).wording.part_ids
-  points = vouching.checkpoints(part_ids, section.writer_ids, db.all_changes(user), given)
+  points = vouching.checkpoints(section, part_ids, db.all_changes(user), db.last_words(user, id))
   check_answers(answers, points)
   db.add_verdicts(id, opened, answers.map(answer => sign(answer, tx)))
 }
@@ -51,7 +57,10 @@ fn sign(answer: Answer, tx: Tx) -> Verdict {
 fn check_answers(answers: [Answer], points: [Checkpoint]) {
   claim if succeeds {
     every answer in answers {
-      any point in points { point.subject == answer.subject }
+      any point in points {
+        point.subject == answer.subject
+          and not (point.status() is :wrong and answer.note.is_blank())
+      }
     }
   }
 

@@ -191,7 +191,7 @@ test "a revision doesn't slip under an open check-in, which has to be answered a
 
     tab.click("Read revision 2")
     expect tab.is_visible("Tighten to 25 Nm.") and tab.is_disabled("Save 0 verdicts")
-    expect tab.has_text(css(".objection"), "on an earlier revision")
+    expect tab.has_text(css(".objection"), "The section has been revised since")
     tab.click("Edits since revision 1")
     expect tab.has_text(css("ins"), "25")
     tab.click("Original design: Still right")

@@ -2,119 +2,152 @@
 // them add up to.
 import ../share/bands { Band, Mark, Serial, Status }
 import ../share/findings { Finding, Subject }
-import ./records { Change, Verdict }
+import ./records { Change, Section, Verdict }
+
+// The last verdict that a section has had on some subject, and the revision that it was given on.
+pub data LastWord { verdict: Verdict, revision: Int }
 
 // One step in the design that a section has to be checked against, and the verdict that stands.
-pub data Checkpoint { subject: Subject, first_serial: Serial, verdict: Verdict? }
+pub data Checkpoint { subject: Subject, first_serial: Serial, last_word: LastWord? }
 
 pub fn Checkpoint.status(self) -> Status {
-  match @verdict?.finding {
+  match @last_word?.verdict.finding {
     none => :unchecked
     some(:still_right) => :confirmed
     some(:needs_rewrite) => :wrong
   }
 }
 
-// `changes` has every change with its number. `verdicts` has those on one revision, oldest first.
+// `part_ids` are those of the section's latest revision. `changes` has every change with its
+// number.
 pub fn checkpoints(
+  section: Section,
   part_ids: [Text],
-  writer_ids: [Text],
   changes: [(Int, Change)],
-  verdicts: [Verdict],
+  last_words: Map<Subject, LastWord>,
 ) -> List<Checkpoint> {
-  // There's one for the original design, one for each change that counts, and no others.
+  // There's one for the original design, one for each change that counts or has an objection over
+  // it, and no others.
   claim every serial: Serial {
     every subject: Subject {
       (any point in result { point.subject == subject and point.first_serial <= serial })
         == (subject is :original or any entry in changes {
-          subject == :change(entry.0) and bears_on(entry.1, part_ids, writer_ids, serial)
+          subject == :change(entry.0)
+            and entry.1.first_serial <= serial
+            and (bears_on(entry.1, section, part_ids) or is_objected_to(subject, last_words))
         })
     }
   }
 
   claim every point in result {
-    (point.status() is :confirmed) == last_word_is(:still_right, point.subject, verdicts)
-      and (point.status() is :wrong) == last_word_is(:needs_rewrite, point.subject, verdicts)
+    (point.status() is :confirmed) == is_cleared(point.subject, section, last_words)
+      and (point.status() is :wrong) == is_objected_to(point.subject, last_words)
   }
 
   var points = changes
-    .filter(((_, change)) => part_ids.has(change.part_id) and still_counts(change, writer_ids))
-    .map(((number, change)) => checkpoint(:change(number), change.first_serial, verdicts))
-  points.push(checkpoint(:original, 1, verdicts))
+    .filter(((number, change)) => {
+      counts(change, section, part_ids)
+        or last_words.get(:change(number))?.verdict.finding == :needs_rewrite
+    })
+    .map(
+      ((number, change)) => checkpoint(:change(number), change.first_serial, section, last_words)
+    )
+  points.push(checkpoint(:original, 1, section, last_words))
   points
 }
 
 // Nobody's withdrawal counts for their own section. Otherwise they could clear one by withdrawing a
 // change first, and writing about its part afterward.
-fn still_counts(change: Change, writer_ids: [Text]) -> Bool {
+pub fn counts(change: Change, section: Section, part_ids: [Text]) -> Bool {
+  if not part_ids.has(change.part_id) { return false }
   withdrawal = change.withdrawal else return true
-  writer_ids.has(withdrawal.engineer_id)
+  section.writer_ids.has(withdrawal.engineer_id)
 }
 
-fn checkpoint(subject: Subject, first_serial: Serial, verdicts: [Verdict]) -> Checkpoint {
+fn checkpoint(
+  subject: Subject,
+  first_serial: Serial,
+  section: Section,
+  last_words: Map<Subject, LastWord>,
+) -> Checkpoint {
   claim result.first_serial == first_serial
-  claim (result.status() is :confirmed) == last_word_is(:still_right, subject, verdicts)
-  claim (result.status() is :wrong) == last_word_is(:needs_rewrite, subject, verdicts)
+  claim (result.status() is :confirmed) == is_cleared(subject, section, last_words)
+  claim (result.status() is :wrong) == is_objected_to(subject, last_words)
 
-  Checkpoint { subject, first_serial, verdict: verdicts.last_where(it => it.subject == subject) }
+  // A clearance ends with its revision, but an objection stands until it's answered.
+  if last_words.get(subject) is some(last)
+      and (last.revision == section.revision or last.verdict.finding is :needs_rewrite) {
+    return Checkpoint { subject, first_serial, last_word: last }
+  }
+
+  Checkpoint { subject, first_serial, last_word: none }
 }
 
 pub fn band(
+  section: Section,
   part_ids: [Text],
-  writer_ids: [Text],
   changes: [(Int, Change)],
-  verdicts: [Verdict],
+  last_words: Map<Subject, LastWord>,
 ) -> Band {
-  // A section is confirmed for a pump just when the original design, and every change to its parts
-  // up to that pump, has been cleared.
-  claim every serial: Serial {
-    (result.at(serial) is :confirmed)
-      == (last_word_is(:still_right, :original, verdicts) and every entry in changes {
-        if bears_on(entry.1, part_ids, writer_ids, serial) {
-          last_word_is(:still_right, :change(entry.0), verdicts)
-        }
-      })
-  }
-
-  // It's wrong just when an objection stands to any of those.
+  // A section is wrong for a pump just when an objection stands to the original design, or over any
+  // change up to that pump.
   claim every serial: Serial {
     (result.at(serial) is :wrong)
-      == (last_word_is(:needs_rewrite, :original, verdicts) or any entry in changes {
-        bears_on(entry.1, part_ids, writer_ids, serial)
-          and last_word_is(:needs_rewrite, :change(entry.0), verdicts)
+      == (is_objected_to(:original, last_words) or any entry in changes {
+        entry.1.first_serial <= serial and is_objected_to(:change(entry.0), last_words)
       })
   }
 
-  points = checkpoints(part_ids, writer_ids, changes, verdicts)
+  // Otherwise it's confirmed just when the original design, and every change to its parts up to
+  // that pump, has been cleared.
+  claim every serial: Serial {
+    (result.at(serial) is :confirmed)
+      == (result.at(serial) is not :wrong
+        and is_cleared(:original, section, last_words)
+        and every entry in changes {
+          if entry.1.first_serial <= serial and bears_on(entry.1, section, part_ids) {
+            is_cleared(:change(entry.0), section, last_words)
+          }
+        })
+  }
+
+  points = checkpoints(section, part_ids, changes, last_words)
   Band(points.map(point => Mark { first_serial: point.first_serial, status: point.status() }))
 }
 
-spec fn bears_on(change: Change, part_ids: [Text], writer_ids: [Text], serial: Serial) -> Bool {
+spec fn bears_on(change: Change, section: Section, part_ids: [Text]) -> Bool {
   part_ids.has(change.part_id)
-    and change.first_serial <= serial
-    and not (change.withdrawal is some(withdrawal) and not writer_ids.has(withdrawal.engineer_id))
+    and not (change.withdrawal is some(it) and not section.writer_ids.has(it.engineer_id))
 }
 
-pub spec fn last_word_is(finding: Finding, subject: Subject, verdicts: [Verdict]) -> Bool {
-  any i in 0..verdicts.size {
-    verdicts[i].subject == subject
-      and verdicts[i].finding == finding
-      and every later in i + 1..verdicts.size { verdicts[later].subject != subject }
-  }
+pub spec fn is_objected_to(subject: Subject, last_words: Map<Subject, LastWord>) -> Bool {
+  last_words.get(subject) is some(last) and last.verdict.finding is :needs_rewrite
+}
+
+pub spec fn is_cleared(
+  subject: Subject,
+  section: Section,
+  last_words: Map<Subject, LastWord>,
+) -> Bool {
+  last_words.get(subject) is some(last)
+    and last.verdict.finding is :still_right
+    and last.revision == section.revision
 }
 
 // ## The harm that must never happen
 
 // Nobody is told to trust words that no engineer has vouched for, whichever parts the writer lists.
 pub proof fn never_confirmed_unread(
+  section: Section,
   part_ids: [Text],
-  writer_ids: [Text],
   changes: [(Int, Change)],
-  verdicts: [Verdict],
+  last_words: Map<Subject, LastWord>,
   serial: Serial,
 ) {
-  claim if band(part_ids, writer_ids, changes, verdicts).at(serial) is :confirmed {
-    any verdict in verdicts { verdict.finding is :still_right }
+  claim if band(section, part_ids, changes, last_words).at(serial) is :confirmed {
+    any _, last in last_words {
+      last.verdict.finding is :still_right and last.revision == section.revision
+    }
   }
 }
 

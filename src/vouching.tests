@@ -12,15 +12,13 @@ fn change_to(part_id: Str, first_serial: Serial) -> Change {
 // Describes a section about the seal and the shaft. Change 3 was logged last, but starts earliest.
 fn described(given: [(Subject, Finding)]) -> Text {
   changes = [(1, change_to("seal", 300)), (2, change_to("motor", 50)), (3, change_to("shaft", 100))]
-  verdicts = given.map(((subject, finding)) => Verdict {
-    subject,
-    finding,
-    note: "Why",
-    engineer_id: "eli",
-    at: Moment.epoch(),
+  last_words = Map.of(given, ((subject, finding)) => {
+    verdict = Verdict { subject, finding, note: "Why", engineer_id: "eli", at: Moment.epoch() }
+    (subject, LastWord { verdict, revision: 1 })
   })
 
-  band(["seal", "shaft"], ["wren"], changes, verdicts).describe()
+  section = Section { number: "1", revision: 1, writer_ids: ["wren"] }
+  band(section, ["seal", "shaft"], changes, last_words).describe()
 }
 
 test "a section is confirmed only as far as its changes are cleared without a gap" {
@@ -31,11 +29,19 @@ test "a section is confirmed only as far as its changes are cleared without a ga
     == "Confirmed up to 299 · Unchecked from 300"
 }
 
-test "the latest verdict stands" {
-  expect described([(:original, :still_right), (:original, :needs_rewrite)])
-    == "Wrong for every pump"
-  expect described([(:original, :needs_rewrite), (:original, :still_right)])
-    == "Confirmed up to 99 · Unchecked from 100"
+test "the latest verdict stands" with scenarios {
+  play(() => {
+    works = helpers.open_works()
+    _ = helpers.log_change(works.eli, works.seal, 100)
+    for (finding, shown) in [
+      (Finding.still_right, "Confirmed up to 99 · Unchecked from 100"),
+      (:needs_rewrite, "Wrong for every pump"),
+      (:still_right, "Confirmed up to 99 · Unchecked from 100"),
+    ] {
+      helpers.vouch(works.eli, works.section, [Answer { subject: :original, finding, note: "Why" }])
+      expect helpers.band_of(works) == shown
+    }
+  })
 }
 
 // ## One section, beside a plain model

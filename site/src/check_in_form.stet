@@ -6,7 +6,7 @@ import ../../share/checks { Check, SignedVerdict }
 import ../../share/findings { Finding }
 import ../../src/standing { Standing }
 import ../../src/verdicts { Answer, Note }
-import ./check_views { CheckHeading, VerdictNote }
+import ./check_views { CheckHeading, VerdictNote, remark_on }
 
 // `earlier_verdicts` are those on the revisions before the one that's `opened`. Notes and findings
 // go by their check's label.
@@ -93,7 +93,7 @@ view AnswerRow(
   <li>
     <CheckHeading check={check}/>
     if check.verdict is some(verdict) {
-      <VerdictNote verdict={verdict}/>
+      <VerdictNote verdict={verdict} remark={remark_on(check)}/>
     } else if earlier is some(verdict) {
       <VerdictNote verdict={verdict} remark=" · “{verdict.finding.label}” on an earlier revision"/>
     }

@@ -1,10 +1,7 @@
 // Where an engineer reads one revision of a section, and gives verdicts on it.
 import widgets/tabs
-import ../../share/checks { SignedVerdict }
-import ../../share/findings { Subject }
-import ../../src/history { SectionHistory, SignedRevision }
+import ../../src/history { SignedRevision }
 import ./check_in_form { CheckInForm }
-import ./check_views { VerdictNote }
 import ./layout { Shell }
 import ./revision_views { Differences, ManualPage }
 
@@ -49,7 +46,6 @@ view CheckInScreen(id: Text, revision: Int = 1) at "/sections/{id}/check" in She
   // Verdicts that were chosen with no words to read would land on the next ones to be written.
   opened = @past.revisions.first_where(it => it.number == revision) else return
 
-  <DroppedObjections past={@past}/>
   <div class="side-by-side">
     <Reading
       key={revision}
@@ -64,33 +60,6 @@ view CheckInScreen(id: Text, revision: Int = 1) at "/sections/{id}/check" in She
       earlier_verdicts={@earlier.flat_map(it => copy it.verdicts)}
     />
   </div>
-}
-
-// These have no row in the form. If they weren't shown, a writer could get the same words cleared
-// by taking the part off the section's list.
-view DroppedObjections(past: SectionHistory) {
-  live objections = dropped_objections(past)
-
-  if @objections.is_empty() { return }
-  <section class="card stack">
-    <h2>"Objections that were never answered"</h2>
-    <p class="muted">
-      "Each is about a change that no longer counts here, because its part was taken off this section's list or it was withdrawn. If the text still describes a part that isn't listed, ask for a rewrite."
-    </p>
-    for verdict in @objections key verdict.subject.label() {
-      <VerdictNote verdict={verdict} remark=" · on {verdict.subject.label()}"/>
-    }
-  </section>
-}
-
-fn dropped_objections(past: SectionHistory) -> List<SignedVerdict> {
-  var last_words = Map<Subject, SignedVerdict>()
-  for revision in past.revisions {
-    for verdict in revision.verdicts { last_words[verdict.subject] = verdict }
-  }
-
-  for check in past.standing.checks { _ = last_words.swap_remove(check.subject) }
-  last_words.values().filter(it => it.finding is :needs_rewrite)
 }
 
 view Reading(opened: SignedRevision, last_checked: SignedRevision?) {

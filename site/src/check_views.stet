@@ -19,7 +19,9 @@ pub view CheckList(checks: List<Check>) {
     for check in checks {
       <li>
         <CheckHeading check={check}/>
-        if check.verdict is some(verdict) { <VerdictNote verdict={verdict}/> }
+        if check.verdict is some(verdict) {
+          <VerdictNote verdict={verdict} remark={remark_on(check)}/>
+        }
       </li>
     }
   </ul>
@@ -43,6 +45,15 @@ pub view CheckHeading(check: Check) {
     </div>
     <CheckBadge status={check.status}/>
   </div>
+}
+
+// Says what has happened that might make a reader think that the objection no longer stands.
+pub fn remark_on(check: Check) -> Text {
+  objection = check.objection else return ""
+  var remark = ""
+  if objection.is_revised_since { remark.add(" · The section has been revised since") }
+  if objection.is_change_withdrawn { remark.add(" · {check.label} was withdrawn") }
+  remark
 }
 
 pub view VerdictNote(verdict: SignedVerdict, remark: Str = "") {
