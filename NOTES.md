@@ -45,6 +45,7 @@ And the rest:
 - While it stands, the section is wrong from that change's first serial, or for every pump if it's to the original design. If a section is neither wrong nor confirmed, it's unchecked.
 - An objection takes a note that says what's wrong, and clearing one takes a note too.
 - Wherever an objection is shown as a reason, it says if the section has been revised since, or the change withdrawn.
+- An objection to an earlier revision, or over a withdrawn change, is on the To do of each engineer who may check in. Writers are asked to rewrite only for an objection to the latest revision. Otherwise their section is waiting for an engineer.
 - A check-in is saved whole or not at all. It's stopped once if another engineer has checked in on that section meanwhile.
 - Every standing objection has a row at check-in, and is answered on the latest revision. Once it's cleared, a change that no longer counts leaves the section's checks.
 - A change that was logged by mistake is withdrawn, with a reason, and then doesn't count, except for the sections of whoever withdrew it.

@@ -9,6 +9,7 @@ import ./parts { PartDetails }
 import ./people { invited }
 import ./sections { SectionDetails }
 import ./standing { Standing }
+import ./to_do
 import ./verdicts { Answer }
 
 // Wren is a writer, and Eli is an engineer. Wren has written one section, which describes the seal
@@ -92,6 +93,8 @@ fn standing_of(person: TestClient, id: Str) -> Standing {
 }
 
 pub fn band_of(works: Works) -> Text { standing_of(works.eli, works.section).band.describe() }
+
+pub fn to_do_count(person: TestClient) -> Int { person.send(Server.to_do.count()) }
 
 // The seal changes at 501 (DC-1) and 201 (DC-2), and the impeller at 801 (DC-3).
 // - Will's section 1 is about the seal, and has no verdicts.

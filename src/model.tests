@@ -322,21 +322,29 @@ fn compare_report(tab: BrowserTab, model: Model, pump: Int) {
 }
 
 fn compare_to_do(tab: BrowserTab, model: Model, who: Int) {
-  piles: List<(Text, Bool, Bool, Status)> = [
-    ("check", model.is_engineer(who), false, :unchecked),
-    ("rewrite", model.is_writer(who), true, :wrong),
-    ("await_check", model.is_writer(who), true, :unchecked),
-    ("lend_a_hand", model.is_writer(who), false, :wrong),
-  ]
+  var piles = Map<Text, List<Int>>()
+  for n in model.listed() {
+    is_theirs = model.sections[n].writers.has(who)
+    is_unchecked = model.lines(n).any(it => it.status is :unchecked)
+    objections = model.lines(n).filter(it => it.status is :wrong)
+    if model.is_engineer(who)
+        and not is_theirs
+        and (is_unchecked or objections.any(it => it.is_revised_since or it.is_withdrawn)) {
+      piles.get_or_insert("check", []).push(n)
+    }
 
-  for (job, is_their_job, is_theirs, status) in piles {
-    waiting = model.listed().filter(n => {
-      is_their_job
-        and model.sections[n].writers.has(who) == is_theirs
-        and model.lines(n).any(it => it.status == status)
-    })
+    if not model.is_writer(who) { continue }
+    if objections.any(it => not it.is_revised_since) {
+      piles.get_or_insert(if is_theirs { "rewrite" } else { "lend_a_hand" }, []).push(n)
+    }
 
-    expect tab.texts(css(".job-{job} .two-lines > a")) == headings(waiting)
+    if is_theirs and (is_unchecked or objections.any(it => it.is_revised_since)) {
+      piles.get_or_insert("await_check", []).push(n)
+    }
+  }
+
+  for job in ["check", "rewrite", "await_check", "lend_a_hand"] {
+    expect tab.texts(css(".job-{job} .two-lines > a")) == headings(piles.get(job) else [])
   }
 }
 

@@ -1,8 +1,12 @@
 // A warning stays until an engineer answers it, whatever else happens to its section.
-import server/scenarios
+import test_tabs { css }
+import server/scenarios { TestClient }
 import ./changes
-import ./helpers { band_of, objected_works, reword, still_right, vouch }
+import ./helpers {
+  band_of, needs_rewrite, objected_works, overturned, reword, still_right, to_do_count, vouch,
+}
 import ./main { play }
+import ./standing
 
 with scenarios
 
@@ -18,5 +22,99 @@ test "an objection outlasts a revision, its part leaving the list, and a withdra
     expect band_of(works).ends_with("Wrong from 5000")
     vouch(eva, works.section, [still_right(:original)])
     expect band_of(works) == "Confirmed up to 4999 · Wrong from 5000"
+  })
+}
+
+// Gives the one objection on pump 5000's report: its note, and the small print below that.
+fn reason_for_5000(reader: TestClient) -> (Text, Text) {
+  tab = reader.open_tab("/pumps/5000")
+  [note, small_print] = tab.texts(css(".report[aria-label=Wrong] .objection > *"))
+    else panic("the report should have one objection")
+  (note, small_print)
+}
+
+test "after a stray space, the objection waits for an engineer, who needs a note to clear it"
+    with test_tabs {
+  play(() => {
+    (works, eva) = objected_works()
+    reword(works.wren, works.section, "Tighten to 20 Nm. ")
+    expect band_of(works) == "Unchecked up to 4999 · Wrong from 5000"
+    (note, small_print) = reason_for_5000(works.wren)
+    expect note == "It has no spring now." and small_print.starts_with("Eli, ")
+    expect small_print.ends_with(" · The section has been revised since")
+    expect (to_do_count(works.wren), to_do_count(eva)) == (0, 1)
+
+    expect vouch(eva, works.section, [still_right(:original), still_right(:change(1))]) fails e
+      and e.message == "DC-1: add a note that says why."
+    expect band_of(works) == "Unchecked up to 4999 · Wrong from 5000"
+    vouch(eva, works.section, [still_right(:original), overturned(:change(1))])
+    expect band_of(works) == "Confirmed for every pump"
+  })
+}
+
+test "an objection that's made again on the rewrite goes back to the writer" with test_tabs {
+  play(() => {
+    (works, eva) = objected_works()
+    reword(works.wren, works.section, "Pull the cartridge.")
+    vouch(eva, works.section, [
+      still_right(:original),
+      needs_rewrite(:change(1), "It needs a puller."),
+    ])
+    expect band_of(works) == "Confirmed up to 4999 · Wrong from 5000"
+    (note, small_print) = reason_for_5000(works.wren)
+    expect note == "It needs a puller." and small_print.starts_with("Eva, ")
+    expect not small_print.contains("revised")
+    expect (to_do_count(works.wren), to_do_count(eva)) == (1, 0)
+  })
+}
+
+test "a change whose part has left the list is checked only until its objection is cleared" {
+  play(() => {
+    (works, eva) = objected_works()
+    helpers.describe_only(works, works.impeller)
+    vouch(eva, works.section, [still_right(:original)])
+    expect band_of(works) == "Confirmed up to 4999 · Wrong from 5000"
+
+    vouch(eva, works.section, [overturned(:change(1))])
+    expect band_of(works) == "Confirmed for every pump"
+    expect eva.send(Server.standing.all())[0].checks.map(it => it.label) == ["Original design"]
+    expect vouch(eva, works.section, [
+      each(overturned(:change(1)), needs_rewrite(:change(1), "No.")),
+    ]) fails e and e.kind is :invalid
+
+    helpers.describe_only(works, works.seal)
+    vouch(eva, works.section, [still_right(:original)])
+    expect band_of(works) == "Confirmed up to 4999 · Unchecked from 5000"
+  })
+}
+
+test "an objection over a withdrawn change is for the writer and the engineers alike"
+    with test_tabs {
+  play(() => {
+    (works, eva) = objected_works()
+    eva.send(Server.changes.withdraw(1, "It was never built."))
+    expect band_of(works) == "Confirmed up to 4999 · Wrong from 5000"
+    (_, small_print) = reason_for_5000(works.wren)
+    expect small_print.ends_with(" · DC-1 was withdrawn") and not small_print.contains("revised")
+    expect (to_do_count(works.wren), to_do_count(eva)) == (1, 1)
+
+    tab = works.eli.open_tab("/to-do")
+    tab.click("Check in on 4.2")
+    expect not tab.screen().contains("who wrote this section")
+    tab.click("DC-1: Still right")
+    tab.type("Note on DC-1", "The spring is still there.")
+    tab.click("Save 1 verdict")
+    expect band_of(works) == "Confirmed for every pump"
+    expect (to_do_count(works.wren), to_do_count(eva)) == (0, 0)
+  })
+}
+
+test "an objection to the original design outlasts a revision for every pump" {
+  play(() => {
+    (works, eva) = objected_works()
+    vouch(eva, works.section, [needs_rewrite(:original, "It's 25 Nm."), overturned(:change(1))])
+    helpers.describe_only(works, works.impeller)
+    expect band_of(works) == "Wrong for every pump"
+    expect vouch(eva, works.section, [still_right(:original)]) fails e and e.kind is :invalid
   })
 }
