@@ -48,7 +48,7 @@ And the rest:
 - An objection to an earlier revision, or over a withdrawn change, is on the To do of each engineer who may check in. Writers are asked to rewrite only for an objection to the latest revision. Otherwise their section is waiting for an engineer.
 - A check-in is saved whole or not at all. It's stopped once if another engineer has checked in on that section meanwhile.
 - Every standing objection has a row at check-in, and is answered on the latest revision. Once it's cleared, a change that no longer counts leaves the section's checks.
-- A change that was logged by mistake is withdrawn, with a reason, and then doesn't count, except for the sections of whoever withdrew it.
+- A change that was logged by mistake is withdrawn, with a reason, and then doesn't count, except for the sections of whoever withdrew it. Its screen still lists each section with an objection over it.
 - Any writer may revise any section, and so becomes one of its writers.
 - A writer's note goes with a revision. It's refused if the title, parts and text are unchanged.
 - A retired section is off the board, but keeps its number.

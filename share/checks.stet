@@ -14,7 +14,11 @@ pub data Check {
 }
 
 // What has happened around an objection that still stands.
-pub data Objection { is_revised_since: Bool, is_change_withdrawn: Bool }
+pub data Objection {
+  is_revised_since: Bool,
+  is_change_withdrawn: Bool,
+  is_change_dropped: Bool,  // It no longer counts, so only the objection keeps it among the checks.
+}
 
 pub data SignedVerdict {
   subject: Subject,

@@ -2,6 +2,7 @@
 import fields
 import server/backend { User }
 import ../share/bands { Serial, Status }
+import ../share/checks { Objection }
 import ../share/findings { change_code }
 import ./records { Change }
 import ./standing
@@ -22,8 +23,16 @@ pub data LoggedChange {
 
 pub LoggedChange is fields.Fields
 
-// A section that describes the change's part. `status` is for this change alone.
-pub data Involved { key id: Text, heading: Text, revision: Int, status: Status, is_mine: Bool }
+// A section that describes the change's part, or has an objection over it. `status` is for this
+// change alone.
+pub data Involved {
+  key id: Text,
+  heading: Text,
+  revision: Int,
+  status: Status,
+  objection: Objection?,
+  is_mine: Bool,
+}
 
 pub type Progress = needs_rewrite | waiting | not_described | cleared | withdrawn
 
@@ -67,6 +76,7 @@ fn involved_by_change(user: User, db: State) -> Map<Int, List<Involved>> {
         heading: "{section.number} {section.title}",
         revision: section.revision,
         status: check.status,
+        objection: check.objection,
         is_mine: section.is_mine,
       })
     }

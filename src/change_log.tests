@@ -77,3 +77,23 @@ test "the screens say why a withdrawn change still counts for its engineer's sec
     expect tab.is_visible("Seal (MS-200): New material (withdrawn by Bo, who wrote this section)")
   })
 }
+
+test "a withdrawn change's screen lists the sections where an objection over it stands"
+    with test_tabs {
+  play(() => {
+    (works, eva) = helpers.objected_works()
+    eva.send(Server.changes.withdraw(1, "It was never built."))
+    tab = eva.open_tab("/changes/1")
+    expect tab.has_text(css(".alert"), "no longer counts")
+    expect tab.is_visible("An objection over this change stands until an engineer answers it.")
+    expect tab.texts(css(".list .badge")) == ["Rewrite needed"]
+    expect not tab.is_visible("Revised since the objection")
+
+    reword(works.wren, works.section, "Pull the cartridge.")
+    tab.reload()
+    expect tab.is_visible("Revised since the objection")
+    vouch(eva, works.section, [helpers.overturned(:change(1))])
+    tab.reload()
+    expect not tab.is_visible("Sections involved")
+  })
+}

@@ -118,3 +118,40 @@ test "an objection to the original design outlasts a revision for every pump" {
     expect vouch(eva, works.section, [still_right(:original)]) fails e and e.kind is :invalid
   })
 }
+
+test "each screen that gives an objection as a reason says what has happened since" with test_tabs {
+  play(() => {
+    (works, eva) = objected_works()
+    reword(works.wren, works.section, "Pull the cartridge.")
+    eva.send(Server.changes.withdraw(1, "It was never built."))
+    section = "/sections/{works.section}"
+    for (person, address) in [
+      (copy works.wren, copy section),
+      (copy works.wren, "{section}/revise"),
+      (copy works.wren, "/to-do"),
+      (copy eva, "{section}/check?revision=2"),
+      (copy eva, "/to-do"),
+      (copy eva, "/pumps/5000"),
+    ] {
+      tab = person.open_tab(address)
+      expect tab.has_text(
+        css(".objection"),
+        "The section has been revised since · DC-1 was withdrawn",
+      )
+      tab.close()
+    }
+  })
+}
+
+test "a check-in says which rows are only there for their objection" with test_tabs {
+  play(() => {
+    (works, eva) = objected_works()
+    is_dropped = each(true, false)
+    helpers.revise(works.wren, works.section, typed => {
+      if is_dropped { typed.part_ids = [copy works.impeller] } else { typed.title = "Seals" }
+    })
+
+    tab = eva.open_tab("/sections/{works.section}/check?revision=2")
+    expect tab.has_text(css("form"), "This change no longer counts here") == is_dropped
+  })
+}

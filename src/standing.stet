@@ -106,7 +106,7 @@ fn work_out(
     }
   }
 
-  described = points.map(point => describe(user, db, section, point))
+  described = points.map(point => describe(user, db, section, wording.part_ids, point))
 
   // Describing them changes none of that.
   prove described.size == points.size
@@ -132,7 +132,7 @@ fn work_out(
   }
 }
 
-fn describe(user: User, db: State, section: Section, point: Checkpoint) -> Check {
+fn describe(user: User, db: State, section: Section, part_ids: [Text], point: Checkpoint) -> Check {
   claim if succeeds {
     result.subject == point.subject
       and result.first_serial == point.first_serial
@@ -146,17 +146,24 @@ fn describe(user: User, db: State, section: Section, point: Checkpoint) -> Check
     summary: summary_of(user, db, section, point.subject),
     status: point.status(),
     verdict: point.last_word.map(it => signed(user, db, it.verdict)),
-    objection: objection_at(user, db, section, point),
+    objection: objection_at(user, db, section, part_ids, point),
   }
 }
 
-fn objection_at(user: User, db: State, section: Section, point: Checkpoint) -> Objection? {
+fn objection_at(
+  user: User,
+  db: State,
+  section: Section,
+  part_ids: [Text],
+  point: Checkpoint,
+) -> Objection? {
   last = try point.last_word
   if last.verdict.finding is :still_right { return none }
+  change = if point.subject is :change(number) { db.change(user, number) } else { none }
   Objection {
     is_revised_since: last.revision != section.revision,
-    is_change_withdrawn: point.subject is :change(number)
-      and db.change(user, number).withdrawal is not none,
+    is_change_withdrawn: change is some(it) and it.withdrawal is not none,
+    is_change_dropped: change is some(it) and not vouching.counts(it, section, part_ids),
   }
 }
 

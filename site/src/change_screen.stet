@@ -26,7 +26,7 @@ view ChangeScreen(number: Int) at "/changes/{number}" in Shell {
   </header>
   <p class="card change-summary">{@change.summary}</p>
   if @details.withdrawal is some(withdrawal) {
-    effect = if @change.sections.is_empty() {
+    effect = if @change.sections.all(it => it.objection?.is_change_dropped == true) {
       "no longer counts"
     } else {
       "only counts for their own sections"
@@ -40,6 +40,9 @@ view ChangeScreen(number: Int) at "/changes/{number}" in Shell {
       <h2>"Sections involved"</h2>
       if @change.sections.is_empty() {
         <p class="empty">"No section of the manual describes this part."</p>
+      }
+      if @details.withdrawal is not none and @change.sections.any(it => it.status is :wrong) {
+        <p>"An objection over this change stands until an engineer answers it."</p>
       }
       <ul class="list">
         for section in @change.sections {
@@ -58,7 +61,12 @@ view ChangeScreen(number: Int) at "/changes/{number}" in Shell {
 
 view InvolvedRow(section: Involved, may_check: Bool) {
   <li>
-    <div class="two-lines"><a href="/sections/{section.id}">{section.heading}</a></div>
+    <div class="two-lines">
+      <a href="/sections/{section.id}">{section.heading}</a>
+      if section.objection?.is_revised_since == true {
+        <small>"Revised since the objection"</small>
+      }
+    </div>
     <CheckBadge status={section.status}/>
     if may_check {
       <a
@@ -82,7 +90,7 @@ view WithdrawDialog(change: LoggedChange, on.close) {
     >
       <h2>"Withdraw {change.code}?"</h2>
       <p>
-        "It stays in the log, but neither it nor any verdict on it will count, and that can't be undone. If only its details are wrong, log the right change first."
+        "It stays in the log, but will no longer count, and that can't be undone. Any objection over it stands until an engineer answers it. If only its details are wrong, log the right change first."
       </p>
       <Field label="Reason" name="reason" required autofocus/>
       <footer>

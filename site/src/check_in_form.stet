@@ -97,6 +97,11 @@ view AnswerRow(
     } else if earlier is some(verdict) {
       <VerdictNote verdict={verdict} remark=" · “{verdict.finding.label}” on an earlier revision"/>
     }
+    if check.objection?.is_change_dropped == true {
+      <small class="muted">
+        "This change no longer counts here, so clearing it takes it off the section's checks. If the text still describes a part that isn't listed, ask for a rewrite."
+      </small>
+    }
     <div class="row findings">
       for finding in Finding.all key finding {
         <button

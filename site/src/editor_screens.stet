@@ -87,7 +87,7 @@ view ReviseScreen(id: Text) at "/sections/{id}/revise" in Shell {
       <SectionFields draft={edit @draft} parts={@parts} on.new_part={@is_adding_part = true}/>
       <Field label="What you changed, for the engineers (optional)" name="note"/>
       <p class="alert warning">
-        "Changing the title, the parts or the text makes this section unchecked for every pump, until an engineer has read it again."
+        "Changing the title, the parts or the text ends this section's clearances, so it's confirmed for no pump until an engineer has read it again. Any objection stands until an engineer answers it."
       </p>
       <drafts.Autosave name="revision"/>
       <footer>
