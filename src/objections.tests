@@ -1,4 +1,5 @@
 // A warning stays until an engineer answers it, whatever else happens to its section.
+import calls { Seen }
 import test_tabs { css }
 import server/scenarios { TestClient }
 import ./changes
@@ -6,6 +7,7 @@ import ./helpers {
   band_of, needs_rewrite, objected_works, overturned, reword, still_right, to_do_count, vouch,
 }
 import ./main { play }
+import ./sections
 import ./standing
 
 with scenarios
@@ -153,5 +155,21 @@ test "a check-in says which rows are only there for their objection" with test_t
 
     tab = eva.open_tab("/sections/{works.section}/check?revision=2")
     expect tab.has_text(css("form"), "This change no longer counts here") == is_dropped
+  })
+}
+
+// ## Retired sections
+
+const retired_entries = ".report[aria-label=Retired] .two-lines > a"
+
+test "a retired section stays on the report of each pump that it's wrong for" with test_tabs {
+  play(() => {
+    (works, _) = objected_works()
+    works.wren.send(Server.sections.set_retired(works.section, Seen.of(1), true))
+    tab = works.wren.open_tab("/pumps/5000")
+    expect tab.texts(css(retired_entries)) == ["4.2 Replacing the seal"]
+    expect tab.texts(css(".objection p")) == ["It has no spring now."]
+    tab.visit("/pumps/4999")
+    expect tab.count(css(".report")) == 0
   })
 }
