@@ -314,11 +314,24 @@ fn compare_report(tab: BrowserTab, model: Model, pump: Int) {
     expect tab.texts(css("{group} .objection small"))
         .map(it => { (it.contains("revised since"), it.contains("was withdrawn")) })
       == doubts.filter(it => it.status is :wrong).map(it => (it.is_revised_since, it.is_withdrawn))
-    expect tab.texts(css("{group} .check-heading small")) == doubts.map(it => {
-      if it.change == 0 { return Text("The parts as they were first built") }
-      "DC-{it.change} · from serial {it.first_serial}"
-    })
+    expect tab.texts(css("{group} .check-heading small")) == doubts.map(step_in_words)
   }
+}
+
+// A retired section is on the report of each pump that it's wrong for, with just its objections.
+fn compare_retired_on_report(tab: BrowserTab, model: Model, pump: Int) {
+  group = ".report[aria-label=Retired]"
+  indexes = model.listed(is_retired: true).filter(n => model.status(n, pump) is :wrong)
+  expect tab.texts(css("{group} .two-lines > a")) == headings(indexes)
+  objections = indexes
+    .flat_map(n => model.lines(n))
+    .filter(it => it.first_serial <= pump and it.status is :wrong)
+  expect tab.texts(css("{group} .check-heading small")) == objections.map(step_in_words)
+}
+
+fn step_in_words(line: Line) -> Text {
+  if line.change == 0 { return "The parts as they were first built" }
+  "DC-{line.change} · from serial {line.first_serial}"
 }
 
 fn compare_to_do(tab: BrowserTab, model: Model, who: Int) {
@@ -399,5 +412,16 @@ test "the screens show the model's statuses, counts and reasons" (
     tab.visit("/changes")
     compare_change_log(tab, model)
     compare_check_ins(tab, firm, model, who)
+
+    // Few histories end with a section that's both retired and wrong, so retire them all.
+    tab.visit("/pumps/{pump}")
+    compare_retired_on_report(tab, model, pump)
+    firm.play_turn(edit model, Turn { step: :set_role(0, :writer), choice: 0 })
+    for n in model.listed() {
+      firm.play_turn(edit model, Turn { step: :set_retired(n, true), choice: 0 })
+    }
+
+    tab.reload()
+    compare_retired_on_report(tab, model, pump)
   })
 }
