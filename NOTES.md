@@ -3,7 +3,6 @@
 ## Open questions
 The brief leaves these open. Each has the answer that the app gives today.
 - **Is a new section number a revision?** No. The verdicts stay, an open check-in is still accepted, and the history doesn't show it. If a section's text only points to a document, then swapping two numbers moves "Confirmed" to words that nobody read. The alternative is to check each renumbered section again.
-- **May a writer retire a section that's wrong?** Yes, alone, and the history doesn't show who did. It then leaves every pump's report, though printed manuals may still have it. The alternative is for reports to list retired sections too.
 
 ## Rules that always hold
 Who may do what:
@@ -15,7 +14,7 @@ Who may do what:
 - Only admins give roles, and see other people's email addresses.
 
 What the board promises:
-- Once a section is wrong for a pump, only a later verdict, by an engineer who didn't write it, changes that.
+- Once a section is wrong for a pump, only a later verdict, by an engineer who didn't write it, changes that or takes it off that pump's report.
 - A section is confirmed for a pump only when its latest revision has been cleared for the original design and every change that counts up to that pump, and no objection stands for that pump.
 - Nobody gives a verdict on a section that they wrote any revision of, whatever their role is now.
 - Nobody withdraws a change to a part that one of their own sections describes or ever did, even a retired one.
@@ -51,7 +50,7 @@ And the rest:
 - A change that was logged by mistake is withdrawn, with a reason, and then doesn't count, except for the sections of whoever withdrew it. Its screen still lists each section with an objection over it.
 - Any writer may revise any section, and so becomes one of its writers.
 - A writer's note goes with a revision. It's refused if the title, parts and text are unchanged.
-- A retired section is off the board, but keeps its number.
+- A retired section is off the board, the counts and To do, but keeps its number. A pump's report lists it under a heading of its own if it's wrong for that pump, with its objections. To answer one, the section has to be restored.
 - Until a pump is entered, the board shows how the manual stands for the newest pumps, which have every change.
 - No two sections share a number, and no two parts share a part number, whatever its case.
 - Parts may share a name, so a part is always shown with its number.

@@ -166,7 +166,11 @@ test "a retired section stays on the report of each pump that it's wrong for" wi
   play(() => {
     (works, _) = objected_works()
     works.wren.send(Server.sections.set_retired(works.section, Seen.of(1), true))
-    tab = works.wren.open_tab("/pumps/5000")
+    tab = works.wren.open_tab("/")
+    tab.type("Pump serial number", "5000")
+    tab.click("Look up")
+    tab.click("See why")
+    expect tab.texts(css(".tally dd")) == ["0 of 0", "0 of 0", "0 of 0"]
     expect tab.texts(css(retired_entries)) == ["4.2 Replacing the seal"]
     expect tab.texts(css(".objection p")) == ["It has no spring now."]
     tab.visit("/pumps/4999")

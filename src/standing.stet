@@ -57,6 +57,34 @@ export query all(user: User, db: State) -> List<Standing> {
 
 export query retired(user: User, db: State) -> List<Standing> { listed(user, db, is_retired: true) }
 
+// `retired` has those that are wrong for the pump, since printed manuals may still have them.
+pub data Report { sections: List<Standing>, retired: List<Standing> }
+
+// This is one query, so that a section that's being retired or restored can't fall between two.
+export query report(user: User, db: State, serial: Serial) -> Report {
+  claim if succeeds {
+    every standing in result.sections { standing.is_true_to(db) }
+      and is_permutation(result.sections.map(it => it.id), db.section_ids(is_retired: false))
+  }
+
+  claim if succeeds {
+    every standing in result.retired { standing.is_true_to(db) }
+  }
+
+  // Retiring a section never takes its warning off a report.
+  claim if succeeds {
+    every id: Text {
+      (any standing in result.retired { standing.id == id })
+        == (db.section_ids(is_retired: true).has(id) and db.status_for(id, serial) is :wrong)
+    }
+  }
+
+  Report {
+    sections: listed(user, db, is_retired: false),
+    retired: listed(user, db, is_retired: true).filter(it => it.band.at(serial) is :wrong),
+  }
+}
+
 // Gives the sections in the manual's order, where 4.9 comes before 4.10.
 fn listed(user: User, db: State, is_retired: Bool) -> List<Standing> {
   claim if succeeds {

@@ -23,15 +23,9 @@ view BoardScreen(pump: Serial? = none) at "/" in Shell {
       <a class="button" href="/new-section"><Icon name={icons.plus}/>"Add a section"</a>
     }
   </header>
-  if @sections.is_empty() {
-    <div class="empty">
-      <Icon name={icons.book_open}/>
-      <h2>"The manual has no sections yet"</h2>
-      <p>
-        "Writers list each section and its parts. Engineers log design changes, and check the sections against them."
-      </p>
-    </div>
-  } else {
+
+  // A retired section may still be on a pump's report.
+  if not (@sections.is_empty() and @retired.is_empty()) {
     <div class="card lookup">
       <PumpForm pump={pump} on.look_up={router.push("/?pump={value}")}/>
       <div class="stack">
@@ -47,6 +41,16 @@ view BoardScreen(pump: Serial? = none) at "/" in Shell {
         <Tally sections={@sections} serial={pump else last_serial}/>
       </div>
     </div>
+  }
+  if @sections.is_empty() {
+    <div class="empty">
+      <Icon name={icons.book_open}/>
+      <h2>"The manual has no sections yet"</h2>
+      <p>
+        "Writers list each section and its parts. Engineers log design changes, and check the sections against them."
+      </p>
+    </div>
+  } else {
     <BoardTable sections={@sections} pump={pump} on.pick={router.replace("/?pump={value}")}/>
   }
   if not @retired.is_empty() {

@@ -3,7 +3,7 @@ import icons { Icon }
 import locale
 import router
 import ../../share/bands { Serial, Status }
-import ../../share/checks { doubts_for }
+import ../../share/checks { Check, doubts_for }
 import ../../src/standing { Standing }
 import ./band_views { StatusIcon, tone_of }
 import ./check_views { CheckList }
@@ -11,12 +11,12 @@ import ./layout { Shell }
 import ./pump_views { PumpForm, Tally }
 
 view PumpScreen(serial: Serial) at "/pumps/{serial}" in Shell {
-  live sections = await Server.standing.all()
+  live report = await Server.standing.report(serial)
   var fetched_at = Clock.now()
 
   // The report follows other people's work, so its time has to as well.
   task keep_the_time {
-    restart on @sections
+    restart on @report
 
     @fetched_at = Clock.now()
   }
@@ -32,16 +32,38 @@ view PumpScreen(serial: Serial) at "/pumps/{serial}" in Shell {
   </header>
   <div class="card lookup">
     <PumpForm pump={serial} on.look_up={router.push("/pumps/{value}")}/>
-    <Tally sections={@sections} serial={serial}/>
+    <Tally sections={@report.sections} serial={serial}/>
   </div>
   for status in Status.all key status {
-    group = @sections.filter(section => section.band.at(serial) == status)
-    if group.is_empty() { continue }
-    <section class="report" aria-label={status.label}>
-      <h2 class="row {tone_of(status)}"><StatusIcon status={status}/>{heading_for(status)}</h2>
-      for section in group { <ReportEntry section={section} serial={serial}/> }
-    </section>
+    group = @report.sections.filter(section => section.band.at(serial) == status)
+    if not group.is_empty() {
+      <section class="report" aria-label={status.label}>
+        <h2 class="row {tone_of(status)}"><StatusIcon status={status}/>{heading_for(status)}</h2>
+        for section in group {
+          <ReportEntry section={section} reasons={doubts_for(serial, section.checks)}/>
+        }
+      </section>
+    }
+
+    // The warnings stay together, at the top.
+    if status is :wrong and not @report.retired.is_empty() {
+      <RetiredWarnings sections={@report.retired} serial={serial}/>
+    }
   }
+}
+
+view RetiredWarnings(sections: List<Standing>, serial: Serial) {
+  <section class="report" aria-label="Retired">
+    <h2 class="row danger">
+      <StatusIcon status={:wrong}/>"Retired and wrong: don't follow these in a printed manual"
+    </h2>
+    for section in sections {
+      <ReportEntry
+        section={section}
+        reasons={doubts_for(serial, section.checks).filter(it => it.status is :wrong)}
+      />
+    }
+  </section>
 }
 
 table heading_for(status: Status) -> Str {
@@ -50,18 +72,16 @@ table heading_for(status: Status) -> Str {
   :confirmed => "Confirmed: engineers have vouched for these"
 }
 
-view ReportEntry(section: Standing, serial: Serial) {
-  live doubts = doubts_for(serial, section.checks)
-
+view ReportEntry(section: Standing, reasons: List<Check>) {
   <div class="report-entry">
     <div class="two-lines">
       <a href="/sections/{section.id}">"{section.number} {section.title}"</a>
       <small>"Revision {section.revision}"</small>
     </div>
-    if @doubts.is_empty() {
+    if reasons.is_empty() {
       <p class="muted">{section.band.describe()}</p>
     } else {
-      <CheckList checks={@doubts}/>
+      <CheckList checks={reasons}/>
     }
   </div>
 }
