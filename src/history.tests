@@ -1,9 +1,11 @@
-import test_tabs { css }
+import calls { Seen }
+import test_tabs { BrowserTab, css }
 import server/scenarios
 import ./helpers { busy_works, revise, reword }
 import ./main { play }
 import ./parts { PartDetails }
 import ./people { invited }
+import ./sections
 
 with scenarios
 
@@ -49,5 +51,43 @@ test "swapping a part for another with the same name shows as an edit" with test
     expect not tab.is_visible("No changes")
     expect tab.texts(css("del")).join("").contains("200")
     expect tab.texts(css("ins")).join("").contains("40")
+  })
+}
+
+// Gives each entry's heading and small print, from the top of the history down.
+fn entries(tab: BrowserTab) -> List<Text> { tab.texts(css(".history .two-lines > *")) }
+
+test "a new number is in the history, and is no revision" with test_tabs {
+  play(() => {
+    (works, eva) = helpers.objected_works()
+    checking = eva.open_tab("/sections/{works.section}/check?revision=1")
+    checking.click("Original design: Still right")
+    scenarios.wait(1h)
+    for _ in 0..2 {
+      revise(works.wren, works.section, typed => { typed.number = "4.3" })
+    }
+
+    tab = works.eli.open_tab("/sections/{works.section}")
+    expect tab.is_visible("Revision 1 · Written by Wren")
+    expect tab.is_visible("Confirmed up to 4999 · Wrong from 5000")
+    expect entries(tab) == [
+      "Renumbered from 4.2 to 4.3", "Wren, Mar 1, 2027, 10:00 AM",
+      "Revision 1", "Wren, Mar 1, 2027, 9:00 AM",
+    ]
+
+    expect scenarios.becomes_true(
+      15s,
+      () => checking.is_visible("Check in on 4.3 Replacing the seal"),
+    )
+    checking.click("Save 1 verdict")
+    expect checking.count(css(".past-verdict")) == 3
+  })
+}
+
+test "the history says who retired a section" with test_tabs {
+  play(() => {
+    (works, _) = helpers.objected_works()
+    invited("Will", :writer).0.send(Server.sections.set_retired(works.section, Seen.of(1), true))
+    expect works.eli.open_tab("/sections/{works.section}").has_text(css(".history"), "Will")
   })
 }
