@@ -114,3 +114,37 @@ fn retired_sections_rest(before: State, after: State) -> Bool {
 }
 
 fn State.is_retired(self, section_id: Str) -> Bool { @sections.get(section_id)?.is_retired == true }
+
+fn events_are_signed(before: State, after: State, tx: Tx) -> Bool {
+  after.events.all_changes(before.events, (_, old_event, new_event) => {
+    event = new_event else return false
+    old_event is none and may(tx, :write) and event.writer_id == tx.user_id and event.at == tx.now
+  })
+}
+
+// An earlier release saved numbers with stray spaces, and trimming one isn't a renumbering.
+fn deeds_are_recorded(before: State, after: State) -> Bool {
+  after.sections.all_changes(before.sections, (id, old_section, new_section) => {
+    (some(earlier), some(section)) = (old_section, new_section) else return true
+    has_same_number =
+      section.number == earlier.number or section.number == unicode.trim(earlier.number)
+    (has_same_number
+        or was_recorded(before, after, id, it => it == :renumbered(earlier.number, section.number)))
+      and (section.is_retired == earlier.is_retired or was_recorded(before, after, id, it => {
+        if section.is_retired { it is :retired(_) } else { it is :restored }
+      }))
+  })
+}
+
+fn was_recorded(before: State, after: State, section_id: Str, is_wanted: fn(Deed) -> Bool) -> Bool {
+  for order in before.events.size()..after.events.size() {
+    key = (Text(section_id), order)
+    if not before.events.has(key)
+        and after.events.get(key) is some(event)
+        and is_wanted(event.deed) {
+      return true
+    }
+  }
+
+  false
+}

@@ -16,7 +16,7 @@ import ../share/findings { Finding, Subject }
 import ../share/part_labels { part_label }
 import ../share/roles { Duty, Role }
 import ./records {
-  Change, Note, Part, Revision, Section, SectionNumber, UserName, Verdict, Wording,
+  Change, Deed, Event, Note, Part, Revision, Section, SectionNumber, UserName, Verdict, Wording,
 }
 import ./vouching { LastWord }
 
@@ -32,6 +32,9 @@ pub type State {
 
   // By the section's id, the revision's number, and the order in which they were given.
   verdicts: store.Table<(Text, Int, Int), Verdict> = store.Table(),
+
+  // By the section's id, and the order in which they happened.
+  events: store.Table<(Text, Int), Event> = store.Table(),
 }
 
 pub State is store.Tables
@@ -70,7 +73,8 @@ pub State is saved_state.Stored {
   // also has the prover show that no mutation ever breaks one.
   fn rules(before: State, after: State, edit tx: Tx) {
     // A new table won't compile until it's listed here, as a reminder to give it rules.
-    State { names: _, parts: _, sections: _, revisions: _, changes: _, verdicts: _ } = after
+    State { names: _, parts: _, sections: _, revisions: _, changes: _, verdicts: _, events: _ } =
+      after
 
     tx.guard_rule("only an admin sets someone else's name", names_are_own(before, after, tx))
 
@@ -139,6 +143,18 @@ pub State is saved_state.Stored {
       retired_sections_rest(before, after),
     )
     proved require kept_retired
+
+    kept_events = tx.keeps_rule(
+      "a record in a section's history is its writer's own, and is never altered",
+      events_are_signed(before, after, tx),
+    )
+    proved require kept_events
+
+    kept_history = tx.keeps_rule(
+      "each retiring, restoring and renumbering is recorded",
+      deeds_are_recorded(before, after),
+    )
+    proved require kept_history
   }
 
   // These are tested and proved in the same way. A release also tests them on the rows that it

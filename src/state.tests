@@ -84,9 +84,19 @@ fn edit_section(edit db: State, make_edit: fn(edit Section)) {
   _ = db.sections.update("s", make_edit)
 }
 
+fn event_by(writer_id: Str, take deed: Deed) -> Event {
+  Event { deed, revision: 2, writer_id, at: Moment.epoch() }
+}
+
+fn renumber_as(edit db: State, writer_id: Str) {
+  edit_section(edit db, it => { it.number = "5" })
+  db.events.insert(("s", 0), event_by(writer_id, :renumbered("4.2", "5")))
+}
+
 test "only writers change a section, and it keeps its past" {
-  expect is_allowed("will", :writer, db => edit_section(edit db, it => { it.number = "5" }))
-  expect not is_allowed("eli", :engineer, db => edit_section(edit db, it => { it.number = "5" }))
+  expect is_allowed("will", :writer, db => renumber_as(edit db, "will"))
+  expect rule_broken(sample_state(), "eli", :engineer, db => renumber_as(edit db, "eli"))
+    == "only writers change a section, and it keeps its past"
   expect not is_allowed("wren", :writer, db => edit_section(edit db, it => { it.revision = 1 }))
   expect not is_allowed("wren", :writer, db => edit_section(edit db, it => it.writer_ids.clear()))
   expect not is_allowed("wren", :admin, db => db.sections.remove("s"))
@@ -224,9 +234,10 @@ test "a retired section takes no revisions or verdicts, but can be restored" {
     :writer,
     db => db.add_revision(tx_of("wren"), "s", wording, ""),
   ) == rule
-  restoring = rule_broken(sample, "wren", :writer, db => edit_section(edit db, it => {
-    it.is_retired = false
-  }))
+  restoring = rule_broken(sample, "wren", :writer, db => {
+    edit_section(edit db, it => { it.is_retired = false })
+    db.events.insert(("s", 0), event_by("wren", :restored))
+  })
 
   expect restoring is none
 }
@@ -238,6 +249,51 @@ test "the rule on withdrawals counts a writer's old revisions, and their retired
   edit_section(edit sample, it => { it.is_retired = each(false, true) })
   expect rule_broken(sample, "wren", :engineer, db => db.changes.put(1, withdrawn_by("wren")))
     == "an engineer logs a change, and it can then only be withdrawn"
+}
+
+test "a record in a section's history is its writer's own, and is never altered" {
+  var sample = sample_state()
+  renumber_as(edit sample, "wren")
+  rule = "a record in a section's history is its writer's own, and is never altered"
+  own = event_by("wren", :restored)
+  for (key, event) in [
+    (("s", 0), copy own),
+    (("s", 1), event_by("will", :restored)),
+    (("s", 1), Event { ..own, at: Moment.epoch() + 1h }),
+  ] {
+    expect rule_broken(sample, "wren", :writer, db => db.events.put(key, event)) == rule
+  }
+
+  expect rule_broken(sample, "wren", :engineer, db => db.events.put(("s", 1), own)) == rule
+  expect rule_broken(sample, "wren", :admin, db => db.events.remove(("s", 0))) == rule
+}
+
+test "retiring, restoring and renumbering each need their own record, on that section" {
+  deeds: List<Deed> = [
+    :retired("Moved"), :restored, :renumbered("4.2", "5"), :renumbered("4.2", "6"),
+  ]
+  (done, recorded, recorded_on) = (each(0..3), each(0..5), each("s", "t"))
+  var sample = sample_state()
+  edit_section(edit sample, it => { it.is_retired = deeds[done] is :restored })
+  broken = rule_broken(sample, "wren", :writer, db => {
+    edit_section(edit db, it => {
+      if deeds[done] is :renumbered(_, to) {
+        it.number = to
+      } else {
+        it.is_retired = not it.is_retired
+      }
+    })
+
+    if deeds.get(recorded) is some(deed) {
+      db.events.insert((recorded_on, 0), event_by("wren", deed))
+    }
+  })
+
+  if done == recorded and recorded_on == "s" {
+    expect broken is none
+  } else {
+    expect broken == "each retiring, restoring and renumbering is recorded"
+  }
 }
 
 // ## Invariants
