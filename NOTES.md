@@ -1,8 +1,7 @@
 # Notes
 
 ## Open questions
-The brief leaves these open. Each has the answer that the app gives today.
-- **Is a new section number a revision?** No. The verdicts stay, an open check-in is still accepted, and the history doesn't show it. If a section's text only points to a document, then swapping two numbers moves "Confirmed" to words that nobody read. The alternative is to check each renumbered section again.
+There are none.
 
 ## Rules that always hold
 Who may do what:
@@ -22,6 +21,7 @@ What the board promises:
 - A verdict is about the original design, or a change that was already logged, and that counts for that revision's parts or has an objection standing over it.
 - A retired section takes no revisions or verdicts until it's restored.
 - Nobody writes, logs or vouches under someone else's account.
+- Each retiring, restoring and renumbering is recorded under its maker's own account, and the record is never altered or removed.
 - Revisions and verdicts are never altered or removed. A change is never altered, and can only be withdrawn.
 - A part keeps its number, apart from its case, once a revision or a change names it.
 - A section's latest revision exists, and so does every part that a revision or a change names. Revisions and changes count up from 1, with no gaps.
@@ -50,6 +50,9 @@ And the rest:
 - A change that was logged by mistake is withdrawn, with a reason, and then doesn't count, except for the sections of whoever withdrew it. Its screen still lists each section with an objection over it.
 - Any writer may revise any section, and so becomes one of its writers.
 - A writer's note goes with a revision. It's refused if the title, parts and text are unchanged.
+- Retiring takes a reason, of up to 300 characters. It's refused if the section is already retired, and restoring one that isn't does nothing.
+- A section's history has the newest first. It shows each retirement with its reason, each restoring, and each renumbering with both numbers, all with who and when. Those from before it kept them stay unrecorded.
+- Renumbering is no revision: verdicts stay, and an open check-in is accepted. Any change to the number is recorded, even of its case or of a stray space that an earlier release saved.
 - A retired section is off the board, the counts and To do, but keeps its number. A pump's report lists it under a heading of its own if it's wrong for that pump, with its objections. To answer one, the section has to be restored.
 - Until a pump is entered, the board shows how the manual stands for the newest pumps, which have every change.
 - No two sections share a number, and no two parts share a part number, whatever its case.

@@ -76,6 +76,7 @@ fieldset[name=code] { display: contents }
 .history { padding: 0; list-style: none }
 .history > li { position: relative; display: grid; gap: .5rem; margin: 0 .4rem; padding-inline-start: 1.25rem; padding-bottom: 1.5rem; border-inline-start: 2px solid var(--border) }
 .history > li::before { content: ""; position: absolute; top: .3rem; inset-inline-start: -6px; width: 10px; height: 10px; border-radius: 50%; background: var(--primary) }
+.history > .event::before { background: var(--muted-foreground) }
 .past-verdict { margin: 0; display: flex; flex-wrap: wrap; gap: 0 2rem; max-width: none; overflow-wrap: anywhere }
 .past-verdict > span { flex: 1 1 16rem }
 

@@ -82,6 +82,11 @@ pub fn State.revision(self, _user: User, section_id: Str, number: Int) -> Revisi
   @revisions.get((section_id, number)) else fail calls.not_found("There's no such revision.")
 }
 
+// Gives the oldest first.
+pub fn State.events_of(self, _user: User, section_id: Str) -> List<Event> {
+  @events.all().under(section_id).values()
+}
+
 // ## Design changes
 
 pub fn State.all_changes(self, _user: User) -> List<(Int, Change)> { @changes.all().to_list() }

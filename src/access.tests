@@ -1,4 +1,4 @@
-import calls { Edit }
+import calls { Edit, Seen }
 import server/access_test { Customer }
 import server/scenarios { TestClient, anonymous }
 import server/two_worlds
@@ -8,6 +8,7 @@ import ./main { play }
 import ./parts { PartDetails }
 import ./people { invited }
 import ./changes
+import ./sections
 
 // Everyone works on the same manual, so every route is shared. This fails if one lets in a visitor,
 // someone who has left, or a role that it isn't for. It finds each export by itself.
@@ -72,6 +73,10 @@ fn do_some_work(worker: TestClient, admin: TestClient, name: Str) {
   worker.send(Server.changes.withdraw(helpers.log_change(worker, spare_id, 100), name))
   change = helpers.log_change(worker, part_id, 100)
   helpers.reword(worker, helpers.add_section(worker, name, name, [copy part_id, spare_id]), name)
+
+  spare_section = helpers.add_section(worker, "3-{name}", name, [copy part_id])
+  worker.send(Server.sections.retire(spare_section, Seen.of(1), name))
+  worker.send(Server.sections.restore(spare_section, Seen.of(1)))
 
   // Nobody can vouch for their own section, so this one is the admin's.
   section_id = helpers.add_section(admin, "2-{name}", name, [part_id])

@@ -70,7 +70,7 @@ test "any one of a writer's sections keeps them from withdrawing, even while it'
     for n in 0..3 {
       part_id = if n == about_impeller { works.impeller } else { works.seal }
       id = add_section(both, "{n}", "Clearances", [copy part_id])
-      both.send(Server.sections.set_retired(id, Seen.of(1), n == 1))
+      if n == 1 { both.send(Server.sections.retire(id, Seen.of(1), "Moved")) }
     }
 
     expect is_kept_from_withdrawing(both, log_change(works.eli, works.impeller, 300))

@@ -1,17 +1,19 @@
-// All that's known about one section: how it stands, and each revision with its verdicts.
+// All that's known about one section: how it stands, each revision with its verdicts, and what
+// else its writers have done to it.
 import server/backend { User }
 import ../share/checks { SignedVerdict }
-import ./records { Revision }
+import ./records { Deed, Event, Revision }
 import ./standing { Standing }
 import ./state { State }
 
-// `revisions` has the oldest first. `verdict_refusal` says why the user can't check in, if they
-// can't.
+// `revisions` and `events` have the oldest first. `verdict_refusal` says why the user can't check
+// in, if they can't.
 pub data SectionHistory {
   standing: Standing,
   is_retired: Bool,
   writers: List<Text>,
   revisions: List<SignedRevision>,
+  events: List<SignedEvent>,
   verdict_refusal: Text?,
 }
 
@@ -26,6 +28,9 @@ pub data SignedRevision {
   verdicts: List<SignedVerdict>,
 }
 
+// It came after `revision`, and before the next.
+pub data SignedEvent { deed: Deed, revision: Int, writer: Text, at: Moment }
+
 export query of_section(user: User, db: State, id: Text) -> SectionHistory {
   claim if succeeds { result.standing.id == id and result.standing.is_true_to(db) }
 
@@ -35,6 +40,7 @@ export query of_section(user: User, db: State, id: Text) -> SectionHistory {
     is_retired: section.is_retired,
     writers: section.writer_ids.map(writer_id => db.name_of(user, writer_id)),
     revisions: List.filled_by(section.revision, index => signed_revision(user, db, id, index + 1)),
+    events: db.events_of(user, id).map(event => signed_event(user, db, event)),
     verdict_refusal: state.duty_refusal(user, :vouch) else state.verdict_refusal(user.id, section),
   }
 }
@@ -51,4 +57,9 @@ fn signed_revision(user: User, db: State, id: Str, number: Int) -> SignedRevisio
     at,
     verdicts: db.verdicts_on(user, id, number).map(verdict => standing.signed(user, db, verdict)),
   }
+}
+
+fn signed_event(user: User, db: State, event: Event) -> SignedEvent {
+  Event { deed, revision, writer_id, at } = event
+  SignedEvent { deed, revision, writer: db.name_of(user, writer_id), at }
 }

@@ -6,6 +6,7 @@ import ./main { play }
 import ./parts { PartDetails }
 import ./people { invited }
 import ./sections
+import ./standing
 
 with scenarios
 
@@ -84,10 +85,52 @@ test "a new number is in the history, and is no revision" with test_tabs {
   })
 }
 
-test "the history says who retired a section" with test_tabs {
+test "the history says who retired a section and why, and who restored it" with test_tabs {
   play(() => {
     (works, _) = helpers.objected_works()
-    invited("Will", :writer).0.send(Server.sections.set_retired(works.section, Seen.of(1), true))
-    expect works.eli.open_tab("/sections/{works.section}").has_text(css(".history"), "Will")
+    tab = works.wren.open_tab("/sections/{works.section}")
+    tab.click("Retire")
+    tab.type("Reason", " ")
+    tab.click("Retire it")
+    expect tab.has_text(css("dialog"), "Say why") and helpers.to_do_count(works.wren) == 1
+    tab.type("Reason", "Moved to the service guide")
+    tab.click("Retire it")
+    expect works.wren.send(Server.standing.all()).is_empty()
+      and helpers.to_do_count(works.wren) == 0
+
+    scenarios.wait(1h)
+    tab.click("Restore")
+    expect helpers.band_of(works) == "Confirmed up to 4999 · Wrong from 5000"
+    expect entries(tab) == [
+      "Restored", "Wren, Mar 1, 2027, 10:00 AM",
+      "Retired: Moved to the service guide", "Wren, Mar 1, 2027, 9:00 AM",
+      "Revision 1", "Wren, Mar 1, 2027, 9:00 AM",
+    ]
+  })
+}
+
+test "each record has its place among the revisions, and its own writer's name" with test_tabs {
+  play(() => {
+    works = helpers.open_works()
+    (will, _) = invited("Will", :writer)
+    revise(works.wren, works.section, typed => {
+      typed.number = "5"
+      typed.title = "Seals"
+    })
+
+    will.send(Server.sections.retire(works.section, Seen.of(2), "Moved"))
+    tab = works.eli.open_tab("/sections/{works.section}")
+    expect entries(tab).map(it => Text(it.cut(',').0)) == [
+      "Retired: Moved",
+      "Will",
+      "Revision 2",
+      "Wren",
+      "Renumbered from 4.2 to 5",
+      "Wren",
+      "Revision 1",
+      "Wren",
+    ]
+
+    expect tab.is_visible("Revision 2 · Written by Wren")
   })
 }

@@ -10,9 +10,11 @@ import ../share/roles { Role }
 import ./account { signed_in }
 import ./changes
 import ./helpers
+import ./history
 import ./main { play }
 import ./parts { PartDetails }
 import ./people { invited }
+import ./records { Deed }
 import ./sections
 import ./standing
 import ./verdicts { Answer }
@@ -26,6 +28,7 @@ type Pump = Int where 1 <= it <= 4
 type Step =
   | set_role(person: Person, role: Role)
   | revise(section: SectionIndex, part: PartIndex, other_part: PartIndex, is_reworded: Bool)
+  | renumber(section: SectionIndex, has_letter: Bool)
   | set_retired(section: SectionIndex, is_retired: Bool)
   | log(part: PartIndex, first_serial: Pump)
   | withdraw(change: u8)
@@ -43,6 +46,7 @@ data Turn { step: Step, choice: u8 }
 data PlainChange { part: Int, first_serial: Int, withdrawn_by: Int? = none }
 
 data PlainSection {
+  number: Text,
   parts: List<Int>,
   parts_ever: List<Int>,
   writers: List<Int>,
@@ -50,6 +54,7 @@ data PlainSection {
   is_retired: Bool = false,
   cleared: Set<Int> = Set(),
   objections: Map<Int, Int> = Map(),  // from the change to the revision that was objected to
+  history: List<(Int, Deed)> = [],    // who did what
 }
 
 data Model { roles: List<Role>, sections: List<PlainSection>, changes: List<PlainChange> = [] }
@@ -99,6 +104,11 @@ fn Model.listed(self, is_retired: Bool = false) -> List<Int> {
   [0, 1, 2].filter(index => @sections[index].is_retired == is_retired)
 }
 
+// A letter leaves the sections in the same order.
+fn number_for(index: Int, has_letter: Bool) -> Text {
+  if has_letter { "{index}a" } else { "{index}" }
+}
+
 fn Model.is_writer(self, who: Int) -> Bool { @roles[who] is :writer | :engineer_writer | :admin }
 fn Model.is_engineer(self, who: Int) -> Bool { @roles[who] is :engineer | :engineer_writer }
 
@@ -145,9 +155,24 @@ fn Model.after(self, who: Int, step: Step) -> Model? {
         section.parts = chosen
       }
     }
+    :renumber(index, has_letter) => {
+      edit section = next.sections[index]
+      if not @is_writer(who) or section.is_retired { return none }
+      number = number_for(index, has_letter)
+      if number != section.number {
+        section.history.push((who, :renumbered(section.number, number)))
+      }
+
+      section.number = number
+    }
     :set_retired(index, is_retired) => {
-      if not @is_writer(who) { return none }
-      next.sections[index].is_retired = is_retired
+      edit section = next.sections[index]
+      if not @is_writer(who) or (section.is_retired and is_retired) { return none }
+      if section.is_retired != is_retired {
+        section.history.push((who, if is_retired { :retired("Why") } else { :restored }))
+      }
+
+      section.is_retired = is_retired
     }
     :log(part, first_serial) => {
       if not @is_engineer(who) { return none }
@@ -200,7 +225,8 @@ fn open_firm() -> (Firm, Model) {
     [0, 1, 2].map(n => admin.send(Server.parts.add(PartDetails { code: "{n}", name: "Part {n}" })))
   section_ids =
     [0, 1, 2].map(n => helpers.add_section(staff[n].0, "{n}", "Section", [copy part_ids[n]]))
-  written = [0, 1, 2].map(n => PlainSection { parts: [n], parts_ever: [n], writers: [n] })
+  written =
+    [0, 1, 2].map(n => PlainSection { number: "{n}", parts: [n], parts_ever: [n], writers: [n] })
   (Firm { admin, staff, part_ids, section_ids }, Model { roles: first_roles, sections: written })
 }
 
@@ -218,9 +244,18 @@ fn Firm.send(self, model: Model, who: Int, step: Step) {
         if is_reworded { typed.text = "{typed.text}!" }
       })
     }
+    :renumber(index, has_letter) => {
+      helpers.revise(caller, @section_ids[index], typed => {
+        typed.number = number_for(index, has_letter)
+      })
+    }
     :set_retired(index, is_retired) => {
       seen = Seen.of(model.sections[index].revision)
-      caller.send(Server.sections.set_retired(@section_ids[index], seen, is_retired))
+      if is_retired {
+        caller.send(Server.sections.retire(@section_ids[index], seen, "Why"))
+      } else {
+        caller.send(Server.sections.restore(@section_ids[index], seen))
+      }
     }
     :log(part, first_serial) => _ = helpers.log_change(caller, @part_ids[part], first_serial)
     :withdraw(choice) => caller.send(Server.changes.withdraw(model.pick_change(choice), "Why"))
@@ -266,7 +301,7 @@ fn Firm.compare_board(self, model: Model) {
   }
 }
 
-test "the server accepts and refuses what the model does, and has the same board" (
+test "the server accepts and refuses what the model does, and has the same board and history" (
   turns: [Turn; 60],
 ) with scenarios {
   set_time_limit(5m)
@@ -277,12 +312,20 @@ test "the server accepts and refuses what the model does, and has the same board
       firm.play_turn(edit model, turn)
       firm.compare_board(model)
     }
+
+    for index, section in model.sections {
+      events = firm.admin.send(Server.history.of_section(firm.section_ids[index])).events
+      expect events.map(it => (it.writer, it.deed))
+        == section.history.map(((who, deed)) => ("person{who}", deed))
+    }
   })
 }
 
 // ## The screens
 
-fn headings(indexes: [Int]) -> List<Text> { indexes.map(n => "{n} Section") }
+fn Model.headings(self, indexes: [Int]) -> List<Text> {
+  indexes.map(n => "{@sections[n].number} Section")
+}
 
 fn Model.with_status(self, status: Status, pump: Int) -> List<Int> {
   @listed().filter(n => @status(n, pump) == status)
@@ -295,7 +338,7 @@ fn compare_tally(tab: BrowserTab, model: Model, pump: Int) {
 }
 
 fn compare_board_screen(tab: BrowserTab, model: Model, pump: Int) {
-  expect tab.texts(css("tbody a")) == headings(model.listed())
+  expect tab.texts(css("tbody a")) == model.headings(model.listed())
   expect tab.texts(css("tbody .badge"))
     == model.listed().map(n => Text(model.status(n, pump).label))
   if not model.listed().is_empty() { compare_tally(tab, model, pump) }
@@ -305,7 +348,7 @@ fn compare_report(tab: BrowserTab, model: Model, pump: Int) {
   compare_tally(tab, model, pump)
   for status in Status.all {
     (group, indexes) = (".report[aria-label={status.label}]", model.with_status(status, pump))
-    expect tab.texts(css("{group} .two-lines > a")) == headings(indexes)
+    expect tab.texts(css("{group} .two-lines > a")) == model.headings(indexes)
     doubts = indexes
       .flat_map(n => model.lines(n))
       .filter(it => it.first_serial <= pump and it.status is :wrong | :unchecked)
@@ -322,7 +365,7 @@ fn compare_report(tab: BrowserTab, model: Model, pump: Int) {
 fn compare_retired_on_report(tab: BrowserTab, model: Model, pump: Int) {
   group = ".report[aria-label=Retired]"
   indexes = model.listed(is_retired: true).filter(n => model.status(n, pump) is :wrong)
-  expect tab.texts(css("{group} .two-lines > a")) == headings(indexes)
+  expect tab.texts(css("{group} .two-lines > a")) == model.headings(indexes)
   objections = indexes
     .flat_map(n => model.lines(n))
     .filter(it => it.first_serial <= pump and it.status is :wrong)
@@ -357,7 +400,7 @@ fn compare_to_do(tab: BrowserTab, model: Model, who: Int) {
   }
 
   for job in ["check", "rewrite", "await_check", "lend_a_hand"] {
-    expect tab.texts(css(".job-{job} .two-lines > a")) == headings(piles.get(job) else [])
+    expect tab.texts(css(".job-{job} .two-lines > a")) == model.headings(piles.get(job) else [])
   }
 }
 

@@ -165,7 +165,7 @@ const retired_entries = ".report[aria-label=Retired] .two-lines > a"
 test "a retired section stays on the report of each pump that it's wrong for" with test_tabs {
   play(() => {
     (works, _) = objected_works()
-    works.wren.send(Server.sections.set_retired(works.section, Seen.of(1), true))
+    works.wren.send(Server.sections.retire(works.section, Seen.of(1), "Moved"))
     tab = works.wren.open_tab("/")
     tab.type("Pump serial number", "5000")
     tab.click("Look up")

@@ -45,7 +45,10 @@ pub data Wording { title: Title, part_ids: PartIds, text: SectionText }
 pub data Revision { wording: Wording, note: Note, writer_id: Text, at: Moment }
 
 // What a writer can do to a section without revising it.
-pub type Deed = retired(reason: Reason) | restored | renumbered(from: SectionNumber, to: SectionNumber)
+pub type Deed =
+  | retired(reason: Reason)
+  | restored
+  | renumbered(from: SectionNumber, to: SectionNumber)
 
 // `revision` is the one that was the latest, which gives this its place in the section's history.
 pub data Event { deed: Deed, revision: Int, writer_id: Text, at: Moment }

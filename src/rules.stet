@@ -122,17 +122,17 @@ fn events_are_signed(before: State, after: State, tx: Tx) -> Bool {
   })
 }
 
-// An earlier release saved numbers with stray spaces, and trimming one isn't a renumbering.
 fn deeds_are_recorded(before: State, after: State) -> Bool {
   after.sections.all_changes(before.sections, (id, old_section, new_section) => {
     (some(earlier), some(section)) = (old_section, new_section) else return true
-    has_same_number =
-      section.number == earlier.number or section.number == unicode.trim(earlier.number)
-    (has_same_number
-        or was_recorded(before, after, id, it => it == :renumbered(earlier.number, section.number)))
-      and (section.is_retired == earlier.is_retired or was_recorded(before, after, id, it => {
+    is_number_explained = section.number == earlier.number
+      or was_recorded(before, after, id, it => it == :renumbered(earlier.number, section.number))
+    is_retirement_explained = section.is_retired == earlier.is_retired
+      or was_recorded(before, after, id, it => {
         if section.is_retired { it is :retired(_) } else { it is :restored }
-      }))
+      })
+
+    is_number_explained and is_retirement_explained
   })
 }
 

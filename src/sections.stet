@@ -1,8 +1,8 @@
-// What writers do: add the manual's sections, and revise them.
+// What writers do: add the manual's sections, revise them, and retire them.
 import calls { Edit, Seen }
 import unicode
 import server/backend { Tx, User }
-import ./records { Note, Section, Wording }
+import ./records { Note, Wording }
 import ./state { permit, State }
 
 pub type PartIds = records.PartIds
@@ -49,7 +49,7 @@ export mutation revise(
   typed = change.over(details_of(user, db, id))
   number = checked_number(user, db, id, typed)
   wording = checked_wording(user, db, typed)
-  db.put_section(id, Section { ..section, number })
+  if number != section.number { db.apply_deed(tx, id, :renumbered(section.number, number)) }
 
   // A revision sets every verdict aside, so saving the same words again mustn't make one.
   if wording != db.revision(user, id, section.revision).wording {
@@ -64,18 +64,28 @@ export mutation revise(
   details_of(user, db, id)
 }
 
-export mutation set_retired(
+export mutation retire(
   user: User,
   edit db: State,
   edit tx: Tx,
   id: Text,
   revision: Seen<Int>,
-  is_retired: Bool,
+  reason: records.Reason,
 ) {
   permit(tx, :write)
   section = db.section(user, id)
   revision.check_unchanged(section.revision)
-  db.put_section(id, Section { ..section, is_retired })
+
+  // Otherwise this writer's reason would be accepted, and then be nowhere in the history.
+  if section.is_retired { fail calls.invalid("This section has already been retired.") }
+  db.apply_deed(tx, id, :retired(reason))
+}
+
+export mutation restore(user: User, edit db: State, edit tx: Tx, id: Text, revision: Seen<Int>) {
+  permit(tx, :write)
+  section = db.section(user, id)
+  revision.check_unchanged(section.revision)
+  if section.is_retired { db.apply_deed(tx, id, :restored) }
 }
 
 fn checked_number(user: User, db: State, id: Str, typed: SectionDetails) -> records.SectionNumber {

@@ -1,6 +1,9 @@
+import json
+import tasks
 import test_tabs { css }
 import server/scenarios
 import ./helpers { add_section, open_works, reword }
+import ./history
 import ./main { play }
 import ./parts { PartDetails }
 import ./people { invited }
@@ -64,15 +67,57 @@ test "only a writer who has seen a section retires it, and then it takes no more
   play(() => {
     works = open_works()
     reword(works.wren, works.section, "Tighten to 25 Nm.")
-    expect works.wren.send(Server.sections.set_retired(works.section, Seen.of(1), true)) fails e
+    expect works.wren.send(Server.sections.retire(works.section, Seen.of(1), "Moved")) fails e
       and e.code == "changed_elsewhere"
-    retiring = Server.sections.set_retired(works.section, Seen.of(2), true)
+    retiring = Server.sections.retire(works.section, Seen.of(2), "Moved")
     expect works.eli.send(retiring) fails e and e.kind is :forbidden
     works.wren.send(retiring)
+    expect works.wren.send(retiring) fails e
+      and e.message == "This section has already been retired."
 
     late = Server.verdicts.check_in(works.section, 2, Seen.of(0), [helpers.still_right(:original)])
     expect works.eli.send(late) fails e and e.message == "This section has been retired."
     expect reword(works.wren, works.section, "Hit it.") fails e and e.message.contains("retired")
+  })
+}
+
+test "retiring takes a reason, of up to 300 characters" {
+  play(() => {
+    works = open_works()
+    for (reason, is_accepted) in [
+      ("", false),
+      (" ", false),
+      ("泵".repeat(301), false),
+      ("泵".repeat(300), true),
+    ] {
+      body = json.fill(`{"id": ?, "revision": 1, "reason": ?}`, works.section, reason)
+      expect (works.wren.post("/_calls/sections/retire", body).status() < 300) == is_accepted
+      expect works.wren.send(Server.standing.all()).is_empty() == is_accepted
+    }
+  })
+}
+
+test "of two writers who retire a section at once, or restore it, the history has one" {
+  play(() => {
+    works = open_works()
+    writers = [copy works.wren, invited("Will", :writer).0]
+    simulate(only: [], () => {
+      saved = tasks.map_index(2, i => {
+        writers[i].post_call(Server.sections.retire(works.section, Seen.of(1), "Reason {i}"))
+            .status()
+          < 300
+      })
+
+      expect saved[0] != saved[1]
+      _ = tasks.map_index(
+        2,
+        i => writers[i].post_call(Server.sections.restore(works.section, Seen.of(1))).status(),
+      )
+      events = works.eli.send(Server.history.of_section(works.section)).events
+      expect events.map(it => it.deed)
+        == [:retired(if saved[0] { "Reason 0" } else { "Reason 1" }), :restored]
+      expect events[0].writer == if saved[0] { "Wren" } else { "Will" }
+    })
   })
 }
 
@@ -149,6 +194,7 @@ test "a retired section leaves the board, and comes back with the changes that i
     helpers.vouch(works.eli, works.section, [helpers.still_right(:original)])
     tab = works.wren.open_tab("/sections/{works.section}")
     tab.click("Retire")
+    tab.type("Reason", "Moved")
     tab.click("Retire it")
     _ = helpers.log_change(works.eli, works.seal, 100)
     tab.click("Board")
@@ -168,5 +214,21 @@ test "an engineer who follows a link to the editor is told before they type" wit
     expect not tab.is_visible("Add a section")
     tab.visit(each("/new-section", "/sections/{works.section}/revise"))
     expect tab.has_text(css(".alert"), "Only writers") and tab.count(css("form")) == 0
+  })
+}
+
+test "a revision that arrives while a reason is being typed stops the retiring once"
+    with test_tabs {
+  play(() => {
+    works = open_works()
+    tab = works.wren.open_tab("/sections/{works.section}")
+    tab.click("Retire")
+    tab.type("Reason", "Moved")
+    reword(invited("Will", :writer).0, works.section, "Tighten to 25 Nm.")
+    scenarios.wait(15s)
+    tab.click("Retire it")
+    expect works.wren.send(Server.standing.retired()).is_empty()
+    tab.click("Retire it")
+    expect tab.is_visible("Retired: Moved")
   })
 }

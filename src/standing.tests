@@ -135,7 +135,7 @@ test "a report that's left open isn't dated before the news that it shows" with 
       1 => vouch(works.eli, works.section, [needs_rewrite(:original, "It's 25 Nm.")])
       2 => reword(works.wren, works.section, "Tighten to 25 Nm.")
       3 => works.eli.send(Server.changes.withdraw(2, "A typo"))
-      else => works.wren.send(Server.sections.set_retired(works.section, Seen.of(1), true))
+      else => works.wren.send(Server.sections.retire(works.section, Seen.of(1), "Moved"))
     }
 
     expect scenarios.becomes_true(15s, () => tab.texts(css(".report")) != earlier)

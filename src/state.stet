@@ -195,7 +195,6 @@ pub spec fn State.latest_note(self, section_id: Text) -> Note? {
 // ## Saving rows
 
 pub fn State.put_part(edit self, id: Str, take part: Part) { @parts.put(id, part) }
-pub fn State.put_section(edit self, id: Str, take section: Section) { @sections.put(id, section) }
 
 pub fn State.add_section(edit self, tx: Tx, id: Str, number: SectionNumber, take wording: Wording) {
   @sections.insert(id, Section { number, revision: 1, writer_ids: [tx.user_id] })
@@ -208,6 +207,20 @@ pub fn State.add_revision(edit self, tx: Tx, id: Str, take wording: Wording, not
   if not section.writer_ids.has(tx.user_id) { section.writer_ids.push(tx.user_id) }
   revision = Revision { wording, note, writer_id: tx.user_id, at: tx.now }
   @revisions.insert((id, section.revision), revision)
+  @sections.put(id, section)
+}
+
+// Retires, restores or renumbers the section, and records that in its history.
+pub fn State.apply_deed(edit self, tx: Tx, id: Str, take deed: Deed) {
+  var section = @sections.get(id) else panic("the caller has found this section")
+  match deed {
+    :retired(_) => section.is_retired = true
+    :restored => section.is_retired = false
+    :renumbered(_, to) => section.number = to
+  }
+
+  event = Event { deed, revision: section.revision, writer_id: tx.user_id, at: tx.now }
+  @events.insert((id, @events.size()), event)
   @sections.put(id, section)
 }
 

@@ -1,8 +1,9 @@
-// How a revision is shown: as a page of the manual, beside the one before it, and in the history.
+// How a revision is shown, as a page of the manual or beside the one before it, and the entries in
+// a section's history.
 import locale
 import extra/diff_view
 import extra/prose_diff { Paragraph }
-import ../../src/history { SignedRevision }
+import ../../src/history { SignedEvent, SignedRevision }
 
 pub view ManualPage(revision: SignedRevision) {
   <article class="card manual-page">
@@ -66,5 +67,20 @@ pub view RevisionEntry(revision: SignedRevision, previous: SignedRevision?) {
         <small class="muted">{locale.date_time(verdict.at)}</small>
       </p>
     }
+  </li>
+}
+
+pub view EventEntry(event: SignedEvent) {
+  <li class="event">
+    <div class="two-lines">
+      <strong>
+        match event.deed {
+          :retired(reason) => "Retired: {reason}"
+          :restored => "Restored"
+          :renumbered(from, to) => "Renumbered from {from} to {to}"
+        }
+      </strong>
+      <small>"{event.writer}, {locale.date_time(event.at)}"</small>
+    </div>
   </li>
 }

@@ -1,5 +1,5 @@
 // One section: its band, its text, what it has been checked against, and its past.
-import calls
+import calls { Seen }
 import icons { Icon }
 import router
 import widgets/dialog
@@ -8,8 +8,8 @@ import ../../src/sections
 import ../../src/standing { Standing }
 import ./band_views { BandBar, Ruler, axis_for }
 import ./check_views { CheckList }
-import ./layout { Shell }
-import ./revision_views { ManualPage, RevisionEntry }
+import ./layout { Field, Shell }
+import ./revision_views { EventEntry, ManualPage, RevisionEntry }
 import ../../src/account
 
 view SectionScreen(id: Text) at "/sections/{id}" in Shell {
@@ -57,6 +57,9 @@ view SectionScreen(id: Text) at "/sections/{id}" in Shell {
     <h2>"History"</h2>
     <ol class="history">
       for revision in @past.revisions.reversed() {
+        for i, entry in @past.events.filter(it => it.revision == revision.number).reversed() key i {
+          <EventEntry event={entry}/>
+        }
         <RevisionEntry
           revision={revision}
           previous={@past.revisions.first_where(it => it.number == revision.number - 1)}
@@ -68,24 +71,36 @@ view SectionScreen(id: Text) at "/sections/{id}" in Shell {
 
 view WriterButtons(section: Standing, is_retired: Bool) {
   live decision = calls.deciding_on(section.revision)
-
-  fn retire() {
-    detail = "It leaves the board, but keeps its history, and can be restored."
-    if await dialog.confirm(
-      "Retire section {section.number}?",
-      detail: detail,
-      accept: "Retire it",
-    ) {
-      await Server.sections.set_retired(section.id, @decision.seen, true)
-    }
-  }
+  var is_retiring = false
 
   if is_retired {
-    <button on.click={await Server.sections.set_retired(section.id, @decision.seen, false)}>
-      "Restore"
-    </button>
+    <button on.click={await Server.sections.restore(section.id, @decision.seen)}>"Restore"</button>
   } else {
-    <button class="ghost" on.click={await retire()}>"Retire"</button>
+    <button class="ghost" on.click={@is_retiring = true}>"Retire"</button>
     <a class="button" href="/sections/{section.id}/revise"><Icon name={icons.pencil}/>"Revise"</a>
   }
+  if @is_retiring {
+    <RetireDialog section={section} revision={@decision.seen} on.close={@is_retiring = false}/>
+  }
+}
+
+view RetireDialog(section: Standing, revision: Seen<Int>, on.close) {
+  <dialog.Dialog aria-label="Retire section {section.number}?" on.close={on.close()}>
+    <form
+      on.submit={
+        await Server.sections.retire(section.id, revision, form)
+        on.close()
+      }
+    >
+      <h2>"Retire section {section.number}?"</h2>
+      <p>
+        "It leaves the board, but keeps its history, and can be restored. It stays on the report of any pump that it's wrong for."
+      </p>
+      <Field label="Reason" name="reason" required autofocus/>
+      <footer>
+        <button type="button" on.click={on.close()}>"Cancel"</button>
+        <button class="primary">"Retire it"</button>
+      </footer>
+    </form>
+  </dialog.Dialog>
 }
