@@ -1,0 +1,26 @@
+// What can be seen, on the screen and on paper. The tests that measure things run in Chromium.
+import test_tabs { BrowserTab, css }
+import server/scenarios
+import ./helpers { log_change, objected_works }
+import ./main { play }
+
+with scenarios
+
+// `point_at` fails the test if something else is on top.
+fn expect_middle_shows(tab: BrowserTab, target: Str) {
+  box = tab.bounding_box(target)
+  tab.point_at(target, box.width / 2.0, box.height / 2.0)
+}
+
+test "a cluster of pins hides neither an objection's pin nor the band's red" with test_tabs {
+  set_time_limit(2m)
+  play(() => {
+    (works, _) = objected_works()
+    for serial in 5002..=5040 by 2 { _ = log_change(works.eli, works.seal, serial) }
+    for serial in [1000, 9000] { _ = log_change(works.eli, works.seal, serial) }
+    tab = works.wren.open_tab("/")
+    expect tab.count(css(".band .pin")) == 23
+    expect_middle_shows(tab, css(".band .pin.is-wrong"))
+    tab.point_at(css(".band .run.is-wrong"), 1.0, 8.0)
+  })
+}
