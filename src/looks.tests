@@ -1,8 +1,10 @@
 // What can be seen, on the screen and on paper. The tests that measure things run in Chromium.
 import test_tabs { BrowserTab, css }
 import server/scenarios
+import ../share/findings { Finding, Subject }
 import ./helpers { log_change, objected_works }
 import ./main { play }
+import ./verdicts { Answer }
 
 with scenarios
 
@@ -22,5 +24,35 @@ test "a cluster of pins hides neither an objection's pin nor the band's red" wit
     expect tab.count(css(".band .pin")) == 23
     expect_middle_shows(tab, css(".band .pin.is-wrong"))
     tab.point_at(css(".band .run.is-wrong"), 1.0, 8.0)
+  })
+}
+
+type CloseSerial = Int where 4990 <= it <= 5010
+
+test "wherever changes fall, no pin covers the band, and no other kind covers an objection's" (
+  pins: [(CloseSerial, Finding?); 6],
+  is_phone: Bool,
+) with test_tabs {
+  set_time_limit(5m)
+  play(() => {
+    (works, _) = objected_works()
+    _ = log_change(works.eli, works.seal, 9000)
+    for (serial, finding) in pins {
+      subject = Subject.change(log_change(works.eli, works.seal, serial))
+      if finding is some(given) {
+        helpers.vouch(works.eli, works.section, [Answer { subject, finding: given, note: "Why" }])
+      }
+    }
+
+    tab = works.wren.open_tab("/")
+    if is_phone { tab.resize(390, 800) }
+    for address in [Text("/"), "/sections/{works.section}"] {
+      tab.visit(address)
+      runs = tab.bounding_boxes(css(".band .run"))
+      objections = tab.bounding_boxes(css(".band .pin.is-wrong"))
+      others = tab.bounding_boxes(css(".band .pin:not(.is-wrong)"))
+      expect (objections + others).all(pin => not runs.any(run => pin.overlaps(run)))
+      expect others.all(pin => not objections.any(objection => pin.overlaps(objection)))
+    }
   })
 }
