@@ -54,6 +54,7 @@ And the rest:
 - A section's history has the newest first. It shows each retirement with its reason, each restoring, and each renumbering with both numbers, all with who and when. Those from before it kept them stay unrecorded.
 - Renumbering is no revision: verdicts stay, and an open check-in is accepted. Any change to the number is recorded, even of its case or of a stray space that an earlier release saved.
 - A retired section is off the board, the counts and To do, but keeps its number. A pump's report lists it under a heading of its own if it's wrong for that pump, with its objections. To answer one, the section has to be restored.
+- Pins stand above their band, apart from objections', which are below it. Objections that are too close to tell apart run together, until the board is zoomed.
 - Until a pump is entered, the board shows how the manual stands for the newest pumps, which have every change.
 - No two sections share a number, and no two parts share a part number, whatever its case.
 - Parts may share a name, so a part is always shown with its number.

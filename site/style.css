@@ -47,6 +47,7 @@ fieldset[name=code] { display: contents }
 
 @media (min-width: 768px) {
   .board .band-cell { width: 60%; padding-inline: 1.5rem; overflow: visible }
+  .board td.band-cell { padding-block: .2rem }
   .board th:first-child { width: 30% }
 }
 

@@ -6,7 +6,7 @@
   --fill: repeating-linear-gradient(135deg, light-dark(#fbe7b2, #4a3a14) 0 5px, light-dark(#f0c55e, #8d6d1f) 5px 8px);
 }
 
-.band { position: relative; display: flex; width: 100%; height: 1.5rem; direction: ltr; cursor: crosshair }
+.band { position: relative; display: flex; width: 100%; height: 2.75rem; padding-block: .875rem; direction: ltr; cursor: crosshair }
 .run { background: var(--fill); min-width: 2px }
 .run, .pin, .pump-line { print-color-adjust: exact }
 .run:not(.run + .run) { border-top-left-radius: 4px; border-bottom-left-radius: 4px }
@@ -15,8 +15,11 @@
 .pin { width: .75rem; height: .75rem; border: 2px solid var(--ink); border-radius: 50%; background: var(--ink) }
 .pin.is-unchecked { background: var(--background) }
 .pin.is-wrong { border-radius: 1px; rotate: 45deg }
-.band .pin { position: absolute; top: 50%; translate: -50% -50%; outline: 2px solid var(--background) }
-.pump-line { position: absolute; inset-block: -1.2rem; width: 2px; translate: -50%; background: var(--foreground); pointer-events: none }
+
+/* Pins stand beside the band, so that a cluster can't hide its color. Objections have the lower edge to themselves. */
+.band .pin { position: absolute; top: 1px; translate: -50% }
+.band .pin.is-wrong { top: auto; bottom: .125rem; width: .6rem; height: .6rem }
+.pump-line { position: absolute; inset-block: -.6rem; width: 2px; translate: -50%; background: var(--foreground); pointer-events: none }
 
 .ruler { position: relative; height: 1.5rem; direction: ltr; font-size: .75rem; font-weight: 400; font-variant-numeric: tabular-nums; color: var(--muted-foreground) }
 .ruler > * { position: absolute; top: 0; translate: -50%; line-height: 1.1rem }
@@ -31,6 +34,6 @@
 .legend .run { width: 1.6rem; height: .8rem }
 
 @media (max-width: 767px) {
-  .pump-line { inset-block: -.25rem }
+  .pump-line { inset-block: .5rem }
   .ruler > span:nth-child(odd) { display: none }
 }
