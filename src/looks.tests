@@ -1,5 +1,5 @@
 // What can be seen, on the screen and on paper. The tests that measure things run in Chromium.
-import test_tabs { BrowserTab, css }
+import test_tabs { BoundingBox, BrowserTab, css }
 import server/scenarios
 import ../share/findings { Finding, Subject }
 import ./helpers { log_change, objected_works }
@@ -54,5 +54,17 @@ test "wherever changes fall, no pin covers the band, and no other kind covers an
       expect (objections + others).all(pin => not runs.any(run => pin.overlaps(run)))
       expect others.all(pin => not objections.any(objection => pin.overlaps(objection)))
     }
+  })
+}
+
+fn fits_across(inner: BoundingBox, outer: BoundingBox) -> Bool {
+  outer.x <= inner.x and inner.x + inner.width <= outer.x + outer.width
+}
+
+test "the ruler shows all twelve digits of the last pump" with test_tabs {
+  play(() => {
+    tab = objected_works().0.wren.open_tab("/?pump=999999999999")
+    expect tab.texts(css(".ruler b")) == ["999999999999"]
+    expect fits_across(tab.bounding_box(css(".ruler b")), tab.bounding_box(css("th.band-cell")))
   })
 }
