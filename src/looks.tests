@@ -68,3 +68,22 @@ test "the ruler shows all twelve digits of the last pump" with test_tabs {
     expect fits_across(tab.bounding_box(css(".ruler b")), tab.bounding_box(css("th.band-cell")))
   })
 }
+
+test "no label on the ruler is cut off, whatever its length and wherever it falls" with test_tabs {
+  set_time_limit(2m)
+  play(() => {
+    tab = objected_works().0.wren.open_tab("/")
+    tab.resize(each(800, 1280), 800)
+    for low in [1_000, 100_000_000, 999_999_998_000] {
+      for pump in [low, low + 500, low + 1_000] {
+        tab.type("Pump serial number", "{pump}")
+        tab.click("Look up")
+        tab.type("First serial shown", "{low}")
+        tab.type("Last serial shown", "{low + 1_000}")
+        cell = tab.bounding_box(css("th.band-cell"))
+        expect tab.bounding_boxes(css(".ruler *")).all(label => fits_across(label, cell))
+        expect fits_across(tab.bounding_box(css(".pump-line")), tab.bounding_box(css(".ruler b")))
+      }
+    }
+  })
+}
