@@ -21,10 +21,14 @@
 .band .pin.is-wrong { top: auto; bottom: .125rem; width: .6rem; height: .6rem }
 .pump-line { position: absolute; inset-block: -.6rem; width: 2px; translate: -50%; background: var(--foreground); pointer-events: none }
 
-.ruler { position: relative; height: 1.5rem; direction: ltr; font-size: .75rem; font-weight: 400; font-variant-numeric: tabular-nums; color: var(--muted-foreground) }
-.ruler > * { position: absolute; top: 0; translate: -50%; line-height: 1.1rem }
-.ruler > span::after { content: ""; position: absolute; left: 50%; top: 100%; height: .3rem; border-left: 1px solid }
-.ruler > b { padding: .1rem .9rem; border-radius: 4px; background: var(--foreground); color: var(--background) }
+.ruler { position: relative; container-type: inline-size; height: 1.5rem; direction: ltr; font-size: .75rem; font-weight: 400; font-variant-numeric: tabular-nums; color: var(--muted-foreground) }
+.ruler > * { position: absolute; top: 0; left: calc(var(--at) * 1%); line-height: 1.1rem }
+.ruler > span { width: 0 }
+.ruler > span::after { content: ""; position: absolute; left: 0; top: 100%; height: .3rem; border-left: 1px solid }
+
+/* A label is centered on its place, unless that would put it more than 1.25rem past an end of the ruler. */
+.ruler :is(small, b) { display: block; width: max-content; font-size: inherit; translate: clamp(var(--at) * -1cqw - 1.25rem, -50%, (100 - var(--at)) * 1cqw + 1.25rem - 100%) }
+.ruler > b { padding: .1rem .7rem; border-radius: 4px; background: var(--foreground); color: var(--background) }
 
 .example { display: grid; grid-template-columns: 5fr 3fr 2fr; gap: 3px; font-size: .8rem; color: var(--muted-foreground) }
 .example .run { height: 1.5rem; margin-bottom: .3rem }

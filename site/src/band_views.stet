@@ -11,9 +11,11 @@ pub fn axis_for(sections: [Standing]) -> Axis {
 
 pub view Ruler(axis: Axis, pump: Serial? = none) {
   <div class="ruler">
-    for tick in axis.ticks() key tick { <span style.left="{axis.offset(tick)}%">"{tick}"</span> }
+    for tick in axis.ticks() key tick {
+      <span style.--at={axis.offset(tick)}><small>"{tick}"</small></span>
+    }
     if pump is some(serial) and axis.has(serial) {
-      <b style.left="{middle_of(axis, serial)}%">"{serial}"</b>
+      <b style.--at={middle_of(axis, serial)}>"{serial}"</b>
     }
   </div>
 }
