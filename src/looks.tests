@@ -1,9 +1,11 @@
 // What can be seen, on the screen and on paper. The tests that measure things run in Chromium.
+import calls { Seen }
 import test_tabs { BoundingBox, BrowserTab, css }
 import server/scenarios
 import ../share/findings { Finding, Subject }
 import ./helpers { log_change, objected_works }
 import ./main { play }
+import ./sections
 import ./verdicts { Answer }
 
 with scenarios
@@ -85,5 +87,20 @@ test "no label on the ruler is cut off, whatever its length and wherever it fall
         expect fits_across(tab.bounding_box(css(".pump-line")), tab.bounding_box(css(".ruler b")))
       }
     }
+  })
+}
+
+test "a pump's report gives each verdict's date, even for a retired section" with test_tabs {
+  play(() => {
+    (works, _) = objected_works()
+    if each(false, true) {
+      works.wren.send(Server.sections.retire(works.section, Seen.of(1), "Moved"))
+    }
+
+    tab = works.wren.open_tab("/pumps/5000")
+    expect tab.texts(css(".objection small")) == ["Eli, Mar 1, 2027, 9:00 AM"]
+    scenarios.move_clock(48h)
+    tab.reload()
+    expect tab.texts(css(".objection small")) == ["Eli, Mar 1, 2027, 9:00 AM"]
   })
 }
