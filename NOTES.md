@@ -55,6 +55,7 @@ And the rest:
 - Renumbering is no revision: verdicts stay, and an open check-in is accepted. Any change to the number is recorded, even of its case or of a stray space that an earlier release saved.
 - A retired section is off the board, the counts and To do, but keeps its number. A pump's report lists it under a heading of its own if it's wrong for that pump, with its objections. To answer one, the section has to be restored.
 - Pins stand above their band, apart from objections', which are below it. Objections that are too close to tell apart run together, until the board is zoomed.
+- A pump's report is for printing, so it gives a verdict's date and time. The other screens say how long ago it was.
 - Until a pump is entered, the board shows how the manual stands for the newest pumps, which have every change.
 - No two sections share a number, and no two parts share a part number, whatever its case.
 - Parts may share a name, so a part is always shown with its number.

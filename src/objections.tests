@@ -42,8 +42,8 @@ test "after a stray space, the objection waits for an engineer, who needs a note
     reword(works.wren, works.section, "Tighten to 20 Nm. ")
     expect band_of(works) == "Unchecked up to 4999 · Wrong from 5000"
     (note, small_print) = reason_for_5000(works.wren)
-    expect note == "It has no spring now." and small_print.starts_with("Eli, ")
-    expect small_print.ends_with(" · The section has been revised since")
+    expect note == "It has no spring now."
+    expect small_print == "Eli, Mar 1, 2027, 9:00 AM · The section has been revised since"
     expect (to_do_count(works.wren), to_do_count(eva)) == (0, 1)
 
     expect vouch(eva, works.section, [still_right(:original), still_right(:change(1))]) fails e
@@ -64,8 +64,7 @@ test "an objection that's made again on the rewrite goes back to the writer" wit
     ])
     expect band_of(works) == "Confirmed up to 4999 · Wrong from 5000"
     (note, small_print) = reason_for_5000(works.wren)
-    expect note == "It needs a puller." and small_print.starts_with("Eva, ")
-    expect not small_print.contains("revised")
+    expect note == "It needs a puller." and small_print == "Eva, Mar 1, 2027, 9:00 AM"
     expect (to_do_count(works.wren), to_do_count(eva)) == (1, 0)
   })
 }
@@ -97,7 +96,7 @@ test "an objection over a withdrawn change is for the writer and the engineers a
     eva.send(Server.changes.withdraw(1, "It was never built."))
     expect band_of(works) == "Confirmed up to 4999 · Wrong from 5000"
     (_, small_print) = reason_for_5000(works.wren)
-    expect small_print.ends_with(" · DC-1 was withdrawn") and not small_print.contains("revised")
+    expect small_print == "Eli, Mar 1, 2027, 9:00 AM · DC-1 was withdrawn"
     expect (to_do_count(works.wren), to_do_count(eva)) == (1, 1)
 
     tab = works.eli.open_tab("/to-do")

@@ -1,4 +1,5 @@
 // How a step in the design, and an engineer's verdict on it, are shown.
+import locale
 import widgets/relative_time { RelativeTime }
 import ../../share/bands { Status }
 import ../../share/checks { Check, SignedVerdict }
@@ -14,13 +15,13 @@ pub view CheckBadge(status: Status) {
   <StatusBadge status={status} label={verdict_label(status)}/>
 }
 
-pub view CheckList(checks: List<Check>) {
+pub view CheckList(checks: List<Check>, is_for_paper: Bool = false) {
   <ul class="checks">
     for check in checks {
       <li>
         <CheckHeading check={check}/>
         if check.verdict is some(verdict) {
-          <VerdictNote verdict={verdict} remark={remark_on(check)}/>
+          <VerdictNote verdict={verdict} remark={remark_on(check)} is_for_paper={is_for_paper}/>
         }
       </li>
     }
@@ -56,11 +57,17 @@ pub fn remark_on(check: Check) -> Text {
   remark
 }
 
-pub view VerdictNote(verdict: SignedVerdict, remark: Str = "") {
+pub view VerdictNote(verdict: SignedVerdict, remark: Str = "", is_for_paper: Bool = false) {
   <div class="verdict" class.objection={verdict.finding is :needs_rewrite}>
     if not verdict.note.is_blank() { <p>{verdict.note}</p> }
     <small class="muted">
-      "{verdict.engineer}, " <RelativeTime at={verdict.at} is_past={true}/>{remark}
+      "{verdict.engineer}, "
+      if is_for_paper {
+        {locale.date_time(verdict.at)}
+      } else {
+        <RelativeTime at={verdict.at} is_past={true}/>
+      }
+      {remark}
     </small>
   </div>
 }

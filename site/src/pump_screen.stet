@@ -81,7 +81,7 @@ view ReportEntry(section: Standing, reasons: List<Check>) {
     if reasons.is_empty() {
       <p class="muted">{section.band.describe()}</p>
     } else {
-      <CheckList checks={reasons}/>
+      <CheckList checks={reasons} is_for_paper={true}/>
     }
   </div>
 }
