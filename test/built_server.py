@@ -1,0 +1,59 @@
+"""Starts the built server for a script, and calls it as a person's browser would."""
+import json
+import os
+import re
+import subprocess
+import time
+import urllib.error
+import urllib.request
+
+URL = os.environ["URL"]
+PASSWORD = "a-long-test-password"
+
+
+def wait_for(condition):
+    for _ in range(300):
+        if found := condition():
+            return found
+        time.sleep(0.1)
+    raise TimeoutError(condition.__name__)
+
+
+def is_up():
+    try:
+        return urllib.request.urlopen(f"{URL}/healthz", timeout=5).status == 200
+    except OSError:
+        return False
+
+
+def start():
+    settings = {"ADMIN_EMAIL": "admin@example.com", "ADMIN_PASSWORD": PASSWORD, "SMTP": "log"}
+    with open("server.log", "a") as log:
+        return subprocess.Popen([os.environ["PROGRAM"]], env=os.environ | settings, stdout=log, stderr=log)
+
+
+class Person:
+    def __init__(self):
+        self.browser = urllib.request.build_opener(urllib.request.HTTPCookieProcessor())
+
+    def call(self, path, **arguments):
+        headers = {"content-type": "application/json", "origin": URL}
+        request = urllib.request.Request(f"{URL}/_calls/{path}", json.dumps(arguments).encode(), headers)
+        try:
+            return json.loads(self.browser.open(request, timeout=30).read() or "null")
+        except urllib.error.HTTPError as refusal:
+            raise AssertionError(f"{path}: {refusal.code} {refusal.read()}") from None
+
+
+def mailed_code():
+    with open("server.log") as log:
+        return re.search(r"/reset#([\w.-]+)", log.read())
+
+
+def sign_in():
+    writer, engineer = Person(), Person()
+    writer.call("account/sign_in", email="admin@example.com", password=PASSWORD)
+    writer.call("people/invite", name="Eli", email="eli@example.com", role="engineer")
+    engineer.call("reset/set_password", code=wait_for(mailed_code)[1], password=PASSWORD)
+    engineer.call("account/sign_in", email="eli@example.com", password=PASSWORD)
+    return writer, engineer
