@@ -157,9 +157,40 @@ pub fn State.last_words(self, _user: User, section_id: Str) -> Map<Subject, Last
     }
   }
 
+  claim every subject: Subject {
+    vouching.is_objected_to(subject, result) == @objection_stands(section_id, subject)
+  }
+
+  // Going from the newest saves copying those that have been superseded.
   var found = Map<Subject, LastWord>()
-  for (key, verdict) in @verdicts.all().under(section_id).to_list() {
-    found[verdict.subject] = LastWord { verdict, revision: key.1 }
+  for row in @verdicts.all().under(section_id).reversed() {
+    invariant every subject, last in found {
+      @is_last_word(section_id, last.revision, subject, last.verdict.finding)
+    }
+
+    invariant every key: (Text, Int, Int) {
+      if key.0 == section_id and @verdicts.row(key) is some(it) {
+        found.has(it.subject) or _rest.rows_left().has(key)
+      }
+    }
+
+    subject = row.read(it => it.subject)
+    if found.has(subject) { continue }
+    last = LastWord { verdict: row.value(), revision: row.key().1 }
+
+    // The walk has passed every later verdict, and none was on this subject.
+    prove row.key().0 == section_id
+    prove @verdicts.row(row.key()) == last.verdict
+    prove every later: (Text, Int, Int) {
+      if _rest.rows_left().has(later) { later <= row.key() }
+    }
+
+    prove every later: (Text, Int, Int) {
+      if later.0 == section_id and later > row.key() { @verdicts.row(later)?.subject != subject }
+    }
+
+    prove @is_last_word(section_id, last.revision, subject, last.verdict.finding)
+    found[subject] = last
   }
 
   found

@@ -90,20 +90,90 @@ pub proof fn no_change_slips_by(db: State, id: Text, number: Int, serial: Serial
   }
 }
 
-// Whatever a save does within the rules, a section that's wrong for a pump stays so, unless that
-// save has a clearance by an engineer who didn't write the section.
+// Nobody is told to trust a section on a pump that an objection covers, whatever has become of the
+// section's text, its parts or the change.
+pub proof fn no_objection_slips_by(db: State, id: Text, number: Int, serial: Serial) {
+  claim if db.objection_stands(id, :original) { db.status_for(id, serial) is :wrong }
+  claim if db.objection_stands(id, :change(number))
+      and db.changes.row(number) is some(change)
+      and change.first_serial <= serial {
+    db.status_for(id, serial) is :wrong
+  }
+
+  prove db.has_to_clear(id, :original, serial)
+  prove if db.objection_stands(id, :change(number))
+      and db.changes.row(number) is some(change)
+      and change.first_serial <= serial {
+    db.has_to_clear(id, :change(number), serial)
+  }
+}
+
+// No verdict is altered, no change moves, and a new verdict is from an engineer who didn't write
+// the section. `State.rules` has that proved of every save.
+spec fn keeps_the_evidence(before: State, after: State, tx: Tx) -> Bool {
+  keeps_serials = every number: Int {
+    if before.changes.row(number) is some(change) {
+      after.changes.row(number)?.first_serial == change.first_serial
+    }
+  }
+
+  keeps_serials and every key: (Text, Int, Int) {
+    if after.verdicts.row(key) != before.verdicts.row(key) {
+      before.verdicts.row(key) is none
+        and may(tx, :vouch)
+        and after.verdicts.row(key) is some(verdict)
+        and after.sections.row(key.0) is some(section)
+        and not section.writer_ids.has(verdict.engineer_id)
+    }
+  }
+}
+
+// So whatever else a save does, a section that's wrong for a pump stays so, unless that save has a
+// verdict that ends an objection, by an engineer who didn't write the section.
 pub proof fn wrong_until_answered(before: State, after: State, tx: Tx, id: Text, serial: Serial) {
-  require changes_are_signed(before, after, tx)
-  require verdicts_are_signed(before, after, tx) and verdicts_are_independent(before, after, tx)
+  require keeps_the_evidence(before, after, tx)
 
   claim if before.status_for(id, serial) is :wrong and after.status_for(id, serial) is not :wrong {
     may(tx, :vouch) and any key: (Text, Int, Int) {
       key.0 == id
         and before.verdicts.row(key) is none
         and after.verdicts.row(key) is some(verdict)
-        and verdict.finding is :still_right
+        and before.objection_stands(id, verdict.subject)
+        and not after.objection_stands(id, verdict.subject)
         and after.sections.row(id) is some(section)
         and not section.writer_ids.has(verdict.engineer_id)
+    }
+  }
+
+  prove every subject: Subject {
+    if before.has_to_clear(id, subject, serial) and after.objection_stands(id, subject) {
+      after.has_to_clear(id, subject, serial)
+    }
+  }
+
+  prove every subject: Subject {
+    if before.objection_stands(id, subject) and not after.objection_stands(id, subject) {
+      any key: (Text, Int, Int) {
+        key.0 == id
+          and before.verdicts.row(key) is none
+          and after.verdicts.row(key)?.subject == subject
+      }
+    }
+  } by {
+    ends_by_a_verdict(before, after, id, subject)
+  }
+}
+
+proof fn ends_by_a_verdict(before: State, after: State, id: Text, subject: Subject) {
+  require every key: (Text, Int, Int) {
+    before.verdicts.row(key) is none or after.verdicts.row(key) == before.verdicts.row(key)
+  }
+
+  claim if before.objection_stands(id, subject) and not after.objection_stands(id, subject) {
+    any key: (Text, Int, Int) {
+      key.0 == id
+        and before.verdicts.row(key) is none
+        and after.verdicts.row(key)?.subject == subject
     }
   }
 }

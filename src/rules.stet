@@ -91,11 +91,33 @@ fn verdicts_have_subjects(before: State, after: State) -> Bool {
   })
 }
 
+// A check-in asks `last_words` instead, so a slip in either would be noticed.
 fn State.has_objection(self, section_id: Str, subject: Subject) -> Bool {
   claim result == @objection_stands(section_id, subject)
 
   for row in @verdicts.all().under(section_id).reversed() {
-    if row.read(it => it.subject == subject) { return row.read(it => it.finding is :needs_rewrite) }
+    invariant every key: (Text, Int, Int) {
+      if key.0 == section_id and @verdicts.row(key)?.subject == subject {
+        _rest.rows_left().has(key)
+      }
+    }
+
+    if row.read(it => it.subject != subject) { continue }
+    finding = row.read(it => it.finding)
+
+    // The walk has passed every later verdict, and none was on this subject.
+    prove row.key().0 == section_id
+    prove @verdicts.row(row.key()) is some(it) and it.subject == subject and it.finding == finding
+    prove every later: (Text, Int, Int) {
+      if _rest.rows_left().has(later) { later <= row.key() }
+    }
+
+    prove every later: (Text, Int, Int) {
+      if later.0 == section_id and later > row.key() { @verdicts.row(later)?.subject != subject }
+    }
+
+    prove @is_last_word(section_id, row.key().1, subject, finding)
+    return finding is :needs_rewrite
   }
 
   false

@@ -155,6 +155,11 @@ pub State is saved_state.Stored {
       deeds_are_recorded(before, after),
     )
     proved require kept_history
+
+    // From this, `wrong_until_answered` shows that only an engineer's verdict ends a warning.
+    if not tx.skips_proof {
+      proved require keeps_the_evidence(before, after, tx)
+    }
   }
 
   // These are tested and proved in the same way. A release also tests them on the rows that it

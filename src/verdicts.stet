@@ -1,6 +1,7 @@
 // Checking in: an engineer's verdicts on one revision of a section.
 import calls { Seen }
 import server/backend { Tx, User }
+import ../share/bands { last_serial }
 import ../share/findings { Finding, Subject }
 import ./records { Verdict }
 import ./state { permit, State }
@@ -45,7 +46,9 @@ export mutation check_in(
 
   part_ids = db.revision(user, id, opened).wording.part_ids
   points = vouching.checkpoints(section, part_ids, db.all_changes(user), db.last_words(user, id))
+  prove every point in points { db.has_to_clear(id, point.subject, point.first_serial) }
   check_answers(answers, points)
+  prove every answer in answers { db.has_to_clear(id, answer.subject, last_serial) }
   db.add_verdicts(id, opened, answers.map(answer => sign(answer, tx)))
 }
 
