@@ -79,10 +79,9 @@ export query report(user: User, db: State, serial: Serial) -> Report {
     }
   }
 
-  Report {
-    sections: listed(user, db, is_retired: false),
-    retired: listed(user, db, is_retired: true).filter(it => it.band.at(serial) is :wrong),
-  }
+  // These come first, so that those which aren't wrong are freed before the rest are worked out.
+  warnings = listed(user, db, is_retired: true).filter(it => it.band.at(serial) is :wrong)
+  Report { sections: listed(user, db, is_retired: false), retired: warnings }
 }
 
 // Gives the sections in the manual's order, where 4.9 comes before 4.10.

@@ -22,11 +22,32 @@ def fill(writer, engineer):
         engineer.call("verdicts/check_in", id=section["id"], opened=1, verdict_count=0, answers=answers)
 
 
+def retire_a_wrong_section(writer, engineer):
+    """It has an objection over every change, and then loses all but one of its parts."""
+    parts = sorted(part["id"] for part in writer.call("parts/list"))
+    was = {"number": "old", "title": "A section", "part_ids": parts, "text": "Words"}
+    section_id = writer.call("sections/add", typed=was)
+
+    def object_to_everything(revision):
+        checks = engineer.call("history/of_section", id=section_id)["standing"]["checks"]
+        answers = [{"subject": check["subject"], "finding": "needs_rewrite", "note": "x" * 500} for check in checks]
+        engineer.call("verdicts/check_in", id=section_id, opened=revision, verdict_count=0, answers=answers)
+
+    object_to_everything(1)
+    writer.call("sections/revise", id=section_id, change={"was": was, "now": was | {"part_ids": parts[:1]}}, note="")
+    object_to_everything(2)
+    writer.call("sections/retire", id=section_id, revision=2, reason="泵" * 300)
+
+
 def check(engineer):
     # Serial 5000 is where part 0 changes for the third time, and each later part follows by 10.
     doubts = [section["band"]["unconfirmed_from"] for section in engineer.call("standing/all")]
     assert doubts == [5000 + 10 * n for n in range(SECTIONS)], doubts
     assert engineer.call("to_do/count") == SECTIONS
+    report = engineer.call("standing/report", serial=1)
+    assert len(report["sections"]) == SECTIONS
+    [retired] = report["retired"]
+    assert [check["status"] for check in retired["checks"]] == ["wrong"] * (CHANGES + 1)
     for query in ["standing/all", "to_do/count", "change_log/list", "parts/with_uses"]:
         began = time.monotonic()
         engineer.call(query)
@@ -38,6 +59,7 @@ try:
     wait_for(is_up)
     writer, engineer = sign_in()
     fill(writer, engineer)
+    retire_a_wrong_section(writer, engineer)
     server.kill()
     server.wait()
     server = start()
