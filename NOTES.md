@@ -1,13 +1,13 @@
 # Notes
 
 ## Open questions
-There are none.
+- **Should a report give a section's earlier numbers?** It gives only today's number and title. So if a writer renumbers a wrong 4.2 as 4.3, a fitter whose printed manual says 4.2 may miss the warning, or find another section under that number. The history shows the change. The alternative is to add "formerly 4.2" to the report.
 
 ## Rules that always hold
 Who may do what:
 - A visitor sees nothing. People get in only by an admin's invitation.
 - Everyone who is signed in sees the whole manual, its changes and its verdicts. A reader can do no more.
-- Only writers and admins add, revise and retire sections.
+- Only writers and admins add, revise, renumber, retire and restore sections.
 - Only engineers log and withdraw changes, and give verdicts. An admin can't.
 - An engineer-writer does both jobs. Everyone but a reader can add a part or correct one.
 - Only admins give roles, and see other people's email addresses.
@@ -31,7 +31,7 @@ The owner has decided these:
 - A section isn't confirmed for any pump until an engineer has cleared it against the original design. Otherwise a writer could confirm their own section by taking a part off its list.
 - A clearance ends with its revision, even if that only mends a typo, since nobody has read the new words.
 - One text has to be true of old and new pumps alike, for now. So clearing a later change doesn't mend an earlier objection.
-- If engineers disagree, the latest verdict stands, and whoever overturns an objection has to say why.
+- If engineers disagree, the latest verdict stands, and whoever clears an objection has to say why, on any revision.
 - A withdrawal doesn't count for a section that its engineer writes later. Another engineer has to clear that section for the change, even if it was an honest typo.
 - Admins are trusted. One could invite a second address of their own as an engineer, under any name, and only the People screen would show it.
 - A part's number can be corrected only until a section or a change names the part. A typo that's found later takes a new part, with its sections revised and its changes logged again.
@@ -42,7 +42,7 @@ The owner has decided these:
 And the rest:
 - An objection, which is a verdict that asks for a rewrite, stands until a later verdict on the same section and the same change, or original design. It outlasts revisions, its part leaving the list, and its change being withdrawn.
 - While it stands, the section is wrong from that change's first serial, or for every pump if it's to the original design. If a section is neither wrong nor confirmed, it's unchecked.
-- An objection takes a note that says what's wrong, and clearing one takes a note too.
+- An objection takes a note that says what's wrong.
 - Wherever an objection is shown as a reason, it says if the section has been revised since, or the change withdrawn.
 - An objection to an earlier revision, or over a withdrawn change, is on the To do of each engineer who may check in. Writers are asked to rewrite only for an objection to the latest revision. Otherwise their section is waiting for an engineer.
 - A check-in is saved whole or not at all. It's stopped once if another engineer has checked in on that section meanwhile.
