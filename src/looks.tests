@@ -3,7 +3,7 @@ import calls { Seen }
 import test_tabs { BoundingBox, BrowserTab, css }
 import server/scenarios
 import ../share/findings { Finding, Subject }
-import ./helpers { log_change, objected_works }
+import ./helpers { Works, log_change, objected_works }
 import ./main { play }
 import ./sections
 import ./verdicts { Answer }
@@ -29,25 +29,34 @@ test "a cluster of pins hides neither an objection's pin nor the band's red" wit
   })
 }
 
-type CloseSerial = Int where 4990 <= it <= 5010
+fn add_pin(works: Works, serial: Int, finding: Finding?) {
+  subject = Subject.change(log_change(works.eli, works.seal, serial))
+  if finding is some(given) {
+    helpers.vouch(works.eli, works.section, [Answer { subject, finding: given, note: "Why" }])
+  }
+}
 
-test "wherever changes fall, no pin covers the band, and no other kind covers an objection's" (
-  pins: [(CloseSerial, Finding?); 6],
-  is_phone: Bool,
-) with test_tabs {
-  set_time_limit(5m)
+test "however close changes fall, no pin covers the band, and no other kind covers an objection's"
+    with test_tabs {
+  set_time_limit(2m)
   play(() => {
     (works, _) = objected_works()
-    _ = log_change(works.eli, works.seal, 9000)
-    for (serial, finding) in pins {
-      subject = Subject.change(log_change(works.eli, works.seal, serial))
-      if finding is some(given) {
-        helpers.vouch(works.eli, works.section, [Answer { subject, finding: given, note: "Why" }])
+    findings: List<Finding?> = [none, some(:still_right), some(:needs_rewrite)]
+
+    // Each pair of verdicts, in both orders, is on the same pump, on neighbors, and nearly apart.
+    var start = 1_000
+    for gap in [0, 1, 40] {
+      for first in findings {
+        for second in findings {
+          add_pin(works, start, first)
+          add_pin(works, start + gap, second)
+          start += 300
+        }
       }
     }
 
     tab = works.wren.open_tab("/")
-    if is_phone { tab.resize(390, 800) }
+    if each(false, true) { tab.resize(390, 800) }
     for address in [Text("/"), "/sections/{works.section}"] {
       tab.visit(address)
       runs = tab.bounding_boxes(css(".band .run"))
