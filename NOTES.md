@@ -1,7 +1,8 @@
 # Notes
 
 ## Open questions
-- **Should a report give a section's earlier numbers?** It gives only today's number and title. So if a writer renumbers a wrong 4.2 as 4.3, a fitter whose printed manual says 4.2 may miss the warning, or find another section under that number. The history shows the change. The alternative is to add "formerly 4.2" to the report.
+- **Should a withdrawal by a new writer unsettle a section's other wordings?** Writers belong to the whole section, and nobody's withdrawal counts for their own section. So if Bo withdraws a seal change and later writes one wording of 4.2, the change counts again for every wording that lists the seal, and pumps outside Bo's can go from confirmed to unchecked. Their words and verdicts stay as they were. The alternative is to count it only for the wordings that Bo wrote.
+- **Should a wording that was started by mistake be removable?** Today it isn't, and its first serial can't be moved. A writer can give it the same words as its neighbor, but each is still checked separately.
 
 ## Rules that always hold
 Who may do what:
@@ -13,12 +14,15 @@ Who may do what:
 - Only admins give roles, and see other people's email addresses.
 
 What the board promises:
+- Every pump has exactly one wording of each section. Writing or checking a wording never changes the words or verdicts of a pump outside it.
+- Starting a wording never takes a warning off a pump, or adds one.
 - Once a section is wrong for a pump, only a later verdict, by an engineer who didn't write it, changes that or takes it off that pump's report.
-- A section is confirmed for a pump only when its latest revision has been cleared for the original design and every change that counts up to that pump, and no objection stands for that pump.
+- A section is confirmed for a pump only when the very words shown for that pump have been cleared for the original design and every change that counts up to that pump, and no objection stands for that pump.
 - Nobody gives a verdict on a section that they wrote any revision of, whatever their role is now.
 - Nobody withdraws a change to a part that one of their own sections describes or ever did, even a retired one.
-- A verdict is refused if the section was revised after the engineer opened it.
-- A verdict is about the original design, or a change that was already logged, and that counts for that revision's parts or has an objection standing over it.
+- A verdict is refused if any wording of the section was revised after the engineer opened it.
+- A verdict is on a wording's latest revision, and speaks for just the pumps that the wording has at the time.
+- A verdict is about the original design, or a change that was already logged, that the wording's last pump has, and that counts for the wording's parts or has an objection standing over it.
 - A retired section takes no revisions or verdicts until it's restored.
 - Nobody writes, logs or vouches under someone else's account.
 - Each retiring, restoring and renumbering is recorded under its maker's own account, and the record is never altered or removed.
@@ -30,7 +34,17 @@ What the board promises:
 The owner has decided these:
 - A section isn't confirmed for any pump until an engineer has cleared it against the original design. Otherwise a writer could confirm their own section by taking a part off its list.
 - A clearance ends with its revision, even if that only mends a typo, since nobody has read the new words.
-- One text has to be true of old and new pumps alike, for now. So clearing a later change doesn't mend an earlier objection.
+- A section has one or more wordings, each with its own title, parts and text. The first begins at serial 1, and each runs until the next begins. The number, retirement and writers belong to the whole section, and its revisions are numbered in one sequence.
+- A writer opens a wording, and revises it or starts a new one from a serial within it, other than its first. The new one takes over the rest of the range, and has to differ in its title, parts or text. Either save is a revision, and ends the clearances of just the pumps that get the new words.
+- A save is refused, and what was typed is kept, if the wording's range has changed since it was opened.
+- A check-in is on one wording. Its checks are the original design, and each change up to its last pump that counts for its parts or has an objection standing. For a later wording, those that its first pump already has are grouped under "Built in by serial 5000".
+- A new wording inherits every objection that stands for any of its pumps, as revised since. Each wording's is then answered separately. One that no longer reaches any of a wording's pumps leaves its checks.
+- A band marks where each later wording begins, and may improve there. Its description joins neighboring runs of the same status.
+- The board and a report give the title and parts of that pump's wording. The board's search and the list of parts go by every wording.
+- A section's screen shows each wording with its range and checks. Its history gives each revision's first serial, and compares it with the revision that it was written from.
+- To do and a change's screen list wordings, with their ranges, but counts are of sections. To do shows three rows for a wording, and says how many more there are. There and on a report, objections come first.
+- A report links to that pump's own manual, which is dated and fit to print. The report's retired warnings come first, with no text. Then comes every section that isn't retired, in order, with its status and objections above the pump's text.
+- A report and a pump's manual give a section's recorded earlier numbers, once each, oldest first, leaving out its present one.
 - If engineers disagree, the latest verdict stands, and whoever clears an objection has to say why, on any revision.
 - A withdrawal doesn't count for a section that its engineer writes later. Another engineer has to clear that section for the change, even if it was an honest typo.
 - Admins are trusted. One could invite a second address of their own as an engineer, under any name, and only the People screen would show it.
@@ -40,22 +54,26 @@ The owner has decided these:
 - A serial number is a whole number from 1 up, in the order that pumps are built. There's one run of them, and one manual.
 
 And the rest:
-- An objection, which is a verdict that asks for a rewrite, stands until a later verdict on the same section and the same change, or original design. It outlasts revisions, its part leaving the list, and its change being withdrawn.
-- While it stands, the section is wrong from that change's first serial, or for every pump if it's to the original design. If a section is neither wrong nor confirmed, it's unchecked.
+- An objection, which is a verdict that asks for a rewrite, stands for a pump until a later verdict on that pump's wording and the same change, or original design. It outlasts revisions, its part leaving the list, and its change being withdrawn.
+- While it stands, the wording is wrong from that change's first serial, or for all its pumps if it's to the original design. Clearing a later change doesn't mend it. If a section is neither wrong nor confirmed, it's unchecked.
 - An objection takes a note that says what's wrong.
-- Wherever an objection is shown as a reason, it says if the section has been revised since, or the change withdrawn.
-- An objection to an earlier revision, or over a withdrawn change, is on the To do of each engineer who may check in. Writers are asked to rewrite only for an objection to the latest revision. Otherwise their section is waiting for an engineer.
-- A check-in is saved whole or not at all. It's stopped once if another engineer has checked in on that section meanwhile.
-- Every standing objection has a row at check-in, and is answered on the latest revision. Once it's cleared, a change that no longer counts leaves the section's checks.
-- A change that was logged by mistake is withdrawn, with a reason, and then doesn't count, except for the sections of whoever withdrew it. Its screen still lists each section with an objection over it.
+- Wherever an objection is shown as a reason, it says if its wording has been revised since, or the change withdrawn.
+- An objection to an earlier revision, or over a withdrawn change, is on the To do of each engineer who may check in. Writers are asked to rewrite only for an objection to a wording's latest revision. Otherwise their section is waiting for an engineer.
+- A check-in is saved whole or not at all. It's stopped once if another engineer has checked in on that section meanwhile, whichever wording that was on.
+- Every standing objection has a row at check-in, and is answered on the wording's latest revision. Once it's cleared, a change that no longer counts leaves the wording's checks.
+- A change that was logged by mistake is withdrawn, with a reason, and then doesn't count, except for the sections of whoever withdrew it. Its screen still lists each wording with an objection over it.
 - Any writer may revise any section, and so becomes one of its writers.
+- The editor suggests the serial of each change that's objected over, if a new wording could start there. If the range changes while it's open, the writer can carry what they typed over to the new range.
+- The log counts a section as cleared for a change once all of its wordings that the change involves are.
 - A writer's note goes with a revision. It's refused if the title, parts and text are unchanged.
 - Retiring takes a reason, of up to 300 characters. It's refused if the section is already retired, and restoring one that isn't does nothing.
 - A section's history has the newest first. It shows each retirement with its reason, each restoring, and each renumbering with both numbers, all with who and when. Those from before it kept them stay unrecorded.
 - Renumbering is no revision: verdicts stay, and an open check-in is accepted. Any change to the number is recorded, even of its case or of a stray space that an earlier release saved.
 - A retired section is off the board, the counts and To do, but keeps its number. A pump's report lists it under a heading of its own if it's wrong for that pump, with its objections. To answer one, the section has to be restored.
+- Earlier numbers that differ only in case, or by a stray space, count as one.
+- A change has one pin on a band, which shows how the wording at that serial stands against it.
 - Pins stand above their band, apart from objections', which are below it. Objections that are too close to tell apart run together, until the board is zoomed.
 - A pump's report is for printing, so it gives a verdict's date and time. The other screens say how long ago it was.
-- Until a pump is entered, the board shows how the manual stands for the newest pumps, which have every change.
+- Until a pump is entered, the board shows how the manual stands for the newest pumps, which have every change. A section's screen is headed with their title too.
 - No two sections share a number, and no two parts share a part number, whatever its case.
 - Parts may share a name, so a part is always shown with its number.
