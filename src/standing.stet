@@ -1,16 +1,18 @@
 // How the sections stand, in the form that every screen shows.
+import unicode
 import extra/text_order
 import server/backend { User }
 import ../share/bands { Band, Serial, Status }
 import ../share/checks { Check, Objection, SignedVerdict, doubts_for }
 import ../share/findings { Finding, Subject }
-import ./records { Change, Section, Verdict }
+import ./records { Change, Event, Section, Verdict }
 import ./state { State }
 import ./vouching { Checkpoint }
 
 pub data Standing {
   key id: Text,
   number: Text,
+  former_numbers: List<Text>,
   title: Text,
   revision: Int,
   verdict_count: Int,
@@ -146,6 +148,7 @@ fn work_out(
   Standing {
     id,
     number: section.number,
+    former_numbers: former_numbers(section, db.events_of(user, id)),
     title: wording.title,
     revision: section.revision,
     verdict_count: db.verdict_count(user, id, section.revision),
@@ -157,6 +160,17 @@ fn work_out(
     band: vouching.band(section, wording.part_ids, changes, last_words),
     checks: described,
   }
+}
+
+// A printed manual may have any of these. They're told apart as sections' numbers are.
+fn former_numbers(section: Section, events: [Event]) -> List<Text> {
+  var numbers = List<Text>(), seen = Set.of([unicode.name_key(section.number)])
+  for event in events {
+    :renumbered(from, _) = event.deed else continue
+    if seen.add(unicode.name_key(from)) { numbers.push(unicode.trim(from)) }
+  }
+
+  numbers
 }
 
 fn describe(user: User, db: State, section: Section, part_ids: [Text], point: Checkpoint) -> Check {

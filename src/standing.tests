@@ -142,3 +142,24 @@ test "a report that's left open isn't dated before the news that it shows" with 
     expect tab.has_text(css("hgroup"), "10:00")
   })
 }
+
+test "a report gives a section's earlier numbers once each, oldest first, without its present one"
+    with test_tabs {
+  play(() => {
+    (works, _) = helpers.objected_works()
+    tab = works.wren.open_tab("/pumps/5000")
+    expect tab.count(css(".formerly")) == 0
+    for (number, former) in [
+      ("4.3", "4.2"), ("4.4", "4.2, 4.3"), ("4.2", "4.3, 4.4"), ("4a", "4.2, 4.3, 4.4"),
+      ("4A", "4.2, 4.3, 4.4"), ("5", "4.2, 4.3, 4.4, 4a"),
+    ] {
+      helpers.revise(works.wren, works.section, typed => { typed.number = number })
+      tab.reload()
+      expect reported(tab, "Wrong", ".formerly") == ["formerly {former}"]
+    }
+
+    works.wren.send(Server.sections.retire(works.section, Seen.of(1), "Moved"))
+    tab.reload()
+    expect reported(tab, "Retired", ".formerly") == ["formerly 4.2, 4.3, 4.4, 4a"]
+  })
+}

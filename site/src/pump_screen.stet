@@ -8,7 +8,7 @@ import ../../src/standing { Standing }
 import ./band_views { StatusIcon, tone_of }
 import ./check_views { CheckList }
 import ./layout { Shell }
-import ./pump_views { PumpForm, Tally }
+import ./pump_views { FormerNumbers, PumpForm, Tally }
 
 view PumpScreen(serial: Serial) at "/pumps/{serial}" in Shell {
   live report = await Server.standing.report(serial)
@@ -76,6 +76,7 @@ view ReportEntry(section: Standing, reasons: List<Check>) {
   <div class="report-entry">
     <div class="two-lines">
       <a href="/sections/{section.id}">"{section.number} {section.title}"</a>
+      <FormerNumbers section={section}/>
       <small>"Revision {section.revision}"</small>
     </div>
     if reasons.is_empty() {
