@@ -31,5 +31,11 @@ pub data SignedVerdict {
 // The reasons that a pump's report gives. `standing.reasons_fit_the_band` says what's proved of
 // them.
 pub fn doubts_for(serial: Serial, all: [Check]) -> List<Check> {
-  all.filter(check => check.first_serial <= serial and check.status is not :confirmed)
+  objections_first(
+    all.filter(check => check.first_serial <= serial and check.status is not :confirmed)
+  )
+}
+
+pub fn objections_first(all: [Check]) -> List<Check> {
+  all.sorted_by(check => check.status is not :wrong)
 }

@@ -128,3 +128,12 @@ pub fn objected_works() -> (Works, TestClient) {
   ])
   (works, invited("Eva", :engineer).0)
 }
+
+// As that, but the seal also changes at 1000, 2000, 3000 and 4000, and Wren has revised the
+// section.
+pub fn backlogged_works() -> (Works, TestClient) {
+  (works, eva) = objected_works()
+  for serial in [1000, 2000, 3000, 4000] { _ = log_change(works.eli, works.seal, serial) }
+  reword(works.wren, works.section, "Tighten to 22 Nm.")
+  (works, eva)
+}

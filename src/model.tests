@@ -349,9 +349,11 @@ fn compare_report(tab: BrowserTab, model: Model, pump: Int) {
   for status in Status.all {
     (group, indexes) = (".report[aria-label={status.label}]", model.with_status(status, pump))
     expect tab.texts(css("{group} .two-lines > a")) == model.headings(indexes)
-    doubts = indexes
-      .flat_map(n => model.lines(n))
-      .filter(it => it.first_serial <= pump and it.status is :wrong | :unchecked)
+    doubts = indexes.flat_map(n => {
+      built_in = model.lines(n).filter(it => it.first_serial <= pump)
+      built_in.filter(it => it.status is :wrong) + built_in.filter(it => it.status is :unchecked)
+    })
+
     expect tab.texts(css("{group} .checks .badge"))
       == doubts.map(it => Text(if it.status is :wrong { "Rewrite needed" } else { "No verdict" }))
     expect tab.texts(css("{group} .objection small"))

@@ -110,7 +110,7 @@ test "a pump's report groups the sections, and blames only changes that the pump
     tab.click("See why")
     expect reported(tab, "Wrong", ".two-lines > a") == ["4.2 Replacing the seal"]
     expect reported(tab, "Wrong", "strong")
-      == ["Seal (MS-200): Viton rings", "Seal (MS-200): Cartridge type"]
+      == ["Seal (MS-200): Cartridge type", "Seal (MS-200): Viton rings"]
     expect reported(tab, "Unchecked", ".two-lines > a") == ["1 Safety"]
     expect reported(tab, "Confirmed", ".two-lines > a") == ["4.10 Clearances"]
 

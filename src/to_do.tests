@@ -66,3 +66,27 @@ test "a screen that doesn't need the whole board opens even if the to-do count n
     expect scenarios.becomes_true(1m, () => tab.is_visible(button))
   })
 }
+
+test "To do has three rows, and a report has them all, with objections first" with test_tabs {
+  play(() => {
+    (works, eva) = helpers.backlogged_works()
+    tab = eva.open_tab("/to-do")
+    first_rows: List<Text> = [
+      "DC-1 · from serial 5000",
+      "The parts as they were first built",
+      "DC-2 · from serial 1000",
+    ]
+    expect tab.texts(css(".check-heading small")) == first_rows
+    expect tab.texts(css(".objection p")) == ["It has no spring now."]
+    expect tab.texts(css(".more")) == ["and 3 more"]
+
+    tab.visit("/pumps/5000")
+    expect tab.texts(css(".check-heading small"))[..3] == first_rows
+    expect tab.texts(css(".checks .badge"))
+      == ["Rewrite needed", "No verdict", "No verdict", "No verdict", "No verdict", "No verdict"]
+
+    helpers.vouch(eva, works.section, [3, 4, 5].map(it => helpers.still_right(:change(it))))
+    tab.visit("/to-do")
+    expect tab.texts(css(".check-heading small")) == first_rows and tab.count(css(".more")) == 0
+  })
+}

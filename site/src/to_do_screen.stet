@@ -1,9 +1,12 @@
 // The sections that are waiting for whoever is signed in.
 import icons { Icon }
+import ../../share/checks { objections_first }
 import ../../src/standing { Standing }
 import ../../src/to_do { Job }
 import ./check_views { CheckList }
 import ./layout { Shell }
+
+const most_rows = 3
 
 view ToDoScreen() at "/to-do" in Shell {
   live piles = await Server.to_do.piles()
@@ -29,6 +32,8 @@ table heading_for(job: Job) -> Str {
 }
 
 view ToDoEntry(section: Standing, job: Job) {
+  shown = objections_first(section.checks)[..min(most_rows, section.checks.size)]
+
   <div class="report-entry">
     <div class="two-lines">
       <a href="/sections/{section.id}">"{section.number} {section.title}"</a>
@@ -55,6 +60,11 @@ view ToDoEntry(section: Standing, job: Job) {
         :await_check => {}
       }
     </div>
-    <CheckList checks={section.checks}/>
+    <div class="stack">
+      <CheckList checks={shown}/>
+      if section.checks.size > shown.size {
+        <p class="muted more">"and {section.checks.size - shown.size} more"</p>
+      }
+    </div>
   </div>
 }
