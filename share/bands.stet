@@ -1,6 +1,6 @@
-// A band says how one section stands for every serial number. A doubt carries on to all later
-// pumps, so a band runs from confirmed through unchecked to wrong, and two numbers describe all of
-// it.
+// A Band says how one wording of a section stands. A doubt carries on to all of its later pumps, so
+// it runs from confirmed through unchecked to wrong, and two numbers describe all of it. A section
+// is drawn as its wordings' bands, end to end.
 
 pub const last_serial = 999_999_999_999
 
@@ -46,7 +46,7 @@ pub fn Band.at(self, serial: Serial) -> Status {
 }
 
 // A run of pumps for which a section stands the same way. Both ends are included.
-pub data Stretch { key status: Status, first: Int, last: Int }
+pub data Stretch { status: Status, key first: Int, last: Int }
 
 // Cuts the pumps from `low` to `high` into the runs that are drawn and described.
 pub fn Band.stretches(self, low: Serial, high: Serial) -> List<Stretch> {
@@ -76,9 +76,27 @@ fn no_later_than(first: Serial?, limit: Int) -> Int {
   if first is some(serial) and serial < limit { serial } else { limit }
 }
 
-// The band in words, as in "Confirmed up to 2399 · Unchecked from 2400".
-pub fn Band.describe(self) -> Text {
-  @stretches(1, last_serial).map(run => run.describe()).join(" · ")
+// Makes one run of any that meet and have the same status.
+pub fn joined(runs: [Stretch]) -> List<Stretch> {
+  var whole = List<Stretch>()
+  for run in runs {
+    if whole.last() is some(before)
+        and before.status == run.status
+        and before.last + 1 == run.first {
+      whole[whole.size - 1].last = run.last
+    } else {
+      whole.push(run)
+    }
+  }
+
+  whole
+}
+
+// A band in words, as in "Confirmed up to 2399 · Unchecked from 2400".
+pub fn describe(runs: [Stretch]) -> Text { runs.map(run => run.describe()).join(" · ") }
+
+pub fn Band.describe(self, low: Serial = 1, high: Serial = last_serial) -> Text {
+  describe(@stretches(low, high))
 }
 
 fn Stretch.describe(self) -> Text {

@@ -82,6 +82,43 @@ pub fn State.revision(self, _user: User, section_id: Str, number: Int) -> Revisi
   @revisions.get((section_id, number)) else fail calls.not_found("There's no such revision.")
 }
 
+// Gives the wording that begins at `first_serial`.
+pub fn State.span_from(self, _user: User, section_id: Str, first_serial: Serial) -> Span {
+  if @span_at(section_id, first_serial) is some(span) and span.pumps.first == first_serial {
+    return span
+  }
+
+  fail calls.not_found("There's no such wording.")
+}
+
+// Finds the wording that a pump has.
+fn State.span_at(self, section_id: Str, serial: Serial) -> Span? {
+  claim if result is some(span) { span.pumps.has(serial) and @is_span(section_id, span) }
+
+  var best: (Serial, Int)? = none, last: Serial = last_serial
+  for row in @revisions.all().under(section_id) {
+    (first, revision) = (row.read(it => it.first_serial), row.key().1)
+    if first > serial {
+      last = min(last, first - 1)
+    } else if not (best is some(rival) and rival > (first, revision)) {
+      best = (first, revision)
+    }
+  }
+
+  (first, revision) = try best
+  Span { revision, pumps: Pumps { first, last } }
+}
+
+// Gives the section's wordings, in the order of their pumps.
+pub fn State.spans(self, user: User, section_id: Str) -> List<Span> {
+  var spans: List<Span> = [@span_from(user, section_id, 1)]
+  while spans.last() is some(span) and span.pumps.last < last_serial {
+    spans.push(@span_from(user, section_id, span.pumps.last + 1))
+  }
+
+  spans
+}
+
 // Gives the oldest first.
 pub fn State.events_of(self, _user: User, section_id: Str) -> List<Event> {
   @events.all().under(section_id).values()
@@ -140,56 +177,77 @@ pub fn State.verdicts_on(self, _user: User, section_id: Str, revision: Int) -> L
   @verdicts.all().under((section_id, revision)).values()
 }
 
-pub fn State.verdict_count(self, _user: User, section_id: Str, revision: Int) -> Int {
-  @verdicts.count_under((section_id, revision))
+pub fn State.verdict_count(self, _user: User, section_id: Str) -> Int {
+  @verdicts.count_under(section_id)
 }
 
-// Gives the section's last verdict on each subject, whichever revision it's on.
-pub fn State.last_words(self, _user: User, section_id: Str) -> Map<Subject, LastWord> {
-  claim every subject: Subject {
-    every revision: Int {
-      every finding: Finding {
-        @is_last_word(section_id, revision, subject, finding)
-          == (result.get(subject) is some(last)
-            and last.revision == revision
-            and last.verdict.finding == finding)
+// Gives the last verdict on each subject that speaks for one wording's pumps, whichever revision
+// it's on.
+pub fn State.last_words(
+  self,
+  _user: User,
+  section_id: Str,
+  pumps: Pumps,
+) -> Map<Subject, LastWord> {
+  claim every serial in pumps.first..=pumps.last {
+    every subject: Subject {
+      every revision: Int {
+        every finding: Finding {
+          @is_last_word(section_id, revision, subject, finding, serial)
+            == (result.get(subject) is some(last)
+              and last.revision == revision
+              and last.verdict.finding == finding)
+        }
       }
     }
   }
 
-  claim every subject: Subject {
-    vouching.is_objected_to(subject, result) == @objection_stands(section_id, subject)
+  claim every serial in pumps.first..=pumps.last {
+    every subject: Subject {
+      vouching.is_objected_to(subject, result) == @objection_stands(section_id, subject, serial)
+    }
   }
 
   // Going from the newest saves copying those that have been superseded.
   var found = Map<Subject, LastWord>()
   for row in @verdicts.all().under(section_id).reversed() {
-    invariant every subject, last in found {
-      @is_last_word(section_id, last.revision, subject, last.verdict.finding)
+    invariant every serial in pumps.first..=pumps.last {
+      every subject, last in found {
+        @is_last_word(section_id, last.revision, subject, last.verdict.finding, serial)
+      }
     }
 
     invariant every key: (Text, Int, Int) {
-      if key.0 == section_id and @verdicts.row(key) is some(it) {
+      if key.0 == section_id and @verdicts.row(key) is some(it) and it.pumps.overlaps(pumps) {
         found.has(it.subject) or _rest.rows_left().has(key)
       }
     }
 
-    subject = row.read(it => it.subject)
-    if found.has(subject) { continue }
+    (subject, spoken_for) = row.read(it => (it.subject, it.pumps))
+    if not spoken_for.overlaps(pumps) or found.has(subject) { continue }
+    if not (spoken_for.has(pumps.first) and spoken_for.has(pumps.last)) {
+      panic("a verdict is for a whole wording, and wordings are only ever split")
+    }
+
     last = LastWord { verdict: row.value(), revision: row.key().1 }
 
-    // The walk has passed every later verdict, and none was on this subject.
+    // The walk has passed every later verdict, and none was on this subject for these pumps.
     prove row.key().0 == section_id
     prove @verdicts.row(row.key()) == last.verdict
     prove every later: (Text, Int, Int) {
       if _rest.rows_left().has(later) { later <= row.key() }
     }
 
-    prove every later: (Text, Int, Int) {
-      if later.0 == section_id and later > row.key() { @verdicts.row(later)?.subject != subject }
+    prove every serial in pumps.first..=pumps.last {
+      every later: (Text, Int, Int) {
+        if later.0 == section_id and later > row.key() { not @speaks_on(later, subject, serial) }
+      }
     }
 
-    prove @is_last_word(section_id, last.revision, subject, last.verdict.finding)
+    prove every serial in pumps.first..=pumps.last {
+      @is_last_word(section_id, last.revision, subject, last.verdict.finding, serial)
+    }
+
     found[subject] = last
   }
 

@@ -69,11 +69,11 @@ export query one(user: User, db: State, number: Int) -> ChangeDetails {
 fn involved_by_change(user: User, db: State) -> Map<Int, List<Involved>> {
   var involved = Map<Int, List<Involved>>()
   for section in standing.all(user, db) {
-    for check in section.checks {
+    for check in section.wordings[0].checks {
       :change(number) = check.subject else continue
       involved.get_or_insert(number, []).push(Involved {
         id: section.id,
-        heading: "{section.number} {section.title}",
+        heading: section.heading(),
         revision: section.revision,
         status: check.status,
         objection: check.objection,

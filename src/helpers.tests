@@ -8,7 +8,8 @@ import ./history
 import ./parts { PartDetails }
 import ./people { invited }
 import ./sections { SectionDetails }
-import ./standing { Standing }
+import ../share/standings { Standing }
+import ./standing
 import ./to_do
 import ./verdicts { Answer }
 
@@ -85,14 +86,16 @@ pub fn needs_rewrite(subject: Subject, note: Str) -> Answer {
 // Checks in on the section as it is now.
 pub fn vouch(engineer: TestClient, id: Str, take answers: List<Answer>) {
   seen = engineer.send(Server.history.of_section(id)).standing
-  engineer.send(Server.verdicts.check_in(id, seen.revision, Seen.of(seen.verdict_count), answers))
+  engineer.send(
+    Server.verdicts.check_in(id, 1, seen.revision, Seen.of(seen.verdict_count), answers)
+  )
 }
 
 fn standing_of(person: TestClient, id: Str) -> Standing {
   person.send(Server.standing.all()).first_where(it => it.id == id) else panic("it isn't listed")
 }
 
-pub fn band_of(works: Works) -> Text { standing_of(works.eli, works.section).band.describe() }
+pub fn band_of(works: Works) -> Text { standing_of(works.eli, works.section).describe() }
 
 pub fn to_do_count(person: TestClient) -> Int { person.send(Server.to_do.count()) }
 

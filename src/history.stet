@@ -2,8 +2,9 @@
 // else its writers have done to it.
 import server/backend { User }
 import ../share/checks { SignedVerdict }
+import ../share/standings { Standing }
 import ./records { Deed, Event, Revision }
-import ./standing { Standing }
+import ./standing
 import ./state { State }
 
 // `revisions` and `events` have the oldest first. `verdict_refusal` says why the user can't check
@@ -32,7 +33,9 @@ pub data SignedRevision {
 pub data SignedEvent { deed: Deed, revision: Int, writer: Text, at: Moment }
 
 export query of_section(user: User, db: State, id: Text) -> SectionHistory {
-  claim if succeeds { result.standing.id == id and result.standing.is_true_to(db) }
+  claim if succeeds {
+    result.standing.id == id and standing.is_true_to(result.standing, db)
+  }
 
   section = db.section(user, id)
   SectionHistory {
@@ -46,7 +49,7 @@ export query of_section(user: User, db: State, id: Text) -> SectionHistory {
 }
 
 fn signed_revision(user: User, db: State, id: Str, number: Int) -> SignedRevision {
-  Revision { wording, note, writer_id, at } = db.revision(user, id, number)
+  Revision { wording, note, writer_id, at, first_serial: _ } = db.revision(user, id, number)
   SignedRevision {
     number,
     title: wording.title,

@@ -15,6 +15,13 @@ fn revisions_have_no_gaps(before: State, after: State) -> Bool {
   })
 }
 
+// So every pump has a wording, since each runs until the next begins.
+fn first_wordings_begin_at_one(before: State, after: State) -> Bool {
+  after.revisions.all_changes(before.revisions, ((_, number), _, revision) => {
+    number != 1 or revision?.first_serial == 1
+  })
+}
+
 // The next change's number comes from the size of the log, so after a gap it would be taken.
 fn changes_have_no_gaps(before: State, after: State) -> Bool {
   after.changes.all_changes(before.changes, (number, old_change, _) => {

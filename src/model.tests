@@ -295,8 +295,8 @@ fn Firm.compare_board(self, model: Model) {
   for shown in board + retired {
     index = @section_ids.find(shown.id) else panic("it was listed above")
     expect shown.revision == model.sections[index].revision
-    for pump in 1..=5 { expect shown.band.at(pump) == model.status(index, pump) }
-    expect shown.checks.map(it => (it.subject, Int(it.first_serial), it.status))
+    for pump in 1..=5 { expect shown.status(pump) == model.status(index, pump) }
+    expect shown.wordings[0].checks.map(it => (it.subject, Int(it.first_serial), it.status))
       == model.lines(index).map(it => (subject_of(it.change), it.first_serial, it.status))
   }
 }

@@ -26,7 +26,7 @@ export query list(user: User, db: State) -> List<ListedPart> {
 export query with_uses(user: User, db: State) -> List<PartUse> {
   var numbers_by_part = Map<Text, List<Text>>()
   for section in standing.all(user, db) {
-    for part in section.parts {
+    for part in section.wordings[0].parts {
       numbers_by_part.get_or_insert(part.id, []).push(section.number)
     }
   }

@@ -2,14 +2,31 @@
 // words, so none of this may call the code that it judges.
 part of state
 
+// Whether this revision has the section's words for this pump. The pump's wording is the last to
+// begin at or before it, and that wording's latest revision is the one that's shown.
+pub spec fn State.shows(self, id: Text, revision: Int, serial: Serial) -> Bool {
+  shown = @revisions.row((id, revision)) else return false
+  shown.first_serial <= serial and every other: Int {
+    if @revisions.row((id, other)) is some(rival) and rival.first_serial <= serial {
+      rival.first_serial < shown.first_serial
+        or (rival.first_serial == shown.first_serial and other <= revision)
+    }
+  }
+}
+
+// Whether the span's revision is shown for its pumps, and for no others.
+pub spec fn State.is_span(self, id: Text, span: Span) -> Bool {
+  every serial: Serial { @shows(id, span.revision, serial) == span.pumps.has(serial) }
+}
+
 // How a section stands for one pump.
 pub spec fn State.status_for(self, id: Text, serial: Serial) -> Status {
   is_objected_to = any subject: Subject {
-    @has_to_clear(id, subject, serial) and @status_against(id, subject) is :wrong
+    @has_to_clear(id, subject, serial) and @status_against(id, subject, serial) is :wrong
   }
 
   is_cleared = every subject: Subject {
-    if @has_to_clear(id, subject, serial) { @status_against(id, subject) is :confirmed }
+    if @has_to_clear(id, subject, serial) { @status_against(id, subject, serial) is :confirmed }
   }
 
   if is_objected_to { :wrong } else if is_cleared { :confirmed } else { :unchecked }
@@ -20,22 +37,28 @@ pub spec fn State.has_to_clear(self, id: Text, subject: Subject, serial: Serial)
   :change(number) = subject else return true
   change = @changes.row(number) else return false
   if change.first_serial > serial { return false }
-  if @objection_stands(id, subject) { return true }
+  if @objection_stands(id, subject, serial) { return true }
   section = @sections.row(id) else return false
-  latest = @revisions.row((id, section.revision)) else return false
   if change.withdrawal is some(it) and not section.writer_ids.has(it.engineer_id) { return false }
-  latest.wording.part_ids.has(change.part_id)
+  any revision: Int {
+    @shows(id, revision, serial)
+      and @revisions.row((id, revision)) is some(shown)
+      and shown.wording.part_ids.has(change.part_id)
+  }
 }
 
-// How the section stands against one step in the design.
-pub spec fn State.status_against(self, id: Text, subject: Subject) -> Status {
-  if @objection_stands(id, subject) { return :wrong }
-  section = @sections.row(id) else return :unchecked
-  if @is_last_word(id, section.revision, subject, :still_right) { :confirmed } else { :unchecked }
+// How the section stands against one step in the design, for this pump.
+pub spec fn State.status_against(self, id: Text, subject: Subject, serial: Serial) -> Status {
+  if @objection_stands(id, subject, serial) { return :wrong }
+  is_cleared = any revision: Int {
+    @shows(id, revision, serial) and @is_last_word(id, revision, subject, :still_right, serial)
+  }
+
+  if is_cleared { :confirmed } else { :unchecked }
 }
 
-pub spec fn State.objection_stands(self, id: Text, subject: Subject) -> Bool {
-  any revision: Int { @is_last_word(id, revision, subject, :needs_rewrite) }
+pub spec fn State.objection_stands(self, id: Text, subject: Subject, serial: Serial) -> Bool {
+  any revision: Int { @is_last_word(id, revision, subject, :needs_rewrite, serial) }
 }
 
 pub spec fn State.section_ids(self, is_retired: Bool) -> List<Text> {
@@ -45,40 +68,50 @@ pub spec fn State.section_ids(self, is_retired: Bool) -> List<Text> {
 pub spec fn State.saved_section(self, id: Text) -> Section? { @sections.row(id) }
 pub spec fn State.saved_changes(self) -> List<(Int, Change)> { @changes.entries() }
 
-// Whether the section's last verdict on `subject` is on this revision, and has this finding.
+pub spec fn State.saved_wording(self, id: Text, revision: Int) -> Wording? {
+  @revisions.row((id, revision))?.wording
+}
+
+// Whether the last verdict on `subject` for this pump is on this revision, and has this finding.
 pub spec fn State.is_last_word(
   self,
   id: Text,
   revision: Int,
   subject: Subject,
   finding: Finding,
+  serial: Serial,
 ) -> Bool {
   any order: Int {
-    @verdicts.row((id, revision, order)) is some(verdict)
-      and verdict.subject == subject
-      and verdict.finding == finding
+    @speaks_on((id, revision, order), subject, serial)
+      and @verdicts.row((id, revision, order))?.finding == finding
       and every later: (Text, Int, Int) {
         if later.0 == id and later > (id, revision, order) {
-          @verdicts.row(later)?.subject != subject
+          not @speaks_on(later, subject, serial)
         }
       }
   }
+}
+
+spec fn State.speaks_on(self, key: (Text, Int, Int), subject: Subject, serial: Serial) -> Bool {
+  @verdicts.row(key) is some(verdict) and verdict.subject == subject and verdict.pumps.has(serial)
 }
 
 // ## The harm that must never happen
 
 // Nobody is told to trust a section on a pump whose part has changed, unless a verdict on those
 // very words has cleared that change, or someone who didn't write them has withdrawn it.
-pub proof fn no_change_slips_by(db: State, id: Text, number: Int, serial: Serial) {
+pub proof fn no_change_slips_by(db: State, id: Text, revision: Int, number: Int, serial: Serial) {
   claim if db.status_for(id, serial) is :confirmed
       and db.sections.row(id) is some(section)
-      and db.revisions.row((id, section.revision)) is some(latest)
+      and db.shows(id, revision, serial)
+      and db.revisions.row((id, revision)) is some(shown)
       and db.changes.row(number) is some(change)
-      and latest.wording.part_ids.has(change.part_id)
+      and shown.wording.part_ids.has(change.part_id)
       and change.first_serial <= serial {
     (change.withdrawal is some(it) and not section.writer_ids.has(it.engineer_id))
       or any order: Int {
-        db.verdicts.row((id, section.revision, order)) is some(verdict)
+        db.verdicts.row((id, revision, order)) is some(verdict)
+          and verdict.pumps.has(serial)
           and verdict.subject == :change(number)
           and verdict.finding is :still_right
       }
@@ -86,22 +119,22 @@ pub proof fn no_change_slips_by(db: State, id: Text, number: Int, serial: Serial
 
   prove if db.status_for(id, serial) is :confirmed
       and db.has_to_clear(id, :change(number), serial) {
-    db.status_against(id, :change(number)) is :confirmed
+    db.status_against(id, :change(number), serial) is :confirmed
   }
 }
 
 // Nobody is told to trust a section on a pump that an objection covers, whatever has become of the
 // section's text, its parts or the change.
 pub proof fn no_objection_slips_by(db: State, id: Text, number: Int, serial: Serial) {
-  claim if db.objection_stands(id, :original) { db.status_for(id, serial) is :wrong }
-  claim if db.objection_stands(id, :change(number))
+  claim if db.objection_stands(id, :original, serial) { db.status_for(id, serial) is :wrong }
+  claim if db.objection_stands(id, :change(number), serial)
       and db.changes.row(number) is some(change)
       and change.first_serial <= serial {
     db.status_for(id, serial) is :wrong
   }
 
   prove db.has_to_clear(id, :original, serial)
-  prove if db.objection_stands(id, :change(number))
+  prove if db.objection_stands(id, :change(number), serial)
       and db.changes.row(number) is some(change)
       and change.first_serial <= serial {
     db.has_to_clear(id, :change(number), serial)
@@ -138,42 +171,47 @@ pub proof fn wrong_until_answered(before: State, after: State, tx: Tx, id: Text,
       key.0 == id
         and before.verdicts.row(key) is none
         and after.verdicts.row(key) is some(verdict)
-        and before.objection_stands(id, verdict.subject)
-        and not after.objection_stands(id, verdict.subject)
+        and verdict.pumps.has(serial)
+        and before.objection_stands(id, verdict.subject, serial)
+        and not after.objection_stands(id, verdict.subject, serial)
         and after.sections.row(id) is some(section)
         and not section.writer_ids.has(verdict.engineer_id)
     }
   }
 
   prove every subject: Subject {
-    if before.has_to_clear(id, subject, serial) and after.objection_stands(id, subject) {
+    if before.has_to_clear(id, subject, serial) and after.objection_stands(id, subject, serial) {
       after.has_to_clear(id, subject, serial)
     }
   }
 
   prove every subject: Subject {
-    if before.objection_stands(id, subject) and not after.objection_stands(id, subject) {
+    if before.objection_stands(id, subject, serial)
+        and not after.objection_stands(id, subject, serial) {
       any key: (Text, Int, Int) {
-        key.0 == id
-          and before.verdicts.row(key) is none
-          and after.verdicts.row(key)?.subject == subject
+        key.0 == id and before.verdicts.row(key) is none and after.speaks_on(key, subject, serial)
       }
     }
   } by {
-    ends_by_a_verdict(before, after, id, subject)
+    ends_by_a_verdict(before, after, id, subject, serial)
   }
 }
 
-proof fn ends_by_a_verdict(before: State, after: State, id: Text, subject: Subject) {
+proof fn ends_by_a_verdict(
+  before: State,
+  after: State,
+  id: Text,
+  subject: Subject,
+  serial: Serial,
+) {
   require every key: (Text, Int, Int) {
     before.verdicts.row(key) is none or after.verdicts.row(key) == before.verdicts.row(key)
   }
 
-  claim if before.objection_stands(id, subject) and not after.objection_stands(id, subject) {
+  claim if before.objection_stands(id, subject, serial)
+      and not after.objection_stands(id, subject, serial) {
     any key: (Text, Int, Int) {
-      key.0 == id
-        and before.verdicts.row(key) is none
-        and after.verdicts.row(key)?.subject == subject
+      key.0 == id and before.verdicts.row(key) is none and after.speaks_on(key, subject, serial)
     }
   }
 }

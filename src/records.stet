@@ -1,6 +1,7 @@
 // The rows that the server saves. A form shows the message that follows each `where`.
 import ../share/bands { Serial }
 import ../share/findings { Finding, Subject }
+import ../share/pumps { Pumps, every_pump }
 
 pub type UserName = Text
   where not it.is_blank() and it.char_count() <= 100, "Enter a name of up to 100 characters."
@@ -31,7 +32,7 @@ pub type SectionText = Text
 pub type PartIds = List<Text> where 1 <= it.size <= 500, "Choose at least one part, and up to 500."
 pub type Note = Text where it.char_count() <= 1_000, "Keep this to 1,000 characters."
 
-// `revision` is the number of the latest one. `writer_ids` has everyone who wrote any of them.
+// `revision` is the number of the latest, of any wording. `writer_ids` has all of their writers.
 pub data Section {
   number: SectionNumber,
   revision: Int,
@@ -42,7 +43,14 @@ pub data Section {
 // This is what an engineer vouches for, so changing any of it makes a new revision.
 pub data Wording { title: Title, part_ids: PartIds, text: SectionText }
 
-pub data Revision { wording: Wording, note: Note, writer_id: Text, at: Moment }
+// Revisions with the same `first_serial` are of the same wording, which runs until the next begins.
+pub data Revision {
+  wording: Wording,
+  note: Note,
+  writer_id: Text,
+  at: Moment,
+  first_serial: Serial = 1,
+}
 
 // What a writer can do to a section without revising it.
 pub type Deed =
@@ -75,5 +83,13 @@ pub data Withdrawal { reason: Reason, engineer_id: Text, at: Moment }
 
 // ## Verdicts
 
-pub data Verdict { subject: Subject, finding: Finding, note: Note, engineer_id: Text, at: Moment }
-  where finding is :still_right or not note.is_blank()
+// `pumps` are those that its wording had when it was given. It goes on speaking for them when some
+// get a new wording, which is how that inherits an objection.
+pub data Verdict {
+  subject: Subject,
+  finding: Finding,
+  note: Note,
+  engineer_id: Text,
+  at: Moment,
+  pumps: Pumps = every_pump,
+} where finding is :still_right or not note.is_blank()

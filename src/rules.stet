@@ -73,50 +73,54 @@ fn verdicts_are_independent(before: State, after: State, tx: Tx) -> Bool {
 }
 
 fn verdicts_are_fresh(before: State, after: State) -> Bool {
-  after.verdicts.all_changes(before.verdicts, ((section_id, revision, _), _, _) => {
-    after.sections.get(section_id)?.revision == revision
+  after.verdicts.all_changes(before.verdicts, ((section_id, revision, _), _, new_verdict) => {
+    verdict = new_verdict else return false
+    before.span_at(section_id, verdict.pumps.first) == Span { revision, pumps: verdict.pumps }
   })
 }
 
 // A verdict on a change that's yet to be logged would clear it unseen.
 fn verdicts_have_subjects(before: State, after: State) -> Bool {
-  after.verdicts.all_changes(before.verdicts, ((section_id, revision_number, _), _, verdict) => {
-    some(:change(number)) = verdict?.subject else return true
-    change = before.changes.get(number) else return false
-    section = before.sections.get(section_id) else return false
-    revision = before.revisions.get((section_id, revision_number)) else return false
-    is_withdrawn = change.withdrawal is some(it) and not section.writer_ids.has(it.engineer_id)
-    (revision.wording.part_ids.has(change.part_id) and not is_withdrawn)
-      or before.has_objection(section_id, :change(number))
-  })
+  after.verdicts.all_changes(
+    before.verdicts,
+    ((section_id, revision_number, _), _, new_verdict) => {
+      verdict = new_verdict else return true
+      :change(number) = verdict.subject else return true
+      change = before.changes.get(number) else return false
+      if change.first_serial > verdict.pumps.last { return false }
+      section = before.sections.get(section_id) else return false
+      revision = before.revisions.get((section_id, revision_number)) else return false
+      is_withdrawn = change.withdrawal is some(it) and not section.writer_ids.has(it.engineer_id)
+      (revision.wording.part_ids.has(change.part_id) and not is_withdrawn)
+        or before.has_objection(section_id, :change(number), verdict.pumps.first)
+    },
+  )
 }
 
 // A check-in asks `last_words` instead, so a slip in either would be noticed.
-fn State.has_objection(self, section_id: Str, subject: Subject) -> Bool {
-  claim result == @objection_stands(section_id, subject)
+fn State.has_objection(self, section_id: Str, subject: Subject, serial: Serial) -> Bool {
+  claim result == @objection_stands(section_id, subject, serial)
 
   for row in @verdicts.all().under(section_id).reversed() {
     invariant every key: (Text, Int, Int) {
-      if key.0 == section_id and @verdicts.row(key)?.subject == subject {
-        _rest.rows_left().has(key)
-      }
+      if key.0 == section_id and @speaks_on(key, subject, serial) { _rest.rows_left().has(key) }
     }
 
-    if row.read(it => it.subject != subject) { continue }
+    if row.read(it => it.subject != subject or not it.pumps.has(serial)) { continue }
     finding = row.read(it => it.finding)
 
     // The walk has passed every later verdict, and none was on this subject.
     prove row.key().0 == section_id
-    prove @verdicts.row(row.key()) is some(it) and it.subject == subject and it.finding == finding
+    prove @speaks_on(row.key(), subject, serial) and @verdicts.row(row.key())?.finding == finding
     prove every later: (Text, Int, Int) {
       if _rest.rows_left().has(later) { later <= row.key() }
     }
 
     prove every later: (Text, Int, Int) {
-      if later.0 == section_id and later > row.key() { @verdicts.row(later)?.subject != subject }
+      if later.0 == section_id and later > row.key() { not @speaks_on(later, subject, serial) }
     }
 
-    prove @is_last_word(section_id, row.key().1, subject, finding)
+    prove @is_last_word(section_id, row.key().1, subject, finding, serial)
     return finding is :needs_rewrite
   }
 

@@ -53,7 +53,7 @@ export mutation revise(
 
   // A revision sets every verdict aside, so saving the same words again mustn't make one.
   if wording != db.revision(user, id, section.revision).wording {
-    db.add_revision(tx, id, wording, note)
+    db.add_revision(tx, id, 1, wording, note)
   } else if not note.is_blank() {
     fail calls.invalid(
       "A note is only saved with a new title, parts or text. Change one of those, or clear the note.",

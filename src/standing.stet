@@ -1,52 +1,58 @@
-// How the sections stand, in the form that every screen shows.
+// Works out how the sections stand.
 import unicode
 import extra/text_order
 import server/backend { User }
-import ../share/bands { Band, Serial, Status }
+import ../share/bands { Serial }
 import ../share/checks { Check, Objection, SignedVerdict, doubts_for }
-import ../share/findings { Finding, Subject }
+import ../share/findings { Subject }
+import ../share/standings { NamedPart, Standing, WordingStanding }
 import ./records { Change, Event, Section, Verdict }
 import ./state { State }
-import ./vouching { Checkpoint }
+import ./vouching { Checkpoint, Span }
 
-pub data Standing {
-  key id: Text,
-  number: Text,
-  former_numbers: List<Text>,
-  title: Text,
-  revision: Int,
-  verdict_count: Int,
-  parts: List<NamedPart>,
-  is_mine: Bool,
-  band: Band,
-  checks: List<Check>,  // These are in the order that they reached the pumps.
+// The section's wordings share out the pumps, and each says just what the saved rows do.
+pub spec fn is_true_to(standing: Standing, db: State) -> Bool {
+  wordings = standing.wordings
+  has_every_pump = every serial: Serial {
+    any wording in wordings { wording.pumps.has(serial) }
+  }
+
+  has_none_twice = every i in 0..wordings.size {
+    every j in 0..i { wordings[j].pumps.last < wordings[i].pumps.first }
+  }
+
+  has_every_pump
+    and has_none_twice
+    and db.latest_revision(standing.id) == standing.revision
+    and every wording in wordings { is_true_of(wording, standing.id, db) }
 }
 
-pub data NamedPart { key id: Text, label: Text }
-
-// The band, and the checks that are listed beside it, say just what the saved rows do.
-pub spec fn Standing.is_true_to(self, db: State) -> Bool {
-  has_right_band = every serial: Serial { @band.at(serial) == db.status_for(@id, serial) }
-  has_right_statuses = every check in @checks {
-    check.status == db.status_against(@id, check.subject)
-  }
-
-  has_right_checks = every serial: Serial {
-    every subject: Subject {
-      db.has_to_clear(@id, subject, serial)
-        == any check in @checks { check.subject == subject and check.first_serial <= serial }
+// It has the right pumps and title, and the right band and checks for each of those pumps.
+pub spec fn is_true_of(wording: WordingStanding, id: Text, db: State) -> Bool {
+  db.is_span(id, Span { revision: wording.revision, pumps: wording.pumps })
+    and db.saved_wording(id, wording.revision)?.title == wording.title
+    and every serial: Serial {
+      if wording.pumps.has(serial) {
+        wording.band.at(serial) == db.status_for(id, serial)
+          and are_true_checks(wording.checks, id, db, serial)
+      }
     }
+}
+
+spec fn are_true_checks(checks: [Check], id: Text, db: State, serial: Serial) -> Bool {
+  has_right_statuses = every check in checks {
+    check.status == db.status_against(id, check.subject, serial)
   }
 
-  has_right_band
-    and has_right_statuses
-    and has_right_checks
-    and db.latest_revision(@id) == @revision
+  has_right_statuses and every subject: Subject {
+    db.has_to_clear(id, subject, serial)
+      == any check in checks { check.subject == subject and check.first_serial <= serial }
+  }
 }
 
 export query all(user: User, db: State) -> List<Standing> {
   claim if succeeds {
-    every standing in result { standing.is_true_to(db) }
+    every standing in result { is_true_to(standing, db) }
   }
 
   // Each section that isn't retired is on the board, once.
@@ -65,12 +71,12 @@ pub data Report { sections: List<Standing>, retired: List<Standing> }
 // This is one query, so that a section that's being retired or restored can't fall between two.
 export query report(user: User, db: State, serial: Serial) -> Report {
   claim if succeeds {
-    every standing in result.sections { standing.is_true_to(db) }
+    every standing in result.sections { is_true_to(standing, db) }
       and is_permutation(result.sections.map(it => it.id), db.section_ids(is_retired: false))
   }
 
   claim if succeeds {
-    every standing in result.retired { standing.is_true_to(db) }
+    every standing in result.retired { is_true_to(standing, db) }
   }
 
   // Retiring a section never takes its warning off a report.
@@ -82,14 +88,14 @@ export query report(user: User, db: State, serial: Serial) -> Report {
   }
 
   // These come first, so that those which aren't wrong are freed before the rest are worked out.
-  warnings = listed(user, db, is_retired: true).filter(it => it.band.at(serial) is :wrong)
+  warnings = listed(user, db, is_retired: true).filter(it => it.status(serial) is :wrong)
   Report { sections: listed(user, db, is_retired: false), retired: warnings }
 }
 
 // Gives the sections in the manual's order, where 4.9 comes before 4.10.
 fn listed(user: User, db: State, is_retired: Bool) -> List<Standing> {
   claim if succeeds {
-    every standing in result { standing.is_true_to(db) }
+    every standing in result { is_true_to(standing, db) }
   }
 
   claim if succeeds {
@@ -106,7 +112,7 @@ fn listed(user: User, db: State, is_retired: Bool) -> List<Standing> {
 }
 
 pub fn of(user: User, db: State, id: Str) -> Standing {
-  claim if succeeds { result.id == id and result.is_true_to(db) }
+  claim if succeeds { result.id == id and is_true_to(result, db) }
 
   work_out(user, db, db.all_changes(user), id, db.section(user, id))
 }
@@ -119,23 +125,52 @@ fn work_out(
   section: Section,
 ) -> Standing {
   proved require db.saved_section(id) == section and changes == db.saved_changes()
-  claim if succeeds { result.id == id and result.is_true_to(db) }
+  claim if succeeds { result.id == id and is_true_to(result, db) }
 
-  wording = db.revision(user, id, section.revision).wording
-  last_words = db.last_words(user, id)
-  points = vouching.checkpoints(section, wording.part_ids, changes, last_words)
+  Standing {
+    id,
+    number: section.number,
+    former_numbers: former_numbers(section, db.events_of(user, id)),
+    revision: section.revision,
+    verdict_count: db.verdict_count(user, id),
+    is_mine: state.is_writer_of(user.id, section),
+    wordings: db.spans(user, id)
+      .map(span => work_out_wording(user, db, changes, id, section, span)),
+  }
+}
+
+fn work_out_wording(
+  user: User,
+  db: State,
+  changes: [(Int, Change)],
+  id: Str,
+  section: Section,
+  span: Span,
+) -> WordingStanding {
+  proved require db.saved_section(id) == section and changes == db.saved_changes()
+  proved require db.is_span(id, span)
+  claim if succeeds { result.pumps == span.pumps and is_true_of(result, id, db) }
+
+  wording = db.revision(user, id, span.revision).wording
+  last_words = db.last_words(user, id, span.pumps)
+  points = vouching.checkpoints(section, span, wording.part_ids, changes, last_words)
     .sorted_by(point => (point.subject is not :original, point.first_serial))
 
   // The points say what the saved rows do.
-  prove every point in points { point.status() == db.status_against(id, point.subject) }
-  prove every serial: Serial {
+  prove every serial in span.pumps.first..=span.pumps.last {
+    every point in points {
+      point.status() == db.status_against(id, point.subject, serial)
+    }
+  }
+
+  prove every serial in span.pumps.first..=span.pumps.last {
     every subject: Subject {
       db.has_to_clear(id, subject, serial)
         == any point in points { point.subject == subject and point.first_serial <= serial }
     }
   }
 
-  described = points.map(point => describe(user, db, section, wording.part_ids, point))
+  described = points.map(point => describe(user, db, section, span, wording.part_ids, point))
 
   // Describing them changes none of that.
   prove described.size == points.size
@@ -145,19 +180,15 @@ fn work_out(
       and described[i].status == points[i].status()
   }
 
-  Standing {
-    id,
-    number: section.number,
-    former_numbers: former_numbers(section, db.events_of(user, id)),
+  WordingStanding {
+    revision: span.revision,
+    pumps: span.pumps,
     title: wording.title,
-    revision: section.revision,
-    verdict_count: db.verdict_count(user, id, section.revision),
     parts: wording.part_ids.map(part_id => NamedPart {
       id: part_id,
       label: db.label_of_part(user, part_id),
     }),
-    is_mine: state.is_writer_of(user.id, section),
-    band: vouching.band(section, wording.part_ids, changes, last_words),
+    band: vouching.band(section, span, wording.part_ids, changes, last_words),
     checks: described,
   }
 }
@@ -173,7 +204,14 @@ fn former_numbers(section: Section, events: [Event]) -> List<Text> {
   numbers
 }
 
-fn describe(user: User, db: State, section: Section, part_ids: [Text], point: Checkpoint) -> Check {
+fn describe(
+  user: User,
+  db: State,
+  section: Section,
+  span: Span,
+  part_ids: [Text],
+  point: Checkpoint,
+) -> Check {
   claim if succeeds {
     result.subject == point.subject
       and result.first_serial == point.first_serial
@@ -187,7 +225,7 @@ fn describe(user: User, db: State, section: Section, part_ids: [Text], point: Ch
     summary: summary_of(user, db, section, point.subject),
     status: point.status(),
     verdict: point.last_word.map(it => signed(user, db, it.verdict)),
-    objection: objection_at(user, db, section, part_ids, point),
+    objection: objection_at(user, db, section, span, part_ids, point),
   }
 }
 
@@ -195,6 +233,7 @@ fn objection_at(
   user: User,
   db: State,
   section: Section,
+  span: Span,
   part_ids: [Text],
   point: Checkpoint,
 ) -> Objection? {
@@ -202,7 +241,7 @@ fn objection_at(
   if last.verdict.finding is :still_right { return none }
   change = if point.subject is :change(number) { db.change(user, number) } else { none }
   Objection {
-    is_revised_since: last.revision != section.revision,
+    is_revised_since: last.revision != span.revision,
     is_change_withdrawn: change is some(it) and it.withdrawal is not none,
     is_change_dropped: change is some(it) and not vouching.counts(it, section, part_ids),
   }
@@ -218,22 +257,23 @@ fn summary_of(user: User, db: State, section: Section, subject: Subject) -> Text
 }
 
 pub fn signed(user: User, db: State, verdict: Verdict) -> SignedVerdict {
-  Verdict { subject, finding, note, engineer_id, at } = verdict
+  Verdict { subject, finding, note, engineer_id, at, pumps: _ } = verdict
   SignedVerdict { subject, finding, note, engineer: db.name_of(user, engineer_id), at }
 }
 
 // A report groups the sections by their bands, and explains them by their checks. The two agree.
 pub proof fn reasons_fit_the_band(standing: Standing, db: State, serial: Serial) {
-  require standing.is_true_to(db)
+  require is_true_to(standing, db)
 
-  spec doubts = doubts_for(serial, standing.checks)
-  claim doubts.is_empty() == (standing.band.at(serial) is :confirmed)
-  claim doubts.any(it => it.status is :wrong) == (standing.band.at(serial) is :wrong)
+  spec doubts = doubts_for(serial, standing.wording_for(serial).checks)
+  claim standing.status(serial) == db.status_for(standing.id, serial)
+  claim doubts.is_empty() == (standing.status(serial) is :confirmed)
+  claim doubts.any(it => it.status is :wrong) == (standing.status(serial) is :wrong)
 
   // It blames just those steps that are built into this pump, and haven't been cleared.
   claim every subject: Subject {
     doubts.any(it => it.subject == subject)
       == (db.has_to_clear(standing.id, subject, serial)
-        and db.status_against(standing.id, subject) is not :confirmed)
+        and db.status_against(standing.id, subject, serial) is not :confirmed)
   }
 }

@@ -11,14 +11,15 @@ import server/backend { User }
 import server/members
 import server/saved_state { Tx }
 import server/store
-import ../share/bands { Serial, Status }
+import ../share/bands { Serial, Status, last_serial }
 import ../share/findings { Finding, Subject }
 import ../share/part_labels { part_label }
+import ../share/pumps { Pumps }
 import ../share/roles { Duty, Role }
 import ./records {
   Change, Deed, Event, Note, Part, Revision, Section, SectionNumber, UserName, Verdict, Wording,
 }
-import ./vouching { LastWord }
+import ./vouching { LastWord, Span }
 
 pub type State {
   // By user id. Show these to others, and not email addresses.
@@ -121,7 +122,7 @@ pub State is saved_state.Stored {
     proved require kept_apart
 
     kept_fresh = tx.keeps_rule(
-      "a verdict is only given on a section's latest revision",
+      "a verdict is only given on a wording's latest revision, and for just its pumps",
       verdicts_are_fresh(before, after),
     )
     proved require kept_fresh
@@ -175,6 +176,12 @@ pub State is saved_state.Stored {
     )
     proved require kept_numbers
 
+    kept_first_wordings = checks.keeps_rule(
+      "a section's first wording begins at serial 1",
+      first_wordings_begin_at_one(before, after),
+    )
+    proved require kept_first_wordings
+
     kept_log = checks.keeps_rule(
       "the changes count up from 1, with no gaps",
       changes_have_no_gaps(before, after),
@@ -206,11 +213,19 @@ pub fn State.add_section(edit self, tx: Tx, id: Str, number: SectionNumber, take
   @revisions.insert((id, 1), Revision { wording, note: "", writer_id: tx.user_id, at: tx.now })
 }
 
-pub fn State.add_revision(edit self, tx: Tx, id: Str, take wording: Wording, note: Note) {
+// This starts a new wording, unless one already begins at `first_serial`.
+pub fn State.add_revision(
+  edit self,
+  tx: Tx,
+  id: Str,
+  first_serial: Serial,
+  take wording: Wording,
+  note: Note,
+) {
   var section = @sections.get(id) else panic("the caller has found this section")
   section.revision += 1
   if not section.writer_ids.has(tx.user_id) { section.writer_ids.push(tx.user_id) }
-  revision = Revision { wording, note, writer_id: tx.user_id, at: tx.now }
+  revision = Revision { wording, note, writer_id: tx.user_id, at: tx.now, first_serial }
   @revisions.insert((id, section.revision), revision)
   @sections.put(id, section)
 }

@@ -18,7 +18,7 @@ fn sample_state() -> State {
   var sample = State {}
   sample.parts.insert("seal", seal)
   sample.add_section(tx_of("wren"), "s", "4.2", wording)
-  sample.add_revision(tx_of("wren"), "s", wording, "")
+  sample.add_revision(tx_of("wren"), "s", 1, wording, "")
   _ = sample.add_change(logged)
   sample.add_verdicts("s", 2, [verdict_by("eli")])
   sample
@@ -71,8 +71,8 @@ test "a part keeps its number once any revision or change names it, even an old 
   if each(true, false) {
     sample.changes.put(2, Change { ..withdrawn_by("eli"), part_id: "shaft" })
   } else {
-    sample.add_revision(tx_of("wren"), "s", Wording { ..wording, part_ids: ["shaft"] }, "")
-    sample.add_revision(tx_of("wren"), "s", wording, "")
+    sample.add_revision(tx_of("wren"), "s", 1, Wording { ..wording, part_ids: ["shaft"] }, "")
+    sample.add_revision(tx_of("wren"), "s", 1, wording, "")
   }
 
   expect rule_broken_by_renumbering(sample, "shaft", "SH-2")
@@ -105,8 +105,8 @@ test "only writers change a section, and it keeps its past" {
 test "a revision is its writer's own, and is never altered" {
   by_will = Revision { wording, note: "", writer_id: "will", at: Moment.epoch() }
   by_wren = Revision { ..by_will, writer_id: "wren", note: "Altered" }
-  expect is_allowed("will", :writer, db => db.add_revision(tx_of("will"), "s", wording, ""))
-  expect not is_allowed("wren", :writer, db => db.add_revision(tx_of("will"), "s", wording, ""))
+  expect is_allowed("will", :writer, db => db.add_revision(tx_of("will"), "s", 1, wording, ""))
+  expect not is_allowed("wren", :writer, db => db.add_revision(tx_of("will"), "s", 1, wording, ""))
   expect not is_allowed("wren", :writer, db => db.revisions.put(("s", each(2, 3)), by_wren))
   expect not is_allowed("wren", :writer, db => db.revisions.remove(("s", 1)))
   expect not is_allowed("will", :writer, db => {
@@ -155,6 +155,59 @@ test "nobody gives a verdict on their own section" {
   expect not is_allowed("wren", :engineer, db => db.add_verdicts("s", 2, [verdict_by("wren")]))
 }
 
+// Wren has also started a wording from 100, which is revision 3.
+fn split_state() -> State {
+  var sample = sample_state()
+  sample.add_revision(tx_of("wren"), "s", 100, Wording { ..wording, text: "Harder." }, "")
+  sample
+}
+
+const early = Pumps { first: 1, last: 99 }
+const late = Pumps { first: 100, last: last_serial }
+
+fn rule_broken_by_verdict(before: State, revision: Int, pumps: Pumps, subject: Subject) -> Text? {
+  verdict = Verdict { ..verdict_by("eva"), subject, pumps }
+  rule_broken(before, "eva", :engineer, db => db.add_verdicts("s", revision, [copy verdict]))
+}
+
+test "a verdict speaks for all the pumps of the wording that it's on, and no others" {
+  revision = each(1..=4)
+  pumps = each(
+    early,
+    late,
+    Pumps { first: 1, last: last_serial },
+    Pumps { first: 1, last: 98 },
+    Pumps { first: 101, last: last_serial },
+  )
+  broken = rule_broken_by_verdict(split_state(), revision, pumps, :original)
+  if (revision, pumps) == (2, early) or (revision, pumps) == (3, late) {
+    expect broken is none
+  } else {
+    expect broken
+      == "a verdict is only given on a wording's latest revision, and for just its pumps"
+  }
+}
+
+test "a verdict isn't about a change that none of its wording's pumps has" {
+  expect rule_broken_by_verdict(split_state(), 2, early, :change(1)) == subject_rule
+  expect rule_broken_by_verdict(split_state(), 3, late, :change(1)) is none
+}
+
+test "an objection for other pumps doesn't let a change that no longer counts take a verdict" {
+  var sample = split_state()
+  sample.changes.put(1, Change { ..withdrawn_by("eli"), first_serial: 50 })
+  objection = Verdict {
+    ..verdict_by("eli", note: "Why"),
+    subject: :change(1),
+    finding: :needs_rewrite,
+    pumps: early,
+  }
+
+  sample.add_verdicts("s", 2, [objection])
+  expect rule_broken_by_verdict(sample, 2, early, :change(1)) is none
+  expect rule_broken_by_verdict(sample, 3, late, :change(1)) == subject_rule
+}
+
 test "a verdict is only given on a section's latest revision" {
   expect not is_allowed("eva", :engineer, db => db.add_verdicts("s", each(1, 3), [
     verdict_by("eva"),
@@ -183,7 +236,7 @@ test "a verdict can't be saved ahead of its change, or along with it" {
 test "a verdict isn't about a part that only an earlier revision described" {
   var sample = sample_state()
   sample.parts.insert("shaft", Part { code: "SH-1", name: "Shaft" })
-  sample.add_revision(tx_of("wren"), "s", Wording { ..wording, part_ids: ["shaft"] }, "")
+  sample.add_revision(tx_of("wren"), "s", 1, Wording { ..wording, part_ids: ["shaft"] }, "")
   expect rule_broken_by_clearing(sample, 1) == subject_rule
 }
 
@@ -203,6 +256,7 @@ test "a change that no longer counts takes a verdict only while an objection sta
   sample.add_revision(
     tx_of("wren"),
     "s",
+    1,
     Wording { ..wording, part_ids: [each("seal", "shaft")] },
     "",
   )
@@ -232,7 +286,7 @@ test "a retired section takes no revisions or verdicts, but can be restored" {
     sample,
     "wren",
     :writer,
-    db => db.add_revision(tx_of("wren"), "s", wording, ""),
+    db => db.add_revision(tx_of("wren"), "s", 1, wording, ""),
   ) == rule
   restoring = rule_broken(sample, "wren", :writer, db => {
     edit_section(edit db, it => { it.is_retired = false })
@@ -245,7 +299,7 @@ test "a retired section takes no revisions or verdicts, but can be restored" {
 test "the rule on withdrawals counts a writer's old revisions, and their retired sections" {
   var sample = sample_state()
   sample.parts.insert("shaft", Part { code: "SH-1", name: "Shaft" })
-  sample.add_revision(tx_of("wren"), "s", Wording { ..wording, part_ids: ["shaft"] }, "")
+  sample.add_revision(tx_of("wren"), "s", 1, Wording { ..wording, part_ids: ["shaft"] }, "")
   edit_section(edit sample, it => { it.is_retired = each(false, true) })
   expect rule_broken(sample, "wren", :engineer, db => db.changes.put(1, withdrawn_by("wren")))
     == "an engineer logs a change, and it can then only be withdrawn"
@@ -309,10 +363,19 @@ test "a section's revision number names a revision that exists" {
   expect rule_broken(sample_state(), "wren", :writer, db => db.sections.put("t", bare)) == rule
 }
 
+test "a section's first wording begins at serial 1" {
+  broken = rule_broken(sample_state(), "wren", :writer, db => {
+    db.sections.put("t", Section { number: "5", revision: 0, writer_ids: [] })
+    db.add_revision(tx_of("wren"), "t", 2, wording, "")
+  })
+
+  expect broken == "a section's first wording begins at serial 1"
+}
+
 test "neither a revision nor a change skips a number" {
   skipping = rule_broken(sample_state(), "wren", :writer, db => {
     edit_section(edit db, it => { it.revision = 3 })
-    db.add_revision(tx_of("wren"), "s", wording, "")
+    db.add_revision(tx_of("wren"), "s", 1, wording, "")
   })
 
   expect skipping == "a section's revisions count up from 1, with no gaps"
@@ -325,7 +388,7 @@ test "every part that a revision or a change names exists" {
   change = Change { ..logged, part_id: "made-up" }
   expect rule_broken(sample_state(), "eli", :engineer, db => db.changes.put(2, change)) == rule
   revising = rule_broken(sample_state(), "wren", :writer, db => {
-    db.add_revision(tx_of("wren"), "s", Wording { ..wording, part_ids: ["seal", "made-up"] }, "")
+    db.add_revision(tx_of("wren"), "s", 1, Wording { ..wording, part_ids: ["seal", "made-up"] }, "")
   })
 
   expect revising == rule

@@ -1,7 +1,8 @@
 // What's waiting for each person.
 import server/backend { User }
 import ../share/checks { Check }
-import ./standing { Standing }
+import ../share/standings { Standing }
+import ./standing
 import ./state { State }
 
 pub type Job = check | rewrite | await_check | lend_a_hand
@@ -31,8 +32,11 @@ export query count(user: User, db: State) -> Int {
 
 fn pile(job: Job, all: [Standing], is_mine: Bool) -> Pile {
   var sections = all.filter(section => section.is_mine == is_mine)
-  for edit section in sections { section.checks.retain(check => calls_for(check, job)) }
-  sections.retain(section => not section.checks.is_empty())
+  for edit section in sections {
+    section.wordings[0].checks.retain(check => calls_for(check, job))
+  }
+
+  sections.retain(section => not section.wordings[0].checks.is_empty())
   Pile { job, sections }
 }
 

@@ -1,8 +1,9 @@
-// Checking in: an engineer's verdicts on one revision of a section.
+// Checking in: an engineer's verdicts on one wording of a section.
 import calls { Seen }
 import server/backend { Tx, User }
-import ../share/bands { last_serial }
+import ../share/bands { Serial }
 import ../share/findings { Finding, Subject }
+import ../share/pumps { Pumps }
 import ./records { Verdict }
 import ./state { permit, State }
 import ./vouching { Checkpoint }
@@ -10,13 +11,15 @@ import ./vouching { Checkpoint }
 pub type Note = records.Note
 pub data Answer { subject: Subject, finding: Finding, note: Note }
 
-// `opened` is the number of the revision that the engineer read. Verdicts are only ever added, so
-// `verdict_count` tells whether they've seen all of their colleagues'.
+// The wording is the one that begins at `first_serial`, and `opened` is the section's latest
+// revision when the engineer read it. Verdicts are only ever added, so `verdict_count` tells
+// whether they've seen all of their colleagues'.
 export mutation check_in(
   user: User,
   edit db: State,
   edit tx: Tx,
   id: Text,
+  first_serial: Serial,
   opened: Int,
   verdict_count: Seen<Int>,
   answers: List<Answer>,
@@ -26,7 +29,7 @@ export mutation check_in(
   // Nobody answers an objection without saying why, however long ago it was made.
   claim if succeeds {
     every answer in answers {
-      if (old db).objection_stands(id, answer.subject) { not answer.note.is_blank() }
+      if (old db).objection_stands(id, answer.subject, first_serial) { not answer.note.is_blank() }
     }
   }
 
@@ -40,21 +43,23 @@ export mutation check_in(
   }
 
   verdict_count.check_unchanged(
-    db.verdict_count(user, id, opened),
+    db.verdict_count(user, id),
     message: "Another engineer has just checked in on this section. Read their verdicts, and then check in again.",
   )
 
-  part_ids = db.revision(user, id, opened).wording.part_ids
-  points = vouching.checkpoints(section, part_ids, db.all_changes(user), db.last_words(user, id))
-  prove every point in points { db.has_to_clear(id, point.subject, point.first_serial) }
+  span = db.span_from(user, id, first_serial)
+  part_ids = db.revision(user, id, span.revision).wording.part_ids
+  last_words = db.last_words(user, id, span.pumps)
+  points = vouching.checkpoints(section, span, part_ids, db.all_changes(user), last_words)
+  prove every point in points { db.has_to_clear(id, point.subject, span.pumps.last) }
   check_answers(answers, points)
-  prove every answer in answers { db.has_to_clear(id, answer.subject, last_serial) }
-  db.add_verdicts(id, opened, answers.map(answer => sign(answer, tx)))
+  prove every answer in answers { db.has_to_clear(id, answer.subject, span.pumps.last) }
+  db.add_verdicts(id, span.revision, answers.map(answer => sign(answer, tx, span.pumps)))
 }
 
-fn sign(answer: Answer, tx: Tx) -> Verdict {
+fn sign(answer: Answer, tx: Tx, pumps: Pumps) -> Verdict {
   Answer { subject, finding, note } = answer
-  Verdict { subject, finding, note, engineer_id: tx.user_id, at: tx.now }
+  Verdict { subject, finding, note, engineer_id: tx.user_id, at: tx.now, pumps }
 }
 
 fn check_answers(answers: [Answer], points: [Checkpoint]) {
@@ -71,8 +76,9 @@ fn check_answers(answers: [Answer], points: [Checkpoint]) {
   var answered = List<Subject>()
   for answer in answers {
     label = answer.subject.label()
-    point = points.first_where(it => it.subject == answer.subject)
-      else fail calls.invalid("{label} has been withdrawn, or isn't about this section's parts.")
+    point = points.first_where(it => it.subject == answer.subject) else fail calls.invalid(
+      "{label} has been withdrawn, or isn't about this wording's parts and pumps."
+    )
     if answered.has(answer.subject) { fail calls.invalid("{label}: give just one verdict.") }
     answered.push(answer.subject)
     if answer.note.is_blank() and answer.finding.needs_note(point.status()) {

@@ -1,13 +1,18 @@
-// The heart of the app: which changes a section has to be cleared for, and what the verdicts on
+// The heart of the app: which changes a wording has to be cleared for, and what the verdicts on
 // them add up to.
 import ../share/bands { Band, Mark, Serial, Status }
 import ../share/findings { Finding, Subject }
+import ../share/pumps { Pumps }
 import ./records { Change, Section, Verdict }
 
-// The last verdict that a section has had on some subject, and the revision that it was given on.
+// A wording as it is now: its latest revision, and the pumps that are shown that.
+pub data Span { revision: Int, pumps: Pumps }
+
+// The last verdict that a wording's pumps have had on some subject, and the revision that it was
+// given on.
 pub data LastWord { verdict: Verdict, revision: Int }
 
-// One step in the design that a section has to be checked against, and the verdict that stands.
+// One step in the design that a wording has to be checked against, and the verdict that stands.
 pub data Checkpoint { subject: Subject, first_serial: Serial, last_word: LastWord? }
 
 pub fn Checkpoint.status(self) -> Status {
@@ -18,41 +23,41 @@ pub fn Checkpoint.status(self) -> Status {
   }
 }
 
-// `part_ids` are those of the section's latest revision. `changes` has every change with its
+// `part_ids` are those of the span's revision. `changes` has every change with its
 // number.
 pub fn checkpoints(
   section: Section,
+  span: Span,
   part_ids: [Text],
   changes: [(Int, Change)],
   last_words: Map<Subject, LastWord>,
 ) -> List<Checkpoint> {
-  // There's one for the original design, one for each change that counts or has an objection over
-  // it, and no others.
+  // There's one for the original design, one for each change up to the last pump that counts or has
+  // an objection over it, and no others.
   claim every serial: Serial {
     every subject: Subject {
       (any point in result { point.subject == subject and point.first_serial <= serial })
         == (subject is :original or any entry in changes {
           subject == :change(entry.0)
-            and entry.1.first_serial <= serial
+            and entry.1.first_serial <= min(serial, span.pumps.last)
             and (bears_on(entry.1, section, part_ids) or is_objected_to(subject, last_words))
         })
     }
   }
 
   claim every point in result {
-    (point.status() is :confirmed) == is_cleared(point.subject, section, last_words)
+    (point.status() is :confirmed) == is_cleared(point.subject, span, last_words)
       and (point.status() is :wrong) == is_objected_to(point.subject, last_words)
   }
 
   var points = changes
     .filter(((number, change)) => {
-      counts(change, section, part_ids)
-        or last_words.get(:change(number))?.verdict.finding == :needs_rewrite
+      change.first_serial <= span.pumps.last
+        and (counts(change, section, part_ids)
+          or last_words.get(:change(number))?.verdict.finding == :needs_rewrite)
     })
-    .map(
-      ((number, change)) => checkpoint(:change(number), change.first_serial, section, last_words)
-    )
-  points.push(checkpoint(:original, 1, section, last_words))
+    .map(((number, change)) => checkpoint(:change(number), change.first_serial, span, last_words))
+  points.push(checkpoint(:original, 1, span, last_words))
   points
 }
 
@@ -67,16 +72,16 @@ pub fn counts(change: Change, section: Section, part_ids: [Text]) -> Bool {
 fn checkpoint(
   subject: Subject,
   first_serial: Serial,
-  section: Section,
+  span: Span,
   last_words: Map<Subject, LastWord>,
 ) -> Checkpoint {
   claim result.first_serial == first_serial
-  claim (result.status() is :confirmed) == is_cleared(subject, section, last_words)
+  claim (result.status() is :confirmed) == is_cleared(subject, span, last_words)
   claim (result.status() is :wrong) == is_objected_to(subject, last_words)
 
   // A clearance ends with its revision, but an objection stands until it's answered.
   if last_words.get(subject) is some(last)
-      and (last.revision == section.revision or last.verdict.finding is :needs_rewrite) {
+      and (last.revision == span.revision or last.verdict.finding is :needs_rewrite) {
     return Checkpoint { subject, first_serial, last_word: last }
   }
 
@@ -85,13 +90,14 @@ fn checkpoint(
 
 pub fn band(
   section: Section,
+  span: Span,
   part_ids: [Text],
   changes: [(Int, Change)],
   last_words: Map<Subject, LastWord>,
 ) -> Band {
-  // A section is wrong for a pump just when an objection stands to the original design, or over any
-  // change up to that pump.
-  claim every serial: Serial {
+  // A wording is wrong for one of its pumps just when an objection stands to the original design,
+  // or over any change up to that pump.
+  claim every serial in span.pumps.first..=span.pumps.last {
     (result.at(serial) is :wrong)
       == (is_objected_to(:original, last_words) or any entry in changes {
         entry.1.first_serial <= serial and is_objected_to(:change(entry.0), last_words)
@@ -100,18 +106,18 @@ pub fn band(
 
   // Otherwise it's confirmed just when the original design, and every change to its parts up to
   // that pump, has been cleared.
-  claim every serial: Serial {
+  claim every serial in span.pumps.first..=span.pumps.last {
     (result.at(serial) is :confirmed)
       == (result.at(serial) is not :wrong
-        and is_cleared(:original, section, last_words)
+        and is_cleared(:original, span, last_words)
         and every entry in changes {
           if entry.1.first_serial <= serial and bears_on(entry.1, section, part_ids) {
-            is_cleared(:change(entry.0), section, last_words)
+            is_cleared(:change(entry.0), span, last_words)
           }
         })
   }
 
-  points = checkpoints(section, part_ids, changes, last_words)
+  points = checkpoints(section, span, part_ids, changes, last_words)
   Band(points.map(point => Mark { first_serial: point.first_serial, status: point.status() }))
 }
 
@@ -124,14 +130,10 @@ pub spec fn is_objected_to(subject: Subject, last_words: Map<Subject, LastWord>)
   last_words.get(subject) is some(last) and last.verdict.finding is :needs_rewrite
 }
 
-pub spec fn is_cleared(
-  subject: Subject,
-  section: Section,
-  last_words: Map<Subject, LastWord>,
-) -> Bool {
+pub spec fn is_cleared(subject: Subject, span: Span, last_words: Map<Subject, LastWord>) -> Bool {
   last_words.get(subject) is some(last)
     and last.verdict.finding is :still_right
-    and last.revision == section.revision
+    and last.revision == span.revision
 }
 
 // ## The harm that must never happen
@@ -139,19 +141,20 @@ pub spec fn is_cleared(
 // Nobody is told to trust words that no engineer has vouched for, whichever parts the writer lists.
 pub proof fn never_confirmed_unread(
   section: Section,
+  span: Span,
   part_ids: [Text],
   changes: [(Int, Change)],
   last_words: Map<Subject, LastWord>,
   serial: Serial,
 ) {
-  claim if band(section, part_ids, changes, last_words).at(serial) is :confirmed {
+  claim if band(section, span, part_ids, changes, last_words).at(serial) is :confirmed {
     any _, last in last_words {
-      last.verdict.finding is :still_right and last.revision == section.revision
+      last.verdict.finding is :still_right and last.revision == span.revision
     }
   }
 }
 
-// A doubt about one pump is never lost on a later one, which has the same changes built in.
+// A doubt about one pump is never lost on a later one that has the same words.
 pub proof fn doubt_carries_on(any_band: Band, earlier: Serial, later: Serial) {
   claim if earlier <= later and any_band.at(later) is :confirmed {
     any_band.at(earlier) is :confirmed

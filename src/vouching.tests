@@ -1,4 +1,5 @@
 import server/scenarios
+import ../share/pumps { every_pump }
 import ./changes
 import ./helpers { Works }
 import ./main { play }
@@ -18,7 +19,8 @@ fn described(given: [(Subject, Finding)]) -> Text {
   })
 
   section = Section { number: "1", revision: 1, writer_ids: ["wren"] }
-  band(section, ["seal", "shaft"], changes, last_words).describe()
+  band(section, Span { revision: 1, pumps: every_pump }, ["seal", "shaft"], changes, last_words)
+    .describe()
 }
 
 test "a section is confirmed only as far as its changes are cleared without a gap" {
@@ -129,8 +131,8 @@ test "the board agrees with the model after every step" (steps: [Step; 30]) with
     var model = Model { lines: [Line { subject: :original, is_impeller: false, first_serial: 1 }] }
     for step in steps {
       model.follow(works, step)
-      shown = works.wren.send(Server.standing.all())[0].band
-      for pump in 1..=6 { expect shown.at(pump) == model.status(pump) }
+      shown = works.wren.send(Server.standing.all())[0]
+      for pump in 1..=6 { expect shown.status(pump) == model.status(pump) }
     }
   })
 }

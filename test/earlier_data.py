@@ -20,8 +20,9 @@ try:
     engineer.call("account/sign_in", email="eli@example.com", password=PASSWORD)
     [section] = engineer.call("standing/all")
     assert section["revision"] == 2, section
-    assert section["band"] == {"unconfirmed_from": 1, "wrong_from": 5000}, section
-    original, change = section["checks"]
+    [wording] = section["wordings"]
+    assert wording["band"] == {"unconfirmed_from": 1, "wrong_from": 5000}, section
+    original, change = wording["checks"]
     assert original["status"] == "unchecked", original
     assert change["verdict"]["note"] == "It has no spring now.", change
     assert change["objection"]["is_revised_since"], change

@@ -17,9 +17,9 @@ def fill(writer, engineer):
         typed = {"number": str(n), "title": "A section", "part_ids": parts[n : n + 5], "text": "泵" * 20_000}
         writer.call("sections/add", typed=typed)
     for section in engineer.call("standing/all"):
-        early = [check for check in section["checks"] if check["first_serial"] < 5000]
+        early = [check for check in section["wordings"][0]["checks"] if check["first_serial"] < 5000]
         answers = [{"subject": check["subject"], "finding": "still_right", "note": ""} for check in early]
-        engineer.call("verdicts/check_in", id=section["id"], opened=1, verdict_count=0, answers=answers)
+        engineer.call("verdicts/check_in", id=section["id"], first_serial=1, opened=1, verdict_count=0, answers=answers)
 
 
 def retire_a_wrong_section(writer, engineer):
@@ -29,9 +29,10 @@ def retire_a_wrong_section(writer, engineer):
     section_id = writer.call("sections/add", typed=was)
 
     def object_to_everything(revision):
-        checks = engineer.call("history/of_section", id=section_id)["standing"]["checks"]
+        seen = engineer.call("history/of_section", id=section_id)["standing"]
+        checks = seen["wordings"][0]["checks"]
         answers = [{"subject": check["subject"], "finding": "needs_rewrite", "note": "x" * 500} for check in checks]
-        engineer.call("verdicts/check_in", id=section_id, opened=revision, verdict_count=0, answers=answers)
+        engineer.call("verdicts/check_in", id=section_id, first_serial=1, opened=revision, verdict_count=seen["verdict_count"], answers=answers)
 
     object_to_everything(1)
     writer.call("sections/revise", id=section_id, change={"was": was, "now": was | {"part_ids": parts[:1]}}, note="")
@@ -41,13 +42,13 @@ def retire_a_wrong_section(writer, engineer):
 
 def check(engineer):
     # Serial 5000 is where part 0 changes for the third time, and each later part follows by 10.
-    doubts = [section["band"]["unconfirmed_from"] for section in engineer.call("standing/all")]
+    doubts = [section["wordings"][0]["band"]["unconfirmed_from"] for section in engineer.call("standing/all")]
     assert doubts == [5000 + 10 * n for n in range(SECTIONS)], doubts
     assert engineer.call("to_do/count") == SECTIONS
     report = engineer.call("standing/report", serial=1)
     assert len(report["sections"]) == SECTIONS
     [retired] = report["retired"]
-    assert [check["status"] for check in retired["checks"]] == ["wrong"] * (CHANGES + 1)
+    assert [check["status"] for check in retired["wordings"][0]["checks"]] == ["wrong"] * (CHANGES + 1)
     for query in ["standing/all", "to_do/count", "change_log/list", "parts/with_uses"]:
         began = time.monotonic()
         engineer.call(query)

@@ -1,11 +1,13 @@
 // How a section's band, and a status, are drawn.
 import icons { Icon }
 import ../../share/bands { Serial, Status }
-import ../../src/standing { Standing }
+import ../../share/standings { Standing }
 import ./axis { Axis }
 
 pub fn axis_for(sections: [Standing]) -> Axis {
-  changes = sections.flat_map(section => section.checks.filter(it => it.subject is not :original))
+  changes = sections.flat_map(
+    section => section.wordings[0].checks.filter(it => it.subject is not :original)
+  )
   Axis.around(changes.map(it => it.first_serial))
 }
 
@@ -30,15 +32,16 @@ pub view BandBar(section: Standing, axis: Axis, pump: Serial? = none, on.pick: S
     role="presentation"
     on.click={if event.width > 0.0 { on.pick(axis.serial_at(event.x / event.width)) }}
   >
-    <span class="sr-only">{section.band.describe()}</span>
-    for run in section.band.stretches(axis.low, axis.high) {
+    <span class="sr-only">{section.describe()}</span>
+    for run in section.stretches(axis.low, axis.high) {
       <span
         class="run is-{run.status.name}"
         style.width="{axis.width_of(run.last - run.first + 1)}%"
-        data-tip={section.band.describe()}
+        data-tip={section.describe()}
       ></span>
     }
-    for check in section.checks if check.subject is not :original and axis.has(check.first_serial) {
+    for check in section.wordings[0].checks
+        if check.subject is not :original and axis.has(check.first_serial) {
       <span
         class="pin is-{check.status.name}"
         style.left="{axis.offset(check.first_serial)}%"

@@ -2,7 +2,7 @@
 import icons { Icon }
 import router
 import ../../share/bands { Serial, last_serial }
-import ../../src/standing { Standing }
+import ../../src/standing
 import ./board_table { BoardTable }
 import ./layout { Shell }
 import ./pump_views { PumpForm, Tally }
@@ -58,7 +58,7 @@ view BoardScreen(pump: Serial? = none) at "/" in Shell {
       <summary>{@retired.size.with_noun("retired section", "retired sections")}</summary>
       <ul class="list">
         for section in @retired {
-          <li><a href="/sections/{section.id}">"{section.number} {section.title}"</a></li>
+          <li><a href="/sections/{section.id}">{section.heading()}</a></li>
         }
       </ul>
     </details>

@@ -2,7 +2,7 @@
 import fields
 import extra/data_table { FilterOption, Query }
 import ../../share/bands { Serial, Status, last_serial }
-import ../../src/standing { Standing }
+import ../../share/standings { Standing }
 import ./band_views { BandBar, Legend, Ruler, StatusBadge, axis_for }
 
 // What the table sorts, searches and filters by. `position` finds the rest of the section.
@@ -16,9 +16,9 @@ fn rows_for(sections: [Standing], serial: Serial) -> List<BoardRow> {
     BoardRow {
       id: section.id,
       position,
-      heading: "{section.number} {section.title}",
-      parts: section.parts.map(part => part.label).join(", "),
-      status: section.band.at(serial),
+      heading: section.heading(),
+      parts: section.wordings[0].parts.map(part => part.label).join(", "),
+      status: section.status(serial),
     }
   })
 }
@@ -75,7 +75,7 @@ pub view BoardTable(sections: List<Standing>, pump: Serial?, on.pick: Serial) {
         </div>
         "band" => {
           <BandBar section={section} axis={@axis} pump={pump} on.pick={on.pick(value)}/>
-          <small class="narrow-only muted" aria-hidden="true">{section.band.describe()}</small>
+          <small class="narrow-only muted" aria-hidden="true">{section.describe()}</small>
         }
         else => <StatusBadge status={row.status}/>
       }

@@ -4,7 +4,7 @@ import router
 import widgets/toasts
 import ../../share/checks { Check, SignedVerdict }
 import ../../share/findings { Finding }
-import ../../src/standing { Standing }
+import ../../share/standings { Standing }
 import ../../src/verdicts { Answer, Note }
 import ./check_views { CheckHeading, VerdictNote, remark_on }
 
@@ -18,8 +18,9 @@ pub view CheckInForm(
 ) {
   var findings = Map<Text, Finding>()
   live decision = calls.deciding_on(section.verdict_count)
-  live answered = section.checks.count(check => finding_for(check) is not none)
-  live rest = section.checks.filter(it => it.status is :unchecked and finding_for(it) is none)
+  live answered = section.wordings[0].checks.count(check => finding_for(check) is not none)
+  live rest =
+    section.wordings[0].checks.filter(it => it.status is :unchecked and finding_for(it) is none)
 
   fn finding_for(check: Check) -> Finding? { @findings.get(check.label) }
 
@@ -33,7 +34,7 @@ pub view CheckInForm(
 
   fn answers() -> List<Answer> {
     var given = List<Answer>()
-    for check in section.checks {
+    for check in section.wordings[0].checks {
       finding = finding_for(check) else continue
       note = Note.of(@notes.get(check.label) else "")
         else fail calls.invalid("{check.label}: shorten the note.")
@@ -45,7 +46,7 @@ pub view CheckInForm(
 
   <form
     on.submit={
-      await Server.verdicts.check_in(section.id, opened, @decision.seen, answers())
+      await Server.verdicts.check_in(section.id, 1, opened, @decision.seen, answers())
       toasts.show("You've checked in on section {section.number}.", kind: :success)
       router.push("/sections/{section.id}")
     }
@@ -62,7 +63,7 @@ pub view CheckInForm(
       </button>
     </div>
     <ul class="checks">
-      for check in section.checks {
+      for check in section.wordings[0].checks {
         <AnswerRow
           check={check}
           earlier={earlier_verdicts.last_where(it => it.subject == check.subject)}

@@ -18,7 +18,7 @@ view CheckInScreen(id: Text, revision: Int = 1) at "/sections/{id}/check" in She
   <title>"Check in on {@section.number}"</title>
   <header>
     <hgroup>
-      <h1>"Check in on {@section.number} {@section.title}"</h1>
+      <h1>"Check in on {@section.heading()}"</h1>
       <p>
         "Is revision {revision} true of pumps built to each step in the design? Skip any that you can't speak for."
       </p>

@@ -64,7 +64,7 @@ view ReviseScreen(id: Text) at "/sections/{id}/revise" in Shell {
   live parts = await Server.parts.list()
   live details = await Server.sections.details(id)
   live past = await Server.history.of_section(id)
-  live objections = @past.standing.checks.filter(check => check.status is :wrong)
+  live objections = @past.standing.wordings[0].checks.filter(check => check.status is :wrong)
   var draft = Draft.of(@details)
   var is_adding_part = false
 

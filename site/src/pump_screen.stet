@@ -4,7 +4,8 @@ import locale
 import router
 import ../../share/bands { Serial, Status }
 import ../../share/checks { Check, doubts_for }
-import ../../src/standing { Standing }
+import ../../share/standings { Standing }
+import ../../src/standing
 import ./band_views { StatusIcon, tone_of }
 import ./check_views { CheckList }
 import ./layout { Shell }
@@ -35,12 +36,12 @@ view PumpScreen(serial: Serial) at "/pumps/{serial}" in Shell {
     <Tally sections={@report.sections} serial={serial}/>
   </div>
   for status in Status.all key status {
-    group = @report.sections.filter(section => section.band.at(serial) == status)
+    group = @report.sections.filter(section => section.status(serial) == status)
     if not group.is_empty() {
       <section class="report" aria-label={status.label}>
         <h2 class="row {tone_of(status)}"><StatusIcon status={status}/>{heading_for(status)}</h2>
         for section in group {
-          <ReportEntry section={section} reasons={doubts_for(serial, section.checks)}/>
+          <ReportEntry section={section} reasons={doubts_for(serial, section.wordings[0].checks)}/>
         }
       </section>
     }
@@ -60,7 +61,7 @@ view RetiredWarnings(sections: List<Standing>, serial: Serial) {
     for section in sections {
       <ReportEntry
         section={section}
-        reasons={doubts_for(serial, section.checks).filter(it => it.status is :wrong)}
+        reasons={doubts_for(serial, section.wordings[0].checks).filter(it => it.status is :wrong)}
       />
     }
   </section>
@@ -75,12 +76,12 @@ table heading_for(status: Status) -> Str {
 view ReportEntry(section: Standing, reasons: List<Check>) {
   <div class="report-entry">
     <div class="two-lines">
-      <a href="/sections/{section.id}">"{section.number} {section.title}"</a>
+      <a href="/sections/{section.id}">{section.heading()}</a>
       <FormerNumbers section={section}/>
       <small>"Revision {section.revision}"</small>
     </div>
     if reasons.is_empty() {
-      <p class="muted">{section.band.describe()}</p>
+      <p class="muted">{section.describe()}</p>
     } else {
       <CheckList checks={reasons} is_for_paper={true}/>
     }

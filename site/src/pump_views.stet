@@ -1,7 +1,7 @@
 // Entering a pump's serial number, and counting how the sections stand for it.
 import icons { Icon }
 import ../../share/bands { Serial, Status }
-import ../../src/standing { Standing }
+import ../../share/standings { Standing }
 import ./band_views { StatusIcon, tone_of }
 
 pub view PumpForm(pump: Serial?, on.look_up: Serial) {
@@ -37,7 +37,7 @@ pub view Tally(sections: List<Standing>, serial: Serial) {
       <div>
         <dt class={tone_of(status)}><StatusIcon status={status}/>{status.label}</dt>
         <dd>
-          "{sections.count(it => it.band.at(serial) == status)}"
+          "{sections.count(it => it.status(serial) == status)}"
           <small>" of {sections.size}"</small>
         </dd>
       </div>

@@ -5,7 +5,7 @@ import router
 import widgets/dialog
 import ../../src/history
 import ../../src/sections
-import ../../src/standing { Standing }
+import ../../share/standings { Standing }
 import ./band_views { BandBar, Ruler, axis_for }
 import ./check_views { CheckList }
 import ./layout { Field, Shell }
@@ -18,10 +18,10 @@ view SectionScreen(id: Text) at "/sections/{id}" in Shell {
   live section = @past.standing
   live axis = axis_for([@section])
 
-  <title>"{@section.number} {@section.title}"</title>
+  <title>{@section.heading()}</title>
   <header>
     <hgroup>
-      <h1>"{@section.number} {@section.title}"</h1>
+      <h1>{@section.heading()}</h1>
       <p>"Revision {@section.revision} · Written by {@past.writers.join(", ")}"</p>
     </hgroup>
     if @me.duties.has(:write) {
@@ -39,14 +39,14 @@ view SectionScreen(id: Text) at "/sections/{id}" in Shell {
     </p>
   }
   <div class="card one-band">
-    <h2>{@section.band.describe()}</h2>
+    <h2>{@section.describe()}</h2>
     <Ruler axis={@axis}/>
     <BandBar section={@section} axis={@axis} on.pick={router.push("/?pump={value}")}/>
   </div>
   <div class="side-by-side">
     <section class="stack">
       <h2>"Checks"</h2>
-      <CheckList checks={@section.checks}/>
+      <CheckList checks={@section.wordings[0].checks}/>
     </section>
     <section class="stack">
       <h2>"Text"</h2>

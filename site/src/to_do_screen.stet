@@ -1,7 +1,7 @@
 // The sections that are waiting for whoever is signed in.
 import icons { Icon }
 import ../../share/checks { objections_first }
-import ../../src/standing { Standing }
+import ../../share/standings { Standing }
 import ../../src/to_do { Job }
 import ./check_views { CheckList }
 import ./layout { Shell }
@@ -32,12 +32,13 @@ table heading_for(job: Job) -> Str {
 }
 
 view ToDoEntry(section: Standing, job: Job) {
-  shown = objections_first(section.checks)[..min(most_rows, section.checks.size)]
+  shown =
+    objections_first(section.wordings[0].checks)[..min(most_rows, section.wordings[0].checks.size)]
 
   <div class="report-entry">
     <div class="two-lines">
-      <a href="/sections/{section.id}">"{section.number} {section.title}"</a>
-      <small>{section.band.describe()}</small>
+      <a href="/sections/{section.id}">{section.heading()}</a>
+      <small>{section.describe()}</small>
       match job {
         :check => <p>
           <a
@@ -62,8 +63,8 @@ view ToDoEntry(section: Standing, job: Job) {
     </div>
     <div class="stack">
       <CheckList checks={shown}/>
-      if section.checks.size > shown.size {
-        <p class="muted more">"and {section.checks.size - shown.size} more"</p>
+      if section.wordings[0].checks.size > shown.size {
+        <p class="muted more">"and {section.wordings[0].checks.size - shown.size} more"</p>
       }
     </div>
   </div>

@@ -1,0 +1,11 @@
+// A range of pumps, such as those that one wording of a section is for.
+import ./bands { Serial, last_serial }
+
+// Both ends are included.
+pub data Pumps { first: Serial, last: Serial } where first <= last
+
+pub const every_pump = Pumps { first: 1, last: last_serial }
+
+pub fn Pumps.has(self, serial: Int) -> Bool { @first <= serial <= @last }
+
+pub fn Pumps.overlaps(self, other: Pumps) -> Bool { @first <= other.last and other.first <= @last }
