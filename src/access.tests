@@ -80,8 +80,11 @@ fn do_some_work(worker: TestClient, admin: TestClient, name: Str) {
 
   // Nobody can vouch for their own section, so this one is the admin's.
   section_id = helpers.add_section(admin, "2-{name}", name, [part_id])
-  helpers.vouch(worker, section_id, [
-    helpers.still_right(:original),
-    helpers.needs_rewrite(:change(change), name),
-  ])
+  helpers.start_wording(admin, section_id, 50, name)
+  helpers.vouch(
+    worker,
+    section_id,
+    [helpers.still_right(:original), helpers.needs_rewrite(:change(change), name)],
+    from: 50,
+  )
 }

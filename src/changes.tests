@@ -1,6 +1,7 @@
 import calls { Seen }
 import tasks
 import server/scenarios { TestClient }
+import ../share/pumps { every_pump }
 import ./account { signed_in }
 import ./helpers {
   add_section, band_of, log_change, needs_rewrite, open_works, revise, reword, still_right, vouch,
@@ -109,7 +110,7 @@ test "withdrawing a change while becoming a section's writer doesn't clear it, w
     works = open_works()
     (both, _) = invited("Bo", :engineer_writer)
     withdrawing = Server.changes.withdraw(log_change(works.eli, works.seal, 300), "A typo")
-    revising = Server.sections.revise(works.section, helpers.rewording(works), "")
+    revising = Server.sections.revise(works.section, every_pump, helpers.rewording(works), "")
     simulate(only: [], () => {
       _ = tasks.map_index(2, i => {
         reply = if i == 0 { both.post_call(withdrawing) } else { both.post_call(revising) }

@@ -7,7 +7,7 @@ import ./changes { NewChange }
 import ./history
 import ./parts { PartDetails }
 import ./people { invited }
-import ./sections { SectionDetails }
+import ./sections { Rewrite, SectionDetails }
 import ../share/standings { Standing }
 import ./standing
 import ./to_do
@@ -41,15 +41,28 @@ pub fn add_section(writer: TestClient, number: Str, title: Str, take part_ids: L
   }))
 }
 
-pub fn revise(writer: TestClient, id: Str, make_edit: fn(edit SectionDetails)) {
-  seen = writer.send(Server.sections.details(id))
+// Opens the wording that has this pump, and saves it.
+pub fn rewrite(writer: TestClient, id: Str, pump: Serial, make_edit: fn(edit Rewrite)) {
+  pumps = writer.send(Server.history.of_section(id)).standing.wording_for(pump).pumps
+  seen = writer.send(Server.sections.details(id, pumps.first))
   var typed = copy seen
   make_edit(edit typed)
-  _ = writer.send(Server.sections.revise(id, Edit.of(seen, typed), ""))
+  _ = writer.send(Server.sections.revise(id, pumps, Edit.of(seen, typed), ""))
 }
 
-pub fn reword(writer: TestClient, id: Str, text: Str) {
-  revise(writer, id, typed => { typed.text = text })
+pub fn revise(writer: TestClient, id: Str, make_edit: fn(edit SectionDetails)) {
+  rewrite(writer, id, 1, typed => make_edit(edit typed.details))
+}
+
+pub fn reword(writer: TestClient, id: Str, text: Str, pump: Serial = 1) {
+  rewrite(writer, id, pump, typed => { typed.details.text = text })
+}
+
+pub fn start_wording(writer: TestClient, id: Str, from: Serial, text: Str) {
+  rewrite(writer, id, from, typed => {
+    typed.new_from = from
+    typed.details.text = text
+  })
 }
 
 pub fn describe_only(works: Works, part_id: Str) {
@@ -57,9 +70,10 @@ pub fn describe_only(works: Works, part_id: Str) {
 }
 
 // An edit to Wren's section that's ready to send, for a race.
-pub fn rewording(works: Works) -> Edit<SectionDetails> {
-  seen = works.wren.send(Server.sections.details(works.section))
-  Edit.of(seen, SectionDetails { ..seen, text: "Tighten to 200 Nm." })
+pub fn rewording(works: Works, new_from: Serial? = none) -> Edit<Rewrite> {
+  seen = works.wren.send(Server.sections.details(works.section, 1))
+  details = SectionDetails { ..seen.details, text: "Tighten to 200 Nm." }
+  Edit.of(seen, Rewrite { details, new_from })
 }
 
 pub fn log_change(
@@ -83,11 +97,11 @@ pub fn needs_rewrite(subject: Subject, note: Str) -> Answer {
   Answer { subject, finding: :needs_rewrite, note }
 }
 
-// Checks in on the section as it is now.
-pub fn vouch(engineer: TestClient, id: Str, take answers: List<Answer>) {
+// Checks in on the wording that begins at `from`, as it is now.
+pub fn vouch(engineer: TestClient, id: Str, take answers: List<Answer>, from: Serial = 1) {
   seen = engineer.send(Server.history.of_section(id)).standing
   engineer.send(
-    Server.verdicts.check_in(id, 1, seen.revision, Seen.of(seen.verdict_count), answers)
+    Server.verdicts.check_in(id, from, seen.revision, Seen.of(seen.verdict_count), answers)
   )
 }
 
@@ -138,5 +152,36 @@ pub fn backlogged_works() -> (Works, TestClient) {
   (works, eva) = objected_works()
   for serial in [1000, 2000, 3000, 4000] { _ = log_change(works.eli, works.seal, serial) }
   reword(works.wren, works.section, "Tighten to 22 Nm.")
+  (works, eva)
+}
+
+// As `objected_works`, but Wren has then started a wording from 5000, which Eva has cleared.
+pub fn split_works() -> (Works, TestClient) {
+  (works, eva) = objected_works()
+  start_wording(works.wren, works.section, 5000, "Tighten to 35 Nm.")
+  vouch(eva, works.section, [still_right(:original), overturned(:change(1))], from: 5000)
+  (works, eva)
+}
+
+// As `objected_works`, but from 3000 the section has another title, and is about the impeller.
+pub fn retitled_works() -> (Works, TestClient) {
+  (works, eva) = objected_works()
+  rewrite(works.wren, works.section, 1, typed => {
+    typed.new_from = 3000
+    typed.details.title = "Freeing the rotor"
+    typed.details.part_ids = [copy works.impeller]
+  })
+
+  (works, eva)
+}
+
+// As `split_works`, but the seal also changes at 2000 (DC-2) and at 7000 (DC-3). Eva has cleared
+// DC-2 on the second wording, and Eli has objected over it on the first.
+pub fn disputed_works() -> (Works, TestClient) {
+  (works, eva) = split_works()
+  for serial in [2000, 7000] { _ = log_change(works.eli, works.seal, serial) }
+  expect band_of(works) == "Confirmed up to 1999 · Unchecked from 2000" and to_do_count(eva) == 1
+  vouch(eva, works.section, [still_right(:change(2))], from: 5000)
+  vouch(works.eli, works.section, [needs_rewrite(:change(2), "It leaks.")])
   (works, eva)
 }

@@ -1,7 +1,9 @@
-// What writers do: add the manual's sections, revise them, and retire them.
+// What writers do: add the manual's sections, revise them or start new wordings, and retire them.
 import calls { Edit, Seen }
 import unicode
 import server/backend { Tx, User }
+import ../share/bands { Serial }
+import ../share/pumps { Pumps }
 import ./records { Note, Wording }
 import ./state { permit, State }
 
@@ -14,12 +16,19 @@ pub data SectionDetails {
   text: records.SectionText,
 }
 
-export query details(user: User, db: State, id: Text) -> SectionDetails { details_of(user, db, id) }
+// What the editor holds. With `new_from`, the words are for a new wording that begins there.
+pub data Rewrite { details: SectionDetails, new_from: Serial? = none }
 
-fn details_of(user: User, db: State, id: Str) -> SectionDetails {
+// Gives the wording that begins at `first_serial`.
+export query details(user: User, db: State, id: Text, first_serial: Serial) -> Rewrite {
+  details_of(user, db, id, first_serial)
+}
+
+fn details_of(user: User, db: State, id: Str, first_serial: Serial) -> Rewrite {
   section = db.section(user, id)
-  Wording { title, part_ids, text } = db.revision(user, id, section.revision).wording
-  SectionDetails { number: section.number, title, part_ids, text }
+  revision = db.span_from(user, id, first_serial).revision
+  Wording { title, part_ids, text } = db.revision(user, id, revision).wording
+  Rewrite { details: SectionDetails { number: section.number, title, part_ids, text } }
 }
 
 export mutation add(user: User, edit db: State, edit tx: Tx, typed: SectionDetails) -> Text {
@@ -29,14 +38,16 @@ export mutation add(user: User, edit db: State, edit tx: Tx, typed: SectionDetai
   id
 }
 
+// `opened` is the range that the wording had when the writer opened it.
 export mutation revise(
   user: User,
   edit db: State,
   edit tx: Tx,
   id: Text,
-  change: Edit<SectionDetails>,
+  opened: Pumps,
+  change: Edit<Rewrite>,
   note: Note,
-) -> SectionDetails {
+) -> Rewrite {
   // What a writer tells the engineers is never accepted and then dropped.
   claim if succeeds and not note.is_blank() { db.latest_note(id) == note }
 
@@ -46,14 +57,24 @@ export mutation revise(
     fail calls.invalid("This section has been retired. Restore it first.")
   }
 
-  typed = change.over(details_of(user, db, id))
+  span = db.span_from(user, id, opened.first)
+  if span.pumps != opened {
+    fail calls.invalid(
+      "This wording's range changed after you opened it, so nothing was saved. What you typed is still here."
+    )
+  }
+
+  Rewrite { details: typed, new_from } = change.over(details_of(user, db, id, opened.first))
   number = checked_number(user, db, id, typed)
   wording = checked_wording(user, db, typed)
+  is_reworded = wording != db.revision(user, id, span.revision).wording
+  if new_from is some(serial) { check_new_wording(opened, serial, is_reworded) }
+  first_serial = new_from else opened.first
   if number != section.number { db.apply_deed(tx, id, :renumbered(section.number, number)) }
 
-  // A revision sets every verdict aside, so saving the same words again mustn't make one.
-  if wording != db.revision(user, id, section.revision).wording {
-    db.add_revision(tx, id, 1, wording, note)
+  // A revision sets its pumps' clearances aside, so saving the same words again mustn't make one.
+  if is_reworded {
+    db.add_revision(tx, id, first_serial, wording, note)
   } else if not note.is_blank() {
     fail calls.invalid(
       "A note is only saved with a new title, parts or text. Change one of those, or clear the note.",
@@ -61,7 +82,20 @@ export mutation revise(
     )
   }
 
-  details_of(user, db, id)
+  details_of(user, db, id, first_serial)
+}
+
+fn check_new_wording(opened: Pumps, first_serial: Serial, is_reworded: Bool) {
+  if not opened.may_split_at(first_serial) {
+    fail calls.invalid(
+      "A new wording has to start at one of this wording's pumps, after its first, which is {opened.first}.",
+      field: "new_from",
+    )
+  }
+
+  if not is_reworded {
+    fail calls.invalid("A new wording needs a different title, parts or text.", field: "new_from")
+  }
 }
 
 export mutation retire(

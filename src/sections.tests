@@ -2,6 +2,7 @@ import json
 import tasks
 import test_tabs { css }
 import server/scenarios
+import ../share/pumps { every_pump }
 import ./helpers { add_section, open_works, reword }
 import ./history
 import ./main { play }
@@ -54,12 +55,16 @@ test "engineers and readers can't add or revise a section" {
 test "a revision from a screen that's out of date doesn't overwrite another writer's" {
   play(() => {
     works = open_works()
-    seen = works.wren.send(Server.sections.details(works.section))
+    seen = works.wren.send(Server.sections.details(works.section, 1))
     reword(invited("Will", :writer).0, works.section, "Tighten to 25 Nm.")
-    late = Edit.of(seen, SectionDetails { ..seen, text: "Tighten to 30 Nm." })
-    expect works.wren.send(Server.sections.revise(works.section, late, "")) fails e
+    late = Edit.of(seen, Rewrite {
+      details: SectionDetails { ..seen.details, text: "Tighten to 30 Nm." },
+    })
+
+    expect works.wren.send(Server.sections.revise(works.section, every_pump, late, "")) fails e
       and e.code == "changed_elsewhere"
-    expect works.wren.send(Server.sections.details(works.section)).text == "Tighten to 25 Nm."
+    expect works.wren.send(Server.sections.details(works.section, 1)).details.text
+      == "Tighten to 25 Nm."
   })
 }
 
@@ -175,6 +180,26 @@ test "a note with no revision to go on is refused, and stays in its field" with 
     tab.type(note, "")
     tab.click("Save the section")
     expect tab.is_visible("5 Replacing the seal")
+  })
+}
+
+test "a number that's taken is refused at its field, in either editor" with test_tabs {
+  play(() => {
+    works = open_works()
+    _ = add_section(works.wren, "5", "Priming", [copy works.seal])
+    tab = works.wren.open_tab("/sections/{works.section}/revise")
+    is_new = each(false, true)
+    if is_new {
+      tab.visit("/new-section")
+      tab.type("Title", "Storage")
+      tab.type("Text", "Drain it.")
+      tab.type("Parts that it describes", "im-1")
+      tab.click("Impeller (IM-110)")
+    }
+
+    tab.type("Number", "5")
+    tab.click(if is_new { "Add the section" } else { "Save the section" })
+    expect tab.texts(css(".number-and-title .field-error")) == ["Another section has that number."]
   })
 }
 

@@ -1,6 +1,7 @@
 import tasks
 import test_tabs { BrowserTab, css }
 import server/scenarios { TestClient, becomes_true, kill, start, wait }
+import ../share/pumps { every_pump }
 import ./account { signed_in }
 import ./changes
 import ./helpers {
@@ -348,7 +349,7 @@ test "a check-in that races a revision lands on the words that were read, or not
   play(() => {
     works = open_works()
     checking = Server.verdicts.check_in(works.section, 1, 1, Seen.of(0), [still_right(:original)])
-    revising = Server.sections.revise(works.section, helpers.rewording(works), "")
+    revising = Server.sections.revise(works.section, every_pump, helpers.rewording(works), "")
     simulate(only: [], () => {
       saved = tasks.map_index(2, i => {
         reply = if i == 0 { works.eli.post_call(checking) } else { works.wren.post_call(revising) }

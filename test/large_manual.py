@@ -5,6 +5,7 @@ import time
 from built_server import is_up, sign_in, start, wait_for
 
 PARTS, SECTIONS, CHANGES = 200, 150, 1000
+LAST_SERIAL = 999_999_999_999
 
 
 def fill(writer, engineer):
@@ -35,7 +36,8 @@ def retire_a_wrong_section(writer, engineer):
         engineer.call("verdicts/check_in", id=section_id, first_serial=1, opened=revision, verdict_count=seen["verdict_count"], answers=answers)
 
     object_to_everything(1)
-    writer.call("sections/revise", id=section_id, change={"was": was, "now": was | {"part_ids": parts[:1]}}, note="")
+    change = {"was": {"details": was}, "now": {"details": was | {"part_ids": parts[:1]}}}
+    writer.call("sections/revise", id=section_id, opened={"first": 1, "last": LAST_SERIAL}, change=change, note="")
     object_to_everything(2)
     writer.call("sections/retire", id=section_id, revision=2, reason="泵" * 300)
 

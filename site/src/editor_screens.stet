@@ -2,6 +2,7 @@
 import drafts
 import editing { Draft }
 import router
+import ../../share/pumps { every_pump }
 import ../../src/parts { ListedPart }
 import ../../src/sections { SectionDetails }
 import ./check_views { CheckList }
@@ -62,14 +63,14 @@ view NewSectionScreen() at "/new-section" in Shell {
 view ReviseScreen(id: Text) at "/sections/{id}/revise" in Shell {
   live me = await Server.account.me()
   live parts = await Server.parts.list()
-  live details = await Server.sections.details(id)
+  live details = await Server.sections.details(id, 1)
   live past = await Server.history.of_section(id)
   live objections = @past.standing.wordings[0].checks.filter(check => check.status is :wrong)
   var draft = Draft.of(@details)
   var is_adding_part = false
 
-  <title>"Revise section {@details.number}"</title>
-  <h1>"Revise section {@details.number}"</h1>
+  <title>"Revise section {@details.details.number}"</title>
+  <h1>"Revise section {@details.details.number}"</h1>
   if not @me.duties.has(:write) {
     <WritersOnly/>
     return
@@ -80,11 +81,15 @@ view ReviseScreen(id: Text) at "/sections/{id}/revise" in Shell {
       edits={edit @draft}
       key={id}
       on.submit={
-        await Server.sections.revise(id, form)
+        await Server.sections.revise(id, every_pump, form)
         router.push("/sections/{id}")
       }
     >
-      <SectionFields draft={edit @draft} parts={@parts} on.new_part={@is_adding_part = true}/>
+      <SectionFields
+        draft={edit @draft.details}
+        parts={@parts}
+        on.new_part={@is_adding_part = true}
+      />
       <Field label="What you changed, for the engineers (optional)" name="note"/>
       <p class="alert warning">
         "Changing the title, the parts or the text ends this section's clearances, so it's confirmed for no pump until an engineer has read it again. Any objection stands until an engineer answers it."
@@ -112,7 +117,7 @@ view ReviseScreen(id: Text) at "/sections/{id}/revise" in Shell {
   </div>
   if @is_adding_part {
     <NewPartDialog
-      on.add={@draft.part_ids.push(Draft.of(value))}
+      on.add={@draft.details.part_ids.push(Draft.of(value))}
       on.close={@is_adding_part = false}
     />
   }
