@@ -36,6 +36,10 @@ pub fn doubts_for(serial: Serial, all: [Check]) -> List<Check> {
   )
 }
 
+pub fn objections_for(serial: Serial, all: [Check]) -> List<Check> {
+  all.filter(check => check.first_serial <= serial and check.status is :wrong)
+}
+
 pub fn objections_first(all: [Check]) -> List<Check> {
   all.sorted_by(check => check.status is not :wrong)
 }

@@ -12,3 +12,10 @@ pub fn Pumps.overlaps(self, other: Pumps) -> Bool { @first <= other.last and oth
 
 // Whether a new wording can begin here, and leave this one some pumps.
 pub fn Pumps.may_split_at(self, serial: Int) -> Bool { @first < serial <= @last }
+
+// As in "Pumps 1 to 4999".
+pub fn Pumps.label(self) -> Text {
+  if self == every_pump { return "Every pump" }
+  if @first == @last { return "Pump {@first}" }
+  if @last == last_serial { "Pumps from {@first}" } else { "Pumps {@first} to {@last}" }
+}

@@ -38,6 +38,8 @@ pub fn Standing.heading(self, serial: Serial = last_serial) -> Text {
   "{@number} {@wording_for(serial).title}"
 }
 
+pub fn WordingStanding.part_labels(self) -> Text { @parts.map(part => part.label).join(", ") }
+
 // Cuts the pumps from `low` to `high` into the runs that are drawn and described.
 pub fn Standing.stretches(self, low: Serial, high: Serial) -> List<Stretch> {
   // Each pump gets the color that its own wording gives it, and no other.

@@ -11,7 +11,7 @@ import ./state { permit, State }
 pub data PartDetails { code: records.PartCode, name: records.PartName }
 pub data ListedPart { key id: Text, code: records.PartCode, name: records.PartName }
 
-// `sections` has the numbers of those that describe the part, as in "3.1, 4.2".
+// `sections` has the numbers of those that describe the part in any wording, as in "3.1, 4.2".
 pub data PartUse { part: ListedPart, sections: Text, change_count: Int }
 
 pub PartUse is fields.Fields
@@ -26,8 +26,8 @@ export query list(user: User, db: State) -> List<ListedPart> {
 export query with_uses(user: User, db: State) -> List<PartUse> {
   var numbers_by_part = Map<Text, List<Text>>()
   for section in standing.all(user, db) {
-    for part in section.wordings[0].parts {
-      numbers_by_part.get_or_insert(part.id, []).push(section.number)
+    for part_id in Set.of(section.wordings.flat_map(it => it.parts.map(part => part.id))) {
+      numbers_by_part.get_or_insert(part_id, []).push(section.number)
     }
   }
 

@@ -106,3 +106,11 @@ test "wherever a screen names a part, it gives the part's number too" with test_
     expect after_each_name.all(it => it.starts_with(" (MS-200)"))
   })
 }
+
+test "a section is listed once beside each part that any of its wordings describes" with test_tabs {
+  play(() => {
+    (works, _) = helpers.retitled_works()
+    helpers.start_wording(works.wren, works.section, 2000, "Tighten to 25 Nm.")
+    expect works.wren.open_tab("/parts").texts(css("tbody td:nth-child(3)")) == ["4.2", "4.2"]
+  })
+}

@@ -163,3 +163,76 @@ test "a report gives a section's earlier numbers once each, oldest first, withou
     expect reported(tab, "Retired", ".formerly") == ["formerly 4.2, 4.3, 4.4, 4a"]
   })
 }
+
+// ## Wordings
+
+test "the board and a report give the title and parts of that pump's wording" with test_tabs {
+  play(() => {
+    tab = helpers.retitled_works().0.wren.open_tab("/")
+    earlier: List<Text> = ["4.2 Replacing the seal", "Seal (MS-200)"]
+    later: List<Text> = ["4.2 Freeing the rotor", "Impeller (IM-110)"]
+    for (address, shown) in [("/", later), ("/?pump=2999", earlier), ("/?pump=3000", later)] {
+      tab.visit(address)
+      expect tab.texts(css("tbody .two-lines > *")) == shown
+    }
+
+    tab.visit("/pumps/2999")
+    expect reported(tab, "Confirmed", ".two-lines > *")
+      == earlier + ["Pumps 1 to 2999 · Revision 1"]
+    tab.visit("/pumps/3000")
+    expect reported(tab, "Unchecked", ".report-entry > .two-lines > *")
+      == later + ["Pumps from 3000 · Revision 2"]
+  })
+}
+
+test "the board's search goes by every wording" with test_tabs {
+  play(() => {
+    (works, _) = helpers.retitled_works()
+    tab = works.wren.open_tab(each("/", "/?pump=1"))
+    for words in ["replacing", "MS-200", "rotor", "impeller"] {
+      tab.type("Find a section or a part", "volute")
+      expect scenarios.becomes_true(2s, () => statuses(tab).is_empty())
+      tab.type("Find a section or a part", words)
+      expect scenarios.becomes_true(2s, () => statuses(tab).size == 1)
+    }
+  })
+}
+
+test "a band marks where a wording begins, and has one pin for a change that several check"
+    with test_tabs {
+  play(() => {
+    works = busy_works()
+    helpers.start_wording(works.wren, works.section, 601, "Pull the cartridge.")
+    vouch(
+      works.eli,
+      works.section,
+      [
+        helpers.still_right(:original), helpers.still_right(:change(2)),
+        helpers.overturned(:change(1)),
+      ],
+      from: 601,
+    )
+    tab = works.wren.open_tab("/")
+    tab.type("First serial shown", "1")
+    tab.type("Last serial shown", "1000")
+    expect [1, 2, 3, 4].map(n => drawn(tab, ".run:nth-child({n + 1})")) == ["20", "30", "10", "40"]
+    expect [".wording-start", ".pin.is-unchecked", ".pin.is-wrong"].map(it => drawn(tab, it))
+      == ["60", "20", "50"]
+    expect tab.count(css("tbody tr:nth-child(2) .pin")) == 2
+    tab.type("Last serial shown", "600")
+    expect tab.count(css(".band .wording-start")) == 0
+  })
+}
+
+test "a band that's confirmed throughout has a mark at each later wording, however far on"
+    with test_tabs {
+  play(() => {
+    (works, eva) = helpers.split_works()
+    tab = eva.open_tab("/")
+    expect tab.texts(css(".band .sr-only")) == ["Confirmed for every pump"]
+    expect tab.attribute(css(".band .wording-start"), "data-tip") == "A new wording begins at 5000"
+    helpers.start_wording(works.wren, works.section, 90_000, "Tighten to 40 Nm.")
+    tab.reload()
+    expect tab.count(css(".band .wording-start")) == 2
+  })
+}

@@ -8,7 +8,7 @@
 
 .band { position: relative; display: flex; width: 100%; height: 2.75rem; padding-block: .875rem; direction: ltr; cursor: crosshair }
 .run { background: var(--fill); min-width: 2px }
-.run, .pin, .pump-line { print-color-adjust: exact }
+.run, .pin, .pump-line, .wording-start { print-color-adjust: exact }
 .run:not(.run + .run) { border-top-left-radius: 4px; border-bottom-left-radius: 4px }
 .run:not(:has(+ .run)) { border-top-right-radius: 4px; border-bottom-right-radius: 4px }
 
@@ -19,6 +19,11 @@
 /* Pins stand beside the band, so that a cluster can't hide its color. Objections have the lower edge to themselves. */
 .band .pin { position: absolute; top: 1px; translate: -50% }
 .band .pin.is-wrong { top: auto; bottom: .125rem; width: .6rem; height: .6rem }
+
+/* An opening bracket, which leaves its wording's color in view. */
+.wording-start { box-sizing: border-box; width: 6px; height: 1.25rem; border: 2px solid var(--foreground); border-right: 0 }
+.band .wording-start { position: absolute; top: .75rem; translate: -2px }
+
 .pump-line { position: absolute; inset-block: -.6rem; width: 2px; translate: -50%; background: var(--foreground); pointer-events: none }
 
 .ruler { position: relative; container-type: inline-size; height: 1.5rem; direction: ltr; font-size: .75rem; font-weight: 400; font-variant-numeric: tabular-nums; color: var(--muted-foreground) }

@@ -1,14 +1,25 @@
 // How a section's band, and a status, are drawn.
 import icons { Icon }
 import ../../share/bands { Serial, Status }
+import ../../share/checks { Check }
 import ../../share/standings { Standing }
 import ./axis { Axis }
 
 pub fn axis_for(sections: [Standing]) -> Axis {
-  changes = sections.flat_map(
-    section => section.wordings[0].checks.filter(it => it.subject is not :original)
+  Axis.around(
+    sections.flat_map(section => pinned(section).map(it => it.first_serial) + later_starts(section))
   )
-  Axis.around(changes.map(it => it.first_serial))
+}
+
+// A change is checked on later wordings too, but its pin is for the one that it falls in.
+fn pinned(section: Standing) -> List<Check> {
+  section.wordings.flat_map(wording => {
+    wording.checks.filter(it => it.subject is not :original and wording.pumps.has(it.first_serial))
+  })
+}
+
+fn later_starts(section: Standing) -> List<Serial> {
+  section.wordings.map(it => it.pumps.first).filter(serial => serial > 1)
 }
 
 pub view Ruler(axis: Axis, pump: Serial? = none) {
@@ -24,24 +35,32 @@ pub view Ruler(axis: Axis, pump: Serial? = none) {
 
 fn middle_of(axis: Axis, serial: Serial) -> F64 { axis.offset(serial) + axis.width_of(1) / 2.0 }
 
-// The band has a pin at each change, and a line at the pump that's been looked up. A click on it is
-// a shortcut for typing that pump's number.
+// The band has a mark where each later wording begins, a pin at each change, and a line at the pump
+// that's been looked up. A click on it is a shortcut for typing that pump's number.
 pub view BandBar(section: Standing, axis: Axis, pump: Serial? = none, on.pick: Serial) {
+  description = section.describe()
+
   <div
     class="band"
     role="presentation"
     on.click={if event.width > 0.0 { on.pick(axis.serial_at(event.x / event.width)) }}
   >
-    <span class="sr-only">{section.describe()}</span>
+    <span class="sr-only">{description}</span>
     for run in section.stretches(axis.low, axis.high) {
       <span
         class="run is-{run.status.name}"
         style.width="{axis.width_of(run.last - run.first + 1)}%"
-        data-tip={section.describe()}
+        data-tip={description}
       ></span>
     }
-    for check in section.wordings[0].checks
-        if check.subject is not :original and axis.has(check.first_serial) {
+    for serial in later_starts(section) if axis.has(serial) {
+      <span
+        class="wording-start"
+        style.left="{axis.offset(serial)}%"
+        data-tip="A new wording begins at {serial}"
+      ></span>
+    }
+    for check in pinned(section) if axis.has(check.first_serial) {
       <span
         class="pin is-{check.status.name}"
         style.left="{axis.offset(check.first_serial)}%"
@@ -70,6 +89,7 @@ pub view Legend() {
     <li><span class="pin is-unchecked"></span>"A change with no verdict"</li>
     <li><span class="pin is-confirmed"></span>"Cleared"</li>
     <li><span class="pin is-wrong"></span>"Needs a rewrite"</li>
+    <li><span class="wording-start"></span>"A new wording begins"</li>
   </ul>
 }
 

@@ -58,7 +58,7 @@ view BoardScreen(pump: Serial? = none) at "/" in Shell {
       <summary>{@retired.size.with_noun("retired section", "retired sections")}</summary>
       <ul class="list">
         for section in @retired {
-          <li><a href="/sections/{section.id}">{section.heading()}</a></li>
+          <li><a href="/sections/{section.id}">{section.heading(pump else last_serial)}</a></li>
         }
       </ul>
     </details>

@@ -6,7 +6,14 @@ import ../../share/standings { Standing }
 import ./band_views { BandBar, Legend, Ruler, StatusBadge, axis_for }
 
 // What the table sorts, searches and filters by. `position` finds the rest of the section.
-data BoardRow { id: Text, position: Int, heading: Text, parts: Text, status: Status }
+data BoardRow {
+  id: Text,
+  position: Int,
+  heading: Text,
+  parts: Text,
+  status: Status,
+  every_wording: Text,  // This is only searched.
+}
 
 BoardRow is fields.Fields
 
@@ -16,9 +23,10 @@ fn rows_for(sections: [Standing], serial: Serial) -> List<BoardRow> {
     BoardRow {
       id: section.id,
       position,
-      heading: section.heading(),
-      parts: section.wordings[0].parts.map(part => part.label).join(", "),
+      heading: section.heading(serial),
+      parts: section.wording_for(serial).part_labels(),
       status: section.status(serial),
+      every_wording: section.wordings.map(it => "{it.title} {it.part_labels()}").join(" "),
     }
   })
 }
@@ -31,7 +39,7 @@ pub view BoardTable(sections: List<Standing>, pump: Serial?, on.pick: Serial) {
   live rows = rows_for(sections, pump else last_serial)
   live statuses = Status.all.map(it => FilterOption { value: it.name, label: it.label })
   live columns = [
-    data_table.column("heading", "Section", cell_class: "wrap", also_shows: ["parts"]),
+    data_table.column("heading", "Section", cell_class: "wrap", also_shows: ["every_wording"]),
     data_table.column("band", "Band", cell_class: "band-cell", has_data: false),
     data_table.column("status", "Status", options: @statuses, cell_class: "card-top"),
   ]

@@ -3,7 +3,7 @@ import icons { Icon }
 import locale
 import router
 import ../../share/bands { Serial, Status }
-import ../../share/checks { Check, doubts_for }
+import ../../share/checks { doubts_for, objections_for }
 import ../../share/standings { Standing }
 import ../../src/standing
 import ./band_views { StatusIcon, tone_of }
@@ -40,9 +40,7 @@ view PumpScreen(serial: Serial) at "/pumps/{serial}" in Shell {
     if not group.is_empty() {
       <section class="report" aria-label={status.label}>
         <h2 class="row {tone_of(status)}"><StatusIcon status={status}/>{heading_for(status)}</h2>
-        for section in group {
-          <ReportEntry section={section} reasons={doubts_for(serial, section.wordings[0].checks)}/>
-        }
+        for section in group { <ReportEntry section={section} serial={serial}/> }
       </section>
     }
 
@@ -59,10 +57,7 @@ view RetiredWarnings(sections: List<Standing>, serial: Serial) {
       <StatusIcon status={:wrong}/>"Retired and wrong: don't follow these in a printed manual"
     </h2>
     for section in sections {
-      <ReportEntry
-        section={section}
-        reasons={doubts_for(serial, section.wordings[0].checks).filter(it => it.status is :wrong)}
-      />
+      <ReportEntry section={section} serial={serial} has_only_objections={true}/>
     }
   </section>
 }
@@ -73,12 +68,20 @@ table heading_for(status: Status) -> Str {
   :confirmed => "Confirmed: engineers have vouched for these"
 }
 
-view ReportEntry(section: Standing, reasons: List<Check>) {
+view ReportEntry(section: Standing, serial: Serial, has_only_objections: Bool = false) {
+  wording = section.wording_for(serial)
+  reasons = if has_only_objections {
+    objections_for(serial, wording.checks)
+  } else {
+    doubts_for(serial, wording.checks)
+  }
+
   <div class="report-entry">
     <div class="two-lines">
-      <a href="/sections/{section.id}">{section.heading()}</a>
+      <a href="/sections/{section.id}">{section.heading(serial)}</a>
       <FormerNumbers section={section}/>
-      <small>"Revision {section.revision}"</small>
+      <small>{wording.part_labels()}</small>
+      <small>"{wording.pumps.label()} · Revision {wording.revision}"</small>
     </div>
     if reasons.is_empty() {
       <p class="muted">{section.describe()}</p>
