@@ -59,9 +59,14 @@ fieldset[name=code] { display: contents }
 .one-band h2 { margin-bottom: .9rem; font-size: 1rem }
 .one-band { padding-inline: 2rem }
 .side-by-side { display: grid; grid-template-columns: repeat(auto-fit, minmax(min(100%, 24rem), 1fr)); gap: 2rem; align-items: start; margin-top: 1.75rem }
+.wording > header > hgroup { flex: 1 }
+.wording > .side-by-side { margin-top: 1rem }
 
 .checks { display: grid; margin: 0; padding: 0; list-style: none }
 .checks > li { display: grid; gap: .5rem; margin: 0; padding-block: .8rem; border-top: 1px solid var(--border) }
+.checks > .built-in { margin-bottom: .8rem; padding: .7rem 1rem 0; border: 1px solid var(--border); border-radius: var(--radius) }
+.checks > .built-in + li { border-top: 0 }
+.built-in > h3 { margin: 0; font-size: .9rem; color: var(--muted-foreground) }
 .check-heading { display: flex; align-items: start; justify-content: space-between; gap: 1rem }
 .check-heading > .badge { flex: none }
 .verdict { padding-inline-start: .7rem; border-inline-start: 3px solid var(--border); overflow-wrap: anywhere }

@@ -1,7 +1,9 @@
 // All that's known about one section: how it stands, each revision with its verdicts, and what
 // else its writers have done to it.
 import server/backend { User }
+import ../share/bands { Serial }
 import ../share/checks { SignedVerdict }
+import ../share/pumps { Pumps }
 import ../share/standings { Standing }
 import ./records { Deed, Event, Revision }
 import ./standing
@@ -20,14 +22,18 @@ pub data SectionHistory {
 
 pub data SignedRevision {
   key number: Int,
+  first_serial: Serial,
+  written_from: Int?,
   title: Text,
   part_labels: List<Text>,
   text: Text,
   note: Text,
   writer: Text,
   at: Moment,
-  verdicts: List<SignedVerdict>,
+  verdicts: List<PastVerdict>,
 }
+
+pub data PastVerdict { verdict: SignedVerdict, pumps: Pumps }
 
 // It came after `revision`, and before the next.
 pub data SignedEvent { deed: Deed, revision: Int, writer: Text, at: Moment }
@@ -42,24 +48,43 @@ export query of_section(user: User, db: State, id: Text) -> SectionHistory {
     standing: standing.of(user, db, id),
     is_retired: section.is_retired,
     writers: section.writer_ids.map(writer_id => db.name_of(user, writer_id)),
-    revisions: List.filled_by(section.revision, index => signed_revision(user, db, id, index + 1)),
+    revisions: signed_revisions(user, db, id, section.revision),
     events: db.events_of(user, id).map(event => signed_event(user, db, event)),
     verdict_refusal: state.duty_refusal(user, :vouch) else state.verdict_refusal(user.id, section),
   }
 }
 
-fn signed_revision(user: User, db: State, id: Str, number: Int) -> SignedRevision {
-  Revision { wording, note, writer_id, at, first_serial: _ } = db.revision(user, id, number)
-  SignedRevision {
-    number,
-    title: wording.title,
-    part_labels: wording.part_ids.map(part_id => db.label_of_part(user, part_id)),
-    text: wording.text,
-    note,
-    writer: db.name_of(user, writer_id),
-    at,
-    verdicts: db.verdicts_on(user, id, number).map(verdict => standing.signed(user, db, verdict)),
+fn signed_revisions(user: User, db: State, id: Str, latest: Int) -> List<SignedRevision> {
+  var signed = List<SignedRevision>()
+  for number in 1..=latest {
+    Revision { wording, note, writer_id, at, first_serial } = db.revision(user, id, number)
+    signed.push(SignedRevision {
+      number,
+      first_serial,
+      written_from: last_shown(signed, first_serial),
+      title: wording.title,
+      part_labels: wording.part_ids.map(part_id => db.label_of_part(user, part_id)),
+      text: wording.text,
+      note,
+      writer: db.name_of(user, writer_id),
+      at,
+      verdicts: db.verdicts_on(user, id, number)
+        .map(it => PastVerdict { verdict: standing.signed(user, db, it), pumps: it.pumps }),
+    })
   }
+
+  signed
+}
+
+// Gives the revision that a pump had once these were written.
+fn last_shown(revisions: [SignedRevision], serial: Serial) -> Int? {
+  revisions
+    .filter_map(it => if it.first_serial <= serial {
+      some((it.first_serial, it.number))
+    } else {
+      none
+    })
+    .max()?.1
 }
 
 fn signed_event(user: User, db: State, event: Event) -> SignedEvent {

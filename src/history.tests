@@ -134,3 +134,45 @@ test "each record has its place among the revisions, and its own writer's name" 
     expect tab.is_visible("Revision 2 · Written by Wren")
   })
 }
+
+// ## Wordings
+
+test "a section's screen has each wording's range, text and checks, with the built-in ones grouped"
+    with test_tabs {
+  play(() => {
+    (works, eva) = helpers.disputed_works()
+    tab = eva.open_tab("/sections/{works.section}")
+    expect tab.texts(css(".wording hgroup > *"))
+      == ["Pumps 1 to 4999", "Revision 1", "Pumps from 5000", "Revision 2"]
+    expect tab.texts(css(".manual-page p")) == ["Tighten to 20 Nm.", "Tighten to 35 Nm."]
+    expect tab.texts(css(".check-heading a")) == ["DC-2", "DC-2", "DC-1", "DC-3"]
+    expect tab.texts(css(".checks .badge"))
+      == ["Cleared", "Rewrite needed", "Cleared", "Cleared", "Cleared", "No verdict"]
+    for is_checking_in in [false, true] {
+      if is_checking_in { tab.click("Check in: Pumps from 5000") }
+      expect tab.texts(css(".built-in h3")) == ["Built in by serial 5000"]
+      expect tab.texts(css(".built-in .check-heading small")) == [
+        "The parts as they were first built",
+        "DC-2 · from serial 2000",
+        "DC-1 · from serial 5000",
+      ]
+      expect tab.texts(css(".built-in ~ li .check-heading a")) == ["DC-3"]
+    }
+  })
+}
+
+test "the history gives each revision's first serial, and compares it with what it was written from"
+    with test_tabs {
+  play(() => {
+    (works, eva) = helpers.split_works()
+    reword(works.wren, works.section, "Tighten to 21 Nm.")
+    helpers.start_wording(works.wren, works.section, 2000, "Tighten to 25 Nm.")
+    helpers.start_wording(works.wren, works.section, 6000, "Tighten to 40 Nm.")
+    tab = eva.open_tab("/sections/{works.section}")
+    expect tab.texts(css(".history .badge"))
+      == [6000, 2000, 1, 5000, 1].map(it => "From serial {it}")
+    expect tab.texts(css(".history button")) == [2, 3, 1, 1].map(it => "Compare with revision {it}")
+    tab.click(css(".history > li:nth-child(3) button"))
+    expect tab.texts(css("del")) == ["20"] and tab.texts(css("ins")) == ["21"]
+  })
+}

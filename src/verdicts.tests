@@ -261,6 +261,54 @@ test "a link to a revision that's yet to be written takes no verdicts for it" wi
   })
 }
 
+test "a check-in is on one wording, and has to be opened again if another is revised"
+    with test_tabs {
+  play(() => {
+    (works, eva) = helpers.split_works()
+    tab = eva.open_tab("/sections/{works.section}")
+    tab.click("Check in: Pumps from 5000")
+    tab.click("DC-1: Needs a rewrite")
+    tab.type("Note on DC-1", "It's 36 Nm.")
+    reword(works.wren, works.section, "Tighten to 21 Nm.")
+    expect becomes_true(15s, () => tab.is_disabled("Save 1 verdict"))
+    expect tab.has_text(css(".alert"), "revised after you opened it")
+
+    tab.click("Read revision 2 again")
+    expect tab.texts(css(".manual-page p")) == ["Tighten to 35 Nm."]
+    expect tab.is_disabled("Save 0 verdicts")
+    tab.click("DC-1: Needs a rewrite")
+    tab.click("Save 1 verdict")
+    expect band_of(works) == "Unchecked up to 4999 · Wrong from 5000"
+  })
+}
+
+test "a check-in compares with, and recalls, only what was checked for its own pumps"
+    with test_tabs {
+  play(() => {
+    (works, eva) = helpers.objected_works()
+    helpers.start_wording(works.wren, works.section, 5000, "Tighten to 35 Nm.")
+    vouch(eva, works.section, [needs_rewrite(:original, "It's 21 Nm.")])
+    reword(works.wren, works.section, "Tighten to 21 Nm.")
+    vouch(eva, works.section, [helpers.overturned(:original)])
+    reword(works.wren, works.section, "Tighten to 36 Nm.", pump: 5000)
+    tab = eva.open_tab("/sections/{works.section}/check?revision=4&from=5000")
+    expect tab.is_visible("Edits since revision 1")
+    expect tab.texts(css(".verdict p")) == ["It has no spring now."]
+    expect tab.has_text(css("form"), "“Still right” on an earlier revision")
+  })
+}
+
+test "a link to a wording that's yet to be started takes no verdicts for it" with test_tabs {
+  play(() => {
+    (works, eva) = helpers.objected_works()
+    tab = eva.open_tab("/sections/{works.section}/check?revision=1&from=5000")
+    expect tab.has_text(css(".alert"), "There's no such wording") and tab.count(css("form")) == 0
+    helpers.start_wording(works.wren, works.section, 5000, "Tighten to 35 Nm.")
+    expect becomes_true(15s, () => tab.is_visible("Read revision 2"))
+    expect tab.count(css("form")) == 0
+  })
+}
+
 type LinkedRevision = Int where 0 <= it <= 3
 type Move = open(LinkedRevision) | choose | revise | read_the_latest | reload
 

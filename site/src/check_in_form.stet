@@ -4,23 +4,23 @@ import router
 import widgets/toasts
 import ../../share/checks { Check, SignedVerdict }
 import ../../share/findings { Finding }
-import ../../share/standings { Standing }
+import ../../share/standings { Standing, WordingStanding }
 import ../../src/verdicts { Answer, Note }
-import ./check_views { CheckHeading, VerdictNote, remark_on }
+import ./check_views { CheckHeading, VerdictNote, WordingChecks, remark_on }
 
-// `earlier_verdicts` are those on the revisions before the one that's `opened`. Notes and findings
-// go by their check's label.
+// `earlier_verdicts` are those that the wording's pumps had on earlier revisions. Notes and
+// findings go by their check's label.
 pub view CheckInForm(
   section: Standing,
+  wording: WordingStanding,
   opened: Int,
   earlier_verdicts: List<SignedVerdict>,
   edit notes: Map<Text, Text>,
 ) {
   var findings = Map<Text, Finding>()
   live decision = calls.deciding_on(section.verdict_count)
-  live answered = section.wordings[0].checks.count(check => finding_for(check) is not none)
-  live rest =
-    section.wordings[0].checks.filter(it => it.status is :unchecked and finding_for(it) is none)
+  live answered = wording.checks.count(check => finding_for(check) is not none)
+  live rest = wording.checks.filter(it => it.status is :unchecked and finding_for(it) is none)
 
   fn finding_for(check: Check) -> Finding? { @findings.get(check.label) }
 
@@ -34,7 +34,7 @@ pub view CheckInForm(
 
   fn answers() -> List<Answer> {
     var given = List<Answer>()
-    for check in section.wordings[0].checks {
+    for check in wording.checks {
       finding = finding_for(check) else continue
       note = Note.of(@notes.get(check.label) else "")
         else fail calls.invalid("{check.label}: shorten the note.")
@@ -46,7 +46,13 @@ pub view CheckInForm(
 
   <form
     on.submit={
-      await Server.verdicts.check_in(section.id, 1, opened, @decision.seen, answers())
+      await Server.verdicts.check_in(
+        section.id,
+        wording.pumps.first,
+        opened,
+        @decision.seen,
+        answers(),
+      )
       toasts.show("You've checked in on section {section.number}.", kind: :success)
       router.push("/sections/{section.id}")
     }
@@ -62,8 +68,8 @@ pub view CheckInForm(
         "Mark the rest still right"
       </button>
     </div>
-    <ul class="checks">
-      for check in section.wordings[0].checks {
+    <WordingChecks wording={wording}>
+      view row(check) {
         <AnswerRow
           check={check}
           earlier={earlier_verdicts.last_where(it => it.subject == check.subject)}
@@ -73,7 +79,7 @@ pub view CheckInForm(
           on.note={@notes[check.label] = value}
         />
       }
-    </ul>
+    </WordingChecks>
     <footer>
       <button type="button" on.click={router.push("/sections/{section.id}")}>"Cancel"</button>
       <button class="primary" disabled={@answered == 0 or section.revision != opened}>
@@ -100,7 +106,7 @@ view AnswerRow(
     }
     if check.objection?.is_change_dropped == true {
       <small class="muted">
-        "This change no longer counts here, so clearing it takes it off the section's checks. If the text still describes a part that isn't listed, ask for a rewrite."
+        "This change no longer counts here, so clearing it takes it off this wording's checks. If the text still describes a part that isn't listed, ask for a rewrite."
       </small>
     }
     <div class="row findings">

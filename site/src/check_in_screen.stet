@@ -1,16 +1,30 @@
-// Where an engineer reads one revision of a section, and gives verdicts on it.
+// Where an engineer reads one wording of a section, and gives verdicts on it.
 import widgets/tabs
+import ../../share/bands { Serial }
+import ../../share/checks { SignedVerdict }
 import ../../src/history { SignedRevision }
 import ./check_in_form { CheckInForm }
 import ./layout { Shell }
 import ./revision_views { Differences, ManualPage }
 
-// The revision is in the address, so that neither a live update nor a reload can put new words
-// under verdicts that were chosen for the old ones.
-view CheckInScreen(id: Text, revision: Int = 1) at "/sections/{id}/check" in Shell {
+// The wording is the one that begins at `from`. The section's latest revision is in the address, so
+// that neither a live update nor a reload can put new words under verdicts that were chosen for the
+// old ones.
+view CheckInScreen(
+  id: Text,
+  revision: Int = 1,
+  from: Serial = 1,
+) at "/sections/{id}/check" in Shell {
   live past = await Server.history.of_section(id)
   live section = @past.standing
-  live earlier = @past.revisions.filter(it => it.number < revision)
+  live wording = @section.wording_for(from)
+
+  // Verdicts that were chosen with no words to read would land on the next ones to be written.
+  live opened = if revision <= @section.revision {
+    @past.revisions.last_where(it => it.number <= revision and it.first_serial == from)
+  } else {
+    none
+  }
 
   // The form starts over for a new revision, but what the engineer has typed is worth keeping.
   var notes = Map<Text, Text>()
@@ -18,9 +32,9 @@ view CheckInScreen(id: Text, revision: Int = 1) at "/sections/{id}/check" in She
   <title>"Check in on {@section.number}"</title>
   <header>
     <hgroup>
-      <h1>"Check in on {@section.heading()}"</h1>
+      <h1>"Check in on {@section.heading(from)}"</h1>
       <p>
-        "Is revision {revision} true of pumps built to each step in the design? Skip any that you can't speak for."
+        "{@wording.pumps.label()} · Is revision {@opened?.number else revision} true of those built to each step in the design? Skip any that you can't speak for."
       </p>
     </hgroup>
   </header>
@@ -28,38 +42,44 @@ view CheckInScreen(id: Text, revision: Int = 1) at "/sections/{id}/check" in She
     <p class="alert warning">{why}</p>
     return
   }
-  if @section.revision != revision {
+  if @section.revision != revision or @opened is none {
     <p class="alert warning" role="alert">
       <span>
-        if 1 <= revision < @section.revision {
+        if @opened is not none {
           "This section was revised after you opened it, so you can't vouch for these words. "
+        } else if 1 <= revision <= @section.revision {
+          "There's no such wording of this section. "
         } else {
           "There's no revision {revision} of this section. "
         }
-        <a href="/sections/{id}/check?revision={@section.revision}">
-          "Read revision {@section.revision}"
+        <a href="/sections/{id}/check?revision={@section.revision}&from={@wording.pumps.first}">
+          "Read revision {@wording.revision}"
+          if @opened?.number == @wording.revision { " again" }
         </a>
       </span>
     </p>
   }
 
-  // Verdicts that were chosen with no words to read would land on the next ones to be written.
-  opened = @past.revisions.first_where(it => it.number == revision) else return
+  words = @opened else return
 
-  <div class="side-by-side">
-    <Reading
-      key={revision}
-      opened={opened}
-      last_checked={@earlier.last_where(it => not it.verdicts.is_empty())}
-    />
+  // Only a verdict that was for these pumps is on words that this wording came from.
+  earlier =
+    @past.revisions.filter(it => it.number < words.number and not verdicts_for(from, it).is_empty())
+
+  <div class="side-by-side" key="{revision} {from}">
+    <Reading opened={words} last_checked={earlier.last()}/>
     <CheckInForm
-      key={revision}
       notes={edit @notes}
       section={@section}
+      wording={@wording}
       opened={revision}
-      earlier_verdicts={@earlier.flat_map(it => copy it.verdicts)}
+      earlier_verdicts={earlier.flat_map(it => verdicts_for(from, it))}
     />
   </div>
+}
+
+fn verdicts_for(serial: Serial, revision: SignedRevision) -> List<SignedVerdict> {
+  revision.verdicts.filter(it => it.pumps.has(serial)).map(it => copy it.verdict)
 }
 
 view Reading(opened: SignedRevision, last_checked: SignedRevision?) {

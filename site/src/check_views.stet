@@ -3,6 +3,7 @@ import locale
 import widgets/relative_time { RelativeTime }
 import ../../share/bands { Status }
 import ../../share/checks { Check, SignedVerdict }
+import ../../share/standings { WordingStanding }
 import ./band_views { StatusBadge }
 
 table verdict_label(status: Status) -> Str {
@@ -17,14 +18,34 @@ pub view CheckBadge(status: Status) {
 
 pub view CheckList(checks: List<Check>, is_for_paper: Bool = false) {
   <ul class="checks">
-    for check in checks {
-      <li>
-        <CheckHeading check={check}/>
-        if check.verdict is some(verdict) {
-          <VerdictNote verdict={verdict} remark={remark_on(check)} is_for_paper={is_for_paper}/>
-        }
+    for check in checks { <CheckRow check={check} is_for_paper={is_for_paper}/> }
+  </ul>
+}
+
+pub view CheckRow(check: Check, is_for_paper: Bool = false) {
+  <li>
+    <CheckHeading check={check}/>
+    if check.verdict is some(verdict) {
+      <VerdictNote verdict={verdict} remark={remark_on(check)} is_for_paper={is_for_paper}/>
+    }
+  </li>
+}
+
+// A later wording's checks begin with a group of those that its first pump already has.
+pub view WordingChecks(wording: WordingStanding, row: view(Check)) {
+  first = wording.pumps.first
+  built_in = if first > 1 { wording.checks.count(it => it.first_serial <= first) } else { 0 }
+
+  <ul class="checks">
+    if built_in > 0 {
+      <li class="built-in">
+        <h3>"Built in by serial {first}"</h3>
+        <ul class="checks">
+          for check in wording.checks[..built_in] { row(check) }
+        </ul>
       </li>
     }
+    for check in wording.checks[built_in..] { row(check) }
   </ul>
 }
 

@@ -1,5 +1,5 @@
-// How a revision is shown, as a page of the manual or beside the one before it, and the entries in
-// a section's history.
+// How a revision is shown, as a page of the manual or beside the one that it was written from, and
+// the entries in a section's history.
 import locale
 import extra/diff_view
 import extra/prose_diff { Paragraph }
@@ -42,6 +42,7 @@ pub view RevisionEntry(revision: SignedRevision, previous: SignedRevision?) {
         </strong>
         <small>"{revision.writer}, {locale.date_time(revision.at)}"</small>
       </div>
+      <span class="badge">"From serial {revision.first_serial}"</span>
       if previous is some(earlier) {
         <button
           class="small end"
@@ -55,7 +56,8 @@ pub view RevisionEntry(revision: SignedRevision, previous: SignedRevision?) {
     if @is_comparing and previous is some(earlier) {
       <Differences before={earlier} after={revision}/>
     }
-    for i, verdict in revision.verdicts.reversed() key i {
+    for i, past in revision.verdicts.reversed() key i {
+      verdict = past.verdict
       <p class="past-verdict">
         <span>
           <b class={if verdict.finding is :still_right { "success" } else { "danger" }}>

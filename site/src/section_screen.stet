@@ -1,4 +1,4 @@
-// One section: its band, its text, what it has been checked against, and its past.
+// One section: its band, each wording with what it has been checked against, and its past.
 import calls { Seen }
 import icons { Icon }
 import router
@@ -7,9 +7,10 @@ import ../../src/history
 import ../../src/sections
 import ../../share/standings { Standing }
 import ./band_views { BandBar, Ruler, axis_for }
-import ./check_views { CheckList }
+import ./check_views { CheckRow, WordingChecks }
 import ./layout { Field, Shell }
 import ./revision_views { EventEntry, ManualPage, RevisionEntry }
+import ./wording_links { CheckInLink }
 import ../../src/account
 
 view SectionScreen(id: Text) at "/sections/{id}" in Shell {
@@ -27,11 +28,6 @@ view SectionScreen(id: Text) at "/sections/{id}" in Shell {
     if @me.duties.has(:write) {
       <WriterButtons section={@section} is_retired={@past.is_retired}/>
     }
-    if @past.verdict_refusal is none {
-      <a class="button primary" href="/sections/{id}/check?revision={@section.revision}">
-        <Icon name={icons.clipboard_check}/>"Check in"
-      </a>
-    }
   </header>
   if @past.is_retired {
     <p class="alert warning">
@@ -43,16 +39,35 @@ view SectionScreen(id: Text) at "/sections/{id}" in Shell {
     <Ruler axis={@axis}/>
     <BandBar section={@section} axis={@axis} on.pick={router.push("/?pump={value}")}/>
   </div>
-  <div class="side-by-side">
-    <section class="stack">
-      <h2>"Checks"</h2>
-      <CheckList checks={@section.wordings[0].checks}/>
+  for wording in @section.wordings {
+    <section class="wording" aria-label={wording.pumps.label()}>
+      <header class="row">
+        <hgroup><h2>{wording.pumps.label()}</h2><p>"Revision {wording.revision}"</p></hgroup>
+        if @me.duties.has(:write) and not @past.is_retired {
+          <a class="button" href="/sections/{id}/revise"><Icon name={icons.pencil}/>"Revise"</a>
+        }
+        if @past.verdict_refusal is none {
+          <CheckInLink
+            class="button primary"
+            id={id}
+            revision={@section.revision}
+            pumps={wording.pumps}
+            label="Check in"
+          >
+            <Icon name={icons.clipboard_check}/>"Check in"
+          </CheckInLink>
+        }
+      </header>
+      <div class="side-by-side">
+        <WordingChecks wording={wording}>
+          view row(check) { <CheckRow check={check}/> }
+        </WordingChecks>
+        if @past.revisions.first_where(it => it.number == wording.revision) is some(latest) {
+          <ManualPage revision={latest}/>
+        }
+      </div>
     </section>
-    <section class="stack">
-      <h2>"Text"</h2>
-      if @past.revisions.last() is some(latest) { <ManualPage revision={latest}/> }
-    </section>
-  </div>
+  }
   <section>
     <h2>"History"</h2>
     <ol class="history">
@@ -62,7 +77,7 @@ view SectionScreen(id: Text) at "/sections/{id}" in Shell {
         }
         <RevisionEntry
           revision={revision}
-          previous={@past.revisions.first_where(it => it.number == revision.number - 1)}
+          previous={@past.revisions.first_where(it => it.number == revision.written_from)}
         />
       }
     </ol>
@@ -77,7 +92,6 @@ view WriterButtons(section: Standing, is_retired: Bool) {
     <button on.click={await Server.sections.restore(section.id, @decision.seen)}>"Restore"</button>
   } else {
     <button class="ghost" on.click={@is_retiring = true}>"Retire"</button>
-    <a class="button" href="/sections/{section.id}/revise"><Icon name={icons.pencil}/>"Revise"</a>
   }
   if @is_retiring {
     <RetireDialog section={section} revision={@decision.seen} on.close={@is_retiring = false}/>

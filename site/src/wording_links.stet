@@ -1,0 +1,19 @@
+// The links that open a wording. Each address says how things stood, so that neither a live update
+// nor a reload can change what was opened.
+import ../../share/pumps { Pumps, every_pump }
+
+// `revision` is the section's latest.
+pub view CheckInLink(id: Text, revision: Int, pumps: Pumps, label: Str, children: view(), ...a) {
+  <a
+    href="/sections/{id}/check?revision={revision}&from={pumps.first}"
+    aria-label={with_range(label, pumps)}
+    ...
+  >
+    children()
+  </a>
+}
+
+// This tells a section's links apart, if it has several wordings.
+fn with_range(label: Str, pumps: Pumps) -> Text {
+  if pumps == every_pump { Text(label) } else { "{label}: {pumps.label()}" }
+}
