@@ -90,6 +90,11 @@ fieldset[name=code] { display: contents }
 .editor { max-width: 46rem }
 .editor textarea { min-height: 12rem }
 .number-and-title { display: grid; grid-template-columns: 7rem minmax(0, 1fr); gap: 1rem }
+.new-wording { --gap: .4rem }
+.new-wording input { max-width: 12rem }
+
+/* A writer's own save moves the range too, just before the editor closes. */
+form[aria-busy] .moved { display: none }
 .part-picker { display: grid; gap: .35rem }
 #part { width: 100% }
 .with-aside { display: flex; flex-wrap: wrap-reverse; align-items: flex-end; gap: 2rem }

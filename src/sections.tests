@@ -258,3 +258,111 @@ test "a revision that arrives while a reason is being typed stops the retiring o
     expect tab.is_visible("Retired: Moved")
   })
 }
+
+// ## Wordings
+
+const from_field = "Start a new wording from serial (optional)"
+
+test "a writer starts a wording from the serial that the editor suggests" with test_tabs {
+  play(() => {
+    (works, _) = helpers.objected_works()
+    tab = works.wren.open_tab("/sections/{works.section}")
+    tab.click("Revise")
+    expect tab.texts(css(".new-wording button")) == ["Start from 5000"]
+    tab.click("Start from 5000")
+    tab.type("Text", "Tighten to 35 Nm.")
+
+    // If only the words came back, saving would give them to the old pumps too.
+    if each(false, true) { tab.reload() }
+    expect tab.value(from_field) == "5000"
+    tab.click("Start the wording")
+    expect tab.is_visible("Confirmed up to 4999 · Wrong from 5000")
+    expect tab.texts(css(".manual-page p")) == ["Tighten to 20 Nm.", "Tighten to 35 Nm."]
+    expect tab.has_text(css(".objection"), "The section has been revised since")
+
+    tab.click("Revise: Pumps 1 to 4999")
+    expect (tab.value("Text"), tab.value(from_field)) == ("Tighten to 20 Nm.", "")
+    expect tab.count(css("aside")) == 0 and tab.count(css(".new-wording button")) == 0
+  })
+}
+
+test "the editor suggests each serial once, and only where a wording can start" with test_tabs {
+  play(() => {
+    (works, _) = helpers.split_works()
+    changes = [7000, 2000, 6000, 7000].map(it => helpers.log_change(works.eli, works.seal, it))
+    _ = helpers.log_change(works.eli, works.seal, 8000)
+    helpers.vouch(
+      works.eli,
+      works.section,
+      (changes + [1]).map(it => helpers.needs_rewrite(:change(it), "No.")),
+      from: 5000,
+    )
+    tab = works.wren.open_tab("/sections/{works.section}")
+    tab.click("Revise: Pumps from 5000")
+    expect tab.texts(css(".new-wording button")) == ["Start from 6000", "Start from 7000"]
+  })
+}
+
+test "the editor says why a new wording is refused" with test_tabs {
+  play(() => {
+    (works, _) = helpers.split_works()
+    tab = works.wren.open_tab("/sections/{works.section}")
+    tab.click("Revise: Pumps from 5000")
+    for (from, text, why) in [
+      ("4000", "Tighten to 40 Nm.", "A new wording has to start"),
+      ("5000", "Tighten to 40 Nm.", "A new wording has to start"),
+      ("1000000000000", "Tighten to 40 Nm.", "Enter a serial number"),
+      ("6000", "Tighten to 35 Nm.", "A new wording needs a different"),
+    ] {
+      tab.type(from_field, from)
+      tab.type("Text", text)
+      tab.click("Start the wording")
+      expect tab.has_text(css(".new-wording .field-error"), why)
+    }
+
+    expect works.eli.send(Server.standing.all())[0].revision == 2
+  })
+}
+
+test "a save is refused if the wording's range has changed, and what was typed is kept"
+    with test_tabs {
+  play(() => {
+    (works, _) = helpers.split_works()
+    tab = works.wren.open_tab("/sections/{works.section}")
+    tab.click("Revise: Pumps from 5000")
+    tab.type("Text", "Tighten to 36 Nm.")
+    (bo, _) = invited("Bo", :engineer_writer)
+    helpers.start_wording(bo, works.section, 999_999_999_999, "Tighten to 40 Nm.")
+    if each(false, true) { scenarios.wait(15s) }
+    if each(false, true) { tab.reload() }
+    for _ in 0..2 {
+      tab.click("Save the section")
+      expect tab.has_text(css("form"), "range changed after you opened it")
+      expect tab.value("Text") == "Tighten to 36 Nm."
+    }
+
+    expect helpers.band_of(works) == "Confirmed up to 999999999998 · Unchecked from 999999999999"
+    scenarios.wait(15s)
+    tab.click(css(".moved a"))
+    tab.click("Save the section")
+    expect tab.texts(css(".manual-page p"))
+      == ["Tighten to 20 Nm.", "Tighten to 36 Nm.", "Tighten to 40 Nm."]
+  })
+}
+
+test "what's typed for one wording doesn't turn up in another, or stop a save there"
+    with test_tabs {
+  play(() => {
+    (works, _) = helpers.split_works()
+    tab = works.wren.open_tab("/sections/{works.section}/revise?from=5000")
+    tab.type("Text", "Tighten to 36 Nm.")
+    scenarios.wait(5s)
+    tab.visit("/sections/{works.section}/revise?from=1&to=4999")
+    expect tab.value("Text") == "Tighten to 20 Nm."
+    tab.type("Text", "Tighten to 21 Nm.")
+    helpers.start_wording(invited("Will", :writer).0, works.section, 6000, "Tighten to 40 Nm.")
+    tab.click("Save the section")
+    expect tab.texts(css(".manual-page p"))
+      == ["Tighten to 21 Nm.", "Tighten to 35 Nm.", "Tighten to 40 Nm."]
+  })
+}

@@ -1,14 +1,18 @@
-// Where a writer adds a section, or revises one.
+// Where a writer adds a section, revises a wording, or starts a new one.
+import calls
 import drafts
 import editing { Draft }
 import router
-import ../../share/pumps { every_pump }
+import ../../share/bands { Serial, last_serial }
+import ../../share/checks { Check, objections_for }
+import ../../share/pumps { Pumps }
 import ../../src/parts { ListedPart }
 import ../../src/sections { SectionDetails }
 import ./check_views { CheckList }
 import ./layout { Field, Shell }
 import ./part_dialogs { NewPartDialog }
 import ./part_picker { PartPicker }
+import ./wording_links { ReviseLink }
 import ../../src/history
 import ../../src/account
 
@@ -60,17 +64,27 @@ view NewSectionScreen() at "/new-section" in Shell {
   }
 }
 
-view ReviseScreen(id: Text) at "/sections/{id}/revise" in Shell {
+// `from` and `to` are the range that the wording had when it was opened.
+view ReviseScreen(
+  id: Text,
+  from: Serial = 1,
+  to: Serial = last_serial,
+) at "/sections/{id}/revise" in Shell {
   live me = await Server.account.me()
   live parts = await Server.parts.list()
-  live details = await Server.sections.details(id, 1)
+  live saved = await Server.sections.details(id, from)
   live past = await Server.history.of_section(id)
-  live objections = @past.standing.wordings[0].checks.filter(check => check.status is :wrong)
-  var draft = Draft.of(@details)
+  live wording = @past.standing.wording_for(from)
+  live objections = objections_for(@wording.pumps.last, @wording.checks)
+  var draft = Draft.of(@saved)
   var is_adding_part = false
+  live is_starting = not @draft.new_from.text().is_blank()
 
-  <title>"Revise section {@details.details.number}"</title>
-  <h1>"Revise section {@details.details.number}"</h1>
+  <title>"Revise section {@saved.details.number}"</title>
+  <hgroup>
+    <h1>"Revise section {@saved.details.number}"</h1>
+    <p>"{@wording.pumps.label()} · Revision {@wording.revision}"</p>
+  </hgroup>
   if not @me.duties.has(:write) {
     <WritersOnly/>
     return
@@ -79,9 +93,9 @@ view ReviseScreen(id: Text) at "/sections/{id}/revise" in Shell {
     <form
       class="card editor"
       edits={edit @draft}
-      key={id}
+      key="{id} {from}"
       on.submit={
-        await Server.sections.revise(id, every_pump, form)
+        await Server.sections.revise(id, opened_range(from, to), form)
         router.push("/sections/{id}")
       }
     >
@@ -90,11 +104,31 @@ view ReviseScreen(id: Text) at "/sections/{id}/revise" in Shell {
         parts={@parts}
         on.new_part={@is_adding_part = true}
       />
+      <NewWordingField
+        new_from={edit @draft.new_from}
+        pumps={@wording.pumps}
+        objections={@objections}
+      />
       <Field label="What you changed, for the engineers (optional)" name="note"/>
       <p class="alert warning">
-        "Changing the title, the parts or the text ends this section's clearances, so it's confirmed for no pump until an engineer has read it again. Any objection stands until an engineer answers it."
+        if @is_starting {
+          "The new wording takes over the rest of this one's pumps, and is confirmed for none of them until an engineer has read it. Earlier pumps keep their words and clearances."
+        } else {
+          "Changing the title, the parts or the text ends this wording's clearances, so it's confirmed for none of its pumps until an engineer has read it again."
+        }
+        " Any objection stands until an engineer answers it."
       </p>
-      <drafts.Autosave name="revision"/>
+      if @wording.pumps.last != to {
+        <p class="alert danger moved" role="alert">
+          <span>
+            "This wording now ends at serial {@wording.pumps.last}, which isn't the range that you opened. "
+            <ReviseLink id={id} pumps={@wording.pumps} label="Carry on with its new range">
+              "Carry on with its new range"
+            </ReviseLink>
+          </span>
+        </p>
+      }
+      <drafts.Autosave name="wording from {from}"/>
       <footer>
         <button
           type="button"
@@ -105,7 +139,9 @@ view ReviseScreen(id: Text) at "/sections/{id}/revise" in Shell {
         >
           "Cancel"
         </button>
-        <button class="primary">"Save the section"</button>
+        <button class="primary">
+          if @is_starting { "Start the wording" } else { "Save the section" }
+        </button>
       </footer>
     </form>
     if not @objections.is_empty() {
@@ -121,6 +157,35 @@ view ReviseScreen(id: Text) at "/sections/{id}/revise" in Shell {
       on.close={@is_adding_part = false}
     />
   }
+}
+
+// Only an address that was edited by hand has its ends the wrong way round.
+fn opened_range(first: Serial, last: Serial) -> Pumps {
+  if first > last { fail calls.invalid("That isn't this wording's range.") }
+  Pumps { first, last }
+}
+
+view NewWordingField(edit new_from: Draft<Serial?>, pumps: Pumps, objections: List<Check>) {
+  suggested = Set.of(objections.map(it => it.first_serial).filter(it => pumps.may_split_at(it)))
+
+  <div class="stack new-wording">
+    <Field
+      label="Start a new wording from serial (optional)"
+      value={edit @new_from}
+      inputmode="numeric"
+      autocomplete="off"
+    />
+    <div class="row">
+      <small class="muted">
+        "Leave this blank to revise the words for all of this wording's pumps."
+      </small>
+      for serial in suggested key serial {
+        <button type="button" class="small" on.click={@new_from.set(serial)}>
+          "Start from {serial}"
+        </button>
+      }
+    </div>
+  </div>
 }
 
 view WritersOnly() {

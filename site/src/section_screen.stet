@@ -10,7 +10,7 @@ import ./band_views { BandBar, Ruler, axis_for }
 import ./check_views { CheckRow, WordingChecks }
 import ./layout { Field, Shell }
 import ./revision_views { EventEntry, ManualPage, RevisionEntry }
-import ./wording_links { CheckInLink }
+import ./wording_links { CheckInLink, ReviseLink }
 import ../../src/account
 
 view SectionScreen(id: Text) at "/sections/{id}" in Shell {
@@ -44,7 +44,9 @@ view SectionScreen(id: Text) at "/sections/{id}" in Shell {
       <header class="row">
         <hgroup><h2>{wording.pumps.label()}</h2><p>"Revision {wording.revision}"</p></hgroup>
         if @me.duties.has(:write) and not @past.is_retired {
-          <a class="button" href="/sections/{id}/revise"><Icon name={icons.pencil}/>"Revise"</a>
+          <ReviseLink class="button" id={id} pumps={wording.pumps} label="Revise">
+            <Icon name={icons.pencil}/>"Revise"
+          </ReviseLink>
         }
         if @past.verdict_refusal is none {
           <CheckInLink

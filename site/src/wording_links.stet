@@ -13,6 +13,16 @@ pub view CheckInLink(id: Text, revision: Int, pumps: Pumps, label: Str, children
   </a>
 }
 
+pub view ReviseLink(id: Text, pumps: Pumps, label: Str, children: view(), ...a) {
+  <a
+    href="/sections/{id}/revise?from={pumps.first}&to={pumps.last}"
+    aria-label={with_range(label, pumps)}
+    ...
+  >
+    children()
+  </a>
+}
+
 // This tells a section's links apart, if it has several wordings.
 fn with_range(label: Str, pumps: Pumps) -> Text {
   if pumps == every_pump { Text(label) } else { "{label}: {pumps.label()}" }
