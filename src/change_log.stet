@@ -4,6 +4,7 @@ import server/backend { User }
 import ../share/bands { Serial, Status }
 import ../share/checks { Objection }
 import ../share/findings { change_code }
+import ../share/pumps { Pumps }
 import ./records { Change }
 import ./standing
 import ./state { State }
@@ -18,15 +19,16 @@ pub data LoggedChange {
   engineer: Text,
   at: Moment,
   progress: Progress,
-  sections: List<Involved>,
+  wordings: List<Involved>,
 }
 
 pub LoggedChange is fields.Fields
 
-// A section that describes the change's part, or has an objection over it. `status` is for this
-// change alone.
+// A wording that has the change among its checks. `status` is for this change alone. The id and the
+// revision are its section's.
 pub data Involved {
-  key id: Text,
+  id: Text,
+  pumps: Pumps,
   heading: Text,
   revision: Int,
   status: Status,
@@ -69,16 +71,19 @@ export query one(user: User, db: State, number: Int) -> ChangeDetails {
 fn involved_by_change(user: User, db: State) -> Map<Int, List<Involved>> {
   var involved = Map<Int, List<Involved>>()
   for section in standing.all(user, db) {
-    for check in section.wordings[0].checks {
-      :change(number) = check.subject else continue
-      involved.get_or_insert(number, []).push(Involved {
-        id: section.id,
-        heading: section.heading(),
-        revision: section.revision,
-        status: check.status,
-        objection: check.objection,
-        is_mine: section.is_mine,
-      })
+    for wording in section.wordings {
+      for check in wording.checks {
+        :change(number) = check.subject else continue
+        involved.get_or_insert(number, []).push(Involved {
+          id: section.id,
+          pumps: wording.pumps,
+          heading: "{section.number} {wording.title}",
+          revision: section.revision,
+          status: check.status,
+          objection: check.objection,
+          is_mine: section.is_mine,
+        })
+      }
     }
   }
 
@@ -92,7 +97,7 @@ fn describe(
   number: Int,
   change: Change,
 ) -> LoggedChange {
-  sections = involved.get(number) else []
+  wordings = involved.get(number) else []
   LoggedChange {
     number,
     code: change_code(number),
@@ -102,14 +107,14 @@ fn describe(
     summary: change.summary,
     engineer: db.name_of(user, change.engineer_id),
     at: change.at,
-    progress: progress_of(change, sections),
-    sections,
+    progress: progress_of(change, wordings),
+    wordings,
   }
 }
 
-fn progress_of(change: Change, sections: [Involved]) -> Progress {
+fn progress_of(change: Change, wordings: [Involved]) -> Progress {
   if change.withdrawal is not none { return :withdrawn }
-  if sections.is_empty() { return :not_described }
-  if sections.any(it => it.status is :wrong) { return :needs_rewrite }
-  if sections.any(it => it.status is :unchecked) { :waiting } else { :cleared }
+  if wordings.is_empty() { return :not_described }
+  if wordings.any(it => it.status is :wrong) { return :needs_rewrite }
+  if wordings.any(it => it.status is :unchecked) { :waiting } else { :cleared }
 }

@@ -97,3 +97,20 @@ test "a withdrawn change's screen lists the sections where an objection over it 
     expect not tab.is_visible("Sections involved")
   })
 }
+
+test "a change's screen lists wordings, and the log counts sections" with test_tabs {
+  play(() => {
+    (works, eva) = helpers.disputed_works()
+    tab = eva.open_tab("/changes")
+    expect tab.texts(css("tbody td:nth-child(4)")) == ["0 of 1", "0 of 1", "1 of 1"]
+    tab.visit("/changes/2")
+    expect tab.texts(css(".list .range")) == ["Pumps 1 to 4999", "Pumps from 5000"]
+    expect tab.texts(css(".list .badge")) == ["Rewrite needed", "Cleared"]
+    tab.click("Check in on 4.2 Replacing the seal: Pumps from 5000")
+    expect tab.texts(css(".manual-page p")) == ["Tighten to 35 Nm."]
+
+    vouch(eva, works.section, [helpers.overturned(:change(2))])
+    tab.visit("/changes")
+    expect tab.texts(css("tbody td:nth-child(4)")) == ["0 of 1", "1 of 1", "1 of 1"]
+  })
+}

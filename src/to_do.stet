@@ -1,14 +1,16 @@
 // What's waiting for each person.
 import server/backend { User }
 import ../share/checks { Check }
-import ../share/standings { Standing }
+import ../share/standings { Standing, WordingStanding }
 import ./standing
 import ./state { State }
 
 pub type Job = check | rewrite | await_check | lend_a_hand
 
-// Each section has only the checks that put it in this pile.
-pub data Pile { key job: Job, sections: List<Standing> }
+pub data Pile { key job: Job, sections: List<Waiting> }
+
+// A section, with only the wordings and the checks that put it in its pile.
+pub data Waiting { key id: Text, number: Text, revision: Int, wordings: List<WordingStanding> }
 
 // Leaves out the piles that are empty.
 export query piles(user: User, db: State) -> List<Pile> {
@@ -31,12 +33,21 @@ export query count(user: User, db: State) -> Int {
 }
 
 fn pile(job: Job, all: [Standing], is_mine: Bool) -> Pile {
-  var sections = all.filter(section => section.is_mine == is_mine)
-  for edit section in sections {
-    section.wordings[0].checks.retain(check => calls_for(check, job))
+  var sections = List<Waiting>()
+  for section in all {
+    if section.is_mine != is_mine { continue }
+    var wordings = copy section.wordings
+    for edit wording in wordings { wording.checks.retain(check => calls_for(check, job)) }
+    wordings.retain(wording => not wording.checks.is_empty())
+    if wordings.is_empty() { continue }
+    sections.push(Waiting {
+      id: section.id,
+      number: section.number,
+      revision: section.revision,
+      wordings,
+    })
   }
 
-  sections.retain(section => not section.wordings[0].checks.is_empty())
   Pile { job, sections }
 }
 

@@ -1,7 +1,7 @@
 import test_tabs { BrowserTab, css }
 import server/scenarios
 import ./account { signed_in }
-import ./helpers { busy_works }
+import ./helpers { busy_works, to_do_count }
 import ./main { play }
 import ./people { invited }
 
@@ -88,5 +88,51 @@ test "To do has three rows, and a report has them all, with objections first" wi
     helpers.vouch(eva, works.section, [3, 4, 5].map(it => helpers.still_right(:change(it))))
     tab.visit("/to-do")
     expect tab.texts(css(".check-heading small")) == first_rows and tab.count(css(".more")) == 0
+  })
+}
+
+test "a new wording at the change hands the objection from the writer to the engineers"
+    with test_tabs {
+  play(() => {
+    (works, eva) = helpers.objected_works()
+    helpers.start_wording(works.wren, works.section, 5000, "Tighten to 35 Nm.")
+    expect (to_do_count(works.wren), to_do_count(eva)) == (0, 1)
+    tab = eva.open_tab("/to-do")
+    expect tab.texts(css(".range")) == ["Pumps from 5000"]
+    tab.click("Check in on 4.2: Pumps from 5000")
+    tab.click("Original design: Still right")
+    tab.click("DC-1: Still right")
+    tab.click("Save 2 verdicts")
+    expect helpers.band_of(works) == "Confirmed up to 4999 · Wrong from 5000"
+    tab.type("Note on DC-1", "I tried it.")
+    tab.click("Save 2 verdicts")
+    expect tab.is_visible("Confirmed for every pump")
+    expect (to_do_count(works.wren), to_do_count(eva)) == (0, 0)
+  })
+}
+
+test "each wording is in the piles that its own checks call for, and a section counts once"
+    with test_tabs {
+  play(() => {
+    (works, eva) = helpers.objected_works()
+    helpers.start_wording(works.wren, works.section, 6000, "Tighten to 35 Nm.")
+    expect (to_do_count(works.wren), to_do_count(eva)) == (1, 1)
+    tab = works.wren.open_tab("/to-do")
+    expect tab.texts(css(".job-rewrite .range")) == ["Pumps 1 to 5999"]
+    expect tab.texts(css(".job-await_check .range")) == ["Pumps from 6000"]
+    helpers.vouch(
+      eva,
+      works.section,
+      [helpers.still_right(:original), helpers.overturned(:change(1))],
+      from: 6000,
+    )
+    expect (to_do_count(works.wren), to_do_count(eva)) == (1, 0)
+
+    tab.click("Revise 4.2: Pumps 1 to 5999")
+    tab.type("Text", "Tighten to 21 Nm.")
+    tab.click("Save the section")
+    _ = helpers.log_change(eva, works.seal, 7000)
+    expect eva.open_tab("/to-do").texts(css(".range")) == ["Pumps 1 to 5999", "Pumps from 6000"]
+    expect (to_do_count(works.wren), to_do_count(eva)) == (0, 1)
   })
 }

@@ -1,4 +1,4 @@
-// One design change, and the sections that it involves.
+// One design change, and the wordings that it involves.
 import locale
 import widgets/dialog
 import ../../src/account
@@ -6,6 +6,7 @@ import ../../src/change_log { Involved, LoggedChange }
 import ../../src/changes
 import ./check_views { CheckBadge }
 import ./layout { Field, Shell }
+import ./wording_links { CheckInLink }
 
 view ChangeScreen(number: Int) at "/changes/{number}" in Shell {
   live me = await Server.account.me()
@@ -26,7 +27,7 @@ view ChangeScreen(number: Int) at "/changes/{number}" in Shell {
   </header>
   <p class="card change-summary">{@change.summary}</p>
   if @details.withdrawal is some(withdrawal) {
-    effect = if @change.sections.all(it => it.objection?.is_change_dropped == true) {
+    effect = if @change.wordings.all(it => it.objection?.is_change_dropped == true) {
       "no longer counts"
     } else {
       "only counts for their own sections"
@@ -35,18 +36,18 @@ view ChangeScreen(number: Int) at "/changes/{number}" in Shell {
       "{withdrawal.engineer} withdrew this on {locale.date_time(withdrawal.at)}, so it {effect}: “{withdrawal.reason}”"
     </p>
   }
-  if @details.withdrawal is none or not @change.sections.is_empty() {
+  if @details.withdrawal is none or not @change.wordings.is_empty() {
     <section>
       <h2>"Sections involved"</h2>
-      if @change.sections.is_empty() {
-        <p class="empty">"No section of the manual describes this part."</p>
+      if @change.wordings.is_empty() {
+        <p class="empty">"No section of the manual describes this part for these pumps."</p>
       }
-      if @details.withdrawal is not none and @change.sections.any(it => it.status is :wrong) {
+      if @details.withdrawal is not none and @change.wordings.any(it => it.status is :wrong) {
         <p>"An objection over this change stands until an engineer answers it."</p>
       }
       <ul class="list">
-        for section in @change.sections {
-          <InvolvedRow section={section} may_check={@is_engineer and not section.is_mine}/>
+        for wording in @change.wordings key "{wording.id} {wording.pumps.first}" {
+          <InvolvedRow wording={wording} may_check={@is_engineer and not wording.is_mine}/>
         }
       </ul>
       if @is_engineer and @details.withdrawal is none and @details.withdrawal_refusal is some(why) {
@@ -59,23 +60,26 @@ view ChangeScreen(number: Int) at "/changes/{number}" in Shell {
   }
 }
 
-view InvolvedRow(section: Involved, may_check: Bool) {
+view InvolvedRow(wording: Involved, may_check: Bool) {
   <li>
     <div class="two-lines">
-      <a href="/sections/{section.id}">{section.heading}</a>
-      if section.objection?.is_revised_since == true {
+      <a href="/sections/{wording.id}">{wording.heading}</a>
+      <span class="range">{wording.pumps.label()}</span>
+      if wording.objection?.is_revised_since == true {
         <small>"Revised since the objection"</small>
       }
     </div>
-    <CheckBadge status={section.status}/>
+    <CheckBadge status={wording.status}/>
     if may_check {
-      <a
+      <CheckInLink
         class="button small"
-        aria-label="Check in on {section.heading}"
-        href="/sections/{section.id}/check?revision={section.revision}"
+        id={wording.id}
+        revision={wording.revision}
+        pumps={wording.pumps}
+        label="Check in on {wording.heading}"
       >
         "Check in"
-      </a>
+      </CheckInLink>
     }
   </li>
 }

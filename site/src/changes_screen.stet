@@ -5,7 +5,7 @@ import extra/data_table { FilterOption }
 import widgets/combobox
 import widgets/dialog
 import ../../src/account
-import ../../src/change_log { Progress }
+import ../../src/change_log { Involved, Progress }
 import ../../src/changes
 import ../../src/parts { ListedPart }
 import ./layout { Field, Shell }
@@ -51,9 +51,7 @@ view ChangesScreen() at "/changes" in Shell {
         </div>
         "part" => "{change.part}"
         "first_serial" => "{change.first_serial}"
-        "cleared" => if not change.sections.is_empty() {
-          "{change.sections.count(it => it.status is :confirmed)} of {change.sections.size}"
-        }
+        "cleared" => if not change.wordings.is_empty() { {sections_cleared(change.wordings)} }
         else => <ProgressBadge progress={change.progress}/>
       }
     }
@@ -61,6 +59,13 @@ view ChangesScreen() at "/changes" in Shell {
   if @is_logging {
     <LogDialog parts={@parts} on.close={@is_logging = false}/>
   }
+}
+
+// A section is cleared once each of its wordings that's involved is.
+fn sections_cleared(wordings: [Involved]) -> Text {
+  involved = Set.of(wordings.map(it => it.id)).size
+  waiting = Set.of(wordings.filter(it => it.status is not :confirmed).map(it => it.id)).size
+  "{involved - waiting} of {involved}"
 }
 
 // Gives a badge's words and its tone.

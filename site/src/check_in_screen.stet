@@ -82,7 +82,7 @@ fn verdicts_for(serial: Serial, revision: SignedRevision) -> List<SignedVerdict>
   revision.verdicts.filter(it => it.pumps.has(serial)).map(it => copy it.verdict)
 }
 
-view Reading(opened: SignedRevision, last_checked: SignedRevision?) {
+view Reading(opened: SignedRevision, last_checked: read SignedRevision?) {
   var is_comparing = false
 
   <section class="stack reading">

@@ -1,10 +1,11 @@
-// The sections that are waiting for whoever is signed in.
+// The wordings that are waiting for whoever is signed in.
 import icons { Icon }
 import ../../share/checks { objections_first }
-import ../../share/standings { Standing }
-import ../../src/to_do { Job }
+import ../../share/standings { WordingStanding }
+import ../../src/to_do { Job, Waiting }
 import ./check_views { CheckList }
 import ./layout { Shell }
+import ./wording_links { CheckInLink, ReviseLink }
 
 const most_rows = 3
 
@@ -19,7 +20,11 @@ view ToDoScreen() at "/to-do" in Shell {
   for pile in @piles {
     <section class="report job-{pile.job.name}">
       <h2>{heading_for(pile.job)}</h2>
-      for section in pile.sections { <ToDoEntry section={section} job={pile.job}/> }
+      for section in pile.sections {
+        for wording in section.wordings {
+          <ToDoEntry section={section} wording={wording} job={pile.job}/>
+        }
+      }
     </section>
   }
 }
@@ -31,40 +36,44 @@ table heading_for(job: Job) -> Str {
   :lend_a_hand => "Other writers' sections that need a rewrite"
 }
 
-view ToDoEntry(section: Standing, job: Job) {
-  shown =
-    objections_first(section.wordings[0].checks)[..min(most_rows, section.wordings[0].checks.size)]
+view ToDoEntry(section: Waiting, wording: WordingStanding, job: Job) {
+  pumps = wording.pumps
+  shown = objections_first(wording.checks)[..min(most_rows, wording.checks.size)]
 
   <div class="report-entry">
     <div class="two-lines">
-      <a href="/sections/{section.id}">{section.heading()}</a>
-      <small>{section.describe()}</small>
+      <a href="/sections/{section.id}">"{section.number} {wording.title}"</a>
+      <span class="range">{pumps.label()}</span>
+      <small>{wording.band.describe(low: pumps.first, high: pumps.last)}</small>
       match job {
         :check => <p>
-          <a
+          <CheckInLink
             class="button small"
-            aria-label="Check in on {section.number}"
-            href="/sections/{section.id}/check?revision={section.revision}"
+            id={section.id}
+            revision={section.revision}
+            pumps={pumps}
+            label="Check in on {section.number}"
           >
             "Check in"
-          </a>
+          </CheckInLink>
         </p>
         :rewrite | :lend_a_hand => <p>
-          <a
+          <ReviseLink
             class="button small"
-            aria-label="Revise {section.number}"
-            href="/sections/{section.id}/revise"
+            id={section.id}
+            pumps={pumps}
+            label="Revise {section.number}"
           >
             "Revise"
-          </a>
+          </ReviseLink>
         </p>
         :await_check => {}
       }
     </div>
     <div class="stack">
       <CheckList checks={shown}/>
-      if section.wordings[0].checks.size > shown.size {
-        <p class="muted more">"and {section.wordings[0].checks.size - shown.size} more"</p>
+      if wording.checks.size > shown.size {
+        <p class="muted more">"and {wording.checks.size - shown.size} more"</p>
       }
     </div>
   </div>
