@@ -123,6 +123,13 @@ form[aria-busy] .moved { display: none }
   .report-entry { grid-template-columns: minmax(0, 1fr) }
 }
 
+/* A pump's own manual. A long text runs on over the sheets, but never starts apart from its status. */
+.pump-page > * { max-width: 46rem }
+.pump-page .checks > li { padding-block: .3rem; border-top: 0 }
+.pump-page > header { display: grid; gap: .5rem; break-inside: avoid; break-after: avoid }
+.pump-page > header :is(h2, p) { margin: 0 }
+.pump-page > .manual-page { margin-top: .75rem; padding: 0 }
+
 @media print {
   .nameplate, .screen-only { display: none }
 }

@@ -6,6 +6,7 @@ import ./account_mail
 import ./change_log
 import ./changes
 import ./history
+import ./manual
 import ./parts
 import ./people
 import ./reset
@@ -28,6 +29,7 @@ pub fn add(edit router: backend.Router) {
   change_log.add_routes(edit router)
   changes.add_routes(edit router)
   history.add_routes(edit router)
+  manual.add_routes(edit router)
   parts.add_routes(edit router)
   people.add_routes(edit router)
   reset.add_routes(edit router)

@@ -9,6 +9,7 @@ import ./change_screen
 import ./changes_screen
 import ./check_in_screen
 import ./editor_screens
+import ./manual_screen
 import ./parts_screen
 import ./people_screen
 import ./pump_screen

@@ -13,24 +13,13 @@ import ./pump_views { FormerNumbers, PumpForm, Tally }
 
 view PumpScreen(serial: Serial) at "/pumps/{serial}" in Shell {
   live report = await Server.standing.report(serial)
-  var fetched_at = Clock.now()
-
-  // The report follows other people's work, so its time has to as well.
-  task keep_the_time {
-    restart on @report
-
-    @fetched_at = Clock.now()
-  }
 
   <title>"Pump {serial}"</title>
-  <header>
-    <hgroup>
-      <h1>"The manual for pump {serial}"</h1><p>"Looked up {locale.date_time(@fetched_at)}"</p>
-    </hgroup>
-    <button class="screen-only" on.click={Window.print()}>
-      <Icon name={icons.printer}/>"Print"
-    </button>
-  </header>
+  <DatedHeader heading="The manual for pump {serial}" shown={@report}>
+    <a class="button screen-only" href="/pumps/{serial}/manual">
+      <Icon name={icons.book_open}/>"This pump's own manual"
+    </a>
+  </DatedHeader>
   <div class="card lookup">
     <PumpForm pump={serial} on.look_up={router.push("/pumps/{value}")}/>
     <Tally sections={@report.sections} serial={serial}/>
@@ -51,7 +40,26 @@ view PumpScreen(serial: Serial) at "/pumps/{serial}" in Shell {
   }
 }
 
-view RetiredWarnings(sections: List<Standing>, serial: Serial) {
+pub view DatedHeader<T: Owned + Copy + Equal>(heading: Str, shown: T, children: view()) {
+  var fetched_at = Clock.now()
+
+  // What's shown follows other people's work, so its time has to as well.
+  task keep_the_time {
+    restart on shown
+
+    @fetched_at = Clock.now()
+  }
+
+  <header>
+    <hgroup><h1>{heading}</h1><p>"Looked up {locale.date_time(@fetched_at)}"</p></hgroup>
+    children()
+    <button class="screen-only" on.click={Window.print()}>
+      <Icon name={icons.printer}/>"Print"
+    </button>
+  </header>
+}
+
+pub view RetiredWarnings(sections: List<Standing>, serial: Serial) {
   <section class="report" aria-label="Retired">
     <h2 class="row danger">
       <StatusIcon status={:wrong}/>"Retired and wrong: don't follow these in a printed manual"

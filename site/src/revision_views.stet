@@ -8,14 +8,18 @@ import ../../src/history { SignedEvent, SignedRevision }
 pub view ManualPage(revision: SignedRevision) {
   <article class="card manual-page">
     <h3>{revision.title}</h3>
-    for i, line in revision.text.lines() key i {
-      if not line.is_blank() { <p>{line}</p> }
-    }
+    <Paragraphs text={revision.text}/>
     <footer class="row">
       <span class="muted">"Describes"</span>
       for i, label in revision.part_labels key i { <span class="badge">{label}</span> }
     </footer>
   </article>
+}
+
+pub view Paragraphs(text: Text) {
+  for i, line in text.lines() key i {
+    if not line.is_blank() { <p>{line}</p> }
+  }
 }
 
 // The title and the parts are compared too, since they're also vouched for.
