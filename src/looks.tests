@@ -29,6 +29,18 @@ test "a cluster of pins hides neither an objection's pin nor the band's red" wit
   })
 }
 
+test "the marks on either side of a short wording don't hide its red" with test_tabs {
+  play(() => {
+    (works, eva) = objected_works()
+    helpers.start_wording(works.wren, works.section, 5001, "Tighten to 35 Nm.")
+    helpers.start_wording(works.wren, works.section, 5000, "Tighten to 30 Nm.")
+    helpers.vouch(eva, works.section, [helpers.overturned(:change(1))], from: 5001)
+    tab = works.wren.open_tab("/?pump=90000")
+    expect tab.count(css(".band .wording-start")) == 2
+    expect_middle_shows(tab, css(".band .run.is-wrong"))
+  })
+}
+
 fn add_pin(works: Works, serial: Int, finding: Finding?) {
   subject = Subject.change(log_change(works.eli, works.seal, serial))
   if finding is some(given) {

@@ -20,9 +20,11 @@
 .band .pin { position: absolute; top: 1px; translate: -50% }
 .band .pin.is-wrong { top: auto; bottom: .125rem; width: .6rem; height: .6rem }
 
-/* An opening bracket, which leaves its wording's color in view. */
-.wording-start { box-sizing: border-box; width: 6px; height: 1.25rem; border: 2px solid var(--foreground); border-right: 0 }
-.band .wording-start { position: absolute; top: .75rem; translate: -2px }
+/* An opening bracket. It passes behind the pins and behind any red, so that it can't hide a warning. */
+.wording-start { box-sizing: border-box; width: .7rem; height: 1.25rem; border: 2px solid var(--primary-text); border-right: 0 }
+.band .wording-start { position: absolute; top: -1px; height: calc(100% + 2px); translate: -1px }
+.band { isolation: isolate }
+.band :is(.run.is-wrong, .pump-line) { z-index: 1 }
 
 .pump-line { position: absolute; inset-block: -.6rem; width: 2px; translate: -50%; background: var(--foreground); pointer-events: none }
 

@@ -34,7 +34,8 @@ view CheckInScreen(
     <hgroup>
       <h1>"Check in on {@section.heading(from)}"</h1>
       <p>
-        "{@wording.pumps.label()} · Is revision {@opened?.number else revision} true of those built to each step in the design? Skip any that you can't speak for."
+        <b>{@wording.pumps.label()}</b>
+        " · Is revision {@opened?.number else revision} true of those that were built to each step in the design? Skip any that you can't speak for."
       </p>
     </hgroup>
   </header>
