@@ -4,7 +4,7 @@
 import calls { Seen }
 import test_tabs { BrowserTab, css }
 import server/scenarios { TestClient }
-import ../share/bands { Status }
+import ../share/bands { Status, last_serial }
 import ../share/findings { Finding, Subject }
 import ../share/roles { Role }
 import ./account { signed_in }
@@ -12,6 +12,7 @@ import ./changes
 import ./helpers
 import ./history
 import ./main { play }
+import ./manual
 import ./parts { PartDetails }
 import ./people { invited }
 import ./records { Deed }
@@ -25,17 +26,22 @@ type PartIndex = Int where 0 <= it < 3
 type SectionIndex = Int where 0 <= it < 3
 type Pump = Int where 1 <= it <= 4
 
+// A step with a `pump` is on the wording that this pump has. A new wording starts at that pump too,
+// unless there's a `from`.
 type Step =
   | set_role(person: Person, role: Role)
-  | revise(section: SectionIndex, part: PartIndex, other_part: PartIndex, is_reworded: Bool)
+  | revise(section: SectionIndex, pump: Pump, words: Words)
+  | start(section: SectionIndex, pump: Pump, words: Words, from: Pump?)
   | renumber(section: SectionIndex, has_letter: Bool)
   | set_retired(section: SectionIndex, is_retired: Bool)
   | log(part: PartIndex, first_serial: Pump)
   | withdraw(change: u8)
-  | give(section: SectionIndex, change: u8, finding: Finding, has_note: Bool)
-  | object(section: SectionIndex, line: u8)
-  | overturn(section: SectionIndex, objection: u8, has_note: Bool)
-  | clear_the_rest(section: SectionIndex)
+  | give(section: SectionIndex, pump: Pump, change: u8, finding: Finding, has_note: Bool)
+  | object(section: SectionIndex, pump: Pump, line: u8)
+  | overturn(section: SectionIndex, pump: Pump, objection: u8, has_note: Bool)
+  | clear_the_rest(section: SectionIndex, pump: Pump)
+
+data Words { part: PartIndex, other_part: PartIndex, is_reworded: Bool }
 
 // `choice` picks who takes the step, from among those who may.
 data Turn { step: Step, choice: u8 }
@@ -47,15 +53,26 @@ data PlainChange { part: Int, first_serial: Int, withdrawn_by: Int? = none }
 
 data PlainSection {
   number: Text,
-  parts: List<Int>,
+  wordings: List<PlainWording>,
   parts_ever: List<Int>,
   writers: List<Int>,
-  revision: Int = 1,
+  // each one's first serial, and what it was written from
+  revisions: List<(Int, Int?)> = [(1, none)],
   is_retired: Bool = false,
+  history: List<(Int, Deed)> = [],  // who did what
+}
+
+data PlainWording {
+  parts: List<Int>,
+  first: Int = 1,
+  last: Int = last_serial,
+  text: Text = "Tighten to 20 Nm.",
+  revision: Int = 1,
   cleared: Set<Int> = Set(),
   objections: Map<Int, Int> = Map(),  // from the change to the revision that was objected to
-  history: List<(Int, Deed)> = [],    // who did what
 }
+
+fn PlainSection.wording_index(self, pump: Int) -> Int { @wordings.count(it => it.last < pump) }
 
 data Model { roles: List<Role>, sections: List<PlainSection>, changes: List<PlainChange> = [] }
 
@@ -70,32 +87,42 @@ data Line {
 
 data PlainAnswer { change: Int, finding: Finding, has_note: Bool }
 
-fn Model.lines(self, index: Int) -> List<Line> {
-  section = @sections[index]
+fn Model.wording(self, index: Int, pump: Int) -> read PlainWording {
+  @sections[index].wordings[@sections[index].wording_index(pump)]
+}
+
+// Gives the lines of the wording that this pump has.
+fn Model.lines(self, index: Int, pump: Int) -> List<Line> {
+  wording = @wording(index, pump)
   var found: List<(Int, Int)> = [(1, 0)]
   for i, change in @changes {
-    is_withdrawn = change.withdrawn_by is some(who) and not section.writers.has(who)
-    if (section.parts.has(change.part) and not is_withdrawn) or section.objections.has(i + 1) {
+    if change.first_serial > wording.last { continue }
+    is_withdrawn = change.withdrawn_by is some(who) and not @sections[index].writers.has(who)
+    if (wording.parts.has(change.part) and not is_withdrawn) or wording.objections.has(i + 1) {
       found.push((change.first_serial, i + 1))
     }
   }
 
   found.sorted().map(((first_serial, change)) => {
     var status = Status.unchecked
-    if section.cleared.has(change) { status = :confirmed }
-    if section.objections.has(change) { status = :wrong }
+    if wording.cleared.has(change) { status = :confirmed }
+    if wording.objections.has(change) { status = :wrong }
     Line {
       change,
       first_serial,
       status,
-      is_revised_since: section.objections.get(change) is some(it) and it < section.revision,
+      is_revised_since: wording.objections.get(change) is some(it) and it < wording.revision,
       is_withdrawn: change > 0 and @changes[change - 1].withdrawn_by is not none,
     }
   })
 }
 
+fn Model.built_in(self, index: Int, pump: Int) -> List<Line> {
+  @lines(index, pump).filter(it => it.first_serial <= pump)
+}
+
 fn Model.status(self, index: Int, pump: Int) -> Status {
-  built_in = @lines(index).filter(it => it.first_serial <= pump)
+  built_in = @built_in(index, pump)
   if built_in.any(it => it.status is :wrong) { return :wrong }
   if built_in.all(it => it.status is :confirmed) { :confirmed } else { :unchecked }
 }
@@ -117,25 +144,54 @@ fn Model.pick_change(self, choice: u8) -> Int { Int(choice) % (@changes.size + 2
 
 fn Model.answers(self, step: Step) -> List<PlainAnswer> {
   match step {
-    :give(_, choice, finding, has_note) => [
+    :give(_, _, choice, finding, has_note) => [
       PlainAnswer { change: @pick_change(choice), finding, has_note },
     ]
-    :object(index, choice) => {
-      lines = @lines(index)
+    :object(index, pump, choice) => {
+      lines = @lines(index, pump)
       change = lines[Int(choice) % lines.size].change
       [PlainAnswer { change, finding: :needs_rewrite, has_note: true }]
     }
-    :overturn(index, choice, has_note) => {
-      objections = @lines(index).filter(it => it.status is :wrong)
+    :overturn(index, pump, choice, has_note) => {
+      objections = @lines(index, pump).filter(it => it.status is :wrong)
       if objections.is_empty() { return [] }
       change = objections[Int(choice) % objections.size].change
       [PlainAnswer { change, finding: :still_right, has_note }]
     }
-    :clear_the_rest(index) => @lines(index)
+    :clear_the_rest(index, pump) => @lines(index, pump)
       .filter(it => it.status is :unchecked)
       .map(it => PlainAnswer { change: it.change, finding: :still_right, has_note: false })
     else => []
   }
+}
+
+// Gives the words to a wording, or to its pumps from `from` on. Returns none if that's refused.
+fn PlainSection.written(self, who: Int, pump: Int, words: Words, from: Int?) -> PlainSection? {
+  var next = copy self
+  at = @wording_index(pump)
+  var wording = copy @wordings[at]
+  chosen = [0, 1, 2].filter(it => it == words.part or it == words.other_part)
+  if not words.is_reworded and chosen == wording.parts {
+    return if from is none { some(next) } else { none }
+  }
+
+  if from is some(serial) and not (wording.first < serial <= wording.last) { return none }
+  wording.first = from else wording.first
+  next.revisions.push((wording.first, wording.revision))
+  next.writers.push(who)
+  next.parts_ever.extend(chosen)
+  wording.revision = next.revisions.size
+  wording.cleared = Set()
+  wording.parts = chosen
+  if words.is_reworded { wording.text.add(" {wording.revision}") }
+  if from is some(serial) {
+    next.wordings[at].last = serial - 1
+    next.wordings.insert(at + 1, wording)
+  } else {
+    next.wordings[at] = wording
+  }
+
+  next
 }
 
 // Returns none if `who` has to be refused.
@@ -143,17 +199,13 @@ fn Model.after(self, who: Int, step: Step) -> Model? {
   var next = copy self
   match step {
     :set_role(person, role) => next.roles[person] = role
-    :revise(index, part, other_part, is_reworded) => {
-      edit section = next.sections[index]
-      if not @is_writer(who) or section.is_retired { return none }
-      chosen = [0, 1, 2].filter(it => it == part or it == other_part)
-      if is_reworded or chosen != section.parts {
-        section.revision += 1
-        section.cleared = Set()
-        section.writers.push(who)
-        section.parts_ever.extend(chosen)
-        section.parts = chosen
-      }
+    :revise(index, pump, words) => {
+      if not @is_writer(who) or @sections[index].is_retired { return none }
+      next.sections[index] = try @sections[index].written(who, pump, words, none)
+    }
+    :start(index, pump, words, from) => {
+      if not @is_writer(who) or @sections[index].is_retired { return none }
+      next.sections[index] = try @sections[index].written(who, pump, words, from else pump)
     }
     :renumber(index, has_letter) => {
       edit section = next.sections[index]
@@ -185,20 +237,24 @@ fn Model.after(self, who: Int, step: Step) -> Model? {
       if @sections.any(it => it.writers.has(who) and it.parts_ever.has(change.part)) { return none }
       next.changes[at].withdrawn_by = who
     }
-    :give(index, _, _, _) | :object(index, _) | :overturn(index, _, _) | :clear_the_rest(index) => {
+    :give(index, pump, _, _, _)
+        | :object(index, pump, _)
+        | :overturn(index, pump, _, _)
+        | :clear_the_rest(index, pump) => {
       section = @sections[index]
       if not @is_engineer(who) or section.is_retired or section.writers.has(who) { return none }
       if @answers(step).is_empty() { return none }
-      lines = @lines(index)
+      lines = @lines(index, pump)
+      edit wording = next.sections[index].wordings[section.wording_index(pump)]
       for answer in @answers(step) {
         line = try lines.first_where(it => it.change == answer.change)
         needs_note = answer.finding is :needs_rewrite or line.status is :wrong
         if needs_note and not answer.has_note { return none }
         if answer.finding is :needs_rewrite {
-          next.sections[index].objections[answer.change] = section.revision
+          wording.objections[answer.change] = wording.revision
         } else {
-          _ = next.sections[index].objections.swap_remove(answer.change)
-          _ = next.sections[index].cleared.add(answer.change)
+          _ = wording.objections.swap_remove(answer.change)
+          _ = wording.cleared.add(answer.change)
         }
       }
     }
@@ -225,8 +281,13 @@ fn open_firm() -> (Firm, Model) {
     [0, 1, 2].map(n => admin.send(Server.parts.add(PartDetails { code: "{n}", name: "Part {n}" })))
   section_ids =
     [0, 1, 2].map(n => helpers.add_section(staff[n].0, "{n}", "Section", [copy part_ids[n]]))
-  written =
-    [0, 1, 2].map(n => PlainSection { number: "{n}", parts: [n], parts_ever: [n], writers: [n] })
+  written = [0, 1, 2].map(n => PlainSection {
+    number: "{n}",
+    wordings: [PlainWording { parts: [n] }],
+    parts_ever: [n],
+    writers: [n],
+  })
+
   (Firm { admin, staff, part_ids, section_ids }, Model { roles: first_roles, sections: written })
 }
 
@@ -234,23 +295,28 @@ fn subject_of(change: Int) -> Subject {
   if change == 0 { :original } else { :change(change) }
 }
 
+fn Firm.write(self, model: Model, who: Int, index: Int, pump: Pump, words: Words, from: Pump?) {
+  helpers.rewrite(@staff[who].0, @section_ids[index], pump, typed => {
+    if from is some(serial) { typed.new_from = serial }
+    typed.details.part_ids = [copy @part_ids[words.part], copy @part_ids[words.other_part]]
+    revision = model.sections[index].revisions.size + 1
+    if words.is_reworded { typed.details.text = "{typed.details.text} {revision}" }
+  })
+}
+
 fn Firm.send(self, model: Model, who: Int, step: Step) {
   caller = @staff[who].0
   match step {
     :set_role(person, role) => @admin.send(Server.people.set_role(@staff[person].1, role))
-    :revise(index, part, other_part, is_reworded) => {
-      helpers.revise(caller, @section_ids[index], typed => {
-        typed.part_ids = [copy @part_ids[part], copy @part_ids[other_part]]
-        if is_reworded { typed.text = "{typed.text}!" }
-      })
-    }
+    :revise(index, pump, words) => @write(model, who, index, pump, words, none)
+    :start(index, pump, words, from) => @write(model, who, index, pump, words, from else pump)
     :renumber(index, has_letter) => {
       helpers.revise(caller, @section_ids[index], typed => {
         typed.number = number_for(index, has_letter)
       })
     }
     :set_retired(index, is_retired) => {
-      seen = Seen.of(model.sections[index].revision)
+      seen = Seen.of(model.sections[index].revisions.size)
       if is_retired {
         caller.send(Server.sections.retire(@section_ids[index], seen, "Why"))
       } else {
@@ -259,14 +325,17 @@ fn Firm.send(self, model: Model, who: Int, step: Step) {
     }
     :log(part, first_serial) => _ = helpers.log_change(caller, @part_ids[part], first_serial)
     :withdraw(choice) => caller.send(Server.changes.withdraw(model.pick_change(choice), "Why"))
-    :give(index, _, _, _) | :object(index, _) | :overturn(index, _, _) | :clear_the_rest(index) => {
+    :give(index, pump, _, _, _)
+        | :object(index, pump, _)
+        | :overturn(index, pump, _, _)
+        | :clear_the_rest(index, pump) => {
       answers = model.answers(step).map(it => Answer {
         subject: subject_of(it.change),
         finding: it.finding,
         note: if it.has_note { "Why" } else { "" },
       })
 
-      helpers.vouch(caller, @section_ids[index], answers)
+      helpers.vouch(caller, @section_ids[index], answers, from: model.wording(index, pump).first)
     }
   }
 }
@@ -294,10 +363,18 @@ fn Firm.compare_board(self, model: Model) {
   expect retired.map(it => it.id) == model.listed(is_retired: true).map(n => @section_ids[n])
   for shown in board + retired {
     index = @section_ids.find(shown.id) else panic("it was listed above")
-    expect shown.revision == model.sections[index].revision
-    for pump in 1..=5 { expect shown.status(pump) == model.status(index, pump) }
-    expect shown.wordings[0].checks.map(it => (it.subject, Int(it.first_serial), it.status))
-      == model.lines(index).map(it => (subject_of(it.change), it.first_serial, it.status))
+    section = model.sections[index]
+    expect shown.revision == section.revisions.size
+    expect shown.wordings.map(it => (Int(it.pumps.first), Int(it.pumps.last), it.revision))
+      == section.wordings.map(it => (it.first, it.last, it.revision))
+    for pump in 1..=5 {
+      expect shown.status(pump) == model.status(index, pump)
+      expect shown.wording_for(pump).checks.map(
+        it => (it.subject, Int(it.first_serial), it.status, it.objection?.is_revised_since == true)
+      )
+        == model.lines(index, pump)
+          .map(it => (subject_of(it.change), it.first_serial, it.status, it.is_revised_since))
+    }
   }
 }
 
@@ -314,9 +391,15 @@ test "the server accepts and refuses what the model does, and has the same board
     }
 
     for index, section in model.sections {
-      events = firm.admin.send(Server.history.of_section(firm.section_ids[index])).events
-      expect events.map(it => (it.writer, it.deed))
+      past = firm.admin.send(Server.history.of_section(firm.section_ids[index]))
+      expect past.revisions.map(it => (Int(it.first_serial), it.written_from)) == section.revisions
+      expect past.events.map(it => (it.writer, it.deed))
         == section.history.map(((who, deed)) => ("person{who}", deed))
+    }
+
+    for pump in 1..=5 {
+      expect firm.admin.send(Server.manual.for_pump(pump)).pages.map(it => it.text)
+        == model.listed().map(n => model.wording(n, pump).text)
     }
   })
 }
@@ -350,7 +433,7 @@ fn compare_report(tab: BrowserTab, model: Model, pump: Int) {
     (group, indexes) = (".report[aria-label={status.label}]", model.with_status(status, pump))
     expect tab.texts(css("{group} .two-lines > a")) == model.headings(indexes)
     doubts = indexes.flat_map(n => {
-      built_in = model.lines(n).filter(it => it.first_serial <= pump)
+      built_in = model.built_in(n, pump)
       built_in.filter(it => it.status is :wrong) + built_in.filter(it => it.status is :unchecked)
     })
 
@@ -368,10 +451,18 @@ fn compare_retired_on_report(tab: BrowserTab, model: Model, pump: Int) {
   group = ".report[aria-label=Retired]"
   indexes = model.listed(is_retired: true).filter(n => model.status(n, pump) is :wrong)
   expect tab.texts(css("{group} .two-lines > a")) == model.headings(indexes)
-  objections = indexes
-    .flat_map(n => model.lines(n))
-    .filter(it => it.first_serial <= pump and it.status is :wrong)
+  objections = indexes.flat_map(n => model.built_in(n, pump)).filter(it => it.status is :wrong)
   expect tab.texts(css("{group} .check-heading small")) == objections.map(step_in_words)
+}
+
+fn compare_manual(tab: BrowserTab, model: Model, pump: Int) {
+  expect tab.texts(css(".manual-page")) == model.listed().map(n => model.wording(n, pump).text)
+  expect tab.texts(css(".pump-page b")).map(it => Text(it.split(' ').list()[0].cut(':').0))
+    == model.listed().map(n => Text(model.status(n, pump).label))
+  objections =
+    model.listed().flat_map(n => model.built_in(n, pump)).filter(it => it.status is :wrong)
+  expect tab.texts(css(".pump-page .check-heading small")) == objections.map(step_in_words)
+  compare_retired_on_report(tab, model, pump)
 }
 
 fn step_in_words(line: Line) -> Text {
@@ -379,39 +470,66 @@ fn step_in_words(line: Line) -> Text {
   "DC-{line.change} · from serial {line.first_serial}"
 }
 
+fn Model.jobs(self, who: Int, index: Int, pump: Int) -> List<Text> {
+  var jobs = List<Text>()
+  is_theirs = @sections[index].writers.has(who)
+  is_unchecked = @lines(index, pump).any(it => it.status is :unchecked)
+  objections = @lines(index, pump).filter(it => it.status is :wrong)
+  if @is_engineer(who)
+      and not is_theirs
+      and (is_unchecked or objections.any(it => it.is_revised_since or it.is_withdrawn)) {
+    jobs.push("check")
+  }
+
+  if not @is_writer(who) { return jobs }
+  if objections.any(it => not it.is_revised_since) {
+    jobs.push(if is_theirs { "rewrite" } else { "lend_a_hand" })
+  }
+
+  if is_theirs and (is_unchecked or objections.any(it => it.is_revised_since)) {
+    jobs.push("await_check")
+  }
+
+  jobs
+}
+
+fn range_in_words(wording: PlainWording) -> Text {
+  match (wording.first, wording.last) {
+    (1, 999_999_999_999) => "Every pump"
+    (first, 999_999_999_999) => "Pumps from {first}"
+    (first, last) if first == last => "Pump {first}"
+    (first, last) => "Pumps {first} to {last}"
+  }
+}
+
 fn compare_to_do(tab: BrowserTab, model: Model, who: Int) {
-  var piles = Map<Text, List<Int>>()
+  var piles = Map<Text, List<Text>>(), counted = Set<Int>()
   for n in model.listed() {
-    is_theirs = model.sections[n].writers.has(who)
-    is_unchecked = model.lines(n).any(it => it.status is :unchecked)
-    objections = model.lines(n).filter(it => it.status is :wrong)
-    if model.is_engineer(who)
-        and not is_theirs
-        and (is_unchecked or objections.any(it => it.is_revised_since or it.is_withdrawn)) {
-      piles.get_or_insert("check", []).push(n)
-    }
-
-    if not model.is_writer(who) { continue }
-    if objections.any(it => not it.is_revised_since) {
-      piles.get_or_insert(if is_theirs { "rewrite" } else { "lend_a_hand" }, []).push(n)
-    }
-
-    if is_theirs and (is_unchecked or objections.any(it => it.is_revised_since)) {
-      piles.get_or_insert("await_check", []).push(n)
+    for wording in model.sections[n].wordings {
+      for job in model.jobs(who, n, wording.first) {
+        piles.get_or_insert(job, []).extend(model.headings([n]) + [range_in_words(wording)])
+        if job == "check" or job == "rewrite" { _ = counted.add(n) }
+      }
     }
   }
 
   for job in ["check", "rewrite", "await_check", "lend_a_hand"] {
-    expect tab.texts(css(".job-{job} .two-lines > a")) == model.headings(piles.get(job) else [])
+    expect tab.texts(css(".job-{job} .two-lines > a, .job-{job} .range"))
+      == (piles.get(job) else [])
   }
+
+  expect tab.texts(css("nav .badge")).join("")
+    == if counted.is_empty() { "" } else { "{counted.size}" }
 }
 
 fn compare_change_log(tab: BrowserTab, model: Model) {
-  lines = model.listed().flat_map(n => model.lines(n))
+  lines_by_section =
+    model.listed().map(n => model.sections[n].wordings.flat_map(it => model.lines(n, it.first)))
   var counts = List<Text>()
   for change in reverse 1..=model.changes.size {
-    involved = lines.filter(it => it.change == change)
-    cleared = involved.count(it => it.status is :confirmed)
+    involved = lines_by_section.filter(lines => lines.any(it => it.change == change))
+    cleared =
+      involved.count(lines => lines.all(it => it.change != change or it.status is :confirmed))
     counts.push(if involved.is_empty() { "" } else { "{cleared} of {involved.size}" })
   }
 
@@ -425,12 +543,16 @@ fn compare_change_log(tab: BrowserTab, model: Model) {
 }
 
 // Whatever has been revised or withdrawn since, each objection that stands has a row to answer.
-fn compare_check_ins(tab: BrowserTab, firm: Firm, model: Model, who: Int) {
+fn compare_check_ins(tab: BrowserTab, firm: Firm, model: Model, who: Int, pump: Int) {
   for index in model.listed() {
     section = model.sections[index]
     if not model.is_engineer(who) or section.writers.has(who) { continue }
-    tab.visit("/sections/{firm.section_ids[index]}/check?revision={section.revision}")
-    expect tab.count(css("form .objection")) == section.objections.size
+    (id, from) = (firm.section_ids[index], model.wording(index, pump).first)
+    tab.visit("/sections/{id}/check?revision={section.revisions.size}&from={from}")
+    expect tab.count(css("form .objection"))
+      == model.lines(index, pump).count(it => it.status is :wrong)
+    expect tab.count(css(".built-in li"))
+      == if from == 1 { 0 } else { model.built_in(index, from).size }
   }
 }
 
@@ -452,11 +574,13 @@ test "the screens show the model's statuses, counts and reasons" (
     compare_board_screen(tab, model, pump)
     tab.visit("/pumps/{pump}")
     compare_report(tab, model, pump)
+    tab.click("This pump's own manual")
+    compare_manual(tab, model, pump)
     tab.visit("/to-do")
     compare_to_do(tab, model, who)
     tab.visit("/changes")
     compare_change_log(tab, model)
-    compare_check_ins(tab, firm, model, who)
+    compare_check_ins(tab, firm, model, who, pump)
 
     // Few histories end with a section that's both retired and wrong, so retire them all.
     tab.visit("/pumps/{pump}")
