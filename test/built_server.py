@@ -9,6 +9,7 @@ import urllib.request
 
 URL = os.environ["URL"]
 PASSWORD = "a-long-test-password"
+EVERY_PUMP = {"first": 1, "last": 999_999_999_999}
 
 
 def wait_for(condition):
@@ -43,6 +44,12 @@ class Person:
             return json.loads(self.browser.open(request, timeout=30).read() or "null")
         except urllib.error.HTTPError as refusal:
             raise AssertionError(f"{path}: {refusal.code} {refusal.read()}") from None
+
+
+def revise(writer, section_id, pumps, new_from=None, **edits):
+    was = writer.call("sections/details", id=section_id, first_serial=pumps["first"])
+    now = {"details": was["details"] | edits, "new_from": new_from}
+    writer.call("sections/revise", id=section_id, opened=pumps, change={"was": was, "now": now}, note="")
 
 
 def mailed_code():

@@ -2,10 +2,9 @@
 """Fills the built server with a large manual, and reads its board back after a restart."""
 import time
 
-from built_server import is_up, sign_in, start, wait_for
+from built_server import EVERY_PUMP, is_up, revise, sign_in, start, wait_for
 
-PARTS, SECTIONS, CHANGES = 200, 150, 1000
-LAST_SERIAL = 999_999_999_999
+PARTS, SECTIONS, CHANGES, WORDINGS = 200, 150, 1000, 200
 
 
 def fill(writer, engineer):
@@ -36,10 +35,25 @@ def retire_a_wrong_section(writer, engineer):
         engineer.call("verdicts/check_in", id=section_id, first_serial=1, opened=revision, verdict_count=seen["verdict_count"], answers=answers)
 
     object_to_everything(1)
-    change = {"was": {"details": was}, "now": {"details": was | {"part_ids": parts[:1]}}}
-    writer.call("sections/revise", id=section_id, opened={"first": 1, "last": LAST_SERIAL}, change=change, note="")
+    revise(writer, section_id, EVERY_PUMP, part_ids=parts[:1])
     object_to_everything(2)
     writer.call("sections/retire", id=section_id, revision=2, reason="泵" * 300)
+
+
+def split_the_last_section(writer, engineer):
+    """It gets a wording for each of many pumps, which come after every change, and each is cleared."""
+    section_id = engineer.call("standing/all")[-1]["id"]
+    pumps = EVERY_PUMP
+    for n in range(1, WORDINGS):
+        revise(writer, section_id, pumps, new_from=20_000 + n, text=f"{n:03}" + "泵" * 19_997)
+        pumps = pumps | {"first": 20_000 + n}
+    seen = engineer.call("standing/all")[-1]
+    count = seen["verdict_count"]
+    for wording in seen["wordings"][1:]:
+        answers = [{"subject": check["subject"], "finding": "still_right", "note": ""} for check in wording["checks"]]
+        opened = {"first_serial": wording["pumps"]["first"], "opened": WORDINGS, "verdict_count": count}
+        engineer.call("verdicts/check_in", id=section_id, answers=answers, **opened)
+        count += len(answers)
 
 
 def check(engineer):
@@ -51,9 +65,15 @@ def check(engineer):
     assert len(report["sections"]) == SECTIONS
     [retired] = report["retired"]
     assert [check["status"] for check in retired["wordings"][0]["checks"]] == ["wrong"] * (CHANGES + 1)
-    for query in ["standing/all", "to_do/count", "change_log/list", "parts/with_uses"]:
+    pages = engineer.call("manual/for_pump", serial=20_100)["pages"]
+    assert [page["text"][:3] for page in pages] == ["泵泵泵"] * (SECTIONS - 1) + ["100"]
+    split = pages[-1]["section"]
+    assert [it["band"] for it in split["wordings"][1:]] == [{}] * (WORDINGS - 1)
+    queries = dict.fromkeys(["standing/all", "to_do/count", "to_do/piles", "change_log/list", "parts/with_uses"], {})
+    queries |= {"manual/for_pump": {"serial": 20_100}, "history/of_section": {"id": split["id"]}}
+    for query, arguments in queries.items():
         began = time.monotonic()
-        engineer.call(query)
+        engineer.call(query, **arguments)
         print(f"{query}: {1000 * (time.monotonic() - began):.0f} ms")
 
 
@@ -63,6 +83,7 @@ try:
     writer, engineer = sign_in()
     fill(writer, engineer)
     retire_a_wrong_section(writer, engineer)
+    split_the_last_section(writer, engineer)
     server.kill()
     server.wait()
     server = start()
