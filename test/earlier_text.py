@@ -32,7 +32,7 @@ try:
         for serial in [1, 5000]:
             [reported] = wren.call("standing/report", serial=serial)["sections"]
             [page] = wren.call("manual/for_pump", serial=serial)["pages"]
-            assert reported["former_numbers"] == page["section"]["former_numbers"] == former, page
+            assert reported["former_numbers"] == page["former_numbers"] == former, page
 
     # The old clearance stays with the old pumps, and the old objection is inherited.
     revise(wren, section["id"], EVERY_PUMP, new_from=5000, text="Tighten to 35 Nm.")

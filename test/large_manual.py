@@ -67,7 +67,7 @@ def check(engineer):
     assert [check["status"] for check in retired["wordings"][0]["checks"]] == ["wrong"] * (CHANGES + 1)
     pages = engineer.call("manual/for_pump", serial=20_100)["pages"]
     assert [page["text"][:3] for page in pages] == ["泵泵泵"] * (SECTIONS - 1) + ["100"]
-    split = pages[-1]["section"]
+    split = engineer.call("standing/all")[-1]
     assert [it["band"] for it in split["wordings"][1:]] == [{}] * (WORDINGS - 1)
     queries = dict.fromkeys(["standing/all", "to_do/count", "to_do/piles", "change_log/list", "parts/with_uses"], {})
     queries |= {"manual/for_pump": {"serial": 20_100}, "history/of_section": {"id": split["id"]}}

@@ -1,6 +1,5 @@
 // One pump's own manual, with each section's status above its words. It's fit to print.
 import ../../share/bands { Serial, Status }
-import ../../share/checks { objections_for }
 import ../../src/manual { Page }
 import ./band_views { StatusIcon, tone_of }
 import ./check_views { CheckList }
@@ -16,25 +15,27 @@ view ManualScreen(serial: Serial) at "/pumps/{serial}/manual" in Shell {
   <DatedHeader heading="Pump {serial}'s own manual" shown={@manual}>
     <a class="button screen-only" href="/pumps/{serial}">"Back to the report"</a>
   </DatedHeader>
-  if not @manual.retired.is_empty() { <RetiredWarnings sections={@manual.retired} serial={serial}/> }
+  if not @manual.retired.is_empty() {
+    <RetiredWarnings sections={@manual.retired} serial={serial}/>
+  }
   if @manual.pages.is_empty() { <p class="empty">"The manual has no sections."</p> }
-  for page in @manual.pages key page.section.id { <PumpPage page={page} serial={serial}/> }
+  for page in @manual.pages { <PumpPage page={page}/> }
 }
 
-view PumpPage(page: Page, serial: Serial) {
-  wording = page.section.wording_for(serial)
-  status = page.section.status(serial)
-  objections = objections_for(serial, wording.checks)
+view PumpPage(page: Page) {
+  status = page.status
 
   <section class="pump-page">
     <header>
       <div class="two-lines">
-        <h2>{page.section.heading(serial)}</h2>
-        <FormerNumbers section={page.section}/>
-        <small>"{wording.pumps.label()} · Revision {wording.revision}"</small>
+        <h2>"{page.number} {page.title}"</h2>
+        <FormerNumbers numbers={page.former_numbers}/>
+        <small>"{page.pumps.label()} · Revision {page.revision}"</small>
       </div>
       <p class="row {tone_of(status)}"><StatusIcon status={status}/><b>{advice_for(status)}</b></p>
-      if not objections.is_empty() { <CheckList checks={objections} is_for_paper={true}/> }
+      if not page.objections.is_empty() {
+        <CheckList checks={page.objections} is_for_paper={true}/>
+      }
     </header>
     <div class="manual-page"><Paragraphs text={page.text}/></div>
   </section>

@@ -87,7 +87,7 @@ view ReportEntry(section: Standing, serial: Serial, has_only_objections: Bool = 
   <div class="report-entry">
     <div class="two-lines">
       <a href="/sections/{section.id}">{section.heading(serial)}</a>
-      <FormerNumbers section={section}/>
+      <FormerNumbers numbers={section.former_numbers}/>
       <small>{wording.part_labels()}</small>
       <small>"{wording.pumps.label()} · Revision {wording.revision}"</small>
     </div>

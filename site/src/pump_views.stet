@@ -45,8 +45,8 @@ pub view Tally(sections: List<Standing>, serial: Serial) {
   </dl>
 }
 
-pub view FormerNumbers(section: Standing) {
-  if not section.former_numbers.is_empty() {
-    <span class="formerly">"formerly {section.former_numbers.join(", ")}"</span>
+pub view FormerNumbers(numbers: List<Text>) {
+  if not numbers.is_empty() {
+    <span class="formerly">"formerly {numbers.join(", ")}"</span>
   }
 }
