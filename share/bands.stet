@@ -61,6 +61,8 @@ pub fn Band.stretches(self, low: Serial, high: Serial) -> List<Stretch> {
     (low <= serial <= high) == any run in result { run.first <= serial <= run.last }
   }
 
+  claim every run in result { run.first <= run.last }
+
   wrong = no_later_than(@wrong_from, high + 1)
   unchecked = no_later_than(@unconfirmed_from, wrong)
   runs: List<Stretch> = [
@@ -78,8 +80,22 @@ fn no_later_than(first: Serial?, limit: Int) -> Int {
 
 // Makes one run of any that meet and have the same status.
 pub fn joined(runs: [Stretch]) -> List<Stretch> {
+  proved require every run in runs { run.first <= run.last }
+  claim every serial: Serial {
+    every status: Status {
+      colors(result, serial, status) == colors(runs, serial, status)
+    }
+  }
+
   var whole = List<Stretch>()
-  for run in runs {
+  for at, run in runs {
+    invariant every done in whole { done.first <= done.last }
+    invariant every serial: Serial {
+      every status: Status {
+        colors(whole, serial, status) == colors(runs[..at], serial, status)
+      }
+    }
+
     if whole.last() is some(before)
         and before.status == run.status
         and before.last + 1 == run.first {
@@ -90,6 +106,10 @@ pub fn joined(runs: [Stretch]) -> List<Stretch> {
   }
 
   whole
+}
+
+pub spec fn colors(runs: [Stretch], serial: Int, status: Status) -> Bool {
+  any run in runs { run.first <= serial <= run.last and run.status == status }
 }
 
 // A band in words, as in "Confirmed up to 2399 · Unchecked from 2400".

@@ -45,7 +45,7 @@ pub fn Standing.stretches(self, low: Serial, high: Serial) -> List<Stretch> {
   // Each pump gets the color that its own wording gives it, and no other.
   claim every serial: Serial {
     every status: Status {
-      (any run in result { run.first <= serial <= run.last and run.status == status })
+      bands.colors(result, serial, status)
         == (low <= serial <= high and any wording in @wordings {
           wording.pumps.has(serial) and wording.band.at(serial) == status
         })

@@ -82,8 +82,16 @@ pub fn State.revision(self, _user: User, section_id: Str, number: Int) -> Revisi
   @revisions.get((section_id, number)) else fail calls.not_found("There's no such revision.")
 }
 
+pub fn State.has_revision(self, section_id: Str, number: Int) -> Bool {
+  number >= 1 and @revisions.has((section_id, number))
+}
+
 // Gives the wording that begins at `first_serial`.
 pub fn State.span_from(self, _user: User, section_id: Str, first_serial: Serial) -> Span {
+  claim if succeeds {
+    result.pumps.first == first_serial and @is_span(section_id, result)
+  }
+
   if @span_at(section_id, first_serial) is some(span) and span.pumps.first == first_serial {
     return span
   }
@@ -96,10 +104,28 @@ fn State.span_at(self, section_id: Str, serial: Serial) -> Span? {
   claim if result is some(span) { span.pumps.has(serial) and @is_span(section_id, span) }
 
   var best: (Serial, Int)? = none, last: Serial = last_serial
+  spec var next = 0  // a revision of the wording that follows `last`
   for row in @revisions.all().under(section_id) {
+    invariant serial <= last
+    invariant if best is some((first, revision)) {
+      first <= serial and @revisions.row((section_id, revision))?.first_serial == first
+    }
+
+    invariant last == last_serial or @revisions.row((section_id, next))?.first_serial == last + 1
+    invariant every key: (Text, Int) {
+      if key.0 == section_id
+          and @revisions.row(key) is some(it)
+          and not _rest.rows_left().has(key) {
+        it.first_serial > last or (best is some(found) and (it.first_serial, key.1) <= found)
+      }
+    }
+
     (first, revision) = (row.read(it => it.first_serial), row.key().1)
     if first > serial {
-      last = min(last, first - 1)
+      if first <= last {
+        last = first - 1
+        spec next = revision
+      }
     } else if not (best is some(rival) and rival > (first, revision)) {
       best = (first, revision)
     }
@@ -111,8 +137,33 @@ fn State.span_at(self, section_id: Str, serial: Serial) -> Span? {
 
 // Gives the section's wordings, in the order of their pumps.
 pub fn State.spans(self, user: User, section_id: Str) -> List<Span> {
+  claim if succeeds {
+    every span in result { @is_span(section_id, span) }
+  }
+
+  claim if succeeds {
+    every serial: Serial {
+      any span in result { span.pumps.has(serial) }
+    }
+  }
+
+  claim if succeeds {
+    every i in 0..result.size {
+      every j in 0..i { result[j].pumps.last < result[i].pumps.first }
+    }
+  }
+
   var spans: List<Span> = [@span_from(user, section_id, 1)]
   while spans.last() is some(span) and span.pumps.last < last_serial {
+    invariant spans.size > 0 and every found in spans { @is_span(section_id, found) }
+    invariant every serial: Serial {
+      serial > spans[spans.size - 1].pumps.last or any found in spans { found.pumps.has(serial) }
+    }
+
+    invariant every i in 0..spans.size {
+      every j in 0..i { spans[j].pumps.last < spans[i].pumps.first }
+    }
+
     spans.push(@span_from(user, section_id, span.pumps.last + 1))
   }
 

@@ -2,10 +2,12 @@
 import server/backend { User }
 import ../share/bands { Serial, Status }
 import ../share/checks { Check, objections_for }
+import ../share/findings { Subject }
 import ../share/pumps { Pumps }
 import ../share/standings { Standing }
 import ./standing
 import ./state { State }
+import ./vouching { Span }
 
 pub data Page {
   key id: Text,
@@ -19,16 +21,46 @@ pub data Page {
   text: Text,
 }
 
+// The words are the pump's own, and the status and the objections above them are for those words.
+spec fn Page.is_true_to(self, db: State, serial: Serial) -> Bool {
+  has_right_words = db.shows(@id, @revision, serial)
+    and db.is_span(@id, Span { revision: @revision, pumps: @pumps })
+    and db.saved_wording(@id, @revision) is some(saved)
+    and saved.title == @title
+    and saved.text == @text
+  has_right_objections = every subject: Subject {
+    @objections.any(it => it.subject == subject)
+      == (db.has_to_clear(@id, subject, serial) and db.objection_stands(@id, subject, serial))
+  }
+
+  has_right_words and has_right_objections and @status == db.status_for(@id, serial)
+}
+
 // `retired` has the same warnings as the pump's report.
 pub data Manual { pages: List<Page>, retired: List<Standing> }
 
 export query for_pump(user: User, db: State, serial: Serial) -> Manual {
+  claim if succeeds {
+    every page in result.pages { page.is_true_to(db, serial) }
+      and is_permutation(result.pages.map(it => it.id), db.section_ids(is_retired: false))
+  }
+
+  claim if succeeds {
+    every id: Text {
+      (any section in result.retired { section.id == id })
+        == (db.section_ids(is_retired: true).has(id) and db.status_for(id, serial) is :wrong)
+    }
+  }
+
   report = standing.report(user, db, serial)
   pages = report.sections.map(section => page_for(user, db, section, serial))
   Manual { pages, retired: take report.retired }
 }
 
 fn page_for(user: User, db: State, section: Standing, serial: Serial) -> Page {
+  proved require standing.is_true_to(section, db)
+  claim if succeeds { result.id == section.id and result.is_true_to(db, serial) }
+
   wording = section.wording_for(serial)
   Page {
     id: section.id,

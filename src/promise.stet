@@ -96,7 +96,37 @@ spec fn State.speaks_on(self, key: (Text, Int, Int), subject: Subject, serial: S
   @verdicts.row(key) is some(verdict) and verdict.subject == subject and verdict.pumps.has(serial)
 }
 
+// Whether this pump has the same words for the section as it had before, and the same verdicts.
+pub spec fn State.is_as_it_was(self, before: State, id: Text, serial: Serial) -> Bool {
+  has_same_words = every revision: Int {
+    @shows(id, revision, serial) == before.shows(id, revision, serial)
+      and if @shows(id, revision, serial) {
+        @saved_wording(id, revision) == before.saved_wording(id, revision)
+      }
+  }
+
+  has_same_words and every key: (Text, Int, Int) {
+    if key.0 == id and @verdicts.row(key) != before.verdicts.row(key) {
+      before.verdicts.row(key) is none
+        and @verdicts.row(key) is some(added)
+        and not added.pumps.has(serial)
+    }
+  }
+}
+
+// Whether each pump has the same warnings as it had before.
+pub spec fn State.has_same_warnings(self, before: State, id: Text) -> Bool {
+  every serial: Serial {
+    (@status_for(id, serial) is :wrong) == (before.status_for(id, serial) is :wrong)
+  }
+}
+
 // ## The harm that must never happen
+
+// No pump is given two texts for one section.
+pub proof fn never_two_wordings(db: State, id: Text, one: Int, other: Int, serial: Serial) {
+  claim if db.shows(id, one, serial) and db.shows(id, other, serial) { one == other }
+}
 
 // Nobody is told to trust a section on a pump whose part has changed, unless a verdict on those
 // very words has cleared that change, or someone who didn't write them has withdrawn it.

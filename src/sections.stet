@@ -6,6 +6,7 @@ import ../share/bands { Serial }
 import ../share/pumps { Pumps }
 import ./records { Note, Wording }
 import ./state { permit, State }
+import ./vouching { Span }
 
 pub type PartIds = records.PartIds
 
@@ -51,9 +52,19 @@ export mutation revise(
   // What a writer tells the engineers is never accepted and then dropped.
   claim if succeeds and not note.is_blank() { db.latest_note(id) == note }
 
+  // It never adds a warning or takes one off, and leaves the pumps of other wordings alone.
+  claim if succeeds { db.has_same_warnings(old db, id) }
+  claim if succeeds {
+    every serial: Serial { opened.has(serial) or db.is_as_it_was(old db, id, serial) }
+  }
+
+  // The wording still had the range that was opened.
+  claim if succeeds {
+    any revision: Int { (old db).is_span(id, Span { revision, pumps: opened }) }
+  }
+
   permit(tx, :write)
-  section = db.section(user, id)
-  if section.is_retired {
+  if db.section(user, id).is_retired {
     fail calls.invalid("This section has been retired. Restore it first.")
   }
 
@@ -64,25 +75,42 @@ export mutation revise(
     )
   }
 
-  Rewrite { details: typed, new_from } = change.over(details_of(user, db, id, opened.first))
-  number = checked_number(user, db, id, typed)
-  wording = checked_wording(user, db, typed)
+  typed = change.over(details_of(user, db, id, opened.first))
+  write(user, edit db, tx, id, span, typed, note)
+  details_of(user, db, id, typed.new_from else opened.first)
+}
+
+fn write(user: User, edit db: State, tx: Tx, id: Str, span: Span, typed: Rewrite, note: Note) {
+  proved require db.is_span(id, span)
+  claim if succeeds and not note.is_blank() { db.latest_note(id) == note }
+  claim if succeeds { db.has_same_warnings(old db, id) }
+
+  // The pumps before a new wording are left alone too.
+  claim if succeeds {
+    every serial: Serial {
+      if not span.pumps.has(serial) or (typed.new_from is some(first) and serial < first) {
+        db.is_as_it_was(old db, id, serial)
+      }
+    }
+  }
+
+  number = checked_number(user, db, id, typed.details)
+  wording = checked_wording(user, db, typed.details)
   is_reworded = wording != db.revision(user, id, span.revision).wording
-  if new_from is some(serial) { check_new_wording(opened, serial, is_reworded) }
-  first_serial = new_from else opened.first
+  if typed.new_from is some(serial) { check_new_wording(span.pumps, serial, is_reworded) }
+  section = db.section(user, id)
   if number != section.number { db.apply_deed(tx, id, :renumbered(section.number, number)) }
 
   // A revision sets its pumps' clearances aside, so saving the same words again mustn't make one.
   if is_reworded {
-    db.add_revision(tx, id, first_serial, wording, note)
+    if not db.has_revision(id, section.revision) { panic("a section's latest revision exists") }
+    db.add_revision(tx, id, typed.new_from else span.pumps.first, wording, note)
   } else if not note.is_blank() {
     fail calls.invalid(
       "A note is only saved with a new title, parts or text. Change one of those, or clear the note.",
       field: "note",
     )
   }
-
-  details_of(user, db, id, first_serial)
 }
 
 fn check_new_wording(opened: Pumps, first_serial: Serial, is_reworded: Bool) {

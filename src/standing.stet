@@ -156,18 +156,39 @@ fn work_out_wording(
   points = vouching.checkpoints(section, span, wording.part_ids, changes, last_words)
     .sorted_by(point => (point.subject is not :original, point.first_serial))
 
-  // The points say what the saved rows do.
-  prove every serial in span.pumps.first..=span.pumps.last {
-    every point in points {
-      point.status() == db.status_against(id, point.subject, serial)
-    }
-  }
+  band = vouching.band(section, span, wording.part_ids, changes, last_words)
 
-  prove every serial in span.pumps.first..=span.pumps.last {
-    every subject: Subject {
-      db.has_to_clear(id, subject, serial)
-        == any point in points { point.subject == subject and point.first_serial <= serial }
+  // The points and the band say what the saved rows do, for each of the pumps.
+  prove every serial: Serial {
+    if span.pumps.has(serial) {
+      band.at(serial) == db.status_for(id, serial) and are_true_points(points, id, db, serial)
     }
+  } by {
+    prove every revision: Int {
+      db.shows(id, revision, serial) == (revision == span.revision)
+    }
+
+    prove every subject: Subject {
+      db.objection_stands(id, subject, serial) == vouching.is_objected_to(subject, last_words)
+    }
+
+    prove every subject: Subject {
+      (db.status_against(id, subject, serial) is :confirmed)
+        == vouching.is_cleared(subject, span, last_words)
+    }
+
+    prove every subject: Subject {
+      db.has_to_clear(id, subject, serial)
+        == (subject is :original or any entry in changes {
+          subject == :change(entry.0)
+            and entry.1.first_serial <= serial
+            and (vouching.bears_on(entry.1, section, wording.part_ids)
+              or vouching.is_objected_to(subject, last_words))
+        })
+    }
+
+    prove are_true_points(points, id, db, serial)
+    prove (band.at(serial) is :wrong) == (db.status_for(id, serial) is :wrong)
   }
 
   described = points.map(point => describe(user, db, section, span, wording.part_ids, point))
@@ -180,6 +201,12 @@ fn work_out_wording(
       and described[i].status == points[i].status()
   }
 
+  prove every serial: Serial {
+    if span.pumps.has(serial) { are_true_checks(described, id, db, serial) }
+  } by {
+    prove are_true_points(points, id, db, serial)
+  }
+
   WordingStanding {
     revision: span.revision,
     pumps: span.pumps,
@@ -188,8 +215,19 @@ fn work_out_wording(
       id: part_id,
       label: db.label_of_part(user, part_id),
     }),
-    band: vouching.band(section, span, wording.part_ids, changes, last_words),
+    band,
     checks: described,
+  }
+}
+
+spec fn are_true_points(points: [Checkpoint], id: Text, db: State, serial: Serial) -> Bool {
+  has_right_statuses = every point in points {
+    point.status() == db.status_against(id, point.subject, serial)
+  }
+
+  has_right_statuses and every subject: Subject {
+    db.has_to_clear(id, subject, serial)
+      == any point in points { point.subject == subject and point.first_serial <= serial }
   }
 }
 

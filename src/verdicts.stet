@@ -33,6 +33,15 @@ export mutation check_in(
     }
   }
 
+  // It leaves alone each pump that has other words.
+  claim if succeeds {
+    every serial: Serial {
+      db.is_as_it_was(old db, id, serial) or any revision: Int {
+        (old db).shows(id, revision, first_serial) and (old db).shows(id, revision, serial)
+      }
+    }
+  }
+
   permit(tx, :vouch)
   section = db.section(user, id)
   if state.verdict_refusal(tx.user_id, section) is some(why) { fail calls.forbidden(why) }
@@ -54,6 +63,15 @@ export mutation check_in(
   prove every point in points { db.has_to_clear(id, point.subject, span.pumps.last) }
   check_answers(answers, points)
   prove every answer in answers { db.has_to_clear(id, answer.subject, span.pumps.last) }
+  prove every answer in answers {
+    db.objection_stands(id, answer.subject, span.pumps.last)
+      == db.objection_stands(id, answer.subject, span.pumps.first)
+  }
+
+  prove every revision: Int {
+    db.shows(id, revision, span.pumps.last) == (revision == span.revision)
+  }
+
   db.add_verdicts(id, span.revision, answers.map(answer => sign(answer, tx, span.pumps)))
 }
 

@@ -121,7 +121,7 @@ pub fn band(
   Band(points.map(point => Mark { first_serial: point.first_serial, status: point.status() }))
 }
 
-spec fn bears_on(change: Change, section: Section, part_ids: [Text]) -> Bool {
+pub spec fn bears_on(change: Change, section: Section, part_ids: [Text]) -> Bool {
   part_ids.has(change.part_id)
     and not (change.withdrawal is some(it) and not section.writer_ids.has(it.engineer_id))
 }
