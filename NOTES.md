@@ -64,7 +64,7 @@ And the rest:
 - A change that was logged by mistake is withdrawn, with a reason, and then doesn't count, except for the sections of whoever withdrew it. Its screen still lists each wording with an objection over it.
 - Any writer may revise any section, and so becomes one of its writers.
 - The editor suggests the serial of each change that's objected over, if a new wording could start there. If the range changes while it's open, the writer can carry what they typed over to the new range.
-- The log counts a section as cleared for a change once all of its wordings that the change involves are.
+- The log counts a section as cleared for a change once all of its wordings that the change involves are. A change that's in no wording's checks is "Not in the manual", even if a wording for earlier pumps lists its part.
 - A writer's note goes with a revision. It's refused if the title, parts and text are unchanged.
 - Retiring takes a reason, of up to 300 characters. It's refused if the section is already retired, and restoring one that isn't does nothing.
 - A section's history has the newest first. It shows each retirement with its reason, each restoring, and each renumbering with both numbers, all with who and when. Those from before it kept them stay unrecorded.
@@ -72,6 +72,7 @@ And the rest:
 - A retired section is off the board, the counts and To do, but keeps its number. A pump's report lists it under a heading of its own if it's wrong for that pump, with its objections. To answer one, the section has to be restored.
 - Earlier numbers that differ only in case, or by a stray space, count as one.
 - A change has one pin on a band, which shows how the wording at that serial stands against it.
+- A wording's mark passes behind the pins, and behind any red.
 - Pins stand above their band, apart from objections', which are below it. Objections that are too close to tell apart run together, until the board is zoomed.
 - A pump's report is for printing, so it gives a verdict's date and time. The other screens say how long ago it was.
 - Until a pump is entered, the board shows how the manual stands for the newest pumps, which have every change. A section's screen is headed with their title too.
