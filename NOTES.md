@@ -1,14 +1,14 @@
 # Notes
 
 ## Open questions
-- **Should a withdrawal by a new writer unsettle a section's other wordings?** Writers belong to the whole section, and nobody's withdrawal counts for their own section. So if Bo withdraws a seal change and later writes one wording of 4.2, the change counts again for every wording that lists the seal, and pumps outside Bo's can go from confirmed to unchecked. Their words and verdicts stay as they were. The alternative is to count it only for the wordings that Bo wrote.
-- **Should a wording that was started by mistake be removable?** Today it isn't, and its first serial can't be moved. A writer can give it the same words as its neighbor, but each is still checked separately.
+- **Should a move take a wording's verdicts to the pumps that it gains?** The ticket doesn't say, and the rules below forbid it: a verdict speaks for just the pumps that it was given for, and only an engineer ends a warning. So pumps that are moved keep their objections, and are unchecked unless their new words were once cleared for them. Mending a typo can therefore take one more check-in, and leave part of a wording wrong over words that it no longer has.
+- **Should moving a wording make someone one of the section's writers?** Today it doesn't, since a move writes no words. So an engineer-writer can move another writer's wording, and then clear it for its new pumps.
 
 ## Rules that always hold
 Who may do what:
 - A visitor sees nothing. People get in only by an admin's invitation.
 - Everyone who is signed in sees the whole manual, its changes and its verdicts. A reader can do no more.
-- Only writers and admins add, revise, renumber, retire and restore sections.
+- Only writers and admins add, revise, renumber, retire and restore sections, and move their wordings.
 - Only engineers log and withdraw changes, and give verdicts. An admin can't.
 - An engineer-writer does both jobs. Everyone but a reader can add a part or correct one.
 - Only admins give roles, and see other people's email addresses.
@@ -16,16 +16,17 @@ Who may do what:
 What the board promises:
 - Every pump has exactly one wording of each section. Writing or checking a wording never changes the words or verdicts of a pump outside it.
 - Starting a wording never takes a warning off a pump, or adds one.
+- A move changes the words of only the pumps between its two serials, and no other pump's status. It alters no wording's words, and takes no revision number.
 - Once a section is wrong for a pump, only a later verdict, by an engineer who didn't write it, changes that or takes it off that pump's report.
 - A section is confirmed for a pump only when the very words shown for that pump have been cleared for the original design and every change that counts up to that pump, and no objection stands for that pump.
 - Nobody gives a verdict on a section that they wrote any revision of, whatever their role is now.
 - Nobody withdraws a change to a part that one of their own sections describes or ever did, even a retired one.
-- A verdict is refused if any wording of the section was revised after the engineer opened it.
+- A verdict is refused if any wording of the section was revised or moved after the engineer opened it.
 - A verdict is on a wording's latest revision, and speaks for just the pumps that the wording has at the time.
 - A verdict is about the original design, or a change that was already logged, that the wording's last pump has, and that counts for the wording's parts or has an objection standing over it.
-- A retired section takes no revisions or verdicts until it's restored.
+- A retired section takes no revisions, moves or verdicts until it's restored.
 - Nobody writes, logs or vouches under someone else's account.
-- Each retiring, restoring and renumbering is recorded under its maker's own account, and the record is never altered or removed.
+- Each retiring, restoring, renumbering and move is recorded under its maker's own account, and the record is never altered or removed.
 - Revisions and verdicts are never altered or removed. A change is never altered, and can only be withdrawn.
 - A part keeps its number, apart from its case, once a revision or a change names it.
 - A section's latest revision exists, and so does every part that a revision or a change names. Revisions and changes count up from 1, with no gaps.
@@ -37,16 +38,19 @@ The owner has decided these:
 - A section has one or more wordings, each with its own title, parts and text. The first begins at serial 1, and each runs until the next begins. The number, retirement and writers belong to the whole section, and its revisions are numbered in one sequence.
 - A writer opens a wording, and revises it or starts a new one from a serial within it, other than its first. The new one takes over the rest of the range, and has to differ in its title, parts or text. Either save is a revision, and ends the clearances of just the pumps that get the new words.
 - A save is refused, and what was typed is kept, if the wording's range has changed since it was opened.
+- A writer can move the first serial of any wording but the first, earlier or later. The pumps in between pass to the wording on the other side. Both wordings have to keep a pump, and the serial has to be a new one. A wording can't be removed.
+- A move takes a reason, of up to 300 characters. It's refused, and what was typed is kept, if either wording's range has changed since the form was opened.
+- The history shows a move with both serials, its reason, who and when. Revisions there keep the first serial that they were written for.
 - A check-in is on one wording. Its checks are the original design, and each change up to its last pump that counts for its parts or has an objection standing. For a later wording, those that its first pump already has are grouped under "Built in by serial 5000".
 - A new wording inherits every objection that stands for any of its pumps, as revised since. Each wording's is then answered separately. One that no longer reaches any of a wording's pumps leaves its checks.
-- A band marks where each later wording begins, and may improve there. Its description joins neighboring runs of the same status.
+- A band marks where each later wording begins. It may improve there, or where one began before it was moved. Its description joins neighboring runs of the same status.
 - The board and a report give the title and parts of that pump's wording. The board's search and the list of parts go by every wording.
 - A section's screen shows each wording with its range and checks. Its history gives each revision's first serial, and compares it with the revision that it was written from.
 - To do and a change's screen list wordings, with their ranges, but counts are of sections. To do shows three rows for a wording, and says how many more there are. There and on a report, objections come first.
 - A report links to that pump's own manual, which is dated and fit to print. The report's retired warnings come first, with no text. Then comes every section that isn't retired, in order, with its status and objections above the pump's text.
 - A report and a pump's manual give a section's recorded earlier numbers, once each, oldest first, leaving out its present one.
 - If engineers disagree, the latest verdict stands, and whoever clears an objection has to say why, on any revision.
-- A withdrawal doesn't count for a section that its engineer writes later. Another engineer has to clear that section for the change, even if it was an honest typo.
+- A withdrawal doesn't count for a section that its engineer writes later. Another engineer has to clear every wording that it counts for, even if it was an honest typo.
 - Admins are trusted. One could invite a second address of their own as an engineer, under any name, and only the People screen would show it.
 - A part's number can be corrected only until a section or a change names the part. A typo that's found later takes a new part, with its sections revised and its changes logged again.
 - A part's name may be corrected at any time, with no record, so engineers should go by the number.
@@ -55,7 +59,10 @@ The owner has decided these:
 
 And the rest:
 - An objection, which is a verdict that asks for a rewrite, stands for a pump until a later verdict on that pump's wording and the same change, or original design. It outlasts revisions, its part leaving the list, and its change being withdrawn.
-- While it stands, the wording is wrong from that change's first serial, or for all its pumps if it's to the original design. Clearing a later change doesn't mend it. If a section is neither wrong nor confirmed, it's unchecked.
+- While it stands, the pumps that it was given for are wrong from that change's first serial, or all of them if it's to the original design. Clearing a later change doesn't mend it. If a section is neither wrong nor confirmed, it's unchecked.
+- A pump that's moved keeps its objections, as revised since. If its new wording has an objection that was given for that pump too, and was only answered on another wording, it's reopened for that pump, and stands until the next verdict.
+- A pump that's moved has any clearance that its new words were given for it, unless an engineer has since objected to those words over the same step, for any pumps.
+- So a wording's pumps can stand differently against one check. Its row, its pin and a change's screen then have the worst status, and the row lists each range with its own verdict. One verdict answers them all. A report and a manual have just that pump's.
 - An objection takes a note that says what's wrong.
 - Wherever an objection is shown as a reason, it says if its wording has been revised since, or the change withdrawn.
 - An objection to an earlier revision, or over a withdrawn change, is on the To do of each engineer who may check in. Writers are asked to rewrite only for an objection to a wording's latest revision. Otherwise their section is waiting for an engineer.
@@ -63,7 +70,7 @@ And the rest:
 - Every standing objection has a row at check-in, and is answered on the wording's latest revision. Once it's cleared, a change that no longer counts leaves the wording's checks.
 - A change that was logged by mistake is withdrawn, with a reason, and then doesn't count, except for the sections of whoever withdrew it. Its screen still lists each wording with an objection over it.
 - Any writer may revise any section, and so becomes one of its writers.
-- The editor suggests the serial of each change that's objected over, if a new wording could start there. If the range changes while it's open, the writer can carry what they typed over to the new range.
+- The editor suggests the serial of each change that's objected over, if a new wording could start there. If the range changes while it's open, the writer can carry what they typed over to the new range, as they can in the form for a move.
 - The log counts a section as cleared for a change once all of its wordings that the change involves are. A change that's in no wording's checks is "Not in the manual", even if a wording for earlier pumps lists its part.
 - A writer's note goes with a revision. It's refused if the title, parts and text are unchanged.
 - Retiring takes a reason, of up to 300 characters. It's refused if the section is already retired, and restoring one that isn't does nothing.
