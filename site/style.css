@@ -42,7 +42,7 @@ fieldset[name=code] { display: contents }
 .tally small { display: inline; font-size: .85rem; font-weight: 400; color: var(--muted-foreground) }
 
 /* The board. */
-.zoom input { width: 6.5rem }
+.zoom input { width: calc(12ch + 2rem); font-variant-numeric: tabular-nums }
 .board td.band-cell::before { display: none }
 
 @media (min-width: 768px) {

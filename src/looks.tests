@@ -92,6 +92,19 @@ test "the ruler shows all twelve digits of the last pump" with test_tabs {
   })
 }
 
+test "the fields that zoom the board show all twelve digits" with test_tabs {
+  play(() => {
+    tab = objected_works().0.wren.open_tab("/?pump=999999999999")
+    for (field, serial) in [
+      ("First serial shown", "888888888888"),
+      ("Last serial shown", "999999999999"),
+    ] {
+      tab.type(field, serial)
+      expect not tab.overflows_horizontally(field)
+    }
+  })
+}
+
 test "no label on the ruler is cut off, whatever its length and wherever it falls" with test_tabs {
   set_time_limit(2m)
   play(() => {
@@ -123,5 +136,12 @@ test "a pump's report gives each verdict's date, even for a retired section" wit
     scenarios.move_clock(48h)
     tab.reload()
     expect tab.texts(css(".objection small")) == ["Eli, Mar 1, 2027, 9:00 AM"]
+  })
+}
+
+test "a report's heading doesn't call it a manual" with test_tabs {
+  play(() => {
+    tab = objected_works().0.wren.open_tab("/pumps/3000")
+    expect tab.texts(css("h1")) == ["Report for pump 3000"]
   })
 }

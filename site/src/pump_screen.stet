@@ -15,7 +15,7 @@ view PumpScreen(serial: Serial) at "/pumps/{serial}" in Shell {
   live report = await Server.standing.report(serial)
 
   <title>"Pump {serial}"</title>
-  <DatedHeader heading="The manual for pump {serial}" shown={@report}>
+  <DatedHeader heading="Report for pump {serial}" shown={@report}>
     <a class="button screen-only" href="/pumps/{serial}/manual">
       <Icon name={icons.book_open}/>"This pump's own manual"
     </a>
