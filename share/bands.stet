@@ -1,6 +1,6 @@
-// A Band says how one wording of a section stands. A doubt carries on to all of its later pumps, so
-// it runs from confirmed through unchecked to wrong, and two numbers describe all of it. A section
-// is drawn as its wordings' bands, end to end.
+// A Band says how a section stands for a batch of pumps, which have the same words and verdicts. A
+// doubt carries on to all of its later pumps, so it runs from confirmed through unchecked to wrong,
+// and two numbers describe all of it. A section is drawn as its batches' bands, end to end.
 
 pub const last_serial = 999_999_999_999
 
@@ -115,9 +115,7 @@ pub spec fn colors(runs: [Stretch], serial: Int, status: Status) -> Bool {
 // A band in words, as in "Confirmed up to 2399 · Unchecked from 2400".
 pub fn describe(runs: [Stretch]) -> Text { runs.map(run => run.describe()).join(" · ") }
 
-pub fn Band.describe(self, low: Serial = 1, high: Serial = last_serial) -> Text {
-  describe(@stretches(low, high))
-}
+pub fn Band.describe(self) -> Text { describe(@stretches(1, last_serial)) }
 
 fn Stretch.describe(self) -> Text {
   pumps = match (@first == 1, @last == last_serial) {

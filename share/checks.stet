@@ -13,6 +13,15 @@ pub data Check {
   objection: Objection?,  // if that verdict asks for a rewrite
 }
 
+// An objection to the very words is the gravest, since it calls for a rewrite.
+pub fn Check.gravity(self) -> Int {
+  match @status {
+    :confirmed => 0
+    :unchecked => 1
+    :wrong => if @objection?.is_revised_since == true { 2 } else { 3 }
+  }
+}
+
 // What has happened around an objection that still stands.
 pub data Objection {
   is_revised_since: Bool,

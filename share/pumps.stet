@@ -19,3 +19,34 @@ pub fn Pumps.label(self) -> Text {
   if @first == @last { return "Pump {@first}" }
   if @last == last_serial { "Pumps from {@first}" } else { "Pumps {@first} to {@last}" }
 }
+
+// Cuts the range into pieces, so that one begins at each of these serials that's within it.
+pub fn Pumps.cut_at(self, serials: Set<Int>) -> List<Pumps> {
+  claim are_shared_out(self, result)
+  claim every piece in result {
+    every serial in serials { not piece.may_split_at(serial) }
+  }
+
+  var pieces = List<Pumps>(), rest = copy self
+  loop {
+    var last = rest.last
+    for serial in serials {
+      if rest.first < serial <= last { last = serial - 1 }
+    }
+
+    pieces.push(Pumps { first: rest.first, last })
+    if last == rest.last { return pieces }
+    rest.first = last + 1
+  }
+}
+
+// Whether each of the pumps is in just one piece, in order, and no others are.
+pub spec fn are_shared_out(whole: Pumps, pieces: [Pumps]) -> Bool {
+  has_the_same_pumps = every serial: Serial {
+    whole.has(serial) == any piece in pieces { piece.has(serial) }
+  }
+
+  has_the_same_pumps and every i in 0..pieces.size {
+    every j in 0..i { pieces[j].last < pieces[i].first }
+  }
+}

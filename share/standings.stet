@@ -1,6 +1,7 @@
 // How a section stands, in the form that every screen shows.
 import ./bands { Band, Serial, Status, Stretch, last_serial }
 import ./checks { Check }
+import ./findings { Subject }
 import ./pumps { Pumps }
 
 // `revision` is the latest of any wording. The wordings are in the order of their pumps.
@@ -19,6 +20,12 @@ pub data WordingStanding {
   pumps: Pumps,
   title: Text,
   parts: List<NamedPart>,
+  batches: List<Batch>,
+}
+
+// A run of a wording's pumps that have had the same verdicts. Until a move, that's all of them.
+pub data Batch {
+  pumps: Pumps,
   band: Band,           // This says nothing about other pumps.
   checks: List<Check>,  // These are in the order that they reached the pumps.
 }
@@ -32,7 +39,18 @@ pub fn Standing.wording_for(self, serial: Serial) -> read WordingStanding {
   @wordings[at]
 }
 
-pub fn Standing.status(self, serial: Serial) -> Status { @wording_for(serial).band.at(serial) }
+pub fn WordingStanding.batch_for(self, serial: Serial) -> read Batch {
+  claim result.pumps.has(serial) and @batches.has(result)
+
+  at = @batches.find_where(it => it.pumps.has(serial)) else panic("each of its pumps has a batch")
+  @batches[at]
+}
+
+pub fn Standing.batch_for(self, serial: Serial) -> read Batch {
+  @wording_for(serial).batch_for(serial)
+}
+
+pub fn Standing.status(self, serial: Serial) -> Status { @batch_for(serial).band.at(serial) }
 
 pub fn Standing.heading(self, serial: Serial = last_serial) -> Text {
   "{@number} {@wording_for(serial).title}"
@@ -40,21 +58,43 @@ pub fn Standing.heading(self, serial: Serial = last_serial) -> Text {
 
 pub fn WordingStanding.part_labels(self) -> Text { @parts.map(part => part.label).join(", ") }
 
+// Gives one check for each step in the design, which is the worst that any of the batches has.
+pub fn WordingStanding.checks(self) -> List<Check> {
+  if @batches is [only] { return copy only.checks }
+  var worst = Map<Subject, Check>()
+  for batch in @batches {
+    for check in batch.checks {
+      if worst.get(check.subject) is some(rival) and rival.gravity() >= check.gravity() { continue }
+      worst[check.subject] = check
+    }
+  }
+
+  worst.values().sorted_by(it => (it.first_serial, if it.subject is :change(n) { n } else { 0 }))
+}
+
+fn WordingStanding.stretches(self, low: Serial, high: Serial) -> List<Stretch> {
+  @batches.flat_map(it => it.band.stretches(max(low, it.pumps.first), min(high, it.pumps.last)))
+}
+
+pub fn WordingStanding.describe(self) -> Text {
+  bands.describe(bands.joined(@stretches(1, last_serial)))
+}
+
 // Cuts the pumps from `low` to `high` into the runs that are drawn and described.
 pub fn Standing.stretches(self, low: Serial, high: Serial) -> List<Stretch> {
-  // Each pump gets the color that its own wording gives it, and no other.
+  // Each pump gets the color that its own wording's batch gives it, and no other.
   claim every serial: Serial {
     every status: Status {
       bands.colors(result, serial, status)
         == (low <= serial <= high and any wording in @wordings {
-          wording.pumps.has(serial) and wording.band.at(serial) == status
+          any batch in wording.batches {
+            batch.pumps.has(serial) and batch.band.at(serial) == status
+          }
         })
     }
   }
 
-  bands.joined(
-    @wordings.flat_map(it => it.band.stretches(max(low, it.pumps.first), min(high, it.pumps.last)))
-  )
+  bands.joined(@wordings.flat_map(it => it.stretches(low, high)))
 }
 
 pub fn Standing.describe(self) -> Text { bands.describe(@stretches(1, last_serial)) }

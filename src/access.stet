@@ -232,74 +232,121 @@ pub fn State.verdict_count(self, _user: User, section_id: Str) -> Int {
   @verdicts.count_under(section_id)
 }
 
-// Gives the last verdict on each subject that speaks for one wording's pumps, whichever revision
-// it's on.
+// Gives the serials at which the section's verdicts begin or stop. Only a move can leave one within
+// a wording.
+pub fn State.edges(self, section_id: Str) -> Set<Int> {
+  claim @has_edges_in(section_id, result)
+
+  var edges = Set<Int>()
+  for row in @verdicts.all().under(section_id) {
+    pumps = row.read(it => it.pumps)
+    _ = edges.add(pumps.first)
+    _ = edges.add(pumps.last + 1)
+  }
+
+  edges
+}
+
+// Cuts a range into batches, whose pumps have had the same verdicts.
+pub fn State.batches(self, section_id: Str, pumps: Pumps, edges: Set<Int>) -> List<Pumps> {
+  proved require @has_edges_in(section_id, edges)
+  claim are_shared_out(pumps, result)
+  claim every batch in result { @is_batch(section_id, batch) }
+
+  pumps.cut_at(edges)
+}
+
+// Gives the verdict that stands on each subject, for a pump that's shown `revision`.
 pub fn State.last_words(
   self,
   _user: User,
   section_id: Str,
-  pumps: Pumps,
+  revision: Int,
+  serial: Serial,
 ) -> Map<Subject, LastWord> {
-  claim every serial in pumps.first..=pumps.last {
-    every subject: Subject {
-      every revision: Int {
-        every finding: Finding {
-          @is_last_word(section_id, revision, subject, finding, serial)
-            == (result.get(subject) is some(last)
-              and last.revision == revision
-              and last.verdict.finding == finding)
-        }
-      }
+  claim every subject: Subject {
+    vouching.is_objected_to(subject, result) == @objection_stands(section_id, subject, serial)
+  }
+
+  claim every subject: Subject {
+    if not @objection_stands(section_id, subject, serial) {
+      result.has(subject) == @is_cleared(section_id, revision, subject, serial)
+        and (result.get(subject)?.revision else revision) == revision
     }
   }
 
-  claim every serial in pumps.first..=pumps.last {
-    every subject: Subject {
-      vouching.is_objected_to(subject, result) == @objection_stands(section_id, subject, serial)
-    }
+  var found = @clearances(section_id, revision, serial)
+  for subject, key in @objections(section_id, serial) {
+    verdict = @verdicts.get((section_id, key.revision, key.order)) else panic("it was just found")
+    found[subject] = LastWord { verdict, revision: key.revision }
+  }
+
+  found
+}
+
+fn State.clearances(
+  self,
+  section_id: Str,
+  revision: Int,
+  serial: Serial,
+) -> Map<Subject, LastWord> {
+  claim every subject: Subject {
+    result.has(subject) == @is_cleared(section_id, revision, subject, serial)
+  }
+
+  claim every _, last in result {
+    last.revision == revision and last.verdict.finding is :still_right
   }
 
   // Going from the newest saves copying those that have been superseded.
-  var found = Map<Subject, LastWord>()
-  for row in @verdicts.all().under(section_id).reversed() {
-    invariant every serial in pumps.first..=pumps.last {
-      every subject, last in found {
-        @is_last_word(section_id, last.revision, subject, last.verdict.finding, serial)
-      }
+  var found = Map<Subject, LastWord>(), doubted = Set<Subject>()
+  for row in @verdicts.all().under((section_id, revision)).reversed() {
+    (subject, finding, pumps) = row.read(it => (it.subject, it.finding, it.pumps))
+    if finding is :needs_rewrite {
+      _ = doubted.add(subject)
+    } else if pumps.has(serial) and not doubted.has(subject) and not found.has(subject) {
+      found[subject] = LastWord { verdict: row.value(), revision }
+    }
+  }
+
+  found
+}
+
+// Gives the objections that stand for a pump, even over changes that only later pumps have.
+fn State.objections(self, section_id: Str, serial: Serial) -> Map<Subject, VerdictKey> {
+  claim every subject: Subject {
+    result.has(subject) == @objection_stands(section_id, subject, serial)
+  }
+
+  claim every subject, key in result {
+    @is_objection((section_id, key.revision, key.order), subject)
+  }
+
+  var found = Map<Subject, VerdictKey>()
+  for subject, (key, finding) in @last_verdicts(section_id, serial) {
+    if finding is :needs_rewrite { found[subject] = key }
+  }
+
+  found
+}
+
+// A move can give a pump an earlier revision, so its last verdict needn't be on the highest.
+fn State.last_verdicts(
+  self,
+  section_id: Str,
+  serial: Serial,
+) -> Map<Subject, (VerdictKey, Finding)> {
+  var found = Map<Subject, (VerdictKey, Finding)>()
+  for row in @verdicts.all().under(section_id) {
+    if not row.read(it => it.pumps.has(serial)) { continue }
+    (subject, finding) = row.read(it => (it.subject, it.finding))
+    key = VerdictKey { revision: row.key().1, order: row.key().2 }
+    if found.get(subject) is some((rival, _))
+        and (rival.order, rival.revision) > (key.order, key.revision) {
+      continue
     }
 
-    invariant every key: (Text, Int, Int) {
-      if key.0 == section_id and @verdicts.row(key) is some(it) and it.pumps.overlaps(pumps) {
-        found.has(it.subject) or _rest.rows_left().has(key)
-      }
-    }
-
-    (subject, spoken_for) = row.read(it => (it.subject, it.pumps))
-    if not spoken_for.overlaps(pumps) or found.has(subject) { continue }
-    if not (spoken_for.has(pumps.first) and spoken_for.has(pumps.last)) {
-      panic("a verdict is for a whole wording, and wordings are only ever split")
-    }
-
-    last = LastWord { verdict: row.value(), revision: row.key().1 }
-
-    // The walk has passed every later verdict, and none was on this subject for these pumps.
-    prove row.key().0 == section_id
-    prove @verdicts.row(row.key()) == last.verdict
-    prove every later: (Text, Int, Int) {
-      if _rest.rows_left().has(later) { later <= row.key() }
-    }
-
-    prove every serial in pumps.first..=pumps.last {
-      every later: (Text, Int, Int) {
-        if later.0 == section_id and later > row.key() { not @speaks_on(later, subject, serial) }
-      }
-    }
-
-    prove every serial in pumps.first..=pumps.last {
-      @is_last_word(section_id, last.revision, subject, last.verdict.finding, serial)
-    }
-
-    found[subject] = last
+    found[subject] = (key, finding)
   }
 
   found

@@ -72,7 +72,7 @@ fn involved_by_change(user: User, db: State) -> Map<Int, List<Involved>> {
   var involved = Map<Int, List<Involved>>()
   for section in standing.all(user, db) {
     for wording in section.wordings {
-      for check in wording.checks {
+      for check in wording.checks() {
         :change(number) = check.subject else continue
         involved.get_or_insert(number, []).push(Involved {
           id: section.id,

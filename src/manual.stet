@@ -62,6 +62,7 @@ fn page_for(user: User, db: State, section: Standing, serial: Serial) -> Page {
   claim if succeeds { result.id == section.id and result.is_true_to(db, serial) }
 
   wording = section.wording_for(serial)
+  batch = wording.batch_for(serial)
   Page {
     id: section.id,
     number: section.number,
@@ -69,8 +70,8 @@ fn page_for(user: User, db: State, section: Standing, serial: Serial) -> Page {
     title: wording.title,
     pumps: wording.pumps,
     revision: wording.revision,
-    status: wording.band.at(serial),
-    objections: objections_for(serial, wording.checks),
+    status: batch.band.at(serial),
+    objections: objections_for(serial, batch.checks),
     text: db.revision(user, section.id, wording.revision).wording.text,
   }
 }

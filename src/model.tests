@@ -369,9 +369,16 @@ fn Firm.compare_board(self, model: Model) {
       == section.wordings.map(it => (it.first, it.last, it.revision))
     for pump in 1..=5 {
       expect shown.status(pump) == model.status(index, pump)
-      expect shown.wording_for(pump).checks.map(
-        it => (it.subject, Int(it.first_serial), it.status, it.objection?.is_revised_since == true)
-      )
+      expect shown.wording_for(pump)
+          .checks()
+          .map(
+            it => (
+              it.subject,
+              Int(it.first_serial),
+              it.status,
+              it.objection?.is_revised_since == true,
+            )
+          )
         == model.lines(index, pump)
           .map(it => (subject_of(it.change), it.first_serial, it.status, it.is_revised_since))
     }

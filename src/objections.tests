@@ -78,7 +78,7 @@ test "a change whose part has left the list is checked only until its objection 
 
     vouch(eva, works.section, [overturned(:change(1))])
     expect band_of(works) == "Confirmed for every pump"
-    expect eva.send(Server.standing.all())[0].wordings[0].checks.map(it => it.label)
+    expect eva.send(Server.standing.all())[0].wordings[0].checks().map(it => it.label)
       == ["Original design"]
     expect vouch(eva, works.section, [
       each(overturned(:change(1)), needs_rewrite(:change(1), "No.")),

@@ -19,6 +19,10 @@ pub spec fn State.is_span(self, id: Text, span: Span) -> Bool {
   every serial: Serial { @shows(id, span.revision, serial) == span.pumps.has(serial) }
 }
 
+pub spec fn State.share_a_wording(self, id: Text, one: Serial, other: Serial) -> Bool {
+  any revision: Int { @shows(id, revision, one) and @shows(id, revision, other) }
+}
+
 // How a section stands for one pump.
 pub spec fn State.status_for(self, id: Text, serial: Serial) -> Status {
   is_objected_to = any subject: Subject {
@@ -51,14 +55,31 @@ pub spec fn State.has_to_clear(self, id: Text, subject: Subject, serial: Serial)
 pub spec fn State.status_against(self, id: Text, subject: Subject, serial: Serial) -> Status {
   if @objection_stands(id, subject, serial) { return :wrong }
   is_cleared = any revision: Int {
-    @shows(id, revision, serial) and @is_last_word(id, revision, subject, :still_right, serial)
+    @shows(id, revision, serial) and @is_cleared(id, revision, subject, serial)
   }
 
   if is_cleared { :confirmed } else { :unchecked }
 }
 
 pub spec fn State.objection_stands(self, id: Text, subject: Subject, serial: Serial) -> Bool {
-  any revision: Int { @is_last_word(id, revision, subject, :needs_rewrite, serial) }
+  any key: (Text, Int, Int) {
+    key.0 == id and @is_objection(key, subject) and @is_last_word(key, subject, serial)
+  }
+}
+
+// Whether this revision has been cleared for this pump, and not objected to since, for any pumps.
+pub spec fn State.is_cleared(
+  self,
+  id: Text,
+  revision: Int,
+  subject: Subject,
+  serial: Serial,
+) -> Bool {
+  any order: Int {
+    @speaks_on((id, revision, order), subject, serial) and every later: Int {
+      later < order or not @is_objection((id, revision, later), subject)
+    }
+  }
 }
 
 pub spec fn State.section_ids(self, is_retired: Bool) -> List<Text> {
@@ -72,28 +93,46 @@ pub spec fn State.saved_wording(self, id: Text, revision: Int) -> Wording? {
   @revisions.row((id, revision))?.wording
 }
 
-// Whether the last verdict on `subject` for this pump is on this revision, and has this finding.
-pub spec fn State.is_last_word(
-  self,
-  id: Text,
-  revision: Int,
-  subject: Subject,
-  finding: Finding,
-  serial: Serial,
-) -> Bool {
-  any order: Int {
-    @speaks_on((id, revision, order), subject, serial)
-      and @verdicts.row((id, revision, order))?.finding == finding
-      and every later: (Text, Int, Int) {
-        if later.0 == id and later > (id, revision, order) {
-          not @speaks_on(later, subject, serial)
-        }
-      }
+// Whether this verdict is the last to have been given on `subject` for this pump.
+spec fn State.is_last_word(self, key: (Text, Int, Int), subject: Subject, serial: Serial) -> Bool {
+  @speaks_on(key, subject, serial) and every other: (Text, Int, Int) {
+    if other.0 == key.0 and @speaks_on(other, subject, serial) {
+      (other.2, other.1) <= (key.2, key.1)
+    }
   }
+}
+
+spec fn State.is_objection(self, key: (Text, Int, Int), subject: Subject) -> Bool {
+  @verdicts.row(key) is some(it) and it.subject == subject and it.finding is :needs_rewrite
 }
 
 spec fn State.speaks_on(self, key: (Text, Int, Int), subject: Subject, serial: Serial) -> Bool {
   @verdicts.row(key) is some(verdict) and verdict.subject == subject and verdict.pumps.has(serial)
+}
+
+// Whether all of these pumps have the same objections and clearances, so the first can speak for
+// them.
+pub spec fn State.is_batch(self, id: Text, batch: Pumps) -> Bool {
+  every serial: Serial {
+    every subject: Subject {
+      if batch.has(serial) {
+        @objection_stands(id, subject, serial) == @objection_stands(id, subject, batch.first)
+          and every revision: Int {
+            @is_cleared(id, revision, subject, serial)
+              == @is_cleared(id, revision, subject, batch.first)
+          }
+      }
+    }
+  }
+}
+
+// Whether `edges` has every serial at which the section's verdicts begin or stop.
+pub spec fn State.has_edges_in(self, id: Text, edges: Set<Int>) -> Bool {
+  every key: (Text, Int, Int) {
+    if key.0 == id and @verdicts.row(key) is some(it) {
+      edges.has(it.pumps.first) and edges.has(it.pumps.last + 1)
+    }
+  }
 }
 
 // Whether this pump has the same words for the section as it had before, and the same verdicts.

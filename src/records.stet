@@ -83,6 +83,9 @@ pub data Withdrawal { reason: Reason, engineer_id: Text, at: Moment }
 
 // ## Verdicts
 
+// Where one of a section's verdicts is saved.
+pub data VerdictKey { revision: Int, order: Int }
+
 // `pumps` are those that its wording had when it was given. It goes on speaking for them when some
 // get a new wording, which is how that inherits an objection.
 pub data Verdict {

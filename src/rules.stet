@@ -91,43 +91,24 @@ fn verdicts_have_subjects(before: State, after: State) -> Bool {
       section = before.sections.get(section_id) else return false
       revision = before.revisions.get((section_id, revision_number)) else return false
       is_withdrawn = change.withdrawal is some(it) and not section.writer_ids.has(it.engineer_id)
+      reached = Pumps { ..verdict.pumps, first: max(verdict.pumps.first, change.first_serial) }
       (revision.wording.part_ids.has(change.part_id) and not is_withdrawn)
-        or before.has_objection(section_id, :change(number), verdict.pumps.first)
+        or before.has_objection(section_id, :change(number), reached)
     },
   )
 }
 
-// A check-in asks `last_words` instead, so a slip in either would be noticed.
-fn State.has_objection(self, section_id: Str, subject: Subject, serial: Serial) -> Bool {
-  claim result == @objection_stands(section_id, subject, serial)
-
-  for row in @verdicts.all().under(section_id).reversed() {
-    invariant every key: (Text, Int, Int) {
-      if key.0 == section_id and @speaks_on(key, subject, serial) { _rest.rows_left().has(key) }
-    }
-
-    if row.read(it => it.subject != subject or not it.pumps.has(serial)) { continue }
-    finding = row.read(it => it.finding)
-
-    // The walk has passed every later verdict, and none was on this subject.
-    prove row.key().0 == section_id
-    prove @speaks_on(row.key(), subject, serial) and @verdicts.row(row.key())?.finding == finding
-    prove every later: (Text, Int, Int) {
-      if _rest.rows_left().has(later) { later <= row.key() }
-    }
-
-    prove every later: (Text, Int, Int) {
-      if later.0 == section_id and later > row.key() { not @speaks_on(later, subject, serial) }
-    }
-
-    prove @is_last_word(section_id, row.key().1, subject, finding, serial)
-    return finding is :needs_rewrite
+fn State.has_objection(self, section_id: Str, subject: Subject, pumps: Pumps) -> Bool {
+  claim result == any serial: Serial {
+    pumps.has(serial) and @objection_stands(section_id, subject, serial)
   }
 
-  false
+  @batches(section_id, pumps, @edges(section_id))
+    .any(batch => @objections(section_id, batch.first).has(subject))
 }
 
-// The verdict with the highest key is the one that stands, so one with a low key would be ignored.
+// The verdict with the highest order is the one that stands, so one with a low one would be
+// ignored.
 fn verdicts_are_in_order(before: State, after: State) -> Bool {
   after.verdicts.all_changes(before.verdicts, ((_, _, order), _, _) => {
     before.verdicts.size() <= order < after.verdicts.size()

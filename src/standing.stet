@@ -5,7 +5,8 @@ import server/backend { User }
 import ../share/bands { Serial }
 import ../share/checks { Check, Objection, SignedVerdict, doubts_for }
 import ../share/findings { Subject }
-import ../share/standings { NamedPart, Standing, WordingStanding }
+import ../share/pumps { are_shared_out }
+import ../share/standings { Batch, NamedPart, Standing, WordingStanding }
 import ./records { Change, Event, Section, Verdict }
 import ./state { State }
 import ./vouching { Checkpoint, Span }
@@ -27,16 +28,22 @@ pub spec fn is_true_to(standing: Standing, db: State) -> Bool {
     and every wording in wordings { is_true_of(wording, standing.id, db) }
 }
 
-// It has the right pumps and title, and the right band and checks for each of those pumps.
+// It has the right pumps and title, and its batches share those pumps out.
 pub spec fn is_true_of(wording: WordingStanding, id: Text, db: State) -> Bool {
   db.is_span(id, Span { revision: wording.revision, pumps: wording.pumps })
     and db.saved_wording(id, wording.revision)?.title == wording.title
-    and every serial: Serial {
-      if wording.pumps.has(serial) {
-        wording.band.at(serial) == db.status_for(id, serial)
-          and are_true_checks(wording.checks, id, db, serial)
-      }
+    and are_shared_out(wording.pumps, wording.batches.map(it => it.pumps))
+    and every batch in wording.batches { is_true_batch(batch, id, db) }
+}
+
+// It has the right band and checks for each of its pumps.
+pub spec fn is_true_batch(batch: Batch, id: Text, db: State) -> Bool {
+  every serial: Serial {
+    if batch.pumps.has(serial) {
+      batch.band.at(serial) == db.status_for(id, serial)
+        and are_true_checks(batch.checks, id, db, serial)
     }
+  }
 }
 
 spec fn are_true_checks(checks: [Check], id: Text, db: State, serial: Serial) -> Bool {
@@ -127,6 +134,7 @@ fn work_out(
   proved require db.saved_section(id) == section and changes == db.saved_changes()
   claim if succeeds { result.id == id and is_true_to(result, db) }
 
+  edges = db.edges(id)
   Standing {
     id,
     number: section.number,
@@ -135,7 +143,7 @@ fn work_out(
     verdict_count: db.verdict_count(user, id),
     is_mine: state.is_writer_of(user.id, section),
     wordings: db.spans(user, id)
-      .map(span => work_out_wording(user, db, changes, id, section, span)),
+      .map(span => work_out_wording(user, db, changes, id, section, span, edges)),
   }
 }
 
@@ -146,17 +154,50 @@ fn work_out_wording(
   id: Str,
   section: Section,
   span: Span,
+  edges: Set<Int>,
 ) -> WordingStanding {
   proved require db.saved_section(id) == section and changes == db.saved_changes()
-  proved require db.is_span(id, span)
+  proved require db.is_span(id, span) and db.has_edges_in(id, edges)
   claim if succeeds { result.pumps == span.pumps and is_true_of(result, id, db) }
 
   wording = db.revision(user, id, span.revision).wording
-  last_words = db.last_words(user, id, span.pumps)
-  points = vouching.checkpoints(section, span, wording.part_ids, changes, last_words)
+  WordingStanding {
+    revision: span.revision,
+    pumps: span.pumps,
+    title: wording.title,
+    parts: wording.part_ids.map(part_id => NamedPart {
+      id: part_id,
+      label: db.label_of_part(user, part_id),
+    }),
+    batches: db.batches(id, span.pumps, edges).map(pumps => {
+      work_out_batch(user, db, changes, id, section, Span { ..span, pumps }, wording.part_ids)
+    }),
+  }
+}
+
+fn work_out_batch(
+  user: User,
+  db: State,
+  changes: [(Int, Change)],
+  id: Str,
+  section: Section,
+  span: Span,
+  part_ids: [Text],
+) -> Batch {
+  proved require db.saved_section(id) == section and changes == db.saved_changes()
+  proved require db.saved_wording(id, span.revision) is some(saved) and saved.part_ids == part_ids
+  proved require db.is_batch(id, span.pumps)
+  proved require every serial: Serial {
+    if span.pumps.has(serial) { db.shows(id, span.revision, serial) }
+  }
+
+  claim if succeeds { result.pumps == span.pumps and is_true_batch(result, id, db) }
+
+  last_words = db.last_words(user, id, span.revision, span.pumps.first)
+  points = vouching.checkpoints(section, span, part_ids, changes, last_words)
     .sorted_by(point => (point.subject is not :original, point.first_serial))
 
-  band = vouching.band(section, span, wording.part_ids, changes, last_words)
+  band = vouching.band(section, span, part_ids, changes, last_words)
 
   // The points and the band say what the saved rows do, for each of the pumps.
   prove every serial: Serial {
@@ -182,7 +223,7 @@ fn work_out_wording(
         == (subject is :original or any entry in changes {
           subject == :change(entry.0)
             and entry.1.first_serial <= serial
-            and (vouching.bears_on(entry.1, section, wording.part_ids)
+            and (vouching.bears_on(entry.1, section, part_ids)
               or vouching.is_objected_to(subject, last_words))
         })
     }
@@ -191,7 +232,7 @@ fn work_out_wording(
     prove (band.at(serial) is :wrong) == (db.status_for(id, serial) is :wrong)
   }
 
-  described = points.map(point => describe(user, db, section, span, wording.part_ids, point))
+  described = points.map(point => describe(user, db, section, span, part_ids, point))
 
   // Describing them changes none of that.
   prove described.size == points.size
@@ -207,17 +248,7 @@ fn work_out_wording(
     prove are_true_points(points, id, db, serial)
   }
 
-  WordingStanding {
-    revision: span.revision,
-    pumps: span.pumps,
-    title: wording.title,
-    parts: wording.part_ids.map(part_id => NamedPart {
-      id: part_id,
-      label: db.label_of_part(user, part_id),
-    }),
-    band,
-    checks: described,
-  }
+  Batch { pumps: span.pumps, band, checks: described }
 }
 
 spec fn are_true_points(points: [Checkpoint], id: Text, db: State, serial: Serial) -> Bool {
@@ -303,7 +334,7 @@ pub fn signed(user: User, db: State, verdict: Verdict) -> SignedVerdict {
 pub proof fn reasons_fit_the_band(standing: Standing, db: State, serial: Serial) {
   require is_true_to(standing, db)
 
-  spec doubts = doubts_for(serial, standing.wording_for(serial).checks)
+  spec doubts = doubts_for(serial, standing.batch_for(serial).checks)
   claim standing.status(serial) == db.status_for(standing.id, serial)
   claim doubts.is_empty() == (standing.status(serial) is :confirmed)
   claim doubts.any(it => it.status is :wrong) == (standing.status(serial) is :wrong)

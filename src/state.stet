@@ -14,10 +14,11 @@ import server/store
 import ../share/bands { Serial, Status, last_serial }
 import ../share/findings { Finding, Subject }
 import ../share/part_labels { part_label }
-import ../share/pumps { Pumps }
+import ../share/pumps { Pumps, are_shared_out }
 import ../share/roles { Duty, Role }
 import ./records {
-  Change, Deed, Event, Note, Part, Revision, Section, SectionNumber, UserName, Verdict, Wording,
+  Change, Deed, Event, Note, Part, Revision, Section, SectionNumber, UserName, Verdict, VerdictKey,
+  Wording,
 }
 import ./vouching { LastWord, Span }
 

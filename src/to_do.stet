@@ -37,8 +37,11 @@ fn pile(job: Job, all: [Standing], is_mine: Bool) -> Pile {
   for section in all {
     if section.is_mine != is_mine { continue }
     var wordings = copy section.wordings
-    for edit wording in wordings { wording.checks.retain(check => calls_for(check, job)) }
-    wordings.retain(wording => not wording.checks.is_empty())
+    for edit wording in wordings {
+      for edit batch in wording.batches { batch.checks.retain(check => calls_for(check, job)) }
+    }
+
+    wordings.retain(wording => wording.batches.any(it => not it.checks.is_empty()))
     if wordings.is_empty() { continue }
     sections.push(Waiting {
       id: section.id,

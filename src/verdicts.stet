@@ -4,9 +4,9 @@ import server/backend { Tx, User }
 import ../share/bands { Serial }
 import ../share/findings { Finding, Subject }
 import ../share/pumps { Pumps }
-import ./records { Verdict }
+import ./records { Section, Verdict }
 import ./state { permit, State }
-import ./vouching { Checkpoint }
+import ./vouching { Checkpoint, Span }
 
 pub type Note = records.Note
 pub data Answer { subject: Subject, finding: Finding, note: Note }
@@ -29,16 +29,20 @@ export mutation check_in(
   // Nobody answers an objection without saying why, however long ago it was made.
   claim if succeeds {
     every answer in answers {
-      if (old db).objection_stands(id, answer.subject, first_serial) { not answer.note.is_blank() }
+      every serial: Serial {
+        if (old db).share_a_wording(id, first_serial, serial)
+            and (old db).has_to_clear(id, answer.subject, serial)
+            and (old db).objection_stands(id, answer.subject, serial) {
+          not answer.note.is_blank()
+        }
+      }
     }
   }
 
   // It leaves alone each pump that has other words.
   claim if succeeds {
     every serial: Serial {
-      db.is_as_it_was(old db, id, serial) or any revision: Int {
-        (old db).shows(id, revision, first_serial) and (old db).shows(id, revision, serial)
-      }
+      db.is_as_it_was(old db, id, serial) or (old db).share_a_wording(id, first_serial, serial)
     }
   }
 
@@ -57,22 +61,18 @@ export mutation check_in(
   )
 
   span = db.span_from(user, id, first_serial)
-  part_ids = db.revision(user, id, span.revision).wording.part_ids
-  last_words = db.last_words(user, id, span.pumps)
-  points = vouching.checkpoints(section, span, part_ids, db.all_changes(user), last_words)
-  prove every point in points { db.has_to_clear(id, point.subject, span.pumps.last) }
-  check_answers(answers, points)
-  prove every answer in answers { db.has_to_clear(id, answer.subject, span.pumps.last) }
-  prove every answer in answers {
-    db.objection_stands(id, answer.subject, span.pumps.last)
-      == db.objection_stands(id, answer.subject, span.pumps.first)
-  }
-
-  prove every revision: Int {
-    db.shows(id, revision, span.pumps.last) == (revision == span.revision)
-  }
-
+  check_answers(answers, checkpoints(user, db, id, section, span))
   db.add_verdicts(id, span.revision, answers.map(answer => sign(answer, tx, span.pumps)))
+}
+
+// Gives those of all the wording's batches, so a subject may come up more than once.
+fn checkpoints(user: User, db: State, id: Str, section: Section, span: Span) -> List<Checkpoint> {
+  part_ids = db.revision(user, id, span.revision).wording.part_ids
+  changes = db.all_changes(user)
+  db.batches(id, span.pumps, db.edges(id)).flat_map(pumps => {
+    last_words = db.last_words(user, id, span.revision, pumps.first)
+    vouching.checkpoints(section, Span { ..span, pumps }, part_ids, changes, last_words)
+  })
 }
 
 fn sign(answer: Answer, tx: Tx, pumps: Pumps) -> Verdict {
@@ -83,9 +83,16 @@ fn sign(answer: Answer, tx: Tx, pumps: Pumps) -> Verdict {
 fn check_answers(answers: [Answer], points: [Checkpoint]) {
   claim if succeeds {
     every answer in answers {
-      any point in points {
-        point.subject == answer.subject
-          and not (point.status() is :wrong and answer.note.is_blank())
+      any point in points { point.subject == answer.subject }
+    }
+  }
+
+  claim if succeeds {
+    every answer in answers {
+      every point in points {
+        if point.subject == answer.subject and point.status() is :wrong {
+          not answer.note.is_blank()
+        }
       }
     }
   }
@@ -94,12 +101,17 @@ fn check_answers(answers: [Answer], points: [Checkpoint]) {
   var answered = List<Subject>()
   for answer in answers {
     label = answer.subject.label()
-    point = points.first_where(it => it.subject == answer.subject) else fail calls.invalid(
-      "{label} has been withdrawn, or isn't about this wording's parts and pumps."
-    )
+    statuses =
+      points.filter_map(it => if it.subject == answer.subject { some(it.status()) } else { none })
+    if statuses.is_empty() {
+      fail calls.invalid(
+        "{label} has been withdrawn, or isn't about this wording's parts and pumps."
+      )
+    }
+
     if answered.has(answer.subject) { fail calls.invalid("{label}: give just one verdict.") }
     answered.push(answer.subject)
-    if answer.note.is_blank() and answer.finding.needs_note(point.status()) {
+    if answer.note.is_blank() and statuses.any(it => answer.finding.needs_note(it)) {
       fail calls.invalid("{label}: add a note that says why.")
     }
   }

@@ -5,11 +5,11 @@ import ../share/findings { Finding, Subject }
 import ../share/pumps { Pumps }
 import ./records { Change, Section, Verdict }
 
-// A wording as it is now: its latest revision, and the pumps that are shown that.
+// A wording as it is now: its latest revision, and the pumps that are shown that. The functions
+// below are given one batch of those pumps at a time.
 pub data Span { revision: Int, pumps: Pumps }
 
-// The last verdict that a wording's pumps have had on some subject, and the revision that it was
-// given on.
+// The verdict that stands on some subject, and the revision that it was given on.
 pub data LastWord { verdict: Verdict, revision: Int }
 
 // One step in the design that a wording has to be checked against, and the verdict that stands.
@@ -154,7 +154,7 @@ pub proof fn never_confirmed_unread(
   }
 }
 
-// A doubt about one pump is never lost on a later one that has the same words.
+// A doubt about one pump is never lost on a later one that has the same words and verdicts.
 pub proof fn doubt_carries_on(any_band: Band, earlier: Serial, later: Serial) {
   claim if earlier <= later and any_band.at(later) is :confirmed {
     any_band.at(earlier) is :confirmed

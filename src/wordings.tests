@@ -20,7 +20,7 @@ with scenarios
 // Gives the labels of each wording's checks.
 fn checks_of(works: Works) -> List<Text> {
   works.eli.send(Server.standing.all())[0].wordings
-    .map(wording => wording.checks.map(it => it.label).join(", "))
+    .map(wording => wording.checks().map(it => it.label).join(", "))
 }
 
 test "a new wording inherits the objection, and the old pumps keep their confirmed words" {
@@ -30,7 +30,7 @@ test "a new wording inherits the objection, and the old pumps keep their confirm
     section = eva.send(Server.standing.all())[0]
     expect section.revision == 2 and section.wordings.map(it => it.revision) == [1, 2]
     expect band_of(works) == "Confirmed up to 4999 · Wrong from 5000"
-    inherited = section.wordings[1].checks[1]
+    inherited = section.wordings[1].checks()[1]
     expect inherited.verdict?.note == "It has no spring now."
     expect inherited.objection?.is_revised_since == true
     expect checks_of(works) == ["Original design", "Original design, DC-1"]

@@ -21,8 +21,9 @@ try:
     [section] = engineer.call("standing/all")
     assert section["revision"] == 2, section
     [wording] = section["wordings"]
-    assert wording["band"] == {"unconfirmed_from": 1, "wrong_from": 5000}, section
-    original, change = wording["checks"]
+    [batch] = wording["batches"]
+    assert batch["band"] == {"unconfirmed_from": 1, "wrong_from": 5000}, section
+    original, change = batch["checks"]
     assert original["status"] == "unchecked", original
     assert change["verdict"]["note"] == "It has no spring now.", change
     assert change["objection"]["is_revised_since"], change

@@ -21,7 +21,7 @@ try:
     [section] = wren.call("standing/all")
     [wording] = section["wordings"]
     assert wording["pumps"] == EVERY_PUMP and wording["revision"] == 1, wording
-    assert wording["band"] == {"unconfirmed_from": 5000, "wrong_from": 5000}, wording
+    assert [it["band"] for it in wording["batches"]] == [{"unconfirmed_from": 5000, "wrong_from": 5000}], wording
     past = wren.call("history/of_section", id=section["id"])
     [revision] = past["revisions"]
     assert (revision["writer"], revision["first_serial"], past["events"]) == ("Wren", 1, []), past
@@ -37,7 +37,7 @@ try:
     # The old clearance stays with the old pumps, and the old objection is inherited.
     revise(wren, section["id"], EVERY_PUMP, new_from=5000, text="Tighten to 35 Nm.")
     [section] = wren.call("standing/all")
-    statuses = [[check["status"] for check in it["checks"]] for it in section["wordings"]]
+    statuses = [[check["status"] for check in it["checks"]] for wording in section["wordings"] for it in wording["batches"]]
     assert statuses == [["confirmed"], ["unchecked", "wrong"]], section
 finally:
     server.kill()

@@ -17,7 +17,7 @@ def fill(writer, engineer):
         typed = {"number": str(n), "title": "A section", "part_ids": parts[n : n + 5], "text": "泵" * 20_000}
         writer.call("sections/add", typed=typed)
     for section in engineer.call("standing/all"):
-        early = [check for check in section["wordings"][0]["checks"] if check["first_serial"] < 5000]
+        early = [check for check in section["wordings"][0]["batches"][0]["checks"] if check["first_serial"] < 5000]
         answers = [{"subject": check["subject"], "finding": "still_right", "note": ""} for check in early]
         engineer.call("verdicts/check_in", id=section["id"], first_serial=1, opened=1, verdict_count=0, answers=answers)
 
@@ -30,7 +30,7 @@ def retire_a_wrong_section(writer, engineer):
 
     def object_to_everything(revision):
         seen = engineer.call("history/of_section", id=section_id)["standing"]
-        checks = seen["wordings"][0]["checks"]
+        checks = seen["wordings"][0]["batches"][0]["checks"]
         answers = [{"subject": check["subject"], "finding": "needs_rewrite", "note": "x" * 500} for check in checks]
         engineer.call("verdicts/check_in", id=section_id, first_serial=1, opened=revision, verdict_count=seen["verdict_count"], answers=answers)
 
@@ -50,7 +50,7 @@ def split_the_last_section(writer, engineer):
     seen = engineer.call("standing/all")[-1]
     count = seen["verdict_count"]
     for wording in seen["wordings"][1:]:
-        answers = [{"subject": check["subject"], "finding": "still_right", "note": ""} for check in wording["checks"]]
+        answers = [{"subject": check["subject"], "finding": "still_right", "note": ""} for check in wording["batches"][0]["checks"]]
         opened = {"first_serial": wording["pumps"]["first"], "opened": WORDINGS, "verdict_count": count}
         engineer.call("verdicts/check_in", id=section_id, answers=answers, **opened)
         count += len(answers)
@@ -58,17 +58,17 @@ def split_the_last_section(writer, engineer):
 
 def check(engineer):
     # Serial 5000 is where part 0 changes for the third time, and each later part follows by 10.
-    doubts = [section["wordings"][0]["band"]["unconfirmed_from"] for section in engineer.call("standing/all")]
+    doubts = [section["wordings"][0]["batches"][0]["band"]["unconfirmed_from"] for section in engineer.call("standing/all")]
     assert doubts == [5000 + 10 * n for n in range(SECTIONS)], doubts
     assert engineer.call("to_do/count") == SECTIONS
     report = engineer.call("standing/report", serial=1)
     assert len(report["sections"]) == SECTIONS
     [retired] = report["retired"]
-    assert [check["status"] for check in retired["wordings"][0]["checks"]] == ["wrong"] * (CHANGES + 1)
+    assert [check["status"] for check in retired["wordings"][0]["batches"][0]["checks"]] == ["wrong"] * (CHANGES + 1)
     pages = engineer.call("manual/for_pump", serial=20_100)["pages"]
     assert [page["text"][:3] for page in pages] == ["泵泵泵"] * (SECTIONS - 1) + ["100"]
     split = engineer.call("standing/all")[-1]
-    assert [it["band"] for it in split["wordings"][1:]] == [{}] * (WORDINGS - 1)
+    assert [it["band"] for wording in split["wordings"][1:] for it in wording["batches"]] == [{}] * (WORDINGS - 1)
     queries = dict.fromkeys(["standing/all", "to_do/count", "to_do/piles", "change_log/list", "parts/with_uses"], {})
     queries |= {"manual/for_pump": {"serial": 20_100}, "history/of_section": {"id": split["id"]}}
     for query, arguments in queries.items():

@@ -14,7 +14,8 @@ pub fn axis_for(sections: [Standing]) -> Axis {
 // A change is checked on later wordings too, but its pin is for the one that it falls in.
 fn pinned(section: Standing) -> List<Check> {
   section.wordings.flat_map(wording => {
-    wording.checks.filter(it => it.subject is not :original and wording.pumps.has(it.first_serial))
+    wording.checks()
+      .filter(it => it.subject is not :original and wording.pumps.has(it.first_serial))
   })
 }
 

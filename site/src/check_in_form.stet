@@ -19,8 +19,9 @@ pub view CheckInForm(
 ) {
   var findings = Map<Text, Finding>()
   live decision = calls.deciding_on(section.verdict_count)
-  live answered = wording.checks.count(check => finding_for(check) is not none)
-  live rest = wording.checks.filter(it => it.status is :unchecked and finding_for(it) is none)
+  live checks = wording.checks()
+  live answered = @checks.count(check => finding_for(check) is not none)
+  live rest = @checks.filter(it => it.status is :unchecked and finding_for(it) is none)
 
   fn finding_for(check: Check) -> Finding? { @findings.get(check.label) }
 
@@ -34,7 +35,7 @@ pub view CheckInForm(
 
   fn answers() -> List<Answer> {
     var given = List<Answer>()
-    for check in wording.checks {
+    for check in @checks {
       finding = finding_for(check) else continue
       note = Note.of(@notes.get(check.label) else "")
         else fail calls.invalid("{check.label}: shorten the note.")

@@ -33,19 +33,19 @@ pub view CheckRow(check: Check, is_for_paper: Bool = false) {
 
 // A later wording's checks begin with a group of those that its first pump already has.
 pub view WordingChecks(wording: WordingStanding, row: view(Check)) {
-  first = wording.pumps.first
-  built_in = if first > 1 { wording.checks.count(it => it.first_serial <= first) } else { 0 }
+  (first, checks) = (wording.pumps.first, wording.checks())
+  built_in = if first > 1 { checks.count(it => it.first_serial <= first) } else { 0 }
 
   <ul class="checks">
     if built_in > 0 {
       <li class="built-in">
         <h3>"Built in by serial {first}"</h3>
         <ul class="checks">
-          for check in wording.checks[..built_in] { row(check) }
+          for check in checks[..built_in] { row(check) }
         </ul>
       </li>
     }
-    for check in wording.checks[built_in..] { row(check) }
+    for check in checks[built_in..] { row(check) }
   </ul>
 }
 

@@ -75,7 +75,7 @@ view ReviseScreen(
   live saved = await Server.sections.details(id, from)
   live past = await Server.history.of_section(id)
   live wording = @past.standing.wording_for(from)
-  live objections = objections_for(@wording.pumps.last, @wording.checks)
+  live objections = objections_for(@wording.pumps.last, @wording.checks())
   var draft = Draft.of(@saved)
   var is_adding_part = false
   live is_starting = not @draft.new_from.text().is_blank()

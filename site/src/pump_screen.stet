@@ -79,9 +79,9 @@ table heading_for(status: Status) -> Str {
 view ReportEntry(section: Standing, serial: Serial, has_only_objections: Bool = false) {
   wording = section.wording_for(serial)
   reasons = if has_only_objections {
-    objections_for(serial, wording.checks)
+    objections_for(serial, wording.batch_for(serial).checks)
   } else {
-    doubts_for(serial, wording.checks)
+    doubts_for(serial, wording.batch_for(serial).checks)
   }
 
   <div class="report-entry">

@@ -38,13 +38,14 @@ table heading_for(job: Job) -> Str {
 
 view ToDoEntry(section: Waiting, wording: WordingStanding, job: Job) {
   pumps = wording.pumps
-  shown = objections_first(wording.checks)[..min(most_rows, wording.checks.size)]
+  checks = wording.checks()
+  shown = objections_first(checks)[..min(most_rows, checks.size)]
 
   <div class="report-entry">
     <div class="two-lines">
       <a href="/sections/{section.id}">"{section.number} {wording.title}"</a>
       <span class="range">{pumps.label()}</span>
-      <small>{wording.band.describe(low: pumps.first, high: pumps.last)}</small>
+      <small>{wording.describe()}</small>
       match job {
         :check => <p>
           <CheckInLink
@@ -72,8 +73,8 @@ view ToDoEntry(section: Waiting, wording: WordingStanding, job: Job) {
     </div>
     <div class="stack">
       <CheckList checks={shown}/>
-      if wording.checks.size > shown.size {
-        <p class="muted more">"and {wording.checks.size - shown.size} more"</p>
+      if checks.size > shown.size {
+        <p class="muted more">"and {checks.size - shown.size} more"</p>
       }
     </div>
   </div>
