@@ -100,27 +100,29 @@ pub fn State.span_from(self, _user: User, section_id: Str, first_serial: Serial)
 }
 
 // Finds the wording that a pump has.
-fn State.span_at(self, section_id: Str, serial: Serial) -> Span? {
+pub fn State.span_at(self, section_id: Str, serial: Serial) -> Span? {
   claim if result is some(span) { span.pumps.has(serial) and @is_span(section_id, span) }
 
+  moved_to = @moved_to(section_id)
   var best: (Serial, Int)? = none, last: Serial = last_serial
   spec var next = 0  // a revision of the wording that follows `last`
   for row in @revisions.all().under(section_id) {
     invariant serial <= last
     invariant if best is some((first, revision)) {
-      first <= serial and @revisions.row((section_id, revision))?.first_serial == first
+      first <= serial and @begins_at(section_id, revision) == first
     }
 
-    invariant last == last_serial or @revisions.row((section_id, next))?.first_serial == last + 1
+    invariant last == last_serial or @begins_at(section_id, next) == last + 1
     invariant every key: (Text, Int) {
       if key.0 == section_id
-          and @revisions.row(key) is some(it)
+          and @begins_at(section_id, key.1) is some(start)
           and not _rest.rows_left().has(key) {
-        it.first_serial > last or (best is some(found) and (it.first_serial, key.1) <= found)
+        start > last or (best is some(found) and (start, key.1) <= found)
       }
     }
 
-    (first, revision) = (row.read(it => it.first_serial), row.key().1)
+    revision = row.key().1
+    first: Serial = moved_to.get(revision) else row.read(it => it.first_serial)
     if first > serial {
       if first <= last {
         last = first - 1
@@ -133,6 +135,31 @@ fn State.span_at(self, section_id: Str, serial: Serial) -> Span? {
 
   (first, revision) = try best
   Span { revision, pumps: Pumps { first, last } }
+}
+
+fn State.moved_to(self, section_id: Str) -> Map<Int, Serial> {
+  @sections.get(section_id)?.moved_to else Map()
+}
+
+// Gives what the section's `moved_to` becomes, if the wording that begins at `from` is moved.
+fn State.after_move(self, section_id: Str, from: Serial, to: Serial) -> Map<Int, Serial> {
+  claim every revision: Int {
+    result.get(revision)
+      == if @begins_at(section_id, revision) == from {
+        some(to)
+      } else {
+        @moved_to(section_id).get(revision)
+      }
+  }
+
+  before = @moved_to(section_id)
+  var after = copy before
+  for row in @revisions.all().under(section_id) {
+    revision = row.key().1
+    if (before.get(revision) else row.read(it => it.first_serial)) == from { after[revision] = to }
+  }
+
+  after
 }
 
 // Gives the section's wordings, in the order of their pumps.

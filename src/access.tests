@@ -34,7 +34,7 @@ test "only admins can tell what a member's email address is" with scenarios {
 
 // What a reader may use comes after `except`, so that a route that's added later is refused too.
 const not_for_readers = """
-  /_calls/parts/* /_calls/sections/* /_calls/changes/* /_calls/verdicts/*
+  /_calls/parts/* /_calls/sections/* /_calls/moves/* /_calls/changes/* /_calls/verdicts/*
   except /_calls/parts/list /_calls/parts/with_uses /_calls/sections/details
   """
 
@@ -80,7 +80,8 @@ fn do_some_work(worker: TestClient, admin: TestClient, name: Str) {
 
   // Nobody can vouch for their own section, so this one is the admin's.
   section_id = helpers.add_section(admin, "2-{name}", name, [part_id])
-  helpers.start_wording(admin, section_id, 50, name)
+  helpers.start_wording(admin, section_id, 40, name)
+  helpers.move(admin, section_id, 40, 50)
   helpers.vouch(
     worker,
     section_id,

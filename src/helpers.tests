@@ -5,6 +5,7 @@ import ../share/bands { Serial }
 import ../share/findings { Subject }
 import ./changes { NewChange }
 import ./history
+import ./moves { Neighbors }
 import ./parts { PartDetails }
 import ./people { invited }
 import ./sections { Rewrite, SectionDetails }
@@ -63,6 +64,17 @@ pub fn start_wording(writer: TestClient, id: Str, from: Serial, text: Str) {
     typed.new_from = from
     typed.details.text = text
   })
+}
+
+// Gives the ranges of the wording that has this pump, and of the one before it, if there is one.
+pub fn neighbors(person: TestClient, id: Str, pump: Serial) -> Neighbors {
+  section = person.send(Server.history.of_section(id)).standing
+  later = section.wording_for(pump).pumps
+  Neighbors { earlier: section.wording_for(max(1, later.first - 1)).pumps, later }
+}
+
+pub fn move(writer: TestClient, id: Str, pump: Serial, to: Serial, reason: Str = "Typo") {
+  writer.send(Server.moves.move(id, neighbors(writer, id, pump), to, reason))
 }
 
 pub fn describe_only(works: Works, part_id: Str) {
@@ -183,5 +195,12 @@ pub fn disputed_works() -> (Works, TestClient) {
   expect band_of(works) == "Confirmed up to 1999 · Unchecked from 2000" and to_do_count(eva) == 1
   vouch(eva, works.section, [still_right(:change(2))], from: 5000)
   vouch(works.eli, works.section, [needs_rewrite(:change(2), "It leaks.")])
+  (works, eva)
+}
+
+// As `objected_works`, but Wren has then started a wording from 500, and meant 5000.
+pub fn mistyped_works() -> (Works, TestClient) {
+  (works, eva) = objected_works()
+  start_wording(works.wren, works.section, 500, "Tighten to 35 Nm.")
   (works, eva)
 }

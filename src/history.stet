@@ -20,9 +20,11 @@ pub data SectionHistory {
   verdict_refusal: Text?,
 }
 
+// `first_serial` is the one that it was written for, and `begins_at` is its wording's now.
 pub data SignedRevision {
   key number: Int,
   first_serial: Serial,
+  begins_at: Serial,
   written_from: Int?,
   title: Text,
   part_labels: List<Text>,
@@ -44,23 +46,31 @@ export query of_section(user: User, db: State, id: Text) -> SectionHistory {
   }
 
   section = db.section(user, id)
+  events = db.events_of(user, id)
   SectionHistory {
     standing: standing.of(user, db, id),
     is_retired: section.is_retired,
     writers: section.writer_ids.map(writer_id => db.name_of(user, writer_id)),
-    revisions: signed_revisions(user, db, id, section.revision),
-    events: db.events_of(user, id).map(event => signed_event(user, db, event)),
+    revisions: signed_revisions(user, db, id, section.revision, events),
+    events: events.map(event => signed_event(user, db, event)),
     verdict_refusal: state.duty_refusal(user, :vouch) else state.verdict_refusal(user.id, section),
   }
 }
 
-fn signed_revisions(user: User, db: State, id: Str, latest: Int) -> List<SignedRevision> {
+fn signed_revisions(
+  user: User,
+  db: State,
+  id: Str,
+  latest: Int,
+  events: [Event],
+) -> List<SignedRevision> {
   var signed = List<SignedRevision>()
   for number in 1..=latest {
     Revision { wording, note, writer_id, at, first_serial } = db.revision(user, id, number)
     signed.push(SignedRevision {
       number,
       first_serial,
+      begins_at: first_serial,
       written_from: last_shown(signed, first_serial),
       title: wording.title,
       part_labels: wording.part_ids.map(part_id => db.label_of_part(user, part_id)),
@@ -71,6 +81,14 @@ fn signed_revisions(user: User, db: State, id: Str, latest: Int) -> List<SignedR
       verdicts: db.verdicts_on(user, id, number)
         .map(it => PastVerdict { verdict: standing.signed(user, db, it), pumps: it.pumps }),
     })
+
+    for event in events {
+      if event.revision == number and event.deed is :moved(from, to, _) {
+        for edit it in signed {
+          if it.begins_at == from { it.begins_at = to }
+        }
+      }
+    }
   }
 
   signed
@@ -79,11 +97,7 @@ fn signed_revisions(user: User, db: State, id: Str, latest: Int) -> List<SignedR
 // Gives the revision that a pump had once these were written.
 fn last_shown(revisions: [SignedRevision], serial: Serial) -> Int? {
   revisions
-    .filter_map(it => if it.first_serial <= serial {
-      some((it.first_serial, it.number))
-    } else {
-      none
-    })
+    .filter_map(it => if it.begins_at <= serial { some((it.begins_at, it.number)) } else { none })
     .max()?.1
 }
 

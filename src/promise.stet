@@ -2,14 +2,20 @@
 // words, so none of this may call the code that it judges.
 part of state
 
+// Where a revision's wording begins now.
+pub spec fn State.begins_at(self, id: Text, revision: Int) -> Serial? {
+  written = try @revisions.row((id, revision))
+  section = @sections.row(id) else return written.first_serial
+  section.moved_to.get(revision) else written.first_serial
+}
+
 // Whether this revision has the section's words for this pump. The pump's wording is the last to
 // begin at or before it, and that wording's latest revision is the one that's shown.
 pub spec fn State.shows(self, id: Text, revision: Int, serial: Serial) -> Bool {
-  shown = @revisions.row((id, revision)) else return false
-  shown.first_serial <= serial and every other: Int {
-    if @revisions.row((id, other)) is some(rival) and rival.first_serial <= serial {
-      rival.first_serial < shown.first_serial
-        or (rival.first_serial == shown.first_serial and other <= revision)
+  first = @begins_at(id, revision) else return false
+  first <= serial and every other: Int {
+    if @begins_at(id, other) is some(rival) and rival <= serial {
+      rival < first or (rival == first and other <= revision)
     }
   }
 }

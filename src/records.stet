@@ -33,17 +33,21 @@ pub type PartIds = List<Text> where 1 <= it.size <= 500, "Choose at least one pa
 pub type Note = Text where it.char_count() <= 1_000, "Keep this to 1,000 characters."
 
 // `revision` is the number of the latest, of any wording. `writer_ids` has all of their writers.
+// `moved_to` has the present first serial of each revision whose wording has since been moved.
 pub data Section {
   number: SectionNumber,
   revision: Int,
   writer_ids: List<Text>,
   is_retired: Bool = false,
+  moved_to: Map<Int, Serial> = Map(),
 }
 
 // This is what an engineer vouches for, so changing any of it makes a new revision.
 pub data Wording { title: Title, part_ids: PartIds, text: SectionText }
 
-// Revisions with the same `first_serial` are of the same wording, which runs until the next begins.
+// `first_serial` is the one that it was written for, and holds until its wording is moved.
+// Revisions that begin at the same serial are of the same wording, which runs until the next
+// begins.
 pub data Revision {
   wording: Wording,
   note: Note,
@@ -57,6 +61,7 @@ pub type Deed =
   | retired(reason: Reason)
   | restored
   | renumbered(from: SectionNumber, to: SectionNumber)
+  | moved(from: Serial, to: Serial, reason: Reason)
 
 // `revision` is the one that was the latest, which gives this its place in the section's history.
 pub data Event { deed: Deed, revision: Int, writer_id: Text, at: Moment }

@@ -7,6 +7,7 @@ import ./change_log
 import ./changes
 import ./history
 import ./manual
+import ./moves
 import ./parts
 import ./people
 import ./reset
@@ -30,6 +31,7 @@ pub fn add(edit router: backend.Router) {
   changes.add_routes(edit router)
   history.add_routes(edit router)
   manual.add_routes(edit router)
+  moves.add_routes(edit router)
   parts.add_routes(edit router)
   people.add_routes(edit router)
   reset.add_routes(edit router)

@@ -118,6 +118,9 @@ fn verdicts_are_in_order(before: State, after: State) -> Bool {
 fn retired_sections_rest(before: State, after: State) -> Bool {
   after.revisions.all_changes(before.revisions, (key, _, _) => not before.is_retired(key.0))
     and after.verdicts.all_changes(before.verdicts, (key, _, _) => not before.is_retired(key.0))
+    and after.sections.all_changes(before.sections, (id, _, _) => {
+      not before.is_retired(id) or after.moved_to(id) == before.moved_to(id)
+    })
 }
 
 fn State.is_retired(self, section_id: Str) -> Bool { @sections.get(section_id)?.is_retired == true }
@@ -140,6 +143,15 @@ fn deeds_are_recorded(before: State, after: State) -> Bool {
       })
 
     is_number_explained and is_retirement_explained
+  })
+}
+
+fn moves_are_recorded(before: State, after: State) -> Bool {
+  after.sections.all_changes(before.sections, (id, _, _) => {
+    moved_to = after.moved_to(id)
+    moved_to == before.moved_to(id) or was_recorded(before, after, id, it => {
+      it is :moved(from, to, _) and moved_to == before.after_move(id, from, to)
+    })
   })
 }
 

@@ -141,7 +141,7 @@ pub State is saved_state.Stored {
     proved require kept_order
 
     kept_retired = tx.keeps_rule(
-      "a retired section takes no revisions or verdicts",
+      "a retired section takes no revisions, moves or verdicts",
       retired_sections_rest(before, after),
     )
     proved require kept_retired
@@ -157,6 +157,12 @@ pub State is saved_state.Stored {
       deeds_are_recorded(before, after),
     )
     proved require kept_history
+
+    kept_moves = tx.keeps_rule(
+      "a wording's first serial changes only by a recorded move",
+      moves_are_recorded(before, after),
+    )
+    proved require kept_moves
 
     // From this, `wrong_until_answered` shows that only an engineer's verdict ends a warning.
     if not tx.skips_proof {
@@ -225,19 +231,21 @@ pub fn State.add_revision(
 ) {
   var section = @sections.get(id) else panic("the caller has found this section")
   section.revision += 1
+  if section.moved_to.has(section.revision) { panic("only a saved revision is ever moved") }
   if not section.writer_ids.has(tx.user_id) { section.writer_ids.push(tx.user_id) }
   revision = Revision { wording, note, writer_id: tx.user_id, at: tx.now, first_serial }
   @revisions.insert((id, section.revision), revision)
   @sections.put(id, section)
 }
 
-// Retires, restores or renumbers the section, and records that in its history.
+// Does the deed, and records it in the section's history.
 pub fn State.apply_deed(edit self, tx: Tx, id: Str, take deed: Deed) {
   var section = @sections.get(id) else panic("the caller has found this section")
   match deed {
     :retired(_) => section.is_retired = true
     :restored => section.is_retired = false
     :renumbered(_, to) => section.number = to
+    :moved(from, to, _) => section.moved_to = @after_move(id, from, to)
   }
 
   event = Event { deed, revision: section.revision, writer_id: tx.user_id, at: tx.now }

@@ -277,10 +277,10 @@ test "a verdict is saved after all the earlier ones, and before any that are to 
   ) == "a verdict is saved after all the earlier ones"
 }
 
-test "a retired section takes no revisions or verdicts, but can be restored" {
+test "a retired section takes no revisions, moves or verdicts, but can be restored" {
   var sample = sample_state()
   edit_section(edit sample, it => { it.is_retired = true })
-  rule = "a retired section takes no revisions or verdicts"
+  rule = "a retired section takes no revisions, moves or verdicts"
   expect rule_broken_by_clearing(sample, 1) == rule
   expect rule_broken(
     sample,
@@ -350,6 +350,33 @@ test "retiring, restoring and renumbering each need their own record, on that se
   }
 }
 
+fn move_as(edit db: State, writer_id: Str, from: Serial, to: Serial) {
+  db.apply_deed(tx_of(writer_id), "s", :moved(from, to, "Typo"))
+}
+
+test "only a writer moves a wording, under their own account, while its section isn't retired" {
+  var sample = split_state()
+  expect rule_broken(sample, "will", :writer, db => move_as(edit db, "will", 100, 200)) is none
+  expect rule_broken(sample, "eli", :engineer, db => move_as(edit db, "eli", 100, 200))
+    == "only writers change a section, and it keeps its past"
+  expect rule_broken(sample, "will", :writer, db => move_as(edit db, "wren", 100, 200))
+    == "a record in a section's history is its writer's own, and is never altered"
+  edit_section(edit sample, it => { it.is_retired = true })
+  expect rule_broken(sample, "will", :writer, db => move_as(edit db, "will", 100, 200))
+    == "a retired section takes no revisions, moves or verdicts"
+}
+
+test "a move needs a record with both of its serials" {
+  deeds: List<Deed> = [:moved(100, 300, "Typo"), :moved(50, 200, "Typo"), :restored]
+  recorded = deeds.get(each(0..4))
+  broken = rule_broken(split_state(), "wren", :writer, db => {
+    edit_section(edit db, it => { it.moved_to[3] = 200 })
+    if recorded is some(deed) { db.events.insert(("s", 0), event_by("wren", deed)) }
+  })
+
+  expect broken == "a wording's first serial changes only by a recorded move"
+}
+
 // ## Invariants
 
 test "a section's revision number names a revision that exists" {
@@ -370,6 +397,8 @@ test "a section's first wording begins at serial 1" {
   })
 
   expect broken == "a section's first wording begins at serial 1"
+  expect rule_broken(sample_state(), "wren", :writer, db => move_as(edit db, "wren", 1, 2))
+    == broken
 }
 
 test "neither a revision nor a change skips a number" {

@@ -84,6 +84,7 @@ pub view EventEntry(event: SignedEvent) {
           :retired(reason) => "Retired: {reason}"
           :restored => "Restored"
           :renumbered(from, to) => "Renumbered from {from} to {to}"
+          :moved(from, to, reason) => "Moved a wording's first serial from {from} to {to}: {reason}"
         }
       </strong>
       <small>"{event.writer}, {locale.date_time(event.at)}"</small>

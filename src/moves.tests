@@ -1,0 +1,173 @@
+// Correcting where a wording begins.
+import calls { Seen }
+import tasks
+import test_tabs { css }
+import server/scenarios
+import ../share/bands { last_serial }
+import ./account { signed_in }
+import ./change_log
+import ./helpers {
+  Works, band_of, log_change, mistyped_works, neighbors, overturned, reword, start_wording,
+  still_right, to_do_count, vouch,
+}
+import ./history
+import ./main { play }
+import ./manual
+import ./people { invited }
+import ./sections
+import ./standing
+
+with scenarios
+
+// Gives each pump's text for the manual's last section.
+fn texts_for(works: Works, serials: [Serial]) -> List<Text> {
+  serials.map(it => works.eli.send(Server.manual.for_pump(it)).pages.last()?.text else "")
+}
+
+fn deeds_of(works: Works) -> List<records.Deed> {
+  works.eli.send(Server.history.of_section(works.section)).events.map(it => copy it.deed)
+}
+
+test "a move gives the pumps in between their old words back, and is in the history"
+    with test_tabs {
+  play(() => {
+    (works, _) = mistyped_works()
+    expect band_of(works) == "Confirmed up to 499 · Unchecked from 500 to 4999 · Wrong from 5000"
+    scenarios.wait(1h)
+    helpers.move(works.wren, works.section, 500, 5000)
+    tab = works.eli.open_tab("/sections/{works.section}")
+    expect tab.is_visible("Confirmed up to 4999 · Wrong from 5000")
+    expect tab.attribute(css(".band .wording-start"), "data-tip") == "A new wording begins at 5000"
+    expect tab.texts(css(".history .two-lines > *")) == [
+      "Moved a wording's first serial from 500 to 5000: Typo",
+      "Wren, Mar 1, 2027, 10:00 AM",
+      "Revision 2",
+      "Wren, Mar 1, 2027, 9:00 AM",
+      "Revision 1",
+      "Wren, Mar 1, 2027, 9:00 AM",
+    ]
+
+    expect tab.texts(css(".history .badge")) == ["From serial 500", "From serial 1"]
+    for (serial, range, text) in [
+      (500, "Pumps 1 to 4999 · Revision 1", "Tighten to 20 Nm."),
+      (4999, "Pumps 1 to 4999 · Revision 1", "Tighten to 20 Nm."),
+      (5000, "Pumps from 5000 · Revision 2", "Tighten to 35 Nm."),
+    ] {
+      tab.visit("/pumps/{serial}/manual")
+      expect tab.is_visible(range) and tab.texts(css(".manual-page")) == [Text(text)]
+    }
+  })
+}
+
+test "revisions after a move are written for the new ranges, and compared with the right words" {
+  play(() => {
+    (works, _) = mistyped_works()
+    helpers.move(works.wren, works.section, 500, 5000)
+    reword(works.wren, works.section, "36 Nm", pump: 5000)
+    start_wording(works.wren, works.section, 2000, "25 Nm")
+    expect texts_for(works, [500, 2000, 5000]) == ["Tighten to 20 Nm.", "25 Nm", "36 Nm"]
+
+    // A new wording can start where the moved one did, and be moved by itself.
+    start_wording(works.wren, works.section, 500, "22 Nm")
+    helpers.move(works.wren, works.section, 500, 600)
+    helpers.move(works.wren, works.section, 5000, 6000)
+    expect texts_for(works, [599, 600, 5999, 6000])
+      == ["Tighten to 20 Nm.", "22 Nm", "25 Nm", "36 Nm"]
+    revisions = works.eli.send(Server.history.of_section(works.section)).revisions
+    expect revisions.map(it => Int(it.first_serial)) == [1, 500, 5000, 2000, 500]
+    expect revisions.map(it => it.written_from else 0) == [0, 1, 2, 1, 1]
+  })
+}
+
+test "a wording moves anywhere that leaves it and the one before it a pump" {
+  play(() => {
+    (works, _) = mistyped_works()
+    id = helpers.add_section(works.wren, "6.1", "The impeller", [copy works.impeller])
+    reword(works.wren, id, "A")
+    start_wording(works.wren, id, 3000, "B")
+    start_wording(works.wren, id, 6000, "C")
+    change = log_change(works.eli, works.impeller, 2500)
+    expect works.eli.send(Server.change_log.one(change)).change.wordings.size == 3
+    for to in [1, 6000, 6001] {
+      expect helpers.move(works.wren, id, 3000, to) fails e
+        and e.message == "Both wordings have to keep a pump, so enter a serial from 2 to 5999."
+    }
+
+    expect helpers.move(works.wren, id, 3000, 3000) fails e
+      and e.message == "This wording already begins at 3000."
+    helpers.move(works.wren, id, 3000, 2000)
+    expect texts_for(works, [1999, 2000]) == ["A", "B"]
+    expect works.eli.send(Server.change_log.one(change)).change.wordings.map(it => it.pumps.label())
+      == ["Pumps 2000 to 5999", "Pumps from 6000"]
+
+    for (pump, to, texts) in [(3000, 2, "AB"), (3000, 5999, "AB"), (6000, last_serial, "BC")] {
+      helpers.move(works.wren, id, pump, to)
+      expect texts_for(works, [to - 1, to]).join("") == texts
+      expect works.eli.send(Server.standing.all())[1].describe() == "Unchecked for every pump"
+    }
+  })
+}
+
+test "only a writer or an admin moves a later wording, of a section that isn't retired" {
+  play(() => {
+    (works, _) = mistyped_works()
+    expect helpers.move(works.wren, works.section, 1, 100) fails e
+      and e.message == "The first wording always begins at serial 1."
+    for person in [copy works.eli, invited("Rae").0] {
+      expect helpers.move(person, works.section, 500, 5000) fails e and e.kind is :forbidden
+    }
+
+    works.wren.send(Server.sections.retire(works.section, Seen.of(2), "Gone"))
+    expect helpers.move(works.wren, works.section, 500, 5000) fails e
+      and e.message == "This section has been retired. Restore it first."
+    works.wren.send(Server.sections.restore(works.section, Seen.of(2)))
+    expect deeds_of(works) == [:retired("Gone"), :restored]
+
+    reason = "泵".repeat(300)
+    helpers.move(signed_in("admin"), works.section, 500, 5000, reason: reason)
+    expect deeds_of(works).last() == :moved(500, 5000, reason)
+    expect works.eli.send(Server.history.of_section(works.section)).writers == ["Wren"]
+  })
+}
+
+test "a move is refused if either range has changed, but not if only words have" {
+  play(() => {
+    (works, _) = mistyped_works()
+    moving =
+      Server.moves.move(works.section, neighbors(works.wren, works.section, 500), 5000, "Typo")
+    (will, _) = invited("Will", :writer)
+    match each(0..4) {
+      0 => start_wording(will, works.section, 8000, "40 Nm")
+      1 => start_wording(will, works.section, 100, "40 Nm")
+      2 => helpers.move(will, works.section, 500, 600)
+      else => {
+        reword(will, works.section, "40 Nm", pump: 500)
+        works.wren.send(moving)
+        expect texts_for(works, [4999, 5000]) == ["Tighten to 20 Nm.", "40 Nm"]
+        return
+      }
+    }
+
+    expect works.wren.send(moving) fails e and e.message.contains("changed after you opened")
+  })
+}
+
+// ## At the same moment
+
+test "of two writers who move a wording's two ends past each other at once, one is refused" {
+  play(() => {
+    (works, _) = mistyped_works()
+    start_wording(works.wren, works.section, 8000, "40 Nm")
+    writers = [copy works.wren, invited("Will", :writer).0]
+    calls_made = [(500, 7000), (8000, 1000)].map(((from, to)) => {
+      Server.moves.move(works.section, neighbors(works.wren, works.section, from), to, "Typo")
+    })
+
+    simulate(only: [], () => {
+      saved = tasks.map_index(2, i => writers[i].post_call(calls_made[i]).status() < 300)
+      expect saved[0] != saved[1] and deeds_of(works).size == 1
+      expect works.eli.send(Server.standing.all())[0].wordings.map(it => Int(it.pumps.first))
+        == if saved[0] { [1, 7000, 8000] } else { [1, 500, 1000] }
+    })
+  })
+}
