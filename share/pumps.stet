@@ -8,8 +8,6 @@ pub const every_pump = Pumps { first: 1, last: last_serial }
 
 pub fn Pumps.has(self, serial: Int) -> Bool { @first <= serial <= @last }
 
-pub fn Pumps.overlaps(self, other: Pumps) -> Bool { @first <= other.last and other.first <= @last }
-
 // Whether a new wording can begin here, and leave this one some pumps.
 pub fn Pumps.may_split_at(self, serial: Int) -> Bool { @first < serial <= @last }
 

@@ -259,8 +259,8 @@ pub fn State.verdict_count(self, _user: User, section_id: Str) -> Int {
   @verdicts.count_under(section_id)
 }
 
-// Gives the serials at which the section's verdicts begin or stop. Only a move can leave one within
-// a wording.
+// Gives the serials at which the section's verdicts and reopenings begin or stop. Only a move can
+// leave one within a wording.
 pub fn State.edges(self, section_id: Str) -> Set<Int> {
   claim @has_edges_in(section_id, result)
 
@@ -269,6 +269,11 @@ pub fn State.edges(self, section_id: Str) -> Set<Int> {
     pumps = row.read(it => it.pumps)
     _ = edges.add(pumps.first)
     _ = edges.add(pumps.last + 1)
+  }
+
+  for reopening in @reopenings(section_id) {
+    _ = edges.add(reopening.pumps.first)
+    _ = edges.add(reopening.pumps.last + 1)
   }
 
   edges
@@ -304,8 +309,7 @@ pub fn State.last_words(
 
   var found = @clearances(section_id, revision, serial)
   for subject, key in @objections(section_id, serial) {
-    verdict = @verdicts.get((section_id, key.revision, key.order)) else panic("it was just found")
-    found[subject] = LastWord { verdict, revision: key.revision }
+    found[subject] = LastWord { verdict: @verdict(section_id, key), revision: key.revision }
   }
 
   found
@@ -349,12 +353,63 @@ fn State.objections(self, section_id: Str, serial: Serial) -> Map<Subject, Verdi
     @is_objection((section_id, key.revision, key.order), subject)
   }
 
+  reopenings = @reopenings(section_id).filter(it => it.pumps.has(serial))
   var found = Map<Subject, VerdictKey>()
   for subject, (key, finding) in @last_verdicts(section_id, serial) {
-    if finding is :needs_rewrite { found[subject] = key }
+    if finding is :needs_rewrite {
+      found[subject] = key
+    } else if @reopened(section_id, reopenings, subject, serial, key) is some(objection) {
+      found[subject] = objection
+    }
   }
 
   found
+}
+
+// Finds an objection that has been reopened for a pump, since its `last` verdict.
+fn State.reopened(
+  self,
+  section_id: Str,
+  reopenings: [Reopening],
+  subject: Subject,
+  serial: Serial,
+  last: VerdictKey,
+) -> VerdictKey? {
+  for reopening in reopenings {
+    if reopening.verdict_count > last.order
+        and reopening.objections.get(subject) is some(key)
+        and @verdicts.get((section_id, key.revision, key.order)) is some(it)
+        and it.subject == subject
+        and it.finding is :needs_rewrite
+        and it.pumps.has(serial) {
+      return copy key
+    }
+  }
+
+  none
+}
+
+fn State.reopenings(self, section_id: Str) -> List<Reopening> {
+  @events.all().under(section_id).values().filter_map(it => copy it.reopening)
+}
+
+// Gives what has to be reopened when `pumps` get the words of their `neighbor`. An answer that was
+// given on other words says nothing for these.
+pub fn State.reopening(self, section_id: Str, pumps: Pumps, neighbor: Serial) -> Reopening? {
+  batches = @batches(section_id, pumps, @edges(section_id))
+  held = batches.map(batch => (copy batch, @objections(section_id, batch.first)))
+  objections = @objections(section_id, neighbor).filter((subject, key) => {
+    given_for = @verdict(section_id, key).pumps
+    held.any(((batch, standing)) => given_for.has(batch.first) and not standing.has(subject))
+  })
+
+  if objections.is_empty() { return none }
+  Reopening { pumps, objections, verdict_count: @verdicts.size() }
+}
+
+fn State.verdict(self, section_id: Str, key: VerdictKey) -> Verdict {
+  @verdicts.get((section_id, key.revision, key.order))
+    else panic("the caller has found this verdict")
 }
 
 // A move can give a pump an earlier revision, so its last verdict needn't be on the highest.

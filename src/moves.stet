@@ -37,7 +37,9 @@ export mutation move(
   }
 
   check_serial(opened, to)
-  db.apply_deed(tx, id, :moved(from, to, reason))
+  passed = Pumps { first: min(from, to), last: max(from, to) - 1 }
+  reopening = db.reopening(id, passed, if to > from { from - 1 } else { from })
+  db.apply_deed(tx, id, :moved(from, to, reason), reopening: reopening)
 }
 
 fn check_serial(opened: Neighbors, to: Serial) {

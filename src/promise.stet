@@ -69,7 +69,9 @@ pub spec fn State.status_against(self, id: Text, subject: Subject, serial: Seria
 
 pub spec fn State.objection_stands(self, id: Text, subject: Subject, serial: Serial) -> Bool {
   any key: (Text, Int, Int) {
-    key.0 == id and @is_objection(key, subject) and @is_last_word(key, subject, serial)
+    key.0 == id
+      and @is_objection(key, subject)
+      and (@is_last_word(key, subject, serial) or @is_reopened(key, subject, serial))
   }
 }
 
@@ -108,6 +110,18 @@ spec fn State.is_last_word(self, key: (Text, Int, Int), subject: Subject, serial
   }
 }
 
+// Whether a move has reopened this verdict for a pump that it was given for, with none given since.
+spec fn State.is_reopened(self, key: (Text, Int, Int), subject: Subject, serial: Serial) -> Bool {
+  @speaks_on(key, subject, serial) and any order: Int {
+    @events.row((key.0, order))?.reopening is some(it)
+      and it.pumps.has(serial)
+      and it.objections.get(subject) == VerdictKey { revision: key.1, order: key.2 }
+      and every other: (Text, Int, Int) {
+        if other.0 == key.0 and @speaks_on(other, subject, serial) { other.2 < it.verdict_count }
+      }
+  }
+}
+
 spec fn State.is_objection(self, key: (Text, Int, Int), subject: Subject) -> Bool {
   @verdicts.row(key) is some(it) and it.subject == subject and it.finding is :needs_rewrite
 }
@@ -132,10 +146,16 @@ pub spec fn State.is_batch(self, id: Text, batch: Pumps) -> Bool {
   }
 }
 
-// Whether `edges` has every serial at which the section's verdicts begin or stop.
+// Whether `edges` has every serial at which the section's verdicts and reopenings begin or stop.
 pub spec fn State.has_edges_in(self, id: Text, edges: Set<Int>) -> Bool {
-  every key: (Text, Int, Int) {
+  has_verdicts = every key: (Text, Int, Int) {
     if key.0 == id and @verdicts.row(key) is some(it) {
+      edges.has(it.pumps.first) and edges.has(it.pumps.last + 1)
+    }
+  }
+
+  has_verdicts and every order: Int {
+    if @events.row((id, order))?.reopening is some(it) {
       edges.has(it.pumps.first) and edges.has(it.pumps.last + 1)
     }
   }
@@ -150,7 +170,14 @@ pub spec fn State.is_as_it_was(self, before: State, id: Text, serial: Serial) ->
       }
   }
 
-  has_same_words and every key: (Text, Int, Int) {
+  has_same_reopenings = every order: Int {
+    if @events.row((id, order)) != before.events.row((id, order)) {
+      before.events.row((id, order)) is none
+        and not (@events.row((id, order))?.reopening is some(added) and added.pumps.has(serial))
+    }
+  }
+
+  has_same_words and has_same_reopenings and every key: (Text, Int, Int) {
     if key.0 == id and @verdicts.row(key) != before.verdicts.row(key) {
       before.verdicts.row(key) is none
         and @verdicts.row(key) is some(added)
@@ -216,8 +243,8 @@ pub proof fn no_objection_slips_by(db: State, id: Text, number: Int, serial: Ser
   }
 }
 
-// No verdict is altered, no change moves, and a new verdict is from an engineer who didn't write
-// the section. `State.rules` has that proved of every save.
+// No verdict or record is altered, no change moves, and a new verdict is from an engineer who
+// didn't write the section. `State.rules` has that proved of every save.
 spec fn keeps_the_evidence(before: State, after: State, tx: Tx) -> Bool {
   keeps_serials = every number: Int {
     if before.changes.row(number) is some(change) {
@@ -225,7 +252,11 @@ spec fn keeps_the_evidence(before: State, after: State, tx: Tx) -> Bool {
     }
   }
 
-  keeps_serials and every key: (Text, Int, Int) {
+  keeps_records = every key: (Text, Int) {
+    before.events.row(key) is none or after.events.row(key) == before.events.row(key)
+  }
+
+  keeps_serials and keeps_records and every key: (Text, Int, Int) {
     if after.verdicts.row(key) != before.verdicts.row(key) {
       before.verdicts.row(key) is none
         and may(tx, :vouch)
@@ -281,6 +312,10 @@ proof fn ends_by_a_verdict(
 ) {
   require every key: (Text, Int, Int) {
     before.verdicts.row(key) is none or after.verdicts.row(key) == before.verdicts.row(key)
+  }
+
+  require every key: (Text, Int) {
+    before.events.row(key) is none or after.events.row(key) == before.events.row(key)
   }
 
   claim if before.objection_stands(id, subject, serial)

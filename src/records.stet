@@ -64,7 +64,17 @@ pub type Deed =
   | moved(from: Serial, to: Serial, reason: Reason)
 
 // `revision` is the one that was the latest, which gives this its place in the section's history.
-pub data Event { deed: Deed, revision: Int, writer_id: Text, at: Moment }
+pub data Event {
+  deed: Deed,
+  revision: Int,
+  writer_id: Text,
+  at: Moment,
+  reopening: Reopening? = none,
+}
+
+// A move gave `pumps` a wording that still had these objections. Each stands again for those that it
+// was given for, until a verdict comes after the first `verdict_count` in the manual.
+pub data Reopening { pumps: Pumps, objections: Map<Subject, VerdictKey>, verdict_count: Int }
 
 // ## Design changes
 

@@ -132,6 +132,14 @@ fn events_are_signed(before: State, after: State, tx: Tx) -> Bool {
   })
 }
 
+// With a higher count, engineers' answers would be ignored, and with a lower one the objection
+// would.
+fn reopenings_are_in_order(before: State, after: State) -> Bool {
+  after.events.all_changes(before.events, (_, _, event) => {
+    not (event?.reopening is some(it) and it.verdict_count != before.verdicts.size())
+  })
+}
+
 fn deeds_are_recorded(before: State, after: State) -> Bool {
   after.sections.all_changes(before.sections, (id, old_section, new_section) => {
     (some(earlier), some(section)) = (old_section, new_section) else return true

@@ -17,8 +17,8 @@ import ../share/part_labels { part_label }
 import ../share/pumps { Pumps, are_shared_out }
 import ../share/roles { Duty, Role }
 import ./records {
-  Change, Deed, Event, Note, Part, Revision, Section, SectionNumber, UserName, Verdict, VerdictKey,
-  Wording,
+  Change, Deed, Event, Note, Part, Reopening, Revision, Section, SectionNumber, UserName, Verdict,
+  VerdictKey, Wording,
 }
 import ./vouching { LastWord, Span }
 
@@ -164,6 +164,12 @@ pub State is saved_state.Stored {
     )
     proved require kept_moves
 
+    kept_answerable = tx.keeps_rule(
+      "an objection that's reopened stands until the next verdict",
+      reopenings_are_in_order(before, after),
+    )
+    proved require kept_answerable
+
     // From this, `wrong_until_answered` shows that only an engineer's verdict ends a warning.
     if not tx.skips_proof {
       proved require keeps_the_evidence(before, after, tx)
@@ -239,7 +245,13 @@ pub fn State.add_revision(
 }
 
 // Does the deed, and records it in the section's history.
-pub fn State.apply_deed(edit self, tx: Tx, id: Str, take deed: Deed) {
+pub fn State.apply_deed(
+  edit self,
+  tx: Tx,
+  id: Str,
+  take deed: Deed,
+  take reopening: Reopening? = none,
+) {
   var section = @sections.get(id) else panic("the caller has found this section")
   match deed {
     :retired(_) => section.is_retired = true
@@ -248,7 +260,7 @@ pub fn State.apply_deed(edit self, tx: Tx, id: Str, take deed: Deed) {
     :moved(from, to, _) => section.moved_to = @after_move(id, from, to)
   }
 
-  event = Event { deed, revision: section.revision, writer_id: tx.user_id, at: tx.now }
+  event = Event { deed, revision: section.revision, writer_id: tx.user_id, at: tx.now, reopening }
   @events.insert((id, @events.size()), event)
   @sections.put(id, section)
 }

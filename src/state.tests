@@ -377,6 +377,20 @@ test "a move needs a record with both of its serials" {
   expect broken == "a wording's first serial changes only by a recorded move"
 }
 
+test "a reopening comes after all the verdicts so far, and before the next" {
+  verdict_count = each(0..=2)
+  reopening = Reopening { pumps: late, objections: Map(), verdict_count }
+  broken = rule_broken(split_state(), "wren", :writer, db => {
+    db.apply_deed(tx_of("wren"), "s", :moved(100, 200, "Typo"), reopening: reopening)
+  })
+
+  if verdict_count == 1 {
+    expect broken is none
+  } else {
+    expect broken == "an objection that's reopened stands until the next verdict"
+  }
+}
+
 // ## Invariants
 
 test "a section's revision number names a revision that exists" {

@@ -1,0 +1,120 @@
+// What becomes of verdicts when a wording is moved. None reaches a pump that it wasn't given for.
+import server/scenarios
+import ./changes
+import ./helpers {
+  band_of, mistyped_works, move, needs_rewrite, overturned, reword, split_works, still_right,
+  to_do_count, vouch,
+}
+import ./main { play }
+import ./manual
+
+with scenarios
+
+test "a clearance doesn't stretch to the pumps that a wording gains" {
+  play(() => {
+    (works, eva) = split_works()
+    move(works.wren, works.section, 5000, 3000)
+    expect band_of(works)
+      == "Confirmed up to 2999 · Unchecked from 3000 to 4999 · Confirmed from 5000"
+    expect to_do_count(eva) == 1
+    if each(false, true) {
+      move(works.wren, works.section, 3000, 5000)
+    } else {
+      vouch(eva, works.section, [still_right(:original)], from: 3000)
+    }
+
+    expect band_of(works) == "Confirmed for every pump" and to_do_count(eva) == 0
+  })
+}
+
+test "pumps that get their old words back have those words' clearances, whatever came between" {
+  play(() => {
+    (works, eva) = mistyped_works()
+    vouch(eva, works.section, [still_right(:original), overturned(:change(1))], from: 500)
+    is_revised = each(false, true)
+    if is_revised {
+      reword(works.wren, works.section, "Tighten to 21 Nm.")
+      vouch(eva, works.section, [still_right(:original)])
+    }
+
+    move(works.wren, works.section, 500, 5000)
+    expect band_of(works)
+      == if is_revised {
+        "Confirmed up to 499 · Unchecked from 500 to 4999 · Confirmed from 5000"
+      } else {
+        "Confirmed for every pump"
+      }
+  })
+}
+
+test "an old clearance doesn't come back for words that have since been objected to" {
+  play(() => {
+    (works, eva) = mistyped_works()
+    vouch(eva, works.section, [needs_rewrite(:original, "It's 21 Nm.")])
+    move(works.wren, works.section, 500, 5000)
+    expect band_of(works) == "Wrong up to 499 · Unchecked from 500 to 4999 · Wrong from 5000"
+  })
+}
+
+test "a pump that's moved keeps its warning, until an engineer says why it's answered" {
+  play(() => {
+    (works, eva) = mistyped_works()
+    vouch(eva, works.section, [needs_rewrite(:original, "It's 36 Nm.")], from: 500)
+    move(works.wren, works.section, 500, 5000)
+    expect band_of(works) == "Confirmed up to 499 · Wrong from 500"
+    page = eva.send(Server.manual.for_pump(500)).pages[0]
+    expect page.objections.map(it => it.verdict?.note else "") == ["It's 36 Nm."]
+    expect eva.send(Server.manual.for_pump(499)).pages[0].objections.is_empty()
+    expect vouch(eva, works.section, [still_right(:original)]) fails e
+      and e.message == "Original design: add a note that says why."
+
+    // The answer is on revision 1, and the objection was on revision 2.
+    vouch(eva, works.section, [overturned(:original)])
+    expect band_of(works) == "Confirmed up to 4999 · Wrong from 5000"
+  })
+}
+
+test "an objection can be answered on a wording whose parts and first pump it has nothing to do with" {
+  play(() => {
+    (works, eva) = helpers.split_works()
+    change = helpers.log_change(works.eli, works.seal, 100)
+    vouch(eva, works.section, [needs_rewrite(:change(change), "It leaks.")], from: 5000)
+    works.eli.send(Server.changes.withdraw(change, "A typo"))
+    vouch(eva, works.section, [still_right(:original)])
+    move(works.wren, works.section, 5000, 4000)
+    expect band_of(works) == "Confirmed up to 3999 · Unchecked from 4000 to 4999 · Wrong from 5000"
+    vouch(eva, works.section, [still_right(:original), overturned(:change(change))], from: 4000)
+    expect band_of(works) == "Confirmed for every pump"
+  })
+}
+
+test "pumps that get back words which were wrong for them are warned again, until that's answered" {
+  play(() => {
+    (works, eva) = mistyped_works()
+    vouch(eva, works.section, [still_right(:original), overturned(:change(1))], from: 500)
+    if each(false, true) { move(works.wren, works.section, 500, 4000) }
+    move(works.wren, works.section, 4500, 6000)
+    warned = "Confirmed up to 4999 · Wrong from 5000 to 5999 · Confirmed from 6000"
+    expect band_of(works) == warned and to_do_count(works.wren) == 1
+    page = eva.send(Server.manual.for_pump(5000)).pages[0]
+    expect page.objections.map(it => it.verdict?.note else "") == ["It has no spring now."]
+
+    // Not even moving it back takes a warning off.
+    move(works.wren, works.section, 6000, 5000)
+    expect band_of(works) == warned and to_do_count(eva) == 1
+    vouch(eva, works.section, [overturned(:change(1))], from: 5000)
+    expect band_of(works) == "Confirmed for every pump"
+  })
+}
+
+test "an objection that both wordings have answered isn't reopened" {
+  play(() => {
+    (works, eva) = helpers.objected_works()
+    helpers.start_wording(works.wren, works.section, 6000, "Tighten to 35 Nm.")
+    vouch(eva, works.section, [overturned(:change(1))])
+    vouch(eva, works.section, [still_right(:original), overturned(:change(1))], from: 6000)
+    move(works.wren, works.section, 6000, 7000)
+    expect band_of(works)
+      == "Confirmed up to 5999 · Unchecked from 6000 to 6999 · Confirmed from 7000"
+  })
+}
