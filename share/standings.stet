@@ -2,6 +2,7 @@
 import ./bands { Band, Serial, Status, Stretch, last_serial }
 import ./checks { Check }
 import ./findings { Subject }
+import ./moves { Move }
 import ./pumps { Pumps }
 
 // `revision` is the latest of any wording. The wordings are in the order of their pumps.
@@ -11,6 +12,7 @@ pub data Standing {
   former_numbers: List<Text>,
   revision: Int,
   verdict_count: Int,
+  moves: List<Move>,
   is_mine: Bool,
   wordings: List<WordingStanding>,
 }

@@ -8,6 +8,7 @@ fn section_with(wordings: [(Serial, Serial, Status)]) -> Standing {
     former_numbers: [],
     revision: wordings.size,
     verdict_count: 0,
+    moves: [],
     is_mine: false,
     wordings: List.filled_by(wordings.size, i => {
       (first, first_serial, status) = wordings[i]

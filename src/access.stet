@@ -202,6 +202,14 @@ pub fn State.events_of(self, _user: User, section_id: Str) -> List<Event> {
   @events.all().under(section_id).values()
 }
 
+// Gives the oldest first.
+pub fn State.moves_of(self, section_id: Str) -> List<Move> {
+  @events.all()
+    .under(section_id)
+    .values()
+    .filter_map(it => if it.deed is :moved(from, to, _) { some(Move { from, to }) } else { none })
+}
+
 // ## Design changes
 
 pub fn State.all_changes(self, _user: User) -> List<(Int, Change)> { @changes.all().to_list() }

@@ -24,13 +24,14 @@ pub data LoggedChange {
 
 pub LoggedChange is fields.Fields
 
-// A wording that has the change among its checks. `status` is for this change alone. The id and the
-// revision are its section's.
+// A wording that has the change among its checks. `status` is for this change alone. The id, the
+// revision and the count of moves are its section's.
 pub data Involved {
   id: Text,
   pumps: Pumps,
   heading: Text,
   revision: Int,
+  move_count: Int,
   status: Status,
   objection: Objection?,
   is_mine: Bool,
@@ -79,6 +80,7 @@ fn involved_by_change(user: User, db: State) -> Map<Int, List<Involved>> {
           pumps: wording.pumps,
           heading: "{section.number} {wording.title}",
           revision: section.revision,
+          move_count: section.moves.size,
           status: check.status,
           objection: check.objection,
           is_mine: section.is_mine,

@@ -113,7 +113,14 @@ pub fn needs_rewrite(subject: Subject, note: Str) -> Answer {
 pub fn vouch(engineer: TestClient, id: Str, take answers: List<Answer>, from: Serial = 1) {
   seen = engineer.send(Server.history.of_section(id)).standing
   engineer.send(
-    Server.verdicts.check_in(id, from, seen.revision, Seen.of(seen.verdict_count), answers)
+    Server.verdicts.check_in(
+      id,
+      from,
+      seen.revision,
+      seen.moves.size,
+      Seen.of(seen.verdict_count),
+      answers,
+    )
   )
 }
 

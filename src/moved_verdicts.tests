@@ -1,4 +1,7 @@
 // What becomes of verdicts when a wording is moved. None reaches a pump that it wasn't given for.
+import calls { Seen }
+import tasks
+import test_tabs { css }
 import server/scenarios
 import ./changes
 import ./helpers {
@@ -7,6 +10,8 @@ import ./helpers {
 }
 import ./main { play }
 import ./manual
+import ./moves
+import ./verdicts
 
 with scenarios
 
@@ -116,5 +121,85 @@ test "an objection that both wordings have answered isn't reopened" {
     move(works.wren, works.section, 6000, 7000)
     expect band_of(works)
       == "Confirmed up to 5999 · Unchecked from 6000 to 6999 · Confirmed from 7000"
+  })
+}
+
+// ## Checking in
+
+test "after a move, the objection is for an engineer to answer on the second wording"
+    with test_tabs {
+  play(() => {
+    (works, eva) = mistyped_works()
+    move(works.wren, works.section, 500, 5000)
+    expect (to_do_count(works.wren), to_do_count(eva)) == (0, 1)
+    (address, link) = each(
+      (Text("/to-do"), "Check in on 4.2"),
+      (Text("/changes/1"), "Check in on 4.2 Replacing the seal"),
+      ("/sections/{works.section}", "Check in"),
+    )
+    tab = eva.open_tab(address)
+    tab.click("{link}: Pumps from 5000")
+    expect tab.texts(css(".manual-page p")) == ["Tighten to 35 Nm."]
+    expect tab.texts(css(".built-in h3")) == ["Built in by serial 5000"]
+    expect tab.texts(css(".built-in .check-heading small"))
+      == ["The parts as they were first built", "DC-1 · from serial 5000"]
+    tab.click("Original design: Still right")
+    tab.click("DC-1: Still right")
+    tab.type("Note on DC-1", "I tried it.")
+    tab.click("Save 2 verdicts")
+    expect tab.is_visible("Confirmed for every pump")
+    expect (to_do_count(works.wren), to_do_count(eva)) == (0, 0)
+  })
+}
+
+test "a check-in that's open during a move has to be read again, and keeps its notes"
+    with test_tabs {
+  play(() => {
+    (works, eva) = mistyped_works()
+    (before, after, revision) =
+      each(("Pumps 1 to 499", "Pumps 1 to 4999", 1), ("Pumps from 500", "Pumps from 5000", 2))
+    tab = eva.open_tab("/sections/{works.section}")
+    tab.click("Check in: {before}")
+    tab.click("Original design: Needs a rewrite")
+    tab.type("Note on Original design", "Too tight.")
+    move(works.wren, works.section, 500, 5000)
+    expect scenarios.becomes_true(15s, () => tab.is_disabled("Save 1 verdict"))
+    expect tab.has_text(css(".alert"), "was moved after you opened it")
+
+    tab.click("Read revision {revision} again")
+    expect tab.texts(css("hgroup b")) == [Text(after)] and tab.is_disabled("Save 0 verdicts")
+    tab.click("Original design: Needs a rewrite")
+    tab.click("Save 1 verdict")
+    expect band_of(works)
+      == if revision == 1 {
+        "Wrong for every pump"
+      } else {
+        "Confirmed up to 4999 · Wrong from 5000"
+      }
+  })
+}
+
+test "a verdict that races a move is for the pumps that were read, or is refused" {
+  play(() => {
+    (works, eva) = mistyped_works()
+    objecting = Server.verdicts.check_in(works.section, 1, 2, 0, Seen.of(2), [
+      needs_rewrite(:original, "No."),
+    ])
+    moving =
+      Server.moves.move(works.section, helpers.neighbors(eva, works.section, 500), 5000, "Typo")
+    simulate(only: [], () => {
+      saved = tasks.map_index(2, i => {
+        reply = if i == 0 { eva.post_call(objecting) } else { works.wren.post_call(moving) }
+        reply.status() < 300
+      })
+
+      expect saved[1]
+      expect band_of(works)
+        == if saved[0] {
+          "Wrong up to 499 · Unchecked from 500 to 4999 · Wrong from 5000"
+        } else {
+          "Confirmed up to 4999 · Wrong from 5000"
+        }
+    })
   })
 }

@@ -72,8 +72,8 @@ pub data Event {
   reopening: Reopening? = none,
 }
 
-// A move gave `pumps` a wording that still had these objections. Each stands again for those that it
-// was given for, until a verdict comes after the first `verdict_count` in the manual.
+// A move gave `pumps` a wording that still had these objections. Each stands again for those that
+// it was given for, until a verdict comes after the first `verdict_count` in the manual.
 pub data Reopening { pumps: Pumps, objections: Map<Subject, VerdictKey>, verdict_count: Int }
 
 // ## Design changes

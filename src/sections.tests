@@ -81,7 +81,7 @@ test "only a writer who has seen a section retires it, and then it takes no more
       and e.message == "This section has already been retired."
 
     late =
-      Server.verdicts.check_in(works.section, 1, 2, Seen.of(0), [helpers.still_right(:original)])
+      Server.verdicts.check_in(works.section, 1, 2, 0, Seen.of(0), [helpers.still_right(:original)])
     expect works.eli.send(late) fails e and e.message == "This section has been retired."
     expect reword(works.wren, works.section, "Hit it.") fails e and e.message.contains("retired")
   })

@@ -141,6 +141,7 @@ fn work_out(
     former_numbers: former_numbers(section, db.events_of(user, id)),
     revision: section.revision,
     verdict_count: db.verdict_count(user, id),
+    moves: db.moves_of(id),
     is_mine: state.is_writer_of(user.id, section),
     wordings: db.spans(user, id)
       .map(span => work_out_wording(user, db, changes, id, section, span, edges)),

@@ -10,7 +10,13 @@ pub type Job = check | rewrite | await_check | lend_a_hand
 pub data Pile { key job: Job, sections: List<Waiting> }
 
 // A section, with only the wordings and the checks that put it in its pile.
-pub data Waiting { key id: Text, number: Text, revision: Int, wordings: List<WordingStanding> }
+pub data Waiting {
+  key id: Text,
+  number: Text,
+  revision: Int,
+  move_count: Int,
+  wordings: List<WordingStanding>,
+}
 
 // Leaves out the piles that are empty.
 export query piles(user: User, db: State) -> List<Pile> {
@@ -47,6 +53,7 @@ fn pile(job: Job, all: [Standing], is_mine: Bool) -> Pile {
       id: section.id,
       number: section.number,
       revision: section.revision,
+      move_count: section.moves.size,
       wordings,
     })
   }

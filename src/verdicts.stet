@@ -11,9 +11,9 @@ import ./vouching { Checkpoint, Span }
 pub type Note = records.Note
 pub data Answer { subject: Subject, finding: Finding, note: Note }
 
-// The wording is the one that begins at `first_serial`, and `opened` is the section's latest
-// revision when the engineer read it. Verdicts are only ever added, so `verdict_count` tells
-// whether they've seen all of their colleagues'.
+// The wording is the one that begins at `first_serial`. `opened` is the section's latest revision
+// when the engineer read it, and it had then had `move_count` moves. Verdicts are only ever added,
+// so `verdict_count` tells whether they've seen all of their colleagues'.
 export mutation check_in(
   user: User,
   edit db: State,
@@ -21,10 +21,12 @@ export mutation check_in(
   id: Text,
   first_serial: Serial,
   opened: Int,
+  move_count: Int,
   verdict_count: Seen<Int>,
   answers: List<Answer>,
 ) {
   claim if succeeds { (old db).latest_revision(id) == opened }
+  claim if succeeds { (old db).moves_of(id).size == move_count }
 
   // Nobody answers an objection without saying why, however long ago it was made.
   claim if succeeds {
@@ -52,6 +54,13 @@ export mutation check_in(
   if section.revision != opened {
     fail calls.invalid(
       "This section was revised after you opened it, so nothing was saved. Read the new revision first."
+    )
+  }
+
+  // Otherwise the verdicts could be for pumps that the engineer never had in mind.
+  if db.moves_of(id).size != move_count {
+    fail calls.invalid(
+      "A wording of this section was moved after you opened it, so nothing was saved. Look at its new range first."
     )
   }
 

@@ -96,7 +96,7 @@ test "a verdict is refused if the section was revised after it was opened, even 
     reword(works.wren, works.section, "Tighten to 20 Nm.")
     for opened in [1, 2, 4] {
       late =
-        Server.verdicts.check_in(works.section, 1, opened, Seen.of(0), [still_right(:original)])
+        Server.verdicts.check_in(works.section, 1, opened, 0, Seen.of(0), [still_right(:original)])
       expect works.eli.send(late) fails e and e.message.contains("revised after you opened it")
     }
 
@@ -382,7 +382,7 @@ test "of two engineers who check in at once, one is asked to read the other's ve
     answers = [still_right(:original), needs_rewrite(:original, "It's 25 Nm.")]
     simulate(only: [], () => {
       saved = tasks.map_index(2, i => {
-        call = Server.verdicts.check_in(works.section, 1, 1, Seen.of(0), [copy answers[i]])
+        call = Server.verdicts.check_in(works.section, 1, 1, 0, Seen.of(0), [copy answers[i]])
         engineers[i].post_call(call).status() < 300
       })
 
@@ -396,7 +396,8 @@ test "of two engineers who check in at once, one is asked to read the other's ve
 test "a check-in that races a revision lands on the words that were read, or not at all" {
   play(() => {
     works = open_works()
-    checking = Server.verdicts.check_in(works.section, 1, 1, Seen.of(0), [still_right(:original)])
+    checking =
+      Server.verdicts.check_in(works.section, 1, 1, 0, Seen.of(0), [still_right(:original)])
     revising = Server.sections.revise(works.section, every_pump, helpers.rewording(works), "")
     simulate(only: [], () => {
       saved = tasks.map_index(2, i => {
@@ -416,7 +417,7 @@ test "a check-in is saved whole and once, even if the server crashes or its disk
   play(() => {
     works = open_works()
     change = log_change(works.eli, works.seal, 100)
-    call = Server.verdicts.check_in(works.section, 1, 1, Seen.of(0), [
+    call = Server.verdicts.check_in(works.section, 1, 1, 0, Seen.of(0), [
       still_right(:original),
       needs_rewrite(:change(change), "No."),
     ])

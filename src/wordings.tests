@@ -97,7 +97,8 @@ test "a change is checked on each wording whose pumps have it" {
 test "revising one wording keeps the other's clearances, but refuses an open check-in on it" {
   play(() => {
     (works, eva) = split_works()
-    opened = Server.verdicts.check_in(works.section, 5000, 2, Seen.of(4), [still_right(:original)])
+    opened =
+      Server.verdicts.check_in(works.section, 5000, 2, 0, Seen.of(4), [still_right(:original)])
     reword(works.wren, works.section, "Tighten to 21 Nm.")
     expect band_of(works) == "Unchecked up to 4999 · Confirmed from 5000"
     expect eva.send(opened) fails e and e.message.contains("revised after you opened it")
@@ -181,7 +182,8 @@ test "of two writers who start a wording at once, one is refused" {
 test "an answer that races a new wording is for all the pumps that were read, or for none" {
   play(() => {
     (works, eva) = objected_works()
-    answering = Server.verdicts.check_in(works.section, 1, 1, Seen.of(2), [overturned(:change(1))])
+    answering =
+      Server.verdicts.check_in(works.section, 1, 1, 0, Seen.of(2), [overturned(:change(1))])
     starting = Server.sections.revise(
       works.section,
       every_pump,

@@ -19,7 +19,7 @@ def fill(writer, engineer):
     for section in engineer.call("standing/all"):
         early = [check for check in section["wordings"][0]["batches"][0]["checks"] if check["first_serial"] < 5000]
         answers = [{"subject": check["subject"], "finding": "still_right", "note": ""} for check in early]
-        engineer.call("verdicts/check_in", id=section["id"], first_serial=1, opened=1, verdict_count=0, answers=answers)
+        engineer.call("verdicts/check_in", move_count=0, id=section["id"], first_serial=1, opened=1, verdict_count=0, answers=answers)
 
 
 def retire_a_wrong_section(writer, engineer):
@@ -32,7 +32,7 @@ def retire_a_wrong_section(writer, engineer):
         seen = engineer.call("history/of_section", id=section_id)["standing"]
         checks = seen["wordings"][0]["batches"][0]["checks"]
         answers = [{"subject": check["subject"], "finding": "needs_rewrite", "note": "x" * 500} for check in checks]
-        engineer.call("verdicts/check_in", id=section_id, first_serial=1, opened=revision, verdict_count=seen["verdict_count"], answers=answers)
+        engineer.call("verdicts/check_in", move_count=0, id=section_id, first_serial=1, opened=revision, verdict_count=seen["verdict_count"], answers=answers)
 
     object_to_everything(1)
     revise(writer, section_id, EVERY_PUMP, part_ids=parts[:1])
@@ -52,7 +52,7 @@ def split_the_last_section(writer, engineer):
     for wording in seen["wordings"][1:]:
         answers = [{"subject": check["subject"], "finding": "still_right", "note": ""} for check in wording["batches"][0]["checks"]]
         opened = {"first_serial": wording["pumps"]["first"], "opened": WORDINGS, "verdict_count": count}
-        engineer.call("verdicts/check_in", id=section_id, answers=answers, **opened)
+        engineer.call("verdicts/check_in", move_count=0, id=section_id, answers=answers, **opened)
         count += len(answers)
 
 

@@ -75,6 +75,7 @@ view InvolvedRow(wording: Involved, may_check: Bool) {
         class="button small"
         id={wording.id}
         revision={wording.revision}
+        move_count={wording.move_count}
         pumps={wording.pumps}
         label="Check in on {wording.heading}"
       >

@@ -14,6 +14,7 @@ pub view CheckInForm(
   section: Standing,
   wording: WordingStanding,
   opened: Int,
+  move_count: Int,
   earlier_verdicts: List<SignedVerdict>,
   edit notes: Map<Text, Text>,
 ) {
@@ -51,6 +52,7 @@ pub view CheckInForm(
         section.id,
         wording.pumps.first,
         opened,
+        move_count,
         @decision.seen,
         answers(),
       )
@@ -83,7 +85,10 @@ pub view CheckInForm(
     </WordingChecks>
     <footer>
       <button type="button" on.click={router.push("/sections/{section.id}")}>"Cancel"</button>
-      <button class="primary" disabled={@answered == 0 or section.revision != opened}>
+      <button
+        class="primary"
+        disabled={@answered == 0 or section.revision != opened or section.moves.size != move_count}
+      >
         "Save {@answered.with_noun("verdict", "verdicts")}"
       </button>
     </footer>

@@ -2,26 +2,29 @@
 import widgets/tabs
 import ../../share/bands { Serial }
 import ../../share/checks { SignedVerdict }
+import ../../share/moves { follow }
 import ../../src/history { SignedRevision }
 import ./check_in_form { CheckInForm }
 import ./layout { Shell }
 import ./revision_views { Differences, ManualPage }
 
-// The wording is the one that begins at `from`. The section's latest revision is in the address, so
-// that neither a live update nor a reload can put new words under verdicts that were chosen for the
-// old ones.
+// The wording is the one that began at `from`. The section's latest revision and its count of moves
+// are in the address, so that neither a live update nor a reload can put new words, or new pumps,
+// under verdicts that were chosen for the old ones.
 view CheckInScreen(
   id: Text,
   revision: Int = 1,
   from: Serial = 1,
+  moves: Int = 0,
 ) at "/sections/{id}/check" in Shell {
   live past = await Server.history.of_section(id)
   live section = @past.standing
-  live wording = @section.wording_for(from)
+  live first = follow(from, @section.moves, moves)
+  live wording = @section.wording_for(@first)
 
   // Verdicts that were chosen with no words to read would land on the next ones to be written.
-  live opened = if revision <= @section.revision {
-    @past.revisions.last_where(it => it.number <= revision and it.first_serial == from)
+  live opened = if revision <= @section.revision and moves <= @section.moves.size {
+    @past.revisions.last_where(it => it.number <= revision and it.begins_at == @first)
   } else {
     none
   }
@@ -32,7 +35,7 @@ view CheckInScreen(
   <title>"Check in on {@section.number}"</title>
   <header>
     <hgroup>
-      <h1>"Check in on {@section.heading(from)}"</h1>
+      <h1>"Check in on {@section.heading(@first)}"</h1>
       <p>
         <b>{@wording.pumps.label()}</b>
         " · Is revision {@opened?.number else revision} true of those that were built to each step in the design? Skip any that you can't speak for."
@@ -43,17 +46,19 @@ view CheckInScreen(
     <p class="alert warning">{why}</p>
     return
   }
-  if @section.revision != revision or @opened is none {
+  if @section.revision != revision or @section.moves.size != moves or @opened is none {
     <p class="alert warning" role="alert">
       <span>
-        if @opened is not none {
+        if @opened is not none and @section.revision == revision {
+          "A wording of this section was moved after you opened it, so look at this one's pumps again. "
+        } else if @opened is not none {
           "This section was revised after you opened it, so you can't vouch for these words. "
         } else if 1 <= revision <= @section.revision {
           "There's no such wording of this section. "
         } else {
           "There's no revision {revision} of this section. "
         }
-        <a href="/sections/{id}/check?revision={@section.revision}&from={@wording.pumps.first}">
+        <a href="/sections/{id}/check?revision={@section.revision}&from={@wording.pumps.first}&moves={@section.moves.size}">
           "Read revision {@wording.revision}"
           if @opened?.number == @wording.revision { " again" }
         </a>
@@ -64,17 +69,19 @@ view CheckInScreen(
   words = @opened else return
 
   // Only a verdict that was for these pumps is on words that this wording came from.
-  earlier =
-    @past.revisions.filter(it => it.number < words.number and not verdicts_for(from, it).is_empty())
+  earlier = @past.revisions.filter(
+    it => it.number < words.number and not verdicts_for(@first, it).is_empty()
+  )
 
-  <div class="side-by-side" key="{revision} {from}">
+  <div class="side-by-side" key="{revision} {from} {moves}">
     <Reading opened={words} last_checked={earlier.last()}/>
     <CheckInForm
       notes={edit @notes}
       section={@section}
       wording={@wording}
       opened={revision}
-      earlier_verdicts={earlier.flat_map(it => verdicts_for(from, it))}
+      move_count={moves}
+      earlier_verdicts={earlier.flat_map(it => verdicts_for(@first, it))}
     />
   </div>
 }

@@ -53,6 +53,7 @@ view SectionScreen(id: Text) at "/sections/{id}" in Shell {
             class="button primary"
             id={id}
             revision={@section.revision}
+            move_count={@section.moves.size}
             pumps={wording.pumps}
             label="Check in"
           >

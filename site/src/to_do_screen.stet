@@ -52,6 +52,7 @@ view ToDoEntry(section: Waiting, wording: WordingStanding, job: Job) {
             class="button small"
             id={section.id}
             revision={section.revision}
+            move_count={section.move_count}
             pumps={pumps}
             label="Check in on {section.number}"
           >

@@ -3,9 +3,17 @@
 import ../../share/pumps { Pumps, every_pump }
 
 // `revision` is the section's latest.
-pub view CheckInLink(id: Text, revision: Int, pumps: Pumps, label: Str, children: view(), ...a) {
+pub view CheckInLink(
+  id: Text,
+  revision: Int,
+  move_count: Int,
+  pumps: Pumps,
+  label: Str,
+  children: view(),
+  ...a,
+) {
   <a
-    href="/sections/{id}/check?revision={revision}&from={pumps.first}"
+    href="/sections/{id}/check?revision={revision}&from={pumps.first}&moves={move_count}"
     aria-label={with_range(label, pumps)}
     ...
   >
