@@ -1,6 +1,7 @@
 // The moves that a section's wordings have had. A form remembers how many there had been when it
 // was opened, and can then tell what has become of its wording.
 import ./bands { Serial }
+import ./pumps { Pumps }
 
 pub data Move { from: Serial, to: Serial }
 
@@ -12,4 +13,14 @@ pub fn follow(first_serial: Serial, all: [Move], seen: Int) -> Serial {
   }
 
   first
+}
+
+// Whether either end of the range has been moved since. If so, a wording that has the same range
+// now may be another one.
+pub fn has_shifted(range: Pumps, all: [Move], seen: Int) -> Bool {
+  for i, move in all {
+    if i >= seen and (move.from == range.first or move.from == range.last + 1) { return true }
+  }
+
+  false
 }

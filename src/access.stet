@@ -99,8 +99,18 @@ pub fn State.span_from(self, _user: User, section_id: Str, first_serial: Serial)
   fail calls.not_found("There's no such wording.")
 }
 
+// Gives the wording that had this range after `move_count` moves, unless its range has changed
+// since.
+pub fn State.unchanged_span(self, section_id: Str, opened: Pumps, move_count: Int) -> Span? {
+  claim if result is some(span) { span.pumps == opened and @is_span(section_id, span) }
+
+  span = try @span_at(section_id, opened.first)
+  if span.pumps != opened or has_shifted(opened, @moves_of(section_id), move_count) { return none }
+  span
+}
+
 // Finds the wording that a pump has.
-pub fn State.span_at(self, section_id: Str, serial: Serial) -> Span? {
+fn State.span_at(self, section_id: Str, serial: Serial) -> Span? {
   claim if result is some(span) { span.pumps.has(serial) and @is_span(section_id, span) }
 
   moved_to = @moved_to(section_id)

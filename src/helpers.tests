@@ -44,11 +44,12 @@ pub fn add_section(writer: TestClient, number: Str, title: Str, take part_ids: L
 
 // Opens the wording that has this pump, and saves it.
 pub fn rewrite(writer: TestClient, id: Str, pump: Serial, make_edit: fn(edit Rewrite)) {
-  pumps = writer.send(Server.history.of_section(id)).standing.wording_for(pump).pumps
-  seen = writer.send(Server.sections.details(id, pumps.first))
+  section = writer.send(Server.history.of_section(id)).standing
+  (pumps, move_count) = (section.wording_for(pump).pumps, section.moves.size)
+  seen = writer.send(Server.sections.details(id, pumps.first, move_count))
   var typed = copy seen
   make_edit(edit typed)
-  _ = writer.send(Server.sections.revise(id, pumps, Edit.of(seen, typed), ""))
+  _ = writer.send(Server.sections.revise(id, pumps, move_count, Edit.of(seen, typed), ""))
 }
 
 pub fn revise(writer: TestClient, id: Str, make_edit: fn(edit SectionDetails)) {
@@ -70,7 +71,11 @@ pub fn start_wording(writer: TestClient, id: Str, from: Serial, text: Str) {
 pub fn neighbors(person: TestClient, id: Str, pump: Serial) -> Neighbors {
   section = person.send(Server.history.of_section(id)).standing
   later = section.wording_for(pump).pumps
-  Neighbors { earlier: section.wording_for(max(1, later.first - 1)).pumps, later }
+  Neighbors {
+    earlier: section.wording_for(max(1, later.first - 1)).pumps,
+    later,
+    move_count: section.moves.size,
+  }
 }
 
 pub fn move(writer: TestClient, id: Str, pump: Serial, to: Serial, reason: Str = "Typo") {
@@ -83,7 +88,7 @@ pub fn describe_only(works: Works, part_id: Str) {
 
 // An edit to Wren's section that's ready to send, for a race.
 pub fn rewording(works: Works, new_from: Serial? = none) -> Edit<Rewrite> {
-  seen = works.wren.send(Server.sections.details(works.section, 1))
+  seen = works.wren.send(Server.sections.details(works.section, 1, 0))
   details = SectionDetails { ..seen.details, text: "Tighten to 200 Nm." }
   Edit.of(seen, Rewrite { details, new_from })
 }

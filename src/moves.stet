@@ -6,8 +6,9 @@ import ../share/pumps { Pumps }
 import ./records
 import ./state { permit, State }
 
-// The ranges that a wording and the one before it had, when the writer opened the form.
-pub data Neighbors { earlier: Pumps, later: Pumps }
+// The ranges that a wording and the one before it had, when the writer opened the form, and
+// how many moves the section had had.
+pub data Neighbors { earlier: Pumps, later: Pumps, move_count: Int }
 
 // Gives the later wording a new first serial.
 export mutation move(
@@ -29,8 +30,9 @@ export mutation move(
     fail calls.invalid("The first wording always begins at serial 1.")
   }
 
-  if db.span_at(id, from - 1)?.pumps != opened.earlier
-      or db.span_at(id, from)?.pumps != opened.later {
+  if opened.earlier.last != from - 1
+      or db.unchanged_span(id, opened.earlier, opened.move_count) is none
+      or db.unchanged_span(id, opened.later, opened.move_count) is none {
     fail calls.invalid(
       "This wording's range, or the one before it, changed after you opened the form, so nothing was moved. What you typed is still here."
     )

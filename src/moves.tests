@@ -136,10 +136,14 @@ test "a move is refused if either range has changed, but not if only words have"
     moving =
       Server.moves.move(works.section, neighbors(works.wren, works.section, 500), 5000, "Typo")
     (will, _) = invited("Will", :writer)
-    match each(0..4) {
+    match each(0..5) {
       0 => start_wording(will, works.section, 8000, "40 Nm")
       1 => start_wording(will, works.section, 100, "40 Nm")
       2 => helpers.move(will, works.section, 500, 600)
+      3 => {
+        helpers.move(will, works.section, 500, 600)
+        helpers.move(will, works.section, 600, 500)
+      }
       else => {
         reword(will, works.section, "40 Nm", pump: 500)
         works.wren.send(moving)
@@ -149,6 +153,57 @@ test "a move is refused if either range has changed, but not if only words have"
     }
 
     expect works.wren.send(moving) fails e and e.message.contains("changed after you opened")
+  })
+}
+
+// ## The editor
+
+test "a save is refused if the wording was moved while it was open, and what was typed is kept"
+    with test_tabs {
+  play(() => {
+    (works, _) = mistyped_works()
+    (range, saved) = each(
+      ("Pumps 1 to 499", ["50 Nm", "Tighten to 35 Nm."]),
+      ("Pumps from 500", ["Tighten to 20 Nm.", "50 Nm"]),
+    )
+    tab = invited("Will", :writer).0.open_tab("/sections/{works.section}")
+    tab.click("Revise: {range}")
+    tab.type("Text", "50 Nm")
+    helpers.move(works.wren, works.section, 500, 5000)
+    if each(false, true) { scenarios.wait(15s) }
+    if each(false, true) { tab.reload() }
+    for _ in 0..2 {
+      tab.click("Save the section")
+      expect tab.has_text(css("form"), "range changed after you opened it")
+      expect tab.value("Text") == "50 Nm"
+    }
+
+    expect works.eli.send(Server.standing.all())[0].revision == 2
+    scenarios.wait(15s)
+    tab.click(css(".moved a"))
+    tab.click("Save the section")
+    expect tab.texts(css(".manual-page p")) == saved.map(it => Text(it))
+    expect tab.texts(css(".wording h2")) == ["Pumps 1 to 4999", "Pumps from 5000"]
+  })
+}
+
+test "what's typed for a wording isn't saved on, or shown in, one that has taken its range"
+    with test_tabs {
+  play(() => {
+    (works, _) = mistyped_works()
+    tab = invited("Will", :writer).0.open_tab("/sections/{works.section}")
+    tab.click("Revise: Pumps from 500")
+    tab.type("Text", "50 Nm")
+    helpers.move(works.wren, works.section, 500, 200)
+    start_wording(works.wren, works.section, 500, "40 Nm")
+    scenarios.wait(15s)
+    tab.click("Save the section")
+    expect tab.has_text(css("form"), "range changed after you opened it")
+    for (range, text) in [("Pumps from 500", "40 Nm"), ("Pumps 200 to 499", "50 Nm")] {
+      tab.visit("/sections/{works.section}")
+      tab.click("Revise: {range}")
+      expect tab.value("Text") == text
+    }
   })
 }
 

@@ -3,6 +3,7 @@ import calls { Edit, Seen }
 import unicode
 import server/backend { Tx, User }
 import ../share/bands { Serial }
+import ../share/moves { follow }
 import ../share/pumps { Pumps }
 import ./records { Note, Wording }
 import ./state { permit, State }
@@ -20,9 +21,15 @@ pub data SectionDetails {
 // What the editor holds. With `new_from`, the words are for a new wording that begins there.
 pub data Rewrite { details: SectionDetails, new_from: Serial? = none }
 
-// Gives the wording that begins at `first_serial`.
-export query details(user: User, db: State, id: Text, first_serial: Serial) -> Rewrite {
-  details_of(user, db, id, first_serial)
+// Gives the wording that began at `first_serial`, when the section had had `move_count` moves.
+export query details(
+  user: User,
+  db: State,
+  id: Text,
+  first_serial: Serial,
+  move_count: Int,
+) -> Rewrite {
+  details_of(user, db, id, follow(first_serial, db.moves_of(id), move_count))
 }
 
 fn details_of(user: User, db: State, id: Str, first_serial: Serial) -> Rewrite {
@@ -39,13 +46,14 @@ export mutation add(user: User, edit db: State, edit tx: Tx, typed: SectionDetai
   id
 }
 
-// `opened` is the range that the wording had when the writer opened it.
+// `opened` is the range that the wording had when the writer opened it, after `move_count` moves.
 export mutation revise(
   user: User,
   edit db: State,
   edit tx: Tx,
   id: Text,
   opened: Pumps,
+  move_count: Int,
   change: Edit<Rewrite>,
   note: Note,
 ) -> Rewrite {
@@ -68,12 +76,9 @@ export mutation revise(
     fail calls.invalid("This section has been retired. Restore it first.")
   }
 
-  span = db.span_from(user, id, opened.first)
-  if span.pumps != opened {
-    fail calls.invalid(
-      "This wording's range changed after you opened it, so nothing was saved. What you typed is still here."
-    )
-  }
+  span = db.unchanged_span(id, opened, move_count) else fail calls.invalid(
+    "This wording's range changed after you opened it, so nothing was saved. What you typed is still here."
+  )
 
   typed = change.over(details_of(user, db, id, opened.first))
   write(user, edit db, tx, id, span, typed, note)

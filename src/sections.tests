@@ -55,15 +55,15 @@ test "engineers and readers can't add or revise a section" {
 test "a revision from a screen that's out of date doesn't overwrite another writer's" {
   play(() => {
     works = open_works()
-    seen = works.wren.send(Server.sections.details(works.section, 1))
+    seen = works.wren.send(Server.sections.details(works.section, 1, 0))
     reword(invited("Will", :writer).0, works.section, "Tighten to 25 Nm.")
     late = Edit.of(seen, Rewrite {
       details: SectionDetails { ..seen.details, text: "Tighten to 30 Nm." },
     })
 
-    expect works.wren.send(Server.sections.revise(works.section, every_pump, late, "")) fails e
+    expect works.wren.send(Server.sections.revise(works.section, every_pump, 0, late, "")) fails e
       and e.code == "changed_elsewhere"
-    expect works.wren.send(Server.sections.details(works.section, 1)).details.text
+    expect works.wren.send(Server.sections.details(works.section, 1, 0)).details.text
       == "Tighten to 25 Nm."
   })
 }

@@ -398,7 +398,7 @@ test "a check-in that races a revision lands on the words that were read, or not
     works = open_works()
     checking =
       Server.verdicts.check_in(works.section, 1, 1, 0, Seen.of(0), [still_right(:original)])
-    revising = Server.sections.revise(works.section, every_pump, helpers.rewording(works), "")
+    revising = Server.sections.revise(works.section, every_pump, 0, helpers.rewording(works), "")
     simulate(only: [], () => {
       saved = tasks.map_index(2, i => {
         reply = if i == 0 { works.eli.post_call(checking) } else { works.wren.post_call(revising) }

@@ -165,6 +165,7 @@ test "of two writers who start a wording at once, one is refused" {
       Server.sections.revise(
         works.section,
         every_pump,
+        0,
         helpers.rewording(works, new_from: from),
         "",
       )
@@ -187,6 +188,7 @@ test "an answer that races a new wording is for all the pumps that were read, or
     starting = Server.sections.revise(
       works.section,
       every_pump,
+      0,
       helpers.rewording(works, new_from: 6000),
       "",
     )

@@ -46,10 +46,10 @@ class Person:
             raise AssertionError(f"{path}: {refusal.code} {refusal.read()}") from None
 
 
-def revise(writer, section_id, pumps, new_from=None, **edits):
-    was = writer.call("sections/details", id=section_id, first_serial=pumps["first"])
+def revise(writer, section_id, pumps, new_from=None, move_count=0, **edits):
+    was = writer.call("sections/details", id=section_id, first_serial=pumps["first"], move_count=move_count)
     now = {"details": was["details"] | edits, "new_from": new_from}
-    writer.call("sections/revise", id=section_id, opened=pumps, change={"was": was, "now": now}, note="")
+    writer.call("sections/revise", id=section_id, opened=pumps, move_count=move_count, change={"was": was, "now": now}, note="")
 
 
 def mailed_code():

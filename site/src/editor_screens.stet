@@ -5,6 +5,7 @@ import editing { Draft }
 import router
 import ../../share/bands { Serial, last_serial }
 import ../../share/checks { Check, objections_for }
+import ../../share/moves { follow, has_shifted }
 import ../../share/pumps { Pumps }
 import ../../src/parts { ListedPart }
 import ../../src/sections { SectionDetails }
@@ -13,7 +14,7 @@ import ./layout { Field, Shell }
 import ./part_dialogs { NewPartDialog }
 import ./part_picker { PartPicker }
 import ./wording_links { ReviseLink }
-import ../../src/history
+import ../../src/history { SignedRevision }
 import ../../src/account
 
 view NewSectionScreen() at "/new-section" in Shell {
@@ -64,17 +65,21 @@ view NewSectionScreen() at "/new-section" in Shell {
   }
 }
 
-// `from` and `to` are the range that the wording had when it was opened.
+// `from` and `to` are the range that the wording had when it was opened, after `moves` moves.
 view ReviseScreen(
   id: Text,
   from: Serial = 1,
   to: Serial = last_serial,
+  moves: Int = 0,
 ) at "/sections/{id}/revise" in Shell {
   live me = await Server.account.me()
   live parts = await Server.parts.list()
-  live saved = await Server.sections.details(id, from)
+  live saved = await Server.sections.details(id, from, moves)
   live past = await Server.history.of_section(id)
-  live wording = @past.standing.wording_for(from)
+  live wording = @past.standing.wording_for(follow(from, @past.standing.moves, moves))
+  live name = draft_name(@past.revisions, @wording.pumps.first)
+  live is_range_as_opened = (@wording.pumps.first, @wording.pumps.last) == (from, to)
+    and not has_shifted(@wording.pumps, @past.standing.moves, moves)
   live objections = objections_for(@wording.pumps.last, @wording.checks())
   var draft = Draft.of(@saved)
   var is_adding_part = false
@@ -93,9 +98,9 @@ view ReviseScreen(
     <form
       class="card editor"
       edits={edit @draft}
-      key="{id} {from}"
+      key="{id} {@name}"
       on.submit={
-        await Server.sections.revise(id, opened_range(from, to), form)
+        await Server.sections.revise(id, opened_range(from, to), moves, form)
         router.push("/sections/{id}")
       }
     >
@@ -118,17 +123,22 @@ view ReviseScreen(
         }
         " Any objection stands until an engineer answers it."
       </p>
-      if @wording.pumps.last != to {
+      if not @is_range_as_opened {
         <p class="alert danger moved" role="alert">
           <span>
-            "This wording now ends at serial {@wording.pumps.last}, which isn't the range that you opened. "
-            <ReviseLink id={id} pumps={@wording.pumps} label="Carry on with its new range">
+            "This wording's range has changed. It's now “{@wording.pumps.label()}”. "
+            <ReviseLink
+              id={id}
+              move_count={@past.standing.moves.size}
+              pumps={@wording.pumps}
+              label="Carry on with its new range"
+            >
               "Carry on with its new range"
             </ReviseLink>
           </span>
         </p>
       }
-      <drafts.Autosave name="wording from {from}"/>
+      <drafts.Autosave name={@name}/>
       <footer>
         <button
           type="button"
@@ -157,6 +167,17 @@ view ReviseScreen(
       on.close={@is_adding_part = false}
     />
   }
+}
+
+// A draft has to stay with its wording through a move, so it's named for where that was started.
+// Another may have been started there earlier, and moved away.
+fn draft_name(revisions: [SignedRevision], begins_at: Serial) -> Text {
+  origin =
+    revisions.first_where(it => it.begins_at == begins_at) else panic("a wording has a revision")
+  name = "wording from {origin.first_serial}"
+  is_taken =
+    revisions.any(it => it.number < origin.number and it.first_serial == origin.first_serial)
+  if is_taken { "{name}, revision {origin.number}" } else { name }
 }
 
 // Only an address that was edited by hand has its ends the wrong way round.

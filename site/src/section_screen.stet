@@ -44,7 +44,13 @@ view SectionScreen(id: Text) at "/sections/{id}" in Shell {
       <header class="row">
         <hgroup><h2>{wording.pumps.label()}</h2><p>"Revision {wording.revision}"</p></hgroup>
         if @me.duties.has(:write) and not @past.is_retired {
-          <ReviseLink class="button" id={id} pumps={wording.pumps} label="Revise">
+          <ReviseLink
+            class="button"
+            id={id}
+            move_count={@section.moves.size}
+            pumps={wording.pumps}
+            label="Revise"
+          >
             <Icon name={icons.pencil}/>"Revise"
           </ReviseLink>
         }

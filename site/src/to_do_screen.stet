@@ -63,6 +63,7 @@ view ToDoEntry(section: Waiting, wording: WordingStanding, job: Job) {
           <ReviseLink
             class="button small"
             id={section.id}
+            move_count={section.move_count}
             pumps={pumps}
             label="Revise {section.number}"
           >

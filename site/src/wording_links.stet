@@ -21,9 +21,9 @@ pub view CheckInLink(
   </a>
 }
 
-pub view ReviseLink(id: Text, pumps: Pumps, label: Str, children: view(), ...a) {
+pub view ReviseLink(id: Text, move_count: Int, pumps: Pumps, label: Str, children: view(), ...a) {
   <a
-    href="/sections/{id}/revise?from={pumps.first}&to={pumps.last}"
+    href="/sections/{id}/revise?from={pumps.first}&to={pumps.last}&moves={move_count}"
     aria-label={with_range(label, pumps)}
     ...
   >
