@@ -1,7 +1,7 @@
 // Correcting where a wording begins.
 import calls { Seen }
 import tasks
-import test_tabs { css }
+import test_tabs { BrowserTab, css }
 import server/scenarios
 import ../share/bands { last_serial }
 import ./account { signed_in }
@@ -153,6 +153,102 @@ test "a move is refused if either range has changed, but not if only words have"
     }
 
     expect works.wren.send(moving) fails e and e.message.contains("changed after you opened")
+  })
+}
+
+// ## The form
+
+// Wren opens the form for the wording from 500, and fills it in.
+fn filled_form(works: Works) -> BrowserTab {
+  tab = works.wren.open_tab("/sections/{works.section}")
+  tab.click("Move first serial: Pumps from 500")
+  tab.type("New first serial", "5000")
+  tab.type("Reason", "Typo")
+  tab
+}
+
+test "only a writer is offered a move, for a later wording of a section that isn't retired"
+    with test_tabs {
+  play(() => {
+    (works, _) = mistyped_works()
+    (address, offers) = ("/sections/{works.section}", css(".wording button"))
+    for person in [copy works.eli, invited("Rae").0] {
+      expect person.open_tab(address).count(offers) == 0
+    }
+
+    tab = works.wren.open_tab(address)
+    expect tab.name_of(offers) == "Move first serial: Pumps from 500"
+    works.wren.send(Server.sections.retire(works.section, Seen.of(2), "Gone"))
+    tab.reload()
+    expect tab.count(offers) == 0
+  })
+}
+
+test "the form says why a move is refused, keeps what was typed, and then makes it" with test_tabs {
+  play(() => {
+    (works, _) = mistyped_works()
+    tab = filled_form(works)
+    for (serial, reason, why) in [
+      ("1", Text("Typo"), "Both wordings have to keep a pump"),
+      ("500", Text("Typo"), "already begins at 500"),
+      ("1000000000000", Text("Typo"), "Enter a serial number"),
+      ("5000", Text(" "), "Say why"),
+      ("5000", "x".repeat(301), "Say why"),
+    ] {
+      tab.type("New first serial", serial)
+      tab.type("Reason", reason)
+      tab.click("Move it")
+      expect tab.has_text(css("dialog .field-error"), why)
+      expect tab.value("New first serial") == serial and tab.value("Reason") == reason
+    }
+
+    expect deeds_of(works).is_empty()
+    tab.type("Reason", "Typo")
+    tab.set_network(each(:ok, :lost_reply(1)))
+    tab.click("Move it")
+    expect scenarios.becomes_true(1m, () => not tab.is_visible("Move it"))
+    expect tab.texts(css(".wording h2")) == ["Pumps 1 to 4999", "Pumps from 5000"]
+    expect deeds_of(works) == [:moved(500, 5000, "Typo")]
+  })
+}
+
+test "a move is refused if a range changes while its form is open, until the writer carries on"
+    with test_tabs {
+  play(() => {
+    (works, _) = mistyped_works()
+    tab = filled_form(works)
+    (will, _) = invited("Will", :writer)
+    is_moved = each(false, true)
+    if is_moved {
+      helpers.move(will, works.section, 500, 600)
+    } else {
+      start_wording(will, works.section, 8000, "40 Nm")
+    }
+
+    if each(false, true) { scenarios.wait(15s) }
+    for _ in 0..2 {
+      tab.click("Move it")
+      expect tab.has_text(css("dialog"), "changed after you opened the form")
+      expect (tab.value("New first serial"), tab.value("Reason")) == ("5000", "Typo")
+    }
+
+    expect texts_for(works, [4999]) == ["Tighten to 35 Nm."]
+    scenarios.wait(15s)
+    tab.click("Carry on with the new ranges")
+    tab.click("Move it")
+    expect deeds_of(works).last() == :moved(if is_moved { 600 } else { 500 }, 5000, "Typo")
+  })
+}
+
+test "a move is refused if the section is retired while its form is open" with test_tabs {
+  play(() => {
+    (works, _) = mistyped_works()
+    tab = filled_form(works)
+    works.wren.send(Server.sections.retire(works.section, Seen.of(2), "Gone"))
+    scenarios.wait(15s)
+    tab.click("Move it")
+    expect tab.has_text(css("dialog"), "has been retired")
+    expect (tab.value("New first serial"), tab.value("Reason")) == ("5000", "Typo")
   })
 }
 

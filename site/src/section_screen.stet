@@ -5,10 +5,12 @@ import router
 import widgets/dialog
 import ../../src/history
 import ../../src/sections
+import ../../share/bands { Serial }
 import ../../share/standings { Standing }
 import ./band_views { BandBar, Ruler, axis_for }
 import ./check_views { CheckRow, WordingChecks }
 import ./layout { Field, Shell }
+import ./move_dialog { MoveDialog }
 import ./revision_views { EventEntry, ManualPage, RevisionEntry }
 import ./wording_links { CheckInLink, ReviseLink }
 import ../../src/account
@@ -18,6 +20,7 @@ view SectionScreen(id: Text) at "/sections/{id}" in Shell {
   live past = await Server.history.of_section(id)
   live section = @past.standing
   live axis = axis_for([@section])
+  var moving_from: Serial? = none
 
   <title>{@section.heading()}</title>
   <header>
@@ -44,6 +47,14 @@ view SectionScreen(id: Text) at "/sections/{id}" in Shell {
       <header class="row">
         <hgroup><h2>{wording.pumps.label()}</h2><p>"Revision {wording.revision}"</p></hgroup>
         if @me.duties.has(:write) and not @past.is_retired {
+          if wording.pumps.first > 1 {
+            <button
+              aria-label="Move first serial: {wording.pumps.label()}"
+              on.click={@moving_from = wording.pumps.first}
+            >
+              <Icon name={icons.move_horizontal}/>"Move first serial"
+            </button>
+          }
           <ReviseLink
             class="button"
             id={id}
@@ -91,6 +102,9 @@ view SectionScreen(id: Text) at "/sections/{id}" in Shell {
       }
     </ol>
   </section>
+  if @moving_from is some(from) {
+    <MoveDialog key={from} section={@section} from={from} on.close={@moving_from = none}/>
+  }
 }
 
 view WriterButtons(section: Standing, is_retired: Bool) {
