@@ -1,6 +1,7 @@
 // The reasons behind a band: each step in the design, and the verdict that stands on it.
 import ./bands { Serial, Status }
 import ./findings { Finding, Subject }
+import ./pumps { Pumps }
 
 // One step in the design, and how a section stands against it.
 pub data Check {
@@ -10,11 +11,27 @@ pub data Check {
   summary: Text,
   status: Status,
   verdict: SignedVerdict?,
-  objection: Objection?,  // if that verdict asks for a rewrite
+  objection: Objection?,          // if that verdict asks for a rewrite
+  ranges: List<RangeCheck> = [],  // if this sums up a wording whose pumps differ
+}
+
+pub data RangeCheck { pumps: Pumps, status: Status, verdict: SignedVerdict?, objection: Objection? }
+
+// Adds the check of some later pumps to those that this sums up.
+pub fn Check.add_range(edit self, pumps: Pumps, check: Check) {
+  Check { status, verdict, objection, .. } = check
+  if check.gravity() > @gravity() { self = Check { ..check, ranges: @ranges } }
+  if @ranges.last() is some(before)
+      and before.pumps.last + 1 == pumps.first
+      and (before.status, before.verdict, before.objection) == (status, verdict, objection) {
+    @ranges[@ranges.size - 1].pumps.last = pumps.last
+  } else {
+    @ranges.push(RangeCheck { pumps, status, verdict, objection })
+  }
 }
 
 // An objection to the very words is the gravest, since it calls for a rewrite.
-pub fn Check.gravity(self) -> Int {
+fn Check.gravity(self) -> Int {
   match @status {
     :confirmed => 0
     :unchecked => 1

@@ -8,6 +8,13 @@ pub const every_pump = Pumps { first: 1, last: last_serial }
 
 pub fn Pumps.has(self, serial: Int) -> Bool { @first <= serial <= @last }
 
+// Gives those that have a change which begins at this serial.
+pub fn Pumps.from(self, serial: Serial) -> Pumps {
+  require serial <= @last
+
+  Pumps { first: max(@first, serial), last: @last }
+}
+
 // Whether a new wording can begin here, and leave this one some pumps.
 pub fn Pumps.may_split_at(self, serial: Int) -> Bool { @first < serial <= @last }
 

@@ -63,15 +63,20 @@ pub fn WordingStanding.part_labels(self) -> Text { @parts.map(part => part.label
 // Gives one check for each step in the design, which is the worst that any of the batches has.
 pub fn WordingStanding.checks(self) -> List<Check> {
   if @batches is [only] { return copy only.checks }
-  var worst = Map<Subject, Check>()
+  var rows = Map<Subject, Check>()
   for batch in @batches {
     for check in batch.checks {
-      if worst.get(check.subject) is some(rival) and rival.gravity() >= check.gravity() { continue }
-      worst[check.subject] = check
+      rows.get_or_insert(check.subject, check)
+        .add_range(batch.pumps.from(check.first_serial), check)
     }
   }
 
-  worst.values().sorted_by(it => (it.first_serial, if it.subject is :change(n) { n } else { 0 }))
+  var summed = rows.values()
+  for edit row in summed {
+    if row.ranges[0].pumps == @pumps.from(row.first_serial) { row.ranges.clear() }
+  }
+
+  summed.sorted_by(it => (it.first_serial, if it.subject is :change(number) { number } else { 0 }))
 }
 
 fn WordingStanding.stretches(self, low: Serial, high: Serial) -> List<Stretch> {

@@ -78,3 +78,10 @@ test "a wording has the worst of its batches' checks, in order, and each batch's
   expect wording.describe()
     == "Confirmed up to 4 · Unchecked from 5 to 9 · Confirmed from 10 to 14 · Wrong from 15 to 19 · Confirmed from 20 to 29"
 }
+
+test "a check lists its ranges only if the pumps that have its change differ" {
+  var wording = uneven_wording()
+  wording.batches[0].checks[0].status = :confirmed
+  expect wording.checks().map(check => check.ranges.map(it => it.pumps.label()).join(", "))
+    == ["", "Pumps 15 to 19", ""]
+}

@@ -69,6 +69,8 @@ fieldset[name=code] { display: contents }
 .built-in > h3 { margin: 0; font-size: .9rem; color: var(--muted-foreground) }
 .check-heading { display: flex; align-items: start; justify-content: space-between; gap: 1rem }
 .check-heading > .badge { flex: none }
+.check-range { display: grid; gap: .25rem }
+.check-range > small { font-weight: 600 }
 .verdict { padding-inline-start: .7rem; border-inline-start: 3px solid var(--border); overflow-wrap: anywhere }
 .verdict p { margin: 0; white-space: pre-line }
 .verdict.objection { border-color: var(--destructive) }

@@ -179,6 +179,34 @@ test "a check-in that's open during a move has to be read again, and keeps its n
   })
 }
 
+test "a row shows each range's own verdict, and a report only its pump's" with test_tabs {
+  play(() => {
+    (works, eva) = mistyped_works()
+    vouch(eva, works.section, [needs_rewrite(:original, "It's 36 Nm.")], from: 500)
+    move(works.wren, works.section, 500, 1000)
+    vouch(eva, works.section, [needs_rewrite(:original, "It's 37 Nm.")], from: 1000)
+    move(works.wren, works.section, 1000, 2000)
+    ranges: List<Text> = [
+      "Pumps 1 to 499: Cleared",
+      "Pumps 500 to 999: Rewrite needed",
+      "Pumps 1000 to 1999: Rewrite needed",
+    ]
+    tab = eva.open_tab("/sections/{works.section}")
+    expect tab.texts(css(".checks .badge"))
+      == ["Rewrite needed", "Rewrite needed", "Rewrite needed"]
+    expect tab.texts(css(".check-range > small")) == ranges
+    tab.visit("/to-do")
+    expect tab.texts(css(".check-range > small")) == ranges[1..]
+    tab.click("Check in on 4.2: Pumps 1 to 1999")
+    expect tab.texts(css(".check-range > small")) == ranges
+    expect tab.texts(css(".objection p")) == ["It's 36 Nm.", "It's 37 Nm."]
+    for (serial, notes) in [(499, ""), (999, "It's 36 Nm."), (1000, "It's 37 Nm.")] {
+      tab.visit("/pumps/{serial}")
+      expect tab.texts(css(".objection p")).join(" ") == notes
+    }
+  })
+}
+
 test "a verdict that races a move is for the pumps that were read, or is refused" {
   play(() => {
     (works, eva) = mistyped_works()

@@ -6,7 +6,7 @@ import ../../share/checks { Check, SignedVerdict }
 import ../../share/findings { Finding }
 import ../../share/standings { Standing, WordingStanding }
 import ../../src/verdicts { Answer, Note }
-import ./check_views { CheckHeading, VerdictNote, WordingChecks, remark_on }
+import ./check_views { CheckHeading, CheckVerdicts, VerdictNote, WordingChecks }
 
 // `earlier_verdicts` are those that the wording's pumps had on earlier revisions. Notes and
 // findings go by their check's label.
@@ -105,9 +105,8 @@ view AnswerRow(
 ) {
   <li>
     <CheckHeading check={check}/>
-    if check.verdict is some(verdict) {
-      <VerdictNote verdict={verdict} remark={remark_on(check)}/>
-    } else if earlier is some(verdict) {
+    <CheckVerdicts check={check}/>
+    if check.verdict is none and check.ranges.is_empty() and earlier is some(verdict) {
       <VerdictNote verdict={verdict} remark=" · “{verdict.finding.label}” on an earlier revision"/>
     }
     if check.objection?.is_change_dropped == true {

@@ -2,9 +2,9 @@
 import locale
 import widgets/relative_time { RelativeTime }
 import ../../share/bands { Status }
-import ../../share/checks { Check, SignedVerdict }
+import ../../share/checks { Check, Objection, SignedVerdict }
 import ../../share/standings { WordingStanding }
-import ./band_views { StatusBadge }
+import ./band_views { StatusBadge, tone_of }
 
 table verdict_label(status: Status) -> Str {
   :confirmed => "Cleared"
@@ -25,10 +25,29 @@ pub view CheckList(checks: List<Check>, is_for_paper: Bool = false) {
 pub view CheckRow(check: Check, is_for_paper: Bool = false) {
   <li>
     <CheckHeading check={check}/>
-    if check.verdict is some(verdict) {
-      <VerdictNote verdict={verdict} remark={remark_on(check)} is_for_paper={is_for_paper}/>
-    }
+    <CheckVerdicts check={check} is_for_paper={is_for_paper}/>
   </li>
+}
+
+// After a move, some of a wording's pumps may have had verdicts that others haven't.
+pub view CheckVerdicts(check: Check, is_for_paper: Bool = false) {
+  if check.ranges.is_empty() and check.verdict is some(verdict) {
+    <VerdictNote
+      verdict={verdict}
+      remark={remark_on(check.label, check.objection)}
+      is_for_paper={is_for_paper}
+    />
+  }
+  for range in check.ranges key range.pumps.first {
+    <div class="check-range">
+      <small class={tone_of(range.status)}>
+        "{range.pumps.label()}: {verdict_label(range.status)}"
+      </small>
+      if range.verdict is some(verdict) {
+        <VerdictNote verdict={verdict} remark={remark_on(check.label, range.objection)}/>
+      }
+    </div>
+  }
 }
 
 // A later wording's checks begin with a group of those that its first pump already has.
@@ -70,11 +89,11 @@ pub view CheckHeading(check: Check) {
 }
 
 // Says what has happened that might make a reader think that the objection no longer stands.
-pub fn remark_on(check: Check) -> Text {
-  objection = check.objection else return ""
+fn remark_on(label: Str, standing: Objection?) -> Text {
+  objection = standing else return ""
   var remark = ""
   if objection.is_revised_since { remark.add(" · The section has been revised since") }
-  if objection.is_change_withdrawn { remark.add(" · {check.label} was withdrawn") }
+  if objection.is_change_withdrawn { remark.add(" · {label} was withdrawn") }
   remark
 }
 
