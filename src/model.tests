@@ -32,6 +32,7 @@ type Step =
   | set_role(person: Person, role: Role)
   | revise(section: SectionIndex, pump: Pump, words: Words)
   | start(section: SectionIndex, pump: Pump, words: Words, from: Pump?)
+  | move(section: SectionIndex, wording: u8, to: Pump)
   | renumber(section: SectionIndex, has_letter: Bool)
   | set_retired(section: SectionIndex, is_retired: Bool)
   | log(part: PartIndex, first_serial: Pump)
@@ -47,7 +48,7 @@ data Words { part: PartIndex, other_part: PartIndex, is_reworded: Bool }
 data Turn { step: Step, choice: u8 }
 
 // ## The model
-// It calls the original design change 0.
+// It calls the original design change 0. Nothing begins after pump 4, so 5 stands for all the rest.
 
 data PlainChange { part: Int, first_serial: Int, withdrawn_by: Int? = none }
 
@@ -59,7 +60,8 @@ data PlainSection {
   // each one's first serial, and what it was written from
   revisions: List<(Int, Int?)> = [(1, none)],
   is_retired: Bool = false,
-  history: List<(Int, Deed)> = [],  // who did what
+  history: List<(Int, Deed)> = [],                      // who did what
+  objections: Map<(Int, Int), PlainObjection> = Map(),  // by the pump and the change
 }
 
 data PlainWording {
@@ -68,9 +70,12 @@ data PlainWording {
   last: Int = last_serial,
   text: Text = "Tighten to 20 Nm.",
   revision: Int = 1,
-  cleared: Set<Int> = Set(),
-  objections: Map<Int, Int> = Map(),  // from the change to the revision that was objected to
+  cleared: Set<(Int, Int)> = Set(),  // by the pump and the change
 }
+
+fn PlainWording.pumps(self) -> List<Int> { [1, 2, 3, 4, 5].filter(it => @first <= it <= @last) }
+
+data PlainObjection { revision: Int, given_for: List<Int> }
 
 fn PlainSection.wording_index(self, pump: Int) -> Int { @wordings.count(it => it.last < pump) }
 
@@ -91,34 +96,48 @@ fn Model.wording(self, index: Int, pump: Int) -> read PlainWording {
   @sections[index].wordings[@sections[index].wording_index(pump)]
 }
 
-// Gives the lines of the wording that this pump has.
-fn Model.lines(self, index: Int, pump: Int) -> List<Line> {
-  wording = @wording(index, pump)
+// Gives one pump's lines.
+fn Model.built_in(self, index: Int, pump: Int) -> List<Line> {
+  (section, wording) = (@sections[index], @wording(index, pump))
   var found: List<(Int, Int)> = [(1, 0)]
   for i, change in @changes {
-    if change.first_serial > wording.last { continue }
-    is_withdrawn = change.withdrawn_by is some(who) and not @sections[index].writers.has(who)
-    if (wording.parts.has(change.part) and not is_withdrawn) or wording.objections.has(i + 1) {
+    if change.first_serial > pump { continue }
+    is_withdrawn = change.withdrawn_by is some(who) and not section.writers.has(who)
+    if (wording.parts.has(change.part) and not is_withdrawn)
+        or section.objections.has((pump, i + 1)) {
       found.push((change.first_serial, i + 1))
     }
   }
 
   found.sorted().map(((first_serial, change)) => {
+    objection = section.objections.get((pump, change))
     var status = Status.unchecked
-    if wording.cleared.has(change) { status = :confirmed }
-    if wording.objections.has(change) { status = :wrong }
+    if wording.cleared.has((pump, change)) { status = :confirmed }
+    if objection is not none { status = :wrong }
     Line {
       change,
       first_serial,
       status,
-      is_revised_since: wording.objections.get(change) is some(it) and it < wording.revision,
+      is_revised_since: objection is some(it) and it.revision != wording.revision,
       is_withdrawn: change > 0 and @changes[change - 1].withdrawn_by is not none,
     }
   })
 }
 
-fn Model.built_in(self, index: Int, pump: Int) -> List<Line> {
-  @lines(index, pump).filter(it => it.first_serial <= pump)
+// Gives the lines of every pump that shares this one's wording.
+fn Model.all_lines(self, index: Int, pump: Int) -> List<Line> {
+  @wording(index, pump).pumps().flat_map(it => @built_in(index, it))
+}
+
+// Gives the worst of those for each change.
+fn Model.lines(self, index: Int, pump: Int) -> List<Line> {
+  var worst = List<Line>()
+  for line in @all_lines(index, pump)
+      .sorted_by(it => (it.first_serial, it.change, Int(it.status), it.is_revised_since)) {
+    if worst.last()?.change != line.change { worst.push(line) }
+  }
+
+  worst
 }
 
 fn Model.status(self, index: Int, pump: Int) -> Status {
@@ -194,6 +213,52 @@ fn PlainSection.written(self, who: Int, pump: Int, words: Words, from: Int?) -> 
   next
 }
 
+fn PlainSection.record(edit self, at: Int, answer: PlainAnswer) {
+  given_for = @wordings[at].pumps()
+  for pump in 1..=5 {
+    key = (pump, answer.change)
+    if answer.finding is :needs_rewrite {
+      _ = @wordings[at].cleared.swap_remove(key)
+      if given_for.has(pump) {
+        @objections[key] = PlainObjection { revision: @wordings[at].revision, given_for }
+      }
+    } else if given_for.has(pump) {
+      _ = @objections.swap_remove(key)
+      _ = @wordings[at].cleared.add(key)
+    }
+  }
+}
+
+// This picks any wording but the first, if there is one.
+fn PlainSection.pick_wording(self, choice: u8) -> Int {
+  if @wordings.size == 1 { 0 } else { 1 + Int(choice) % (@wordings.size - 1) }
+}
+
+// Returns none if the move is refused.
+fn PlainSection.moved(self, who: Int, at: Int, to: Int) -> PlainSection? {
+  from = @wordings[at].first
+  if at == 0 or to == from or not (@wordings[at - 1].first < to <= @wordings[at].last) {
+    return none
+  }
+
+  var next = copy self
+  next.wordings[at - 1].last = to - 1
+  next.wordings[at].first = to
+  next.history.push((who, :moved(from, to, "Typo")))
+  neighbor = if to > from { from - 1 } else { from }
+  for (pump, change), objection in @objections {
+    for passed in min(from, to)..max(from, to) {
+      if pump == neighbor
+          and objection.given_for.has(passed)
+          and not @objections.has((passed, change)) {
+        next.objections[(passed, change)] = objection
+      }
+    }
+  }
+
+  next
+}
+
 // Returns none if `who` has to be refused.
 fn Model.after(self, who: Int, step: Step) -> Model? {
   var next = copy self
@@ -206,6 +271,11 @@ fn Model.after(self, who: Int, step: Step) -> Model? {
     :start(index, pump, words, from) => {
       if not @is_writer(who) or @sections[index].is_retired { return none }
       next.sections[index] = try @sections[index].written(who, pump, words, from else pump)
+    }
+    :move(index, choice, to) => {
+      section = @sections[index]
+      if not @is_writer(who) or section.is_retired { return none }
+      next.sections[index] = try section.moved(who, section.pick_wording(choice), to)
     }
     :renumber(index, has_letter) => {
       edit section = next.sections[index]
@@ -245,17 +315,11 @@ fn Model.after(self, who: Int, step: Step) -> Model? {
       if not @is_engineer(who) or section.is_retired or section.writers.has(who) { return none }
       if @answers(step).is_empty() { return none }
       lines = @lines(index, pump)
-      edit wording = next.sections[index].wordings[section.wording_index(pump)]
       for answer in @answers(step) {
         line = try lines.first_where(it => it.change == answer.change)
         needs_note = answer.finding is :needs_rewrite or line.status is :wrong
         if needs_note and not answer.has_note { return none }
-        if answer.finding is :needs_rewrite {
-          wording.objections[answer.change] = wording.revision
-        } else {
-          _ = wording.objections.swap_remove(answer.change)
-          _ = wording.cleared.add(answer.change)
-        }
+        next.sections[index].record(section.wording_index(pump), answer)
       }
     }
   }
@@ -310,6 +374,15 @@ fn Firm.send(self, model: Model, who: Int, step: Step) {
     :set_role(person, role) => @admin.send(Server.people.set_role(@staff[person].1, role))
     :revise(index, pump, words) => @write(model, who, index, pump, words, none)
     :start(index, pump, words, from) => @write(model, who, index, pump, words, from else pump)
+    :move(index, choice, to) => {
+      section = model.sections[index]
+      helpers.move(
+        caller,
+        @section_ids[index],
+        section.wordings[section.pick_wording(choice)].first,
+        to,
+      )
+    }
     :renumber(index, has_letter) => {
       helpers.revise(caller, @section_ids[index], typed => {
         typed.number = number_for(index, has_letter)
@@ -369,6 +442,8 @@ fn Firm.compare_board(self, model: Model) {
       == section.wordings.map(it => (it.first, it.last, it.revision))
     for pump in 1..=5 {
       expect shown.status(pump) == model.status(index, pump)
+      expect shown.batch_for(pump).checks.filter(it => it.first_serial <= pump).map(it => it.status)
+        == model.built_in(index, pump).map(it => it.status)
       expect shown.wording_for(pump)
           .checks()
           .map(
@@ -409,6 +484,51 @@ test "the server accepts and refuses what the model does, and has the same board
         == model.listed().map(n => model.wording(n, pump).text)
     }
   })
+}
+
+// Moves only get interesting among many verdicts on one section, which the test above seldom has.
+type Shuffle =
+  | move(wording: u8, to: Pump)
+  | revise(pump: Pump, part: PartIndex)
+  | object(pump: Pump, line: u8)
+  | overturn(pump: Pump, objection: u8)
+  | clear_the_rest(pump: Pump)
+
+test "however wordings are moved among verdicts, the board is the model's, and no warning is lost" (
+  split_at: (Pump, Pump),
+  shuffles: [Shuffle; 40],
+) with scenarios {
+  set_time_limit(5m)
+  play(() => {
+    (firm, first) = open_firm()
+    var model = copy first
+    words = Words { part: 0, other_part: 0, is_reworded: true }
+    opening: List<Step> = [
+      :log(0, 2), :log(0, 3), :clear_the_rest(0, 1), :object(0, 1, 2),
+      :start(0, split_at.0, words, none), :start(0, split_at.1, words, none),
+    ]
+
+    for step in opening + shuffles.map(step_for) {
+      before = [1, 2, 3, 4, 5].map(pump => model.status(0, pump))
+      firm.play_turn(edit model, Turn { step, choice: 0 })
+      firm.compare_board(model)
+      if step is :move(_, _, _) {
+        for i, status in before {
+          expect status is not :wrong or model.status(0, i + 1) is :wrong
+        }
+      }
+    }
+  })
+}
+
+fn step_for(shuffle: Shuffle) -> Step {
+  match shuffle {
+    :move(wording, to) => :move(0, wording, to)
+    :revise(pump, part) => :revise(0, pump, Words { part, other_part: part, is_reworded: true })
+    :object(pump, line) => :object(0, pump, line)
+    :overturn(pump, objection) => :overturn(0, pump, objection, true)
+    :clear_the_rest(pump) => :clear_the_rest(0, pump)
+  }
 }
 
 // ## The screens
@@ -480,8 +600,8 @@ fn step_in_words(line: Line) -> Text {
 fn Model.jobs(self, who: Int, index: Int, pump: Int) -> List<Text> {
   var jobs = List<Text>()
   is_theirs = @sections[index].writers.has(who)
-  is_unchecked = @lines(index, pump).any(it => it.status is :unchecked)
-  objections = @lines(index, pump).filter(it => it.status is :wrong)
+  is_unchecked = @all_lines(index, pump).any(it => it.status is :unchecked)
+  objections = @all_lines(index, pump).filter(it => it.status is :wrong)
   if @is_engineer(who)
       and not is_theirs
       and (is_unchecked or objections.any(it => it.is_revised_since or it.is_withdrawn)) {
@@ -555,11 +675,18 @@ fn compare_check_ins(tab: BrowserTab, firm: Firm, model: Model, who: Int, pump: 
     section = model.sections[index]
     if not model.is_engineer(who) or section.writers.has(who) { continue }
     (id, from) = (firm.section_ids[index], model.wording(index, pump).first)
-    tab.visit("/sections/{id}/check?revision={section.revisions.size}&from={from}")
-    expect tab.count(css("form .objection"))
+    move_count = section.history.count(it => it.1 is :moved(_, _, _))
+    tab.visit(
+      "/sections/{id}/check?revision={section.revisions.size}&from={from}&moves={move_count}"
+    )
+    expect tab.count(css("form li:not(.built-in):has(.objection)"))
       == model.lines(index, pump).count(it => it.status is :wrong)
     expect tab.count(css(".built-in li"))
-      == if from == 1 { 0 } else { model.built_in(index, from).size }
+      == if from == 1 {
+        0
+      } else {
+        model.lines(index, from).count(it => it.first_serial <= from)
+      }
   }
 }
 
