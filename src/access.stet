@@ -289,9 +289,10 @@ pub fn State.edges(self, section_id: Str) -> Set<Int> {
     _ = edges.add(pumps.last + 1)
   }
 
-  for reopening in @reopenings(section_id) {
-    _ = edges.add(reopening.pumps.first)
-    _ = edges.add(reopening.pumps.last + 1)
+  for row in @events.all().under(section_id) {
+    pumps = row.read(it => it.reopening?.pumps) else continue
+    _ = edges.add(pumps.first)
+    _ = edges.add(pumps.last + 1)
   }
 
   edges
@@ -362,18 +363,26 @@ fn State.clearances(
 }
 
 // Gives the objections that stand for a pump, even over changes that only later pumps have.
-fn State.objections(self, section_id: Str, serial: Serial) -> Map<Subject, VerdictKey> {
+// Asking for `only` one subject is quicker.
+fn State.objections(
+  self,
+  section_id: Str,
+  serial: Serial,
+  only: Subject? = none,
+) -> Map<Subject, VerdictKey> {
   claim every subject: Subject {
-    result.has(subject) == @objection_stands(section_id, subject, serial)
+    if only is none or only == subject {
+      result.has(subject) == @objection_stands(section_id, subject, serial)
+    }
   }
 
   claim every subject, key in result {
     @is_objection((section_id, key.revision, key.order), subject)
   }
 
-  reopenings = @reopenings(section_id).filter(it => it.pumps.has(serial))
+  reopenings = @reopenings(section_id, serial)
   var found = Map<Subject, VerdictKey>()
-  for subject, (key, finding) in @last_verdicts(section_id, serial) {
+  for subject, (key, finding) in @last_verdicts(section_id, serial, only) {
     if finding is :needs_rewrite {
       found[subject] = key
     } else if @reopened(section_id, reopenings, subject, serial, key) is some(objection) {
@@ -407,8 +416,16 @@ fn State.reopened(
   none
 }
 
-fn State.reopenings(self, section_id: Str) -> List<Reopening> {
-  @events.all().under(section_id).values().filter_map(it => copy it.reopening)
+fn State.reopenings(self, section_id: Str, serial: Serial) -> List<Reopening> {
+  var found = List<Reopening>()
+  for row in @events.all().under(section_id) {
+    if row.read(it => it.reopening?.pumps.has(serial) == true)
+        and row.value().reopening is some(it) {
+      found.push(it)
+    }
+  }
+
+  found
 }
 
 // Gives what has to be reopened when `pumps` get the words of their `neighbor`. An answer that was
@@ -435,10 +452,14 @@ fn State.last_verdicts(
   self,
   section_id: Str,
   serial: Serial,
+  only: Subject?,
 ) -> Map<Subject, (VerdictKey, Finding)> {
   var found = Map<Subject, (VerdictKey, Finding)>()
   for row in @verdicts.all().under(section_id) {
-    if not row.read(it => it.pumps.has(serial)) { continue }
+    if not row.read(it => it.pumps.has(serial) and (only is none or only == it.subject)) {
+      continue
+    }
+
     (subject, finding) = row.read(it => (it.subject, it.finding))
     key = VerdictKey { revision: row.key().1, order: row.key().2 }
     if found.get(subject) is some((rival, _))

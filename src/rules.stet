@@ -106,8 +106,10 @@ fn State.has_objection(self, section_id: Str, subject: Subject, pumps: Pumps) ->
     pumps.has(serial) and @objection_stands(section_id, subject, serial)
   }
 
-  @batches(section_id, pumps, @edges(section_id))
-    .any(batch => @objections(section_id, batch.first).has(subject))
+  // This runs for each verdict of a check-in, and the first pump nearly always settles it.
+  @objections(section_id, pumps.first, only: subject).has(subject)
+    or @batches(section_id, pumps, @edges(section_id))
+      .any(batch => @objections(section_id, batch.first, only: subject).has(subject))
 }
 
 // The verdict with the highest order is the one that stands, so one with a low one would be
