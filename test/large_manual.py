@@ -2,9 +2,9 @@
 """Fills the built server with a large manual, and reads its board back after a restart."""
 import time
 
-from built_server import EVERY_PUMP, is_up, revise, sign_in, start, wait_for
+from built_server import EVERY_PUMP, is_up, move, revise, sign_in, start, wait_for
 
-PARTS, SECTIONS, CHANGES, WORDINGS = 200, 150, 1000, 200
+PARTS, SECTIONS, CHANGES, WORDINGS, MOVES = 200, 150, 1000, 200, 100
 
 
 def fill(writer, engineer):
@@ -56,6 +56,18 @@ def split_the_last_section(writer, engineer):
         count += len(answers)
 
 
+def move_a_wording(writer, engineer):
+    """The first section's second wording creeps later, and is objected to before each move."""
+    section_id = engineer.call("standing/all")[0]["id"]
+    revise(writer, section_id, EVERY_PUMP, new_from=30_000, text="Other words")
+    for n in range(MOVES):
+        seen = engineer.call("history/of_section", id=section_id)["standing"]
+        answers = [{"subject": "original", "finding": "needs_rewrite", "note": str(n)}]
+        opened = {"first_serial": 30_000 + n, "opened": 2, "move_count": n, "verdict_count": seen["verdict_count"]}
+        engineer.call("verdicts/check_in", id=section_id, answers=answers, **opened)
+        move(writer, section_id, 1, 30_001 + n, "泵" * 300)
+
+
 def check(engineer):
     # Serial 5000 is where part 0 changes for the third time, and each later part follows by 10.
     doubts = [section["wordings"][0]["batches"][0]["band"]["unconfirmed_from"] for section in engineer.call("standing/all")]
@@ -67,6 +79,8 @@ def check(engineer):
     assert [check["status"] for check in retired["wordings"][0]["batches"][0]["checks"]] == ["wrong"] * (CHANGES + 1)
     pages = engineer.call("manual/for_pump", serial=20_100)["pages"]
     assert [page["text"][:3] for page in pages] == ["泵泵泵"] * (SECTIONS - 1) + ["100"]
+    moved = engineer.call("manual/for_pump", serial=30_042)["pages"][0]
+    assert (moved["revision"], [it["verdict"]["note"] for it in moved["objections"]]) == (1, ["42"]), moved
     split = engineer.call("standing/all")[-1]
     assert [it["band"] for wording in split["wordings"][1:] for it in wording["batches"]] == [{}] * (WORDINGS - 1)
     queries = dict.fromkeys(["standing/all", "to_do/count", "to_do/piles", "change_log/list", "parts/with_uses"], {})
@@ -84,6 +98,7 @@ try:
     fill(writer, engineer)
     retire_a_wrong_section(writer, engineer)
     split_the_last_section(writer, engineer)
+    move_a_wording(writer, engineer)
     server.kill()
     server.wait()
     server = start()
