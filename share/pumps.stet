@@ -34,8 +34,24 @@ pub fn Pumps.cut_at(self, serials: Set<Int>) -> List<Pumps> {
 
   var pieces = List<Pumps>(), rest = copy self
   loop {
+    invariant @first <= rest.first and rest.last == @last
+    invariant every pump: Serial {
+      (@first <= pump < rest.first) == any piece in pieces { piece.has(pump) }
+    }
+
+    invariant every i in 0..pieces.size {
+      pieces[i].last < rest.first and every j in 0..i { pieces[j].last < pieces[i].first }
+    }
+
+    invariant every piece in pieces {
+      every serial in serials { not piece.may_split_at(serial) }
+    }
+
     var last = rest.last
     for serial in serials {
+      invariant rest.first <= last <= rest.last
+      invariant every other in serials { _rest.has(other) or not (rest.first < other <= last) }
+
       if rest.first < serial <= last { last = serial - 1 }
     }
 

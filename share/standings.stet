@@ -52,7 +52,11 @@ pub fn Standing.batch_for(self, serial: Serial) -> read Batch {
   @wording_for(serial).batch_for(serial)
 }
 
-pub fn Standing.status(self, serial: Serial) -> Status { @batch_for(serial).band.at(serial) }
+pub fn Standing.status(self, serial: Serial) -> Status {
+  claim any wording in @wordings { wording.gives(serial, result) }
+
+  @batch_for(serial).band.at(serial)
+}
 
 pub fn Standing.heading(self, serial: Serial = last_serial) -> Text {
   "{@number} {@wording_for(serial).title}"
@@ -79,7 +83,18 @@ pub fn WordingStanding.checks(self) -> List<Check> {
   summed.sorted_by(it => (it.first_serial, if it.subject is :change(number) { number } else { 0 }))
 }
 
+pub spec fn WordingStanding.gives(self, serial: Serial, status: Status) -> Bool {
+  any batch in @batches { batch.pumps.has(serial) and batch.band.at(serial) == status }
+}
+
 fn WordingStanding.stretches(self, low: Serial, high: Serial) -> List<Stretch> {
+  claim every run in result { run.first <= run.last }
+  claim every serial: Serial {
+    every status: Status {
+      bands.colors(result, serial, status) == (low <= serial <= high and @gives(serial, status))
+    }
+  }
+
   @batches.flat_map(it => it.band.stretches(max(low, it.pumps.first), min(high, it.pumps.last)))
 }
 
@@ -93,11 +108,7 @@ pub fn Standing.stretches(self, low: Serial, high: Serial) -> List<Stretch> {
   claim every serial: Serial {
     every status: Status {
       bands.colors(result, serial, status)
-        == (low <= serial <= high and any wording in @wordings {
-          any batch in wording.batches {
-            batch.pumps.has(serial) and batch.band.at(serial) == status
-          }
-        })
+        == (low <= serial <= high and any wording in @wordings { wording.gives(serial, status) })
     }
   }
 

@@ -165,6 +165,16 @@ fn State.after_move(self, section_id: Str, from: Serial, to: Serial) -> Map<Int,
   before = @moved_to(section_id)
   var after = copy before
   for row in @revisions.all().under(section_id) {
+    invariant every number: Int {
+      is_done = not _rest.rows_left().has((Text(section_id), number))
+      after.get(number)
+        == if is_done and @begins_at(section_id, number) == from {
+          some(to)
+        } else {
+          before.get(number)
+        }
+    }
+
     revision = row.key().1
     if (before.get(revision) else row.read(it => it.first_serial)) == from { after[revision] = to }
   }
@@ -284,12 +294,28 @@ pub fn State.edges(self, section_id: Str) -> Set<Int> {
 
   var edges = Set<Int>()
   for row in @verdicts.all().under(section_id) {
+    invariant every key: (Text, Int, Int) {
+      if key.0 == section_id and @verdicts.row(key) is some(it) and not _rest.rows_left().has(key) {
+        edges.has(it.pumps.first) and edges.has(it.pumps.last + 1)
+      }
+    }
+
     pumps = row.read(it => it.pumps)
     _ = edges.add(pumps.first)
     _ = edges.add(pumps.last + 1)
   }
 
+  spec of_verdicts = edges
   for row in @events.all().under(section_id) {
+    invariant every edge in of_verdicts { edges.has(edge) }
+    invariant every key: (Text, Int) {
+      if key.0 == section_id
+          and @events.row(key)?.reopening is some(it)
+          and not _rest.rows_left().has(key) {
+        edges.has(it.pumps.first) and edges.has(it.pumps.last + 1)
+      }
+    }
+
     pumps = row.read(it => it.reopening?.pumps) else continue
     _ = edges.add(pumps.first)
     _ = edges.add(pumps.last + 1)
@@ -327,7 +353,17 @@ pub fn State.last_words(
   }
 
   var found = @clearances(section_id, revision, serial)
-  for subject, key in @objections(section_id, serial) {
+  spec cleared = found
+  objections = @objections(section_id, serial)
+  for subject, key in objections {
+    invariant every other: Subject {
+      if objections.has(other) and not _rest.has(other) {
+        vouching.is_objected_to(other, found)
+      } else {
+        found.get(other) == cleared.get(other)
+      }
+    }
+
     found[subject] = LastWord { verdict: @verdict(section_id, key), revision: key.revision }
   }
 
@@ -351,7 +387,52 @@ fn State.clearances(
   // Going from the newest saves copying those that have been superseded.
   var found = Map<Subject, LastWord>(), doubted = Set<Subject>()
   for row in @verdicts.all().under((section_id, revision)).reversed() {
+    invariant every _, last in found {
+      last.revision == revision and last.verdict.finding is :still_right
+    }
+
+    invariant every step: Subject {
+      doubted.has(step) == any order: Int {
+        @is_objection((section_id, revision, order), step)
+          and not _rest.rows_left().has((Text(section_id), revision, order))
+      }
+    }
+
+    invariant every step: Subject {
+      found.has(step) == any order: Int {
+        @clears((section_id, revision, order), step, serial)
+          and not _rest.rows_left().has((Text(section_id), revision, order))
+      }
+    }
+
+    invariant every passed: Int {
+      every order: Int {
+        if @verdicts.row((section_id, revision, passed)) is not none
+            and not _rest.rows_left().has((Text(section_id), revision, passed))
+            and _rest.rows_left().has((Text(section_id), revision, order)) {
+          order < passed
+        }
+      }
+    }
+
     (subject, finding, pumps) = row.read(it => (it.subject, it.finding, it.pumps))
+
+    // The walk has passed just the later verdicts on this revision.
+    prove row.key().0 == section_id and row.key().1 == revision
+    prove every order: Int {
+      if @verdicts.row((section_id, revision, order)) is not none {
+        _rest.rows_left().has((Text(section_id), revision, order)) == (order < row.key().2)
+      }
+    }
+
+    prove every step: Subject {
+      @clears(row.key(), step, serial)
+        == (step == subject
+          and finding is :still_right
+          and pumps.has(serial)
+          and not doubted.has(subject))
+    }
+
     if finding is :needs_rewrite {
       _ = doubted.add(subject)
     } else if pumps.has(serial) and not doubted.has(subject) and not found.has(subject) {
@@ -382,7 +463,19 @@ fn State.objections(
 
   reopenings = @reopenings(section_id, serial)
   var found = Map<Subject, VerdictKey>()
-  for subject, (key, finding) in @last_verdicts(section_id, serial, only) {
+  last_verdicts = @last_verdicts(section_id, serial, only)
+  for subject, (key, finding) in last_verdicts {
+    invariant every step: Subject {
+      found.has(step)
+        == (last_verdicts.has(step)
+          and not _rest.has(step)
+          and @objection_stands(section_id, step, serial))
+    }
+
+    invariant every step, held in found {
+      @is_objection((section_id, held.revision, held.order), step)
+    }
+
     if finding is :needs_rewrite {
       found[subject] = key
     } else if @reopened(section_id, reopenings, subject, serial, key) is some(objection) {
@@ -402,7 +495,29 @@ fn State.reopened(
   serial: Serial,
   last: VerdictKey,
 ) -> VerdictKey? {
-  for reopening in reopenings {
+  proved require @are_reopenings_for(section_id, serial, reopenings)
+  proved require @is_last_word((section_id, last.revision, last.order), subject, serial)
+  claim if result is some(key) {
+    @is_objection((section_id, key.revision, key.order), subject)
+      and @is_reopened((section_id, key.revision, key.order), subject, serial)
+  }
+
+  claim if result is none {
+    every key: (Text, Int, Int) {
+      not (key.0 == section_id
+        and @is_objection(key, subject)
+        and @is_reopened(key, subject, serial))
+    }
+  }
+
+  for at, reopening in reopenings {
+    invariant every done in reopenings[..at] {
+      if done.verdict_count > last.order and done.objections.get(subject) is some(key) {
+        not (@is_objection((section_id, key.revision, key.order), subject)
+          and @speaks_on((section_id, key.revision, key.order), subject, serial))
+      }
+    }
+
     if reopening.verdict_count > last.order
         and reopening.objections.get(subject) is some(key)
         and @verdicts.get((section_id, key.revision, key.order)) is some(it)
@@ -416,11 +531,41 @@ fn State.reopened(
   none
 }
 
+spec fn State.are_reopenings_for(self, id: Text, serial: Serial, reopenings: [Reopening]) -> Bool {
+  has_no_others = every it in reopenings {
+    it.pumps.has(serial)
+      and any order: Int { identical(@events.row((id, order))?.reopening, some(it)) }
+  }
+
+  has_no_others and every order: Int {
+    if @events.row((id, order))?.reopening is some(it) and it.pumps.has(serial) {
+      any known in reopenings { identical(known, it) }
+    }
+  }
+}
+
 fn State.reopenings(self, section_id: Str, serial: Serial) -> List<Reopening> {
+  claim @are_reopenings_for(section_id, serial, result)
+
   var found = List<Reopening>()
   for row in @events.all().under(section_id) {
+    invariant every known in found {
+      known.pumps.has(serial) and any order: Int {
+        identical(@events.row((section_id, order))?.reopening, some(known))
+      }
+    }
+
+    invariant every key: (Text, Int) {
+      if key.0 == section_id
+          and @events.row(key)?.reopening is some(saved)
+          and saved.pumps.has(serial) {
+        (any known in found { identical(known, saved) }) or _rest.rows_left().has(key)
+      }
+    }
+
     if row.read(it => it.reopening?.pumps.has(serial) == true)
         and row.value().reopening is some(it) {
+      prove identical(@events.row((section_id, row.key().1))?.reopening, some(it))
       found.push(it)
     }
   }
@@ -431,6 +576,8 @@ fn State.reopenings(self, section_id: Str, serial: Serial) -> List<Reopening> {
 // Gives what has to be reopened when `pumps` get the words of their `neighbor`. An answer that was
 // given on other words says nothing for these.
 pub fn State.reopening(self, section_id: Str, pumps: Pumps, neighbor: Serial) -> Reopening? {
+  claim if result is some(it) { it.pumps == pumps and it.verdict_count == @verdicts.size() }
+
   batches = @batches(section_id, pumps, @edges(section_id))
   held = batches.map(batch => (copy batch, @objections(section_id, batch.first)))
   objections = @objections(section_id, neighbor).filter((subject, key) => {
@@ -454,8 +601,40 @@ fn State.last_verdicts(
   serial: Serial,
   only: Subject?,
 ) -> Map<Subject, (VerdictKey, Finding)> {
+  claim every subject, (key, finding) in result {
+    @is_last_word((section_id, key.revision, key.order), subject, serial)
+      and @verdicts.row((section_id, key.revision, key.order))?.finding == finding
+  }
+
+  claim every key: (Text, Int, Int) {
+    every subject: Subject {
+      if key.0 == section_id
+          and @speaks_on(key, subject, serial)
+          and (only is none or only == subject) {
+        result.has(subject)
+      }
+    }
+  }
+
   var found = Map<Subject, (VerdictKey, Finding)>()
   for row in @verdicts.all().under(section_id) {
+    invariant every step, (best, said) in found {
+      (only is none or only == step)
+        and @speaks_on((section_id, best.revision, best.order), step, serial)
+        and @verdicts.row((section_id, best.revision, best.order))?.finding == said
+    }
+
+    invariant every other: (Text, Int, Int) {
+      if other.0 == section_id
+          and @verdicts.row(other) is some(it)
+          and it.pumps.has(serial)
+          and (only is none or only == it.subject)
+          and not _rest.rows_left().has(other) {
+        found.get(it.subject) is some((best, _))
+          and (other.2, other.1) <= (best.order, best.revision)
+      }
+    }
+
     if not row.read(it => it.pumps.has(serial) and (only is none or only == it.subject)) {
       continue
     }

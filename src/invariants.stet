@@ -20,9 +20,11 @@ fn first_wordings_begin_at_one(before: State, after: State) -> Bool {
   after.revisions.all_changes(before.revisions, ((_, number), _, revision) => {
     number != 1 or revision?.first_serial == 1
   })
-    and after.sections.all_changes(before.sections, (_, _, section) => {
-      not (section is some(it) and it.moved_to.has(1))
-    })
+    and after.sections.all_new_values(
+      before.sections,
+      it => it.moved_to.has(1),
+      is_moved => not is_moved,
+    )
 }
 
 // The next change's number comes from the size of the log, so after a gap it would be taken.

@@ -63,6 +63,10 @@ fn page_for(user: User, db: State, section: Standing, serial: Serial) -> Page {
 
   wording = section.wording_for(serial)
   batch = wording.batch_for(serial)
+  prove standing.is_true_of(wording, section.id, db)
+  prove standing.is_true_batch(batch, section.id, db)
+  prove batch.band.at(serial) == db.status_for(section.id, serial)
+  prove standing.are_true_checks(batch.checks, section.id, db, serial)
   Page {
     id: section.id,
     number: section.number,

@@ -2,9 +2,11 @@
 import calls
 import server/backend { Tx, User }
 import ../share/bands { Serial }
+import ../share/findings { Subject }
 import ../share/pumps { Pumps }
 import ./records
 import ./state { permit, State }
+import ./vouching { Span }
 
 // The ranges that a wording and the one before it had, when the writer opened the form, and
 // how many moves the section had had.
@@ -20,6 +22,40 @@ export mutation move(
   to: Serial,
   reason: records.Reason,
 ) {
+  // The two wordings still had the ranges that were opened, and they now meet at `to`, each with
+  // the revision that it had. So the pumps in between have the words from the other side.
+  claim if succeeds {
+    any earlier: Int {
+      (old db).is_span(id, Span { revision: earlier, pumps: opened.earlier })
+        and every serial: Serial {
+          db.shows(id, earlier, serial) == (opened.earlier.first <= serial < to)
+        }
+    }
+  }
+
+  claim if succeeds {
+    any later: Int {
+      (old db).is_span(id, Span { revision: later, pumps: opened.later }) and every serial: Serial {
+        db.shows(id, later, serial) == (to <= serial <= opened.later.last)
+      }
+    }
+  }
+
+  claim if succeeds {
+    opened.earlier.first < to <= opened.later.last and to != opened.later.first
+  }
+
+  // It takes no revision number, and every other pump has the same words, verdicts and status.
+  claim db.latest_revision(id) == (old db).latest_revision(id)
+  claim if succeeds {
+    every serial: Serial {
+      if (serial < to) == (serial < opened.later.first) {
+        db.is_as_it_was(old db, id, serial)
+          and db.status_for(id, serial) == (old db).status_for(id, serial)
+      }
+    }
+  }
+
   permit(tx, :write)
   if db.section(user, id).is_retired {
     fail calls.invalid("This section has been retired. Restore it first.")
@@ -39,9 +75,30 @@ export mutation move(
   }
 
   check_serial(opened, to)
+  if db.revision(user, id, 1).first_serial != 1 {
+    panic("a section's first wording begins at serial 1")
+  }
+
   passed = Pumps { first: min(from, to), last: max(from, to) - 1 }
   reopening = db.reopening(id, passed, if to > from { from - 1 } else { from })
   db.apply_deed(tx, id, :moved(from, to, reason), reopening: reopening)
+  prove every serial: Serial {
+    if not passed.has(serial) {
+      db.is_as_it_was(old db, id, serial)
+        and db.status_for(id, serial) == (old db).status_for(id, serial)
+    }
+  } by {
+    prove every revision: Int {
+      db.shows(id, revision, serial) == (old db).shows(id, revision, serial)
+    }
+
+    state.same_verdicts_stand(old db, db, id, serial)
+    prove db.is_as_it_was(old db, id, serial)
+    prove every subject: Subject {
+      db.has_to_clear(id, subject, serial) == (old db).has_to_clear(id, subject, serial)
+        and db.status_against(id, subject, serial) == (old db).status_against(id, subject, serial)
+    }
+  }
 }
 
 fn check_serial(opened: Neighbors, to: Serial) {

@@ -68,6 +68,8 @@ pub spec fn State.status_against(self, id: Text, subject: Subject, serial: Seria
 }
 
 pub spec fn State.objection_stands(self, id: Text, subject: Subject, serial: Serial) -> Bool {
+  opaque
+
   any key: (Text, Int, Int) {
     key.0 == id
       and @is_objection(key, subject)
@@ -83,10 +85,14 @@ pub spec fn State.is_cleared(
   subject: Subject,
   serial: Serial,
 ) -> Bool {
-  any order: Int {
-    @speaks_on((id, revision, order), subject, serial) and every later: Int {
-      later < order or not @is_objection((id, revision, later), subject)
-    }
+  opaque
+
+  any order: Int { @clears((id, revision, order), subject, serial) }
+}
+
+spec fn State.clears(self, key: (Text, Int, Int), subject: Subject, serial: Serial) -> Bool {
+  @speaks_on(key, subject, serial) and every later: Int {
+    later < key.2 or not @is_objection((key.0, key.1, later), subject)
   }
 }
 
@@ -171,7 +177,7 @@ pub spec fn State.is_as_it_was(self, before: State, id: Text, serial: Serial) ->
   }
 
   has_same_reopenings = every order: Int {
-    if @events.row((id, order)) != before.events.row((id, order)) {
+    if not identical(@events.row((id, order)), before.events.row((id, order))) {
       before.events.row((id, order)) is none
         and not (@events.row((id, order))?.reopening is some(added) and added.pumps.has(serial))
     }
@@ -190,6 +196,38 @@ pub spec fn State.is_as_it_was(self, before: State, id: Text, serial: Serial) ->
 pub spec fn State.has_same_warnings(self, before: State, id: Text) -> Bool {
   every serial: Serial {
     (@status_for(id, serial) is :wrong) == (before.status_for(id, serial) is :wrong)
+  }
+}
+
+// Whether the only new rows that bear on objections are reopenings for other pumps.
+pub spec fn State.has_same_verdicts(self, before: State, id: Text, serial: Serial) -> Bool {
+  identical(@verdicts, before.verdicts) and every order: Int {
+    identical(@events.row((id, order)), before.events.row((id, order)))
+      or (before.events.row((id, order)) is none
+        and not (@events.row((id, order))?.reopening is some(added) and added.pumps.has(serial)))
+  }
+}
+
+pub proof fn same_verdicts_stand(before: State, after: State, id: Text, serial: Serial) {
+  require after.has_same_verdicts(before, id, serial)
+
+  claim every subject: Subject {
+    after.objection_stands(id, subject, serial) == before.objection_stands(id, subject, serial)
+  }
+
+  claim every subject: Subject {
+    every revision: Int {
+      after.is_cleared(id, revision, subject, serial)
+        == before.is_cleared(id, revision, subject, serial)
+    }
+  }
+
+  prove every key: (Text, Int, Int) {
+    every subject: Subject {
+      if key.0 == id {
+        after.is_reopened(key, subject, serial) == before.is_reopened(key, subject, serial)
+      }
+    }
   }
 }
 
@@ -253,7 +291,7 @@ spec fn keeps_the_evidence(before: State, after: State, tx: Tx) -> Bool {
   }
 
   keeps_records = every key: (Text, Int) {
-    before.events.row(key) is none or after.events.row(key) == before.events.row(key)
+    before.events.row(key) is none or identical(after.events.row(key), before.events.row(key))
   }
 
   keeps_serials and keeps_records and every key: (Text, Int, Int) {
@@ -315,7 +353,7 @@ proof fn ends_by_a_verdict(
   }
 
   require every key: (Text, Int) {
-    before.events.row(key) is none or after.events.row(key) == before.events.row(key)
+    before.events.row(key) is none or identical(after.events.row(key), before.events.row(key))
   }
 
   claim if before.objection_stands(id, subject, serial)

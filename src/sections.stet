@@ -3,6 +3,7 @@ import calls { Edit, Seen }
 import unicode
 import server/backend { Tx, User }
 import ../share/bands { Serial }
+import ../share/findings { Subject }
 import ../share/moves { follow }
 import ../share/pumps { Pumps }
 import ./records { Note, Wording }
@@ -115,6 +116,14 @@ fn write(user: User, edit db: State, tx: Tx, id: Str, span: Span, typed: Rewrite
       "A note is only saved with a new title, parts or text. Change one of those, or clear the note.",
       field: "note",
     )
+  }
+
+  prove every serial: Serial {
+    every subject: Subject {
+      db.objection_stands(id, subject, serial) == (old db).objection_stands(id, subject, serial)
+    }
+  } by {
+    state.same_verdicts_stand(old db, db, id, serial)
   }
 }
 

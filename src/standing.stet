@@ -46,7 +46,7 @@ pub spec fn is_true_batch(batch: Batch, id: Text, db: State) -> Bool {
   }
 }
 
-spec fn are_true_checks(checks: [Check], id: Text, db: State, serial: Serial) -> Bool {
+pub spec fn are_true_checks(checks: [Check], id: Text, db: State, serial: Serial) -> Bool {
   has_right_statuses = every check in checks {
     check.status == db.status_against(id, check.subject, serial)
   }
@@ -95,8 +95,31 @@ export query report(user: User, db: State, serial: Serial) -> Report {
   }
 
   // These come first, so that those which aren't wrong are freed before the rest are worked out.
-  warnings = listed(user, db, is_retired: true).filter(it => it.status(serial) is :wrong)
+  warnings = wrong_for(user, db, serial)
   Report { sections: listed(user, db, is_retired: false), retired: warnings }
+}
+
+// Gives the retired sections that are wrong for this pump.
+fn wrong_for(user: User, db: State, serial: Serial) -> List<Standing> {
+  claim if succeeds {
+    every standing in result { is_true_to(standing, db) }
+  }
+
+  claim if succeeds {
+    every id: Text {
+      (any standing in result { standing.id == id })
+        == (db.section_ids(is_retired: true).has(id) and db.status_for(id, serial) is :wrong)
+    }
+  }
+
+  standings = listed(user, db, is_retired: true)
+  prove every standing in standings {
+    standing.status(serial) == db.status_for(standing.id, serial)
+  } by {
+    reasons_fit_the_band(standing, db, serial)
+  }
+
+  standings.filter(it => it.status(serial) is :wrong)
 }
 
 // Gives the sections in the manual's order, where 4.9 comes before 4.10.
@@ -346,4 +369,8 @@ pub proof fn reasons_fit_the_band(standing: Standing, db: State, serial: Serial)
       == (db.has_to_clear(standing.id, subject, serial)
         and db.status_against(standing.id, subject, serial) is not :confirmed)
   }
+
+  prove is_true_of(standing.wording_for(serial), standing.id, db)
+  prove is_true_batch(standing.batch_for(serial), standing.id, db)
+  prove are_true_checks(standing.batch_for(serial).checks, standing.id, db, serial)
 }

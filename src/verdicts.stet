@@ -4,7 +4,7 @@ import server/backend { Tx, User }
 import ../share/bands { Serial }
 import ../share/findings { Finding, Subject }
 import ../share/pumps { Pumps }
-import ./records { Section, Verdict }
+import ./records { Change, Section, Verdict }
 import ./state { permit, State }
 import ./vouching { Checkpoint, Span }
 
@@ -70,18 +70,94 @@ export mutation check_in(
   )
 
   span = db.span_from(user, id, first_serial)
-  check_answers(answers, checkpoints(user, db, id, section, span))
+  points = checkpoints(user, db, id, section, span)
+  check_answers(answers, points)
+  prove every serial: Serial {
+    db.share_a_wording(id, first_serial, serial) == span.pumps.has(serial)
+  }
+
+  prove every answer in answers {
+    any serial: Serial {
+      span.pumps.has(serial) and db.has_to_clear(id, answer.subject, serial)
+    }
+  }
+
   db.add_verdicts(id, span.revision, answers.map(answer => sign(answer, tx, span.pumps)))
 }
 
 // Gives those of all the wording's batches, so a subject may come up more than once.
 fn checkpoints(user: User, db: State, id: Str, section: Section, span: Span) -> List<Checkpoint> {
+  proved require db.saved_section(id) == section and db.is_span(id, span)
+  claim if succeeds { are_points_for(result, db, id, span.pumps) }
+
   part_ids = db.revision(user, id, span.revision).wording.part_ids
   changes = db.all_changes(user)
-  db.batches(id, span.pumps, db.edges(id)).flat_map(pumps => {
-    last_words = db.last_words(user, id, span.revision, pumps.first)
-    vouching.checkpoints(section, Span { ..span, pumps }, part_ids, changes, last_words)
-  })
+  batches = db.batches(id, span.pumps, db.edges(id))
+  var points = List<Checkpoint>()
+  for at, pumps in batches {
+    invariant every point in points {
+      any serial: Serial {
+        span.pumps.has(serial) and db.has_to_clear(id, point.subject, serial)
+      }
+    }
+
+    invariant every done in batches[..at] { has_each_objection(points, db, id, done) }
+
+    points.extend(
+      batch_checkpoints(user, db, changes, id, section, Span { ..span, pumps }, part_ids)
+    )
+  }
+
+  points
+}
+
+fn batch_checkpoints(
+  user: User,
+  db: State,
+  changes: [(Int, Change)],
+  id: Str,
+  section: Section,
+  span: Span,
+  part_ids: [Text],
+) -> List<Checkpoint> {
+  proved require db.saved_section(id) == section and changes == db.saved_changes()
+  proved require db.saved_wording(id, span.revision) is some(saved) and saved.part_ids == part_ids
+  proved require db.is_batch(id, span.pumps) and db.shows(id, span.revision, span.pumps.last)
+  claim are_points_for(result, db, id, span.pumps)
+
+  last_words = db.last_words(user, id, span.revision, span.pumps.first)
+  points = vouching.checkpoints(section, span, part_ids, changes, last_words)
+  prove every subject: Subject {
+    db.objection_stands(id, subject, span.pumps.last)
+      == vouching.is_objected_to(subject, last_words)
+  }
+
+  prove every point in points { db.has_to_clear(id, point.subject, span.pumps.last) }
+  points
+}
+
+// Some of the pumps have to clear each point, and each objection that reaches one of them has a
+// point.
+spec fn are_points_for(points: [Checkpoint], db: State, id: Text, pumps: Pumps) -> Bool {
+  are_all_needed = every point in points {
+    any serial: Serial {
+      pumps.has(serial) and db.has_to_clear(id, point.subject, serial)
+    }
+  }
+
+  are_all_needed and has_each_objection(points, db, id, pumps)
+}
+
+spec fn has_each_objection(points: [Checkpoint], db: State, id: Text, pumps: Pumps) -> Bool {
+  every serial: Serial {
+    every subject: Subject {
+      if pumps.has(serial)
+          and db.has_to_clear(id, subject, serial)
+          and db.objection_stands(id, subject, serial) {
+        any point in points { point.subject == subject and point.status() is :wrong }
+      }
+    }
+  }
 }
 
 fn sign(answer: Answer, tx: Tx, pumps: Pumps) -> Verdict {
