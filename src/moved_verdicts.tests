@@ -207,6 +207,17 @@ test "a row shows each range's own verdict, and a report only its pump's" with t
   })
 }
 
+test "the band shows a warning that a move has left far from any pin or mark" with test_tabs {
+  play(() => {
+    (works, eva) = mistyped_works()
+    vouch(eva, works.section, [needs_rewrite(:original, "It's 21 Nm.")])
+    move(works.wren, works.section, 500, 5000)
+    helpers.start_wording(works.wren, works.section, 5100, "Tighten to 40 Nm.")
+    tab = eva.open_tab(each(Text("/"), "/sections/{works.section}"))
+    expect ["wrong", "unchecked"].map(it => tab.count(css(".band .run.is-{it}"))) == [2, 1]
+  })
+}
+
 test "a verdict that races a move is for the pumps that were read, or is refused" {
   play(() => {
     (works, eva) = mistyped_works()

@@ -1,14 +1,19 @@
 // How a section's band, and a status, are drawn.
 import icons { Icon }
-import ../../share/bands { Serial, Status }
+import ../../share/bands { Serial, Status, last_serial }
 import ../../share/checks { Check }
 import ../../share/standings { Standing }
 import ./axis { Axis }
 
 pub fn axis_for(sections: [Standing]) -> Axis {
-  Axis.around(
-    sections.flat_map(section => pinned(section).map(it => it.first_serial) + later_starts(section))
-  )
+  Axis.around(sections.flat_map(section => {
+    pinned(section).map(it => it.first_serial) + later_starts(section) + color_changes(section)
+  }))
+}
+
+// After a move, these needn't be at a pin or a mark.
+fn color_changes(section: Standing) -> List<Serial> {
+  section.stretches(1, last_serial).filter_map(run => if run.first > 1 { Serial.of(run.first) } else { none })
 }
 
 // A change is checked on later wordings too, but its pin is for the one that it falls in.
