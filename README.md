@@ -1,6 +1,6 @@
 # True for Which Machines
 
-A health board for a pump maker's manual. Writers list its sections and the parts that each describes. Engineers log design changes, and check in on each section as still right or needing a rewrite. The board draws a band for each section across the serial numbers, and for any one pump says which sections are confirmed, wrong or unchecked, and why. A section can have different wordings for different ranges of pumps, and each pump has a manual of its own to print. NOTES.md has the rules, and the questions that the brief left open.
+A health board for a pump maker's manual. Writers list its sections and the parts that each describes. Engineers log design changes, and check in on each section as still right or needing a rewrite. The board draws a band for each section across the serial numbers, and for any one pump says which sections are confirmed, wrong or unchecked, and why. A section can have different wordings for different ranges of pumps, and a writer can move where one begins. Each pump has a manual of its own to print. NOTES.md has the rules, and the questions that the brief left open.
 
 ## Starting it
 
@@ -14,40 +14,43 @@ Before you commit, run `stet prove --thorough` and `stet test --thorough --scrip
 
 | Proved | Only tested |
 |-|-|
-| The board's query lists each section that isn't retired, once, and gives every pump exactly one of its wordings, with that wording's latest revision and title. Going by the saved rows, it calls a section wrong for a pump just when an objection stands for that pump to the original design, or over a change up to it, whichever revision it was made on. Otherwise it calls it confirmed just when the revision that the pump is shown has been cleared, for that pump, for the original design and for every change to its parts up to it. A withdrawn change needs no clearance, unless one of the section's own writers withdrew it. A section's own query gives the same answer | That those queries answer at all, and the order, parts, names, notes and earlier numbers that they give |
+| The board's query lists each section that isn't retired, once, and gives every pump exactly one of its wordings, with that wording's latest revision and title. Going by the saved rows, it calls a section wrong for a pump just when an objection stands for that pump to the original design, or over a change up to it, whichever revision it was made on, and whether it was the pump's last verdict or has been reopened by a move. Otherwise it calls it confirmed just when the revision that the pump is shown has been cleared, for that pump, for the original design and for every change to its parts up to it, with no later objection to that revision over the same step. A withdrawn change needs no clearance, unless one of the section's own writers withdrew it. A section's own query gives the same answer | That those queries answer at all, and the order, parts, names, notes and earlier numbers that they give |
 | Revising a wording or starting one never adds a warning to a pump, or takes one off. Neither that nor a check-in changes the words or the verdicts of the section's other pumps, including those before a new wording. A save is refused unless the wording has the range that it names | That the new words reach the rest of the range, that a new wording has to differ and can't start at the first pump, that the editor names the range that it opened and keeps what was typed, and what the history compares a revision with |
+| A move leaves both wordings a pump, and makes them meet at the new serial, each with the revision that it had. Every pump that isn't between the two serials has the same words, verdicts and status. It's refused unless the two have the ranges that it names, or if the serial is the present one. It takes no revision number | Which objections a move reopens, that it's refused if a range was moved and then put back, and that the form names the ranges that it opened and keeps what was typed |
 | A pump's manual query has each section that isn't retired, once, with the title, range, revision and text that the pump is shown, its status, and a row for just those steps that it's wrong over. It has the same retired sections as the report | Their order, the objections' notes, and how the manual is laid out and dated |
-| A section that's wrong for a pump stays so through any save, unless that has a verdict which ends an objection, from an engineer who didn't write the section. A pump's report query has the board's sections, and just those retired ones that are wrong for that pump | That the report shows them with their objections and dates, and says if the section was revised since or the change withdrawn |
-| The checks beside a band agree with it. The reasons that are picked for a pump's report are just the uncleared steps that the pump has. There are none just when the section is confirmed, and one is an objection just when it's wrong | That the screens show those for the pump that was entered, with objections first. All the counts, the to-do piles and the log of changes |
-| The runs that a band is cut into give each pump its own wording's status, and leave none out | That neighboring runs are joined, where they're drawn and how they're worded, and that pins, marks and labels can be seen |
+| A section that's wrong for a pump stays so through any save, even a move, unless that has a verdict which ends an objection, from an engineer who didn't write the section. A pump's report query has the board's sections, and just those retired ones that are wrong for that pump | That the report shows them with their objections and dates, and says if the section was revised since or the change withdrawn |
+| Each pump's checks agree with its band. The reasons that are picked for a pump's report are just the uncleared steps that the pump has. There are none just when the section is confirmed, and one is an objection just when it's wrong | That the screens show those for the pump that was entered, with objections first. Summing them up as one row for a wording whose pumps differ. All the counts, the to-do piles and the log of changes |
+| The runs that a band is cut into give each pump its own status, and leave none out | That neighboring runs are joined, where they're drawn and how they're worded, and that pins, marks and labels can be seen |
 | Nobody gives a verdict on a section that they wrote a revision of. Nobody withdraws a change to a part that one of their sections has ever listed, even a retired one | That each standing objection has a row at check-in, and how the rows are grouped |
-| A check-in is refused unless the revision that it names is the section's latest, of any wording, and it has a note for each standing objection that it answers | That the page names the revision that it showed as the verdicts were chosen, and that a check-in is stopped if a colleague's came first |
-| A verdict is on a wording's latest revision, and for just that wording's pumps. It's about the original design, or a change that's already logged, that some of those pumps have, and that counts for that revision or has an objection standing over it. It's saved after all the earlier ones. A retired section takes no revisions or verdicts. A writer's note that's accepted is on the latest revision | That the rest of what's saved is what was sent, and that any edit to a title, parts or text makes a revision |
+| A check-in is refused unless the revision that it names is the section's latest, of any wording, and it names how many moves the section has had. It needs a note for each objection that it answers, whichever of the wording's pumps that makes wrong | Counting the moves, that the page names the revision and the count that it showed as the verdicts were chosen, and that a check-in is stopped if a colleague's came first |
+| A verdict is on a wording's latest revision, and for just that wording's pumps. It's about the original design, or a change that's already logged, that some of those pumps have, and that counts for that revision or has an objection standing over it for one of them. It's saved after all the earlier ones. A retired section takes no revisions, moves or verdicts. A writer's note that's accepted is on the latest revision | That the rest of what's saved is what was sent, and that any edit to a title, parts or text makes a revision |
 | Only engineers and engineer-writers log changes, withdraw them and give verdicts. Only writers, engineer-writers and admins change sections. Each does so under their own account. A reader can't change a part | That visitors see nothing, and that only admins give roles or see email addresses |
-| Each retiring, restoring and renumbering is recorded, with both numbers for a renumbering. A record has its writer's own account and the time of its save, and is never altered or removed | That a record has the reason that was typed, that nothing else makes one, and that the history shows it |
+| Each retiring, restoring, renumbering and move is recorded, with both numbers for a renumbering and both serials for a move. A record has its writer's own account and the time of its save, and is never altered or removed | That a record has the reason that was typed, that nothing else makes one, and that the history shows it |
 | Revisions and verdicts are never altered or removed, and a change can only be withdrawn. A part keeps its number, apart from its case, once a revision or a change names it. A section's first wording begins at serial 1. Its latest revision exists, and so does each part that a revision or a change names. Revisions and changes skip no numbers | That good calls are accepted, and that a check-in is saved once despite races, lost replies and crashes |
 
-The proofs take Stet's store and sign-in on trust, and stop at what a query returns. Those about saving cover every mutation, including any that's added later, and the same rules are checked on every save. Of the rows that an earlier release saved, a start checks only that no revision or part is missing, no number is skipped, and each first wording begins at serial 1. That a saved verdict covers whole wordings is checked on every query that uses it.
+The proofs take Stet's store and sign-in on trust, and stop at what a query returns. Those about saving cover every mutation, including any that's added later, and the same rules are checked on every save. Of the rows that an earlier release saved, a start checks only that no revision or part is missing, no number is skipped, and each first wording begins at serial 1.
 
 A few rules are checked on every save, and not proved: that only an admin sets someone else's name, that section numbers and part numbers are unique, and that an objection has a note.
 
-src/model.tests plays random histories of four people and three sections, with new wordings, retirements, new numbers and changes of role. It compares what the server accepts and refuses, the board, the report, a pump's manual, the to-do piles, the log's counts, the objections at a check-in and each section's history with a plain model. test/earlier_data.py and test/earlier_text.py open data that earlier releases saved.
+src/model.tests plays random histories of four people and three sections, with new wordings, moves, retirements, new numbers and changes of role. It compares what the server accepts and refuses, the board, the report, a pump's manual, the to-do piles, the log's counts, the objections at a check-in and each section's history with a plain model. It also plays many moves and verdicts on one section. The scripts test/earlier_*.py open data that earlier releases saved.
 
 The server tells people apart by their accounts, so it can't stop someone who has two from clearing their own section, and an admin could invite themselves, under any name. It tells parts apart by their numbers, so it can't stop an engineer from logging a change to the wrong one of two that have the same name.
 
 ## Finding your way
-- A wording has no row of its own: it's the revisions that share a first serial. Each verdict records the pumps that it was given for, which is how a new wording inherits an objection.
+- A wording has no row of its own: it's the revisions that begin at the same serial. A revision keeps the one that it was written for, and its section's `moved_to` has the present one after a move.
+- Each verdict records the pumps that it was given for, which is how a new wording inherits an objection, and a moved pump keeps one. So a wording is worked out in batches of pumps that have had the same verdicts. It has one batch until a move.
 - src/vouching.stet and share/bands.stet work out how a section stands. src/promise.stet says what they have to come to, in terms of the saved rows, and src/standing.stet claims that of the board.
 - src/records.stet has what's saved, src/state.stet, src/rules.stet and src/invariants.stet the rules for changing it, and src/access.stet who may do what. The other files in src/ export what the screens in site/src/ call.
 - Each query works the board out afresh, from the verdicts on every revision. With 150 sections and 1,000 changes, that took about 20 ms. That manual has some 4,000 checks, each of one wording against one change. With 250,000 the board took 1.3 s, and with 300,000 it ran out of memory, as a pump's report did. Retired sections are worked out too, so retiring some doesn't bring the board back.
 - Each wording looks through all of its section's verdicts. Giving one section of that manual 200 cleared wordings, as test/large_manual.py does, took the board to 140 ms, and 1,000 took it to 2 s.
+- A move can add a batch for good, if there were verdicts on the old range or it reopens an objection. A batch costs as much as a wording, and its checks count toward the limit above. 100 moves that each reopened 1,000 objections took the board to 0.6 s.
 
 The page uses Stet's data table, diff view, comboboxes, dialogs, menus, tabs, toasts and tooltips. The bands are drawn by hand, since there's no part for charts. They leave out extra/zoomable, which would magnify the labels along with the bands, and the range slider, which can't pick an exact serial number. There are too few commands to need widgets/shortcuts.
 
 ## Putting it online
 Stet's pages are experimental, and `stet doc KNOWN.pages` lists their known bugs.
 
-For a hosting service, run `stet release --verify --target x86_64-linux-gnu` and then `stet deploy docker`, which adds a Dockerfile and out/backup. Ship everything in out/, and give it these settings. `stet doc DEPLOY BACKUPS` has the rest. Take a backup before you upgrade, since a release from before wordings refuses data that this one has saved.
+For a hosting service, run `stet release --verify --target x86_64-linux-gnu` and then `stet deploy docker`, which adds a Dockerfile and out/backup. Ship everything in out/, and give it these settings. `stet doc DEPLOY BACKUPS` has the rest. Take a backup before you upgrade, since a release from before moves refuses data that this one has saved.
 - HOST=0.0.0.0 serves other machines, and PORT is 8080 by default. HOSTS lists the names that people call it by, separated by commas, such as notes.example.com or a router's nas.lan or nas.fritz.box. The server refuses any other, apart from an address or a local name such as localhost.
 - STET_BEHIND_PROXY=https says that a proxy in front of it handles TLS. With no proxy, as on a local network, set it to `none`. Passwords and cookies then travel unencrypted.
 - DATA is the folder that it saves in, which has to be on a disk that lasts. After the first start, set DATA_THERE=1, so that it won't start empty if that disk is missing. Back it up with `out/backup --from FOLDER --to NEW_FOLDER`, and never with cp.
