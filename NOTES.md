@@ -39,7 +39,7 @@ The owner has decided these:
 - A writer opens a wording, and revises it or starts a new one from a serial within it, other than its first. The new one takes over the rest of the range, and has to differ in its title, parts or text. Either save is a revision, and ends the clearances of just the pumps that get the new words.
 - A save is refused, and what was typed is kept, if the wording's range has changed since it was opened.
 - A writer can move the first serial of any wording but the first, earlier or later. The pumps in between pass to the wording on the other side. Both wordings have to keep a pump, and the serial has to be a new one. A wording can't be removed.
-- A move takes a reason, of up to 300 characters. It's refused, and what was typed is kept, if either wording's range has changed since the form was opened, even if it has changed back. The editor is as strict.
+- A move takes a reason, of up to 300 characters. It's refused, and what was typed is kept, if either wording's range has changed since the form was opened.
 - The history shows a move with both serials, its reason, who and when. Revisions there keep the first serial that they were written for.
 - A check-in is on one wording. Its checks are the original design, and each change up to its last pump that counts for its parts or has an objection standing. For a later wording, those that its first pump already has are grouped under "Built in by serial 5000".
 - A new wording inherits every objection that stands for any of its pumps, as revised since. Each wording's is then answered separately. One that no longer reaches any of a wording's pumps leaves its checks.
@@ -70,6 +70,7 @@ And the rest:
 - Every standing objection has a row at check-in, and is answered on the wording's latest revision. Once it's cleared, a change that no longer counts leaves the wording's checks.
 - A change that was logged by mistake is withdrawn, with a reason, and then doesn't count, except for the sections of whoever withdrew it. Its screen still lists each wording with an objection over it.
 - Any writer may revise any section, and so becomes one of its writers.
+- To the editor and the form for a move, a range that was moved and then put back has still changed.
 - The editor suggests the serial of each change that's objected over, if a new wording could start there. If the range changes while it's open, the writer can carry what they typed over to the new range, as they can in the form for a move.
 - The log counts a section as cleared for a change once all of its wordings that the change involves are. A change that's in no wording's checks is "Not in the manual", even if a wording for earlier pumps lists its part.
 - A writer's note goes with a revision. It's refused if the title, parts and text are unchanged.

@@ -13,7 +13,8 @@ pub fn axis_for(sections: [Standing]) -> Axis {
 
 // After a move, these needn't be at a pin or a mark.
 fn color_changes(section: Standing) -> List<Serial> {
-  section.stretches(1, last_serial).filter_map(run => if run.first > 1 { Serial.of(run.first) } else { none })
+  section.stretches(1, last_serial)
+    .filter_map(run => if run.first > 1 { Serial.of(run.first) } else { none })
 }
 
 // A change is checked on later wordings too, but its pin is for the one that it falls in.
