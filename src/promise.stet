@@ -101,6 +101,7 @@ pub spec fn State.section_ids(self, is_retired: Bool) -> List<Text> {
 }
 
 pub spec fn State.saved_section(self, id: Text) -> Section? { @sections.row(id) }
+pub spec fn State.has_part(self, id: Text) -> Bool { @parts.row(id) is not none }
 pub spec fn State.saved_changes(self) -> List<(Int, Change)> { @changes.entries() }
 
 pub spec fn State.saved_wording(self, id: Text, revision: Int) -> Wording? {

@@ -174,8 +174,14 @@ fn checked_number(user: User, db: State, id: Str, typed: SectionDetails) -> reco
 
 // The parts are sorted, so that choosing the same ones in another order isn't a revision.
 fn checked_wording(user: User, db: State, typed: SectionDetails) -> Wording {
+  claim if succeeds {
+    every part_id in result.part_ids { db.has_part(part_id) }
+  }
+
   var chosen = List<Text>()
   for part_id in typed.part_ids.sorted() {
+    invariant every known in chosen { db.has_part(known) }
+
     _ = db.part(user, part_id)
     if not chosen.has(part_id) { chosen.push(part_id) }
   }
