@@ -12,23 +12,44 @@ Before you commit, run `stet prove --thorough` and `stet test --thorough --scrip
 
 ## What's proved, and what's only tested
 
+A *step* is the original design or one change. An *objection* is a verdict that asks for a rewrite. It *stands* for a pump if it's that pump's last verdict on the step, or a move has reopened it since.
+
+**What the board, a report and a manual say**
+
 | Proved | Only tested |
 |-|-|
-| The board's query lists each section that isn't retired, once, and gives every pump exactly one of its wordings, with that wording's latest revision and title. Going by the saved rows, it calls a section wrong for a pump just when an objection stands for that pump to the original design, or over a change up to it, whichever revision it was made on, and whether it was the pump's last verdict or has been reopened by a move. Otherwise it calls it confirmed just when the revision that the pump is shown has been cleared, for that pump, for the original design and for every change to its parts up to it, with no later objection to that revision over the same step. A withdrawn change needs no clearance, unless one of the section's own writers withdrew it. A section's own query gives the same answer | That those queries answer at all, and the order, parts, names, notes and earlier numbers that they give |
-| Revising a wording or starting one never adds a warning to a pump, or takes one off. Neither that nor a check-in changes the words or the verdicts of the section's other pumps, including those before a new wording. A save is refused unless the wording has the range that it names | That the new words reach the rest of the range, that a new wording has to differ and can't start at the first pump, that the editor names the range that it opened and keeps what was typed, and what the history compares a revision with |
-| A move leaves both wordings a pump, and makes them meet at the new serial, each with the revision that it had. Every pump that isn't between the two serials has the same words, verdicts and status. It's refused unless the two have the ranges that it names, or if the serial is the present one. It takes no revision number | Which objections a move reopens, that it's refused if a range was moved and then put back, and that the form names the ranges that it opened and keeps what was typed |
-| A pump's manual query has each section that isn't retired, once, with the title, range, revision and text that the pump is shown, its status, and a row for just those steps that it's wrong over. It has the same retired sections as the report | Their order, the objections' notes, and how the manual is laid out and dated |
-| A section that's wrong for a pump stays so through any save, even a move, unless that has a verdict which ends an objection, from an engineer who didn't write the section. A pump's report query has the board's sections, and just those retired ones that are wrong for that pump | That the report shows them with their objections and dates, and says if the section was revised since or the change withdrawn |
-| Each pump's checks agree with its band. The reasons that are picked for a pump's report are just the uncleared steps that the pump has. There are none just when the section is confirmed, and one is an objection just when it's wrong | That the screens show those for the pump that was entered, with objections first. Summing them up as one row for a wording whose pumps differ. All the counts, the to-do piles and the log of changes |
+| The board has each section that isn't retired, once. Every pump gets exactly one of its wordings, with that wording's latest revision and title | The order, parts, names, notes and earlier numbers |
+| A section is wrong for a pump just when an objection stands over a step that the pump has, whichever revision it was made on | |
+| Otherwise it's confirmed just when the pump's words have been cleared, for that pump, for the original design and each change to their parts up to it. A clearance ends if those words are later objected to over the same step. A withdrawn change needs none, unless one of the section's writers withdrew it | |
+| A section's own screen and a pump's report are given the same answers. The report also has just those retired sections that are wrong for the pump | That the report shows their objections and dates, and says if the section was revised since or the change withdrawn |
+| A report's reasons are just the pump's uncleared steps. There are none just when the section is confirmed, and one is an objection just when it's wrong | That objections come first. Summing up a wording whose pumps differ as one row. All the counts, To do and the log of changes |
+| A pump's manual has each section that isn't retired, once, with the pump's own title, range, revision, text and status, and just the steps that it's wrong over. It has the same retired sections as the report | Their order, the objections' notes, the layout and the date |
 | The runs that a band is cut into give each pump its own status, and leave none out | That neighboring runs are joined, where they're drawn and how they're worded, and that pins, marks and labels can be seen |
-| Nobody gives a verdict on a section that they wrote a revision of. Nobody withdraws a change to a part that one of their sections has ever listed, even a retired one | That each standing objection has a row at check-in, and how the rows are grouped |
-| A check-in is refused unless the revision that it names is the section's latest, of any wording, and it names how many moves the section has had. It needs a note for each objection that it answers, whichever of the wording's pumps that makes wrong | Counting the moves, that the page names the revision and the count that it showed as the verdicts were chosen, and that a check-in is stopped if a colleague's came first |
-| A verdict is on a wording's latest revision, and for just that wording's pumps. It's about the original design, or a change that's already logged, that some of those pumps have, and that counts for that revision or has an objection standing over it for one of them. It's saved after all the earlier ones. A retired section takes no revisions, moves or verdicts. A writer's note that's accepted is on the latest revision | That the rest of what's saved is what was sent, and that any edit to a title, parts or text makes a revision |
-| Only engineers and engineer-writers log changes, withdraw them and give verdicts. Only writers, engineer-writers and admins change sections. Each does so under their own account. A reader can't change a part | That visitors see nothing, and that only admins give roles or see email addresses |
-| Each retiring, restoring, renumbering and move is recorded, with both numbers for a renumbering and both serials for a move. A record has its writer's own account and the time of its save, and is never altered or removed | That a record has the reason that was typed, that nothing else makes one, and that the history shows it |
-| Revisions and verdicts are never altered or removed, and a change can only be withdrawn. A part keeps its number, apart from its case, once a revision or a change names it. A section's first wording begins at serial 1. Its latest revision exists, and so does each part that a revision or a change names. Revisions and changes skip no numbers | That good calls are accepted, and that a check-in is saved once despite races, lost replies and crashes |
 
-The proofs take Stet's store and sign-in on trust, and stop at what a query returns. Those about saving cover every mutation, including any that's added later, and the same rules are checked on every save. Of the rows that an earlier release saved, a start checks only that no revision or part is missing, no number is skipped, and each first wording begins at serial 1.
+**What revising, moving and checking in do.** These are proved of today's three calls, and only of the section that's being saved.
+
+| Proved | Only tested |
+|-|-|
+| Revising a wording or starting one never adds a warning to a pump, or takes one off. The pumps that don't get the new words keep their words and verdicts. A writer's note that's accepted is on the latest revision | That any edit to a title, parts or text makes a revision, and reaches the rest of the range. That a new wording has to differ, and can't start at the first pump. What the history compares a revision with |
+| A move makes the two wordings meet at a new serial, each with at least one pump and the revision that it had. It takes no revision number. Pumps that aren't between the two serials keep their words, verdicts and status | Which objections a move reopens. So it isn't proved that a pump is warned again when it gets back words that were wrong for it, and REVIEWS.md has two cases where it isn't |
+| A revision or a move is refused unless the wordings still have the ranges that it names | That it's refused if a range was moved and then put back. That the forms name the ranges that they opened, and keep what was typed |
+| A check-in is refused unless it names the section's latest revision, of any wording, and how many moves the section has had | Counting the moves, and that the page names what it showed as the verdicts were chosen. That a check-in is stopped if a colleague's came first |
+| A check-in needs a note for each objection that it answers, on any of the wording's pumps. It leaves other wordings' pumps alone | That each standing objection has a row, and how the rows are grouped. That all of its verdicts are saved, once, despite races, lost replies and crashes |
+
+**What no save can break.** These are proved of every call that saves, including any that's added later, and are also checked on every save.
+
+| Proved | Only tested |
+|-|-|
+| A section that's wrong for a pump stays so, even through a move, until an engineer who didn't write it gives a verdict that ends an objection | |
+| Nobody gives a verdict on a section that they wrote a revision of. Nobody withdraws a change to a part that one of their sections has ever listed, even a retired one. Moving a wording doesn't count as writing it | |
+| A verdict is on a wording's latest revision, and for just that wording's pumps. It's about a step that some of them have, and that counts for that revision or has an objection standing. It's saved after all the earlier ones | |
+| A retired section takes no revisions, moves or verdicts | |
+| Only engineers and engineer-writers log changes, withdraw them and give verdicts. Only writers, engineer-writers and admins change sections. Each does so under their own account. A reader can't change a part | That visitors see nothing, and that only admins give roles or see email addresses |
+| Each retiring, restoring, renumbering and move is recorded, with its writer's own account, the time, and both numbers or serials. The record is never altered or removed | That a record has the reason that was typed, that nothing else makes one, and that the history shows it |
+| Revisions and verdicts are never altered or removed, and a change can only be withdrawn. A part keeps its number, apart from its case, once a revision or a change names it | |
+| A section's first wording begins at serial 1. Its latest revision exists, and so does each part that a revision or a change names. Revisions and changes skip no numbers | |
+
+The proofs take Stet's store and sign-in on trust, and don't cover the screens. It's only tested that queries answer at all, that good calls are accepted and save what was sent, and that the screens show the right answer for the pump that was entered. Of the rows that an earlier release saved, a start checks only the last rule above.
 
 A few rules are checked on every save, and not proved: that only an admin sets someone else's name, that section numbers and part numbers are unique, and that an objection has a note.
 
