@@ -71,6 +71,7 @@ data PlainWording {
   text: Text = "Tighten to 20 Nm.",
   revision: Int = 1,
   cleared: Set<(Int, Int)> = Set(),  // by the pump and the change
+  unanswered: Set<Int> = Set(),      // each change whose last verdict on this wording objected
 }
 
 fn PlainWording.pumps(self) -> List<Int> { [1, 2, 3, 4, 5].filter(it => @first <= it <= @last) }
@@ -146,6 +147,16 @@ fn Model.status(self, index: Int, pump: Int) -> Status {
   if built_in.all(it => it.status is :confirmed) { :confirmed } else { :unchecked }
 }
 
+// Until an objection is answered on the wording that it was given on, that wording is wrong for
+// each of its pumps that has the step. This knows nothing of what a move does with objections.
+fn Model.must_warn(self, index: Int, pump: Int) -> Bool {
+  for change in @wording(index, pump).unanswered {
+    if change == 0 or @changes[change - 1].first_serial <= pump { return true }
+  }
+
+  false
+}
+
 fn Model.listed(self, is_retired: Bool = false) -> List<Int> {
   [0, 1, 2].filter(index => @sections[index].is_retired == is_retired)
 }
@@ -204,6 +215,7 @@ fn PlainSection.written(self, who: Int, pump: Int, words: Words, from: Int?) -> 
   wording.parts = chosen
   if words.is_reworded { wording.text.add(" {wording.revision}") }
   if from is some(serial) {
+    wording.unanswered = Set()
     next.wordings[at].last = serial - 1
     next.wordings.insert(at + 1, wording)
   } else {
@@ -214,6 +226,8 @@ fn PlainSection.written(self, who: Int, pump: Int, words: Words, from: Int?) -> 
 }
 
 fn PlainSection.record(edit self, at: Int, answer: PlainAnswer) {
+  _ = @wordings[at].unanswered.swap_remove(answer.change)
+  if answer.finding is :needs_rewrite { _ = @wordings[at].unanswered.add(answer.change) }
   given_for = @wordings[at].pumps()
   for pump in 1..=5 {
     key = (pump, answer.change)
@@ -441,6 +455,7 @@ fn Firm.compare_board(self, model: Model) {
     expect shown.wordings.map(it => (Int(it.pumps.first), Int(it.pumps.last), it.revision))
       == section.wordings.map(it => (it.first, it.last, it.revision))
     for pump in 1..=5 {
+      if model.must_warn(index, pump) { expect shown.status(pump) is :wrong }
       expect shown.status(pump) == model.status(index, pump)
       expect shown.batch_for(pump).checks.filter(it => it.first_serial <= pump).map(it => it.status)
         == model.built_in(index, pump).map(it => it.status)

@@ -56,6 +56,32 @@ export mutation move(
     }
   }
 
+  // The pumps in between keep their objections, get each one that stood for any pump of the wording
+  // that they join, and get no others.
+  claim if succeeds {
+    joined = if to > opened.later.first { opened.earlier } else { opened.later }
+    every serial: Serial {
+      every subject: Subject {
+        if (serial < to) != (serial < opened.later.first) {
+          db.objection_stands(id, subject, serial)
+            == ((old db).objection_stands(id, subject, serial)
+              or (old db).stands_for_any(id, subject, joined))
+        }
+      }
+    }
+  }
+
+  // So no move gives a pump words that are objected to, and leaves the objection behind.
+  claim if succeeds {
+    every revision: Int {
+      every subject: Subject {
+        if (old db).stands_against(id, subject, revision) {
+          db.stands_against(id, subject, revision)
+        }
+      }
+    }
+  }
+
   permit(tx, :write)
   if db.section(user, id).is_retired {
     fail calls.invalid("This section has been retired. Restore it first.")

@@ -77,6 +77,17 @@ pub spec fn State.objection_stands(self, id: Text, subject: Subject, serial: Ser
   }
 }
 
+pub spec fn State.stands_for_any(self, id: Text, subject: Subject, pumps: Pumps) -> Bool {
+  any serial: Serial { pumps.has(serial) and @objection_stands(id, subject, serial) }
+}
+
+// Whether an objection stands for every pump that has these words, as it does when it's given.
+pub spec fn State.stands_against(self, id: Text, subject: Subject, revision: Int) -> Bool {
+  every serial: Serial {
+    if @shows(id, revision, serial) { @objection_stands(id, subject, serial) }
+  }
+}
+
 // Whether this revision has been cleared for this pump, and not objected to since, for any pumps.
 pub spec fn State.is_cleared(
   self,
