@@ -1,8 +1,7 @@
 # Notes
 
 ## Open questions
-- **Should a move take a wording's verdicts to the pumps that it gains?** The ticket doesn't say, and the rules below forbid it: a verdict speaks for just the pumps that it was given for, and only an engineer ends a warning. So pumps that are moved keep their objections, and are unchecked unless their new words were once cleared for them. Mending a typo can therefore take one more check-in, and leave part of a wording wrong over words that it no longer has.
-- **Should moving a wording make someone one of the section's writers?** Today it doesn't, since a move writes no words. So an engineer-writer can move another writer's wording, and then clear it for its new pumps.
+None.
 
 ## Rules that always hold
 Who may do what:
@@ -17,12 +16,13 @@ What the board promises:
 - Every pump has exactly one wording of each section. Writing or checking a wording never changes the words or verdicts of a pump outside it.
 - Starting a wording never takes a warning off a pump, or adds one.
 - A move changes the words of only the pumps between its two serials, and no other pump's status. It alters no wording's words, and takes no revision number.
+- Until an engineer answers an objection on the wording that it was given on, that wording is wrong for each of its pumps that has the step, however it's moved.
 - Once a section is wrong for a pump, only a later verdict, by an engineer who didn't write it, changes that or takes it off that pump's report.
 - A section is confirmed for a pump only when the very words shown for that pump have been cleared for the original design and every change that counts up to that pump, and no objection stands for that pump.
 - Nobody gives a verdict on a section that they wrote any revision of, whatever their role is now.
 - Nobody withdraws a change to a part that one of their own sections describes or ever did, even a retired one.
 - A verdict is refused if any wording of the section was revised or moved after the engineer opened it.
-- A verdict is on a wording's latest revision, and speaks for just the pumps that the wording has at the time.
+- A verdict is on a wording's latest revision, and is given for just the pumps that the wording has at the time. A move takes no clearance to other pumps.
 - A verdict is about the original design, or a change that was already logged, that the wording's last pump has, and that counts for the wording's parts or has an objection standing over it.
 - A retired section takes no revisions, moves or verdicts until it's restored.
 - Nobody writes, logs or vouches under someone else's account.
@@ -39,6 +39,8 @@ The owner has decided these:
 - A writer opens a wording, and revises it or starts a new one from a serial within it, other than its first. The new one takes over the rest of the range, and has to differ in its title, parts or text. Either save is a revision, and ends the clearances of just the pumps that get the new words.
 - A save is refused, and what was typed is kept, if the wording's range has changed since it was opened.
 - A writer can move the first serial of any wording but the first, earlier or later. The pumps in between pass to the wording on the other side. Both wordings have to keep a pump, and the serial has to be a new one. A wording can't be removed.
+- Pumps that a move gives to a wording get every objection that stands for any of that wording's pumps, whichever pumps it was given for, and keep their own too. The wording's next verdict on that step answers them all. Of several over one step, a pump shows the latest to the words that it now has, or failing that the latest.
+- Moving a wording doesn't make anyone one of the section's writers.
 - A move takes a reason, of up to 300 characters. It's refused, and what was typed is kept, if either wording's range has changed since the form was opened.
 - The history shows a move with both serials, its reason, who and when. Revisions there keep the first serial that they were written for.
 - A check-in is on one wording. Its checks are the original design, and each change up to its last pump that counts for its parts or has an objection standing. For a later wording, those that its first pump already has are grouped under "Built in by serial 5000".
@@ -59,8 +61,8 @@ The owner has decided these:
 
 And the rest:
 - An objection, which is a verdict that asks for a rewrite, stands for a pump until a later verdict on that pump's wording and the same change, or original design. It outlasts revisions, its part leaving the list, and its change being withdrawn.
-- While it stands, the pumps that it was given for are wrong from that change's first serial, or all of them if it's to the original design. Clearing a later change doesn't mend it. If a section is neither wrong nor confirmed, it's unchecked.
-- A pump that's moved keeps its objections, as revised since. If its new wording has an objection that was given for that pump too, and was only answered on another wording, it's reopened for that pump, and stands until the next verdict.
+- The pumps that it stands for are wrong from that change's first serial, or all of them if it's to the original design. Clearing a later change doesn't mend it. If a section is neither wrong nor confirmed, it's unchecked.
+- A move that an earlier release saved isn't worked out again. The objections that it recorded stand for all of the pumps that it moved, and it hands over no others.
 - A pump that's moved has any clearance that its new words were given for it, unless an engineer has since objected to those words over the same step, for any pumps.
 - So a wording's pumps can stand differently against one check. Its row, its pin and a change's screen then have the worst status, and the row lists each range with its own verdict. One verdict answers them all. A report and a manual have just that pump's.
 - An objection takes a note that says what's wrong.

@@ -12,7 +12,7 @@ Before you commit, run `stet prove --thorough` and `stet test --thorough --scrip
 
 ## What's proved, and what's only tested
 
-A *step* is the original design or one change. An *objection* is a verdict that asks for a rewrite. It *stands* for a pump if it's that pump's last verdict on the step, or a move has reopened it since.
+A *step* is the original design or one change. An *objection* is a verdict that asks for a rewrite. It *stands* for a pump if it's that pump's last verdict on the step, or a move has handed it to that pump since.
 
 **What the board, a report and a manual say**
 
@@ -31,7 +31,8 @@ A *step* is the original design or one change. An *objection* is a verdict that 
 | Proved | Only tested |
 |-|-|
 | Revising a wording or starting one never adds a warning to a pump, or takes one off. The pumps that don't get the new words keep their words and verdicts. A writer's note that's accepted is on the latest revision | That any edit to a title, parts or text makes a revision, and reaches the rest of the range. That a new wording has to differ, and can't start at the first pump. What the history compares a revision with |
-| A move makes the two wordings meet at a new serial, each with at least one pump and the revision that it had. It takes no revision number. Pumps that aren't between the two serials keep their words, verdicts and status | Which objections a move reopens. So it isn't proved that a pump is warned again when it gets back words that were wrong for it, and REVIEWS.md has two cases where it isn't |
+| A move makes the two wordings meet at a new serial, each with at least one pump and the revision that it had. It takes no revision number. Pumps that aren't between the two serials keep their words, verdicts and status | |
+| The pumps in between are objected to over just the steps that they were before, and those that any pump of the wording that they join was. So a wording that had an objection standing for all of its pumps still has | Which note a pump shows, if it has several over one step. That a wording stays wrong through a whole history, until it's answered. That doesn't hold of moves that an earlier release saved, which aren't worked out again |
 | A revision or a move is refused unless the wordings still have the ranges that it names | That it's refused if a range was moved and then put back. That the forms name the ranges that they opened, and keep what was typed |
 | A check-in is refused unless it names the section's latest revision, of any wording, and how many moves the section has had | Counting the moves, and that the page names what it showed as the verdicts were chosen. That a check-in is stopped if a colleague's came first |
 | A check-in needs a note for each objection that it answers, on any of the wording's pumps. It leaves other wordings' pumps alone | That each standing objection has a row, and how the rows are grouped. That all of its verdicts are saved, once, despite races, lost replies and crashes |
@@ -59,7 +60,7 @@ The server tells people apart by their accounts, so it can't stop someone who ha
 
 ## Finding your way
 - A wording has no row of its own: it's the revisions that begin at the same serial. A revision keeps the one that it was written for, and its section's `moved_to` has the present one after a move.
-- Each verdict records the pumps that it was given for, which is how a new wording inherits an objection, and a moved pump keeps one. So a wording is worked out in batches of pumps that have had the same verdicts. It has one batch until a move.
+- Each verdict records the pumps that it was given for, which is how a new wording inherits an objection, and a moved pump keeps one. A move records a *handover*, of the objections that its pumps get from their new wording. So a wording is worked out in batches of pumps that have had the same verdicts. It has one batch until a move.
 - src/vouching.stet and share/bands.stet work out how a section stands. src/promise.stet says what they have to come to, in terms of the saved rows, and src/standing.stet claims that of the board.
 - src/records.stet has what's saved, src/state.stet, src/rules.stet and src/invariants.stet the rules for changing it, and src/access.stet who may do what. The other files in src/ export what the screens in site/src/ call.
 - Each query works the board out afresh, from the verdicts on every revision. With 150 sections and 1,000 changes, that took about 20 ms. That manual has some 4,000 checks, each of one wording against one change. With 250,000 the board took 1.3 s, and with 300,000 it ran out of memory, as a pump's report did. Retired sections are worked out too, so retiring some doesn't bring the board back.
@@ -71,7 +72,7 @@ The page uses Stet's data table, diff view, comboboxes, dialogs, menus, tabs, to
 ## Putting it online
 Stet's pages are experimental, and `stet doc KNOWN.pages` lists their known bugs.
 
-For a hosting service, run `stet release --verify --target x86_64-linux-gnu` and then `stet deploy docker`, which adds a Dockerfile and out/backup. Ship everything in out/, and give it these settings. `stet doc DEPLOY BACKUPS` has the rest. Take a backup before you upgrade, since a release from before moves refuses data that this one has saved.
+For a hosting service, run `stet release --verify --target x86_64-linux-gnu` and then `stet deploy docker`, which adds a Dockerfile and out/backup. Ship everything in out/, and give it these settings. `stet doc DEPLOY BACKUPS` has the rest. Take a backup before you upgrade, since an earlier release refuses data that this one has saved.
 - HOST=0.0.0.0 serves other machines, and PORT is 8080 by default. HOSTS lists the names that people call it by, separated by commas, such as notes.example.com or a router's nas.lan or nas.fritz.box. The server refuses any other, apart from an address or a local name such as localhost.
 - STET_BEHIND_PROXY=https says that a proxy in front of it handles TLS. With no proxy, as on a local network, set it to `none`. Passwords and cookies then travel unencrypted.
 - DATA is the folder that it saves in, which has to be on a disk that lasts. After the first start, set DATA_THERE=1, so that it won't start empty if that disk is missing. Back it up with `out/backup --from FOLDER --to NEW_FOLDER`, and never with cp.

@@ -287,7 +287,7 @@ pub fn State.verdict_count(self, _user: User, section_id: Str) -> Int {
   @verdicts.count_under(section_id)
 }
 
-// Gives the serials at which the section's verdicts and reopenings begin or stop. Only a move can
+// Gives the serials at which the section's verdicts and handovers begin or stop. Only a move can
 // leave one within a wording.
 pub fn State.edges(self, section_id: Str) -> Set<Int> {
   claim @has_edges_in(section_id, result)
@@ -310,13 +310,13 @@ pub fn State.edges(self, section_id: Str) -> Set<Int> {
     invariant every edge in of_verdicts { edges.has(edge) }
     invariant every key: (Text, Int) {
       if key.0 == section_id
-          and @events.row(key)?.reopening is some(it)
+          and @events.row(key)?.handover is some(it)
           and not _rest.rows_left().has(key) {
         edges.has(it.pumps.first) and edges.has(it.pumps.last + 1)
       }
     }
 
-    pumps = row.read(it => it.reopening?.pumps) else continue
+    pumps = row.read(it => it.handover?.pumps) else continue
     _ = edges.add(pumps.first)
     _ = edges.add(pumps.last + 1)
   }
@@ -354,10 +354,14 @@ pub fn State.last_words(
 
   var found = @clearances(section_id, revision, serial)
   spec cleared = found
-  objections = @objections(section_id, serial)
-  for subject, key in objections {
+
+  // Of several over one subject, the last here is shown: the latest to these words, or else the
+  // latest.
+  objections =
+    @objections(section_id, serial).sorted_by(((_, key)) => (key.revision == revision, key.order))
+  for at, (subject, key) in objections {
     invariant every other: Subject {
-      if objections.has(other) and not _rest.has(other) {
+      if any done in objections[..at] { done.0 == other } {
         vouching.is_objected_to(other, found)
       } else {
         found.get(other) == cleared.get(other)
@@ -443,129 +447,125 @@ fn State.clearances(
   found
 }
 
-// Gives the objections that stand for a pump, even over changes that only later pumps have.
-// Asking for `only` one subject is quicker.
+// Gives the objections that stand for a pump, even over changes that only later pumps have. Moves
+// can give it several over one subject. Asking for `only` one subject is quicker.
 fn State.objections(
   self,
   section_id: Str,
   serial: Serial,
   only: Subject? = none,
-) -> Map<Subject, VerdictKey> {
+) -> List<(Subject, VerdictKey)> {
   claim every subject: Subject {
     if only is none or only == subject {
-      result.has(subject) == @objection_stands(section_id, subject, serial)
+      (any it in result { it.0 == subject }) == @objection_stands(section_id, subject, serial)
     }
   }
 
-  claim every subject, key in result {
+  claim every (subject, key) in result {
     @is_objection((section_id, key.revision, key.order), subject)
   }
 
-  reopenings = @reopenings(section_id, serial)
-  var found = Map<Subject, VerdictKey>()
   last_verdicts = @last_verdicts(section_id, serial, only)
+  var found = List<(Subject, VerdictKey)>()
   for subject, (key, finding) in last_verdicts {
-    invariant every step: Subject {
-      found.has(step)
-        == (last_verdicts.has(step)
-          and not _rest.has(step)
-          and @objection_stands(section_id, step, serial))
+    invariant every it in found { last_verdicts.get(it.0) == (it.1, Finding.needs_rewrite) }
+    invariant every step, last in last_verdicts {
+      if last.1 is :needs_rewrite and not _rest.has(step) { found.has((step, last.0)) }
     }
 
-    invariant every step, held in found {
-      @is_objection((section_id, held.revision, held.order), step)
+    if finding is :needs_rewrite { found.push((subject, key)) }
+  }
+
+  handovers = @handovers(section_id, serial)
+  for at, handover in handovers {
+    invariant every (subject, key) in found {
+      @is_objection((section_id, key.revision, key.order), subject)
+        and @objection_stands(section_id, subject, serial)
     }
 
-    if finding is :needs_rewrite {
-      found[subject] = key
-    } else if @reopened(section_id, reopenings, subject, serial, key) is some(objection) {
-      found[subject] = objection
+    invariant every step, last in last_verdicts {
+      if last.1 is :needs_rewrite { found.has((step, last.0)) }
     }
+
+    invariant every done in handovers[..at] {
+      every (subject, key) in done.objections {
+        if (only is none or only == subject)
+            and @is_objection((section_id, key.revision, key.order), subject)
+            and @is_unanswered(section_id, subject, serial, done) {
+          found.has((subject, key))
+        }
+      }
+    }
+
+    found.extend(@unanswered(section_id, handover, last_verdicts, serial, only))
   }
 
   found
 }
 
-// Finds an objection that has been reopened for a pump, since its `last` verdict.
-fn State.reopened(
+// Gives those of a handover's objections that still stand for a pump with these last verdicts.
+fn State.unanswered(
   self,
   section_id: Str,
-  reopenings: [Reopening],
-  subject: Subject,
+  handover: Handover,
+  last_verdicts: Map<Subject, (VerdictKey, Finding)>,
   serial: Serial,
-  last: VerdictKey,
-) -> VerdictKey? {
-  proved require @are_reopenings_for(section_id, serial, reopenings)
-  proved require @is_last_word((section_id, last.revision, last.order), subject, serial)
-  claim if result is some(key) {
-    @is_objection((section_id, key.revision, key.order), subject)
-      and @is_reopened((section_id, key.revision, key.order), subject, serial)
-  }
-
-  claim if result is none {
-    every key: (Text, Int, Int) {
-      not (key.0 == section_id
-        and @is_objection(key, subject)
-        and @is_reopened(key, subject, serial))
+  only: Subject?,
+) -> List<(Subject, VerdictKey)> {
+  proved require @are_last_verdicts(section_id, serial, only, last_verdicts)
+  claim every subject: Subject {
+    every key: VerdictKey {
+      result.has((subject, key))
+        == (handover.objections.has((subject, key))
+          and (only is none or only == subject)
+          and @is_objection((section_id, key.revision, key.order), subject)
+          and @is_unanswered(section_id, subject, serial, handover))
     }
   }
 
-  for at, reopening in reopenings {
-    invariant every done in reopenings[..at] {
-      if done.verdict_count > last.order and done.objections.get(subject) is some(key) {
-        not (@is_objection((section_id, key.revision, key.order), subject)
-          and @speaks_on((section_id, key.revision, key.order), subject, serial))
-      }
-    }
-
-    if reopening.verdict_count > last.order
-        and reopening.objections.get(subject) is some(key)
-        and @verdicts.get((section_id, key.revision, key.order)) is some(it)
-        and it.subject == subject
-        and it.finding is :needs_rewrite
-        and it.pumps.has(serial) {
-      return copy key
-    }
-  }
-
-  none
+  handover.objections.filter(((subject, key)) => {
+    (only is none or only == subject)
+      and not (last_verdicts.get(subject) is some((last, _))
+        and last.order >= handover.verdict_count)
+      and @verdicts.read((section_id, key.revision, key.order), it => (it.subject, it.finding))
+        == (subject, :needs_rewrite)
+  })
 }
 
-spec fn State.are_reopenings_for(self, id: Text, serial: Serial, reopenings: [Reopening]) -> Bool {
-  has_no_others = every it in reopenings {
+spec fn State.are_handovers_for(self, id: Text, serial: Serial, handovers: [Handover]) -> Bool {
+  has_no_others = every it in handovers {
     it.pumps.has(serial)
-      and any order: Int { identical(@events.row((id, order))?.reopening, some(it)) }
+      and any order: Int { identical(@events.row((id, order))?.handover, some(it)) }
   }
 
   has_no_others and every order: Int {
-    if @events.row((id, order))?.reopening is some(it) and it.pumps.has(serial) {
-      any known in reopenings { identical(known, it) }
+    if @events.row((id, order))?.handover is some(it) and it.pumps.has(serial) {
+      any known in handovers { identical(known, it) }
     }
   }
 }
 
-fn State.reopenings(self, section_id: Str, serial: Serial) -> List<Reopening> {
-  claim @are_reopenings_for(section_id, serial, result)
+fn State.handovers(self, section_id: Str, serial: Serial) -> List<Handover> {
+  claim @are_handovers_for(section_id, serial, result)
 
-  var found = List<Reopening>()
+  var found = List<Handover>()
   for row in @events.all().under(section_id) {
     invariant every known in found {
       known.pumps.has(serial) and any order: Int {
-        identical(@events.row((section_id, order))?.reopening, some(known))
+        identical(@events.row((section_id, order))?.handover, some(known))
       }
     }
 
     invariant every key: (Text, Int) {
       if key.0 == section_id
-          and @events.row(key)?.reopening is some(saved)
+          and @events.row(key)?.handover is some(saved)
           and saved.pumps.has(serial) {
         (any known in found { identical(known, saved) }) or _rest.rows_left().has(key)
       }
     }
 
-    if row.read(it => it.reopening?.pumps.has(serial) == true)
-        and row.value().reopening is some(it) {
-      prove identical(@events.row((section_id, row.key().1))?.reopening, some(it))
+    if row.read(it => it.handover?.pumps.has(serial) == true) and row.value().handover is some(it) {
+      prove identical(@events.row((section_id, row.key().1))?.handover, some(it))
       found.push(it)
     }
   }
@@ -573,25 +573,133 @@ fn State.reopenings(self, section_id: Str, serial: Serial) -> List<Reopening> {
   found
 }
 
-// Gives what has to be reopened when `pumps` get the words of their `neighbor`. An answer that was
-// given on other words says nothing for these.
-pub fn State.reopening(self, section_id: Str, pumps: Pumps, neighbor: Serial) -> Reopening? {
+// Gives the objections that `pumps` get by joining the wording that has the pumps in `joined`. It's
+// none if they have them all already.
+pub fn State.handover(self, section_id: Str, pumps: Pumps, joined: Pumps) -> Handover? {
   claim if result is some(it) { it.pumps == pumps and it.verdict_count == @verdicts.size() }
+  claim @is_handover_from(section_id, joined, pumps, result)
 
-  batches = @batches(section_id, pumps, @edges(section_id))
-  held = batches.map(batch => (copy batch, @objections(section_id, batch.first)))
-  objections = @objections(section_id, neighbor).filter((subject, key) => {
-    given_for = @verdict(section_id, key).pumps
-    held.any(((batch, standing)) => given_for.has(batch.first) and not standing.has(subject))
-  })
-
+  if not @are_verdicts_counted(section_id) { panic("verdicts are numbered from 0, with no gaps") }
+  edges = @edges(section_id)
+  offered = latest_to_each_revision(@objections_among(section_id, joined, edges))
+  objections = @lacked_by(section_id, pumps, edges, offered)
   if objections.is_empty() { return none }
-  Reopening { pumps, objections, verdict_count: @verdicts.size() }
+  Handover { pumps, objections, verdict_count: @verdicts.size() }
+}
+
+// A verdict that was numbered any higher would be taken for the answer to a handover.
+fn State.are_verdicts_counted(self, section_id: Str) -> Bool {
+  claim result == every key: (Text, Int, Int) {
+    if key.0 == section_id and @verdicts.row(key) is not none { key.2 < @verdicts.size() }
+  }
+
+  for row in @verdicts.all().under(section_id) {
+    if row.key().2 >= @verdicts.size() { return false }
+  }
+
+  true
+}
+
+// Leaves out the objections that already stand for all of these pumps.
+fn State.lacked_by(
+  self,
+  section_id: Str,
+  pumps: Pumps,
+  edges: Set<Int>,
+  offered: [(Subject, VerdictKey)],
+) -> List<(Subject, VerdictKey)> {
+  proved require @has_edges_in(section_id, edges)
+  claim every it in result { offered.has(it) }
+  claim every serial: Serial {
+    every it in offered {
+      if pumps.has(serial) {
+        result.has(it) or @objection_stands(section_id, it.0, serial)
+      }
+    }
+  }
+
+  batches = @batches(section_id, pumps, edges)
+  var held_by_all = Set.of(offered)
+  for at, batch in batches {
+    invariant every done in batches[..at] {
+      every it in held_by_all { @objection_stands(section_id, it.0, done.first) }
+    }
+
+    held_by_all = Set.of(@objections(section_id, batch.first).filter(it => held_by_all.has(it)))
+  }
+
+  offered.filter(it => not held_by_all.has(it))
+}
+
+// Gives the objections that stand for any of these pumps.
+fn State.objections_among(
+  self,
+  section_id: Str,
+  pumps: Pumps,
+  edges: Set<Int>,
+) -> List<(Subject, VerdictKey)> {
+  proved require @has_edges_in(section_id, edges)
+  claim every subject: Subject {
+    (any it in result { it.0 == subject }) == @stands_for_any(section_id, subject, pumps)
+  }
+
+  claim every (subject, key) in result {
+    @is_objection((section_id, key.revision, key.order), subject)
+  }
+
+  batches = @batches(section_id, pumps, edges)
+  var found = List<(Subject, VerdictKey)>()
+  for at, batch in batches {
+    invariant every subject: Subject {
+      (any it in found { it.0 == subject })
+        == any done in batches[..at] { @objection_stands(section_id, subject, done.first) }
+    }
+
+    invariant every (subject, key) in found {
+      @is_objection((section_id, key.revision, key.order), subject)
+    }
+
+    found.extend(@objections(section_id, batch.first))
+  }
+
+  found
+}
+
+// An earlier objection over the same subject would never be shown, so it needn't be saved again.
+fn latest_to_each_revision(objections: [(Subject, VerdictKey)]) -> List<(Subject, VerdictKey)> {
+  claim every kept in result { objections.has(kept) }
+  claim every given in objections {
+    any kept in result { kept.0 == given.0 }
+  }
+
+  oldest_first = objections.sorted_by(((_, key)) => key.order)
+  Map.of(oldest_first, it => ((copy it.0, it.1.revision), copy it)).values()
 }
 
 fn State.verdict(self, section_id: Str, key: VerdictKey) -> Verdict {
   @verdicts.get((section_id, key.revision, key.order))
     else panic("the caller has found this verdict")
+}
+
+spec fn State.are_last_verdicts(
+  self,
+  id: Text,
+  serial: Serial,
+  only: Subject?,
+  found: Map<Subject, (VerdictKey, Finding)>,
+) -> Bool {
+  has_no_others = every subject, (key, finding) in found {
+    @is_last_word((id, key.revision, key.order), subject, serial)
+      and @verdicts.row((id, key.revision, key.order))?.finding == finding
+  }
+
+  has_no_others and every key: (Text, Int, Int) {
+    every subject: Subject {
+      if key.0 == id and @speaks_on(key, subject, serial) and (only is none or only == subject) {
+        found.has(subject)
+      }
+    }
+  }
 }
 
 // A move can give a pump an earlier revision, so its last verdict needn't be on the highest.
@@ -601,20 +709,7 @@ fn State.last_verdicts(
   serial: Serial,
   only: Subject?,
 ) -> Map<Subject, (VerdictKey, Finding)> {
-  claim every subject, (key, finding) in result {
-    @is_last_word((section_id, key.revision, key.order), subject, serial)
-      and @verdicts.row((section_id, key.revision, key.order))?.finding == finding
-  }
-
-  claim every key: (Text, Int, Int) {
-    every subject: Subject {
-      if key.0 == section_id
-          and @speaks_on(key, subject, serial)
-          and (only is none or only == subject) {
-        result.has(subject)
-      }
-    }
-  }
+  claim @are_last_verdicts(section_id, serial, only, result)
 
   var found = Map<Subject, (VerdictKey, Finding)>()
   for row in @verdicts.all().under(section_id) {

@@ -102,6 +102,6 @@ fn last_shown(revisions: [SignedRevision], serial: Serial) -> Int? {
 }
 
 fn signed_event(user: User, db: State, event: Event) -> SignedEvent {
-  Event { deed, revision, writer_id, at, reopening: _ } = event
+  Event { deed, revision, writer_id, at, handover: _ } = event
   SignedEvent { deed, revision, writer: db.name_of(user, writer_id), at }
 }

@@ -60,8 +60,9 @@ data PlainSection {
   // each one's first serial, and what it was written from
   revisions: List<(Int, Int?)> = [(1, none)],
   is_retired: Bool = false,
-  history: List<(Int, Deed)> = [],                      // who did what
-  objections: Map<(Int, Int), PlainObjection> = Map(),  // by the pump and the change
+  history: List<(Int, Deed)> = [],                           // who did what
+  objections: Map<(Int, Int), Set<PlainObjection>> = Map(),  // by the pump and the change
+  verdict_count: Int = 0,
 }
 
 data PlainWording {
@@ -76,7 +77,19 @@ data PlainWording {
 
 fn PlainWording.pumps(self) -> List<Int> { [1, 2, 3, 4, 5].filter(it => @first <= it <= @last) }
 
-data PlainObjection { revision: Int, given_for: List<Int> }
+// A verdict's note has its `number`, which counts up within its section.
+data PlainObjection { revision: Int, number: Int }
+
+// Gives the latest to the words that the pump now has, or failing that the latest.
+fn PlainSection.shown_objection(self, pump: Int, change: Int) -> PlainObjection? {
+  all = (try @objections.get((pump, change))).keys()
+  to_these_words = all.filter(it => it.revision == @wordings[@wording_index(pump)].revision)
+  if to_these_words.is_empty() {
+    all.max_by(it => it.number)
+  } else {
+    to_these_words.max_by(it => it.number)
+  }
+}
 
 fn PlainSection.wording_index(self, pump: Int) -> Int { @wordings.count(it => it.last < pump) }
 
@@ -89,6 +102,7 @@ data Line {
   status: Status,
   is_revised_since: Bool,
   is_withdrawn: Bool,
+  objection_note: Text?,
 }
 
 data PlainAnswer { change: Int, finding: Finding, has_note: Bool }
@@ -111,7 +125,7 @@ fn Model.built_in(self, index: Int, pump: Int) -> List<Line> {
   }
 
   found.sorted().map(((first_serial, change)) => {
-    objection = section.objections.get((pump, change))
+    objection = section.shown_objection(pump, change)
     var status = Status.unchecked
     if wording.cleared.has((pump, change)) { status = :confirmed }
     if objection is not none { status = :wrong }
@@ -121,6 +135,7 @@ fn Model.built_in(self, index: Int, pump: Int) -> List<Line> {
       status,
       is_revised_since: objection is some(it) and it.revision != wording.revision,
       is_withdrawn: change > 0 and @changes[change - 1].withdrawn_by is not none,
+      objection_note: objection.map(it => "Why {it.number}"),
     }
   })
 }
@@ -234,13 +249,16 @@ fn PlainSection.record(edit self, at: Int, answer: PlainAnswer) {
     if answer.finding is :needs_rewrite {
       _ = @wordings[at].cleared.swap_remove(key)
       if given_for.has(pump) {
-        @objections[key] = PlainObjection { revision: @wordings[at].revision, given_for }
+        @objections[key] =
+          Set.of([PlainObjection { revision: @wordings[at].revision, number: @verdict_count }])
       }
     } else if given_for.has(pump) {
       _ = @objections.swap_remove(key)
       _ = @wordings[at].cleared.add(key)
     }
   }
+
+  @verdict_count += 1
 }
 
 // This picks any wording but the first, if there is one.
@@ -259,13 +277,12 @@ fn PlainSection.moved(self, who: Int, at: Int, to: Int) -> PlainSection? {
   next.wordings[at - 1].last = to - 1
   next.wordings[at].first = to
   next.history.push((who, :moved(from, to, "Typo")))
-  neighbor = if to > from { from - 1 } else { from }
-  for (pump, change), objection in @objections {
+  joined = @wordings[if to > from { at - 1 } else { at }].pumps()
+  for (pump, change), objections in @objections {
+    if not joined.has(pump) { continue }
     for passed in min(from, to)..max(from, to) {
-      if pump == neighbor
-          and objection.given_for.has(passed)
-          and not @objections.has((passed, change)) {
-        next.objections[(passed, change)] = objection
+      for objection in objections {
+        _ = next.objections.get_or_insert((passed, change), Set()).add(objection)
       }
     }
   }
@@ -419,7 +436,7 @@ fn Firm.send(self, model: Model, who: Int, step: Step) {
       answers = model.answers(step).map(it => Answer {
         subject: subject_of(it.change),
         finding: it.finding,
-        note: if it.has_note { "Why" } else { "" },
+        note: if it.has_note { "Why {model.sections[index].verdict_count}" } else { "" },
       })
 
       helpers.vouch(caller, @section_ids[index], answers, from: model.wording(index, pump).first)
@@ -457,8 +474,10 @@ fn Firm.compare_board(self, model: Model) {
     for pump in 1..=5 {
       if model.must_warn(index, pump) { expect shown.status(pump) is :wrong }
       expect shown.status(pump) == model.status(index, pump)
-      expect shown.batch_for(pump).checks.filter(it => it.first_serial <= pump).map(it => it.status)
-        == model.built_in(index, pump).map(it => it.status)
+      expect shown.batch_for(pump).checks
+          .filter(it => it.first_serial <= pump)
+          .map(it => (it.status, if it.status is :wrong { it.verdict?.note } else { none }))
+        == model.built_in(index, pump).map(it => (it.status, it.objection_note))
       expect shown.wording_for(pump)
           .checks()
           .map(

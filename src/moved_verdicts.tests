@@ -1,4 +1,5 @@
-// What becomes of verdicts when a wording is moved. None reaches a pump that it wasn't given for.
+// What becomes of verdicts when a wording is moved. No clearance reaches a pump that it wasn't
+// given for. moved_objections.tests has the objections that do.
 import calls { Seen }
 import tasks
 import test_tabs { css }
@@ -8,6 +9,7 @@ import ./helpers {
   band_of, mistyped_works, move, needs_rewrite, overturned, reword, split_works, still_right,
   to_do_count, vouch,
 }
+import ./history
 import ./main { play }
 import ./manual
 import ./moves
@@ -56,8 +58,9 @@ test "an old clearance doesn't come back for words that have since been objected
   play(() => {
     (works, eva) = mistyped_works()
     vouch(eva, works.section, [needs_rewrite(:original, "It's 21 Nm.")])
+    vouch(eva, works.section, [overturned(:original)])
     move(works.wren, works.section, 500, 5000)
-    expect band_of(works) == "Wrong up to 499 · Unchecked from 500 to 4999 · Wrong from 5000"
+    expect band_of(works) == "Confirmed up to 499 · Unchecked from 500 to 4999 · Wrong from 5000"
   })
 }
 
@@ -86,10 +89,10 @@ test "an objection can be answered on a wording whose parts and first pump it ha
     vouch(eva, works.section, [needs_rewrite(:change(change), "It leaks.")], from: 5000)
     works.eli.send(Server.changes.withdraw(change, "A typo"))
     vouch(eva, works.section, [still_right(:original)])
-    move(works.wren, works.section, 5000, 4000)
-    expect band_of(works) == "Confirmed up to 3999 · Unchecked from 4000 to 4999 · Wrong from 5000"
-    vouch(eva, works.section, [still_right(:original), overturned(:change(change))], from: 4000)
-    expect band_of(works) == "Confirmed for every pump"
+    move(works.wren, works.section, 5000, 6000)
+    expect band_of(works) == "Confirmed up to 4999 · Wrong from 5000"
+    vouch(eva, works.section, [overturned(:change(1)), overturned(:change(change))])
+    expect band_of(works) == "Confirmed up to 5999 · Wrong from 6000"
   })
 }
 
@@ -112,7 +115,7 @@ test "pumps that get back words which were wrong for them are warned again, unti
   })
 }
 
-test "an objection that both wordings have answered isn't reopened" {
+test "an objection that both wordings have answered isn't handed over" {
   play(() => {
     (works, eva) = helpers.objected_works()
     helpers.start_wording(works.wren, works.section, 6000, "Tighten to 35 Nm.")
@@ -210,11 +213,11 @@ test "a row shows each range's own verdict, and a report only its pump's" with t
 test "the band shows a warning that a move has left far from any pin or mark" with test_tabs {
   play(() => {
     (works, eva) = mistyped_works()
-    vouch(eva, works.section, [needs_rewrite(:original, "It's 21 Nm.")])
+    vouch(eva, works.section, [needs_rewrite(:original, "It's 36 Nm.")], from: 500)
     move(works.wren, works.section, 500, 5000)
     helpers.start_wording(works.wren, works.section, 5100, "Tighten to 40 Nm.")
     tab = eva.open_tab(each(Text("/"), "/sections/{works.section}"))
-    expect ["wrong", "unchecked"].map(it => tab.count(css(".band .run.is-{it}"))) == [2, 1]
+    expect ["confirmed", "wrong"].map(it => tab.count(css(".band .run.is-{it}"))) == [1, 1]
   })
 }
 
@@ -234,11 +237,10 @@ test "a verdict that races a move is for the pumps that were read, or is refused
 
       expect saved[1]
       expect band_of(works)
-        == if saved[0] {
-          "Wrong up to 499 · Unchecked from 500 to 4999 · Wrong from 5000"
-        } else {
-          "Confirmed up to 4999 · Wrong from 5000"
-        }
+        == if saved[0] { "Wrong for every pump" } else { "Confirmed up to 4999 · Wrong from 5000" }
+      verdicts_given = eva.send(Server.history.of_section(works.section)).revisions[0].verdicts
+      expect verdicts_given[2..].map(it => it.pumps.label()).join("")
+        == if saved[0] { "Pumps 1 to 499" } else { "" }
     })
   })
 }

@@ -106,8 +106,23 @@ export mutation move(
   }
 
   passed = Pumps { first: min(from, to), last: max(from, to) - 1 }
-  reopening = db.reopening(id, passed, if to > from { from - 1 } else { from })
-  db.apply_deed(tx, id, :moved(from, to, reason), reopening: reopening)
+  gaining = if to > from { opened.earlier } else { opened.later }
+  handover = db.handover(id, passed, gaining)
+  spec handed = handover
+  db.apply_deed(tx, id, :moved(from, to, reason), handover: handover)
+  prove db.adds_just(old db, id, handed)
+  prove every serial: Serial {
+    every subject: Subject {
+      if passed.has(serial) {
+        db.objection_stands(id, subject, serial)
+          == ((old db).objection_stands(id, subject, serial)
+            or (old db).stands_for_any(id, subject, gaining))
+      }
+    }
+  } by {
+    state.handover_stands(old db, db, id, gaining, passed, handed, serial, subject)
+  }
+
   prove every serial: Serial {
     if not passed.has(serial) {
       db.is_as_it_was(old db, id, serial)

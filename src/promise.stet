@@ -73,7 +73,7 @@ pub spec fn State.objection_stands(self, id: Text, subject: Subject, serial: Ser
   any key: (Text, Int, Int) {
     key.0 == id
       and @is_objection(key, subject)
-      and (@is_last_word(key, subject, serial) or @is_reopened(key, subject, serial))
+      and (@is_last_word(key, subject, serial) or @is_handed_over(key, subject, serial))
   }
 }
 
@@ -128,15 +128,30 @@ spec fn State.is_last_word(self, key: (Text, Int, Int), subject: Subject, serial
   }
 }
 
-// Whether a move has reopened this verdict for a pump that it was given for, with none given since.
-spec fn State.is_reopened(self, key: (Text, Int, Int), subject: Subject, serial: Serial) -> Bool {
-  @speaks_on(key, subject, serial) and any order: Int {
-    @events.row((key.0, order))?.reopening is some(it)
+// Whether a move has given the pump this objection, and it has had no verdict on `subject` since.
+spec fn State.is_handed_over(
+  self,
+  key: (Text, Int, Int),
+  subject: Subject,
+  serial: Serial,
+) -> Bool {
+  any order: Int {
+    @events.row((key.0, order))?.handover is some(it)
       and it.pumps.has(serial)
-      and it.objections.get(subject) == VerdictKey { revision: key.1, order: key.2 }
-      and every other: (Text, Int, Int) {
-        if other.0 == key.0 and @speaks_on(other, subject, serial) { other.2 < it.verdict_count }
-      }
+      and it.objections.has((subject, VerdictKey { revision: key.1, order: key.2 }))
+      and @is_unanswered(key.0, subject, serial, it)
+  }
+}
+
+spec fn State.is_unanswered(
+  self,
+  id: Text,
+  subject: Subject,
+  serial: Serial,
+  handover: Handover,
+) -> Bool {
+  every key: (Text, Int, Int) {
+    if key.0 == id and @speaks_on(key, subject, serial) { key.2 < handover.verdict_count }
   }
 }
 
@@ -164,7 +179,7 @@ pub spec fn State.is_batch(self, id: Text, batch: Pumps) -> Bool {
   }
 }
 
-// Whether `edges` has every serial at which the section's verdicts and reopenings begin or stop.
+// Whether `edges` has every serial at which the section's verdicts and handovers begin or stop.
 pub spec fn State.has_edges_in(self, id: Text, edges: Set<Int>) -> Bool {
   has_verdicts = every key: (Text, Int, Int) {
     if key.0 == id and @verdicts.row(key) is some(it) {
@@ -173,7 +188,7 @@ pub spec fn State.has_edges_in(self, id: Text, edges: Set<Int>) -> Bool {
   }
 
   has_verdicts and every order: Int {
-    if @events.row((id, order))?.reopening is some(it) {
+    if @events.row((id, order))?.handover is some(it) {
       edges.has(it.pumps.first) and edges.has(it.pumps.last + 1)
     }
   }
@@ -188,14 +203,14 @@ pub spec fn State.is_as_it_was(self, before: State, id: Text, serial: Serial) ->
       }
   }
 
-  has_same_reopenings = every order: Int {
+  has_same_handovers = every order: Int {
     if not identical(@events.row((id, order)), before.events.row((id, order))) {
       before.events.row((id, order)) is none
-        and not (@events.row((id, order))?.reopening is some(added) and added.pumps.has(serial))
+        and not (@events.row((id, order))?.handover is some(added) and added.pumps.has(serial))
     }
   }
 
-  has_same_words and has_same_reopenings and every key: (Text, Int, Int) {
+  has_same_words and has_same_handovers and every key: (Text, Int, Int) {
     if key.0 == id and @verdicts.row(key) != before.verdicts.row(key) {
       before.verdicts.row(key) is none
         and @verdicts.row(key) is some(added)
@@ -211,12 +226,12 @@ pub spec fn State.has_same_warnings(self, before: State, id: Text) -> Bool {
   }
 }
 
-// Whether the only new rows that bear on objections are reopenings for other pumps.
+// Whether the only new rows that bear on objections are handovers for other pumps.
 pub spec fn State.has_same_verdicts(self, before: State, id: Text, serial: Serial) -> Bool {
   identical(@verdicts, before.verdicts) and every order: Int {
     identical(@events.row((id, order)), before.events.row((id, order)))
       or (before.events.row((id, order)) is none
-        and not (@events.row((id, order))?.reopening is some(added) and added.pumps.has(serial)))
+        and not (@events.row((id, order))?.handover is some(added) and added.pumps.has(serial)))
   }
 }
 
@@ -237,8 +252,75 @@ pub proof fn same_verdicts_stand(before: State, after: State, id: Text, serial: 
   prove every key: (Text, Int, Int) {
     every subject: Subject {
       if key.0 == id {
-        after.is_reopened(key, subject, serial) == before.is_reopened(key, subject, serial)
+        after.is_handed_over(key, subject, serial) == before.is_handed_over(key, subject, serial)
       }
+    }
+  }
+}
+
+// Whether the handover has an objection for each subject that `joined` have one over and `pumps`
+// lack, has none for any other subject than those of `joined`, and comes after every verdict.
+pub spec fn State.is_handover_from(
+  self,
+  id: Text,
+  joined: Pumps,
+  pumps: Pumps,
+  handover: Handover?,
+) -> Bool {
+  has_no_others = if handover is some(it) {
+    it.pumps == pumps
+      and (every key: (Text, Int, Int) {
+        if key.0 == id and @verdicts.row(key) is not none { key.2 < it.verdict_count }
+      })
+      and every (subject, key) in it.objections {
+        @is_objection((id, key.revision, key.order), subject)
+          and @stands_for_any(id, subject, joined)
+      }
+  }
+
+  has_no_others and every serial: Serial {
+    every subject: Subject {
+      if pumps.has(serial) and @stands_for_any(id, subject, joined) {
+        @objection_stands(id, subject, serial)
+          or (handover is some(it) and any entry in it.objections { entry.0 == subject })
+      }
+    }
+  }
+}
+
+// Whether the only new row that bears on objections is an event that has this handover.
+pub spec fn State.adds_just(self, before: State, id: Text, handover: Handover?) -> Bool {
+  identical(@verdicts, before.verdicts) and any added: Int {
+    before.events.row((id, added)) is none
+      and identical(@events.row((id, added))?.handover, handover)
+      and every order: Int {
+        order == added or identical(@events.row((id, order)), before.events.row((id, order)))
+      }
+  }
+}
+
+pub proof fn handover_stands(
+  before: State,
+  after: State,
+  id: Text,
+  joined: Pumps,
+  pumps: Pumps,
+  handover: Handover?,
+  serial: Serial,
+  subject: Subject,
+) {
+  require before.is_handover_from(id, joined, pumps, handover) and pumps.has(serial)
+  require after.adds_just(before, id, handover)
+
+  claim after.objection_stands(id, subject, serial)
+    == (before.objection_stands(id, subject, serial) or before.stands_for_any(id, subject, joined))
+
+  prove every key: (Text, Int, Int) {
+    if key.0 == id {
+      after.is_handed_over(key, subject, serial)
+        == (before.is_handed_over(key, subject, serial)
+          or (handover is some(it)
+            and it.objections.has((subject, VerdictKey { revision: key.1, order: key.2 }))))
     }
   }
 }

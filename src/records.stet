@@ -1,4 +1,5 @@
 // The rows that the server saves. A form shows the message that follows each `where`.
+import server/store
 import ../share/bands { Serial }
 import ../share/findings { Finding, Subject }
 import ../share/pumps { Pumps, every_pump }
@@ -69,12 +70,28 @@ pub data Event {
   revision: Int,
   writer_id: Text,
   at: Moment,
-  reopening: Reopening? = none,
+  handover: Handover? = none,
 }
 
-// A move gave `pumps` a wording that still had these objections. Each stands again for those that
-// it was given for, until a verdict comes after the first `verdict_count` in the manual.
-pub data Reopening { pumps: Pumps, objections: Map<Subject, VerdictKey>, verdict_count: Int }
+pub Event is store.Row { handover as "reopening" }
+
+// A move gave `pumps` to a wording that had these objections. Each stands for all of them, until a
+// verdict on its subject comes after the first `verdict_count` in the manual.
+pub data Handover { pumps: Pumps, objections: List<(Subject, VerdictKey)>, verdict_count: Int }
+
+pub Handover is store.Row {
+  version = 2
+
+  fn upgrade(take old: Reopening) -> Handover {
+    objections = old.objections.map((subject, key) => (copy subject, copy key))
+    Handover { pumps: old.pumps, objections, verdict_count: old.verdict_count }
+  }
+}
+
+// A Handover as an earlier release saved it, with at most one objection to a subject.
+data Reopening { pumps: Pumps, objections: Map<Subject, VerdictKey>, verdict_count: Int }
+
+pub Reopening is store.Row
 
 // ## Design changes
 

@@ -102,14 +102,12 @@ fn verdicts_have_subjects(before: State, after: State) -> Bool {
 }
 
 fn State.has_objection(self, section_id: Str, subject: Subject, pumps: Pumps) -> Bool {
-  claim result == any serial: Serial {
-    pumps.has(serial) and @objection_stands(section_id, subject, serial)
-  }
+  claim result == @stands_for_any(section_id, subject, pumps)
 
   // This runs for each verdict of a check-in, and the first pump nearly always settles it.
-  @objections(section_id, pumps.first, only: subject).has(subject)
+  @objections(section_id, pumps.first, only: subject).any(it => it.0 == subject)
     or @batches(section_id, pumps, @edges(section_id))
-      .any(batch => @objections(section_id, batch.first, only: subject).has(subject))
+      .any(batch => @objections(section_id, batch.first, only: subject).any(it => it.0 == subject))
 }
 
 // The verdict with the highest order is the one that stands, so one with a low one would be
@@ -139,9 +137,9 @@ fn events_are_signed(before: State, after: State, tx: Tx) -> Bool {
 
 // With a higher count, engineers' answers would be ignored, and with a lower one the objection
 // would.
-fn reopenings_are_in_order(before: State, after: State) -> Bool {
+fn handovers_are_in_order(before: State, after: State) -> Bool {
   after.events.all_changes(before.events, (_, _, event) => {
-    not (event?.reopening is some(it) and it.verdict_count != before.verdicts.size())
+    not (event?.handover is some(it) and it.verdict_count != before.verdicts.size())
   })
 }
 

@@ -18,7 +18,7 @@ import ../share/part_labels { part_label }
 import ../share/pumps { Pumps, are_shared_out }
 import ../share/roles { Duty, Role }
 import ./records {
-  Change, Deed, Event, Note, Part, Reopening, Revision, Section, SectionNumber, UserName, Verdict,
+  Change, Deed, Event, Note, Part, Handover, Revision, Section, SectionNumber, UserName, Verdict,
   VerdictKey, Wording,
 }
 import ./vouching { LastWord, Span }
@@ -166,8 +166,8 @@ pub State is saved_state.Stored {
     proved require kept_moves
 
     kept_answerable = tx.keeps_rule(
-      "an objection that's reopened stands until the next verdict",
-      reopenings_are_in_order(before, after),
+      "an objection that's handed over stands until the next verdict",
+      handovers_are_in_order(before, after),
     )
     proved require kept_answerable
 
@@ -251,7 +251,7 @@ pub fn State.apply_deed(
   tx: Tx,
   id: Str,
   take deed: Deed,
-  take reopening: Reopening? = none,
+  take handover: Handover? = none,
 ) {
   var section = @sections.get(id) else panic("the caller has found this section")
   match deed {
@@ -261,7 +261,7 @@ pub fn State.apply_deed(
     :moved(from, to, _) => section.moved_to = @after_move(id, from, to)
   }
 
-  event = Event { deed, revision: section.revision, writer_id: tx.user_id, at: tx.now, reopening }
+  event = Event { deed, revision: section.revision, writer_id: tx.user_id, at: tx.now, handover }
   @events.insert((id, @events.size()), event)
   @sections.put(id, section)
 }

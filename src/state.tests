@@ -377,17 +377,17 @@ test "a move needs a record with both of its serials" {
   expect broken == "a wording's first serial changes only by a recorded move"
 }
 
-test "a reopening comes after all the verdicts so far, and before the next" {
+test "a handover comes after all the verdicts so far, and before the next" {
   verdict_count = each(0..=2)
-  reopening = Reopening { pumps: late, objections: Map(), verdict_count }
+  handover = Handover { pumps: late, objections: [], verdict_count }
   broken = rule_broken(split_state(), "wren", :writer, db => {
-    db.apply_deed(tx_of("wren"), "s", :moved(100, 200, "Typo"), reopening: reopening)
+    db.apply_deed(tx_of("wren"), "s", :moved(100, 200, "Typo"), handover: handover)
   })
 
   if verdict_count == 1 {
     expect broken is none
   } else {
-    expect broken == "an objection that's reopened stands until the next verdict"
+    expect broken == "an objection that's handed over stands until the next verdict"
   }
 }
 

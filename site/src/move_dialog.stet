@@ -34,7 +34,7 @@ pub view MoveDialog(section: Standing, from: Serial, on.close) {
     >
       <h2>"Move the wording that begins at {@opened.later.first}"</h2>
       <p>
-        "It can begin anywhere from {@opened.earlier.first + 1} to {@opened.later.last}. The pumps in between get the words of the wording on the other side. They keep any objections, and are confirmed only if those words have been cleared for them."
+        "It can begin anywhere from {@opened.earlier.first + 1} to {@opened.later.last}. The pumps in between get the words of the wording on the other side. They keep any objections and get that wording's too, and are confirmed only if those words have been cleared for them."
       </p>
       <Field
         label="New first serial"
