@@ -1,0 +1,107 @@
+// What becomes of an engineer's choices and notes, between choosing and saving.
+import test_tabs { BrowserTab, css }
+import server/scenarios { TestClient, wait }
+import ./changes
+import ./helpers {
+  Works, band_of, describe_only, log_change, objected_works, open_works, overturned, vouch,
+}
+import ./main { play }
+import ./people { invited }
+
+with scenarios, test_tabs
+
+const note = "20 Nm cracks the new casing"
+
+// The seal changes at 1000 (DC-1) and 2000 (DC-2). This also returns Eva, who is another engineer.
+fn changed_works() -> (Works, TestClient) {
+  works = open_works()
+  for serial in [1000, 2000] { _ = log_change(works.eli, works.seal, serial) }
+  (works, invited("Eva", :engineer).0)
+}
+
+fn open_check_in(works: Works) -> BrowserTab {
+  tab = works.eli.open_tab("/sections/{works.section}")
+  tab.click("Check in")
+  tab
+}
+
+// Eli objects over DC-1, and marks the rest still right.
+fn filled_check_in(works: Works) -> BrowserTab {
+  tab = open_check_in(works)
+  tab.click("DC-1: Needs a rewrite")
+  tab.type("Note on DC-1", note)
+  tab.click("Mark the rest still right")
+  tab
+}
+
+fn is_chosen(tab: BrowserTab, choice: Str) -> Bool {
+  tab.attribute(choice, "aria-pressed") == "true"
+}
+
+const save = css("form footer .primary")
+
+// ## A row that leaves
+
+test "a withdrawal that takes a chosen row away is shown with its note, and stops the save once" {
+  play(() => {
+    (works, eva) = changed_works()
+    tab = filled_check_in(works)
+    is_seen_first = each(true, false)
+    if not is_seen_first {
+      tab.set_network(:late_request(2s))
+      tab.click(save)
+    }
+
+    eva.send(Server.changes.withdraw(1, "A typo"))
+    wait(15s)
+    tab.set_network(:ok)
+    expect tab.has_text(css("form"), "DC-1 was withdrawn") and tab.has_text(css("form"), note)
+    if is_seen_first { tab.click(save) }
+    expect tab.has_text(css("form"), "Nothing was saved") and tab.has_text(css("form"), note)
+    expect band_of(works) == "Unchecked for every pump"
+    expect is_chosen(tab, "Original design: Still right") and is_chosen(tab, "DC-2: Still right")
+
+    tab.click("DC-2: Needs a rewrite")
+    tab.type("Note on DC-2", "So does this.")
+    tab.click("Save 2 verdicts")
+    expect band_of(works) == "Confirmed up to 1999 · Wrong from 2000"
+  })
+}
+
+test "a row that leaves with no verdict chosen stops nothing" {
+  play(() => {
+    (works, eva) = changed_works()
+    tab = filled_check_in(works)
+    tab.click("DC-1: Needs a rewrite")
+    eva.send(Server.changes.withdraw(1, "A typo"))
+    wait(15s)
+    expect not tab.has_text(css("form"), "DC-1")
+    tab.click("Save 2 verdicts")
+    expect band_of(works) == "Confirmed for every pump"
+  })
+}
+
+test "a chosen row that leaves as a colleague answers its objection stops the save just once" {
+  play(() => {
+    (works, eva) = objected_works()
+    is_withdrawn = each(true, false)
+    if not is_withdrawn { describe_only(works, works.impeller) }
+    tab = open_check_in(works)
+    tab.click("DC-1: Needs a rewrite")
+    tab.type("Note on DC-1", note)
+    tab.click("Original design: Still right")
+    if is_withdrawn { eva.send(Server.changes.withdraw(1, "A typo")) }
+    wait(15s)
+    expect tab.value("Note on DC-1") == note and tab.count(css("form .alert")) == 0
+
+    vouch(eva, works.section, [overturned(:change(1))])
+    wait(15s)
+    why = if is_withdrawn { "was withdrawn" } else { "isn't about this wording's parts" }
+    expect tab.has_text(css("form"), "DC-1 {why}, and the objection over it has been answered")
+    tab.click("Save 1 verdict")
+    expect tab.has_text(css("form"), "Nothing was saved") and tab.has_text(css("form"), note)
+    tab.click("Save 1 verdict")
+    expect tab.address() == "/sections/{works.section}"
+    expect band_of(works) == "Confirmed for every pump"
+  })
+}
