@@ -1,12 +1,15 @@
 // What becomes of an engineer's choices and notes, between choosing and saving.
 import test_tabs { BrowserTab, css }
 import server/scenarios { TestClient, wait }
+import ../share/findings { Finding, Subject }
 import ./changes
 import ./helpers {
   Works, band_of, describe_only, log_change, objected_works, open_works, overturned, vouch,
 }
+import ./history
 import ./main { play }
 import ./people { invited }
+import ./verdicts { Answer }
 
 with scenarios, test_tabs
 
@@ -103,5 +106,109 @@ test "a chosen row that leaves as a colleague answers its objection stops the sa
     tab.click("Save 1 verdict")
     expect tab.address() == "/sections/{works.section}"
     expect band_of(works) == "Confirmed for every pump"
+  })
+}
+
+// ## Whatever happens meanwhile
+
+// Row 0 is the original design, and the others are changes.
+type Row = Int where 0 <= it <= 2
+
+type Happening =
+  | choose(Row, Finding)
+  | withdrawal(Row)
+  | colleague(Row, Finding)
+  | pause
+  | press_save
+
+fn subject_of(row: Row) -> Subject {
+  if row == 0 { :original } else { :change(row) }
+}
+
+// Eli's tab, and the verdicts that Eli takes it to hold, each with its note.
+data Sitting {
+  works: Works,
+  eva: TestClient,
+  tab: BrowserTab,
+  expected: Map<Subject, Answer> = Map(),
+  note_count: Int = 0,
+}
+
+fn Sitting.choose(edit self, subject: Subject, finding: Finding) {
+  choice = "{subject.label()}: {finding.label}"
+  if not @tab.is_visible(choice) { return }
+  if not is_chosen(@tab, choice) { @tab.click(choice) }
+  @note_count += 1
+  answer = Answer { subject, finding, note: "Note {@note_count}." }
+  @tab.type("Note on {subject.label()}", answer.note)
+  @expected[subject] = answer
+}
+
+fn Sitting.can_save(self) -> Bool { @tab.is_visible(save) and @tab.is_enabled(save) }
+
+fn Sitting.saved(self) -> Map<Subject, Answer> {
+  revisions = @eva.send(Server.history.of_section(@works.section)).revisions
+  own = revisions.flat_map(it => it.verdicts.filter(past => past.verdict.engineer == "Eli"))
+  Map.of(
+    own,
+    it => (
+      it.verdict.subject,
+      Answer { subject: it.verdict.subject, finding: it.verdict.finding, note: it.verdict.note },
+    ),
+  )
+}
+
+// Returns whether anything was saved. Eli gives up on a verdict only when a save has been stopped,
+// and the form names its step and shows its note, but has no row for it.
+fn Sitting.press_save(edit self) -> Bool {
+  if not @can_save() { return false }
+  @tab.click(save)
+  if not @saved().is_empty() {
+    expect @saved() == @expected
+    return true
+  }
+
+  for subject, answer in copy @expected {
+    if @tab.is_visible("{subject.label()}: Still right") { continue }
+    expect @tab.has_text(css("form"), subject.label()) and @tab.has_text(css("form"), answer.note)
+    _ = @expected.swap_remove(subject)
+  }
+
+  false
+}
+
+// Returns whether that ended the check-in. Other people's calls may be refused, as for a change
+// that has already been withdrawn.
+fn Sitting.play(edit self, happening: Happening) -> Bool {
+  match happening {
+    :choose(row, finding) => @choose(subject_of(row), finding)
+    :withdrawal(row) => _ = @eva.post_call(Server.changes.withdraw(row, "A typo"))
+    :colleague(row, finding) => {
+      answer = Answer { subject: subject_of(row), finding, note: "Eva's" }
+      vouch(@eva, @works.section, [answer]) catch e { expect e.kind is :invalid }
+    }
+    :pause => wait(15s)
+    :press_save => return @press_save()
+  }
+
+  false
+}
+
+test "a check-in saves every verdict that was chosen, apart from those that it has said it can't" (
+  first_choices: [Finding; 3],
+  happenings: [Happening; 8],
+) {
+  set_time_limit(5m)
+  play(() => {
+    (works, eva) = changed_works()
+    var sitting = Sitting { tab: open_check_in(works), works, eva }
+    for row in 0..3 { sitting.choose(subject_of(row), first_choices[row]) }
+    for happening in happenings {
+      if sitting.play(happening) { return }
+    }
+
+    // However much has happened, it's stopped no more than once.
+    wait(15s)
+    expect sitting.press_save() or sitting.press_save()
   })
 }
