@@ -22,6 +22,7 @@ What the board promises:
 - Nobody gives a verdict on a section that they wrote any revision of, whatever their role is now.
 - Nobody withdraws a change to a part that one of their own sections describes or ever did, even a retired one.
 - A verdict is refused if any wording of the section was revised or moved after the engineer opened it.
+- A check-in never saves some chosen verdicts and drops another without first telling the engineer.
 - A verdict is on a wording's latest revision, and is given for just the pumps that the wording has at the time. A move takes no clearance to other pumps.
 - A verdict is about the original design, or a change that was already logged, that the wording's last pump has, and that counts for the wording's parts or has an objection standing over it.
 - A retired section takes no revisions, moves or verdicts until it's restored.
@@ -69,6 +70,7 @@ And the rest:
 - Wherever an objection is shown as a reason, it says if its wording has been revised since, or the change withdrawn.
 - An objection to an earlier revision, or over a withdrawn change, is on the To do of each engineer who may check in. Writers are asked to rewrite only for an objection to a wording's latest revision. Otherwise their section is waiting for an engineer.
 - A check-in is saved whole or not at all. It's stopped once if another engineer has checked in on that section meanwhile, whichever wording that was on.
+- If a row with a chosen verdict leaves an open check-in, the form names its change, says why it left, and keeps its note in view. That happens if the change is withdrawn, or if the objection that alone kept it there is answered. The next save is stopped once, even if a colleague has checked in too, and the other choices stay.
 - Every standing objection has a row at check-in, and is answered on the wording's latest revision. Once it's cleared, a change that no longer counts leaves the wording's checks.
 - A change that was logged by mistake is withdrawn, with a reason, and then doesn't count, except for the sections of whoever withdrew it. Its screen still lists each wording with an objection over it.
 - Any writer may revise any section, and so becomes one of its writers.

@@ -105,6 +105,8 @@ form[aria-busy] .moved { display: none }
 
 /* Checking in. The text stays in view beside a long list of changes. */
 .checks textarea { min-height: 2.4rem }
+.stranded { overflow-wrap: anywhere }
+.stranded p { margin: 0; white-space: pre-line }
 .finding-still_right[aria-pressed=true] { background: #17694a; color: white }
 .finding-needs_rewrite[aria-pressed=true] { background: #b3261e; color: white }
 

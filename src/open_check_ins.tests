@@ -109,6 +109,22 @@ test "a chosen row that leaves as a colleague answers its objection stops the sa
   })
 }
 
+test "a colleague's check-in that overtakes a save stops it just once" {
+  play(() => {
+    (works, eva) = changed_works()
+    tab = filled_check_in(works)
+    tab.set_network(:late_request(2s))
+    tab.click(save)
+    vouch(eva, works.section, [overturned(:original)])
+    wait(15s)
+    tab.set_network(:ok)
+    expect tab.has_text(css("form"), "Another engineer has just checked in")
+    expect band_of(works) == "Confirmed up to 999 · Unchecked from 1000"
+    tab.click("Save 3 verdicts")
+    expect band_of(works) == "Confirmed up to 999 · Wrong from 1000"
+  })
+}
+
 // ## Whatever happens meanwhile
 
 // Row 0 is the original design, and the others are changes.

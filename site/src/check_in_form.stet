@@ -1,15 +1,17 @@
 // An engineer's verdicts, with a row for each step in the design.
-import calls
+import calls { CallError, Seen }
 import router
 import widgets/toasts
 import ../../share/checks { Check, SignedVerdict }
 import ../../share/findings { Finding }
 import ../../share/standings { Standing, WordingStanding }
+import ../../src/history
 import ../../src/verdicts { Answer, Note }
 import ./check_views { CheckHeading, CheckVerdicts, VerdictNote, WordingChecks }
+import ./choices { Choice, Choices }
 
-// `earlier_verdicts` are those that the wording's pumps had on earlier revisions. Notes and
-// findings go by their check's label.
+// `earlier_verdicts` are those that the wording's pumps had on earlier revisions. Notes go by
+// their check's label.
 pub view CheckInForm(
   section: Standing,
   wording: WordingStanding,
@@ -18,32 +20,37 @@ pub view CheckInForm(
   earlier_verdicts: List<SignedVerdict>,
   edit notes: Map<Text, Text>,
 ) {
-  var findings = Map<Text, Finding>()
-  live decision = calls.deciding_on(section.verdict_count)
+  var choices = Choices(section.verdict_count)
   live checks = wording.checks()
-  live answered = @checks.count(check => finding_for(check) is not none)
-  live rest = @checks.filter(it => it.status is :unchecked and finding_for(it) is none)
-
-  fn finding_for(check: Check) -> Finding? { @findings.get(check.label) }
-
-  fn toggle(check: Check, finding: Finding) {
-    if finding_for(check) == finding {
-      _ = @findings.swap_remove(check.label)
-    } else {
-      @findings[check.label] = finding
-    }
-  }
+  live answered = @checks.count(check => @choices.finding_for(check) is not none)
+  live rest = @checks.filter(it => it.status is :unchecked and @choices.finding_for(it) is none)
 
   fn answers() -> List<Answer> {
-    var given = List<Answer>()
-    for check in @checks {
-      finding = finding_for(check) else continue
+    @choices.to_send(@checks).map(choice => {
+      Choice { check, finding } = choice
       note = Note.of(@notes.get(check.label) else "")
         else fail calls.invalid("{check.label}: shorten the note.")
-      given.push(Answer { subject: check.subject, finding, note })
-    }
+      Answer { subject: check.subject, finding, note }
+    })
+  }
 
-    given
+  fn is_as_opened(latest: Standing) -> Bool {
+    latest.revision == opened and latest.moves.size == move_count
+  }
+
+  // The server refuses a save that a colleague's check-in or a stranded choice is in the way of.
+  // That tells the engineer, so the same news doesn't stop them again. It may be newer than
+  // `section`, which is as it was when they pressed.
+  fn take_in(refusal: CallError) -> CallError {
+    if refusal.kind is not :invalid { return copy refusal }
+    latest = (await Server.history.of_section(section.id)).standing
+    if not is_as_opened(latest) { return copy refusal }
+    if refusal.code == "changed_elsewhere" { @choices.verdict_count = latest.verdict_count }
+    left_out = @choices.give_up_stranded(latest.wording_for(wording.pumps.first).checks())
+    if left_out.is_empty() { return copy refusal }
+    calls.invalid(
+      "{refusal.message} Nothing was saved. If you save again, {left_out.join(", ")} will be left out."
+    )
   }
 
   <form
@@ -53,9 +60,12 @@ pub view CheckInForm(
         wording.pumps.first,
         opened,
         move_count,
-        @decision.seen,
+        // allow(unchecked-edit): this count only moves on when a save has been stopped for it
+        Seen.of(@choices.verdict_count),
         answers(),
-      )
+      ) catch refusal {
+        fail await take_in(refusal)
+      }
       toasts.show("You've checked in on section {section.number}.", kind: :success)
       router.push("/sections/{section.id}")
     }
@@ -66,7 +76,7 @@ pub view CheckInForm(
         type="button"
         class="small end"
         disabled={@rest.is_empty()}
-        on.click={for check in copy @rest { toggle(check, :still_right) }}
+        on.click={for check in copy @rest { @choices.toggle(check, :still_right) }}
       >
         "Mark the rest still right"
       </button>
@@ -76,23 +86,50 @@ pub view CheckInForm(
         <AnswerRow
           check={check}
           earlier={earlier_verdicts.last_where(it => it.subject == check.subject)}
-          chosen={finding_for(check)}
+          chosen={@choices.finding_for(check)}
           note={@notes.get(check.label) else ""}
-          on.toggle={toggle(check, value)}
+          on.toggle={@choices.toggle(check, value)}
           on.note={@notes[check.label] = value}
         />
       }
     </WordingChecks>
+    if is_as_opened(section) {
+      for choice in @choices.stranded(@checks) key choice.check.label {
+        <StrandedChoice choice={choice} note={@notes.get(choice.check.label) else ""}/>
+      }
+    }
     <footer>
       <button type="button" on.click={router.push("/sections/{section.id}")}>"Cancel"</button>
-      <button
-        class="primary"
-        disabled={@answered == 0 or section.revision != opened or section.moves.size != move_count}
-      >
+      <button class="primary" disabled={@answered == 0 or not is_as_opened(section)}>
         "Save {@answered.with_noun("verdict", "verdicts")}"
       </button>
     </footer>
   </form>
+}
+
+view StrandedChoice(choice: Choice, note: Text) {
+  Choice { check, finding } = choice
+
+  <div class="alert warning stranded" role="alert">
+    <div class="stack">
+      <p>
+        <b>"{check.label} {why_it_left(check)}, so your “{finding.label}” can't be saved."</b> " "
+        {check.summary}
+      </p>
+      if not note.is_blank() { <p class="verdict">"Your note: {note}"</p> }
+    </div>
+  </div>
+}
+
+// Without a revision or a move, a change only stops counting by being withdrawn. If there's an
+// objection over it, the row stays until that's answered.
+fn why_it_left(check: Check) -> Str {
+  objection = check.objection else return "was withdrawn"
+  if objection.is_change_dropped and not objection.is_change_withdrawn {
+    return "isn't about this wording's parts, and the objection over it has been answered"
+  }
+
+  "was withdrawn, and the objection over it has been answered"
 }
 
 view AnswerRow(
