@@ -4,7 +4,8 @@ import server/scenarios { TestClient, wait }
 import ../share/findings { Finding, Subject }
 import ./changes
 import ./helpers {
-  Works, band_of, describe_only, log_change, objected_works, open_works, overturned, vouch,
+  Works, band_of, describe_only, log_change, objected_works, open_works, overturned, vouch, move,
+  reword, start_wording,
 }
 import ./history
 import ./main { play }
@@ -122,6 +123,116 @@ test "a colleague's check-in that overtakes a save stops it just once" {
     expect band_of(works) == "Confirmed up to 999 · Unchecked from 1000"
     tab.click("Save 3 verdicts")
     expect band_of(works) == "Confirmed up to 999 · Wrong from 1000"
+  })
+}
+
+// ## Reading a change
+
+// A change's screen has a link to the check-in too.
+fn come_back(tab: BrowserTab, is_by_link: Bool) {
+  if is_by_link { tab.click(css("a", text: "Check in")) } else { tab.back() }
+  wait(2s)
+}
+
+test "an engineer who reads a change comes back to their choices and notes" {
+  play(() => {
+    (works, _) = changed_works()
+    tab = filled_check_in(works)
+    tab.click("DC-2")
+    expect tab.is_visible("Seal (MS-200), from serial 2000")
+    come_back(tab, is_by_link: each(false, true))
+    for choice in ["Original design: Still right", "DC-1: Needs a rewrite", "DC-2: Still right"] {
+      expect is_chosen(tab, choice)
+    }
+
+    expect tab.value("Note on DC-1") == note and not tab.is_visible("Dismiss")
+    tab.click("Save 3 verdicts")
+    expect band_of(works) == "Confirmed up to 999 · Wrong from 1000"
+  })
+}
+
+test "choices can't be saved on words or pumps that changed while the engineer was reading" {
+  play(() => {
+    (works, _) = changed_works()
+    start_wording(works.wren, works.section, 3000, "Tighten to 35 Nm.")
+    tab = works.eli.open_tab("/sections/{works.section}")
+    tab.click("Check in: Pumps 1 to 2999")
+    tab.click("DC-1: Needs a rewrite")
+    tab.type("Note on DC-1", note)
+    tab.click("DC-2")
+    if each(false, true) {
+      reword(works.wren, works.section, "Tighten to 21 Nm.")
+    } else {
+      move(works.wren, works.section, 3000, 4000)
+    }
+
+    wait(15s)
+    if each(false, true) {
+      come_back(tab, is_by_link: false)
+      expect tab.is_disabled("Save 1 verdict")
+      tab.click(css("a", text: "Read revision"))
+    } else {
+      tab.click(css("li:first-child a", text: "Check in"))
+    }
+
+    expect tab.is_disabled("Save 0 verdicts")
+    tab.click("DC-1: Needs a rewrite")
+    expect tab.value("Note on DC-1") == note
+  })
+}
+
+test "a withdrawal or a colleague's check-in stops the save, though it came while they were away" {
+  play(() => {
+    (works, eva) = changed_works()
+    tab = filled_check_in(works)
+    tab.click("DC-2")
+    is_withdrawn = each(false, true)
+    if is_withdrawn {
+      eva.send(Server.changes.withdraw(1, "A typo"))
+    } else {
+      vouch(eva, works.section, [overturned(:change(2))])
+    }
+
+    come_back(tab, is_by_link: each(false, true))
+    tab.click(save)
+    why = if is_withdrawn { "DC-1 was withdrawn" } else { "Another engineer has just checked in" }
+    expect tab.has_text(css("form"), why) and band_of(works) == "Unchecked for every pump"
+    tab.click(save)
+    expect band_of(works)
+      == if is_withdrawn {
+        "Confirmed for every pump"
+      } else {
+        "Confirmed up to 999 · Wrong from 1000"
+      }
+  })
+}
+
+test "choices and notes end with Save or Cancel" {
+  play(() => {
+    (works, _) = changed_works()
+    tab = filled_check_in(works)
+    tab.click(each("Save 3 verdicts", "Cancel"))
+    tab.click("Check in")
+    expect tab.is_disabled("Save 0 verdicts")
+    tab.click("DC-1: Needs a rewrite")
+    expect tab.value("Note on DC-1") == ""
+  })
+}
+
+test "choices and notes don't turn up on another wording, or another section" {
+  play(() => {
+    (works, _) = changed_works()
+    _ = helpers.add_section(works.wren, "5", "Packing", [copy works.seal])
+    start_wording(works.wren, works.section, 3000, "Tighten to 35 Nm.")
+    tab = works.eli.open_tab("/changes/1")
+    tab.click("Check in on 4.2 Replacing the seal: Pumps 1 to 2999")
+    tab.click("DC-1: Needs a rewrite")
+    tab.type("Note on DC-1", note)
+    tab.click("DC-1")
+    tab.click(each("Check in on 4.2 Replacing the seal: Pumps from 3000", "Check in on 5 Packing"))
+    expect tab.is_disabled("Save 0 verdicts")
+    tab.click("DC-1: Needs a rewrite")
+    expect tab.value("Note on DC-1") == ""
   })
 }
 
