@@ -5,7 +5,7 @@ import ../share/findings { Finding, Subject }
 import ./changes
 import ./helpers {
   Works, band_of, describe_only, log_change, objected_works, open_works, overturned, vouch, move,
-  reword, start_wording,
+  revise, reword, start_wording,
 }
 import ./history
 import ./main { play }
@@ -241,10 +241,13 @@ test "choices and notes don't turn up on another wording, or another section" {
 // Row 0 is the original design, and the others are changes.
 type Row = Int where 0 <= it <= 2
 
+type News = withdrawal(Row) | colleague(Row, Finding) | revision
+
+// To `wander` is to go to another screen while there's news, and come back by Back or by links.
 type Happening =
   | choose(Row, Finding)
-  | withdrawal(Row)
-  | colleague(Row, Finding)
+  | news(News)
+  | wander(to: Row, meanwhile: News?, is_back_by_link: Bool)
   | pause
   | press_save
 
@@ -304,20 +307,63 @@ fn Sitting.press_save(edit self) -> Bool {
   false
 }
 
-// Returns whether that ended the check-in. Other people's calls may be refused, as for a change
-// that has already been withdrawn.
-fn Sitting.play(edit self, happening: Happening) -> Bool {
-  match happening {
-    :choose(row, finding) => @choose(subject_of(row), finding)
+// Other people's calls may be refused, as for a change that has already been withdrawn.
+fn Sitting.bring_about(edit self, news: News) {
+  match news {
     :withdrawal(row) => _ = @eva.post_call(Server.changes.withdraw(row, "A typo"))
     :colleague(row, finding) => {
       answer = Answer { subject: subject_of(row), finding, note: "Eva's" }
       vouch(@eva, @works.section, [answer]) catch e { expect e.kind is :invalid }
     }
+    :revision => {
+      revise(@works.wren, @works.section, typed => { typed.text = "{typed.text} Again." })
+      @expected.clear()
+      wait(15s)
+    }
+  }
+}
+
+fn Sitting.wander(edit self, to: Row, meanwhile: News?, is_back_by_link: Bool) {
+  link = subject_of(to).label()
+  @tab.click(if @tab.count(css("form a", text: link)) == 1 { link } else { "Parts" })
+  if meanwhile is some(news) { @bring_about(news) }
+  if is_back_by_link {
+    for step in ["Board", "4.2 Replacing the seal", "Check in"] { @tab.click(step) }
+  } else {
+    come_back(@tab, is_by_link: false)
+  }
+}
+
+// Each row shows what Eli chose and typed on these words, and nothing else is chosen.
+fn Sitting.compare_rows(self) {
+  for subject in [0, 1, 2].map(row => subject_of(row)) {
+    (label, answer) = (subject.label(), @expected.get(subject))
+    if not @tab.is_visible("{label}: Still right") { continue }
+    for finding in Finding.all {
+      expect is_chosen(@tab, "{label}: {finding.label}") == (answer?.finding == finding)
+    }
+
+    if answer is some(it) { expect @tab.value("Note on {label}") == it.note }
+  }
+}
+
+// Returns whether that ended the check-in.
+fn Sitting.play(edit self, happening: Happening) -> Bool {
+  match happening {
+    :choose(row, finding) => @choose(subject_of(row), finding)
+    :news(news) => @bring_about(news)
+    :wander(to, meanwhile, is_back_by_link) => @wander(to, meanwhile, is_back_by_link)
     :pause => wait(15s)
-    :press_save => return @press_save()
+    :press_save => if @press_save() { return true }
   }
 
+  new_words = css("a", text: "Read revision")
+  if @tab.count(new_words) == 1 {
+    expect not @can_save()
+    @tab.click(new_words)
+  }
+
+  @compare_rows()
   false
 }
 
@@ -336,6 +382,7 @@ test "a check-in saves every verdict that was chosen, apart from those that it h
 
     // However much has happened, it's stopped no more than once.
     wait(15s)
+    sitting.choose(:original, :still_right)
     expect sitting.press_save() or sitting.press_save()
   })
 }
