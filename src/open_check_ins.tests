@@ -170,7 +170,7 @@ test "choices can't be saved on words or pumps that changed while the engineer w
     if each(false, true) {
       come_back(tab, is_by_link: false)
       expect tab.is_disabled("Save 1 verdict")
-      tab.click(css("a", text: "Read revision"))
+      tab.click(css("a", showing: "Read revision"))
     } else {
       tab.click(css("li:first-child a", text: "Check in"))
     }
@@ -357,7 +357,7 @@ fn Sitting.play(edit self, happening: Happening) -> Bool {
     :press_save => if @press_save() { return true }
   }
 
-  new_words = css("a", text: "Read revision")
+  new_words = css("a", showing: "Read revision")
   if @tab.count(new_words) == 1 {
     expect not @can_save()
     @tab.click(new_words)

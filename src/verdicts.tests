@@ -320,7 +320,7 @@ test "however a check-in is reached, a verdict is saved on the words that it was
   play(() => {
     works = open_works()
     tab = works.eli.open_tab("/sections/{works.section}/check?revision={first}")
-    (choice, link) = ("Original design: Still right", css("a", text: "Read revision"))
+    (choice, link) = ("Original design: Still right", css("a", showing: "Read revision"))
     var chosen_beside = List<Text>()
     for i, move in moves {
       match move {

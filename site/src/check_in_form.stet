@@ -10,26 +10,48 @@ import ../../src/verdicts { Answer, Note }
 import ./check_views { CheckHeading, CheckVerdicts, VerdictNote, WordingChecks }
 import ./choices { Choice, Choices }
 
-// `earlier_verdicts` are those that the wording's pumps had on earlier revisions. Notes go by
-// their check's label.
+// Choices are for the words and pumps that a wording had after this revision and this many moves.
+data Opening { wording: WordingId, revision: Int, move_count: Int }
+
+// A wording goes by its first revision, which no move changes.
+pub data WordingId { section_id: Text, first_revision: Int }
+
+// These outlast the screen, so that an engineer can go and read a change. Notes go by their check's
+// label, and are worth keeping through a revision or a move too.
+var kept_choices = Map<Opening, Choices>()
+var kept_notes = Map<WordingId, Map<Text, Text>>()
+
+fn forget(id: WordingId) {
+  @kept_choices.retain((opening, _) => opening.wording != id)
+  _ = @kept_notes.swap_remove(id)
+}
+
+// `earlier_verdicts` are those that the wording's pumps had on earlier revisions.
 pub view CheckInForm(
   section: Standing,
   wording: WordingStanding,
+  id: WordingId,
   opened: Int,
   move_count: Int,
   earlier_verdicts: List<SignedVerdict>,
-  edit notes: Map<Text, Text>,
 ) {
-  var choices = Choices(section.verdict_count)
+  var blank = Choices(section.verdict_count)
+  live opening = Opening { wording: id, revision: opened, move_count }
+  live choices = @kept_choices.get(@opening) else @blank
   live checks = wording.checks()
   live answered = @checks.count(check => @choices.finding_for(check) is not none)
   live rest = @checks.filter(it => it.status is :unchecked and @choices.finding_for(it) is none)
 
+  fn note_on(check: Check) -> Text { @kept_notes.get(id)?.get(check.label) else "" }
+
+  fn toggle(check: Check, finding: Finding) {
+    @kept_choices.get_or_insert(@opening, @blank).toggle(check, finding)
+  }
+
   fn answers() -> List<Answer> {
     @choices.to_send(@checks).map(choice => {
       Choice { check, finding } = choice
-      note = Note.of(@notes.get(check.label) else "")
-        else fail calls.invalid("{check.label}: shorten the note.")
+      note = Note.of(note_on(check)) else fail calls.invalid("{check.label}: shorten the note.")
       Answer { subject: check.subject, finding, note }
     })
   }
@@ -45,8 +67,9 @@ pub view CheckInForm(
     if refusal.kind is not :invalid { return copy refusal }
     latest = (await Server.history.of_section(section.id)).standing
     if not is_as_opened(latest) { return copy refusal }
-    if refusal.code == "changed_elsewhere" { @choices.verdict_count = latest.verdict_count }
-    left_out = @choices.give_up_stranded(latest.wording_for(wording.pumps.first).checks())
+    edit kept = @kept_choices.get_or_insert(@opening, @blank)
+    if refusal.code == "changed_elsewhere" { kept.verdict_count = latest.verdict_count }
+    left_out = kept.give_up_stranded(latest.wording_for(wording.pumps.first).checks())
     if left_out.is_empty() { return copy refusal }
     calls.invalid(
       "{refusal.message} Nothing was saved. If you save again, {left_out.join(", ")} will be left out."
@@ -66,6 +89,7 @@ pub view CheckInForm(
       ) catch refusal {
         fail await take_in(refusal)
       }
+      forget(id)
       toasts.show("You've checked in on section {section.number}.", kind: :success)
       router.push("/sections/{section.id}")
     }
@@ -76,7 +100,7 @@ pub view CheckInForm(
         type="button"
         class="small end"
         disabled={@rest.is_empty()}
-        on.click={for check in copy @rest { @choices.toggle(check, :still_right) }}
+        on.click={for check in copy @rest { toggle(check, :still_right) }}
       >
         "Mark the rest still right"
       </button>
@@ -87,19 +111,27 @@ pub view CheckInForm(
           check={check}
           earlier={earlier_verdicts.last_where(it => it.subject == check.subject)}
           chosen={@choices.finding_for(check)}
-          note={@notes.get(check.label) else ""}
-          on.toggle={@choices.toggle(check, value)}
-          on.note={@notes[check.label] = value}
+          note={note_on(check)}
+          on.toggle={toggle(check, value)}
+          on.note={@kept_notes.get_or_insert(id, Map())[check.label] = value}
         />
       }
     </WordingChecks>
     if is_as_opened(section) {
       for choice in @choices.stranded(@checks) key choice.check.label {
-        <StrandedChoice choice={choice} note={@notes.get(choice.check.label) else ""}/>
+        <StrandedChoice choice={choice} note={note_on(choice.check)}/>
       }
     }
     <footer>
-      <button type="button" on.click={router.push("/sections/{section.id}")}>"Cancel"</button>
+      <button
+        type="button"
+        on.click={
+          forget(id)
+          router.push("/sections/{section.id}")
+        }
+      >
+        "Cancel"
+      </button>
       <button class="primary" disabled={@answered == 0 or not is_as_opened(section)}>
         "Save {@answered.with_noun("verdict", "verdicts")}"
       </button>

@@ -4,7 +4,7 @@ import ../../share/bands { Serial }
 import ../../share/checks { SignedVerdict }
 import ../../share/moves { follow }
 import ../../src/history { SignedRevision }
-import ./check_in_form { CheckInForm }
+import ./check_in_form { CheckInForm, WordingId }
 import ./layout { Shell }
 import ./revision_views { Differences, ManualPage }
 
@@ -28,9 +28,6 @@ view CheckInScreen(
   } else {
     none
   }
-
-  // The form starts over for a new revision, but what the engineer has typed is worth keeping.
-  var notes = Map<Text, Text>()
 
   <title>"Check in on {@section.number}"</title>
   <header>
@@ -67,6 +64,7 @@ view CheckInScreen(
   }
 
   words = @opened else return
+  origin = @past.revisions.first_where(it => it.begins_at == @first) else panic("`words` is one")
 
   // Only a verdict that was for these pumps is on words that this wording came from.
   earlier = @past.revisions.filter(
@@ -76,9 +74,9 @@ view CheckInScreen(
   <div class="side-by-side" key="{revision} {from} {moves}">
     <Reading opened={words} last_checked={earlier.last()}/>
     <CheckInForm
-      notes={edit @notes}
       section={@section}
       wording={@wording}
+      id={WordingId { section_id: id, first_revision: origin.number }}
       opened={revision}
       move_count={moves}
       earlier_verdicts={earlier.flat_map(it => verdicts_for(@first, it))}
