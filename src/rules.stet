@@ -25,6 +25,20 @@ fn used_parts_keep_numbers(before: State, after: State) -> Bool {
   })
 }
 
+// Twins that an earlier release saved stay, so this can't be left to a unique index.
+fn new_numbers_are_free(before: State, after: State) -> Bool {
+  after.parts.all_changes(before.parts, (_, old_part, new_part) => {
+    part = new_part else return true
+    not is_new_number(old_part?.code, part.code)
+      or after.parts.count_by(it => it.number_key, number_key(part.code)) <= 1
+  })
+    and after.sections.all_changes(before.sections, (_, old_section, new_section) => {
+      section = new_section else return true
+      not is_new_number(old_section?.number, section.number)
+        or after.sections.count_by(it => it.number_key, number_key(section.number)) <= 1
+    })
+}
+
 // Going back to an earlier revision would revive its verdicts, and dropping a writer would let them
 // clear their own words.
 fn sections_move_on(before: State, after: State, tx: Tx) -> Bool {

@@ -17,6 +17,7 @@ import ../share/moves { Move, has_shifted }
 import ../share/part_labels { part_label }
 import ../share/pumps { Pumps, are_shared_out }
 import ../share/roles { Duty, Role }
+import ./numbers { is_new_number, number_key }
 import ./records {
   Change, Deed, Event, Note, Part, Handover, Revision, Section, SectionNumber, UserName, Verdict,
   VerdictKey, Wording,
@@ -42,17 +43,21 @@ pub type State {
 
 pub State is store.Tables
 
-pub data PartIndexes { code: store.Index<Text> }
+pub data PartIndexes { code: store.Index<Text>, number_key: store.Index<Text> }
 
 pub PartIndexes is store.Indexes<Text, Part> {
-  fn add_keys(edit self, _id: Text, part: Part) { @code.add_unique(unicode.name_key(part.code)) }
+  fn add_keys(edit self, _id: Text, part: Part) {
+    @code.add_unique(unicode.name_key(part.code))
+    @number_key.add(number_key(part.code))
+  }
 }
 
-pub data SectionIndexes { number: store.Index<Text> }
+pub data SectionIndexes { number: store.Index<Text>, number_key: store.Index<Text> }
 
 pub SectionIndexes is store.Indexes<Text, Section> {
   fn add_keys(edit self, _id: Text, section: Section) {
     @number.add_unique(unicode.name_key(section.number))
+    @number_key.add(number_key(section.number))
   }
 }
 
@@ -92,6 +97,12 @@ pub State is saved_state.Stored {
       used_parts_keep_numbers(before, after),
     )
     proved require kept_part_numbers
+
+    kept_numbers_apart = tx.keeps_rule(
+      "no part or section is given a number that counts as another's",
+      new_numbers_are_free(before, after),
+    )
+    proved require kept_numbers_apart
 
     kept_sections = tx.keeps_rule(
       "only writers change a section, and it keeps its past",

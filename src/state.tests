@@ -80,6 +80,38 @@ test "a part keeps its number once any revision or change names it, even an old 
   expect rule_broken_by_renumbering(sample, "shaft", "sh-1") is none
 }
 
+const twin_rule = "no part or section is given a number that counts as another's"
+
+test "no part is given a number that counts as another's, but a saved twin can be renamed" {
+  var sample = sample_state()
+  sample.parts.insert("shaft", Part { code: "SH-1", name: "Shaft" })
+  twin = "MS\u{2013}200"
+  expect rule_broken_by_renumbering(sample, each("shaft", "new"), twin) == twin_rule
+  sample.parts.put("shaft", Part { code: twin, name: "Shaft" })
+  expect rule_broken_by_renumbering(sample, "shaft", twin) is none
+  expect rule_broken_by_renumbering(sample, "shaft", "ms\u{2013}200") == twin_rule
+}
+
+test "nor is a section, but a saved twin can be revised" {
+  var sample = sample_state()
+  adding = rule_broken(
+    sample,
+    "wren",
+    :writer,
+    db => db.add_section(tx_of("wren"), "t", "4.2\u{200B}", wording),
+  )
+  expect adding == twin_rule
+  sample.add_section(tx_of("wren"), "t", "5\u{200B}", wording)
+  expect rule_broken(sample, "wren", :writer, db => renumber_as(edit db, "wren")) == twin_rule
+  renumber_as(edit sample, "wren")
+  expect rule_broken(
+    sample,
+    "wren",
+    :writer,
+    db => db.add_revision(tx_of("wren"), "t", 1, wording, ""),
+  ) is none
+}
+
 fn edit_section(edit db: State, make_edit: fn(edit Section)) {
   _ = db.sections.update("s", make_edit)
 }
