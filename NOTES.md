@@ -29,6 +29,7 @@ What the board promises:
 - Nobody writes, logs or vouches under someone else's account.
 - Each retiring, restoring, renumbering and move is recorded under its maker's own account, and the record is never altered or removed.
 - Revisions and verdicts are never altered or removed. A change is never altered, and can only be withdrawn.
+- No part or section is given a number that counts as another's.
 - A part keeps its number, apart from its case, once a revision or a change names it.
 - A section's latest revision exists, and so does every part that a revision or a change names. Revisions and changes count up from 1, with no gaps.
 
@@ -56,6 +57,7 @@ The owner has decided these:
 - A withdrawal doesn't count for a section that its engineer writes later. Another engineer has to clear every wording that it counts for, even if it was an honest typo.
 - Admins are trusted. One could invite a second address of their own as an engineer, under any name, and only the People screen would show it.
 - A part's number can be corrected only until a section or a change names the part. A typo that's found later takes a new part, with its sections revised and its changes logged again.
+- A new or changed number is refused as taken if it differs from another part's, or another section's, only in case, in invisible characters, in its kind of dash, or in the kind or length of a run of spaces. Twins that are already saved stay, and can still be edited.
 - A part's name may be corrected at any time, with no record, so engineers should go by the number.
 - The manual's size has no limit, beyond the one that README.md reports.
 - A serial number is a whole number from 1 up, in the order that pumps are built. There's one run of them, and one manual.
@@ -83,11 +85,11 @@ And the rest:
 - A section's history has the newest first. It shows each retirement with its reason, each restoring, and each renumbering with both numbers, all with who and when. Those from before it kept them stay unrecorded.
 - Renumbering is no revision: verdicts stay, and an open check-in is accepted. Any change to the number is recorded, even of its case or of a stray space that an earlier release saved.
 - A retired section is off the board, the counts and To do, but keeps its number. A pump's report lists it under a heading of its own if it's wrong for that pump, with its objections. To answer one, the section has to be restored.
-- Earlier numbers that differ only in case, or by a stray space, count as one.
+- Earlier numbers that would count as the same number count as one.
 - A change has one pin on a band, which shows how the wording at that serial stands against it.
 - A wording's mark passes behind the pins, and behind any red.
 - Pins stand above their band, apart from objections', which are below it. Objections that are too close to tell apart run together, until the board is zoomed.
 - A pump's report is for printing, so it gives a verdict's date and time. The other screens say how long ago it was.
 - Until a pump is entered, the board shows how the manual stands for the newest pumps, which have every change. A section's screen is headed with their title too.
-- No two sections share a number, and no two parts share a part number, whatever its case.
+- A saved twin can keep its number, or take one that's free. It can't change just its case, since that's a changed number that counts as another's.
 - Parts may share a name, so a part is always shown with its number.

@@ -37,8 +37,9 @@ pub fn State.label_of_part(self, user: User, id: Str) -> Text {
   part_label(part.name, part.code)
 }
 
-pub fn State.part_id_with_code(self, _user: User, code: Str) -> Text? {
-  @parts.find(it => it.code, unicode.name_key(code))?.0
+pub fn State.is_part_number_taken(self, id: Str, code: Str) -> Bool {
+  saved = @parts.get(id)?.code
+  is_taken(saved, code, @parts.count_by(it => it.number_key, number_key(code)))
 }
 
 pub fn State.may_number_part(self, id: Str, code: Str) -> Bool {
@@ -74,8 +75,9 @@ pub fn State.section(self, _user: User, id: Str) -> Section {
   @sections.get(id) else fail calls.not_found("There's no such section.")
 }
 
-pub fn State.section_id_with_number(self, _user: User, number: Str) -> Text? {
-  @sections.find(it => it.number, unicode.name_key(number))?.0
+pub fn State.is_section_number_taken(self, id: Str, number: Str) -> Bool {
+  saved = @sections.get(id)?.number
+  is_taken(saved, number, @sections.count_by(it => it.number_key, number_key(number)))
 }
 
 pub fn State.revision(self, _user: User, section_id: Str, number: Int) -> Revision {

@@ -39,10 +39,10 @@ export query with_uses(user: User, db: State) -> List<PartUse> {
   })
 }
 
-export mutation add(user: User, edit db: State, edit tx: Tx, details: PartDetails) -> Text {
+export mutation add(_user: User, edit db: State, edit tx: Tx, details: PartDetails) -> Text {
   permit(tx, :list_parts)
   id = tx.new_id()
-  save(user, edit db, id, trimmed(details))
+  save(edit db, id, trimmed(details))
   id
 }
 
@@ -56,7 +56,7 @@ export mutation correct(
   permit(tx, :list_parts)
   Part { code, name } = db.part(user, id)
   details = trimmed(change.over(PartDetails { code, name }))
-  save(user, edit db, id, details)
+  save(edit db, id, details)
   details
 }
 
@@ -64,8 +64,8 @@ fn trimmed(typed: PartDetails) -> PartDetails {
   PartDetails { code: unicode.trim(typed.code), name: unicode.trim(typed.name) }
 }
 
-fn save(user: User, edit db: State, id: Str, details: PartDetails) {
-  if db.part_id_with_code(user, details.code) is some(holder) and holder != id {
+fn save(edit db: State, id: Str, details: PartDetails) {
+  if db.is_part_number_taken(id, details.code) {
     fail calls.invalid("Another part has that number.", field: "code")
   }
 

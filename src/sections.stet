@@ -43,7 +43,7 @@ fn details_of(user: User, db: State, id: Str, first_serial: Serial) -> Rewrite {
 export mutation add(user: User, edit db: State, edit tx: Tx, typed: SectionDetails) -> Text {
   permit(tx, :write)
   id = tx.new_id()
-  db.add_section(tx, id, checked_number(user, db, id, typed), checked_wording(user, db, typed))
+  db.add_section(tx, id, checked_number(db, id, typed), checked_wording(user, db, typed))
   id
 }
 
@@ -91,6 +91,8 @@ fn write(user: User, edit db: State, tx: Tx, id: Str, span: Span, typed: Rewrite
   claim if succeeds and not note.is_blank() { db.latest_note(id) == note }
   claim if succeeds { db.has_same_warnings(old db, id) }
 
+  claim if succeeds { db.has_free_number(old db, id) }
+
   // The pumps before a new wording are left alone too.
   claim if succeeds {
     every serial: Serial {
@@ -100,12 +102,13 @@ fn write(user: User, edit db: State, tx: Tx, id: Str, span: Span, typed: Rewrite
     }
   }
 
-  number = checked_number(user, db, id, typed.details)
+  number = checked_number(db, id, typed.details)
   wording = checked_wording(user, db, typed.details)
   is_reworded = wording != db.revision(user, id, span.revision).wording
   if typed.new_from is some(serial) { check_new_wording(span.pumps, serial, is_reworded) }
   section = db.section(user, id)
   if number != section.number { db.apply_deed(tx, id, :renumbered(section.number, number)) }
+  prove db.has_free_number(old db, id)
 
   // A revision sets its pumps' clearances aside, so saving the same words again mustn't make one.
   if is_reworded {
@@ -164,12 +167,13 @@ export mutation restore(user: User, edit db: State, edit tx: Tx, id: Text, revis
   if section.is_retired { db.apply_deed(tx, id, :restored) }
 }
 
-fn checked_number(user: User, db: State, id: Str, typed: SectionDetails) -> records.SectionNumber {
-  if db.section_id_with_number(user, typed.number) is some(holder) and holder != id {
+fn checked_number(db: State, id: Str, typed: SectionDetails) -> records.SectionNumber {
+  number = unicode.trim(typed.number)
+  if db.is_section_number_taken(id, number) {
     fail calls.invalid("Another section has that number.", field: "number")
   }
 
-  unicode.trim(typed.number)
+  number
 }
 
 // The parts are sorted, so that choosing the same ones in another order isn't a revision.

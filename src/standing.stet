@@ -7,6 +7,7 @@ import ../share/checks { Check, Objection, SignedVerdict, doubts_for }
 import ../share/findings { Subject }
 import ../share/pumps { are_shared_out }
 import ../share/standings { Batch, NamedPart, Standing, WordingStanding }
+import ./numbers { number_key }
 import ./records { Change, Event, Section, Verdict }
 import ./state { State }
 import ./vouching { Checkpoint, Span }
@@ -288,10 +289,10 @@ spec fn are_true_points(points: [Checkpoint], id: Text, db: State, serial: Seria
 
 // A printed manual may have any of these. They're told apart as sections' numbers are.
 fn former_numbers(section: Section, events: [Event]) -> List<Text> {
-  var numbers = List<Text>(), seen = Set.of([unicode.name_key(section.number)])
+  var numbers = List<Text>(), seen = Set.of([number_key(section.number)])
   for event in events {
     :renumbered(from, _) = event.deed else continue
-    if seen.add(unicode.name_key(from)) { numbers.push(unicode.trim(from)) }
+    if seen.add(number_key(from)) { numbers.push(unicode.trim(from)) }
   }
 
   numbers
