@@ -1,6 +1,6 @@
 # True for Which Machines
 
-A health board for a pump maker's manual. Writers list its sections and the parts that each describes. Engineers log design changes, and check in on each section as still right or needing a rewrite. The board draws a band for each section across the serial numbers, and for any one pump says which sections are confirmed, wrong or unchecked, and why. A section can have different wordings for different ranges of pumps, and a writer can move where one begins. Each pump has a manual of its own to print. NOTES.md has the rules, and the questions that the brief left open.
+A health board for a pump maker's manual. Writers list its sections and the parts that each describes. Engineers log design changes, and check in on each section as still right or needing a rewrite. The board draws a band for each section across the serial numbers, and for any one pump says which sections are confirmed, wrong or unchecked, and why. A section can have different wordings for different ranges of pumps, and a writer can move where one begins. Each pump has a manual of its own to print. NOTES.md has the rules.
 
 ## Starting it
 
@@ -26,16 +26,17 @@ A *step* is the original design or one change. An *objection* is a verdict that 
 | A pump's manual has each section that isn't retired, once, with the pump's own title, range, revision, text and status, and just the steps that it's wrong over. It has the same retired sections as the report | Their order, the objections' notes, the layout and the date |
 | The runs that a band is cut into give each pump its own status, and leave none out | That neighboring runs are joined, where they're drawn and how they're worded, and that pins, marks and labels can be seen |
 
-**What revising, moving and checking in do.** These are proved of today's three calls, and only of the section that's being saved.
+**What revising, moving and checking in do.** These are proved of today's three calls and the check-in's form, and only of the section that's being saved.
 
 | Proved | Only tested |
 |-|-|
 | Revising a wording or starting one never adds a warning to a pump, or takes one off. The pumps that don't get the new words keep their words and verdicts. A writer's note that's accepted is on the latest revision | That any edit to a title, parts or text makes a revision, and reaches the rest of the range. That a new wording has to differ, and can't start at the first pump. What the history compares a revision with |
 | A move makes the two wordings meet at a new serial, each with at least one pump and the revision that it had. It takes no revision number. Pumps that aren't between the two serials keep their words, verdicts and status | |
-| The pumps in between are objected to over just the steps that they were before, and those that any pump of the wording that they join was. So a wording that had an objection standing for all of its pumps still has | Which note a pump shows, if it has several over one step. That a wording stays wrong through a whole history, until it's answered. That doesn't hold of moves that an earlier release saved, which aren't worked out again |
+| After a move, an objection stands over a step for a pump in between just if one did before, for that pump or for any pump of the wording that it joins. So if one stood for all of a wording's pumps, one still does | Which note a pump shows, if it has several over one step. That a wording stays wrong through a whole history, until it's answered. Moves that an earlier release saved aren't worked out again, so a warning that one of those lost may still be missing |
 | A revision or a move is refused unless the wordings still have the ranges that it names | That it's refused if a range was moved and then put back. That the forms name the ranges that they opened, and keep what was typed |
 | A check-in is refused unless it names the section's latest revision, of any wording, and how many moves the section has had | Counting the moves, and that the page names what it showed as the verdicts were chosen. That a check-in is stopped if a colleague's came first |
 | A check-in needs a note for each objection that it answers, on any of the wording's pumps. It leaves other wordings' pumps alone | That each standing objection has a row, and how the rows are grouped. That all of its verdicts are saved, once, despite races, lost replies and crashes |
+| The form's list of verdicts to send has every one that was chosen, unless it has been given up | That one is given up only when its row has left and a save has been stopped for it. That the form names it, says why, and shows its note. That choices and notes outlast a visit to another screen, and never pass to other words or pumps |
 
 **What no save can break.** These are proved of every call that saves, including any that's added later, and are also checked on every save.
 
@@ -48,24 +49,28 @@ A *step* is the original design or one change. An *objection* is a verdict that 
 | Only engineers and engineer-writers log changes, withdraw them and give verdicts. Only writers, engineer-writers and admins change sections. Each does so under their own account. A reader can't change a part | That visitors see nothing, and that only admins give roles or see email addresses |
 | Each retiring, restoring, renumbering and move is recorded, with its writer's own account, the time, and both numbers or serials. The record is never altered or removed | That a record has the reason that was typed, that nothing else makes one, and that the history shows it |
 | Revisions and verdicts are never altered or removed, and a change can only be withdrawn. A part keeps its number, apart from its case, once a revision or a change names it | |
+| No part is given a number that counts as another part's, and no section another section's. Twins that an earlier release saved keep theirs | Which numbers count as the same, and that a saved twin can still be edited |
 | A section's first wording begins at serial 1. Its latest revision exists, and so does each part that a revision or a change names. Revisions and changes skip no numbers | |
 
 The proofs take Stet's store and sign-in on trust, and don't cover the screens. It's only tested that queries answer at all, that good calls are accepted and save what was sent, and that the screens show the right answer for the pump that was entered. Of the rows that an earlier release saved, a start checks only the last rule above.
 
-A few rules are checked on every save, and not proved: that only an admin sets someone else's name, that section numbers and part numbers are unique, and that an objection has a note.
+A few rules are checked on every save, and not proved: that only an admin sets someone else's name, and that an objection has a note. Each move checks that its section's verdicts are numbered within their count, which its proof relies on.
 
-src/model.tests plays random histories of four people and three sections, with new wordings, moves, retirements, new numbers and changes of role. It compares what the server accepts and refuses, the board, the report, a pump's manual, the to-do piles, the log's counts, the objections at a check-in and each section's history with a plain model. It also plays many moves and verdicts on one section. The scripts test/earlier_*.py open data that earlier releases saved.
+src/model.tests plays random histories of four people and three sections, with new wordings, moves, retirements, new numbers and changes of role. It compares what the server accepts and refuses, the board, the report, a pump's manual, the to-do piles, the log's counts, the objections at a check-in and each section's history with a plain model. It also plays many moves and verdicts on one section. src/open_check_ins.tests plays random withdrawals, verdicts, revisions and visits to other screens under an open check-in. The scripts test/earlier_*.py open data that earlier releases saved.
 
 The server tells people apart by their accounts, so it can't stop someone who has two from clearing their own section, and an admin could invite themselves, under any name. It tells parts apart by their numbers, so it can't stop an engineer from logging a change to the wrong one of two that have the same name.
+
+Two numbers count as the same if they differ only in case, in invisible characters, in their kind of dash, or in the kind or length of a run of spaces. That doesn't catch every pair that looks alike. Look-alike letters from other alphabets, such as a Cyrillic М for a Latin M, make a different number. So do full-width letters and digits, O for 0, and a space that's added or left out. Twins that were saved earlier stay, and nothing points them out.
 
 ## Finding your way
 - A wording has no row of its own: it's the revisions that begin at the same serial. A revision keeps the one that it was written for, and its section's `moved_to` has the present one after a move.
 - Each verdict records the pumps that it was given for, which is how a new wording inherits an objection, and a moved pump keeps one. A move records a *handover*, of the objections that its pumps get from their new wording. So a wording is worked out in batches of pumps that have had the same verdicts. It has one batch until a move.
 - src/vouching.stet and share/bands.stet work out how a section stands. src/promise.stet says what they have to come to, in terms of the saved rows, and src/standing.stet claims that of the board.
-- src/records.stet has what's saved, src/state.stet, src/rules.stet and src/invariants.stet the rules for changing it, and src/access.stet who may do what. The other files in src/ export what the screens in site/src/ call.
-- Each query works the board out afresh, from the verdicts on every revision. With 150 sections and 1,000 changes, that took about 20 ms. That manual has some 4,000 checks, each of one wording against one change. With 250,000 the board took 1.3 s, and with 300,000 it ran out of memory, as a pump's report did. Retired sections are worked out too, so retiring some doesn't bring the board back.
+- A check-in's unsaved choices are in site/src/choices.stet. The page keeps them in memory, so a reload clears them, and only quotes the notes.
+- src/records.stet has what's saved, src/numbers.stet which numbers count as the same, src/state.stet, src/rules.stet and src/invariants.stet the rules for changing it, and src/access.stet who may do what. The other files in src/ export what the screens in site/src/ call.
+- Each query works the board out afresh, from the verdicts on every revision. With 150 sections and 1,000 changes, that took about 20 ms. That manual has some 4,000 checks, each of one wording against one change. With 250,000 the board took 1.3 s, and with 300,000 it ran out of memory, as a pump's report did. Long notes lower that figure: with 1,000 characters on each verdict, both failed at 90,000 checks. Retired sections are worked out too, so retiring some doesn't bring the board back.
 - Each wording looks through all of its section's verdicts. Giving one section of that manual 200 cleared wordings, as test/large_manual.py does, took the board to 140 ms, and 1,000 took it to 2 s.
-- A move can add a batch for good, if there were verdicts on the old range or it reopens an objection. A batch costs as much as a wording, and its checks count toward the limit above. 100 moves that each reopened 1,000 objections took the board to 0.6 s.
+- A move can add a batch for good, if there were verdicts on the old range or it hands over an objection. A batch costs as much as a wording, and its checks count toward the limit above. 100 moves that each handed over 1,000 objections took that section's screen to 1.4 s. If they swung ever wider between two wordings that each had 1,000, it took 4 s, and the last move took 2 s.
 
 The page uses Stet's data table, diff view, comboboxes, dialogs, menus, tabs, toasts and tooltips. The bands are drawn by hand, since there's no part for charts. They leave out extra/zoomable, which would magnify the labels along with the bands, and the range slider, which can't pick an exact serial number. There are too few commands to need widgets/shortcuts.
 
