@@ -182,6 +182,21 @@ test "a check-in that's open during a move has to be read again, and keeps its n
   })
 }
 
+test "a check-in recalls a pump's last verdict, and not an answered objection on a higher revision"
+    with test_tabs {
+  play(() => {
+    (works, eva) = mistyped_works()
+    reword(works.wren, works.section, "Tighten to 21 Nm.")
+    vouch(eva, works.section, [needs_rewrite(:original, "It's 22 Nm.")])
+    move(works.wren, works.section, 500, 400)
+    vouch(eva, works.section, [overturned(:original), overturned(:change(1))], from: 400)
+    reword(works.wren, works.section, "Tighten to 36 Nm.", pump: 400)
+    tab = eva.open_tab("/sections/{works.section}")
+    tab.click("Check in: Pumps from 400")
+    expect tab.texts(css(".verdict p")) == ["I tried it.", "I tried it."]
+  })
+}
+
 test "a row shows each range's own verdict, and a report only its pump's" with test_tabs {
   play(() => {
     (works, eva) = mistyped_works()
