@@ -74,6 +74,7 @@ And the rest:
 - A check-in is saved whole or not at all. It's stopped once if another engineer has checked in on that section meanwhile, whichever wording that was on.
 - A check-in's choices and notes stay while the engineer visits other screens in that tab, until they save, cancel or reload. A revision or a move ends the choices, and keeps the notes. Whatever would have stopped the save still does if it happened while they were away.
 - If a row with a chosen verdict leaves an open check-in, the form names its change, says why it left, and keeps its note in view. That happens if the change is withdrawn, or if the objection that alone kept it there is answered. The next save is stopped once, even if a colleague has checked in too, and the other choices stay.
+- A row with no verdict recalls the last that the wording's first pump had on that step, if that was on an earlier revision.
 - Every standing objection has a row at check-in, and is answered on the wording's latest revision. Once it's cleared, a change that no longer counts leaves the wording's checks.
 - A change that was logged by mistake is withdrawn, with a reason, and then doesn't count, except for the sections of whoever withdrew it. Its screen still lists each wording with an objection over it.
 - Any writer may revise any section, and so becomes one of its writers.

@@ -79,13 +79,29 @@ view CheckInScreen(
       id={WordingId { section_id: id, first_revision: origin.number }}
       opened={revision}
       move_count={moves}
-      earlier_verdicts={earlier.flat_map(it => verdicts_for(@first, it))}
+      earlier_verdicts={last_verdicts_before(words.number, @first, @past.revisions)}
     />
   </div>
 }
 
 fn verdicts_for(serial: Serial, revision: SignedRevision) -> List<SignedVerdict> {
   revision.verdicts.filter(it => it.pumps.has(serial)).map(it => copy it.verdict)
+}
+
+// Gives those of a pump's last verdicts that were on an earlier revision than `number`. A move can
+// give a pump a lower revision, so its last needn't be on the highest.
+fn last_verdicts_before(
+  number: Int,
+  serial: Serial,
+  revisions: [SignedRevision],
+) -> List<SignedVerdict> {
+  oldest_first = revisions
+    .flat_map(revision => verdicts_for(serial, revision).map(it => (revision.number, copy it)))
+    .sorted_by(((_, verdict)) => verdict.at)
+  Map
+    .of(oldest_first, it => (copy it.1.subject, copy it))
+    .values()
+    .filter_map(((given_on, verdict)) => if given_on < number { some(copy verdict) } else { none })
 }
 
 view Reading(opened: SignedRevision, last_checked: read SignedRevision?) {
