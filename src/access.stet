@@ -37,9 +37,17 @@ pub fn State.label_of_part(self, user: User, id: Str) -> Text {
   part_label(part.name, part.code)
 }
 
+// A part can always keep the number that it has, even if an earlier release saved a twin.
 pub fn State.is_part_number_taken(self, id: Str, code: Str) -> Bool {
-  saved = @parts.get(id)?.code
-  is_taken(saved, code, @parts.count_by(it => it.number_key, number_key(code)))
+  is_new_number(@parts.get(id)?.code, code) and @another_part_has(id, number_key(code))
+}
+
+fn State.another_part_has(self, id: Str, key: Text) -> Bool {
+  claim result == any other: Text {
+    other != id and @parts.row(other) is some(it) and number_key(it.code) == key
+  }
+
+  @parts.all_with_key(it => it.number_key, key).keys().any(other => other != id)
 }
 
 pub fn State.may_number_part(self, id: Str, code: Str) -> Bool {
@@ -76,8 +84,15 @@ pub fn State.section(self, _user: User, id: Str) -> Section {
 }
 
 pub fn State.is_section_number_taken(self, id: Str, number: Str) -> Bool {
-  saved = @sections.get(id)?.number
-  is_taken(saved, number, @sections.count_by(it => it.number_key, number_key(number)))
+  is_new_number(@sections.get(id)?.number, number) and @another_section_has(id, number_key(number))
+}
+
+fn State.another_section_has(self, id: Str, key: Text) -> Bool {
+  claim result == any other: Text {
+    other != id and @sections.row(other) is some(it) and number_key(it.number) == key
+  }
+
+  @sections.all_with_key(it => it.number_key, key).keys().any(other => other != id)
 }
 
 pub fn State.revision(self, _user: User, section_id: Str, number: Int) -> Revision {

@@ -23,13 +23,6 @@ pub fn is_new_number(saved: Str?, number: Str) -> Bool {
   not (saved is some(it) and unicode.trim(it) == unicode.trim(number))
 }
 
-// Whether a row that has `saved` can't be given `number`, when `holders` rows have that number's
-// key. It can always keep the one that it has, even if an earlier release saved a twin.
-pub fn is_taken(saved: Str?, number: Str, holders: Int) -> Bool {
-  is_a_holder = saved is some(it) and number_key(it) == number_key(number)
-  is_new_number(saved, number) and holders > if is_a_holder { 1 } else { 0 }
-}
-
 // Unicode doesn't count an empty Braille cell as a space, but it's drawn as one.
 fn is_blank(c: Char) -> Bool { c.is_space() or c == '\u{2800}' }
 

@@ -1,8 +1,7 @@
-test "a saved twin can keep its number, trimmed or not, but can't be given another that's taken" {
+test "trimming a saved number doesn't make a new one, but any other edit does" {
   twin = "4-a\u{200B}"
-  expect not is_taken(each(Text(twin), " {twin} "), twin, 2)
-  expect is_taken(twin, each("4-A\u{200B}", "4\u{2013}a"), 2)
-  expect is_taken(twin, "5", 1) and not is_taken(twin, "5", 0)
+  expect not is_new_number(each(Text(twin), " {twin} "), twin) and is_new_number(none, twin)
+  expect is_new_number(twin, each("4-A\u{200B}", "4-a", "5"))
 }
 
 test "a gap, a dash, an accent or another alphabet's letter makes a different number" {

@@ -27,15 +27,15 @@ fn used_parts_keep_numbers(before: State, after: State) -> Bool {
 
 // Twins that an earlier release saved stay, so this can't be left to a unique index.
 fn new_numbers_are_free(before: State, after: State) -> Bool {
-  after.parts.all_changes(before.parts, (_, old_part, new_part) => {
+  after.parts.all_changes(before.parts, (id, old_part, new_part) => {
     part = new_part else return true
     not is_new_number(old_part?.code, part.code)
-      or after.parts.count_by(it => it.number_key, number_key(part.code)) <= 1
+      or not after.another_part_has(id, number_key(part.code))
   })
-    and after.sections.all_changes(before.sections, (_, old_section, new_section) => {
+    and after.sections.all_changes(before.sections, (id, old_section, new_section) => {
       section = new_section else return true
       not is_new_number(old_section?.number, section.number)
-        or after.sections.count_by(it => it.number_key, number_key(section.number)) <= 1
+        or not after.another_section_has(id, number_key(section.number))
     })
 }
 

@@ -90,7 +90,6 @@ fn write(user: User, edit db: State, tx: Tx, id: Str, span: Span, typed: Rewrite
   proved require db.is_span(id, span)
   claim if succeeds and not note.is_blank() { db.latest_note(id) == note }
   claim if succeeds { db.has_same_warnings(old db, id) }
-  claim if succeeds { db.has_free_number(old db, id) }
 
   // The pumps before a new wording are left alone too.
   claim if succeeds {
@@ -107,13 +106,11 @@ fn write(user: User, edit db: State, tx: Tx, id: Str, span: Span, typed: Rewrite
   if typed.new_from is some(serial) { check_new_wording(span.pumps, serial, is_reworded) }
   section = db.section(user, id)
   if number != section.number { db.apply_deed(tx, id, :renumbered(section.number, number)) }
-  prove db.has_free_number(old db, id)
 
   // A revision sets its pumps' clearances aside, so saving the same words again mustn't make one.
   if is_reworded {
     if not db.has_revision(id, section.revision) { panic("a section's latest revision exists") }
     db.add_revision(tx, id, typed.new_from else span.pumps.first, wording, note)
-    prove db.has_free_number(old db, id)
   } else if not note.is_blank() {
     fail calls.invalid(
       "A note is only saved with a new title, parts or text. Change one of those, or clear the note.",

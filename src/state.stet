@@ -17,7 +17,7 @@ import ../share/moves { Move, has_shifted }
 import ../share/part_labels { part_label }
 import ../share/pumps { Pumps, are_shared_out }
 import ../share/roles { Duty, Role }
-import ./numbers { is_new_number, is_taken, number_key }
+import ./numbers { is_new_number, number_key }
 import ./records {
   Change, Deed, Event, Note, Part, Handover, Revision, Section, SectionNumber, UserName, Verdict,
   VerdictKey, Wording,
@@ -221,13 +221,6 @@ pub spec fn State.latest_revision(self, section_id: Str) -> Int? {
   @sections.row(section_id)?.revision
 }
 
-// Whether the section kept its number, or was given one that counts as no other's.
-pub spec fn State.has_free_number(self, before: State, section_id: Str) -> Bool {
-  section = @sections.row(section_id) else return true
-  not is_new_number(before.sections.row(section_id)?.number, section.number)
-    or @sections.count_by(it => it.number_key, number_key(section.number)) <= 1
-}
-
 pub spec fn State.latest_note(self, section_id: Text) -> Note? {
   @revisions.row((section_id, try @latest_revision(section_id)))?.note
 }
@@ -250,12 +243,6 @@ pub fn State.add_revision(
   take wording: Wording,
   note: Note,
 ) {
-  claim @sections.row(id)?.number == (old @sections).row(id)?.number
-  claim every key: Text {
-    @sections.count_by(it => it.number_key, key)
-      == (old @sections).count_by(it => it.number_key, key)
-  }
-
   var section = @sections.get(id) else panic("the caller has found this section")
   section.revision += 1
   if section.moved_to.has(section.revision) { panic("only a saved revision is ever moved") }

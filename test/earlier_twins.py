@@ -43,6 +43,11 @@ try:
     assert (sorted(parts), sorted(sections)) == (["MS-200", TWIN_PART], ["4.2", TWIN_SECTION])
 
     was = {"code": TWIN_PART, "name": "Seal"}
+    try:
+        refusal = wren.call("parts/correct", id=parts[TWIN_PART], change={"was": was, "now": was | {"code": TWIN_PART.lower()}})
+    except AssertionError as error:
+        refusal = error
+    assert "Another part has that number" in str(refusal), refusal
     wren.call("parts/correct", id=parts[TWIN_PART], change={"was": was, "now": was | {"name": "Don't use"}})
     revise(wren, sections[TWIN_SECTION], EVERY_PUMP, text="See the other 4.2")
     move(wren, sections["4.2"], 1, 7000, "Typo")
