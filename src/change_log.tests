@@ -60,6 +60,28 @@ test "an engineer logs a change, is shown its sections, and withdraws it" with t
   })
 }
 
+test "a change's screen offers a section's writer no withdrawal or check-in, and says why"
+    with test_tabs {
+  play(() => {
+    works = open_works()
+    (bo, _) = invited("Bo", :engineer_writer)
+    reword(bo, works.section, "Tighten to 25 Nm.")
+    _ = log_change(works.eli, works.seal, 5000)
+    offers = ["Withdraw", "Check in on 4.2 Replacing the seal"]
+    tab = bo.open_tab("/changes/1")
+    expect not offers.any(it => tab.is_visible(it))
+    expect tab.is_visible(
+      "Logged by mistake? You wrote a section about this part, so another engineer has to withdraw the change."
+    )
+
+    elis_tab = works.eli.open_tab("/changes/1")
+    expect offers.all(it => elis_tab.is_visible(it))
+    expect not elis_tab.screen().contains("Logged by mistake?")
+    elis_tab.visit("/changes/2")
+    expect elis_tab.is_visible("There's no such change.")
+  })
+}
+
 test "the screens say why a withdrawn change still counts for its engineer's section"
     with test_tabs {
   play(() => {

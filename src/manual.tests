@@ -81,6 +81,24 @@ test "a retired section warns, with no text, just the pumps that it's wrong for"
   })
 }
 
+test "a manual whose only section is retired says that it has none, after any warning"
+    with test_tabs {
+  play(() => {
+    (works, eva) = helpers.objected_works()
+    works.wren.send(Server.sections.retire(works.section, Seen.of(1), "Moved"))
+    tab = eva.open_tab("/pumps/5000/manual")
+    expect tab.texts(css(".report h2, .report-entry > .two-lines > a, .objection p, .empty")) == [
+      "Retired and wrong: don't follow these in a printed manual",
+      "4.2 Replacing the seal",
+      "It has no spring now.",
+      "The manual has no sections.",
+    ]
+    expect not tab.screen().contains("20 Nm")
+    tab.visit("/pumps/4999/manual")
+    expect tab.is_visible("The manual has no sections.") and not tab.screen().contains("4.2")
+  })
+}
+
 test "a manual gives its pump's title, and the section's earlier numbers" with test_tabs {
   play(() => {
     (works, _) = helpers.retitled_works()

@@ -109,3 +109,24 @@ test "a moved pump shows the objection to the words that it has, or failing that
     expect page_of(works, 5500) == ["Tighten to 21 Nm.", "It's 36 Nm. (revised since)"]
   })
 }
+
+test "a pump's note follows its words through moves and a new wording, and it stays wrong" {
+  play(() => {
+    (works, eva) = (open_works(), invited("Eva", :engineer).0)
+    start_wording(works.wren, works.section, 1000, "35 Nm")
+    vouch(eva, works.section, [needs_rewrite(:original, "Eva's")], from: 1000)
+    vouch(works.eli, works.section, [needs_rewrite(:original, "Eli's")])
+    expect page_of(works, 1500) == ["35 Nm", "Eva's"] and band_of(works) == "Wrong for every pump"
+    move(works.wren, works.section, 1000, 2000)
+    expect page_of(works, 1500) == ["Tighten to 20 Nm.", "Eli's"]
+    expect band_of(works) == "Wrong for every pump"
+    move(works.wren, works.section, 2000, 1000)
+    expect page_of(works, 1500) == ["35 Nm", "Eva's"] and band_of(works) == "Wrong for every pump"
+
+    start_wording(works.wren, works.section, 1200, "40 Nm")
+    expect page_of(works, 1100) == ["35 Nm", "Eva's"]
+    expect page_of(works, 1500) == ["40 Nm", "Eli's (revised since)"]
+    expect page_of(works, 2000) == ["40 Nm", "Eva's (revised since)"]
+    expect band_of(works) == "Wrong for every pump"
+  })
+}

@@ -350,6 +350,26 @@ test "a save is refused if the wording's range has changed, and what was typed i
   })
 }
 
+test "an editor whose address has its range backward saves nothing, until the writer carries on"
+    with test_tabs {
+  play(() => {
+    works = open_works()
+    helpers.start_wording(works.wren, works.section, 500, "35 Nm")
+    tab = works.wren.open_tab("/sections/{works.section}/revise?from=500&to=100&moves=0")
+    expect tab.has_text(css(".moved"), "It's now “Pumps from 500”.")
+    tab.type("Text", "40 Nm")
+    tab.click("Save the section")
+    expect tab.has_text(css("form"), "That isn't this wording's range.")
+    expect tab.value("Text") == "40 Nm" and works.eli.send(Server.standing.all())[0].revision == 2
+
+    tab.click(css("a", text: "Carry on with its new range"))
+    tab.click("Save the section")
+    expect tab.texts(css(".wording hgroup > *"))
+      == ["Pumps 1 to 499", "Revision 1", "Pumps from 500", "Revision 3"]
+    expect tab.texts(css(".manual-page p")) == ["Tighten to 20 Nm.", "40 Nm"]
+  })
+}
+
 test "what's typed for one wording doesn't turn up in another, or stop a save there"
     with test_tabs {
   play(() => {

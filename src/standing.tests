@@ -44,6 +44,25 @@ test "the board lists the sections in order, with their status for the pump that
   })
 }
 
+test "the board goes back from one pump to the newest, and empties the serial's field"
+    with test_tabs {
+  play(() => {
+    works = helpers.open_works()
+    _ = log_change(works.eli, works.seal, 5000)
+    vouch(works.eli, works.section, [helpers.still_right(:original)])
+    tab = works.wren.open_tab("/")
+    tab.type("Pump serial number", "4999")
+    tab.click("Look up")
+    expect tab.texts(css(".lookup h2")) == ["For pump 4999"]
+    expect tab.texts(css(".tally dd")) == ["1 of 1", "0 of 1", "0 of 1"]
+
+    tab.click("Back to the newest pumps")
+    expect tab.value("Pump serial number") == ""
+    expect tab.texts(css(".lookup h2")) == ["For the newest pumps, with every change"]
+    expect tab.texts(css(".tally dd")) == ["0 of 1", "1 of 1", "0 of 1"]
+  })
+}
+
 // Reads the percentage in the style of something that's drawn in section 4.2's band.
 fn drawn(tab: BrowserTab, selector: Str) -> Text {
   style = tab.attribute(css("tbody tr:nth-child(2) .band {selector}"), "style") else ""
