@@ -37,42 +37,6 @@ pub fn State.label_of_part(self, user: User, id: Str) -> Text {
   part_label(part.name, part.code)
 }
 
-// A part can always keep the number that it has, even if an earlier release saved a twin.
-pub fn State.is_part_number_taken(self, id: Str, code: Str) -> Bool {
-  is_new_number(@parts.get(id)?.code, code) and @another_part_has(id, number_key(code))
-}
-
-fn State.another_part_has(self, id: Str, key: Text) -> Bool {
-  claim result == any other: Text {
-    other != id and @parts.row(other) is some(it) and number_key(it.code) == key
-  }
-
-  @parts.all_with_key(it => it.number_key, key).keys().any(other => other != id)
-}
-
-pub fn State.may_number_part(self, id: Str, code: Str) -> Bool {
-  part = @parts.get(id) else return true
-  unicode.name_key(part.code) == unicode.name_key(code) or not @is_part_in_use(id)
-}
-
-fn State.is_part_in_use(self, part_id: Str) -> Bool {
-  claim result
-    == ((any number: Int { @changes.row(number) is some(it) and it.part_id == part_id })
-      or any key: (Text, Int) {
-        @revisions.row(key) is some(it) and it.wording.part_ids.has(part_id)
-      })
-
-  for row in @changes.all() {
-    if row.read(it => it.part_id == part_id) { return true }
-  }
-
-  for row in @revisions.all() {
-    if row.read(it => it.wording.part_ids.has(part_id)) { return true }
-  }
-
-  false
-}
-
 // ## Sections
 
 pub fn State.all_sections(self, _user: User) -> List<(Text, Section)> { @sections.all().to_list() }
@@ -83,18 +47,6 @@ pub fn State.section(self, _user: User, id: Str) -> Section {
   @sections.get(id) else fail calls.not_found("There's no such section.")
 }
 
-pub fn State.is_section_number_taken(self, id: Str, number: Str) -> Bool {
-  is_new_number(@sections.get(id)?.number, number) and @another_section_has(id, number_key(number))
-}
-
-fn State.another_section_has(self, id: Str, key: Text) -> Bool {
-  claim result == any other: Text {
-    other != id and @sections.row(other) is some(it) and number_key(it.number) == key
-  }
-
-  @sections.all_with_key(it => it.number_key, key).keys().any(other => other != id)
-}
-
 pub fn State.revision(self, _user: User, section_id: Str, number: Int) -> Revision {
   @revisions.get((section_id, number)) else fail calls.not_found("There's no such revision.")
 }
@@ -103,148 +55,9 @@ pub fn State.has_revision(self, section_id: Str, number: Int) -> Bool {
   number >= 1 and @revisions.has((section_id, number))
 }
 
-// Gives the wording that begins at `first_serial`.
-pub fn State.span_from(self, _user: User, section_id: Str, first_serial: Serial) -> Span {
-  claim if succeeds {
-    result.pumps.first == first_serial and @is_span(section_id, result)
-  }
-
-  if @span_at(section_id, first_serial) is some(span) and span.pumps.first == first_serial {
-    return span
-  }
-
-  fail calls.not_found("There's no such wording.")
-}
-
-// Gives the wording that had this range after `move_count` moves, unless its range has changed
-// since.
-pub fn State.unchanged_span(self, section_id: Str, opened: Pumps, move_count: Int) -> Span? {
-  claim if result is some(span) { span.pumps == opened and @is_span(section_id, span) }
-
-  span = try @span_at(section_id, opened.first)
-  if span.pumps != opened or has_shifted(opened, @moves_of(section_id), move_count) { return none }
-  span
-}
-
-// Finds the wording that a pump has.
-fn State.span_at(self, section_id: Str, serial: Serial) -> Span? {
-  claim if result is some(span) { span.pumps.has(serial) and @is_span(section_id, span) }
-
-  moved_to = @moved_to(section_id)
-  var best: (Serial, Int)? = none, last: Serial = last_serial
-  spec var next = 0  // a revision of the wording that follows `last`
-  for row in @revisions.all().under(section_id) {
-    invariant serial <= last
-    invariant if best is some((first, revision)) {
-      first <= serial and @begins_at(section_id, revision) == first
-    }
-
-    invariant last == last_serial or @begins_at(section_id, next) == last + 1
-    invariant every key: (Text, Int) {
-      if key.0 == section_id
-          and @begins_at(section_id, key.1) is some(start)
-          and not _rest.rows_left().has(key) {
-        start > last or (best is some(found) and (start, key.1) <= found)
-      }
-    }
-
-    revision = row.key().1
-    first: Serial = moved_to.get(revision) else row.read(it => it.first_serial)
-    if first > serial {
-      if first <= last {
-        last = first - 1
-        spec next = revision
-      }
-    } else if not (best is some(rival) and rival > (first, revision)) {
-      best = (first, revision)
-    }
-  }
-
-  (first, revision) = try best
-  Span { revision, pumps: Pumps { first, last } }
-}
-
-fn State.moved_to(self, section_id: Str) -> Map<Int, Serial> {
-  @sections.get(section_id)?.moved_to else Map()
-}
-
-// Gives what the section's `moved_to` becomes, if the wording that begins at `from` is moved.
-fn State.after_move(self, section_id: Str, from: Serial, to: Serial) -> Map<Int, Serial> {
-  claim every revision: Int {
-    result.get(revision)
-      == if @begins_at(section_id, revision) == from {
-        some(to)
-      } else {
-        @moved_to(section_id).get(revision)
-      }
-  }
-
-  before = @moved_to(section_id)
-  var after = copy before
-  for row in @revisions.all().under(section_id) {
-    invariant every number: Int {
-      is_done = not _rest.rows_left().has((Text(section_id), number))
-      after.get(number)
-        == if is_done and @begins_at(section_id, number) == from {
-          some(to)
-        } else {
-          before.get(number)
-        }
-    }
-
-    revision = row.key().1
-    if (before.get(revision) else row.read(it => it.first_serial)) == from { after[revision] = to }
-  }
-
-  after
-}
-
-// Gives the section's wordings, in the order of their pumps.
-pub fn State.spans(self, user: User, section_id: Str) -> List<Span> {
-  claim if succeeds {
-    every span in result { @is_span(section_id, span) }
-  }
-
-  claim if succeeds {
-    every serial: Serial {
-      any span in result { span.pumps.has(serial) }
-    }
-  }
-
-  claim if succeeds {
-    every i in 0..result.size {
-      every j in 0..i { result[j].pumps.last < result[i].pumps.first }
-    }
-  }
-
-  var spans: List<Span> = [@span_from(user, section_id, 1)]
-  while spans.last() is some(span) and span.pumps.last < last_serial {
-    invariant spans.size > 0 and every found in spans { @is_span(section_id, found) }
-    invariant every serial: Serial {
-      serial > spans[spans.size - 1].pumps.last or any found in spans { found.pumps.has(serial) }
-    }
-
-    invariant every i in 0..spans.size {
-      every j in 0..i { spans[j].pumps.last < spans[i].pumps.first }
-    }
-
-    spans.push(@span_from(user, section_id, span.pumps.last + 1))
-  }
-
-  spans
-}
-
 // Gives the oldest first.
 pub fn State.events_of(self, _user: User, section_id: Str) -> List<Event> {
   @events.all().under(section_id).values()
-}
-
-// Gives the oldest first.
-pub fn State.moves_of(self, section_id: Str) -> List<Move> {
-  @events.all()
-    .under(section_id)
-    .values()
-    .filter_map(it => if it.deed is :moved(from, to, _) { some(Move { from, to }) } else { none })
 }
 
 // ## Design changes

@@ -2,8 +2,10 @@
 // through access.stet, and every change to them has to pass `State.rules`.
 part access
 part invariants
+part numbering
 part promise
 part rules
+part wordings
 
 import calls
 import unicode
