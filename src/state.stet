@@ -1,10 +1,12 @@
 // What the server saves. The manual's tables are private to this module, so other code reads them
-// through access.stet, and every change to them has to pass `State.rules`.
+// through its parts, and every change to them has to pass `State.rules`.
 part access
+part handovers
 part invariants
 part numbering
 part promise
 part rules
+part standing_verdicts
 part wordings
 
 import calls

@@ -1,6 +1,6 @@
-// Finds a section's wordings. A wording has no row of its own: it's the revisions that begin at the
-// same serial. A revision keeps the serial that it was written for, and after a move its section's
-// `moved_to` has the present one.
+// Finds a section's wordings, and cuts them into batches. A wording has no row of its own: it's the
+// revisions that begin at the same serial. A revision keeps the serial that it was written for, and
+// after a move its section's `moved_to` has the present one.
 part of state
 
 // Gives the section's wordings, in the order of their pumps.
@@ -142,4 +142,52 @@ fn State.after_move(self, section_id: Str, from: Serial, to: Serial) -> Map<Int,
   }
 
   after
+}
+
+// ## Batches
+
+// Gives the serials at which the section's verdicts and handovers begin or stop. Only a move can
+// leave one within a wording.
+pub fn State.edges(self, section_id: Str) -> Set<Int> {
+  claim @has_edges_in(section_id, result)
+
+  var edges = Set<Int>()
+  for row in @verdicts.all().under(section_id) {
+    invariant every key: (Text, Int, Int) {
+      if key.0 == section_id and @verdicts.row(key) is some(it) and not _rest.rows_left().has(key) {
+        edges.has(it.pumps.first) and edges.has(it.pumps.last + 1)
+      }
+    }
+
+    pumps = row.read(it => it.pumps)
+    _ = edges.add(pumps.first)
+    _ = edges.add(pumps.last + 1)
+  }
+
+  spec of_verdicts = edges
+  for row in @events.all().under(section_id) {
+    invariant every edge in of_verdicts { edges.has(edge) }
+    invariant every key: (Text, Int) {
+      if key.0 == section_id
+          and @events.row(key)?.handover is some(it)
+          and not _rest.rows_left().has(key) {
+        edges.has(it.pumps.first) and edges.has(it.pumps.last + 1)
+      }
+    }
+
+    pumps = row.read(it => it.handover?.pumps) else continue
+    _ = edges.add(pumps.first)
+    _ = edges.add(pumps.last + 1)
+  }
+
+  edges
+}
+
+// Cuts a range into batches, whose pumps have had the same verdicts.
+pub fn State.batches(self, section_id: Str, pumps: Pumps, edges: Set<Int>) -> List<Pumps> {
+  proved require @has_edges_in(section_id, edges)
+  claim are_shared_out(pumps, result)
+  claim every batch in result { @is_batch(section_id, batch) }
+
+  pumps.cut_at(edges)
 }
