@@ -5,6 +5,7 @@ part handovers
 part invariants
 part numbering
 part promise
+part proof_steps
 part rules
 part standing_verdicts
 part wordings
