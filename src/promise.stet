@@ -73,7 +73,7 @@ pub spec fn State.objection_stands(self, id: Text, subject: Subject, serial: Ser
   any key: (Text, Int, Int) {
     key.0 == id
       and @is_objection(key, subject)
-      and (@is_last_word(key, subject, serial) or @is_handed_over(key, subject, serial))
+      and (@is_last_verdict(key, subject, serial) or @is_handed_over(key, subject, serial))
   }
 }
 
@@ -120,7 +120,12 @@ pub spec fn State.saved_wording(self, id: Text, revision: Int) -> Wording? {
 }
 
 // Whether this verdict is the last to have been given on `subject` for this pump.
-spec fn State.is_last_word(self, key: (Text, Int, Int), subject: Subject, serial: Serial) -> Bool {
+spec fn State.is_last_verdict(
+  self,
+  key: (Text, Int, Int),
+  subject: Subject,
+  serial: Serial,
+) -> Bool {
   @speaks_on(key, subject, serial) and every other: (Text, Int, Int) {
     if other.0 == key.0 and @speaks_on(other, subject, serial) {
       (other.2, other.1) <= (key.2, key.1)

@@ -218,11 +218,11 @@ fn work_out_batch(
 
   claim if succeeds { result.pumps == span.pumps and is_true_batch(result, id, db) }
 
-  last_words = db.last_words(user, id, span.revision, span.pumps.first)
-  points = vouching.checkpoints(section, span, part_ids, changes, last_words)
+  shown_verdicts = db.shown_verdicts(user, id, span.revision, span.pumps.first)
+  points = vouching.checkpoints(section, span, part_ids, changes, shown_verdicts)
     .sorted_by(point => (point.subject is not :original, point.first_serial))
 
-  band = vouching.band(section, span, part_ids, changes, last_words)
+  band = vouching.band(section, span, part_ids, changes, shown_verdicts)
 
   // The points and the band say what the saved rows do, for each of the pumps.
   prove every serial: Serial {
@@ -235,12 +235,12 @@ fn work_out_batch(
     }
 
     prove every subject: Subject {
-      db.objection_stands(id, subject, serial) == vouching.is_objected_to(subject, last_words)
+      db.objection_stands(id, subject, serial) == vouching.is_objected_to(subject, shown_verdicts)
     }
 
     prove every subject: Subject {
       (db.status_against(id, subject, serial) is :confirmed)
-        == vouching.is_cleared(subject, span, last_words)
+        == vouching.is_cleared(subject, span, shown_verdicts)
     }
 
     prove every subject: Subject {
@@ -249,7 +249,7 @@ fn work_out_batch(
           subject == :change(entry.0)
             and entry.1.first_serial <= serial
             and (vouching.bears_on(entry.1, section, part_ids)
-              or vouching.is_objected_to(subject, last_words))
+              or vouching.is_objected_to(subject, shown_verdicts))
         })
     }
 
@@ -318,7 +318,7 @@ fn describe(
     first_serial: point.first_serial,
     summary: summary_of(user, db, section, point.subject),
     status: point.status(),
-    verdict: point.last_word.map(it => signed(user, db, it.verdict)),
+    verdict: point.shown.map(it => signed(user, db, it.verdict)),
     objection: objection_at(user, db, section, span, part_ids, point),
   }
 }
@@ -331,11 +331,11 @@ fn objection_at(
   part_ids: [Text],
   point: Checkpoint,
 ) -> Objection? {
-  last = try point.last_word
-  if last.verdict.finding is :still_right { return none }
+  shown = try point.shown
+  if shown.verdict.finding is :still_right { return none }
   change = if point.subject is :change(number) { db.change(user, number) } else { none }
   Objection {
-    is_revised_since: last.revision != span.revision,
+    is_revised_since: shown.revision != span.revision,
     is_change_withdrawn: change is some(it) and it.withdrawal is not none,
     is_change_dropped: change is some(it) and not vouching.counts(it, section, part_ids),
   }

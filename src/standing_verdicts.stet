@@ -3,14 +3,14 @@
 // moved pump keeps one.
 part of state
 
-// Gives the verdict that stands on each subject, for a pump that's shown `revision`.
-pub fn State.last_words(
+// Gives the verdict to show on each subject, for a pump that has the words of `revision`.
+pub fn State.shown_verdicts(
   self,
   _user: User,
   section_id: Str,
   revision: Int,
   serial: Serial,
-) -> Map<Subject, LastWord> {
+) -> Map<Subject, ShownVerdict> {
   claim every subject: Subject {
     vouching.is_objected_to(subject, result) == @objection_stands(section_id, subject, serial)
   }
@@ -38,7 +38,7 @@ pub fn State.last_words(
       }
     }
 
-    found[subject] = LastWord { verdict: @verdict(section_id, key), revision: key.revision }
+    found[subject] = ShownVerdict { verdict: @verdict(section_id, key), revision: key.revision }
   }
 
   found
@@ -54,20 +54,20 @@ fn State.clearances(
   section_id: Str,
   revision: Int,
   serial: Serial,
-) -> Map<Subject, LastWord> {
+) -> Map<Subject, ShownVerdict> {
   claim every subject: Subject {
     result.has(subject) == @is_cleared(section_id, revision, subject, serial)
   }
 
-  claim every _, last in result {
-    last.revision == revision and last.verdict.finding is :still_right
+  claim every _, it in result {
+    it.revision == revision and it.verdict.finding is :still_right
   }
 
   // Going from the newest saves copying those that have been superseded.
-  var found = Map<Subject, LastWord>(), doubted = Set<Subject>()
+  var found = Map<Subject, ShownVerdict>(), doubted = Set<Subject>()
   for row in @verdicts.all().under((section_id, revision)).reversed() {
-    invariant every _, last in found {
-      last.revision == revision and last.verdict.finding is :still_right
+    invariant every _, it in found {
+      it.revision == revision and it.verdict.finding is :still_right
     }
 
     invariant every step: Subject {
@@ -115,7 +115,7 @@ fn State.clearances(
     if finding is :needs_rewrite {
       _ = doubted.add(subject)
     } else if pumps.has(serial) and not doubted.has(subject) and not found.has(subject) {
-      found[subject] = LastWord { verdict: row.value(), revision }
+      found[subject] = ShownVerdict { verdict: row.value(), revision }
     }
   }
 
@@ -188,7 +188,7 @@ spec fn State.are_last_verdicts(
   found: Map<Subject, (VerdictKey, Finding)>,
 ) -> Bool {
   has_no_others = every subject, (key, finding) in found {
-    @is_last_word((id, key.revision, key.order), subject, serial)
+    @is_last_verdict((id, key.revision, key.order), subject, serial)
       and @verdicts.row((id, key.revision, key.order))?.finding == finding
   }
 

@@ -125,11 +125,11 @@ fn batch_checkpoints(
   proved require db.is_batch(id, span.pumps) and db.shows(id, span.revision, span.pumps.last)
   claim are_points_for(result, db, id, span.pumps)
 
-  last_words = db.last_words(user, id, span.revision, span.pumps.first)
-  points = vouching.checkpoints(section, span, part_ids, changes, last_words)
+  shown_verdicts = db.shown_verdicts(user, id, span.revision, span.pumps.first)
+  points = vouching.checkpoints(section, span, part_ids, changes, shown_verdicts)
   prove every subject: Subject {
     db.objection_stands(id, subject, span.pumps.last)
-      == vouching.is_objected_to(subject, last_words)
+      == vouching.is_objected_to(subject, shown_verdicts)
   }
 
   prove every point in points { db.has_to_clear(id, point.subject, span.pumps.last) }

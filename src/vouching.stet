@@ -9,14 +9,15 @@ import ./records { Change, Section, Verdict }
 // below are given one batch of those pumps at a time.
 pub data Span { revision: Int, pumps: Pumps }
 
-// The verdict that stands on some subject, and the revision that it was given on.
-pub data LastWord { verdict: Verdict, revision: Int }
+// The verdict that a pump shows on some subject, and the revision that it was given on. It needn't
+// be the last that the pump was given, since a move can bring another.
+pub data ShownVerdict { verdict: Verdict, revision: Int }
 
 // One step in the design that a wording has to be checked against, and the verdict that stands.
-pub data Checkpoint { subject: Subject, first_serial: Serial, last_word: LastWord? }
+pub data Checkpoint { subject: Subject, first_serial: Serial, shown: ShownVerdict? }
 
 pub fn Checkpoint.status(self) -> Status {
-  match @last_word?.verdict.finding {
+  match @shown?.verdict.finding {
     none => :unchecked
     some(:still_right) => :confirmed
     some(:needs_rewrite) => :wrong
@@ -30,7 +31,7 @@ pub fn checkpoints(
   span: Span,
   part_ids: [Text],
   changes: [(Int, Change)],
-  last_words: Map<Subject, LastWord>,
+  shown_verdicts: Map<Subject, ShownVerdict>,
 ) -> List<Checkpoint> {
   // There's one for the original design, one for each change up to the last pump that counts or has
   // an objection over it, and no others.
@@ -40,24 +41,26 @@ pub fn checkpoints(
         == (subject is :original or any entry in changes {
           subject == :change(entry.0)
             and entry.1.first_serial <= min(serial, span.pumps.last)
-            and (bears_on(entry.1, section, part_ids) or is_objected_to(subject, last_words))
+            and (bears_on(entry.1, section, part_ids) or is_objected_to(subject, shown_verdicts))
         })
     }
   }
 
   claim every point in result {
-    (point.status() is :confirmed) == is_cleared(point.subject, span, last_words)
-      and (point.status() is :wrong) == is_objected_to(point.subject, last_words)
+    (point.status() is :confirmed) == is_cleared(point.subject, span, shown_verdicts)
+      and (point.status() is :wrong) == is_objected_to(point.subject, shown_verdicts)
   }
 
   var points = changes
     .filter(((number, change)) => {
       change.first_serial <= span.pumps.last
         and (counts(change, section, part_ids)
-          or last_words.get(:change(number))?.verdict.finding == :needs_rewrite)
+          or shown_verdicts.get(:change(number))?.verdict.finding == :needs_rewrite)
     })
-    .map(((number, change)) => checkpoint(:change(number), change.first_serial, span, last_words))
-  points.push(checkpoint(:original, 1, span, last_words))
+    .map(
+      ((number, change)) => checkpoint(:change(number), change.first_serial, span, shown_verdicts)
+    )
+  points.push(checkpoint(:original, 1, span, shown_verdicts))
   points
 }
 
@@ -73,19 +76,19 @@ fn checkpoint(
   subject: Subject,
   first_serial: Serial,
   span: Span,
-  last_words: Map<Subject, LastWord>,
+  shown_verdicts: Map<Subject, ShownVerdict>,
 ) -> Checkpoint {
   claim result.first_serial == first_serial
-  claim (result.status() is :confirmed) == is_cleared(subject, span, last_words)
-  claim (result.status() is :wrong) == is_objected_to(subject, last_words)
+  claim (result.status() is :confirmed) == is_cleared(subject, span, shown_verdicts)
+  claim (result.status() is :wrong) == is_objected_to(subject, shown_verdicts)
 
   // A clearance ends with its revision, but an objection stands until it's answered.
-  if last_words.get(subject) is some(last)
+  if shown_verdicts.get(subject) is some(last)
       and (last.revision == span.revision or last.verdict.finding is :needs_rewrite) {
-    return Checkpoint { subject, first_serial, last_word: last }
+    return Checkpoint { subject, first_serial, shown: last }
   }
 
-  Checkpoint { subject, first_serial, last_word: none }
+  Checkpoint { subject, first_serial, shown: none }
 }
 
 pub fn band(
@@ -93,14 +96,14 @@ pub fn band(
   span: Span,
   part_ids: [Text],
   changes: [(Int, Change)],
-  last_words: Map<Subject, LastWord>,
+  shown_verdicts: Map<Subject, ShownVerdict>,
 ) -> Band {
   // A wording is wrong for one of its pumps just when an objection stands to the original design,
   // or over any change up to that pump.
   claim every serial in span.pumps.first..=span.pumps.last {
     (result.at(serial) is :wrong)
-      == (is_objected_to(:original, last_words) or any entry in changes {
-        entry.1.first_serial <= serial and is_objected_to(:change(entry.0), last_words)
+      == (is_objected_to(:original, shown_verdicts) or any entry in changes {
+        entry.1.first_serial <= serial and is_objected_to(:change(entry.0), shown_verdicts)
       })
   }
 
@@ -109,15 +112,15 @@ pub fn band(
   claim every serial in span.pumps.first..=span.pumps.last {
     (result.at(serial) is :confirmed)
       == (result.at(serial) is not :wrong
-        and is_cleared(:original, span, last_words)
+        and is_cleared(:original, span, shown_verdicts)
         and every entry in changes {
           if entry.1.first_serial <= serial and bears_on(entry.1, section, part_ids) {
-            is_cleared(:change(entry.0), span, last_words)
+            is_cleared(:change(entry.0), span, shown_verdicts)
           }
         })
   }
 
-  points = checkpoints(section, span, part_ids, changes, last_words)
+  points = checkpoints(section, span, part_ids, changes, shown_verdicts)
   Band(points.map(point => Mark { first_serial: point.first_serial, status: point.status() }))
 }
 
@@ -126,14 +129,18 @@ pub spec fn bears_on(change: Change, section: Section, part_ids: [Text]) -> Bool
     and not (change.withdrawal is some(it) and not section.writer_ids.has(it.engineer_id))
 }
 
-pub spec fn is_objected_to(subject: Subject, last_words: Map<Subject, LastWord>) -> Bool {
-  last_words.get(subject) is some(last) and last.verdict.finding is :needs_rewrite
+pub spec fn is_objected_to(subject: Subject, shown_verdicts: Map<Subject, ShownVerdict>) -> Bool {
+  shown_verdicts.get(subject) is some(shown) and shown.verdict.finding is :needs_rewrite
 }
 
-pub spec fn is_cleared(subject: Subject, span: Span, last_words: Map<Subject, LastWord>) -> Bool {
-  last_words.get(subject) is some(last)
-    and last.verdict.finding is :still_right
-    and last.revision == span.revision
+pub spec fn is_cleared(
+  subject: Subject,
+  span: Span,
+  shown_verdicts: Map<Subject, ShownVerdict>,
+) -> Bool {
+  shown_verdicts.get(subject) is some(shown)
+    and shown.verdict.finding is :still_right
+    and shown.revision == span.revision
 }
 
 // ## The harm that must never happen
@@ -144,11 +151,11 @@ pub proof fn never_confirmed_unread(
   span: Span,
   part_ids: [Text],
   changes: [(Int, Change)],
-  last_words: Map<Subject, LastWord>,
+  shown_verdicts: Map<Subject, ShownVerdict>,
   serial: Serial,
 ) {
-  claim if band(section, span, part_ids, changes, last_words).at(serial) is :confirmed {
-    any _, last in last_words {
+  claim if band(section, span, part_ids, changes, shown_verdicts).at(serial) is :confirmed {
+    any _, last in shown_verdicts {
       last.verdict.finding is :still_right and last.revision == span.revision
     }
   }

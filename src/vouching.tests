@@ -13,13 +13,13 @@ fn change_to(part_id: Str, first_serial: Serial) -> Change {
 // Describes a section about the seal and the shaft. Change 3 was logged last, but starts earliest.
 fn described(given: [(Subject, Finding)]) -> Text {
   changes = [(1, change_to("seal", 300)), (2, change_to("motor", 50)), (3, change_to("shaft", 100))]
-  last_words = Map.of(given, ((subject, finding)) => {
+  shown_verdicts = Map.of(given, ((subject, finding)) => {
     verdict = Verdict { subject, finding, note: "Why", engineer_id: "eli", at: Moment.epoch() }
-    (subject, LastWord { verdict, revision: 1 })
+    (subject, ShownVerdict { verdict, revision: 1 })
   })
 
   section = Section { number: "1", revision: 1, writer_ids: ["wren"] }
-  band(section, Span { revision: 1, pumps: every_pump }, ["seal", "shaft"], changes, last_words)
+  band(section, Span { revision: 1, pumps: every_pump }, ["seal", "shaft"], changes, shown_verdicts)
     .describe()
 }
 
