@@ -84,7 +84,7 @@ fn State.writes_about(self, user_id: Str, part_id: Str) -> Bool {
   // The rule and the mutation both call this, so only this claim would notice a mistake in it.
   claim result == any key: (Text, Int) {
     @revisions.row(key) is some(revision)
-      and revision.wording.part_ids.has(part_id)
+      and revision.words.part_ids.has(part_id)
       and @sections.row(key.0) is some(section)
       and section.writer_ids.has(user_id)
   }
@@ -96,11 +96,11 @@ fn State.writes_about(self, user_id: Str, part_id: Str) -> Bool {
 
 fn State.has_described(self, section_id: Str, part_id: Str) -> Bool {
   claim result == any key: (Text, Int) {
-    key.0 == section_id and @revisions.row(key) is some(it) and it.wording.part_ids.has(part_id)
+    key.0 == section_id and @revisions.row(key) is some(it) and it.words.part_ids.has(part_id)
   }
 
   for row in @revisions.all().under(section_id) {
-    if row.read(it => it.wording.part_ids.has(part_id)) { return true }
+    if row.read(it => it.words.part_ids.has(part_id)) { return true }
   }
 
   false

@@ -66,15 +66,15 @@ fn signed_revisions(
 ) -> List<SignedRevision> {
   var signed = List<SignedRevision>()
   for number in 1..=latest {
-    Revision { wording, note, writer_id, at, first_serial } = db.revision(user, id, number)
+    Revision { words, note, writer_id, at, first_serial } = db.revision(user, id, number)
     signed.push(SignedRevision {
       number,
       first_serial,
       begins_at: first_serial,
       written_from: last_shown(signed, first_serial),
-      title: wording.title,
-      part_labels: wording.part_ids.map(part_id => db.label_of_part(user, part_id)),
-      text: wording.text,
+      title: words.title,
+      part_labels: words.part_ids.map(part_id => db.label_of_part(user, part_id)),
+      text: words.text,
       note,
       writer: db.name_of(user, writer_id),
       at,

@@ -38,7 +38,7 @@ fn named_parts_exist(before: State, after: State) -> Bool {
   after.changes.all_new_values(before.changes, change => change.part_id, id => after.parts.has(id))
     and after.revisions.all_new_values(
       before.revisions,
-      revision => revision.wording.part_ids,
+      revision => revision.words.part_ids,
       ids => ids.all(id => after.parts.has(id)),
     )
 }

@@ -25,7 +25,7 @@ pub data Page {
 spec fn Page.is_true_to(self, db: State, serial: Serial) -> Bool {
   has_right_words = db.shows(@id, @revision, serial)
     and db.is_span(@id, Span { revision: @revision, pumps: @pumps })
-    and db.saved_wording(@id, @revision) is some(saved)
+    and db.saved_words(@id, @revision) is some(saved)
     and saved.title == @title
     and saved.text == @text
   has_right_objections = every subject: Subject {
@@ -76,6 +76,6 @@ fn page_for(user: User, db: State, section: Standing, serial: Serial) -> Page {
     revision: wording.revision,
     status: batch.band.at(serial),
     objections: objections_for(serial, batch.checks),
-    text: db.revision(user, section.id, wording.revision).wording.text,
+    text: db.revision(user, section.id, wording.revision).words.text,
   }
 }

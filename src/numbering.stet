@@ -23,7 +23,7 @@ fn State.is_part_in_use(self, part_id: Str) -> Bool {
   claim result
     == ((any number: Int { @changes.row(number) is some(it) and it.part_id == part_id })
       or any key: (Text, Int) {
-        @revisions.row(key) is some(it) and it.wording.part_ids.has(part_id)
+        @revisions.row(key) is some(it) and it.words.part_ids.has(part_id)
       })
 
   for row in @changes.all() {
@@ -31,7 +31,7 @@ fn State.is_part_in_use(self, part_id: Str) -> Bool {
   }
 
   for row in @revisions.all() {
-    if row.read(it => it.wording.part_ids.has(part_id)) { return true }
+    if row.read(it => it.words.part_ids.has(part_id)) { return true }
   }
 
   false

@@ -53,7 +53,7 @@ pub spec fn State.has_to_clear(self, id: Text, subject: Subject, serial: Serial)
   any revision: Int {
     @shows(id, revision, serial)
       and @revisions.row((id, revision)) is some(shown)
-      and shown.wording.part_ids.has(change.part_id)
+      and shown.words.part_ids.has(change.part_id)
   }
 }
 
@@ -115,8 +115,8 @@ pub spec fn State.saved_section(self, id: Text) -> Section? { @sections.row(id) 
 pub spec fn State.has_part(self, id: Text) -> Bool { @parts.row(id) is not none }
 pub spec fn State.saved_changes(self) -> List<(Int, Change)> { @changes.entries() }
 
-pub spec fn State.saved_wording(self, id: Text, revision: Int) -> Wording? {
-  @revisions.row((id, revision))?.wording
+pub spec fn State.saved_words(self, id: Text, revision: Int) -> Words? {
+  @revisions.row((id, revision))?.words
 }
 
 // Whether this verdict is the last to have been given on `subject` for this pump.
@@ -173,7 +173,7 @@ pub spec fn State.is_as_it_was(self, before: State, id: Text, serial: Serial) ->
   has_same_words = every revision: Int {
     @shows(id, revision, serial) == before.shows(id, revision, serial)
       and if @shows(id, revision, serial) {
-        @saved_wording(id, revision) == before.saved_wording(id, revision)
+        @saved_words(id, revision) == before.saved_words(id, revision)
       }
   }
 
@@ -215,7 +215,7 @@ pub proof fn no_change_slips_by(db: State, id: Text, revision: Int, number: Int,
       and db.shows(id, revision, serial)
       and db.revisions.row((id, revision)) is some(shown)
       and db.changes.row(number) is some(change)
-      and shown.wording.part_ids.has(change.part_id)
+      and shown.words.part_ids.has(change.part_id)
       and change.first_serial <= serial {
     (change.withdrawal is some(it) and not section.writer_ids.has(it.engineer_id))
       or any order: Int {

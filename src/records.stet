@@ -44,18 +44,20 @@ pub data Section {
 }
 
 // This is what an engineer vouches for, so changing any of it makes a new revision.
-pub data Wording { title: Title, part_ids: PartIds, text: SectionText }
+pub data Words { title: Title, part_ids: PartIds, text: SectionText }
 
 // `first_serial` is the one that it was written for, and holds until its wording is moved.
 // Revisions that begin at the same serial are of the same wording, which runs until the next
 // begins.
 pub data Revision {
-  wording: Wording,
+  words: Words,
   note: Note,
   writer_id: Text,
   at: Moment,
   first_serial: Serial = 1,
 }
+
+pub Revision is store.Row { words as "wording" }
 
 // What a writer can do to a section without revising it.
 pub type Deed =

@@ -105,7 +105,7 @@ fn verdicts_have_subjects(before: State, after: State) -> Bool {
       section = before.sections.get(section_id) else return false
       revision = before.revisions.get((section_id, revision_number)) else return false
       is_withdrawn = change.withdrawal is some(it) and not section.writer_ids.has(it.engineer_id)
-      (revision.wording.part_ids.has(change.part_id) and not is_withdrawn)
+      (revision.words.part_ids.has(change.part_id) and not is_withdrawn)
         or before.has_objection(
           section_id,
           :change(number),

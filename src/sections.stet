@@ -6,7 +6,7 @@ import ../share/bands { Serial }
 import ../share/findings { Subject }
 import ../share/moves { follow }
 import ../share/pumps { Pumps }
-import ./records { Note, Wording }
+import ./records { Note, Words }
 import ./state { permit, State }
 import ./vouching { Span }
 
@@ -36,14 +36,14 @@ export query details(
 fn details_of(user: User, db: State, id: Str, first_serial: Serial) -> Rewrite {
   section = db.section(user, id)
   revision = db.span_from(user, id, first_serial).revision
-  Wording { title, part_ids, text } = db.revision(user, id, revision).wording
+  Words { title, part_ids, text } = db.revision(user, id, revision).words
   Rewrite { details: SectionDetails { number: section.number, title, part_ids, text } }
 }
 
 export mutation add(user: User, edit db: State, edit tx: Tx, typed: SectionDetails) -> Text {
   permit(tx, :write)
   id = tx.new_id()
-  db.add_section(tx, id, checked_number(db, id, typed), checked_wording(user, db, typed))
+  db.add_section(tx, id, checked_number(db, id, typed), checked_words(user, db, typed))
   id
 }
 
@@ -101,8 +101,8 @@ fn write(user: User, edit db: State, tx: Tx, id: Str, span: Span, typed: Rewrite
   }
 
   number = checked_number(db, id, typed.details)
-  wording = checked_wording(user, db, typed.details)
-  is_reworded = wording != db.revision(user, id, span.revision).wording
+  words = checked_words(user, db, typed.details)
+  is_reworded = words != db.revision(user, id, span.revision).words
   if typed.new_from is some(serial) { check_new_wording(span.pumps, serial, is_reworded) }
   section = db.section(user, id)
   if number != section.number { db.apply_deed(tx, id, :renumbered(section.number, number)) }
@@ -110,7 +110,7 @@ fn write(user: User, edit db: State, tx: Tx, id: Str, span: Span, typed: Rewrite
   // A revision sets its pumps' clearances aside, so saving the same words again mustn't make one.
   if is_reworded {
     if not db.has_revision(id, section.revision) { panic("a section's latest revision exists") }
-    db.add_revision(tx, id, typed.new_from else span.pumps.first, wording, note)
+    db.add_revision(tx, id, typed.new_from else span.pumps.first, words, note)
   } else if not note.is_blank() {
     fail calls.invalid(
       "A note is only saved with a new title, parts or text. Change one of those, or clear the note.",
@@ -174,7 +174,7 @@ fn checked_number(db: State, id: Str, typed: SectionDetails) -> records.SectionN
 }
 
 // The parts are sorted, so that choosing the same ones in another order isn't a revision.
-fn checked_wording(user: User, db: State, typed: SectionDetails) -> Wording {
+fn checked_words(user: User, db: State, typed: SectionDetails) -> Words {
   claim if succeeds {
     every part_id in result.part_ids { db.has_part(part_id) }
   }
@@ -187,5 +187,5 @@ fn checked_wording(user: User, db: State, typed: SectionDetails) -> Wording {
     if not chosen.has(part_id) { chosen.push(part_id) }
   }
 
-  Wording { title: typed.title, part_ids: chosen, text: typed.text }
+  Words { title: typed.title, part_ids: chosen, text: typed.text }
 }

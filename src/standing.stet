@@ -32,7 +32,7 @@ pub spec fn is_true_to(standing: Standing, db: State) -> Bool {
 // It has the right pumps and title, and its batches share those pumps out.
 pub spec fn is_true_of(wording: WordingStanding, id: Text, db: State) -> Bool {
   db.is_span(id, Span { revision: wording.revision, pumps: wording.pumps })
-    and db.saved_wording(id, wording.revision)?.title == wording.title
+    and db.saved_words(id, wording.revision)?.title == wording.title
     and are_shared_out(wording.pumps, wording.batches.map(it => it.pumps))
     and every batch in wording.batches { is_true_batch(batch, id, db) }
 }
@@ -185,17 +185,17 @@ fn work_out_wording(
   proved require db.is_span(id, span) and db.has_edges_in(id, edges)
   claim if succeeds { result.pumps == span.pumps and is_true_of(result, id, db) }
 
-  wording = db.revision(user, id, span.revision).wording
+  words = db.revision(user, id, span.revision).words
   WordingStanding {
     revision: span.revision,
     pumps: span.pumps,
-    title: wording.title,
-    parts: wording.part_ids.map(part_id => NamedPart {
+    title: words.title,
+    parts: words.part_ids.map(part_id => NamedPart {
       id: part_id,
       label: db.label_of_part(user, part_id),
     }),
     batches: db.batches(id, span.pumps, edges).map(pumps => {
-      work_out_batch(user, db, changes, id, section, Span { ..span, pumps }, wording.part_ids)
+      work_out_batch(user, db, changes, id, section, Span { ..span, pumps }, words.part_ids)
     }),
   }
 }
@@ -210,7 +210,7 @@ fn work_out_batch(
   part_ids: [Text],
 ) -> Batch {
   proved require db.saved_section(id) == section and changes == db.saved_changes()
-  proved require db.saved_wording(id, span.revision) is some(saved) and saved.part_ids == part_ids
+  proved require db.saved_words(id, span.revision) is some(saved) and saved.part_ids == part_ids
   proved require db.is_batch(id, span.pumps)
   proved require every serial: Serial {
     if span.pumps.has(serial) { db.shows(id, span.revision, serial) }

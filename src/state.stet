@@ -25,7 +25,7 @@ import ../share/roles { Duty, Role }
 import ./numbers { is_new_number, number_key }
 import ./records {
   Change, Deed, Event, Note, Part, Handover, Revision, Section, SectionNumber, UserName, Verdict,
-  VerdictKey, Wording,
+  VerdictKey, Words,
 }
 import ./vouching { ShownVerdict, Span }
 
@@ -234,9 +234,9 @@ pub spec fn State.latest_note(self, section_id: Text) -> Note? {
 
 pub fn State.put_part(edit self, id: Str, take part: Part) { @parts.put(id, part) }
 
-pub fn State.add_section(edit self, tx: Tx, id: Str, number: SectionNumber, take wording: Wording) {
+pub fn State.add_section(edit self, tx: Tx, id: Str, number: SectionNumber, take words: Words) {
   @sections.insert(id, Section { number, revision: 1, writer_ids: [tx.user_id] })
-  @revisions.insert((id, 1), Revision { wording, note: "", writer_id: tx.user_id, at: tx.now })
+  @revisions.insert((id, 1), Revision { words, note: "", writer_id: tx.user_id, at: tx.now })
 }
 
 // This starts a new wording, unless one already begins at `first_serial`.
@@ -245,14 +245,14 @@ pub fn State.add_revision(
   tx: Tx,
   id: Str,
   first_serial: Serial,
-  take wording: Wording,
+  take words: Words,
   note: Note,
 ) {
   var section = @sections.get(id) else panic("the caller has found this section")
   section.revision += 1
   if section.moved_to.has(section.revision) { panic("only a saved revision is ever moved") }
   if not section.writer_ids.has(tx.user_id) { section.writer_ids.push(tx.user_id) }
-  revision = Revision { wording, note, writer_id: tx.user_id, at: tx.now, first_serial }
+  revision = Revision { words, note, writer_id: tx.user_id, at: tx.now, first_serial }
   @revisions.insert((id, section.revision), revision)
   @sections.put(id, section)
 }

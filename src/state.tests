@@ -3,7 +3,7 @@
 
 const seal = Part { code: "MS-200", name: "Seal" }
 
-const wording = Wording { title: "Seals", part_ids: ["seal"], text: "Tighten it." }
+const words = Words { title: "Seals", part_ids: ["seal"], text: "Tighten it." }
 
 const logged = Change {
   part_id: "seal",
@@ -17,8 +17,8 @@ const logged = Change {
 fn sample_state() -> State {
   var sample = State {}
   sample.parts.insert("seal", seal)
-  sample.add_section(tx_of("wren"), "s", "4.2", wording)
-  sample.add_revision(tx_of("wren"), "s", 1, wording, "")
+  sample.add_section(tx_of("wren"), "s", "4.2", words)
+  sample.add_revision(tx_of("wren"), "s", 1, words, "")
   _ = sample.add_change(logged)
   sample.add_verdicts("s", 2, [verdict_by("eli")])
   sample
@@ -71,8 +71,8 @@ test "a part keeps its number once any revision or change names it, even an old 
   if each(true, false) {
     sample.changes.put(2, Change { ..withdrawn_by("eli"), part_id: "shaft" })
   } else {
-    sample.add_revision(tx_of("wren"), "s", 1, Wording { ..wording, part_ids: ["shaft"] }, "")
-    sample.add_revision(tx_of("wren"), "s", 1, wording, "")
+    sample.add_revision(tx_of("wren"), "s", 1, Words { ..words, part_ids: ["shaft"] }, "")
+    sample.add_revision(tx_of("wren"), "s", 1, words, "")
   }
 
   expect rule_broken_by_renumbering(sample, "shaft", "SH-2")
@@ -98,17 +98,17 @@ test "nor is a section, but a saved twin can be revised" {
     sample,
     "wren",
     :writer,
-    db => db.add_section(tx_of("wren"), "t", "4.2\u{200B}", wording),
+    db => db.add_section(tx_of("wren"), "t", "4.2\u{200B}", words),
   )
   expect adding == twin_rule
-  sample.add_section(tx_of("wren"), "t", "5\u{200B}", wording)
+  sample.add_section(tx_of("wren"), "t", "5\u{200B}", words)
   expect rule_broken(sample, "wren", :writer, db => renumber_as(edit db, "wren")) == twin_rule
   renumber_as(edit sample, "wren")
   expect rule_broken(
     sample,
     "wren",
     :writer,
-    db => db.add_revision(tx_of("wren"), "t", 1, wording, ""),
+    db => db.add_revision(tx_of("wren"), "t", 1, words, ""),
   ) is none
 }
 
@@ -135,10 +135,10 @@ test "only writers change a section, and it keeps its past" {
 }
 
 test "a revision is its writer's own, and is never altered" {
-  by_will = Revision { wording, note: "", writer_id: "will", at: Moment.epoch() }
+  by_will = Revision { words, note: "", writer_id: "will", at: Moment.epoch() }
   by_wren = Revision { ..by_will, writer_id: "wren", note: "Altered" }
-  expect is_allowed("will", :writer, db => db.add_revision(tx_of("will"), "s", 1, wording, ""))
-  expect not is_allowed("wren", :writer, db => db.add_revision(tx_of("will"), "s", 1, wording, ""))
+  expect is_allowed("will", :writer, db => db.add_revision(tx_of("will"), "s", 1, words, ""))
+  expect not is_allowed("wren", :writer, db => db.add_revision(tx_of("will"), "s", 1, words, ""))
   expect not is_allowed("wren", :writer, db => db.revisions.put(("s", each(2, 3)), by_wren))
   expect not is_allowed("wren", :writer, db => db.revisions.remove(("s", 1)))
   expect not is_allowed("will", :writer, db => {
@@ -190,7 +190,7 @@ test "nobody gives a verdict on their own section" {
 // Wren has also started a wording from 100, which is revision 3.
 fn split_state() -> State {
   var sample = sample_state()
-  sample.add_revision(tx_of("wren"), "s", 100, Wording { ..wording, text: "Harder." }, "")
+  sample.add_revision(tx_of("wren"), "s", 100, Words { ..words, text: "Harder." }, "")
   sample
 }
 
@@ -268,7 +268,7 @@ test "a verdict can't be saved ahead of its change, or along with it" {
 test "a verdict isn't about a part that only an earlier revision described" {
   var sample = sample_state()
   sample.parts.insert("shaft", Part { code: "SH-1", name: "Shaft" })
-  sample.add_revision(tx_of("wren"), "s", 1, Wording { ..wording, part_ids: ["shaft"] }, "")
+  sample.add_revision(tx_of("wren"), "s", 1, Words { ..words, part_ids: ["shaft"] }, "")
   expect rule_broken_by_clearing(sample, 1) == subject_rule
 }
 
@@ -289,7 +289,7 @@ test "a change that no longer counts takes a verdict only while an objection sta
     tx_of("wren"),
     "s",
     1,
-    Wording { ..wording, part_ids: [each("seal", "shaft")] },
+    Words { ..words, part_ids: [each("seal", "shaft")] },
     "",
   )
   sample.changes.put(1, withdrawn_by("eli"))
@@ -318,7 +318,7 @@ test "a retired section takes no revisions, moves or verdicts, but can be restor
     sample,
     "wren",
     :writer,
-    db => db.add_revision(tx_of("wren"), "s", 1, wording, ""),
+    db => db.add_revision(tx_of("wren"), "s", 1, words, ""),
   ) == rule
   restoring = rule_broken(sample, "wren", :writer, db => {
     edit_section(edit db, it => { it.is_retired = false })
@@ -331,7 +331,7 @@ test "a retired section takes no revisions, moves or verdicts, but can be restor
 test "the rule on withdrawals counts a writer's old revisions, and their retired sections" {
   var sample = sample_state()
   sample.parts.insert("shaft", Part { code: "SH-1", name: "Shaft" })
-  sample.add_revision(tx_of("wren"), "s", 1, Wording { ..wording, part_ids: ["shaft"] }, "")
+  sample.add_revision(tx_of("wren"), "s", 1, Words { ..words, part_ids: ["shaft"] }, "")
   edit_section(edit sample, it => { it.is_retired = each(false, true) })
   expect rule_broken(sample, "wren", :engineer, db => db.changes.put(1, withdrawn_by("wren")))
     == "an engineer logs a change, and it can then only be withdrawn"
@@ -439,7 +439,7 @@ test "a section's revision number names a revision that exists" {
 test "a section's first wording begins at serial 1" {
   broken = rule_broken(sample_state(), "wren", :writer, db => {
     db.sections.put("t", Section { number: "5", revision: 0, writer_ids: [] })
-    db.add_revision(tx_of("wren"), "t", 2, wording, "")
+    db.add_revision(tx_of("wren"), "t", 2, words, "")
   })
 
   expect broken == "a section's first wording begins at serial 1"
@@ -450,7 +450,7 @@ test "a section's first wording begins at serial 1" {
 test "neither a revision nor a change skips a number" {
   skipping = rule_broken(sample_state(), "wren", :writer, db => {
     edit_section(edit db, it => { it.revision = 3 })
-    db.add_revision(tx_of("wren"), "s", 1, wording, "")
+    db.add_revision(tx_of("wren"), "s", 1, words, "")
   })
 
   expect skipping == "a section's revisions count up from 1, with no gaps"
@@ -463,7 +463,7 @@ test "every part that a revision or a change names exists" {
   change = Change { ..logged, part_id: "made-up" }
   expect rule_broken(sample_state(), "eli", :engineer, db => db.changes.put(2, change)) == rule
   revising = rule_broken(sample_state(), "wren", :writer, db => {
-    db.add_revision(tx_of("wren"), "s", 1, Wording { ..wording, part_ids: ["seal", "made-up"] }, "")
+    db.add_revision(tx_of("wren"), "s", 1, Words { ..words, part_ids: ["seal", "made-up"] }, "")
   })
 
   expect revising == rule

@@ -90,7 +90,7 @@ fn checkpoints(user: User, db: State, id: Str, section: Section, span: Span) -> 
   proved require db.saved_section(id) == section and db.is_span(id, span)
   claim if succeeds { are_points_for(result, db, id, span.pumps) }
 
-  part_ids = db.revision(user, id, span.revision).wording.part_ids
+  part_ids = db.revision(user, id, span.revision).words.part_ids
   changes = db.all_changes(user)
   batches = db.batches(id, span.pumps, db.edges(id))
   var points = List<Checkpoint>()
@@ -121,7 +121,7 @@ fn batch_checkpoints(
   part_ids: [Text],
 ) -> List<Checkpoint> {
   proved require db.saved_section(id) == section and changes == db.saved_changes()
-  proved require db.saved_wording(id, span.revision) is some(saved) and saved.part_ids == part_ids
+  proved require db.saved_words(id, span.revision) is some(saved) and saved.part_ids == part_ids
   proved require db.is_batch(id, span.pumps) and db.shows(id, span.revision, span.pumps.last)
   claim are_points_for(result, db, id, span.pumps)
 
