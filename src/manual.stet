@@ -6,8 +6,7 @@ import ../share/findings { Subject }
 import ../share/pumps { Pumps }
 import ../share/standings { Standing }
 import ./standing
-import ./state { State }
-import ./vouching { Span }
+import ./state { Span, State }
 
 pub data Page {
   key id: Text,

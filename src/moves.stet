@@ -5,8 +5,7 @@ import ../share/bands { Serial }
 import ../share/findings { Subject }
 import ../share/pumps { Pumps }
 import ./records
-import ./state { permit, State }
-import ./vouching { Span }
+import ./state { permit, Span, State }
 
 // The ranges that a wording and the one before it had, when the writer opened the form, and
 // how many moves the section had had.

@@ -207,6 +207,19 @@ pub proof fn never_two_wordings(db: State, id: Text, one: Int, other: Int, seria
   claim if db.shows(id, one, serial) and db.shows(id, other, serial) { one == other }
 }
 
+// Nobody is told to trust words that no engineer has vouched for, whichever parts the writer lists.
+pub proof fn never_confirmed_unread(db: State, id: Text, revision: Int, serial: Serial) {
+  claim if db.status_for(id, serial) is :confirmed and db.shows(id, revision, serial) {
+    any order: Int {
+      db.verdicts.row((id, revision, order)) is some(verdict)
+        and verdict.pumps.has(serial)
+        and verdict.finding is :still_right
+    }
+  }
+
+  prove db.has_to_clear(id, :original, serial)
+}
+
 // Nobody is told to trust a section on a pump whose part has changed, unless a verdict on those
 // very words has cleared that change, or someone who didn't write them has withdrawn it.
 pub proof fn no_change_slips_by(db: State, id: Text, revision: Int, number: Int, serial: Serial) {

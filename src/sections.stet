@@ -7,8 +7,7 @@ import ../share/findings { Subject }
 import ../share/moves { follow }
 import ../share/pumps { Pumps }
 import ./records { Note, Words }
-import ./state { permit, State }
-import ./vouching { Span }
+import ./state { permit, Span, State }
 
 pub type PartIds = records.PartIds
 

@@ -5,12 +5,13 @@ import server/backend { User }
 import ../share/bands { Serial }
 import ../share/checks { Check, Objection, SignedVerdict, doubts_for }
 import ../share/findings { Subject }
-import ../share/pumps { are_shared_out }
+import ../share/pumps { Pumps, are_shared_out }
 import ../share/standings { Batch, NamedPart, Standing, WordingStanding }
 import ./numbers { number_key }
 import ./records { Change, Event, Section, Verdict }
-import ./state { State }
-import ./vouching { Checkpoint, Span }
+import ./state { Span, State }
+import ./vouching { Checkpoint }
+import ./wording_rows { WordingRows, are_true_points }
 
 // The section's wordings share out the pumps, and each says just what the saved rows do.
 pub spec fn is_true_to(standing: Standing, db: State) -> Bool {
@@ -185,79 +186,46 @@ fn work_out_wording(
   proved require db.is_span(id, span) and db.has_edges_in(id, edges)
   claim if succeeds { result.pumps == span.pumps and is_true_of(result, id, db) }
 
-  words = db.revision(user, id, span.revision).words
+  rows = WordingRows {
+    id,
+    section,
+    span,
+    words: db.revision(user, id, span.revision).words,
+    changes,
+  }
+
   WordingStanding {
     revision: span.revision,
     pumps: span.pumps,
-    title: words.title,
-    parts: words.part_ids.map(part_id => NamedPart {
+    title: rows.words.title,
+    parts: rows.words.part_ids.map(part_id => NamedPart {
       id: part_id,
       label: db.label_of_part(user, part_id),
     }),
-    batches: db.batches(id, span.pumps, edges).map(pumps => {
-      work_out_batch(user, db, changes, id, section, Span { ..span, pumps }, words.part_ids)
-    }),
+    batches: db.batches(id, span.pumps, edges).map(pumps => work_out_batch(user, db, rows, pumps)),
   }
 }
 
-fn work_out_batch(
-  user: User,
-  db: State,
-  changes: [(Int, Change)],
-  id: Str,
-  section: Section,
-  span: Span,
-  part_ids: [Text],
-) -> Batch {
-  proved require db.saved_section(id) == section and changes == db.saved_changes()
-  proved require db.saved_words(id, span.revision) is some(saved) and saved.part_ids == part_ids
-  proved require db.is_batch(id, span.pumps)
-  proved require every serial: Serial {
-    if span.pumps.has(serial) { db.shows(id, span.revision, serial) }
-  }
+fn work_out_batch(user: User, db: State, rows: WordingRows, pumps: Pumps) -> Batch {
+  proved require rows.are_from(db) and rows.has_batch(db, pumps)
+  claim if succeeds { result.pumps == pumps and is_true_batch(result, rows.id, db) }
 
-  claim if succeeds { result.pumps == span.pumps and is_true_batch(result, id, db) }
-
-  shown_verdicts = db.shown_verdicts(user, id, span.revision, span.pumps.first)
-  points = vouching.checkpoints(section, span, part_ids, changes, shown_verdicts)
-    .sorted_by(point => (point.subject is not :original, point.first_serial))
-
-  band = vouching.band(section, span, part_ids, changes, shown_verdicts)
+  var points = rows.checkpoints(user, db, pumps)
+  points.sort_by(point => (point.subject is not :original, point.first_serial))
+  band = vouching.band(points)
 
   // The points and the band say what the saved rows do, for each of the pumps.
   prove every serial: Serial {
-    if span.pumps.has(serial) {
-      band.at(serial) == db.status_for(id, serial) and are_true_points(points, id, db, serial)
+    if pumps.has(serial) {
+      band.at(serial) == db.status_for(rows.id, serial)
+        and are_true_points(points, rows.id, db, serial)
     }
   } by {
-    prove every revision: Int {
-      db.shows(id, revision, serial) == (revision == span.revision)
-    }
-
-    prove every subject: Subject {
-      db.objection_stands(id, subject, serial) == vouching.is_objected_to(subject, shown_verdicts)
-    }
-
-    prove every subject: Subject {
-      (db.status_against(id, subject, serial) is :confirmed)
-        == vouching.is_cleared(subject, span, shown_verdicts)
-    }
-
-    prove every subject: Subject {
-      db.has_to_clear(id, subject, serial)
-        == (subject is :original or any entry in changes {
-          subject == :change(entry.0)
-            and entry.1.first_serial <= serial
-            and (vouching.bears_on(entry.1, section, part_ids)
-              or vouching.is_objected_to(subject, shown_verdicts))
-        })
-    }
-
-    prove are_true_points(points, id, db, serial)
-    prove (band.at(serial) is :wrong) == (db.status_for(id, serial) is :wrong)
+    prove are_true_points(points, rows.id, db, serial)
+    prove (band.at(serial) is :wrong) == (db.status_for(rows.id, serial) is :wrong)
   }
 
-  described = points.map(point => describe(user, db, section, span, part_ids, point))
+  described = points.map(point => describe(user, db, rows, point))
 
   // Describing them changes none of that.
   prove described.size == points.size
@@ -268,23 +236,12 @@ fn work_out_batch(
   }
 
   prove every serial: Serial {
-    if span.pumps.has(serial) { are_true_checks(described, id, db, serial) }
+    if pumps.has(serial) { are_true_checks(described, rows.id, db, serial) }
   } by {
-    prove are_true_points(points, id, db, serial)
+    prove are_true_points(points, rows.id, db, serial)
   }
 
-  Batch { pumps: span.pumps, band, checks: described }
-}
-
-spec fn are_true_points(points: [Checkpoint], id: Text, db: State, serial: Serial) -> Bool {
-  has_right_statuses = every point in points {
-    point.status() == db.status_against(id, point.subject, serial)
-  }
-
-  has_right_statuses and every subject: Subject {
-    db.has_to_clear(id, subject, serial)
-      == any point in points { point.subject == subject and point.first_serial <= serial }
-  }
+  Batch { pumps, band, checks: described }
 }
 
 // A printed manual may have any of these. They're told apart as sections' numbers are.
@@ -298,14 +255,7 @@ fn former_numbers(section: Section, events: [Event]) -> List<Text> {
   numbers
 }
 
-fn describe(
-  user: User,
-  db: State,
-  section: Section,
-  span: Span,
-  part_ids: [Text],
-  point: Checkpoint,
-) -> Check {
+fn describe(user: User, db: State, rows: WordingRows, point: Checkpoint) -> Check {
   claim if succeeds {
     result.subject == point.subject
       and result.first_serial == point.first_serial
@@ -316,28 +266,22 @@ fn describe(
     label: point.subject.label(),
     subject: point.subject,
     first_serial: point.first_serial,
-    summary: summary_of(user, db, section, point.subject),
+    summary: summary_of(user, db, rows.section, point.subject),
     status: point.status(),
     verdict: point.shown.map(it => signed(user, db, it.verdict)),
-    objection: objection_at(user, db, section, span, part_ids, point),
+    objection: objection_at(user, db, rows, point),
   }
 }
 
-fn objection_at(
-  user: User,
-  db: State,
-  section: Section,
-  span: Span,
-  part_ids: [Text],
-  point: Checkpoint,
-) -> Objection? {
+fn objection_at(user: User, db: State, rows: WordingRows, point: Checkpoint) -> Objection? {
   shown = try point.shown
   if shown.verdict.finding is :still_right { return none }
   change = if point.subject is :change(number) { db.change(user, number) } else { none }
   Objection {
-    is_revised_since: shown.revision != span.revision,
+    is_revised_since: shown.revision != rows.span.revision,
     is_change_withdrawn: change is some(it) and it.withdrawal is not none,
-    is_change_dropped: change is some(it) and not vouching.counts(it, section, part_ids),
+    is_change_dropped: change is some(it)
+      and not vouching.counts(it, rows.section, rows.words.part_ids),
   }
 }
 

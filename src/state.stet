@@ -27,7 +27,7 @@ import ./records {
   Change, Deed, Event, Note, Part, Handover, Revision, Section, SectionNumber, UserName, Verdict,
   VerdictKey, Words,
 }
-import ./vouching { ShownVerdict, Span }
+import ./vouching { ShownVerdict }
 
 pub type State {
   // By user id. Show these to others, and not email addresses.

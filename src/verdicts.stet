@@ -4,9 +4,10 @@ import server/backend { Tx, User }
 import ../share/bands { Serial }
 import ../share/findings { Finding, Subject }
 import ../share/pumps { Pumps }
-import ./records { Change, Section, Verdict }
-import ./state { permit, State }
-import ./vouching { Checkpoint, Span }
+import ./records { Section, Verdict }
+import ./state { permit, Span, State }
+import ./vouching { Checkpoint }
+import ./wording_rows { WordingRows }
 
 pub type Note = records.Note
 pub data Answer { subject: Subject, finding: Finding, note: Note }
@@ -90,8 +91,15 @@ fn checkpoints(user: User, db: State, id: Str, section: Section, span: Span) -> 
   proved require db.saved_section(id) == section and db.is_span(id, span)
   claim if succeeds { are_points_for(result, db, id, span.pumps) }
 
-  part_ids = db.revision(user, id, span.revision).words.part_ids
   changes = db.all_changes(user)
+  rows = WordingRows {
+    id,
+    section,
+    span,
+    words: db.revision(user, id, span.revision).words,
+    changes,
+  }
+
   batches = db.batches(id, span.pumps, db.edges(id))
   var points = List<Checkpoint>()
   for at, pumps in batches {
@@ -103,36 +111,9 @@ fn checkpoints(user: User, db: State, id: Str, section: Section, span: Span) -> 
 
     invariant every done in batches[..at] { has_each_objection(points, db, id, done) }
 
-    points.extend(
-      batch_checkpoints(user, db, changes, id, section, Span { ..span, pumps }, part_ids)
-    )
+    points.extend(rows.checkpoints(user, db, pumps))
   }
 
-  points
-}
-
-fn batch_checkpoints(
-  user: User,
-  db: State,
-  changes: [(Int, Change)],
-  id: Str,
-  section: Section,
-  span: Span,
-  part_ids: [Text],
-) -> List<Checkpoint> {
-  proved require db.saved_section(id) == section and changes == db.saved_changes()
-  proved require db.saved_words(id, span.revision) is some(saved) and saved.part_ids == part_ids
-  proved require db.is_batch(id, span.pumps) and db.shows(id, span.revision, span.pumps.last)
-  claim are_points_for(result, db, id, span.pumps)
-
-  shown_verdicts = db.shown_verdicts(user, id, span.revision, span.pumps.first)
-  points = vouching.checkpoints(section, span, part_ids, changes, shown_verdicts)
-  prove every subject: Subject {
-    db.objection_stands(id, subject, span.pumps.last)
-      == vouching.is_objected_to(subject, shown_verdicts)
-  }
-
-  prove every point in points { db.has_to_clear(id, point.subject, span.pumps.last) }
   points
 }
 

@@ -5,10 +5,6 @@ import ../share/findings { Finding, Subject }
 import ../share/pumps { Pumps }
 import ./records { Change, Section, Verdict }
 
-// A wording as it is now: its latest revision, and the pumps that are shown that. The functions
-// below are given one batch of those pumps at a time.
-pub data Span { revision: Int, pumps: Pumps }
-
 // The verdict that a pump shows on some subject, and the revision that it was given on. It needn't
 // be the last that the pump was given, since a move can bring another.
 pub data ShownVerdict { verdict: Verdict, revision: Int }
@@ -24,13 +20,13 @@ pub fn Checkpoint.status(self) -> Status {
   }
 }
 
-// `part_ids` are those of the span's revision. `changes` has every change with its
-// number.
+// Gives those of one batch of a wording's pumps. `part_ids` are the wording's, and `changes` has
+// every change with its number.
 pub fn checkpoints(
   section: Section,
-  span: Span,
   part_ids: [Text],
   changes: [(Int, Change)],
+  batch: Pumps,
   shown_verdicts: Map<Subject, ShownVerdict>,
 ) -> List<Checkpoint> {
   // There's one for the original design, one for each change up to the last pump that counts or has
@@ -40,28 +36,38 @@ pub fn checkpoints(
       (any point in result { point.subject == subject and point.first_serial <= serial })
         == (subject is :original or any entry in changes {
           subject == :change(entry.0)
-            and entry.1.first_serial <= min(serial, span.pumps.last)
+            and entry.1.first_serial <= min(serial, batch.last)
             and (bears_on(entry.1, section, part_ids) or is_objected_to(subject, shown_verdicts))
         })
     }
   }
 
   claim every point in result {
-    (point.status() is :confirmed) == is_cleared(point.subject, span, shown_verdicts)
+    (point.status() is :confirmed) == is_cleared(point.subject, shown_verdicts)
       and (point.status() is :wrong) == is_objected_to(point.subject, shown_verdicts)
   }
 
   var points = changes
     .filter(((number, change)) => {
-      change.first_serial <= span.pumps.last
+      change.first_serial <= batch.last
         and (counts(change, section, part_ids)
           or shown_verdicts.get(:change(number))?.verdict.finding == :needs_rewrite)
     })
-    .map(
-      ((number, change)) => checkpoint(:change(number), change.first_serial, span, shown_verdicts)
-    )
-  points.push(checkpoint(:original, 1, span, shown_verdicts))
+    .map(((number, change)) => checkpoint(:change(number), change.first_serial, shown_verdicts))
+  points.push(checkpoint(:original, 1, shown_verdicts))
   points
+}
+
+fn checkpoint(
+  subject: Subject,
+  first_serial: Serial,
+  shown_verdicts: Map<Subject, ShownVerdict>,
+) -> Checkpoint {
+  claim result.first_serial == first_serial
+  claim (result.status() is :confirmed) == is_cleared(subject, shown_verdicts)
+  claim (result.status() is :wrong) == is_objected_to(subject, shown_verdicts)
+
+  Checkpoint { subject, first_serial, shown: shown_verdicts.get(subject) }
 }
 
 // Nobody's withdrawal counts for their own section. Otherwise they could clear one by withdrawing a
@@ -72,55 +78,19 @@ pub fn counts(change: Change, section: Section, part_ids: [Text]) -> Bool {
   section.writer_ids.has(withdrawal.engineer_id)
 }
 
-fn checkpoint(
-  subject: Subject,
-  first_serial: Serial,
-  span: Span,
-  shown_verdicts: Map<Subject, ShownVerdict>,
-) -> Checkpoint {
-  claim result.first_serial == first_serial
-  claim (result.status() is :confirmed) == is_cleared(subject, span, shown_verdicts)
-  claim (result.status() is :wrong) == is_objected_to(subject, shown_verdicts)
-
-  // A clearance ends with its revision, but an objection stands until it's answered.
-  if shown_verdicts.get(subject) is some(last)
-      and (last.revision == span.revision or last.verdict.finding is :needs_rewrite) {
-    return Checkpoint { subject, first_serial, shown: last }
-  }
-
-  Checkpoint { subject, first_serial, shown: none }
-}
-
-pub fn band(
-  section: Section,
-  span: Span,
-  part_ids: [Text],
-  changes: [(Int, Change)],
-  shown_verdicts: Map<Subject, ShownVerdict>,
-) -> Band {
-  // A wording is wrong for one of its pumps just when an objection stands to the original design,
-  // or over any change up to that pump.
-  claim every serial in span.pumps.first..=span.pumps.last {
+pub fn band(points: [Checkpoint]) -> Band {
+  // A pump is wrong just when an objection stands over a step that it has.
+  claim every serial: Serial {
     (result.at(serial) is :wrong)
-      == (is_objected_to(:original, shown_verdicts) or any entry in changes {
-        entry.1.first_serial <= serial and is_objected_to(:change(entry.0), shown_verdicts)
-      })
+      == any point in points { point.first_serial <= serial and point.status() is :wrong }
   }
 
-  // Otherwise it's confirmed just when the original design, and every change to its parts up to
-  // that pump, has been cleared.
-  claim every serial in span.pumps.first..=span.pumps.last {
+  // It's confirmed just when every step that it has is cleared.
+  claim every serial: Serial {
     (result.at(serial) is :confirmed)
-      == (result.at(serial) is not :wrong
-        and is_cleared(:original, span, shown_verdicts)
-        and every entry in changes {
-          if entry.1.first_serial <= serial and bears_on(entry.1, section, part_ids) {
-            is_cleared(:change(entry.0), span, shown_verdicts)
-          }
-        })
+      == every point in points { point.first_serial > serial or point.status() is :confirmed }
   }
 
-  points = checkpoints(section, span, part_ids, changes, shown_verdicts)
   Band(points.map(point => Mark { first_serial: point.first_serial, status: point.status() }))
 }
 
@@ -133,33 +103,11 @@ pub spec fn is_objected_to(subject: Subject, shown_verdicts: Map<Subject, ShownV
   shown_verdicts.get(subject) is some(shown) and shown.verdict.finding is :needs_rewrite
 }
 
-pub spec fn is_cleared(
-  subject: Subject,
-  span: Span,
-  shown_verdicts: Map<Subject, ShownVerdict>,
-) -> Bool {
-  shown_verdicts.get(subject) is some(shown)
-    and shown.verdict.finding is :still_right
-    and shown.revision == span.revision
+pub spec fn is_cleared(subject: Subject, shown_verdicts: Map<Subject, ShownVerdict>) -> Bool {
+  shown_verdicts.get(subject) is some(shown) and shown.verdict.finding is :still_right
 }
 
 // ## The harm that must never happen
-
-// Nobody is told to trust words that no engineer has vouched for, whichever parts the writer lists.
-pub proof fn never_confirmed_unread(
-  section: Section,
-  span: Span,
-  part_ids: [Text],
-  changes: [(Int, Change)],
-  shown_verdicts: Map<Subject, ShownVerdict>,
-  serial: Serial,
-) {
-  claim if band(section, span, part_ids, changes, shown_verdicts).at(serial) is :confirmed {
-    any _, last in shown_verdicts {
-      last.verdict.finding is :still_right and last.revision == span.revision
-    }
-  }
-}
 
 // A doubt about one pump is never lost on a later one that has the same words and verdicts.
 pub proof fn doubt_carries_on(any_band: Band, earlier: Serial, later: Serial) {

@@ -19,8 +19,7 @@ fn described(given: [(Subject, Finding)]) -> Text {
   })
 
   section = Section { number: "1", revision: 1, writer_ids: ["wren"] }
-  band(section, Span { revision: 1, pumps: every_pump }, ["seal", "shaft"], changes, shown_verdicts)
-    .describe()
+  band(checkpoints(section, ["seal", "shaft"], changes, every_pump, shown_verdicts)).describe()
 }
 
 test "a section is confirmed only as far as its changes are cleared without a gap" {

@@ -3,6 +3,9 @@
 // after a move its section's `moved_to` has the present one.
 part of state
 
+// A wording as it is now: its latest revision, and all the pumps that are shown that.
+pub data Span { revision: Int, pumps: Pumps }
+
 // Gives the section's wordings, in the order of their pumps.
 pub fn State.spans(self, user: User, section_id: Str) -> List<Span> {
   claim if succeeds {
