@@ -115,8 +115,6 @@ pub spec fn colors(runs: [Stretch], serial: Int, status: Status) -> Bool {
 // A band in words, as in "Confirmed up to 2399 · Unchecked from 2400".
 pub fn describe(runs: [Stretch]) -> Text { runs.map(run => run.describe()).join(" · ") }
 
-pub fn Band.describe(self) -> Text { describe(@stretches(1, last_serial)) }
-
 fn Stretch.describe(self) -> Text {
   pumps = match (@first == 1, @last == last_serial) {
     (true, true) => "for every pump"

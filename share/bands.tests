@@ -1,6 +1,6 @@
 fn described(marks: [(Serial, Status)]) -> Text {
   band = Band(marks.map(((first_serial, status)) => Mark { first_serial, status }))
-  band.describe()
+  describe(band.stretches(1, last_serial))
 }
 
 test "a band changes color at exactly the first serial affected, whatever order the marks are in" {

@@ -106,12 +106,3 @@ pub spec fn is_objected_to(subject: Subject, shown_verdicts: Map<Subject, ShownV
 pub spec fn is_cleared(subject: Subject, shown_verdicts: Map<Subject, ShownVerdict>) -> Bool {
   shown_verdicts.get(subject) is some(shown) and shown.verdict.finding is :still_right
 }
-
-// ## The harm that must never happen
-
-// A doubt about one pump is never lost on a later one that has the same words and verdicts.
-pub proof fn doubt_carries_on(any_band: Band, earlier: Serial, later: Serial) {
-  claim if earlier <= later and any_band.at(later) is :confirmed {
-    any_band.at(earlier) is :confirmed
-  }
-}

@@ -19,7 +19,8 @@ fn described(given: [(Subject, Finding)]) -> Text {
   })
 
   section = Section { number: "1", revision: 1, writer_ids: ["wren"] }
-  band(checkpoints(section, ["seal", "shaft"], changes, every_pump, shown_verdicts)).describe()
+  points = checkpoints(section, ["seal", "shaft"], changes, every_pump, shown_verdicts)
+  bands.describe(band(points).stretches(1, every_pump.last))
 }
 
 test "a section is confirmed only as far as its changes are cleared without a gap" {
