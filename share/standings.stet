@@ -3,6 +3,7 @@ import ./bands { Band, Serial, Status, Stretch, last_serial }
 import ./checks { Check }
 import ./findings { Subject }
 import ./moves { Move }
+import ./opened { Version }
 import ./pumps { Pumps }
 
 // `revision` is the latest of any wording. The wordings are in the order of their pumps.
@@ -33,6 +34,10 @@ pub data Batch {
 }
 
 pub data NamedPart { key id: Text, label: Text }
+
+pub fn Standing.version(self) -> Version {
+  Version { revision: @revision, move_count: @moves.size }
+}
 
 pub fn Standing.wording_for(self, serial: Serial) -> read WordingStanding {
   claim result.pumps.has(serial) and @wordings.has(result)

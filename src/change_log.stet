@@ -4,6 +4,7 @@ import server/backend { User }
 import ../share/bands { Serial, Status }
 import ../share/checks { Objection }
 import ../share/findings { change_code }
+import ../share/opened { Version }
 import ../share/pumps { Pumps }
 import ./records { Change }
 import ./standing
@@ -24,14 +25,13 @@ pub data LoggedChange {
 
 pub LoggedChange is fields.Fields
 
-// A wording that has the change among its checks. `status` is for this change alone. The id, the
-// revision and the count of moves are its section's.
+// A wording that has the change among its checks. `status` is for this change alone. The id and
+// the version are its section's.
 pub data Involved {
   id: Text,
+  version: Version,
   pumps: Pumps,
   heading: Text,
-  revision: Int,
-  move_count: Int,
   status: Status,
   objection: Objection?,
   is_mine: Bool,
@@ -77,10 +77,9 @@ fn involved_by_change(user: User, db: State) -> Map<Int, List<Involved>> {
         :change(number) = check.subject else continue
         involved.get_or_insert(number, []).push(Involved {
           id: section.id,
+          version: section.version(),
           pumps: wording.pumps,
           heading: "{section.number} {wording.title}",
-          revision: section.revision,
-          move_count: section.moves.size,
           status: check.status,
           objection: check.objection,
           is_mine: section.is_mine,

@@ -3,6 +3,7 @@ import calls { Edit, Seen }
 import server/scenarios { TestClient }
 import ../share/bands { Serial }
 import ../share/findings { Subject }
+import ../share/opened { Version }
 import ./changes { NewChange }
 import ./history
 import ./moves { Neighbors }
@@ -114,18 +115,14 @@ pub fn needs_rewrite(subject: Subject, note: Str) -> Answer {
   Answer { subject, finding: :needs_rewrite, note }
 }
 
+// The version of a section that has had no moves.
+pub fn unmoved(revision: Int) -> Version { Version { revision, move_count: 0 } }
+
 // Checks in on the wording that begins at `from`, as it is now.
 pub fn vouch(engineer: TestClient, id: Str, take answers: List<Answer>, from: Serial = 1) {
   seen = engineer.send(Server.history.of_section(id)).standing
   engineer.send(
-    Server.verdicts.check_in(
-      id,
-      from,
-      seen.revision,
-      seen.moves.size,
-      Seen.of(seen.verdict_count),
-      answers,
-    )
+    Server.verdicts.check_in(id, from, seen.version(), Seen.of(seen.verdict_count), answers)
   )
 }
 

@@ -7,7 +7,7 @@ import server/scenarios
 import ./changes
 import ./helpers {
   band_of, mistyped_works, move, needs_rewrite, overturned, reword, split_works, still_right,
-  to_do_count, vouch,
+  to_do_count, vouch, unmoved,
 }
 import ./history
 import ./main { play }
@@ -239,7 +239,7 @@ test "the band shows a warning that a move has left far from any pin or mark" wi
 test "a verdict that races a move is for the pumps that were read, or is refused" {
   play(() => {
     (works, eva) = mistyped_works()
-    objecting = Server.verdicts.check_in(works.section, 1, 2, 0, Seen.of(2), [
+    objecting = Server.verdicts.check_in(works.section, 1, unmoved(2), Seen.of(2), [
       needs_rewrite(:original, "No."),
     ])
     moving =

@@ -3,7 +3,7 @@ import tasks
 import test_tabs { css }
 import server/scenarios
 import ../share/pumps { every_pump }
-import ./helpers { add_section, open_works, reword }
+import ./helpers { add_section, open_works, reword, unmoved }
 import ./history
 import ./main { play }
 import ./parts { PartDetails }
@@ -80,8 +80,9 @@ test "only a writer who has seen a section retires it, and then it takes no more
     expect works.wren.send(retiring) fails e
       and e.message == "This section has already been retired."
 
-    late =
-      Server.verdicts.check_in(works.section, 1, 2, 0, Seen.of(0), [helpers.still_right(:original)])
+    late = Server.verdicts.check_in(works.section, 1, unmoved(2), Seen.of(0), [
+      helpers.still_right(:original),
+    ])
     expect works.eli.send(late) fails e and e.message == "This section has been retired."
     expect reword(works.wren, works.section, "Hit it.") fails e and e.message.contains("retired")
   })

@@ -1,6 +1,7 @@
 // What's waiting for each person.
 import server/backend { User }
 import ../share/checks { Check }
+import ../share/opened { Version }
 import ../share/standings { Standing, WordingStanding }
 import ./standing
 import ./state { State }
@@ -10,13 +11,7 @@ pub type Job = check | rewrite | await_check | lend_a_hand
 pub data Pile { key job: Job, sections: List<Waiting> }
 
 // A section, with only the wordings and the checks that put it in its pile.
-pub data Waiting {
-  key id: Text,
-  number: Text,
-  revision: Int,
-  move_count: Int,
-  wordings: List<WordingStanding>,
-}
+pub data Waiting { key id: Text, number: Text, version: Version, wordings: List<WordingStanding> }
 
 // Leaves out the piles that are empty.
 export query piles(user: User, db: State) -> List<Pile> {
@@ -52,8 +47,7 @@ fn pile(job: Job, all: [Standing], is_mine: Bool) -> Pile {
     sections.push(Waiting {
       id: section.id,
       number: section.number,
-      revision: section.revision,
-      move_count: section.moves.size,
+      version: section.version(),
       wordings,
     })
   }

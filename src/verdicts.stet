@@ -3,6 +3,7 @@ import calls { Seen }
 import server/backend { Tx, User }
 import ../share/bands { Serial }
 import ../share/findings { Finding, Subject }
+import ../share/opened { Version }
 import ../share/pumps { Pumps }
 import ./records { Section, Verdict }
 import ./state { permit, Span, State }
@@ -12,22 +13,20 @@ import ./wording_rows { WordingRows }
 pub type Note = records.Note
 pub data Answer { subject: Subject, finding: Finding, note: Note }
 
-// The wording is the one that begins at `first_serial`. `opened` is the section's latest revision
-// when the engineer read it, and it had then had `move_count` moves. Verdicts are only ever added,
-// so `verdict_count` tells whether they've seen all of their colleagues'.
+// The wording is the one that begins at `first_serial`. Verdicts are only ever added, so
+// `verdict_count` tells whether the engineer has seen all of their colleagues'.
 export mutation check_in(
   user: User,
   edit db: State,
   edit tx: Tx,
   id: Text,
   first_serial: Serial,
-  opened: Int,
-  move_count: Int,
+  opened: Version,
   verdict_count: Seen<Int>,
   answers: List<Answer>,
 ) {
-  claim if succeeds { (old db).latest_revision(id) == opened }
-  claim if succeeds { (old db).moves_of(id).size == move_count }
+  claim if succeeds { (old db).latest_revision(id) == opened.revision }
+  claim if succeeds { (old db).moves_of(id).size == opened.move_count }
 
   // Nobody answers an objection without saying why, however long ago it was made.
   claim if succeeds {
@@ -52,14 +51,14 @@ export mutation check_in(
   permit(tx, :vouch)
   section = db.section(user, id)
   if state.verdict_refusal(tx.user_id, section) is some(why) { fail calls.forbidden(why) }
-  if section.revision != opened {
+  if section.revision != opened.revision {
     fail calls.invalid(
       "This section was revised after you opened it, so nothing was saved. Read the new revision first."
     )
   }
 
   // Otherwise the verdicts could be for pumps that the engineer never had in mind.
-  if db.moves_of(id).size != move_count {
+  if db.moves_of(id).size != opened.move_count {
     fail calls.invalid(
       "A wording of this section was moved after you opened it, so nothing was saved. Look at its new range first."
     )

@@ -5,7 +5,7 @@ import ../share/pumps { every_pump }
 import ./account { signed_in }
 import ./changes
 import ./helpers {
-  band_of, log_change, needs_rewrite, open_works, revise, reword, still_right, vouch,
+  band_of, log_change, needs_rewrite, open_works, revise, reword, still_right, vouch, unmoved,
 }
 import ./history
 import ./main { play }
@@ -95,8 +95,9 @@ test "a verdict is refused if the section was revised after it was opened, even 
     reword(works.wren, works.section, "Tighten to 25 Nm.")
     reword(works.wren, works.section, "Tighten to 20 Nm.")
     for opened in [1, 2, 4] {
-      late =
-        Server.verdicts.check_in(works.section, 1, opened, 0, Seen.of(0), [still_right(:original)])
+      late = Server.verdicts.check_in(works.section, 1, unmoved(opened), Seen.of(0), [
+        still_right(:original),
+      ])
       expect works.eli.send(late) fails e and e.message.contains("revised after you opened it")
     }
 
@@ -382,7 +383,7 @@ test "of two engineers who check in at once, one is asked to read the other's ve
     answers = [still_right(:original), needs_rewrite(:original, "It's 25 Nm.")]
     simulate(only: [], () => {
       saved = tasks.map_index(2, i => {
-        call = Server.verdicts.check_in(works.section, 1, 1, 0, Seen.of(0), [copy answers[i]])
+        call = Server.verdicts.check_in(works.section, 1, unmoved(1), Seen.of(0), [copy answers[i]])
         engineers[i].post_call(call).status() < 300
       })
 
@@ -397,7 +398,7 @@ test "a check-in that races a revision lands on the words that were read, or not
   play(() => {
     works = open_works()
     checking =
-      Server.verdicts.check_in(works.section, 1, 1, 0, Seen.of(0), [still_right(:original)])
+      Server.verdicts.check_in(works.section, 1, unmoved(1), Seen.of(0), [still_right(:original)])
     revising = Server.sections.revise(works.section, every_pump, 0, helpers.rewording(works), "")
     simulate(only: [], () => {
       saved = tasks.map_index(2, i => {
@@ -417,7 +418,7 @@ test "a check-in is saved whole and once, even if the server crashes or its disk
   play(() => {
     works = open_works()
     change = log_change(works.eli, works.seal, 100)
-    call = Server.verdicts.check_in(works.section, 1, 1, 0, Seen.of(0), [
+    call = Server.verdicts.check_in(works.section, 1, unmoved(1), Seen.of(0), [
       still_right(:original),
       needs_rewrite(:change(change), "No."),
     ])

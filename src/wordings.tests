@@ -7,7 +7,7 @@ import ../share/pumps { every_pump }
 import ./changes
 import ./helpers {
   Works, band_of, log_change, needs_rewrite, objected_works, overturned, reword, split_works,
-  start_wording, still_right, to_do_count, vouch,
+  start_wording, still_right, to_do_count, vouch, unmoved,
 }
 import ./main { play }
 import ./people { invited }
@@ -97,8 +97,9 @@ test "a change is checked on each wording whose pumps have it" {
 test "revising one wording keeps the other's clearances, but refuses an open check-in on it" {
   play(() => {
     (works, eva) = split_works()
-    opened =
-      Server.verdicts.check_in(works.section, 5000, 2, 0, Seen.of(4), [still_right(:original)])
+    opened = Server.verdicts.check_in(works.section, 5000, unmoved(2), Seen.of(4), [
+      still_right(:original),
+    ])
     reword(works.wren, works.section, "Tighten to 21 Nm.")
     expect band_of(works) == "Unchecked up to 4999 · Confirmed from 5000"
     expect eva.send(opened) fails e and e.message.contains("revised after you opened it")
@@ -184,7 +185,7 @@ test "an answer that races a new wording is for all the pumps that were read, or
   play(() => {
     (works, eva) = objected_works()
     answering =
-      Server.verdicts.check_in(works.section, 1, 1, 0, Seen.of(2), [overturned(:change(1))])
+      Server.verdicts.check_in(works.section, 1, unmoved(1), Seen.of(2), [overturned(:change(1))])
     starting = Server.sections.revise(
       works.section,
       every_pump,

@@ -7,6 +7,10 @@ from built_server import EVERY_PUMP, is_up, move, revise, sign_in, start, wait_f
 PARTS, SECTIONS, CHANGES, WORDINGS, MOVES = 200, 150, 1000, 200, 100
 
 
+def version(revision, move_count=0):
+    return {"revision": revision, "move_count": move_count}
+
+
 def fill(writer, engineer):
     """Section n describes parts n to n + 4, and is cleared for every change before serial 5000."""
     parts = [writer.call("parts/add", details={"code": f"P{n}", "name": f"Part {n}"}) for n in range(PARTS)]
@@ -19,7 +23,7 @@ def fill(writer, engineer):
     for section in engineer.call("standing/all"):
         early = [check for check in section["wordings"][0]["batches"][0]["checks"] if check["first_serial"] < 5000]
         answers = [{"subject": check["subject"], "finding": "still_right", "note": ""} for check in early]
-        engineer.call("verdicts/check_in", move_count=0, id=section["id"], first_serial=1, opened=1, verdict_count=0, answers=answers)
+        engineer.call("verdicts/check_in", id=section["id"], first_serial=1, opened=version(1), verdict_count=0, answers=answers)
 
 
 def retire_a_wrong_section(writer, engineer):
@@ -32,7 +36,7 @@ def retire_a_wrong_section(writer, engineer):
         seen = engineer.call("history/of_section", id=section_id)["standing"]
         checks = seen["wordings"][0]["batches"][0]["checks"]
         answers = [{"subject": check["subject"], "finding": "needs_rewrite", "note": "x" * 500} for check in checks]
-        engineer.call("verdicts/check_in", move_count=0, id=section_id, first_serial=1, opened=revision, verdict_count=seen["verdict_count"], answers=answers)
+        engineer.call("verdicts/check_in", id=section_id, first_serial=1, opened=version(revision), verdict_count=seen["verdict_count"], answers=answers)
 
     object_to_everything(1)
     revise(writer, section_id, EVERY_PUMP, part_ids=parts[:1])
@@ -51,8 +55,8 @@ def split_the_last_section(writer, engineer):
     count = seen["verdict_count"]
     for wording in seen["wordings"][1:]:
         answers = [{"subject": check["subject"], "finding": "still_right", "note": ""} for check in wording["batches"][0]["checks"]]
-        opened = {"first_serial": wording["pumps"]["first"], "opened": WORDINGS, "verdict_count": count}
-        engineer.call("verdicts/check_in", move_count=0, id=section_id, answers=answers, **opened)
+        opened = {"first_serial": wording["pumps"]["first"], "opened": version(WORDINGS), "verdict_count": count}
+        engineer.call("verdicts/check_in", id=section_id, answers=answers, **opened)
         count += len(answers)
 
 
@@ -63,7 +67,7 @@ def move_a_wording(writer, engineer):
     for n in range(MOVES):
         seen = engineer.call("history/of_section", id=section_id)["standing"]
         answers = [{"subject": "original", "finding": "needs_rewrite", "note": str(n)}]
-        opened = {"first_serial": 30_000 + n, "opened": 2, "move_count": n, "verdict_count": seen["verdict_count"]}
+        opened = {"first_serial": 30_000 + n, "opened": version(2, move_count=n), "verdict_count": seen["verdict_count"]}
         engineer.call("verdicts/check_in", id=section_id, answers=answers, **opened)
         move(writer, section_id, 1, 30_001 + n, "泵" * 300)
 

@@ -74,8 +74,7 @@ view InvolvedRow(wording: Involved, may_check: Bool) {
       <CheckInLink
         class="button small"
         id={wording.id}
-        revision={wording.revision}
-        move_count={wording.move_count}
+        version={wording.version}
         pumps={wording.pumps}
         label="Check in on {wording.heading}"
       >

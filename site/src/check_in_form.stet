@@ -4,14 +4,15 @@ import router
 import widgets/toasts
 import ../../share/checks { Check, SignedVerdict }
 import ../../share/findings { Finding }
+import ../../share/opened { Version }
 import ../../share/standings { Standing, WordingStanding }
 import ../../src/history
 import ../../src/verdicts { Answer, Note }
 import ./check_views { CheckHeading, CheckVerdicts, VerdictNote, WordingChecks }
 import ./choices { Choice, Choices }
 
-// Choices are for the words and pumps that a wording had after this revision and this many moves.
-data Opening { wording: WordingId, revision: Int, move_count: Int }
+// Choices are for the words and pumps that a wording had at this version.
+data Opening { wording: WordingId, version: Version }
 
 // A wording goes by its first revision, which no move changes.
 pub data WordingId { section_id: Text, first_revision: Int }
@@ -31,12 +32,11 @@ pub view CheckInForm(
   section: Standing,
   wording: WordingStanding,
   id: WordingId,
-  opened: Int,
-  move_count: Int,
+  opened: Version,
   earlier_verdicts: List<SignedVerdict>,
 ) {
   var blank = Choices(section.verdict_count)
-  live opening = Opening { wording: id, revision: opened, move_count }
+  live opening = Opening { wording: id, version: opened }
   live choices = @kept_choices.get(@opening) else @blank
   live checks = wording.checks()
   live answered = @checks.count(check => @choices.finding_for(check) is not none)
@@ -56,9 +56,7 @@ pub view CheckInForm(
     })
   }
 
-  fn is_as_opened(latest: Standing) -> Bool {
-    latest.revision == opened and latest.moves.size == move_count
-  }
+  fn is_as_opened(latest: Standing) -> Bool { latest.version() == opened }
 
   // The server refuses a save that a colleague's check-in or a stranded choice is in the way of.
   // That tells the engineer, so the same news doesn't stop them again. It may be newer than
@@ -82,7 +80,6 @@ pub view CheckInForm(
         section.id,
         wording.pumps.first,
         opened,
-        move_count,
         // allow(unchecked-edit): this count only moves on when a save has been stopped for it
         Seen.of(@choices.verdict_count),
         answers(),

@@ -3,6 +3,7 @@ import widgets/tabs
 import ../../share/bands { Serial }
 import ../../share/checks { SignedVerdict }
 import ../../share/moves { follow }
+import ../../share/opened { Version }
 import ../../src/history { SignedRevision }
 import ./check_in_form { CheckInForm, WordingId }
 import ./layout { Shell }
@@ -19,6 +20,7 @@ view CheckInScreen(
 ) at "/sections/{id}/check" in Shell {
   live past = await Server.history.of_section(id)
   live section = @past.standing
+  live version = Version { revision, move_count: moves }
   live first = follow(from, @section.moves, moves)
   live wording = @section.wording_for(@first)
 
@@ -43,7 +45,7 @@ view CheckInScreen(
     <p class="alert warning">{why}</p>
     return
   }
-  if @section.revision != revision or @section.moves.size != moves or @opened is none {
+  if @section.version() != @version or @opened is none {
     <p class="alert warning" role="alert">
       <span>
         if @opened is not none and @section.revision == revision {
@@ -77,8 +79,7 @@ view CheckInScreen(
       section={@section}
       wording={@wording}
       id={WordingId { section_id: id, first_revision: origin.number }}
-      opened={revision}
-      move_count={moves}
+      opened={@version}
       earlier_verdicts={last_verdicts_before(words.number, @first, @past.revisions)}
     />
   </div>

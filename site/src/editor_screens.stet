@@ -129,7 +129,7 @@ view ReviseScreen(
             "This wording's range has changed. It's now “{@wording.pumps.label()}”. "
             <ReviseLink
               id={id}
-              move_count={@past.standing.moves.size}
+              version={@past.standing.version()}
               pumps={@wording.pumps}
               label="Carry on with its new range"
             >

@@ -58,7 +58,7 @@ view SectionScreen(id: Text) at "/sections/{id}" in Shell {
           <ReviseLink
             class="button"
             id={id}
-            move_count={@section.moves.size}
+            version={@section.version()}
             pumps={wording.pumps}
             label="Revise"
           >
@@ -69,8 +69,7 @@ view SectionScreen(id: Text) at "/sections/{id}" in Shell {
           <CheckInLink
             class="button primary"
             id={id}
-            revision={@section.revision}
-            move_count={@section.moves.size}
+            version={@section.version()}
             pumps={wording.pumps}
             label="Check in"
           >

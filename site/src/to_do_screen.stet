@@ -51,8 +51,7 @@ view ToDoEntry(section: Waiting, wording: WordingStanding, job: Job) {
           <CheckInLink
             class="button small"
             id={section.id}
-            revision={section.revision}
-            move_count={section.move_count}
+            version={section.version}
             pumps={pumps}
             label="Check in on {section.number}"
           >
@@ -63,7 +62,7 @@ view ToDoEntry(section: Waiting, wording: WordingStanding, job: Job) {
           <ReviseLink
             class="button small"
             id={section.id}
-            move_count={section.move_count}
+            version={section.version}
             pumps={pumps}
             label="Revise {section.number}"
           >

@@ -1,19 +1,11 @@
 // The links that open a wording. Each address says how things stood, so that neither a live update
 // nor a reload can change what was opened.
+import ../../share/opened { Version }
 import ../../share/pumps { Pumps, every_pump }
 
-// `revision` is the section's latest.
-pub view CheckInLink(
-  id: Text,
-  revision: Int,
-  move_count: Int,
-  pumps: Pumps,
-  label: Str,
-  children: view(),
-  ...a,
-) {
+pub view CheckInLink(id: Text, version: Version, pumps: Pumps, label: Str, children: view(), ...a) {
   <a
-    href="/sections/{id}/check?revision={revision}&from={pumps.first}&moves={move_count}"
+    href="/sections/{id}/check?revision={version.revision}&from={pumps.first}&moves={version.move_count}"
     aria-label={with_range(label, pumps)}
     ...
   >
@@ -21,9 +13,9 @@ pub view CheckInLink(
   </a>
 }
 
-pub view ReviseLink(id: Text, move_count: Int, pumps: Pumps, label: Str, children: view(), ...a) {
+pub view ReviseLink(id: Text, version: Version, pumps: Pumps, label: Str, children: view(), ...a) {
   <a
-    href="/sections/{id}/revise?from={pumps.first}&to={pumps.last}&moves={move_count}"
+    href="/sections/{id}/revise?from={pumps.first}&to={pumps.last}&moves={version.move_count}"
     aria-label={with_range(label, pumps)}
     ...
   >
