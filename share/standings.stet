@@ -2,8 +2,8 @@
 import ./bands { Band, Serial, Status, Stretch, last_serial }
 import ./checks { Check }
 import ./findings { Subject }
-import ./moves { Move }
-import ./opened { Version }
+import ./moves { Move, follow }
+import ./opened { OpenedRange, Version }
 import ./pumps { Pumps }
 
 // `revision` is the latest of any wording. The wordings are in the order of their pumps.
@@ -44,6 +44,19 @@ pub fn Standing.wording_for(self, serial: Serial) -> read WordingStanding {
 
   at = @wordings.find_where(it => it.pumps.has(serial)) else panic("every pump has a wording")
   @wordings[at]
+}
+
+// Finds the wording that began at `first_serial` after `move_count` moves, wherever it is now.
+pub fn Standing.wording_since(self, first_serial: Serial, move_count: Int) -> read WordingStanding {
+  @wording_for(follow(first_serial, @moves, move_count))
+}
+
+pub fn Standing.range_at(self, serial: Serial) -> OpenedRange {
+  OpenedRange { pumps: @wording_for(serial).pumps, move_count: @moves.size }
+}
+
+pub fn Standing.still_has(self, opened: OpenedRange) -> Bool {
+  opened.is_unchanged(@wording_for(opened.pumps.first).pumps, @moves)
 }
 
 pub fn WordingStanding.batch_for(self, serial: Serial) -> read Batch {

@@ -1,10 +1,10 @@
 import calls { Seen }
 import tasks
 import server/scenarios { TestClient }
-import ../share/pumps { every_pump }
 import ./account { signed_in }
 import ./helpers {
-  add_section, band_of, log_change, needs_rewrite, open_works, revise, reword, still_right, vouch,
+  add_section, band_of, log_change, needs_rewrite, only_wording, open_works, revise, reword,
+  still_right, vouch,
 }
 import ./main { play }
 import ./people { invited }
@@ -110,7 +110,7 @@ test "withdrawing a change while becoming a section's writer doesn't clear it, w
     works = open_works()
     (both, _) = invited("Bo", :engineer_writer)
     withdrawing = Server.changes.withdraw(log_change(works.eli, works.seal, 300), "A typo")
-    revising = Server.sections.revise(works.section, every_pump, 0, helpers.rewording(works), "")
+    revising = Server.sections.revise(works.section, only_wording, helpers.rewording(works), "")
     simulate(only: [], () => {
       _ = tasks.map_index(2, i => {
         reply = if i == 0 { both.post_call(withdrawing) } else { both.post_call(revising) }

@@ -3,10 +3,11 @@ import calls { Edit, Seen }
 import server/scenarios { TestClient }
 import ../share/bands { Serial }
 import ../share/findings { Subject }
-import ../share/opened { Version }
+import ../share/opened { OpenedRange, Version }
+import ../share/pumps { every_pump }
 import ./changes { NewChange }
 import ./history
-import ./moves { Neighbors }
+import ./moves
 import ./parts { PartDetails }
 import ./people { invited }
 import ./sections { Rewrite, SectionDetails }
@@ -43,14 +44,16 @@ pub fn add_section(writer: TestClient, number: Str, title: Str, take part_ids: L
   }))
 }
 
+// The range of a section that has only ever had one wording.
+pub const only_wording = OpenedRange { pumps: every_pump, move_count: 0 }
+
 // Opens the wording that has this pump, and saves it.
 pub fn rewrite(writer: TestClient, id: Str, pump: Serial, make_edit: fn(edit Rewrite)) {
-  section = writer.send(Server.history.of_section(id)).standing
-  (pumps, move_count) = (section.wording_for(pump).pumps, section.moves.size)
-  seen = writer.send(Server.sections.details(id, pumps.first, move_count))
+  opened = writer.send(Server.history.of_section(id)).standing.range_at(pump)
+  seen = writer.send(Server.sections.details(id, opened.pumps.first, opened.move_count))
   var typed = copy seen
   make_edit(edit typed)
-  _ = writer.send(Server.sections.revise(id, pumps, move_count, Edit.of(seen, typed), ""))
+  _ = writer.send(Server.sections.revise(id, opened, Edit.of(seen, typed), ""))
 }
 
 pub fn revise(writer: TestClient, id: Str, make_edit: fn(edit SectionDetails)) {
@@ -69,18 +72,15 @@ pub fn start_wording(writer: TestClient, id: Str, from: Serial, text: Str) {
 }
 
 // Gives the ranges of the wording that has this pump, and of the one before it, if there is one.
-pub fn neighbors(person: TestClient, id: Str, pump: Serial) -> Neighbors {
+pub fn neighbors(person: TestClient, id: Str, pump: Serial) -> (OpenedRange, OpenedRange) {
   section = person.send(Server.history.of_section(id)).standing
-  later = section.wording_for(pump).pumps
-  Neighbors {
-    earlier: section.wording_for(max(1, later.first - 1)).pumps,
-    later,
-    move_count: section.moves.size,
-  }
+  later = section.range_at(pump)
+  (section.range_at(max(1, later.pumps.first - 1)), later)
 }
 
 pub fn move(writer: TestClient, id: Str, pump: Serial, to: Serial, reason: Str = "Typo") {
-  writer.send(Server.moves.move(id, neighbors(writer, id, pump), to, reason))
+  (earlier, later) = neighbors(writer, id, pump)
+  writer.send(Server.moves.move(id, earlier, later, to, reason))
 }
 
 pub fn describe_only(works: Works, part_id: Str) {

@@ -242,8 +242,8 @@ test "a verdict that races a move is for the pumps that were read, or is refused
     objecting = Server.verdicts.check_in(works.section, 1, unmoved(2), Seen.of(2), [
       needs_rewrite(:original, "No."),
     ])
-    moving =
-      Server.moves.move(works.section, helpers.neighbors(eva, works.section, 500), 5000, "Typo")
+    (earlier, later) = helpers.neighbors(eva, works.section, 500)
+    moving = Server.moves.move(works.section, earlier, later, 5000, "Typo")
     simulate(only: [], () => {
       saved = tasks.map_index(2, i => {
         reply = if i == 0 { eva.post_call(objecting) } else { works.wren.post_call(moving) }

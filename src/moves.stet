@@ -3,52 +3,49 @@ import calls
 import server/backend { Tx, User }
 import ../share/bands { Serial }
 import ../share/findings { Subject }
+import ../share/opened { OpenedRange }
 import ../share/pumps { Pumps }
 import ./records
 import ./state { permit, Span, State }
 
-// The ranges that a wording and the one before it had, when the writer opened the form, and
-// how many moves the section had had.
-pub data Neighbors { earlier: Pumps, later: Pumps, move_count: Int }
-
-// Gives the later wording a new first serial.
+// Gives the later of two neighboring wordings a new first serial.
 export mutation move(
   user: User,
   edit db: State,
   edit tx: Tx,
   id: Text,
-  opened: Neighbors,
+  earlier: OpenedRange,
+  later: OpenedRange,
   to: Serial,
   reason: records.Reason,
 ) {
   // The two wordings still had the ranges that were opened, and they now meet at `to`, each with
   // the revision that it had. So the pumps in between have the words from the other side.
   claim if succeeds {
-    any earlier: Int {
-      (old db).is_span(id, Span { revision: earlier, pumps: opened.earlier })
-        and every serial: Serial {
-          db.shows(id, earlier, serial) == (opened.earlier.first <= serial < to)
-        }
-    }
-  }
-
-  claim if succeeds {
-    any later: Int {
-      (old db).is_span(id, Span { revision: later, pumps: opened.later }) and every serial: Serial {
-        db.shows(id, later, serial) == (to <= serial <= opened.later.last)
+    any revision: Int {
+      (old db).is_span(id, Span { revision, pumps: earlier.pumps }) and every serial: Serial {
+        db.shows(id, revision, serial) == (earlier.pumps.first <= serial < to)
       }
     }
   }
 
   claim if succeeds {
-    opened.earlier.first < to <= opened.later.last and to != opened.later.first
+    any revision: Int {
+      (old db).is_span(id, Span { revision, pumps: later.pumps }) and every serial: Serial {
+        db.shows(id, revision, serial) == (to <= serial <= later.pumps.last)
+      }
+    }
+  }
+
+  claim if succeeds {
+    earlier.pumps.first < to <= later.pumps.last and to != later.pumps.first
   }
 
   // It takes no revision number, and every other pump has the same words, verdicts and status.
   claim db.latest_revision(id) == (old db).latest_revision(id)
   claim if succeeds {
     every serial: Serial {
-      if (serial < to) == (serial < opened.later.first) {
+      if (serial < to) == (serial < later.pumps.first) {
         db.is_as_it_was(old db, id, serial)
           and db.status_for(id, serial) == (old db).status_for(id, serial)
       }
@@ -58,10 +55,10 @@ export mutation move(
   // The pumps in between keep their objections, get each one that stood for any pump of the wording
   // that they join, and get no others.
   claim if succeeds {
-    joined = if to > opened.later.first { opened.earlier } else { opened.later }
+    joined = if to > later.pumps.first { earlier.pumps } else { later.pumps }
     every serial: Serial {
       every subject: Subject {
-        if (serial < to) != (serial < opened.later.first) {
+        if (serial < to) != (serial < later.pumps.first) {
           db.objection_stands(id, subject, serial)
             == ((old db).objection_stands(id, subject, serial)
               or (old db).stands_for_any(id, subject, joined))
@@ -86,26 +83,26 @@ export mutation move(
     fail calls.invalid("This section has been retired. Restore it first.")
   }
 
-  from = opened.later.first
+  from = later.pumps.first
   if from == 1 {
     fail calls.invalid("The first wording always begins at serial 1.")
   }
 
-  if opened.earlier.last != from - 1
-      or db.unchanged_span(id, opened.earlier, opened.move_count) is none
-      or db.unchanged_span(id, opened.later, opened.move_count) is none {
+  if earlier.pumps.last != from - 1
+      or db.unchanged_span(id, earlier) is none
+      or db.unchanged_span(id, later) is none {
     fail calls.invalid(
       "This wording's range, or the one before it, changed after you opened the form, so nothing was moved. What you typed is still here."
     )
   }
 
-  check_serial(opened, to)
+  check_serial(earlier.pumps, later.pumps, to)
   if db.revision(user, id, 1).first_serial != 1 {
     panic("a section's first wording begins at serial 1")
   }
 
   passed = Pumps { first: min(from, to), last: max(from, to) - 1 }
-  gaining = if to > from { opened.earlier } else { opened.later }
+  gaining = if to > from { earlier.pumps } else { later.pumps }
   handover = db.handover(id, passed, gaining)
   spec handed = handover
   db.apply_deed(tx, id, :moved(from, to, reason), handover: handover)
@@ -141,14 +138,14 @@ export mutation move(
   }
 }
 
-fn check_serial(opened: Neighbors, to: Serial) {
-  if to == opened.later.first {
+fn check_serial(earlier: Pumps, later: Pumps, to: Serial) {
+  if to == later.first {
     fail calls.invalid("This wording already begins at {to}.", field: "to")
   }
 
-  if to <= opened.earlier.first or to > opened.later.last {
+  if to <= earlier.first or to > later.last {
     fail calls.invalid(
-      "Both wordings have to keep a pump, so enter a serial from {opened.earlier.first + 1} to {opened.later.last}.",
+      "Both wordings have to keep a pump, so enter a serial from {earlier.first + 1} to {later.last}.",
       field: "to",
     )
   }

@@ -133,8 +133,8 @@ test "only a writer or an admin moves a later wording, of a section that isn't r
 test "a move is refused if either range has changed, but not if only words have" {
   play(() => {
     (works, _) = mistyped_works()
-    moving =
-      Server.moves.move(works.section, neighbors(works.wren, works.section, 500), 5000, "Typo")
+    (earlier, later) = neighbors(works.wren, works.section, 500)
+    moving = Server.moves.move(works.section, earlier, later, 5000, "Typo")
     (will, _) = invited("Will", :writer)
     match each(0..5) {
       0 => start_wording(will, works.section, 8000, "40 Nm")
@@ -311,7 +311,8 @@ test "of two writers who move a wording's two ends past each other at once, one 
     start_wording(works.wren, works.section, 8000, "40 Nm")
     writers = [copy works.wren, invited("Will", :writer).0]
     calls_made = [(500, 7000), (8000, 1000)].map(((from, to)) => {
-      Server.moves.move(works.section, neighbors(works.wren, works.section, from), to, "Typo")
+      (earlier, later) = neighbors(works.wren, works.section, from)
+      Server.moves.move(works.section, earlier, later, to, "Typo")
     })
 
     simulate(only: [], () => {

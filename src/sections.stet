@@ -5,6 +5,7 @@ import server/backend { Tx, User }
 import ../share/bands { Serial }
 import ../share/findings { Subject }
 import ../share/moves { follow }
+import ../share/opened { OpenedRange }
 import ../share/pumps { Pumps }
 import ./records { Note, Words }
 import ./state { permit, Span, State }
@@ -46,14 +47,12 @@ export mutation add(user: User, edit db: State, edit tx: Tx, typed: SectionDetai
   id
 }
 
-// `opened` is the range that the wording had when the writer opened it, after `move_count` moves.
 export mutation revise(
   user: User,
   edit db: State,
   edit tx: Tx,
   id: Text,
-  opened: Pumps,
-  move_count: Int,
+  opened: OpenedRange,
   change: Edit<Rewrite>,
   note: Note,
 ) -> Rewrite {
@@ -63,12 +62,14 @@ export mutation revise(
   // It never adds a warning or takes one off, and leaves the pumps of other wordings alone.
   claim if succeeds { db.has_same_warnings(old db, id) }
   claim if succeeds {
-    every serial: Serial { opened.has(serial) or db.is_as_it_was(old db, id, serial) }
+    every serial: Serial {
+      opened.pumps.has(serial) or db.is_as_it_was(old db, id, serial)
+    }
   }
 
   // The wording still had the range that was opened.
   claim if succeeds {
-    any revision: Int { (old db).is_span(id, Span { revision, pumps: opened }) }
+    any revision: Int { (old db).is_span(id, Span { revision, pumps: opened.pumps }) }
   }
 
   permit(tx, :write)
@@ -76,13 +77,13 @@ export mutation revise(
     fail calls.invalid("This section has been retired. Restore it first.")
   }
 
-  span = db.unchanged_span(id, opened, move_count) else fail calls.invalid(
+  span = db.unchanged_span(id, opened) else fail calls.invalid(
     "This wording's range changed after you opened it, so nothing was saved. What you typed is still here."
   )
 
-  typed = change.over(details_of(user, db, id, opened.first))
+  typed = change.over(details_of(user, db, id, span.pumps.first))
   write(user, edit db, tx, id, span, typed, note)
-  details_of(user, db, id, typed.new_from else opened.first)
+  details_of(user, db, id, typed.new_from else span.pumps.first)
 }
 
 fn write(user: User, edit db: State, tx: Tx, id: Str, span: Span, typed: Rewrite, note: Note) {

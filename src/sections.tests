@@ -2,8 +2,7 @@ import json
 import tasks
 import test_tabs { css }
 import server/scenarios
-import ../share/pumps { every_pump }
-import ./helpers { add_section, open_works, reword, unmoved }
+import ./helpers { add_section, only_wording, open_works, reword, unmoved }
 import ./history
 import ./main { play }
 import ./parts { PartDetails }
@@ -61,7 +60,7 @@ test "a revision from a screen that's out of date doesn't overwrite another writ
       details: SectionDetails { ..seen.details, text: "Tighten to 30 Nm." },
     })
 
-    expect works.wren.send(Server.sections.revise(works.section, every_pump, 0, late, "")) fails e
+    expect works.wren.send(Server.sections.revise(works.section, only_wording, late, "")) fails e
       and e.code == "changed_elsewhere"
     expect works.wren.send(Server.sections.details(works.section, 1, 0)).details.text
       == "Tighten to 25 Nm."

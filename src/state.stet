@@ -18,7 +18,8 @@ import server/saved_state { Tx }
 import server/store
 import ../share/bands { Serial, Status, last_serial }
 import ../share/findings { Finding, Subject }
-import ../share/moves { Move, has_shifted }
+import ../share/moves { Move }
+import ../share/opened { OpenedRange }
 import ../share/part_labels { part_label }
 import ../share/pumps { Pumps, are_shared_out }
 import ../share/roles { Duty, Role }

@@ -1,11 +1,11 @@
 import tasks
 import test_tabs { BrowserTab, css }
 import server/scenarios { TestClient, becomes_true, kill, start, wait }
-import ../share/pumps { every_pump }
 import ./account { signed_in }
 import ./changes
 import ./helpers {
-  band_of, log_change, needs_rewrite, open_works, revise, reword, still_right, vouch, unmoved,
+  band_of, log_change, needs_rewrite, only_wording, open_works, revise, reword, still_right,
+  unmoved, vouch,
 }
 import ./history
 import ./main { play }
@@ -399,7 +399,7 @@ test "a check-in that races a revision lands on the words that were read, or not
     works = open_works()
     checking =
       Server.verdicts.check_in(works.section, 1, unmoved(1), Seen.of(0), [still_right(:original)])
-    revising = Server.sections.revise(works.section, every_pump, 0, helpers.rewording(works), "")
+    revising = Server.sections.revise(works.section, only_wording, helpers.rewording(works), "")
     simulate(only: [], () => {
       saved = tasks.map_index(2, i => {
         reply = if i == 0 { works.eli.post_call(checking) } else { works.wren.post_call(revising) }

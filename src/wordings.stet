@@ -54,14 +54,12 @@ pub fn State.span_from(self, _user: User, section_id: Str, first_serial: Serial)
   fail calls.not_found("There's no such wording.")
 }
 
-// Gives the wording that had this range after `move_count` moves, unless its range has changed
-// since.
-pub fn State.unchanged_span(self, section_id: Str, opened: Pumps, move_count: Int) -> Span? {
-  claim if result is some(span) { span.pumps == opened and @is_span(section_id, span) }
+// Gives the wording that was opened, unless its range has changed since.
+pub fn State.unchanged_span(self, section_id: Str, opened: OpenedRange) -> Span? {
+  claim if result is some(span) { span.pumps == opened.pumps and @is_span(section_id, span) }
 
-  span = try @span_at(section_id, opened.first)
-  if span.pumps != opened or has_shifted(opened, @moves_of(section_id), move_count) { return none }
-  span
+  span = try @span_at(section_id, opened.pumps.first)
+  if opened.is_unchanged(span.pumps, @moves_of(section_id)) { span } else { none }
 }
 
 // Finds the wording that a pump has.

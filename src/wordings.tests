@@ -3,11 +3,10 @@ import calls { Seen }
 import tasks
 import server/scenarios
 import ../share/bands { last_serial }
-import ../share/pumps { every_pump }
 import ./changes
 import ./helpers {
-  Works, band_of, log_change, needs_rewrite, objected_works, overturned, reword, split_works,
-  start_wording, still_right, to_do_count, vouch, unmoved,
+  Works, band_of, log_change, needs_rewrite, objected_works, only_wording, overturned, reword,
+  split_works, start_wording, still_right, to_do_count, unmoved, vouch,
 }
 import ./main { play }
 import ./people { invited }
@@ -165,8 +164,7 @@ test "of two writers who start a wording at once, one is refused" {
     starts = [3000, 6000].map(from => {
       Server.sections.revise(
         works.section,
-        every_pump,
-        0,
+        only_wording,
         helpers.rewording(works, new_from: from),
         "",
       )
@@ -188,8 +186,7 @@ test "an answer that races a new wording is for all the pumps that were read, or
       Server.verdicts.check_in(works.section, 1, unmoved(1), Seen.of(2), [overturned(:change(1))])
     starting = Server.sections.revise(
       works.section,
-      every_pump,
-      0,
+      only_wording,
       helpers.rewording(works, new_from: 6000),
       "",
     )

@@ -49,15 +49,14 @@ class Person:
 def revise(writer, section_id, pumps, new_from=None, move_count=0, **edits):
     was = writer.call("sections/details", id=section_id, first_serial=pumps["first"], move_count=move_count)
     now = {"details": was["details"] | edits, "new_from": new_from}
-    writer.call("sections/revise", id=section_id, opened=pumps, move_count=move_count, change={"was": was, "now": now}, note="")
+    writer.call("sections/revise", id=section_id, opened={"pumps": pumps, "move_count": move_count}, change={"was": was, "now": now}, note="")
 
 
 def move(writer, section_id, position, to, reason):
     """Moves the wording at this position, counting from 0."""
     seen = writer.call("history/of_section", id=section_id)["standing"]
-    earlier, later = (it["pumps"] for it in seen["wordings"][position - 1 : position + 1])
-    opened = {"earlier": earlier, "later": later, "move_count": len(seen["moves"])}
-    writer.call("moves/move", id=section_id, opened=opened, to=to, reason=reason)
+    earlier, later = ({"pumps": it["pumps"], "move_count": len(seen["moves"])} for it in seen["wordings"][position - 1 : position + 1])
+    writer.call("moves/move", id=section_id, earlier=earlier, later=later, to=to, reason=reason)
 
 
 def mailed_code():

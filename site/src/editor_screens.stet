@@ -5,7 +5,7 @@ import editing { Draft }
 import router
 import ../../share/bands { Serial, last_serial }
 import ../../share/checks { Check, objections_for }
-import ../../share/moves { follow, has_shifted }
+import ../../share/opened { OpenedRange }
 import ../../share/pumps { Pumps }
 import ../../src/parts { ListedPart }
 import ../../src/sections { SectionDetails }
@@ -76,10 +76,10 @@ view ReviseScreen(
   live parts = await Server.parts.list()
   live saved = await Server.sections.details(id, from, moves)
   live past = await Server.history.of_section(id)
-  live wording = @past.standing.wording_for(follow(from, @past.standing.moves, moves))
+  live opened = range_in_address(from, to, moves)
+  live wording = @past.standing.wording_since(from, moves)
   live name = draft_name(@past.revisions, @wording.pumps.first)
-  live is_range_as_opened = (@wording.pumps.first, @wording.pumps.last) == (from, to)
-    and not has_shifted(@wording.pumps, @past.standing.moves, moves)
+  live is_range_as_opened = @opened is some(range) and @past.standing.still_has(range)
   live objections = objections_for(@wording.pumps.last, @wording.checks())
   var draft = Draft.of(@saved)
   var is_adding_part = false
@@ -100,7 +100,8 @@ view ReviseScreen(
       edits={edit @draft}
       key="{id} {@name}"
       on.submit={
-        await Server.sections.revise(id, opened_range(from, to), moves, form)
+        range = @opened else fail calls.invalid("That isn't this wording's range.")
+        await Server.sections.revise(id, range, form)
         router.push("/sections/{id}")
       }
     >
@@ -181,9 +182,9 @@ fn draft_name(revisions: [SignedRevision], begins_at: Serial) -> Text {
 }
 
 // Only an address that was edited by hand has its ends the wrong way round.
-fn opened_range(first: Serial, last: Serial) -> Pumps {
-  if first > last { fail calls.invalid("That isn't this wording's range.") }
-  Pumps { first, last }
+fn range_in_address(first: Serial, last: Serial, move_count: Int) -> OpenedRange? {
+  if first > last { return none }
+  OpenedRange { pumps: Pumps { first, last }, move_count }
 }
 
 view NewWordingField(edit new_from: Draft<Serial?>, pumps: Pumps, objections: List<Check>) {

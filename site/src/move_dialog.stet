@@ -1,40 +1,31 @@
 // Where a writer corrects the serial that a wording begins at.
 import widgets/dialog
 import ../../share/bands { Serial }
-import ../../share/moves as past_moves { follow, has_shifted }
 import ../../share/standings { Standing }
-import ../../src/moves { Neighbors }
+import ../../src/moves
 import ./layout { Field }
-
-fn neighbors_at(section: Standing, first_serial: Serial) -> Neighbors {
-  Neighbors {
-    earlier: section.wording_for(first_serial - 1).pumps,
-    later: section.wording_for(first_serial).pumps,
-    move_count: section.moves.size,
-  }
-}
 
 // The wording is the one that began at `from` as this was opened. The section goes on following
 // other people's work, but the ranges that are shown and sent change only if the writer says so.
 pub view MoveDialog(section: Standing, from: Serial, on.close) {
-  var opened = neighbors_at(section, from)
-  live present =
-    neighbors_at(section, follow(@opened.later.first, section.moves, @opened.move_count))
-  live is_stale = (@present.earlier, @present.later) != (@opened.earlier, @opened.later)
-    or [@opened.earlier, @opened.later].any(
-      it => has_shifted(it, section.moves, @opened.move_count)
-    )
+  var earlier = section.range_at(from - 1)
+  var later = section.range_at(from)
+  live begins_at = section.wording_since(@later.pumps.first, @later.move_count).pumps.first
+  live present_earlier = section.range_at(@begins_at - 1)
+  live present_later = section.range_at(@begins_at)
+
+  fn carry_on() { (@earlier, @later) = (@present_earlier, @present_later) }
 
   <dialog.Dialog aria-label="Move a wording's first serial" on.close={on.close()}>
     <form
       on.submit={
-        await Server.moves.move(section.id, @opened, form)
+        await Server.moves.move(section.id, @earlier, @later, form)
         on.close()
       }
     >
-      <h2>"Move the wording that begins at {@opened.later.first}"</h2>
+      <h2>"Move the wording that begins at {@later.pumps.first}"</h2>
       <p>
-        "It can begin anywhere from {@opened.earlier.first + 1} to {@opened.later.last}. The pumps in between get the words of the wording on the other side. They keep any objections and get that wording's too, and are confirmed only if those words have been cleared for them."
+        "It can begin anywhere from {@earlier.pumps.first + 1} to {@later.pumps.last}. The pumps in between get the words of the wording on the other side. They keep any objections and get that wording's too, and are confirmed only if those words have been cleared for them."
       </p>
       <Field
         label="New first serial"
@@ -45,11 +36,11 @@ pub view MoveDialog(section: Standing, from: Serial, on.close) {
         autofocus
       />
       <Field label="Reason" name="reason" required/>
-      if @is_stale {
+      if not (section.still_has(@earlier) and section.still_has(@later)) {
         <p class="alert danger moved" role="alert">
           <span>
-            "The ranges have changed. They're now “{@present.earlier.label()}” and “{@present.later.label()}”. "
-            <button type="button" class="link" on.click={@opened = @present}>
+            "The ranges have changed. They're now “{@present_earlier.pumps.label()}” and “{@present_later.pumps.label()}”. "
+            <button type="button" class="link" on.click={carry_on()}>
               "Carry on with the new ranges"
             </button>
           </span>
