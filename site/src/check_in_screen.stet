@@ -1,12 +1,12 @@
 // Where an engineer reads one wording of a section, and gives verdicts on it.
 import widgets/tabs
 import ../../share/bands { Serial }
-import ../../share/checks { SignedVerdict }
 import ../../share/moves { follow }
 import ../../share/opened { Version }
 import ../../src/history { SignedRevision }
 import ./check_in_form { CheckInForm, WordingId }
 import ./layout { Shell }
+import ./past_revisions { first_revision_of, last_checked_before, last_verdicts_before }
 import ./revision_views { Differences, ManualPage }
 
 // The wording is the one that began at `from`. The section's latest revision and its count of moves
@@ -66,43 +66,21 @@ view CheckInScreen(
   }
 
   words = @opened else return
-  origin = @past.revisions.first_where(it => it.begins_at == @first) else panic("`words` is one")
-
-  // Only a verdict that was for these pumps is on words that this wording came from.
-  earlier = @past.revisions.filter(
-    it => it.number < words.number and not verdicts_for(@first, it).is_empty()
-  )
+  origin = first_revision_of(@past.revisions, @first)
 
   <div class="side-by-side" key="{revision} {from} {moves}">
-    <Reading opened={words} last_checked={earlier.last()}/>
+    <Reading
+      opened={words}
+      last_checked={last_checked_before(@past.revisions, words.number, @first)}
+    />
     <CheckInForm
       section={@section}
       wording={@wording}
       id={WordingId { section_id: id, first_revision: origin.number }}
       opened={@version}
-      earlier_verdicts={last_verdicts_before(words.number, @first, @past.revisions)}
+      earlier_verdicts={last_verdicts_before(@past.revisions, words.number, @first)}
     />
   </div>
-}
-
-fn verdicts_for(serial: Serial, revision: SignedRevision) -> List<SignedVerdict> {
-  revision.verdicts.filter(it => it.pumps.has(serial)).map(it => copy it.verdict)
-}
-
-// Gives those of a pump's last verdicts that were on an earlier revision than `number`. A move can
-// give a pump a lower revision, so its last needn't be on the highest.
-fn last_verdicts_before(
-  number: Int,
-  serial: Serial,
-  revisions: [SignedRevision],
-) -> List<SignedVerdict> {
-  oldest_first = revisions
-    .flat_map(revision => verdicts_for(serial, revision).map(it => (revision.number, copy it)))
-    .sorted_by(((_, verdict)) => verdict.at)
-  Map
-    .of(oldest_first, it => (copy it.1.subject, copy it))
-    .values()
-    .filter_map(((given_on, verdict)) => if given_on < number { some(copy verdict) } else { none })
 }
 
 view Reading(opened: SignedRevision, last_checked: read SignedRevision?) {

@@ -13,6 +13,7 @@ import ./check_views { CheckList }
 import ./layout { Field, Shell }
 import ./part_dialogs { NewPartDialog }
 import ./part_picker { PartPicker }
+import ./past_revisions { first_revision_of }
 import ./wording_links { ReviseLink }
 import ../../src/history { SignedRevision }
 import ../../src/account
@@ -173,8 +174,7 @@ view ReviseScreen(
 // A draft has to stay with its wording through a move, so it's named for where that was started.
 // Another may have been started there earlier, and moved away.
 fn draft_name(revisions: [SignedRevision], begins_at: Serial) -> Text {
-  origin =
-    revisions.first_where(it => it.begins_at == begins_at) else panic("a wording has a revision")
+  origin = first_revision_of(revisions, begins_at)
   name = "wording from {origin.first_serial}"
   is_taken =
     revisions.any(it => it.number < origin.number and it.first_serial == origin.first_serial)
