@@ -39,6 +39,8 @@ pub fn Standing.version(self) -> Version {
   Version { revision: @revision, move_count: @moves.size }
 }
 
+pub fn Standing.is_at(self, opened: Version) -> Bool { @version() == opened }
+
 pub fn Standing.wording_for(self, serial: Serial) -> read WordingStanding {
   claim result.pumps.has(serial) and @wordings.has(result)
 

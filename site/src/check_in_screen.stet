@@ -4,9 +4,10 @@ import ../../share/bands { Serial }
 import ../../share/moves { follow }
 import ../../share/opened { Version }
 import ../../src/history { SignedRevision }
-import ./check_in_form { CheckInForm, WordingId }
+import ./check_in_form { CheckInForm }
 import ./layout { Shell }
-import ./past_revisions { first_revision_of, last_checked_before, last_verdicts_before }
+import ./open_check_in { words_to_read }
+import ./past_revisions { last_checked_before, last_verdicts_before }
 import ./revision_views { Differences, ManualPage }
 
 // The wording is the one that began at `from`. The section's latest revision and its count of moves
@@ -20,16 +21,11 @@ view CheckInScreen(
 ) at "/sections/{id}/check" in Shell {
   live past = await Server.history.of_section(id)
   live section = @past.standing
-  live version = Version { revision, move_count: moves }
+  live opened = Version { revision, move_count: moves }
+  live is_out_of_date = not @section.is_at(@opened)
   live first = follow(from, @section.moves, moves)
   live wording = @section.wording_for(@first)
-
-  // Verdicts that were chosen with no words to read would land on the next ones to be written.
-  live opened = if revision <= @section.revision and moves <= @section.moves.size {
-    @past.revisions.last_where(it => it.number <= revision and it.begins_at == @first)
-  } else {
-    none
-  }
+  live words = words_to_read(@past, @first, @opened)
 
   <title>"Check in on {@section.number}"</title>
   <header>
@@ -37,7 +33,7 @@ view CheckInScreen(
       <h1>"Check in on {@section.heading(@first)}"</h1>
       <p>
         <b>{@wording.pumps.label()}</b>
-        " · Is revision {@opened?.number else revision} true of those that were built to each step in the design? Skip any that you can't speak for."
+        " · Is revision {@words?.number else revision} true of those that were built to each step in the design? Skip any that you can't speak for."
       </p>
     </hgroup>
   </header>
@@ -45,12 +41,12 @@ view CheckInScreen(
     <p class="alert warning">{why}</p>
     return
   }
-  if @section.version() != @version or @opened is none {
+  if @is_out_of_date or @words is none {
     <p class="alert warning" role="alert">
       <span>
-        if @opened is not none and @section.revision == revision {
+        if @words is not none and @section.revision == revision {
           "A wording of this section was moved after you opened it, so look at this one's pumps again. "
-        } else if @opened is not none {
+        } else if @words is not none {
           "This section was revised after you opened it, so you can't vouch for these words. "
         } else if 1 <= revision <= @section.revision {
           "There's no such wording of this section. "
@@ -59,26 +55,25 @@ view CheckInScreen(
         }
         <a href="/sections/{id}/check?revision={@section.revision}&from={@wording.pumps.first}&moves={@section.moves.size}">
           "Read revision {@wording.revision}"
-          if @opened?.number == @wording.revision { " again" }
+          if @words?.number == @wording.revision { " again" }
         </a>
       </span>
     </p>
   }
 
-  words = @opened else return
-  origin = first_revision_of(@past.revisions, @first)
+  shown = @words else return
 
   <div class="side-by-side" key="{revision} {from} {moves}">
     <Reading
-      opened={words}
-      last_checked={last_checked_before(@past.revisions, words.number, @first)}
+      opened={shown}
+      last_checked={last_checked_before(@past.revisions, shown.number, @first)}
     />
     <CheckInForm
-      section={@section}
+      past={@past}
       wording={@wording}
-      id={WordingId { section_id: id, first_revision: origin.number }}
-      opened={@version}
-      earlier_verdicts={last_verdicts_before(@past.revisions, words.number, @first)}
+      opened={@opened}
+      is_out_of_date={@is_out_of_date}
+      earlier_verdicts={last_verdicts_before(@past.revisions, shown.number, @first)}
     />
   </div>
 }
