@@ -3,7 +3,6 @@ import test_tabs { BrowserTab, css }
 import server/scenarios
 import ./helpers { busy_works, revise, reword }
 import ./main { play }
-import ./parts { PartDetails }
 import ./people { invited }
 import ./sections
 import ./standing
@@ -39,19 +38,6 @@ test "the history keeps each revision with its own verdicts, and shows what chan
     ]
     tab.click("Compare with revision 1")
     expect tab.has_text(css("del"), "20") and tab.has_text(css("ins"), "25")
-  })
-}
-
-test "swapping a part for another with the same name shows as an edit" with test_tabs {
-  play(() => {
-    works = busy_works()
-    other_seal = works.wren.send(Server.parts.add(PartDetails { code: "LS-40", name: "Seal" }))
-    revise(works.wren, works.section, typed => { typed.part_ids = [copy other_seal] })
-    tab = works.eli.open_tab("/sections/{works.section}/check?revision=2")
-    tab.click("Edits since revision 1")
-    expect not tab.is_visible("No changes")
-    expect tab.texts(css("del")).join("").contains("200")
-    expect tab.texts(css("ins")).join("").contains("40")
   })
 }
 

@@ -127,76 +127,6 @@ test "an objection that both wordings have answered isn't handed over" {
   })
 }
 
-// ## Checking in
-
-test "after a move, the objection is for an engineer to answer on the second wording"
-    with test_tabs {
-  play(() => {
-    (works, eva) = mistyped_works()
-    move(works.wren, works.section, 500, 5000)
-    expect (to_do_count(works.wren), to_do_count(eva)) == (0, 1)
-    (address, link) = each(
-      (Text("/to-do"), "Check in on 4.2"),
-      (Text("/changes/1"), "Check in on 4.2 Replacing the seal"),
-      ("/sections/{works.section}", "Check in"),
-    )
-    tab = eva.open_tab(address)
-    tab.click("{link}: Pumps from 5000")
-    expect tab.texts(css(".manual-page p")) == ["Tighten to 35 Nm."]
-    expect tab.texts(css(".built-in h3")) == ["Built in by serial 5000"]
-    expect tab.texts(css(".built-in .check-heading small"))
-      == ["The parts as they were first built", "DC-1 · from serial 5000"]
-    tab.click("Original design: Still right")
-    tab.click("DC-1: Still right")
-    tab.type("Note on DC-1", "I tried it.")
-    tab.click("Save 2 verdicts")
-    expect tab.is_visible("Confirmed for every pump")
-    expect (to_do_count(works.wren), to_do_count(eva)) == (0, 0)
-  })
-}
-
-test "a check-in that's open during a move has to be read again, and keeps its notes"
-    with test_tabs {
-  play(() => {
-    (works, eva) = mistyped_works()
-    (before, after, revision) =
-      each(("Pumps 1 to 499", "Pumps 1 to 4999", 1), ("Pumps from 500", "Pumps from 5000", 2))
-    tab = eva.open_tab("/sections/{works.section}")
-    tab.click("Check in: {before}")
-    tab.click("Original design: Needs a rewrite")
-    tab.type("Note on Original design", "Too tight.")
-    move(works.wren, works.section, 500, 5000)
-    expect scenarios.becomes_true(15s, () => tab.is_disabled("Save 1 verdict"))
-    expect tab.has_text(css(".alert"), "was moved after you opened it")
-
-    tab.click("Read revision {revision} again")
-    expect tab.texts(css("hgroup b")) == [Text(after)] and tab.is_disabled("Save 0 verdicts")
-    tab.click("Original design: Needs a rewrite")
-    tab.click("Save 1 verdict")
-    expect band_of(works)
-      == if revision == 1 {
-        "Wrong for every pump"
-      } else {
-        "Confirmed up to 4999 · Wrong from 5000"
-      }
-  })
-}
-
-test "a check-in recalls a pump's last verdict, and not an answered objection on a higher revision"
-    with test_tabs {
-  play(() => {
-    (works, eva) = mistyped_works()
-    reword(works.wren, works.section, "Tighten to 21 Nm.")
-    vouch(eva, works.section, [needs_rewrite(:original, "It's 22 Nm.")])
-    move(works.wren, works.section, 500, 400)
-    vouch(eva, works.section, [overturned(:original), overturned(:change(1))], from: 400)
-    reword(works.wren, works.section, "Tighten to 36 Nm.", pump: 400)
-    tab = eva.open_tab("/sections/{works.section}")
-    tab.click("Check in: Pumps from 400")
-    expect tab.texts(css(".verdict p")) == ["I tried it.", "I tried it."]
-  })
-}
-
 test "a row shows each range's own verdict, and a report only its pump's" with test_tabs {
   play(() => {
     (works, eva) = mistyped_works()

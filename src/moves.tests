@@ -6,10 +6,7 @@ import server/scenarios
 import ../share/bands { last_serial }
 import ./account { signed_in }
 import ./change_log
-import ./helpers {
-  Works, band_of, log_change, mistyped_works, neighbors, overturned, reword, start_wording,
-  still_right, to_do_count, vouch,
-}
+import ./helpers { Works, band_of, log_change, mistyped_works, neighbors, reword, start_wording }
 import ./history
 import ./main { play }
 import ./manual

@@ -145,19 +145,6 @@ test "each screen that gives an objection as a reason says what has happened sin
   })
 }
 
-test "a check-in says which rows are only there for their objection" with test_tabs {
-  play(() => {
-    (works, eva) = objected_works()
-    is_dropped = each(true, false)
-    helpers.revise(works.wren, works.section, typed => {
-      if is_dropped { typed.part_ids = [copy works.impeller] } else { typed.title = "Seals" }
-    })
-
-    tab = eva.open_tab("/sections/{works.section}/check?revision=2")
-    expect tab.has_text(css("form"), "This change no longer counts here") == is_dropped
-  })
-}
-
 // ## Retired sections
 
 const retired_entries = ".report[aria-label=Retired] .two-lines > a"

@@ -6,7 +6,7 @@ import ../share/bands { last_serial }
 import ./changes
 import ./helpers {
   Works, band_of, log_change, needs_rewrite, objected_works, only_wording, overturned, reword,
-  split_works, start_wording, still_right, to_do_count, unmoved, vouch,
+  split_works, start_wording, still_right, unmoved, vouch,
 }
 import ./main { play }
 import ./people { invited }
