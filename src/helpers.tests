@@ -7,6 +7,7 @@ import ../share/opened { OpenedRange, Version }
 import ../share/pumps { every_pump }
 import ./changes { NewChange }
 import ./history
+import ./manual { Page }
 import ./moves
 import ./parts { PartDetails }
 import ./people { invited }
@@ -131,6 +132,12 @@ fn standing_of(person: TestClient, id: Str) -> Standing {
 }
 
 pub fn band_of(works: Works) -> Text { standing_of(works.eli, works.section).describe() }
+
+// Gives the last section in the pump's own manual.
+pub fn page_of(works: Works, serial: Serial) -> Page {
+  works.eli.send(Server.manual.for_pump(serial)).pages.last()
+    else panic("the manual has no sections")
+}
 
 pub fn to_do_count(person: TestClient) -> Int { person.send(Server.to_do.count()) }
 

@@ -1,21 +1,25 @@
-// What becomes of verdicts when a wording is moved. No clearance reaches a pump that it wasn't
-// given for. moved_objections.tests has the objections that do.
+// What becomes of verdicts when a wording is moved. moves.tests has the move itself.
 import calls { Seen }
 import tasks
 import test_tabs { css }
 import server/scenarios
+import ../share/bands { Serial }
 import ./changes
 import ./helpers {
-  band_of, mistyped_works, move, needs_rewrite, overturned, reword, split_works, still_right,
-  to_do_count, vouch, unmoved,
+  Works, band_of, log_change, mistyped_works, move, needs_rewrite, neighbors, objected_works,
+  open_works, overturned, page_of, reword, split_works, start_wording, still_right, to_do_count,
+  unmoved, vouch,
 }
 import ./history
 import ./main { play }
-import ./manual
 import ./moves
+import ./people { invited }
 import ./verdicts
 
 with scenarios
+
+// ## Clearances
+// No clearance reaches a pump that it wasn't given for.
 
 test "a clearance doesn't stretch to the pumps that a wording gains" {
   play(() => {
@@ -64,15 +68,27 @@ test "an old clearance doesn't come back for words that have since been objected
   })
 }
 
+// ## Objections
+// A pump keeps its own, and gets those of the wording that it joins.
+
+// Gives the pump's words, and then the note of each objection above them.
+fn words_and_notes(works: Works, serial: Serial) -> List<Text> {
+  page = page_of(works, serial)
+  [copy page.text] + page.objections.map(check => {
+    note = check.verdict?.note else ""
+    if check.objection?.is_revised_since == true { "{note} (revised since)" } else { note }
+  })
+}
+
 test "a pump that's moved keeps its warning, until an engineer says why it's answered" {
   play(() => {
     (works, eva) = mistyped_works()
     vouch(eva, works.section, [needs_rewrite(:original, "It's 36 Nm.")], from: 500)
     move(works.wren, works.section, 500, 5000)
     expect band_of(works) == "Confirmed up to 499 · Wrong from 500"
-    page = eva.send(Server.manual.for_pump(500)).pages[0]
+    page = page_of(works, 500)
     expect page.objections.map(it => it.verdict?.note else "") == ["It's 36 Nm."]
-    expect eva.send(Server.manual.for_pump(499)).pages[0].objections.is_empty()
+    expect page_of(works, 499).objections.is_empty()
     expect vouch(eva, works.section, [still_right(:original)]) fails e
       and e.message == "Original design: add a note that says why."
 
@@ -84,8 +100,8 @@ test "a pump that's moved keeps its warning, until an engineer says why it's ans
 
 test "an objection can be answered on a wording whose parts and first pump it has nothing to do with" {
   play(() => {
-    (works, eva) = helpers.split_works()
-    change = helpers.log_change(works.eli, works.seal, 100)
+    (works, eva) = split_works()
+    change = log_change(works.eli, works.seal, 100)
     vouch(eva, works.section, [needs_rewrite(:change(change), "It leaks.")], from: 5000)
     works.eli.send(Server.changes.withdraw(change, "A typo"))
     vouch(eva, works.section, [still_right(:original)])
@@ -104,7 +120,7 @@ test "pumps that get back words which were wrong for them are warned again, unti
     move(works.wren, works.section, 4500, 6000)
     warned = "Confirmed up to 4999 · Wrong from 5000 to 5999 · Confirmed from 6000"
     expect band_of(works) == warned and to_do_count(works.wren) == 1
-    page = eva.send(Server.manual.for_pump(5000)).pages[0]
+    page = page_of(works, 5000)
     expect page.objections.map(it => it.verdict?.note else "") == ["It has no spring now."]
 
     // Not even moving it back takes a warning off.
@@ -117,8 +133,8 @@ test "pumps that get back words which were wrong for them are warned again, unti
 
 test "an objection that both wordings have answered isn't handed over" {
   play(() => {
-    (works, eva) = helpers.objected_works()
-    helpers.start_wording(works.wren, works.section, 6000, "Tighten to 35 Nm.")
+    (works, eva) = objected_works()
+    start_wording(works.wren, works.section, 6000, "Tighten to 35 Nm.")
     vouch(eva, works.section, [overturned(:change(1))])
     vouch(eva, works.section, [still_right(:original), overturned(:change(1))], from: 6000)
     move(works.wren, works.section, 6000, 7000)
@@ -126,6 +142,119 @@ test "an objection that both wordings have answered isn't handed over" {
       == "Confirmed up to 5999 · Unchecked from 6000 to 6999 · Confirmed from 7000"
   })
 }
+
+test "pumps that get words which two engineers objected to are warned, until that's answered"
+    with test_tabs {
+  play(() => {
+    (works, eva) = objected_works()
+    start_wording(works.wren, works.section, 6000, "Tighten to 35 Nm.")
+    vouch(eva, works.section, [still_right(:original), overturned(:change(1))], from: 6000)
+    vouch(eva, works.section, [needs_rewrite(:change(1), "Agreed")])
+    is_withdrawn = each(true, false)
+    if is_withdrawn { works.eli.send(Server.changes.withdraw(1, "A typo")) }
+    move(works.wren, works.section, 6000, 7000)
+    expect band_of(works) == "Confirmed up to 4999 · Wrong from 5000 to 6999 · Confirmed from 7000"
+    expect words_and_notes(works, 6500) == ["Tighten to 20 Nm.", "Agreed"]
+    tab = eva.open_tab("/pumps/6500/manual")
+    expect tab.has_text(css(".objection"), "DC-1 was withdrawn") == is_withdrawn
+
+    vouch(eva, works.section, [overturned(:change(1))])
+    expect band_of(works) == "Confirmed for every pump"
+  })
+}
+
+test "moved pumps get the objections of all the wording's pumps, and not just of the nearest"
+    with test_tabs {
+  play(() => {
+    works = open_works()
+    vouch(works.eli, works.section, [needs_rewrite(:original, "A leaks")])
+    start_wording(works.wren, works.section, 3000, "B")
+    start_wording(works.wren, works.section, 4000, "C")
+    vouch(works.eli, works.section, [needs_rewrite(:original, "B leaks")], from: 3000)
+    move(works.wren, works.section, 3000, 3500)
+    move(works.wren, works.section, 4000, 5000)
+    vouch(works.eli, works.section, [overturned(:original)], from: 3500)
+    move(works.wren, works.section, 3500, 4500)
+    expect band_of(works) == "Wrong up to 4499 · Confirmed from 4500 to 4999 · Wrong from 5000"
+    expect works.eli.open_tab("/pumps/4000").texts(css(".objection p")) == ["A leaks"]
+  })
+}
+
+test "a wording that's moved off all of its pumps and back still has its objection" {
+  play(() => {
+    (works, eva) = (open_works(), invited("Eva", :engineer).0)
+    start_wording(works.wren, works.section, 1000, "B")
+    start_wording(works.wren, works.section, 2000, "C")
+    vouch(works.eli, works.section, [needs_rewrite(:original, "B leaks")], from: 1000)
+    move(works.wren, works.section, 1000, 500)
+    expect band_of(works) == "Unchecked up to 499 · Wrong from 500 to 1999 · Unchecked from 2000"
+    move(works.wren, works.section, 2000, 1000)
+    vouch(eva, works.section, [overturned(:original)], from: 1000)
+    move(works.wren, works.section, 1000, 2000)
+    expect band_of(works) == "Unchecked up to 499 · Wrong from 500 to 1999 · Confirmed from 2000"
+    expect words_and_notes(works, 1500) == ["B", "B leaks"]
+
+    expect vouch(eva, works.section, [still_right(:original)], from: 500) fails e
+      and e.message == "Original design: add a note that says why."
+    vouch(eva, works.section, [overturned(:original)], from: 500)
+    expect band_of(works) == "Unchecked up to 499 · Confirmed from 500"
+  })
+}
+
+test "moved pumps get an objection that wasn't given for them, even over a withdrawn change" {
+  play(() => {
+    works = open_works()
+    vouch(works.eli, works.section, [still_right(:original)])
+    start_wording(works.wren, works.section, 500, "Tighten to 35 Nm.")
+    change = log_change(works.eli, works.seal, 100)
+    vouch(works.eli, works.section, [needs_rewrite(:change(change), "It leaks.")])
+    works.eli.send(Server.changes.withdraw(change, "A typo"))
+    move(works.wren, works.section, 500, 5000)
+    expect band_of(works) == "Confirmed up to 99 · Wrong from 100 to 4999 · Unchecked from 5000"
+  })
+}
+
+test "a moved pump shows the objection to the words that it has, or failing that the latest"
+    with test_tabs {
+  play(() => {
+    (works, eva) = mistyped_works()
+    vouch(eva, works.section, [needs_rewrite(:change(1), "It's 36 Nm.")], from: 500)
+    move(works.wren, works.section, 500, 6000)
+    expect words_and_notes(works, 4999) == ["Tighten to 20 Nm."]
+    expect words_and_notes(works, 5500) == ["Tighten to 20 Nm.", "It has no spring now."]
+    expect words_and_notes(works, 6000) == ["Tighten to 35 Nm.", "It's 36 Nm."]
+    expect works.wren.open_tab("/to-do").texts(css(".job-rewrite .range"))
+      == ["Pumps 1 to 5999", "Pumps from 6000"]
+
+    reword(works.wren, works.section, "Tighten to 21 Nm.")
+    expect words_and_notes(works, 5500) == ["Tighten to 21 Nm.", "It's 36 Nm. (revised since)"]
+  })
+}
+
+test "a pump's note follows its words through moves and a new wording, and it stays wrong" {
+  play(() => {
+    (works, eva) = (open_works(), invited("Eva", :engineer).0)
+    start_wording(works.wren, works.section, 1000, "35 Nm")
+    vouch(eva, works.section, [needs_rewrite(:original, "Eva's")], from: 1000)
+    vouch(works.eli, works.section, [needs_rewrite(:original, "Eli's")])
+    expect words_and_notes(works, 1500) == ["35 Nm", "Eva's"]
+      and band_of(works) == "Wrong for every pump"
+    move(works.wren, works.section, 1000, 2000)
+    expect words_and_notes(works, 1500) == ["Tighten to 20 Nm.", "Eli's"]
+    expect band_of(works) == "Wrong for every pump"
+    move(works.wren, works.section, 2000, 1000)
+    expect words_and_notes(works, 1500) == ["35 Nm", "Eva's"]
+      and band_of(works) == "Wrong for every pump"
+
+    start_wording(works.wren, works.section, 1200, "40 Nm")
+    expect words_and_notes(works, 1100) == ["35 Nm", "Eva's"]
+    expect words_and_notes(works, 1500) == ["40 Nm", "Eli's (revised since)"]
+    expect words_and_notes(works, 2000) == ["40 Nm", "Eva's (revised since)"]
+    expect band_of(works) == "Wrong for every pump"
+  })
+}
+
+// ## On the screens
 
 test "a row shows each range's own verdict, and a report only its pump's" with test_tabs {
   play(() => {
@@ -160,11 +289,13 @@ test "the band shows a warning that a move has left far from any pin or mark" wi
     (works, eva) = mistyped_works()
     vouch(eva, works.section, [needs_rewrite(:original, "It's 36 Nm.")], from: 500)
     move(works.wren, works.section, 500, 5000)
-    helpers.start_wording(works.wren, works.section, 5100, "Tighten to 40 Nm.")
+    start_wording(works.wren, works.section, 5100, "Tighten to 40 Nm.")
     tab = eva.open_tab(each(Text("/"), "/sections/{works.section}"))
     expect ["confirmed", "wrong"].map(it => tab.count(css(".band .run.is-{it}"))) == [1, 1]
   })
 }
+
+// ## At the same moment
 
 test "a verdict that races a move is for the pumps that were read, or is refused" {
   play(() => {
@@ -172,7 +303,7 @@ test "a verdict that races a move is for the pumps that were read, or is refused
     objecting = Server.verdicts.check_in(works.section, 1, unmoved(2), Seen.of(2), [
       needs_rewrite(:original, "No."),
     ])
-    (earlier, later) = helpers.neighbors(eva, works.section, 500)
+    (earlier, later) = neighbors(eva, works.section, 500)
     moving = Server.moves.move(works.section, earlier, later, 5000, "Typo")
     simulate(only: [], () => {
       saved = tasks.map_index(2, i => {

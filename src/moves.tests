@@ -6,19 +6,19 @@ import server/scenarios
 import ../share/bands { last_serial }
 import ./account { signed_in }
 import ./change_log
-import ./helpers { Works, band_of, log_change, mistyped_works, neighbors, reword, start_wording }
+import ./helpers {
+  Works, band_of, log_change, mistyped_works, neighbors, page_of, reword, start_wording,
+}
 import ./history
 import ./main { play }
-import ./manual
 import ./people { invited }
 import ./sections
 import ./standing
 
 with scenarios
 
-// Gives each pump's text for the manual's last section.
 fn texts_for(works: Works, serials: [Serial]) -> List<Text> {
-  serials.map(it => works.eli.send(Server.manual.for_pump(it)).pages.last()?.text else "")
+  serials.map(it => page_of(works, it).text)
 }
 
 fn deeds_of(works: Works) -> List<records.Deed> {
