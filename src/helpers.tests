@@ -17,8 +17,11 @@ import ./standing
 import ./to_do
 import ./verdicts { Answer }
 
-// Wren is a writer, and Eli is an engineer. Wren has written one section, which describes the seal
-// but not the impeller. The texts are ids.
+// ## Where scenes start
+// Each setup's comment gives all that it adds to `open_works`, and none is built on another. Those
+// that return a second person return Eva, who is another engineer.
+
+// The texts are ids.
 pub data Works {
   wren: TestClient,
   wren_id: Text,
@@ -28,6 +31,8 @@ pub data Works {
   section: Text,
 }
 
+// Wren is a writer, and Eli is an engineer. Wren has written 4.2, which says "20 Nm" and describes
+// the seal but not the impeller. There are no changes and no verdicts.
 pub fn open_works() -> Works {
   ((wren, wren_id), (eli, _)) = (invited("Wren", :writer), invited("Eli", :engineer))
   seal = wren.send(Server.parts.add(PartDetails { code: "MS-200", name: "Seal" }))
@@ -35,6 +40,97 @@ pub fn open_works() -> Works {
   section = add_section(wren, "4.2", "Replacing the seal", [copy seal])
   Works { wren, wren_id, eli, seal, impeller, section }
 }
+
+const no_spring = "It has no spring now."
+
+// The seal changes at 501 (DC-1) and 201 (DC-2), and the impeller at 801 (DC-3).
+// - Will's section 1 is about the seal, and has no verdicts.
+// - Wren's 4.2 is confirmed up to 200, unchecked from 201, and wrong from 501.
+// - Wren's 4.10 is about both parts, and is cleared for all but DC-3.
+pub fn busy_works() -> Works {
+  works = open_works()
+  _ = add_section(invited("Will", :writer).0, "1", "Safety", [copy works.seal])
+  clearances = add_section(works.wren, "4.10", "Clearances", [copy works.seal, copy works.impeller])
+  _ = log_change(works.eli, works.seal, 501, summary: "Cartridge type")
+  _ = log_change(works.eli, works.seal, 201, summary: "Viton rings")
+  _ = log_change(works.eli, works.impeller, 801, summary: "Six vanes")
+  vouch(works.eli, works.section, [still_right(:original), needs_rewrite(:change(1), no_spring)])
+  vouch(works.eli, clearances, [
+    still_right(:original), still_right(:change(1)), still_right(:change(2)),
+  ])
+  works
+}
+
+// The seal changes at 5000 (DC-1). Eli has cleared 4.2 for the original design and objected over
+// DC-1, so it's confirmed up to 4999, and wrong from 5000.
+pub fn objected_works() -> (Works, TestClient) {
+  works = open_works()
+  _ = log_change(works.eli, works.seal, 5000)
+  vouch(works.eli, works.section, [still_right(:original), needs_rewrite(:change(1), no_spring)])
+  eva = invited("Eva", :engineer).0
+  (works, eva)
+}
+
+// The seal changes at 5000 (DC-1), and Eli has objected over that. 4.2 is confirmed for every pump.
+// - Pumps 1 to 4999 have "20 Nm", which Eli has cleared for the original design.
+// - Pumps from 5000 have "35 Nm", which Eva has cleared for both steps.
+pub fn split_works() -> (Works, TestClient) {
+  works = open_works()
+  _ = log_change(works.eli, works.seal, 5000)
+  vouch(works.eli, works.section, [still_right(:original), needs_rewrite(:change(1), no_spring)])
+  eva = invited("Eva", :engineer).0
+  start_wording(works.wren, works.section, 5000, "Tighten to 35 Nm.")
+  vouch(eva, works.section, [still_right(:original), overturned(:change(1))], from: 5000)
+  (works, eva)
+}
+
+// The seal changes at 5000 (DC-1). Eli's objection over that stands, so 4.2 is wrong from 5000.
+// - Pumps 1 to 499 have "20 Nm", which Eli cleared for the original design while every pump had it.
+// - Pumps from 500 have "35 Nm", which nobody has checked. Wren meant it to start at 5000.
+pub fn mistyped_works() -> (Works, TestClient) {
+  works = open_works()
+  _ = log_change(works.eli, works.seal, 5000)
+  vouch(works.eli, works.section, [still_right(:original), needs_rewrite(:change(1), no_spring)])
+  eva = invited("Eva", :engineer).0
+  start_wording(works.wren, works.section, 500, "Tighten to 35 Nm.")
+  (works, eva)
+}
+
+// The seal changes at 5000 (DC-1). Eli's objection over that stands, so 4.2 is wrong from 5000.
+// - Pumps 1 to 2999 have "Replacing the seal", which Eli has cleared for the original design.
+// - Pumps from 3000 have "Freeing the rotor", which is about the impeller. Nobody has checked it.
+pub fn retitled_works() -> (Works, TestClient) {
+  works = open_works()
+  _ = log_change(works.eli, works.seal, 5000)
+  vouch(works.eli, works.section, [still_right(:original), needs_rewrite(:change(1), no_spring)])
+  eva = invited("Eva", :engineer).0
+  rewrite(works.wren, works.section, 1, typed => {
+    typed.new_from = 3000
+    typed.details.title = "Freeing the rotor"
+    typed.details.part_ids = [copy works.impeller]
+  })
+
+  (works, eva)
+}
+
+// The seal changes at 5000 (DC-1), 2000 (DC-2) and 7000 (DC-3).
+// - Pumps 1 to 4999 have "20 Nm". Eli has cleared the original design, and objected over DC-2.
+// - Pumps from 5000 have "35 Nm". Eva has cleared all but DC-3, and so answered Eli on DC-1.
+pub fn disputed_works() -> (Works, TestClient) {
+  works = open_works()
+  _ = log_change(works.eli, works.seal, 5000)
+  vouch(works.eli, works.section, [still_right(:original), needs_rewrite(:change(1), no_spring)])
+  eva = invited("Eva", :engineer).0
+  start_wording(works.wren, works.section, 5000, "Tighten to 35 Nm.")
+  vouch(eva, works.section, [still_right(:original), overturned(:change(1))], from: 5000)
+  for serial in [2000, 7000] { _ = log_change(works.eli, works.seal, serial) }
+  expect band_of(works) == "Confirmed up to 1999 · Unchecked from 2000" and to_do_count(eva) == 1
+  vouch(eva, works.section, [still_right(:change(2))], from: 5000)
+  vouch(works.eli, works.section, [needs_rewrite(:change(2), "It leaks.")])
+  (works, eva)
+}
+
+// ## What people do
 
 pub fn add_section(writer: TestClient, number: Str, title: Str, take part_ids: List<Text>) -> Text {
   writer.send(Server.sections.add(SectionDetails {
@@ -127,6 +223,8 @@ pub fn vouch(engineer: TestClient, id: Str, take answers: List<Answer>, from: Se
   )
 }
 
+// ## What they see
+
 fn standing_of(person: TestClient, id: Str) -> Standing {
   person.send(Server.standing.all()).first_where(it => it.id == id) else panic("it isn't listed")
 }
@@ -140,83 +238,3 @@ pub fn page_of(works: Works, serial: Serial) -> Page {
 }
 
 pub fn to_do_count(person: TestClient) -> Int { person.send(Server.to_do.count()) }
-
-// The seal changes at 501 (DC-1) and 201 (DC-2), and the impeller at 801 (DC-3).
-// - Will's section 1 is about the seal, and has no verdicts.
-// - Wren's 4.2 is confirmed up to 200, unchecked from 201, and wrong from 501.
-// - Wren's 4.10 is about both parts, and is cleared for all but DC-3.
-pub fn busy_works() -> Works {
-  works = open_works()
-  _ = add_section(invited("Will", :writer).0, "1", "Safety", [copy works.seal])
-  clearances = add_section(works.wren, "4.10", "Clearances", [copy works.seal, copy works.impeller])
-  _ = log_change(works.eli, works.seal, 501, summary: "Cartridge type")
-  _ = log_change(works.eli, works.seal, 201, summary: "Viton rings")
-  _ = log_change(works.eli, works.impeller, 801, summary: "Six vanes")
-  vouch(works.eli, works.section, [
-    still_right(:original),
-    needs_rewrite(:change(1), "It has no spring now."),
-  ])
-  vouch(works.eli, clearances, [
-    still_right(:original), still_right(:change(1)), still_right(:change(2)),
-  ])
-  works
-}
-
-// The seal changes at 5000 (DC-1). Eli has cleared Wren's section for the original design, and
-// objected over DC-1. This also returns Eva, who is another engineer.
-pub fn objected_works() -> (Works, TestClient) {
-  works = open_works()
-  change = log_change(works.eli, works.seal, 5000)
-  vouch(works.eli, works.section, [
-    still_right(:original),
-    needs_rewrite(:change(change), "It has no spring now."),
-  ])
-  (works, invited("Eva", :engineer).0)
-}
-
-// As that, but the seal also changes at 1000, 2000, 3000 and 4000, and Wren has revised the
-// section.
-pub fn backlogged_works() -> (Works, TestClient) {
-  (works, eva) = objected_works()
-  for serial in [1000, 2000, 3000, 4000] { _ = log_change(works.eli, works.seal, serial) }
-  reword(works.wren, works.section, "Tighten to 22 Nm.")
-  (works, eva)
-}
-
-// As `objected_works`, but Wren has then started a wording from 5000, which Eva has cleared.
-pub fn split_works() -> (Works, TestClient) {
-  (works, eva) = objected_works()
-  start_wording(works.wren, works.section, 5000, "Tighten to 35 Nm.")
-  vouch(eva, works.section, [still_right(:original), overturned(:change(1))], from: 5000)
-  (works, eva)
-}
-
-// As `objected_works`, but from 3000 the section has another title, and is about the impeller.
-pub fn retitled_works() -> (Works, TestClient) {
-  (works, eva) = objected_works()
-  rewrite(works.wren, works.section, 1, typed => {
-    typed.new_from = 3000
-    typed.details.title = "Freeing the rotor"
-    typed.details.part_ids = [copy works.impeller]
-  })
-
-  (works, eva)
-}
-
-// As `split_works`, but the seal also changes at 2000 (DC-2) and at 7000 (DC-3). Eva has cleared
-// DC-2 on the second wording, and Eli has objected over it on the first.
-pub fn disputed_works() -> (Works, TestClient) {
-  (works, eva) = split_works()
-  for serial in [2000, 7000] { _ = log_change(works.eli, works.seal, serial) }
-  expect band_of(works) == "Confirmed up to 1999 · Unchecked from 2000" and to_do_count(eva) == 1
-  vouch(eva, works.section, [still_right(:change(2))], from: 5000)
-  vouch(works.eli, works.section, [needs_rewrite(:change(2), "It leaks.")])
-  (works, eva)
-}
-
-// As `objected_works`, but Wren has then started a wording from 500, and meant 5000.
-pub fn mistyped_works() -> (Works, TestClient) {
-  (works, eva) = objected_works()
-  start_wording(works.wren, works.section, 500, "Tighten to 35 Nm.")
-  (works, eva)
-}

@@ -118,7 +118,10 @@ test "a manual gives its pump's title, and the section's earlier numbers" with t
 
 test "on paper, Wrong and the dated objection stand above the text" with test_tabs {
   play(() => {
-    tab = helpers.backlogged_works().1.open_tab("/pumps/5000/manual")
+    (works, eva) = helpers.objected_works()
+    for serial in [1000, 2000, 3000, 4000] { _ = helpers.log_change(works.eli, works.seal, serial) }
+    reword(works.wren, works.section, "Tighten to 22 Nm.")
+    tab = eva.open_tab("/pumps/5000/manual")
     tab.set_printing(true)
     expect tab.texts(css(".objection > *"))
       == ["It has no spring now.", "Eli, Mar 1, 2027, 9:00 AM · The section has been revised since"]

@@ -69,7 +69,9 @@ test "a screen that doesn't need the whole board opens even if the to-do count n
 
 test "To do has three rows, and a report has them all, with objections first" with test_tabs {
   play(() => {
-    (works, eva) = helpers.backlogged_works()
+    (works, eva) = helpers.objected_works()
+    for serial in [1000, 2000, 3000, 4000] { _ = helpers.log_change(works.eli, works.seal, serial) }
+    helpers.reword(works.wren, works.section, "Tighten to 22 Nm.")
     tab = eva.open_tab("/to-do")
     first_rows: List<Text> = [
       "DC-1 · from serial 5000",
