@@ -1,4 +1,5 @@
 """Starts the built server for a script, and calls it as a person's browser would."""
+import contextlib
 import json
 import os
 import re
@@ -6,6 +7,8 @@ import subprocess
 import time
 import urllib.error
 import urllib.request
+import zipfile
+from pathlib import Path
 
 URL = os.environ["URL"]
 PASSWORD = "a-long-test-password"
@@ -27,10 +30,35 @@ def is_up():
         return False
 
 
-def start():
-    settings = {"ADMIN_EMAIL": "admin@example.com", "ADMIN_PASSWORD": PASSWORD, "SMTP": "log"}
-    with open("server.log", "a") as log:
-        return subprocess.Popen([os.environ["PROGRAM"]], env=os.environ | settings, stdout=log, stderr=log)
+class Server:
+    def start(self):
+        settings = {"ADMIN_EMAIL": "admin@example.com", "ADMIN_PASSWORD": PASSWORD, "SMTP": "log"}
+        with open("server.log", "a") as log:
+            self.process = subprocess.Popen([os.environ["PROGRAM"]], env=os.environ | settings, stdout=log, stderr=log)
+
+    def kill(self):
+        self.process.kill()
+        self.process.wait()
+
+    def restart(self):
+        self.kill()
+        self.start()
+        wait_for(is_up)
+
+
+@contextlib.contextmanager
+def running(saved=None):
+    """Runs the server for a `with` block. `saved` names a zip in data/ for it to open."""
+    if saved:
+        with zipfile.ZipFile(Path(__file__).parent / "data" / saved) as archive:
+            archive.extractall(os.environ.get("DATA", "data"))
+    server = Server()
+    server.start()
+    try:
+        wait_for(is_up)
+        yield server
+    finally:
+        server.kill()
 
 
 class Person:
@@ -44,6 +72,12 @@ class Person:
             return json.loads(self.browser.open(request, timeout=30).read() or "null")
         except urllib.error.HTTPError as refusal:
             raise AssertionError(f"{path}: {refusal.code} {refusal.read()}") from None
+
+
+def signed_in(name):
+    person = Person()
+    person.call("account/sign_in", email=f"{name}@example.com", password=PASSWORD)
+    return person
 
 
 def revise(writer, section_id, pumps, new_from=None, move_count=0, **edits):
@@ -64,10 +98,8 @@ def mailed_code():
         return re.search(r"/reset#([\w.-]+)", log.read())
 
 
-def sign_in():
-    writer, engineer = Person(), Person()
-    writer.call("account/sign_in", email="admin@example.com", password=PASSWORD)
-    writer.call("people/invite", name="Eli", email="eli@example.com", role="engineer")
-    engineer.call("reset/set_password", code=wait_for(mailed_code)[1], password=PASSWORD)
-    engineer.call("account/sign_in", email="eli@example.com", password=PASSWORD)
-    return writer, engineer
+def invite_eli(admin):
+    """Invites an engineer, who chooses a password and signs in."""
+    admin.call("people/invite", name="Eli", email="eli@example.com", role="engineer")
+    Person().call("reset/set_password", code=wait_for(mailed_code)[1], password=PASSWORD)
+    return signed_in("eli")

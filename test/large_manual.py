@@ -2,7 +2,7 @@
 """Fills the built server with a large manual, and reads its board back after a restart."""
 import time
 
-from built_server import EVERY_PUMP, is_up, move, revise, sign_in, start, wait_for
+from built_server import EVERY_PUMP, invite_eli, move, revise, running, signed_in
 
 PARTS, SECTIONS, CHANGES, WORDINGS, MOVES = 200, 150, 1000, 200, 100
 
@@ -95,18 +95,12 @@ def check(engineer):
         print(f"{query}: {1000 * (time.monotonic() - began):.0f} ms")
 
 
-server = start()
-try:
-    wait_for(is_up)
-    writer, engineer = sign_in()
+with running() as server:
+    writer = signed_in("admin")
+    engineer = invite_eli(writer)
     fill(writer, engineer)
     retire_a_wrong_section(writer, engineer)
     split_the_last_section(writer, engineer)
     move_a_wording(writer, engineer)
-    server.kill()
-    server.wait()
-    server = start()
-    wait_for(is_up)
+    server.restart()
     check(engineer)
-finally:
-    server.kill()

@@ -4,14 +4,7 @@
 In it, Eli has cleared "20 Nm" for the original design and objected over DC-1, from serial 5000. Wren
 has started "35 Nm" from 6000, which Eva has cleared for both steps, and has then moved it to 7000.
 """
-import os
-import zipfile
-from pathlib import Path
-
-from built_server import PASSWORD, Person, is_up, move, start, wait_for
-
-with zipfile.ZipFile(Path(__file__).parent / "data/reopened_objection.zip") as saved:
-    saved.extractall(os.environ.get("DATA", "data"))
+from built_server import move, running, signed_in
 
 
 def notes_for(person, serial):
@@ -21,20 +14,12 @@ def notes_for(person, serial):
 
 CONFIRMED, WRONG = ("confirmed", []), ("wrong", ["It has no spring now."])
 
-server = start()
-try:
-    wait_for(is_up)
-    wren = Person()
-    wren.call("account/sign_in", email="wren@example.com", password=PASSWORD)
+with running("reopened_objection.zip") as server:
+    wren = signed_in("wren")
     found = [notes_for(wren, serial) for serial in [4999, 5000, 6000, 6999, 7000]]
     assert found == [CONFIRMED, WRONG, WRONG, WRONG, CONFIRMED], found
     [section] = wren.call("standing/all")
     move(wren, section["id"], 1, 8000, "Typo")
-    server.kill()
-    server.wait()
-    server = start()
-    wait_for(is_up)
+    server.restart()
     found = [notes_for(wren, serial) for serial in [6000, 7000, 7999, 8000]]
     assert found == [WRONG, WRONG, WRONG, CONFIRMED], found
-finally:
-    server.kill()

@@ -4,20 +4,10 @@
 In it, Eli has cleared 4.2 for the original design and objected over DC-1, from serial 5000, and its
 writer has then added a space. The release that saved it showed 4.2 as unchecked for every pump.
 """
-import os
-import zipfile
-from pathlib import Path
+from built_server import running, signed_in
 
-from built_server import PASSWORD, Person, is_up, start, wait_for
-
-with zipfile.ZipFile(Path(__file__).parent / "data/revised_objection.zip") as saved:
-    saved.extractall(os.environ.get("DATA", "data"))
-
-server = start()
-try:
-    wait_for(is_up)
-    engineer = Person()
-    engineer.call("account/sign_in", email="eli@example.com", password=PASSWORD)
+with running("revised_objection.zip"):
+    engineer = signed_in("eli")
     [section] = engineer.call("standing/all")
     assert section["revision"] == 2, section
     [wording] = section["wordings"]
@@ -28,5 +18,3 @@ try:
     assert change["verdict"]["note"] == "It has no spring now.", change
     assert change["objection"]["is_revised_since"], change
     assert engineer.call("history/of_section", id=section["id"])["events"] == []
-finally:
-    server.kill()

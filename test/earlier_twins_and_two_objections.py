@@ -5,14 +5,7 @@ In it, Eli has cleared 4.2's "20 Nm" for the original design and objected over D
 Wren has started "35 Nm" from 6000, which Eva has cleared. Eva has then objected to "20 Nm" too, and
 Eli has withdrawn DC-1. A second part and a second section have a zero-width space after their numbers.
 """
-import os
-import zipfile
-from pathlib import Path
-
-from built_server import EVERY_PUMP, PASSWORD, Person, is_up, move, revise, start, wait_for
-
-with zipfile.ZipFile(Path(__file__).parent / "data/twins_and_two_objections.zip") as saved:
-    saved.extractall(os.environ.get("DATA", "data"))
+from built_server import EVERY_PUMP, move, revise, running, signed_in
 
 TWIN_PART, TWIN_SECTION = "MS-200\u200b", "4.2\u200b"
 
@@ -33,11 +26,8 @@ def check(wren):
         assert pages[TWIN_SECTION]["text"] == "See the other 4.2", pages
 
 
-server = start()
-try:
-    wait_for(is_up)
-    wren = Person()
-    wren.call("account/sign_in", email="wren@example.com", password=PASSWORD)
+with running("twins_and_two_objections.zip") as server:
+    wren = signed_in("wren")
     parts = {it["code"]: it["id"] for it in wren.call("parts/list")}
     sections = {it["number"]: it["id"] for it in wren.call("standing/all")}
     assert (sorted(parts), sorted(sections)) == (["MS-200", TWIN_PART], ["4.2", TWIN_SECTION])
@@ -52,10 +42,5 @@ try:
     revise(wren, sections[TWIN_SECTION], EVERY_PUMP, text="See the other 4.2")
     move(wren, sections["4.2"], 1, 7000, "Typo")
     check(wren)
-    server.kill()
-    server.wait()
-    server = start()
-    wait_for(is_up)
+    server.restart()
     check(wren)
-finally:
-    server.kill()

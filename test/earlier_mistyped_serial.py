@@ -4,14 +4,7 @@
 In it, Wren has written 4.2, which says "20 Nm". Eli has cleared it for the original design and
 objected over DC-1, from serial 5000. Wren has then started a wording from 500, which says "35 Nm".
 """
-import os
-import zipfile
-from pathlib import Path
-
-from built_server import EVERY_PUMP, PASSWORD, Person, is_up, move, start, wait_for
-
-with zipfile.ZipFile(Path(__file__).parent / "data/mistyped_serial.zip") as saved:
-    saved.extractall(os.environ.get("DATA", "data"))
+from built_server import EVERY_PUMP, move, running, signed_in
 
 EARLY, LATE = {"first": 1, "last": 4999}, EVERY_PUMP | {"first": 5000}
 
@@ -33,20 +26,12 @@ def check(wren, section_id):
     return event["at"]
 
 
-server = start()
-try:
-    wait_for(is_up)
-    wren = Person()
-    wren.call("account/sign_in", email="wren@example.com", password=PASSWORD)
+with running("mistyped_serial.zip") as server:
+    wren = signed_in("wren")
     statuses = [wren.call("manual/for_pump", serial=it)["pages"][0]["status"] for it in [499, 500, 4999, 5000]]
     assert statuses == ["confirmed", "unchecked", "unchecked", "wrong"], statuses
     [section] = wren.call("standing/all")
     move(wren, section["id"], 1, 5000, "Typo")
     moved_at = check(wren, section["id"])
-    server.kill()
-    server.wait()
-    server = start()
-    wait_for(is_up)
+    server.restart()
     assert check(wren, section["id"]) == moved_at
-finally:
-    server.kill()

@@ -4,20 +4,10 @@
 In it, Wren has written 4.2, and Eli has cleared it for the original design and objected over DC-1,
 from serial 5000.
 """
-import os
-import zipfile
-from pathlib import Path
+from built_server import EVERY_PUMP, revise, running, signed_in
 
-from built_server import EVERY_PUMP, PASSWORD, Person, is_up, revise, start, wait_for
-
-with zipfile.ZipFile(Path(__file__).parent / "data/one_text.zip") as saved:
-    saved.extractall(os.environ.get("DATA", "data"))
-
-server = start()
-try:
-    wait_for(is_up)
-    wren = Person()
-    wren.call("account/sign_in", email="wren@example.com", password=PASSWORD)
+with running("one_text.zip"):
+    wren = signed_in("wren")
     [section] = wren.call("standing/all")
     [wording] = section["wordings"]
     assert wording["pumps"] == EVERY_PUMP and wording["revision"] == 1, wording
@@ -39,5 +29,3 @@ try:
     [section] = wren.call("standing/all")
     statuses = [[check["status"] for check in it["checks"]] for wording in section["wordings"] for it in wording["batches"]]
     assert statuses == [["confirmed"], ["unchecked", "wrong"]], section
-finally:
-    server.kill()
