@@ -18,7 +18,7 @@ import ./to_do
 import ./verdicts { Answer }
 
 // ## Where scenes start
-// Each setup's comment gives all that it adds to `open_works`, and none is built on another. Those
+// Each of the others builds on `open_works` alone, and its comment gives all that it adds. Those
 // that return a second person return Eva, who is another engineer.
 
 // The texts are ids.
