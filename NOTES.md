@@ -1,4 +1,5 @@
 # Notes
+README.md explains the terms, and has the rules that follow from them.
 
 ## Open questions
 None.
@@ -44,7 +45,7 @@ None.
 - A change that was logged by mistake is withdrawn, with a reason, and then doesn't count. It does still count for any section that its withdrawer writes later, so another engineer has to clear it there, even if it was an honest typo.
 
 ### Revising a section
-- A section's number, retirement and writers belong to the whole section, and its revisions are numbered in one sequence. Each wording has its own title, parts and text.
+- A section's number, retirement and writers belong to the whole section, and its revisions are numbered in one sequence.
 - Any writer may revise any section, and so becomes one of its writers.
 - A new wording starts at any of the open wording's pumps but its first, takes over the rest of the range, and has to differ in its title, parts or text. The editor suggests the serial of each change that's objected over, if a wording could start there. A wording can't be removed.
 - Revising a wording and starting one are both revisions, and end the clearances of just the pumps that get the new words. That holds even for a typo, since nobody has read the new words.
@@ -52,18 +53,16 @@ None.
 - The editor's save is refused if the wording's range has changed since it was opened, and so is a move if either wording's has. A range that was moved and then put back has still changed. What was typed is kept, and the writer can carry it over to the new range.
 - Renumbering is no revision, so verdicts stay, and an open check-in is accepted. Any change to the number is recorded, even of its case or of a stray space that an earlier release saved.
 - Retiring takes a reason, of up to 300 characters. It's refused if the section is already retired, and restoring one that isn't does nothing.
-- A retired section is off the board, the counts and To do, but keeps its number. A pump's report lists it under a heading of its own, with its objections, if it's wrong for that pump.
+- A retired section is off the board, the counts and To do, but keeps its number. If it's on a pump's report, that's under a heading of its own, with its objections.
 
 ### Moving a wording
-- A writer can move the first serial of any wording but the first, earlier or later, with a reason of up to 300 characters. The pumps in between pass to the wording on the other side. Both wordings have to keep a pump, and the serial has to be a new one.
-- Those pumps keep their own objections, and get every one that stands for any pump of the wording that they join, whichever pumps it was given for. Of several over one step, a pump shows the latest to the words that it now has, or failing that the latest.
-- They have any clearance that their new words were given for them, unless an engineer has since objected to those words over the same step, for any pumps.
-- So a wording's pumps can stand differently against one step. Its row, its pin and a change's screen then have the worst status, and the row lists each range with its own verdict. One verdict answers them all. A report and a manual have just that pump's.
-- A move that an earlier release saved isn't worked out again. The objections that it recorded stand for all of the pumps that it moved, and it hands over no others.
+- A writer can move the first serial of any wording but the first, earlier or later, with a reason of up to 300 characters.
+- A moved pump keeps its own objections beside all those that it's handed. Of several over one step, it shows the latest to the words that it now has, or failing that the latest.
+- After a move, a wording's pumps can stand differently against one step. Its row, its pin and a change's screen then have the worst status, and the row lists each range with its own verdict. One verdict answers them all. A report and a manual have just that pump's.
+- The objections that an earlier release recorded for a move stand for all of the pumps that it moved, and that move hands over no others.
 
 ### Objections
 - An objection takes a note that says what's wrong. If engineers disagree, the latest verdict stands, and whoever clears an objection has to say why, on any revision.
-- The pumps that it stands for are wrong from its change's first serial, or all of them if it's to the original design. Clearing a later change doesn't mend that.
 - A new wording inherits every objection that stands for any of its pumps, as revised since. Each wording's is then answered separately.
 - Wherever an objection is shown as a reason, it says if its wording has been revised since, or the change withdrawn.
 

@@ -1,5 +1,5 @@
 // Who may see and do what. Everyone who is signed in may read the whole manual, so each function
-// that gives out rows takes a User, which a visitor's call doesn't have.
+// here that gives out rows takes a User, which a visitor's call doesn't have.
 part of state
 
 pub fn duties(user: User) -> List<Duty> {
